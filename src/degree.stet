@@ -1,0 +1,100 @@
+// A degree's courses and calendar. A Degree only exists if a student could finish it.
+import graph { Graph }
+
+pub type Percent = Decimal(2)
+
+// A course that nobody passes would stop everyone from graduating.
+pub type PassRate = Percent where 0 < it <= 100
+
+// A part of the academic year, such as fall. A term is one season of one year.
+pub data Season { name: Text, credit_limit: u8 }
+
+pub data Course {
+  code: Text,
+  credits: u8,
+  pass_rate: PassRate,
+  taught: List<Size>,  // Positions in the degree's seasons.
+  needs: List<Size>,   // Positions in the degree's courses.
+}
+
+pub type Flaw =
+  | no_courses
+  | never_taught(code: Text)
+  | never_fits(code: Text)
+  | circular(codes: List<Text>)  // Each needs the next, and the last needs the first.
+
+pub fn Flaw.message(self) -> Text {
+  match self {
+    :no_courses => "the degree has no courses"
+    :never_taught(code) => "{code} is never taught"
+    :never_fits(code) => "{code} is over the credit limit of every term when it's taught"
+    :circular(codes) => "circular prerequisites: {codes.join(" needs ")} needs {codes[0]}"
+  }
+}
+
+pub type Degree {
+  pub readonly seasons: List<Season>,  // Students start in the first.
+  pub readonly courses: List<Course>,
+  pub readonly order: List<u32>,  // The courses, each after its prerequisites.
+}
+  // The courses can be taken one after another, so their prerequisites aren't circular.
+  claim lists_all(@order, @courses), follows_prerequisites(@order, @courses)
+
+spec fn is_in_first(count: Int, order: [u32], course: Int) -> Bool {
+  count <= order.size and any at in 0..count { order[at] == course }
+}
+
+spec fn lists_all(order: [u32], courses: [Course]) -> Bool {
+  every course in 0..courses.size { is_in_first(order.size, order, course) }
+}
+
+spec fn follows_prerequisites(order: [u32], courses: [Course]) -> Bool {
+  every at, course in order {
+    course < courses.size and every need in courses[course].needs { is_in_first(at, order, need) }
+  }
+}
+
+// Whether a student who has the prerequisites, and nothing else to do, can take it in that season.
+pub fn Course.is_open(self, season: Size, seasons: [Season]) -> Bool {
+  @taught.has(season) and @credits <= seasons[season].credit_limit
+}
+
+pub fn Degree.new(take seasons: List<Season>, take courses: List<Course>) -> Degree {
+  require courses.all(course => course.taught.all(season => season < seasons.size))
+
+  if courses.is_empty() { fail Flaw.no_courses }
+  for course in courses {
+    if course.taught.is_empty() { fail Flaw.never_taught(course.code) }
+    if not course.taught.any(season => course.is_open(season, seasons)) {
+      fail Flaw.never_fits(course.code)
+    }
+  }
+
+  order = prerequisite_order(courses)
+  Degree { seasons, courses, order }
+}
+
+fn prerequisite_order(courses: [Course]) -> List<u32> {
+  claim if succeeds { lists_all(result, courses) }
+  claim if succeeds { follows_prerequisites(result, courses) }
+
+  needs = Graph.from_edges(courses.size, prerequisite_pairs(courses))
+    else panic("every prerequisite is a course")
+  needs.reverse_toposort() catch cycle {
+    fail Flaw.circular(cycle.nodes.map(at => courses[at].code))
+  }
+}
+
+// Pairs each course with each course that it needs.
+pub fn prerequisite_pairs(courses: [Course]) -> List<(Int, Int)> {
+  claim every at, course in courses {
+    every need in course.needs { result.has((at, need)) }
+  }
+
+  var pairs = List<(Int, Int)>()
+  for at, course in courses {
+    for need in course.needs { pairs.push((at, need)) }
+  }
+
+  pairs
+}
