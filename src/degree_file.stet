@@ -1,0 +1,80 @@
+// Reads a degree from its file. README.md describes the format.
+import ./degree { Course, Degree, Season }
+import ./words { Mistake, Names }
+
+pub data BadLine { number: Int, message: Text }
+
+type Entry { line_number: Int, words: List<Text> }
+
+const term_form = "term NAME CREDIT_LIMIT"
+const course_form = "course CODE CREDITS PASS_RATE TERM... [needs CODE...]"
+
+pub fn parse(text: Str) -> Degree {
+  entries = split_entries(text)
+
+  // Names come first, since a line may use one that's listed further down.
+  var season_names = Names.new("term"), course_codes = Names.new("course")
+  for_each_entry(entries, line => match line {
+    ["term", "needs", ..] => fail Mistake { message: "a term can't be named \"needs\"" }
+    ["term", name, _] => season_names.add(name)
+    ["course", code, _, _, _, ..] => course_codes.add(code)
+    ["term", ..] => fail Mistake { message: "expected {term_form}" }
+    ["course", ..] => fail Mistake { message: "expected {course_form}" }
+    else => fail Mistake { message: "expected a line that starts with \"term\" or \"course\"" }
+  })
+
+  var seasons = List<Season>(), courses = List<Course>()
+  for_each_entry(entries, line => {
+    if line is ["term", name, limit] {
+      seasons.push(Season { name, credit_limit: words.credits(limit) })
+    } else {
+      courses.push(parse_course(line[1..], season_names, course_codes))
+    }
+  })
+
+  Degree.new(seasons, courses)
+}
+
+// Leaves out comments and blank lines.
+fn split_entries(text: Str) -> List<Entry> {
+  var entries = List<Entry>()
+  for index, line in text.trim_prefix("\u{feff}").lines() {
+    (content, _) = line.cut('#')
+    if content.char_list().any(c => c != '\t' and c.is_unsafe_to_print()) {
+      fail BadLine { number: index + 1, message: "there's a control character" }
+    }
+
+    line_words: List<Text> = content.replace(",", " ").words().map(word => copy word)
+    if not line_words.is_empty() {
+      entries.push(Entry { line_number: index + 1, words: line_words })
+    }
+  }
+
+  entries
+}
+
+fn for_each_entry(entries: [Entry], handle: fn([Str]) fails Mistake) {
+  for entry in entries {
+    handle(entry.words.map(word => word[..])) catch mistake {
+      fail BadLine { number: entry.line_number, message: mistake.message }
+    }
+  }
+}
+
+fn parse_course(fields: [Str], season_names: Names, course_codes: Names) -> Course {
+  require fields.size >= 4
+
+  lists = fields[3..]
+  (taught, needs) = match lists.find("needs") {
+    some(at) => (lists[..at], lists[at + 1..])
+    none => (lists, lists[..0])
+  }
+
+  Course {
+    code: fields[0],
+    credits: words.credits(fields[1]),
+    pass_rate: words.pass_rate(fields[2]),
+    taught: season_names.find_all(taught),
+    needs: course_codes.find_all(needs),
+  }
+}

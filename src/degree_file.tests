@@ -1,0 +1,58 @@
+import ./degree { Flaw }
+
+fn complaint(text: Str) -> Text {
+  _ = parse(text) catch e {
+    return match e {
+      BadLine(line) => "{line.number}: {line.message}"
+      Flaw(flaw) => flaw.message()
+    }
+  }
+
+  "accepted"
+}
+
+fn course_complaint(fields: Str) -> Text { complaint("term fall 15\ncourse {fields}") }
+
+test "reads every part of the format" {
+  found = parse(
+    "\u{feff}# A comment.\r\nterm fall 15\r\n\r\n"
+      + "course B\t4  72.5% spring, fall spring needs A,A  # Repeats count once.\n"
+      + "course A 0 100% spring\nterm spring 255"
+  )
+
+  expect found.seasons
+    == [Season { name: "fall", credit_limit: 15 }, Season { name: "spring", credit_limit: 255 }]
+  expect found.courses == [
+    Course { code: "B", credits: 4, pass_rate: 72.5, taught: [0, 1], needs: [1] },
+    Course { code: "A", credits: 0, pass_rate: 100, taught: [1], needs: [] },
+  ]
+}
+
+test complaint {
+  ""                         => "the degree has no courses"
+  "\nsemester fall 15"       => "2: expected a line that starts with \"term\" or \"course\""
+  "term fall"                => "1: expected term NAME CREDIT_LIMIT"
+  "term fall 15 18"          => "1: expected term NAME CREDIT_LIMIT"
+  "term needs 15"            => "1: a term can't be named \"needs\""
+  "term fall 1\nterm fall 2" => "2: the term fall is listed twice"
+  "term fall 256"            => "1: expected a whole number of credits from 0 to 255, not \"256\""
+  "term fa\u{1b}ll 15"       => "1: there's a control character"
+}
+
+test course_complaint {
+  "A 3 0.01% fall"       => "accepted"
+  "A 3 80%"              => "2: expected course CODE CREDITS PASS_RATE TERM... [needs CODE...]"
+  "A -1 80% fall"        => "2: expected a whole number of credits from 0 to 255, not \"-1\""
+  "A 7.5 80% fall"       => "2: expected a whole number of credits from 0 to 255, not \"7.5\""
+  "A 3 0.8 fall"         => "2: expected a pass rate from 0.01% to 100%, not \"0.8\""
+  "A 3 0% fall"          => "2: expected a pass rate from 0.01% to 100%, not \"0%\""
+  "A 3 100.01% fall"     => "2: expected a pass rate from 0.01% to 100%, not \"100.01%\""
+  "A 3 80% autumn"       => "2: there's no term named \"autumn\""
+  "A 3 80% fall needs B" => "2: there's no course named \"B\""
+  "A 3 80% fall needs A" => "circular prerequisites: A needs A"
+  "A 3 80% needs"        => "A is never taught"
+}
+
+test "a course that's listed twice, and so would count twice, is rejected" {
+  expect course_complaint("A 3 80% fall\ncourse A 3 80% fall") == "3: the course A is listed twice"
+}
