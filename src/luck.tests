@@ -1,0 +1,44 @@
+fn exam(code: Str, pass_rate: PassRate) -> Exam {
+  Exam.of(Course { code, credits: 3, pass_rate, taught: [0], needs: [] })
+}
+
+test "a row matches drawing one attempt at a time" (seed: u64, first: u16, rate: PassRate) {
+  row = exam("CS1", rate).attempts_needed(seed, first)
+  for lane in 0..lanes by 15 {
+    var attempt: u8 = 1
+    while attempt < 255
+        and Int(draw(seed, "CS1", attempt, u32(first + lane))) * 10_000 >= (rate.units << 32) {
+      attempt += 1
+    }
+
+    expect row[lane] == attempt
+  }
+}
+
+test "a higher pass rate never costs a student an attempt" (seed: u64, a: PassRate, b: PassRate) {
+  harder = exam("CS1", min(a, b)).attempts_needed(seed, 0)
+  easier = exam("CS1", max(a, b)).attempts_needed(seed, 0)
+  for lane in 0..lanes { expect easier[lane] <= harder[lane] }
+}
+
+test "the highest and lowest pass rates" {
+  expect exam("CS1", 100).attempts_needed(1, 0) == [1; lanes]
+  expect exam("CS1", 0.01).attempts_needed(1, 0).count(n => n == max_attempts) > 240
+}
+
+// Of 40,000 students, 10,000 should have both draws in the lower half, give or take 87.
+fn are_independent(first: fn(u32) -> u32, second: fn(u32) -> u32) -> Bool {
+  var both_low = 0
+  for student in 0..40_000 {
+    both_low += Int(first(u32(student)) < 1 << 31 and second(u32(student)) < 1 << 31)
+  }
+
+  9_700 < both_low < 10_300
+}
+
+test "one draw says nothing about another seed, course, attempt or student" {
+  expect are_independent(n => draw(0, "CS1", 1, n), n => draw(1, "CS1", 1, n))
+  expect are_independent(n => draw(0, "CS1", 1, n), n => draw(0, "CS2", 1, n))
+  expect are_independent(n => draw(0, "CS1", 1, n), n => draw(0, "CS1", 2, n))
+  expect are_independent(n => draw(0, "CS1", 1, n), n => draw(0, "CS1", 1, n + 1))
+}
