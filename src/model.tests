@@ -1,0 +1,95 @@
+// The plain simulation, which follows one student at a time, and random degrees to try it on. It
+// shares nothing with the real one but the degree and the random draws, and has to stay that way.
+import random
+import ./degree { Course, Degree, PassRate, Season }
+import ./luck
+
+pub type Model { degree: Degree, choices: List<List<Int>> }
+
+pub fn Model.new(degree: Degree) -> Model {
+  choices = List.filled_by(degree.seasons.size, season => {
+    List.filled_by(degree.courses.size, course => course)
+      .sorted_by(course => (-chain_end(degree, course, season + 1), course))
+  })
+
+  Model { degree, choices }
+}
+
+// The first term after a course and all that follows from it, if it's started as soon as it can be.
+fn chain_end(degree: Degree, course: Int, from_term: Int) -> Int {
+  season = from_term % degree.seasons.size
+  if not degree.courses[course].taught.has(season)
+    or degree.courses[course].credits > degree.seasons[season].credit_limit {
+    return chain_end(degree, course, from_term + 1)
+  }
+
+  var end = from_term + 1
+  for later, details in degree.courses {
+    if details.needs.has(course) { end = max(end, chain_end(degree, later, from_term + 1)) }
+  }
+
+  end
+}
+
+// Is one more than the horizon if the student hasn't graduated by then.
+pub fn Model.graduation_term(self, seed: u64, student: Int, horizon: Int) -> Int {
+  courses = @degree.courses
+  var is_passed = List.filled(courses.size, false), attempts = List.filled(courses.size, u8(0))
+  for term in 1..=horizon {
+    season = (term - 1) % @degree.seasons.size
+    var load = List<Int>(), credits = 0
+    for at in @choices[season] {
+      course = courses[at]
+      if not is_passed[at]
+        and course.taught.has(season)
+        and course.needs.all(need => is_passed[need])
+        and credits + course.credits <= @degree.seasons[season].credit_limit {
+        load.push(at)
+        credits += course.credits
+      }
+    }
+
+    for at in load {
+      attempts[at] += 1
+      drawn = luck.draw(seed, courses[at].code, attempts[at], u32(student))
+      is_passed[at] = Int(drawn) * 10_000 < (courses[at].pass_rate.units << 32)
+    }
+
+    if not is_passed.has(false) { return term }
+  }
+
+  horizon + 1
+}
+
+const pass_rates: List<PassRate> = [100, 100, 95, 80, 80, 66.67, 50, 25]
+
+// Has up to 20 courses, in any order. Some have no credits, and some don't fit every term.
+pub fn random_degree(seed: u64) -> Degree {
+  var rng = random.new(seed)
+  scale = if rng.below(4) == 0 { 17 } else { 1 }  // This reaches the largest limit, 255.
+  seasons = List.filled_by(1 + rng.below(3), at => {
+    Season { name: "T{at}", credit_limit: u8(scale * rng.below(16)) }
+  })
+
+  var levels = List.filled_by(1 + rng.below(20), at => at)
+  rng.shuffle(edit levels)
+  sparseness = 2 + rng.below(10)
+  var courses = List<Course>()
+  for at, level in levels {
+    home = rng.below(seasons.size)
+    var taught = List<Size>(), needs = List<Size>()
+    for season in 0..seasons.size {
+      if season == home or rng.below(2) == 0 { taught.push(season) }
+    }
+
+    for other, other_level in levels {
+      if other_level < level and rng.below(sparseness) == 0 { needs.push(other) }
+    }
+
+    credits = min(u8(scale * rng.below(6)), seasons[home].credit_limit)
+    pass_rate = pass_rates[rng.below(pass_rates.size)]
+    courses.push(Course { code: "C{at}", credits, pass_rate, taught, needs })
+  }
+
+  Degree.new(seasons, courses)
+}
