@@ -8,7 +8,8 @@ pub type Model { degree: Degree, choices: List<List<Int>> }
 
 pub fn Model.new(degree: Degree) -> Model {
   choices = List.filled_by(degree.seasons.size, season => {
-    List.filled_by(degree.courses.size, course => course)
+    List
+      .filled_by(degree.courses.size, course => course)
       .sorted_by(course => (-chain_end(degree, course, season + 1), course))
   })
 
@@ -19,7 +20,7 @@ pub fn Model.new(degree: Degree) -> Model {
 fn chain_end(degree: Degree, course: Int, from_term: Int) -> Int {
   season = from_term % degree.seasons.size
   if not degree.courses[course].taught.has(season)
-    or degree.courses[course].credits > degree.seasons[season].credit_limit {
+      or degree.courses[course].credits > degree.seasons[season].credit_limit {
     return chain_end(degree, course, from_term + 1)
   }
 
@@ -41,9 +42,9 @@ pub fn Model.graduation_term(self, seed: u64, student: Int, horizon: Int) -> Int
     for at in @choices[season] {
       course = courses[at]
       if not is_passed[at]
-        and course.taught.has(season)
-        and course.needs.all(need => is_passed[need])
-        and credits + course.credits <= @degree.seasons[season].credit_limit {
+          and course.taught.has(season)
+          and course.needs.all(need => is_passed[need])
+          and credits + course.credits <= @degree.seasons[season].credit_limit {
         load.push(at)
         credits += course.credits
       }

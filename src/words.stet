@@ -10,8 +10,8 @@ pub fn credits(word: Str) -> u8 {
 
 pub fn pass_rate(word: Str) -> PassRate {
   if word.strip_suffix("%") is some(digits)
-    and Percent.read(digits) is some(percent)
-    and PassRate.of(percent) is some(rate) {
+      and Percent.read(digits) is some(percent)
+      and PassRate.of(percent) is some(rate) {
     return rate
   }
 
@@ -24,7 +24,10 @@ pub type Names { kind: Text, positions: Map<Text, Size> = Map() }
 pub fn Names.new(kind: Str) -> Names { Names { kind } }
 
 pub fn Names.add(edit self, name: Str) {
-  if @positions.has(name) { fail Mistake { message: "the {@kind} {name} is listed twice" } }
+  if @positions.has(name) {
+    fail Mistake { message: "the {@kind} {name} is listed twice" }
+  }
+
   @positions.put(name, @positions.size)
 }
 

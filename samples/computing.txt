@@ -1,0 +1,43 @@
+# A four-year computing degree of 120 credits. The department suspects Systems, which is only taught
+# in spring and leads to much of the last two years.
+
+term fall    18
+term spring  18
+
+#       code            credits  pass  taught
+course  Programming1    4        84%   fall spring
+course  Programming2    4        82%   fall spring  needs Programming1
+course  Calculus1       4        78%   fall spring
+course  Calculus2       4        76%   fall spring  needs Calculus1
+course  DiscreteMath    3        81%   fall spring
+course  LinearAlgebra   3        85%   fall spring  needs Calculus1
+course  Probability     3        84%   fall         needs Calculus2
+course  DataStructures  4        80%   fall spring  needs Programming2 DiscreteMath
+course  Architecture    4        86%   fall spring  needs Programming2
+course  Systems         4        72%   spring       needs DataStructures Architecture
+course  Algorithms      4        79%   fall spring  needs DataStructures
+course  Databases       3        91%   fall         needs DataStructures
+course  Theory          3        85%   spring       needs DiscreteMath Algorithms
+course  Software        3        94%   fall spring  needs DataStructures
+course  OperatingSys    4        83%   fall spring  needs Systems
+course  Networks        3        89%   fall spring  needs Systems
+course  Compilers       4        87%   fall         needs Systems Theory
+course  Security        3        90%   fall spring  needs Networks
+course  Learning        3        88%   spring       needs Probability LinearAlgebra
+course  Capstone1       3        97%   fall spring  needs OperatingSys Software
+course  Capstone2       3        98%   fall spring  needs Capstone1
+course  Physics1        4        83%   fall spring  needs Calculus1
+course  Physics2        4        85%   fall spring  needs Physics1
+course  Writing         3        95%   fall spring
+course  TechWriting     3        96%   fall spring  needs Writing
+course  Ethics          3        97%   fall         needs Writing
+course  Speaking        3        97%   fall spring
+course  History         3        94%   fall spring
+course  Economics       3        92%   fall spring
+course  Arts            3        97%   fall spring
+course  Elective1       3        93%   fall spring
+course  Elective2       3        93%   fall spring
+course  Elective3       3        93%   fall spring
+course  Elective4       3        92%   fall spring  needs DataStructures
+course  Elective5       3        92%   fall spring  needs DataStructures
+course  Seminar         3        99%   fall spring  needs Software
