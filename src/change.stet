@@ -1,0 +1,73 @@
+// The changes that a department could make to a degree.
+import ./degree { Course, Degree, PassRate, Season }
+
+// Courses and seasons are named by their positions in the degree, which no change moves.
+pub type Change =
+  | offer(course: Size, season: Size)
+  | move(course: Size, season: Size)
+  | allow(credits: u8, season: Size)
+  | waive(need: Size, course: Size)
+  | pass(rate: PassRate, course: Size)
+
+// Fails if nobody could finish the changed degree.
+pub fn apply(changes: [Change], degree: Degree) -> Degree {
+  var seasons = copy degree.seasons, courses = copy degree.courses
+  for change in changes { change.make(edit seasons, edit courses) }
+  Degree.new(seasons, courses)
+}
+
+fn Change.make(self, edit seasons: [Season], edit courses: [Course]) {
+  match self {
+    :offer(course, season) => courses[course].taught.push_unique(season)
+    :move(course, season) => courses[course].taught = [season]
+    :allow(credits, season) => seasons[season].credit_limit = credits
+    :waive(need, course) => courses[course].needs.retain(other => other != need)
+    :pass(rate, course) => courses[course].pass_rate = rate
+  }
+}
+
+pub fn Change.describe(self, degree: Degree) -> Text {
+  courses = degree.courses
+  seasons = degree.seasons
+  match self {
+    :offer(course, season) => "offer {courses[course].code} in {seasons[season].name}"
+    :move(course, season) => "move {courses[course].code} to {seasons[season].name}"
+    :allow(credits, season) => "allow {credits} credits in {seasons[season].name}"
+    :waive(need, course) => "waive {courses[need].code} for {courses[course].code}"
+    :pass(rate, course) => "pass {percent_text(rate)} in {courses[course].code}"
+  }
+}
+
+pub fn percent_text(rate: PassRate) -> Text { "{rate.text().without_trailing_zeros()}%" }
+
+// The single changes that are worth trying on any degree. None makes it impossible to finish.
+pub fn candidates(degree: Degree) -> List<Change> {
+  var changes = List<Change>()
+  for at, course in degree.courses {
+    for season, details in degree.seasons {
+      if course.taught.has(season) or course.credits > details.credit_limit { continue }
+      changes.push(:offer(at, season))
+      if course.taught.size == 1 { changes.push(:move(at, season)) }
+    }
+
+    for need in course.needs { changes.push(:waive(need, at)) }
+    if course.pass_rate < 100 {
+      changes.push(:pass(with_half_the_failures(course.pass_rate), at))
+    }
+  }
+
+  one_more_course = median_credits(degree.courses)
+  for at, season in degree.seasons {
+    if season.credit_limit.checked_add(one_more_course) is some(limit) {
+      changes.push(:allow(limit, at))
+    }
+  }
+
+  changes
+}
+
+fn with_half_the_failures(rate: PassRate) -> PassRate { (rate + 100).div(2, :up) }
+
+fn median_credits(courses: [Course]) -> u8 {
+  courses.map(course => course.credits).sorted()[courses.size / 2]
+}
