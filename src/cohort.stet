@@ -1,9 +1,11 @@
 // Sends a whole cohort of students through a degree, a block at a time and on all cores.
 import parallel
 import ./block { Block, Horizon }
+import ./change { Change }
 import ./degree { Degree }
 import ./luck { lanes }
 import ./plan { Plan }
+import ./saving { Saving }
 
 // Students are numbered from 0, in 32 bits. This leaves room to fill the last block.
 pub type StudentCount = Int where 1 <= it <= 4_000_000_000
@@ -12,6 +14,9 @@ pub data Cohort { size: StudentCount, seed: u64, horizon: Horizon = 254 }
 
 // How many pieces a cohort is cut into, for the cores to share.
 const parts = 32
+
+// How many proposals share one drawing of the exams. More would keep more plans in memory.
+const proposals_per_batch = 64
 
 fn Cohort.block_count(self) -> Int { @size.ceil_div(lanes) }
 
@@ -67,4 +72,40 @@ pub fn Graduations.percentile(self, percent: Int) -> Int {
   }
 
   panic("the counts add up to all of the students")
+}
+
+// What each proposal saves, when every student goes through the degree with it and without it, on
+// the same draws. No proposal may make the degree impossible to finish.
+pub fn Cohort.savings(self, degree: Degree, proposals: [List<Change>]) -> List<Saving> {
+  usual = Plan.of(degree)
+  batches = parallel.map(proposals.chunks(proposals_per_batch).list(), batch => {
+    @compare(usual, parallel.map(batch, changes => changed_plan(changes, degree)))
+  })
+
+  batches.flat_map(batch => batch)
+}
+
+fn changed_plan(changes: [Change], degree: Degree) -> Plan {
+  changed = change.apply(changes, degree) catch _ { panic("a proposal leaves the degree possible") }
+  Plan.of(changed)
+}
+
+fn Cohort.compare(self, usual: Plan, plans: [Plan]) -> List<Saving> {
+  parallel.fold(
+    @block_count(),
+    parts,
+    List.filled(plans.size, Saving {}),
+    (edit savings, index) => {
+      var students = @block(index, usual)
+      count = @students_in_block(index)
+      before = students.graduation_terms(usual, @horizon)
+      for at, plan in plans {
+        after = students.graduation_terms(plan, @horizon)
+        savings[at].add(Saving.of(before[..count], after[..count]))
+      }
+    },
+    (edit savings, take part) => {
+      for at, more in part { savings[at].add(more) }
+    },
+  )
 }

@@ -1,3 +1,4 @@
+import ./degree { Percent }
 import ./degree_file
 import ./model { Model, random_degree }
 
@@ -26,4 +27,56 @@ test "summarizes the counts" {
   expect graduations.mean() == 2.6
   expect [1, 50, 51, 90, 91].map(percent => graduations.percentile(percent)) == [2, 2, 3, 3, 4]
   expect graduations.horizon() == 3 and graduations.unfinished() == 1
+}
+
+test "savings match the plain simulation of both degrees" (shape: u64, seed: u64, pick: u16) {
+  degree = random_degree(shape)
+  candidates = change.candidates(degree)
+  changes: List<Change> =
+    [:pass(40, 0)] + candidates[Int(pick) % (candidates.size + 1)..].first_items(1)
+
+  plain = Model.new(degree)
+  plain_changed = Model.new(change.apply(changes, degree))
+  gains = List.filled_by(270, student => {
+    plain.graduation_term(seed, student, 30) - plain_changed.graduation_term(seed, student, 30)
+  })
+
+  expected = Saving {
+    students: 270,
+    terms: gains.sum(),
+    squares: gains.sum(gain => gain * gain),
+    sooner: gains.count(gain => gain > 0),
+    later: gains.count(gain => gain < 0),
+  }
+
+  expect Cohort { size: 270, seed, horizon: 30 }.savings(degree, [changes]) == [expected]
+}
+
+test "a change that changes nothing moves no student" (shape: u64, seed: u64) {
+  degree = random_degree(shape)
+  course = degree.courses[0]
+  proposals: List<List<Change>> = [
+    [],
+    [:offer(0, course.taught[0])],
+    [:pass(1, 0), :pass(course.pass_rate, 0)],
+  ]
+
+  savings = Cohort { size: 100, seed, horizon: 30 }.savings(degree, proposals)
+  expect savings == List.filled(3, Saving { students: 100 })
+}
+
+test "students keep their luck when a course moves to another term" (seed: u64) {
+  // However often a student fails, each attempt comes one term sooner.
+  degree = degree_file.parse("term fall 3\nterm spring 3\ncourse A 3 50% spring")
+  expect Cohort { size: 300, seed }.savings(degree, [[:move(0, 0)]])
+    == [Saving { students: 300, terms: 300, squares: 300, sooner: 300 }]
+}
+
+test "a proposal's saving doesn't depend on the others, even across batches" {
+  degree = degree_file.parse("term year 3\ncourse A 3 30% year")
+  proposals =
+    List.filled_by(140, at => List.filled(1, Change.pass(Percent.units(3000 + 50 * at), 0)))
+  cohort = Cohort { size: 300, seed: 5 }
+  expect cohort.savings(degree, proposals)
+    == proposals.map(changes => cohort.savings(degree, [changes])[0])
 }
