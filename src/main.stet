@@ -4,6 +4,7 @@ import system
 import ./cohort { Cohort, StudentCount }
 import ./degree { Flaw }
 import ./degree_file { BadLine }
+import ./ranking { RowCount }
 import ./report
 
 // Sends simulated students through the degree in FILE, to find what delays graduation most.
@@ -11,6 +12,7 @@ data Options {
   file: cli.File,
   students: StudentCount = 10_000,  // how many students to simulate
   seed: u64 = 1,                    // another seed gives the students other luck
+  top: RowCount = 10,               // how many rows each ranking may have
 }
 
 Options is cli.Cli { file as "FILE", students as "-n --students" }
@@ -18,10 +20,13 @@ Options is cli.Cli { file as "FILE", students as "-n --students" }
 fn full_report(options: Options, degree_text: Str) -> Text {
   degree = degree_file.parse(degree_text)
   cohort = Cohort { size: options.students, seed: options.seed }
-  [
+  sections = [
     report.heading(degree, cohort),
     report.time_to_graduate(degree, cohort.graduations(degree)),
-  ].join("\n")
+    report.best_changes(degree, ranking.best_changes(degree, cohort, options.top)),
+  ]
+
+  sections.join("\n")
 }
 
 fn complain(exit_code: u8, message: Str) -> u8 {

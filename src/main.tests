@@ -38,6 +38,15 @@ test "a whole report" with scenarios {
     semesters  students  so far
             4       300  100.0%  ########################################
 
+    Changes that would save the most semesters per student
+
+    change           now          saved    +/-  sooner  later
+    offer A in fall  spring only  2.000  0.000  100.0%   0.0%
+    move A to fall   spring only  2.000  0.000  100.0%   0.0%
+    waive A for B    needed       2.000  0.000  100.0%   0.0%
+    offer B in fall  spring only  1.000  0.000  100.0%   0.0%
+    move B to fall   spring only  1.000  0.000  100.0%   0.0%
+
     """
 
   with_tool(() => {
@@ -51,6 +60,7 @@ test "a bad degree exits with 1, and a bad command line with 2" with scenarios {
     expect run_command("typo") == refusal(1, "typo:2: there's no term named \"yaer\"")
     expect run_command("gone") == refusal(2, "\"gone\": no such file or folder")
     expect run_command("springs -n 0").exit_code == 2
+    expect run_command("springs --top 0").exit_code == 2
     expect run_command("--help").stdout.contains("usage")
   })
 }

@@ -1,7 +1,9 @@
 // Words the results for a department to read.
 import unicode
+import ./change { Change, percent_text }
 import ./cohort { Cohort, Graduations }
-import ./degree { Degree }
+import ./degree { Course, Degree }
+import ./ranking { Outcome }
 
 const longest_bar = 40
 
@@ -68,4 +70,47 @@ fn histogram(noun: Str, graduations: Graduations) -> Text {
   }
 
   unicode.format_table(rows, [:right, :right, :right])
+}
+
+pub fn best_changes(degree: Degree, outcomes: [Outcome]) -> Text {
+  if outcomes.is_empty() {
+    return "None of the single changes that were tried saves time.\n"
+  }
+
+  "Changes that would save the most {term_noun(degree)}s per student\n\n{savings(degree, outcomes)}"
+}
+
+fn savings(degree: Degree, outcomes: [Outcome]) -> Text {
+  var rows: List<List<Text>> = [["change", "now", "saved", "+/-", "sooner", "later"]]
+  for outcome in outcomes {
+    saving = outcome.saving
+    rows.push([
+      outcome.changes.map(each_change => each_change.describe(degree)).join(", "),
+      outcome.changes.map(each_change => what_it_replaces(each_change, degree)).join(", "),
+      saving.mean().to_fixed(3),
+      saving.margin()?.to_fixed(3) else "?",
+      share(saving.sooner, saving.students),
+      share(saving.later, saving.students),
+    ])
+  }
+
+  unicode.format_table(rows, [:left, :left, :right, :right, :right, :right])
+}
+
+fn what_it_replaces(proposed: Change, degree: Degree) -> Text {
+  match proposed {
+    :offer(course, _) | :move(course, _) => when_taught(degree.courses[course], degree)
+    :allow(_, season) => counted(degree.seasons[season].credit_limit, "credit")
+    :waive(need, course) => if degree.courses[course].needs.has(need) {
+      "needed"
+    } else {
+      "not needed"
+    }
+    :pass(_, course) => percent_text(degree.courses[course].pass_rate)
+  }
+}
+
+fn when_taught(course: Course, degree: Degree) -> Text {
+  if course.taught.size == degree.seasons.size { return "every term" }
+  "{course.taught.map(season => degree.seasons[season].name).join(" and ")} only"
 }
