@@ -23,6 +23,7 @@ fn full_report(options: Options, degree_text: Str) -> Text {
   sections = [
     report.heading(degree, cohort),
     report.time_to_graduate(degree, cohort.graduations(degree)),
+    report.bottlenecks(degree, ranking.bottlenecks(degree, cohort, options.top)),
     report.best_changes(degree, ranking.best_changes(degree, cohort, options.top)),
   ]
 

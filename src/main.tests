@@ -13,6 +13,7 @@ fn with_tool(scene: fn()) {
   files = [
     ("springs", two_springs),
     ("circle", "term year 9\ncourse A 3 90% year needs B\ncourse B 3 90% year needs A"),
+    ("smooth", "term year 9\ncourse A 3 100% year"),
     ("typo", "term year 9\ncourse A 3 90% yaer"),
   ]
 
@@ -38,6 +39,12 @@ test "a whole report" with scenarios {
     semesters  students  so far
             4       300  100.0%  ########################################
 
+    Courses that cost the most semesters per student
+
+    course  taught       pass  timetable  failing   both    +/-
+    A       spring only  100%      2.000    0.000  2.000  0.000
+    B       spring only  100%      1.000    0.000  1.000  0.000
+
     Changes that would save the most semesters per student
 
     change           now          saved    +/-  sooner  later
@@ -51,6 +58,17 @@ test "a whole report" with scenarios {
 
   with_tool(() => {
     expect run_command("springs -n 300") == CommandResult { stdout: expected }
+  })
+}
+
+test "a degree that nothing delays" with scenarios {
+  with_tool(() => {
+    expect run_command("smooth -n 1").stdout.ends_with("""
+      No one course's timetable or failures delay graduation.
+
+      None of the single changes that were tried saves time.
+
+      """)
   })
 }
 

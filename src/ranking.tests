@@ -30,3 +30,23 @@ test "ranks every change that saves time, and no other" {
 
   expect best(1) == ["offer A in fall: 2"]
 }
+
+test "tells a course's timetable from its failures" {
+  degree = degree_file.parse("""
+    term fall 9
+    term spring 9
+    course Easy 3 100% fall spring
+    course Hard 3 80% fall spring needs Easy
+    course Rare 3 100% spring needs Hard
+    """)
+
+  [rare, hard] = bottlenecks(degree, Cohort { size: 1000, seed: 1 }, 10) else panic("expected two")
+
+  // Those who pass Hard in a spring wait a term for Rare, which is five students in six.
+  expect rare.course == 2 and rare.failing.terms == 0 and rare.both == rare.timetable
+  expect 0.79 < rare.both.mean() < 0.87
+
+  // One failure of Hard is absorbed by that wait, and every second one costs a year: 1/12 in all.
+  expect hard.course == 1 and hard.timetable.terms == 0 and hard.both == hard.failing
+  expect 0.04 < hard.both.mean() < 0.13
+}

@@ -3,7 +3,8 @@ import unicode
 import ./change { Change, percent_text }
 import ./cohort { Cohort, Graduations }
 import ./degree { Course, Degree }
-import ./ranking { Outcome }
+import ./ranking { Bottleneck, Outcome }
+import ./saving { Saving }
 
 const longest_bar = 40
 
@@ -17,6 +18,9 @@ fn counted(count: Int, noun: Str) -> Text {
 }
 
 fn share(part: Int, whole: Int) -> Text { "{(100.0 * F64(part) / F64(whole)).to_fixed(1)}%" }
+
+fn mean_text(saving: Saving) -> Text { saving.mean().to_fixed(3) }
+fn margin_text(saving: Saving) -> Text { saving.margin()?.to_fixed(3) else "?" }
 
 pub fn heading(degree: Degree, cohort: Cohort) -> Text {
   courses = counted(degree.courses.size, "course")
@@ -72,6 +76,29 @@ fn histogram(noun: Str, graduations: Graduations) -> Text {
   unicode.format_table(rows, [:right, :right, :right])
 }
 
+pub fn bottlenecks(degree: Degree, worst: [Bottleneck]) -> Text {
+  if worst.is_empty() {
+    return "No one course's timetable or failures delay graduation.\n"
+  }
+
+  var rows: List<List<Text>> = [["course", "taught", "pass", "timetable", "failing", "both", "+/-"]]
+  for bottleneck in worst {
+    course = degree.courses[bottleneck.course]
+    rows.push([
+      course.code,
+      when_taught(course, degree),
+      percent_text(course.pass_rate),
+      mean_text(bottleneck.timetable),
+      mean_text(bottleneck.failing),
+      mean_text(bottleneck.both),
+      margin_text(bottleneck.both),
+    ])
+  }
+
+  columns = unicode.format_table(rows, [:left, :left, :right, :right, :right, :right, :right])
+  "Courses that cost the most {term_noun(degree)}s per student\n\n{columns}"
+}
+
 pub fn best_changes(degree: Degree, outcomes: [Outcome]) -> Text {
   if outcomes.is_empty() {
     return "None of the single changes that were tried saves time.\n"
@@ -87,8 +114,8 @@ fn savings(degree: Degree, outcomes: [Outcome]) -> Text {
     rows.push([
       outcome.changes.map(each_change => each_change.describe(degree)).join(", "),
       outcome.changes.map(each_change => what_it_replaces(each_change, degree)).join(", "),
-      saving.mean().to_fixed(3),
-      saving.margin()?.to_fixed(3) else "?",
+      mean_text(saving),
+      margin_text(saving),
       share(saving.sooner, saving.students),
       share(saving.later, saving.students),
     ])
