@@ -1,12 +1,15 @@
 // The changes that a department could make to a degree.
 import ./degree { Course, Degree, PassRate, Season }
+import ./words { Mistake, Names }
 
 // Courses and seasons are named by their positions in the degree, which no change moves.
 pub type Change =
   | offer(course: Size, season: Size)
+  | cancel(course: Size, season: Size)
   | move(course: Size, season: Size)
   | allow(credits: u8, season: Size)
   | waive(need: Size, course: Size)
+  | demand(need: Size, course: Size)
   | pass(rate: PassRate, course: Size)
 
 // Fails if nobody could finish the changed degree.
@@ -19,26 +22,66 @@ pub fn apply(changes: [Change], degree: Degree) -> Degree {
 fn Change.make(self, edit seasons: [Season], edit courses: [Course]) {
   match self {
     :offer(course, season) => courses[course].taught.push_unique(season)
+    :cancel(course, season) => courses[course].taught.retain(other => other != season)
     :move(course, season) => courses[course].taught = [season]
     :allow(credits, season) => seasons[season].credit_limit = credits
     :waive(need, course) => courses[course].needs.retain(other => other != need)
+    :demand(need, course) => courses[course].needs.push_unique(need)
     :pass(rate, course) => courses[course].pass_rate = rate
   }
 }
 
+// Words a change as `parse` reads it.
 pub fn Change.describe(self, degree: Degree) -> Text {
   courses = degree.courses
   seasons = degree.seasons
   match self {
     :offer(course, season) => "offer {courses[course].code} in {seasons[season].name}"
+    :cancel(course, season) => "cancel {courses[course].code} in {seasons[season].name}"
     :move(course, season) => "move {courses[course].code} to {seasons[season].name}"
     :allow(credits, season) => "allow {credits} credits in {seasons[season].name}"
     :waive(need, course) => "waive {courses[need].code} for {courses[course].code}"
+    :demand(need, course) => "require {courses[need].code} for {courses[course].code}"
     :pass(rate, course) => "pass {percent_text(rate)} in {courses[course].code}"
   }
 }
 
 pub fn percent_text(rate: PassRate) -> Text { "{rate.text().without_trailing_zeros()}%" }
+
+const forms = [
+  "offer COURSE in TERM",
+  "cancel COURSE in TERM",
+  "move COURSE to TERM",
+  "allow N credits in TERM",
+  "waive COURSE for COURSE",
+  "require COURSE for COURSE",
+  "pass N% in COURSE",
+]
+
+// Reads changes that are to be made together, with commas between them. It refuses them if nobody
+// could finish the degree afterward.
+pub fn parse(text: Str, degree: Degree) -> List<Change> {
+  var seasons = Names.new("term"), courses = Names.new("course")
+  for season in degree.seasons { seasons.add(season.name) }
+  for course in degree.courses { courses.add(course.code) }
+
+  changes = text.split(',').map(sentence => parse_one(sentence, courses, seasons))
+  _ = apply(changes, degree) catch flaw { fail Mistake { message: flaw.message() } }
+  changes
+}
+
+fn parse_one(sentence: Str, courses: Names, seasons: Names) -> Change {
+  match sentence.words().list() {
+    ["offer", course, "in", season] => :offer(courses.find(course), seasons.find(season))
+    ["cancel", course, "in", season] => :cancel(courses.find(course), seasons.find(season))
+    ["move", course, "to", season] => :move(courses.find(course), seasons.find(season))
+    ["allow", limit, "credits", "in", season] => :allow(words.credits(limit), seasons.find(season))
+    ["waive", need, "for", course] => :waive(courses.find(need), courses.find(course))
+    ["require", need, "for", course] => :demand(courses.find(need), courses.find(course))
+    ["pass", rate, "in", course] => :pass(words.pass_rate(rate), courses.find(course))
+    else => fail Mistake { message: "expected one of: {forms.join("; ")}" }
+  }
+}
 
 // The single changes that are worth trying on any degree. None makes it impossible to finish.
 pub fn candidates(degree: Degree) -> List<Change> {

@@ -11,18 +11,45 @@ const original = """
   """
 
 // A change has to give the same degree as this edit of the file does.
-fn expect_like_edit(change: Change, before: Str, after: Str) {
-  expect apply([change], degree_file.parse(original))
-    == degree_file.parse(original.replace(before, after))
+fn expect_like_edit(proposal: Str, before: Str, after: Str) {
+  degree = degree_file.parse(original)
+  changes = parse(proposal, degree)
+  expect apply(changes, degree) == degree_file.parse(original.replace(before, after))
+  expect changes.map(change => change.describe(degree)).join(", ") == proposal
 }
 
 test "each change is like an edit of the file" {
-  expect_like_edit(:offer(0, 2), "85% spring", "85% spring summer")
-  expect_like_edit(:offer(0, 1), "85% spring", "85% spring")
-  expect_like_edit(:move(1, 1), "100% fall spring", "100% spring")
-  expect_like_edit(:allow(9, 1), "spring 6", "spring 9")
-  expect_like_edit(:waive(0, 2), "needs A B", "needs B")
-  expect_like_edit(:pass(90, 0), "85%", "90%")
+  expect_like_edit("offer A in summer", "85% spring", "85% spring summer")
+  expect_like_edit("offer A in spring", "85% spring", "85% spring")
+  expect_like_edit("cancel B in spring", "100% fall spring", "100% fall")
+  expect_like_edit("move B to spring", "100% fall spring", "100% spring")
+  expect_like_edit("allow 9 credits in spring", "spring 6", "spring 9")
+  expect_like_edit("waive A for C", "needs A B", "needs B")
+  expect_like_edit("waive B for C, require B for C", "needs A B", "needs A B")
+  expect_like_edit("pass 90% in A", "85%", "90%")
+
+  // Only the end result has to be possible.
+  expect_like_edit("cancel A in spring, offer A in fall", "85% spring", "85% fall")
+}
+
+fn complaint(proposal: Str) -> Text {
+  degree = degree_file.parse(original) catch _ { panic("the original is valid") }
+  _ = parse(proposal, degree) catch mistake { return mistake.message }
+  "accepted"
+}
+
+test complaint {
+  "offer D in fall"         => "there's no course named \"D\""
+  "offer A in winter"       => "there's no term named \"winter\""
+  "require B for A"         => "circular prerequisites: A needs B needs A"
+  "cancel A in spring"      => "A is never taught"
+  "move A to summer"        => "A is over the credit limit of every term when it's taught"
+  "pass 0% in A"            => "expected a pass rate from 0.01% to 100%, not \"0%\""
+  "allow 0 credits in fall" => "accepted"
+}
+
+test "a sentence that isn't understood gets the list of forms" {
+  expect complaint(each("", "offer A", "offer A in fall,")).starts_with("expected one of: offer ")
 }
 
 test "the candidates for a small degree" {

@@ -1,8 +1,9 @@
 import cli
 import io
 import system
+import ./change { Change }
 import ./cohort { Cohort, StudentCount }
-import ./degree { Flaw }
+import ./degree { Degree, Flaw }
 import ./degree_file { BadLine }
 import ./ranking { RowCount }
 import ./report
@@ -13,19 +14,34 @@ data Options {
   students: StudentCount = 10_000,  // how many students to simulate
   seed: u64 = 1,                    // another seed gives the students other luck
   top: RowCount = 10,               // how many rows each ranking may have
+  proposals: List<Text>,            // rank changes of your own, such as "offer CS2 in fall"
 }
 
-Options is cli.Cli { file as "FILE", students as "-n --students" }
+Options is cli.Cli {
+  file as "FILE", students as "-n --students", proposals as "--try CHANGES"
+}
+
+data BadProposal { text: Text, message: Text }
+
+fn parse_proposal(text: Str, degree: Degree) -> List<Change> {
+  change.parse(text, degree) catch mistake { fail BadProposal { text, message: mistake.message } }
+}
 
 fn full_report(options: Options, degree_text: Str) -> Text {
   degree = degree_file.parse(degree_text)
+  proposals = options.proposals.map(text => parse_proposal(text, degree))
   cohort = Cohort { size: options.students, seed: options.seed }
-  sections = [
+  var sections: List<Text> = [
     report.heading(degree, cohort),
     report.time_to_graduate(degree, cohort.graduations(degree)),
-    report.bottlenecks(degree, ranking.bottlenecks(degree, cohort, options.top)),
-    report.best_changes(degree, ranking.best_changes(degree, cohort, options.top)),
   ]
+
+  if proposals.is_empty() {
+    sections.push(report.bottlenecks(degree, ranking.bottlenecks(degree, cohort, options.top)))
+    sections.push(report.best_changes(degree, ranking.best_changes(degree, cohort, options.top)))
+  } else {
+    sections.push(report.proposals(degree, ranking.rank(proposals, degree, cohort)))
+  }
 
   sections.join("\n")
 }
@@ -41,6 +57,7 @@ fn main() -> u8 {
     return match e {
       BadLine(line) => complain(1, "{options.file.text()}:{line.number}: {line.message}")
       Flaw(flaw) => complain(1, "{options.file.text()}: {flaw.message()}")
+      BadProposal(proposal) => complain(1, "--try \"{proposal.text}\": {proposal.message}")
     }
   }
 

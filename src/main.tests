@@ -61,6 +61,30 @@ test "a whole report" with scenarios {
   })
 }
 
+test "ranks the changes that are proposed, even those that don't help" with scenarios {
+  command = `springs --try "allow 2 credits in fall" --try "move A to fall, move B to fall"`
+    + ` --try "offer A in fall"`
+
+  with_tool(() => {
+    expect run_command(command).stdout.ends_with("""
+      Your changes, by semesters saved per student
+
+      change                          now                       saved    +/-  sooner  later
+      offer A in fall                 spring only               2.000  0.000  100.0%   0.0%
+      move A to fall, move B to fall  spring only, spring only  1.000  0.000  100.0%   0.0%
+      allow 2 credits in fall         6 credits                 0.000  0.000    0.0%   0.0%
+
+      """)
+  })
+}
+
+test "a change that makes a circle is rejected" with scenarios {
+  with_tool(() => {
+    expect run_command(`springs --try "require B for A"`)
+      == refusal(1, `--try "require B for A": circular prerequisites: A needs B needs A`)
+  })
+}
+
 test "a degree that nothing delays" with scenarios {
   with_tool(() => {
     expect run_command("smooth -n 1").stdout.ends_with("""

@@ -107,6 +107,10 @@ pub fn best_changes(degree: Degree, outcomes: [Outcome]) -> Text {
   "Changes that would save the most {term_noun(degree)}s per student\n\n{savings(degree, outcomes)}"
 }
 
+pub fn proposals(degree: Degree, outcomes: [Outcome]) -> Text {
+  "Your changes, by {term_noun(degree)}s saved per student\n\n{savings(degree, outcomes)}"
+}
+
 fn savings(degree: Degree, outcomes: [Outcome]) -> Text {
   var rows: List<List<Text>> = [["change", "now", "saved", "+/-", "sooner", "later"]]
   for outcome in outcomes {
@@ -126,9 +130,10 @@ fn savings(degree: Degree, outcomes: [Outcome]) -> Text {
 
 fn what_it_replaces(proposed: Change, degree: Degree) -> Text {
   match proposed {
-    :offer(course, _) | :move(course, _) => when_taught(degree.courses[course], degree)
+    :offer(course, _) | :cancel(course, _) | :move(course, _) =>
+      when_taught(degree.courses[course], degree)
     :allow(_, season) => counted(degree.seasons[season].credit_limit, "credit")
-    :waive(need, course) => if degree.courses[course].needs.has(need) {
+    :waive(need, course) | :demand(need, course) => if degree.courses[course].needs.has(need) {
       "needed"
     } else {
       "not needed"
