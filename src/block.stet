@@ -61,6 +61,39 @@ pub simd fn Block.graduation_terms(edit self, plan: Plan, horizon: Horizon) -> R
   terms
 }
 
+pub data Attempt { course: Size, is_passed: Bool }
+
+// The courses that one student takes in each term. It watches the same steps that
+// `graduation_terms` takes, so the tests can check the rules on what the lanes really do.
+pub fn Block.transcript(
+  edit self,
+  plan: Plan,
+  horizon: Horizon,
+  lane: Size,
+) -> List<List<Attempt>> {
+  require lane < lanes
+
+  term_count = min(Int(@graduation_terms(plan, horizon)[lane]), horizon)
+  @start(plan)
+  var terms = List<List<Attempt>>()
+  for term in 0..term_count {
+    left_before = @attempts_left.map(row => row[lane])
+    @take_courses(plan.timetables[term % plan.timetables.size])
+    _ = @end_term()
+
+    var load = List<Attempt>()
+    for course, row in @attempts_left {
+      if row[lane] == left_before[course] { continue }
+      own = MaskByte.of(course)
+      load.push(Attempt { course, is_passed: (@passed[own.index][lane] & own.bits) != 0 })
+    }
+
+    terms.push(load)
+  }
+
+  terms
+}
+
 inline fn Block.start(edit self, plan: Plan) {
   require plan.exams.size == @usual_exams.size
 

@@ -25,6 +25,34 @@ test "graduation terms match the plain simulation" (
   expect_plain_terms(graduation_terms(degree, seed, first, horizon), degree, seed, first, horizon)
 }
 
+test "a registrar finds nothing wrong with a transcript" (shape: u64, seed: u64, lane: u8) {
+  degree = random_degree(shape)
+  plan = Plan.of(degree)
+  var students = Block.new(plan, seed, 0)
+  transcript = students.transcript(plan, 60, lane)
+
+  var earned = Set<Int>()
+  for term, load in transcript {
+    season = term % degree.seasons.size
+    expect earned.size < degree.courses.size
+    for attempt in load {
+      course = degree.courses[attempt.course]
+      expect course.needs.all(need => earned.has(need))
+      expect not earned.has(attempt.course)
+      expect course.taught.has(season)
+    }
+
+    expect load.sum(attempt => Int(degree.courses[attempt.course].credits))
+      <= degree.seasons[season].credit_limit
+    for attempt in load {
+      if attempt.is_passed { earned.add(attempt.course) }
+    }
+  }
+
+  graduation_term = if earned.size == degree.courses.size { transcript.size } else { 61 }
+  expect students.graduation_terms(plan, 60)[lane] == graduation_term
+}
+
 test "a block that has been used gives the same terms as a new one" (shape: u64, seed: u64) {
   degree = random_degree(shape)
   var courses = copy degree.courses

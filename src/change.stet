@@ -46,6 +46,10 @@ pub fn Change.describe(self, degree: Degree) -> Text {
   }
 }
 
+pub fn describe_all(changes: [Change], degree: Degree) -> Text {
+  changes.map(change => change.describe(degree)).join(", ")
+}
+
 pub fn percent_text(rate: PassRate) -> Text { "{rate.text().without_trailing_zeros()}%" }
 
 const forms = [

@@ -15,7 +15,7 @@ fn expect_like_edit(proposal: Str, before: Str, after: Str) {
   degree = degree_file.parse(original)
   changes = parse(proposal, degree)
   expect apply(changes, degree) == degree_file.parse(original.replace(before, after))
-  expect changes.map(change => change.describe(degree)).join(", ") == proposal
+  expect describe_all(changes, degree) == proposal
 }
 
 test "each change is like an edit of the file" {

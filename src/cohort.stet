@@ -1,6 +1,6 @@
 // Sends a whole cohort of students through a degree, a block at a time and on all cores.
 import parallel
-import ./block { Block, Horizon }
+import ./block { Attempt, Block, Horizon }
 import ./change { Change }
 import ./degree { Degree }
 import ./luck { lanes }
@@ -26,6 +26,14 @@ fn Cohort.block(self, index: Int, usual: Plan) -> Block {
 
 // The last block may have spare lanes, which mustn't be counted.
 fn Cohort.students_in_block(self, index: Int) -> Int { min(@size - index * lanes, lanes) }
+
+pub fn Cohort.transcript(self, degree: Degree, student: Size) -> List<List<Attempt>> {
+  require student < @size
+
+  plan = Plan.of(degree)
+  var students = @block(student / lanes, plan)
+  students.transcript(plan, @horizon, student % lanes)
+}
 
 // How many students graduate in each term, counting from 1. The last count, one past the horizon,
 // is of those who haven't graduated.

@@ -16,6 +16,13 @@ test "each student is counted once, in the plain simulation's term" (
   expect Cohort { size, seed, horizon: 20 }.graduations(degree).by_term == expected
 }
 
+test "a transcript is of the student who was asked for" (shape: u64, seed: u64) {
+  degree = random_degree(shape)
+  student = each(0, 255, 256, 3_999_999_999)
+  expect Cohort { size: 4_000_000_000, seed, horizon: 30 }.transcript(degree, student).size
+    == min(Model.new(degree).graduation_term(seed, student, 30), 30)
+}
+
 test "a yearly course that half fail takes as long as probability says" {
   // It takes two attempts on average, and so four terms. The standard error here is 0.02.
   degree = degree_file.parse("term fall 3\nterm spring 3\ncourse A 3 50% spring")

@@ -15,6 +15,7 @@ data Options {
   seed: u64 = 1,                    // another seed gives the students other luck
   top: RowCount = 10,               // how many rows each ranking may have
   proposals: List<Text>,            // rank changes of your own, such as "offer CS2 in fall"
+  student: StudentCount?,           // show one student's transcript in place of the report
 }
 
 Options is cli.Cli {
@@ -27,9 +28,32 @@ fn parse_proposal(text: Str, degree: Degree) -> List<Change> {
   change.parse(text, degree) catch mistake { fail BadProposal { text, message: mistake.message } }
 }
 
-fn full_report(options: Options, degree_text: Str) -> Text {
+fn answer(options: Options, degree_text: Str) -> Text {
   degree = degree_file.parse(degree_text)
   proposals = options.proposals.map(text => parse_proposal(text, degree))
+  match options.student {
+    some(number) => transcripts(number, options.seed, degree, proposals)
+    none => full_report(options, degree, proposals)
+  }
+}
+
+// A student's luck doesn't depend on the cohort's size, so any cohort that has them will do.
+fn transcripts(number: StudentCount, seed: u64, degree: Degree, proposals: [List<Change>]) -> Text {
+  cohort = Cohort { size: number, seed }
+  var sections = List<Text>()
+  sections.push(
+    report.transcript("Student {number}", degree, cohort.transcript(degree, number - 1))
+  )
+  for changes in proposals {
+    changed = change.apply(changes, degree)
+    title = "With \"{change.describe_all(changes, degree)}\", student {number}"
+    sections.push(report.transcript(title, changed, cohort.transcript(changed, number - 1)))
+  }
+
+  sections.join("\n")
+}
+
+fn full_report(options: Options, degree: Degree, proposals: [List<Change>]) -> Text {
   cohort = Cohort { size: options.students, seed: options.seed }
   var sections: List<Text> = [
     report.heading(degree, cohort),
@@ -53,7 +77,7 @@ fn complain(exit_code: u8, message: Str) -> u8 {
 fn main() -> u8 {
   options = cli.read<Options>("degreepath") catch e { return cli.report(e) }
   degree_text = io.read_text(options.file.path()) catch e { return complain(2, "{e}") }
-  output = full_report(options, degree_text) catch e {
+  output = answer(options, degree_text) catch e {
     return match e {
       BadLine(line) => complain(1, "{options.file.text()}:{line.number}: {line.message}")
       Flaw(flaw) => complain(1, "{options.file.text()}: {flaw.message()}")

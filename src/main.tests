@@ -78,6 +78,30 @@ test "ranks the changes that are proposed, even those that don't help" with scen
   })
 }
 
+test "a student's transcript, with and without a change" with scenarios {
+  expected = """
+    Student 7 graduates after 4 semesters
+
+    year  term    earned  courses
+       1  fall         0  -
+       1  spring       3  A
+       2  fall         3  -
+       2  spring       6  B
+
+    With "offer A in fall", student 7 graduates after 2 semesters
+
+    year  term    earned  courses
+       1  fall         3  A
+       1  spring       6  B
+
+    """
+
+  with_tool(() => {
+    expect run_command(`springs --student 7 --try "offer A in fall"`)
+      == CommandResult { stdout: expected }
+  })
+}
+
 test "a change that makes a circle is rejected" with scenarios {
   with_tool(() => {
     expect run_command(`springs --try "require B for A"`)

@@ -1,5 +1,6 @@
 // Words the results for a department to read.
 import unicode
+import ./block { Attempt }
 import ./change { Change, percent_text }
 import ./cohort { Cohort, Graduations }
 import ./degree { Course, Degree }
@@ -116,7 +117,7 @@ fn savings(degree: Degree, outcomes: [Outcome]) -> Text {
   for outcome in outcomes {
     saving = outcome.saving
     rows.push([
-      outcome.changes.map(each_change => each_change.describe(degree)).join(", "),
+      change.describe_all(outcome.changes, degree),
       outcome.changes.map(each_change => what_it_replaces(each_change, degree)).join(", "),
       mean_text(saving),
       margin_text(saving),
@@ -145,4 +146,32 @@ fn what_it_replaces(proposed: Change, degree: Degree) -> Text {
 fn when_taught(course: Course, degree: Degree) -> Text {
   if course.taught.size == degree.seasons.size { return "every term" }
   "{course.taught.map(season => degree.seasons[season].name).join(" and ")} only"
+}
+
+pub fn transcript(title: Str, degree: Degree, terms: [List<Attempt>]) -> Text {
+  var rows: List<List<Text>> = [["year", "term", "earned", "courses"]], earned = 0, passes = 0
+  for term, load in terms {
+    var codes = List<Text>()
+    for attempt in load {
+      course = degree.courses[attempt.course]
+      if attempt.is_passed {
+        codes.push(course.code)
+        earned += course.credits
+        passes += 1
+      } else {
+        codes.push("{course.code} (failed)")
+      }
+    }
+
+    rows.push([
+      "{term / degree.seasons.size + 1}",
+      degree.seasons[term % degree.seasons.size].name,
+      "{earned}",
+      if codes.is_empty() { "-" } else { codes.join(", ") },
+    ])
+  }
+
+  result = if passes == degree.courses.size { "graduates" } else { "hasn't graduated" }
+  columns = unicode.format_table(rows, [:right, :left, :right])
+  "{title} {result} after {counted(terms.size, term_noun(degree))}\n\n{columns}"
 }

@@ -31,3 +31,15 @@ test "students who never graduate aren't hidden" {
 
     """
 }
+
+test "a failed course earns nothing" {
+  terms: List<List<Attempt>> = [[], [Attempt { course: 0, is_passed: false }]]
+  expect transcript("Student 1", one_course(), terms) == """
+    Student 1 hasn't graduated after 2 semesters
+
+    year  term    earned  courses
+       1  fall         0  -
+       1  spring       0  A (failed)
+
+    """
+}
