@@ -25,6 +25,14 @@ test "graduation terms match the plain simulation" (
   expect_plain_terms(graduation_terms(degree, seed, first, horizon), degree, seed, first, horizon)
 }
 
+const sample: [u8] = embed "../samples/computing.txt"
+
+test "the sample degree matches the plain simulation" {
+  degree = degree_file.parse(sample.utf8_lossy())
+  first = u32(each(0, 256))
+  expect_plain_terms(graduation_terms(degree, 1, first, 254), degree, 1, first, 254)
+}
+
 test "a registrar finds nothing wrong with a transcript" (shape: u64, seed: u64, lane: u8) {
   degree = random_degree(shape)
   plan = Plan.of(degree)

@@ -1,6 +1,9 @@
 // These tests run the real main on a simulated machine.
 import server/scenarios { CommandResult, run_command, start_command }
 
+const sample: [u8] = embed "../samples/computing.txt"
+const sample_report: [u8] = embed "../test/computing.out"
+
 // Nobody fails, so the results can be worked out by hand. B waits a year for its second spring.
 const two_springs = """
   term fall 6
@@ -128,6 +131,14 @@ test "a bad degree exits with 1, and a bad command line with 2" with scenarios {
     expect run_command("springs -n 0").exit_code == 2
     expect run_command("springs --top 0").exit_code == 2
     expect run_command("--help").stdout.contains("usage")
+  })
+}
+
+// Tests run one lane at a time. test/run.sh expects this same report from the built program.
+test "the sample's report" with scenarios {
+  set_time_limit(120s)
+  scenarios.run(main, autostart: false, files: [("sample", sample)], () => {
+    expect run_command("sample -n 300 --top 3").stdout.bytes == sample_report
   })
 }
 

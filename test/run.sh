@@ -18,9 +18,12 @@ expect_text() {
   grep -qF -- "$2" "$1" || { echo "expected '$2' in $1, but got: $(cat "$1")"; exit 1; }
 }
 
-sample=$(dirname "$0")/../samples/computing.txt
-expect_exit 0 "$PROGRAM" "$sample"
-expect_text out '36 courses, 120 credits. Simulated 10,000 students with seed 1.'
+here=$(dirname "$0")
+sample=$here/../samples/computing.txt
+
+# src/main.tests expects the same report from code that runs one lane at a time.
+expect_exit 0 "$PROGRAM" "$sample" -n 300 --top 3
+diff "$here/computing.out" out
 
 sed 's/^course  Programming1 .*/& needs Capstone2/' "$sample" > circular
 expect_exit 1 "$PROGRAM" circular

@@ -1,0 +1,30 @@
+#!/bin/sh
+# Runs the built program, $PROGRAM, on more students and courses than a department has. The default
+# sizes suit a build that isn't optimized, and slow/huge.sh raises them.
+set -eu
+
+students=${STUDENTS:-20000}
+chain_length=${CHAIN_LENGTH:-30}
+
+sample=$(dirname "$0")/../samples/computing.txt
+"$PROGRAM" "$sample" -n "$students" > out
+grep -A1 '^course ' out | grep -q '^Systems '
+grep -q '^offer Systems in fall  *spring only  *0\.5' out
+
+# The cores share the work differently in each run, which mustn't show.
+"$PROGRAM" "$sample" -n "$students" | diff out -
+
+# Five chains of courses. Nobody fails, and only the first chain waits for springs, so the best
+# change cuts that one in the middle.
+awk -v count=$((5 * chain_length)) 'BEGIN {
+  print "term fall 255"
+  print "term spring 255"
+  for (i = 0; i < count; i++) {
+    taught = i % 5 ? "fall spring" : "spring"
+    print "course C" i, "3 100%", taught, (i < 5 ? "" : "needs C" (i - 5))
+  }
+}' > chains
+"$PROGRAM" chains -n 1000 > out
+middle=$((5 * chain_length / 2))
+grep -q "^Mean $((2 * chain_length))\.00 semesters" out
+grep -A1 '^change ' out | grep -q "^waive C$((middle - 5)) for C$middle  *needed  *$chain_length\.000 "
