@@ -109,7 +109,7 @@ fn Cohort.compare(self, usual: Plan, plans: [Plan]) -> List<Saving> {
       before = students.graduation_terms(usual, @horizon)
       for at, plan in plans {
         after = students.graduation_terms(plan, @horizon)
-        savings[at].add(Saving.of(before[..count], after[..count]))
+        savings[at].add(Saving.of(before[..count], after[..count], @horizon))
       }
     },
     (edit savings, take part) => {

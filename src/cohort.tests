@@ -44,9 +44,8 @@ test "savings match the plain simulation of both degrees" (shape: u64, seed: u64
 
   plain = Model.new(degree)
   plain_changed = Model.new(change.apply(changes, degree))
-  gains = List.filled_by(270, student => {
-    plain.graduation_term(seed, student, 30) - plain_changed.graduation_term(seed, student, 30)
-  })
+  after = List.filled_by(270, student => plain_changed.graduation_term(seed, student, 30))
+  gains = List.filled_by(270, student => plain.graduation_term(seed, student, 30) - after[student])
 
   expected = Saving {
     students: 270,
@@ -54,6 +53,7 @@ test "savings match the plain simulation of both degrees" (shape: u64, seed: u64
     squares: gains.sum(gain => gain * gain),
     sooner: gains.count(gain => gain > 0),
     later: gains.count(gain => gain < 0),
+    unfinished: after.count(term => term == 31),
   }
 
   expect Cohort { size: 270, seed, horizon: 30 }.savings(degree, [changes]) == [expected]
@@ -68,8 +68,9 @@ test "a change that changes nothing moves no student" (shape: u64, seed: u64) {
     [:pass(1, 0), :pass(course.pass_rate, 0)],
   ]
 
-  savings = Cohort { size: 100, seed, horizon: 30 }.savings(degree, proposals)
-  expect savings == List.filled(3, Saving { students: 100 })
+  cohort = Cohort { size: 100, seed, horizon: 30 }
+  unfinished = cohort.graduations(degree).unfinished()
+  expect cohort.savings(degree, proposals) == List.filled(3, Saving { students: 100, unfinished })
 }
 
 test "students keep their luck when a course moves to another term" (seed: u64) {

@@ -105,6 +105,14 @@ test "a student's transcript, with and without a change" with scenarios {
   })
 }
 
+test "a change that outlasts the simulation says so" with scenarios {
+  with_tool(() => {
+    expect run_command(`springs -n 3 --try "pass 0.01% in A"`).stdout.ends_with(
+      "With \"pass 0.01% in A\", 3 students hadn't graduated when the simulation stopped.\n"
+    )
+  })
+}
+
 test "a change that makes a circle is rejected" with scenarios {
   with_tool(() => {
     expect run_command(`springs --try "require B for A"`)

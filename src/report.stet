@@ -109,7 +109,16 @@ pub fn best_changes(degree: Degree, outcomes: [Outcome]) -> Text {
 }
 
 pub fn proposals(degree: Degree, outcomes: [Outcome]) -> Text {
-  "Your changes, by {term_noun(degree)}s saved per student\n\n{savings(degree, outcomes)}"
+  var text =
+    "Your changes, by {term_noun(degree)}s saved per student\n\n{savings(degree, outcomes)}"
+  for outcome in outcomes {
+    if outcome.saving.unfinished == 0 { continue }
+    proposal = change.describe_all(outcome.changes, degree)
+    students = counted(outcome.saving.unfinished, "student")
+    text.add("With \"{proposal}\", {students} hadn't graduated when the simulation stopped.\n")
+  }
+
+  text
 }
 
 fn savings(degree: Degree, outcomes: [Outcome]) -> Text {

@@ -1,4 +1,5 @@
 // What a change does to the same students' graduation terms.
+import ./block { Horizon }
 import ./luck { lanes }
 
 // A student's gain is how many terms sooner they graduate, and is negative if they're later. These
@@ -9,22 +10,24 @@ pub data Saving {
   squares: Int = 0,  // The sum of their squares.
   sooner: Int = 0,
   later: Int = 0,
+  unfinished: Int = 0,  // Those who are still studying at the horizon, with the change.
 }
 
 // Takes each student's graduation term without the change, and with it.
-pub simd fn Saving.of(before: [u8], after: [u8]) -> Saving {
+pub simd fn Saving.of(before: [u8], after: [u8], horizon: Horizon) -> Saving {
   require before.size == after.size, before.size <= lanes
 
-  var terms: i32 = 0, squares: i32 = 0, sooner: i32 = 0, later: i32 = 0
+  var terms: i32 = 0, squares: i32 = 0, sooner: i32 = 0, later: i32 = 0, unfinished: i32 = 0
   for k in 0..before.size {
     gain = i32(before[k]) - i32(after[k])
     terms += gain
     squares += gain * gain
     sooner += i32(gain > 0)
     later += i32(gain < 0)
+    unfinished += i32(after[k] > u8(horizon))
   }
 
-  Saving { students: before.size, terms, squares, sooner, later }
+  Saving { students: before.size, terms, squares, sooner, later, unfinished }
 }
 
 pub fn Saving.add(edit self, other: Saving) {
@@ -33,6 +36,7 @@ pub fn Saving.add(edit self, other: Saving) {
   @squares += other.squares
   @sooner += other.sooner
   @later += other.later
+  @unfinished += other.unfinished
 }
 
 pub fn Saving.mean(self) -> F64 { F64(@terms) / F64(@students) }

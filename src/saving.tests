@@ -1,5 +1,5 @@
 test "sums up gains of 2, 0, -1 and 3" {
-  saving = Saving.of([10, 8, 8, 12], [8, 8, 9, 9])
+  saving = Saving.of([10, 8, 8, 12], [8, 8, 9, 9], 254)
   expect saving == Saving { students: 4, terms: 4, squares: 14, sooner: 2, later: 1 }
   expect saving.mean() == 1.0
 
@@ -8,7 +8,11 @@ test "sums up gains of 2, 0, -1 and 3" {
 }
 
 test "the largest gains and losses" {
-  expect Saving.of([255; lanes], [1; lanes]).mean() == 254.0
-  expect Saving.of([1; lanes], [255; lanes]).margin() == 0.0
-  expect Saving.of([255], [1]).margin() is none
+  expect Saving.of([255; lanes], [1; lanes], 254).mean() == 254.0
+  expect Saving.of([1; lanes], [255; lanes], 254).margin() == 0.0
+  expect Saving.of([255], [1], 254).margin() is none
+}
+
+test "a student who graduates at the horizon has finished" {
+  expect Saving.of([9, 9, 11], [10, 11, 9], 10).unfinished == 1
 }
