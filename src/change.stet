@@ -16,6 +16,8 @@ pub type Change =
 pub fn apply(changes: [Change], degree: Degree) -> Degree {
   var seasons = copy degree.seasons, courses = copy degree.courses
   for change in changes { change.make(edit seasons, edit courses) }
+
+  // allow(slow-guard): the check is one pass over the courses, as building the degree is.
   Degree.new(seasons, courses)
 }
 

@@ -32,6 +32,7 @@ pub fn parse(text: Str) -> Degree {
     }
   })
 
+  // allow(slow-guard): the check is one pass over the courses, as building the degree is.
   Degree.new(seasons, courses)
 }
 
