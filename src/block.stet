@@ -1,63 +1,90 @@
-// Sends a block of students through a degree, one in each SIMD lane.
-import ./luck { Exam, Row, lanes }
-import ./plan { MaskByte, Offering, Plan, Timetable }
+// Sends a block of students through a degree, one in each one-bit SIMD lane.
+import masks
+import ./luck
+import ./plan { Offering, Page, Plan, Timetable, page_size }
+import ./row { Counts, Lane, Row, Vector, nobody, spread, vector, vectors }
 
 // How many terms a student is followed for. One more than this stands for not having graduated.
-pub type Horizon = Int where 1 <= it < luck.max_attempts
+pub type Horizon = Int where 1 <= it <= luck.max_failures
 
-// The same students can be sent through any number of versions of one degree.
 pub type Block {
-  seed: u64,
-  first_student: u32,
+  term: Size = 0,  // How many have ended.
 
-  // For each course, as in the plan that the block was made for. Most changes to a degree leave its
-  // exams alone, so these results are drawn just once.
-  usual_exams: List<Exam>,
-  usual_attempts: List<Row>,
+  // For each course, the mask of students who haven't passed it. The spare rows that a plan's
+  // prerequisites may name come after those.
+  to_pass: List<Row>,
+  classes: List<Class>,
+  long_waits: List<LongWait> = [],
 
-  // For each course, the attempts until each student passes it.
-  attempts_left: List<Row>,
+  // The last term in which each student took a course, counting from 1.
+  last_terms: Counts = Counts {},
 
-  // Each student's mask of passed courses, with a row for each byte. The bits beyond the last
-  // course are set, so a graduate's mask is all ones.
-  passed: List<Row>,
-
-  // The same with this term's results, which don't count as prerequisites until it has ended.
-  passed_by_term_end: List<Row>,
-
-  // These two masks let a term skip the courses that no student in the block can take.
-  passed_by_anyone: List<u8>,
-  passed_by_everyone: List<u8>,
+  // For each page of the plan, the offerings that someone may still have to pass.
+  pending: List<u64> = [],
 }
 
-pub fn Block.new(usual: Plan, seed: u64, first_student: u32) -> Block {
-  mask_size = usual.exams.size.ceil_div(8)
-  usual_attempts = usual.exams.map(exam => exam.attempts_needed(seed, first_student))
+type Class {
+  // `to_pass` with this term's results, which don't count as prerequisites until it has ended.
+  to_pass_next: Row = nobody,
+
+  // The low digits of how many more times each student will fail. Borrowing from beyond is a pass.
+  failures: [Row; 3] = [nobody; 3],
+}
+
+// The high digits, for the rare course that someone in the block fails eight times or more.
+type LongWait { course: Size, eights: [Row; 5], students: Row }
+
+pub fn Block.new(course_count: Size) -> Block {
   Block {
-    seed,
-    first_student,
-    usual_exams: usual.exams,
-    usual_attempts,
-    attempts_left: usual_attempts,
-    passed: List.filled(mask_size, [u8(0); lanes]),
-    passed_by_term_end: List.filled(mask_size, [u8(0); lanes]),
-    passed_by_anyone: List.filled(mask_size, u8(0)),
-    passed_by_everyone: List.filled(mask_size, u8(0)),
+    to_pass: List.filled(course_count + plan.spare_rows, nobody),
+    classes: List.filled(course_count, Class {}),
   }
 }
 
-// The term in which each student passes their last course, counting from 1.
-pub simd fn Block.graduation_terms(edit self, plan: Plan, horizon: Horizon) -> Row {
-  @start(plan)
-  var terms = [u8(1); lanes], season: Size = 0
-  for _ in 0..horizon {
-    @take_courses(plan.timetables[season])
-    passed_all = @end_term()
-    if @passed_by_everyone.all(byte => byte == 0xff) { break }
-    for k in 0..lanes { terms[k] +%= u8(passed_all[k] != 0xff) }
-    season = if season + 1 == plan.timetables.size { 0 } else { season + 1 }
-  }
+// Begins again with students in these lanes. Every course's failures have to be set afterward.
+pub fn Block.restart(edit self, students: Row) {
+  @term = 0
+  @to_pass[..@classes.size].fill(students)
+  @long_waits.clear()
+  @last_terms = Counts {}
+}
 
+// Says how often each student will fail a course that nobody has taken yet.
+pub inline fn Block.set_failures(edit self, course: Size, failures: Counts) {
+  for place in 0..3 { @classes[course].failures[place] = failures.digits[place] }
+  @long_waits.retain(wait => wait.course != course)
+  students = failures.over(7)
+  if students.is_empty() { return }
+
+  var eights = [nobody; 5]
+  for place in 0..5 { eights[place] = failures.digits[3 + place] }
+  @long_waits.push(LongWait { course, eights, students })
+}
+
+// Takes up where another block of the same size has got to.
+pub simd fn Block.copy_from(edit self, other: Block) {
+  @term = other.term
+  @long_waits.clear()
+  @long_waits.extend(other.long_waits)
+  @last_terms = other.last_terms
+  for course, class in other.classes {
+    for v in 0..vectors {
+      @to_pass[course].bits[v] = vector(k => other.to_pass[course].bits[v][k])
+      for place in 0..3 {
+        @classes[course].failures[place].bits[v] = vector(k => class.failures[place].bits[v][k])
+      }
+    }
+  }
+}
+
+// Runs the remaining terms, and returns the one in which each student passes their last course,
+// counting from 1. An empty lane has 0.
+pub simd fn Block.graduation_terms(edit self, plan: Plan, horizon: Horizon) -> Counts {
+  if @run_until(horizon, plan) { return @last_terms }
+
+  var unfinished = nobody, terms = @last_terms
+  for students in @to_pass[..@classes.size] { unfinished = unfinished.either(students) }
+  terms.raise(unfinished, u8(horizon + 1))
   terms
 }
 
@@ -69,23 +96,20 @@ pub fn Block.transcript(
   edit self,
   plan: Plan,
   horizon: Horizon,
-  lane: Size,
+  lane: Lane,
 ) -> List<List<Attempt>> {
-  require lane < lanes
-
-  term_count = min(Int(@graduation_terms(plan, horizon)[lane]), horizon)
-  @start(plan)
   var terms = List<List<Attempt>>()
-  for term in 0..term_count {
-    left_before = @attempts_left.map(row => row[lane])
-    @take_courses(plan.timetables[term % plan.timetables.size])
-    _ = @end_term()
+  for term in 1..=horizon {
+    if not @to_pass[..@classes.size].any(students => students.has(lane)) { break }
+
+    // Each attempt flips the lowest digit.
+    before = @classes.map(class => class.failures[0].has(lane))
+    _ = @run_until(term, plan)
 
     var load = List<Attempt>()
-    for course, row in @attempts_left {
-      if row[lane] == left_before[course] { continue }
-      own = MaskByte.of(course)
-      load.push(Attempt { course, is_passed: (@passed[own.index][lane] & own.bits) != 0 })
+    for course, class in @classes {
+      if class.failures[0].has(lane) == before[course] { continue }
+      load.push(Attempt { course, is_passed: not @to_pass[course].has(lane) })
     }
 
     terms.push(load)
@@ -94,92 +118,194 @@ pub fn Block.transcript(
   terms
 }
 
-inline fn Block.start(edit self, plan: Plan) {
-  require plan.exams.size == @usual_exams.size
+// Runs until `end` terms have ended, or returns true as soon as it sees that everyone has
+// graduated. Each digit of the credits and of their limits costs instructions, so it leaves out
+// those that the plan doesn't use.
+pub fn Block.run_until(edit self, end: Size, plan: Plan) -> Bool {
+  if plan.most_credits < 2 and plan.highest_limit < 8 {
+    @run<1, 3>(end, plan)
+  } else if plan.most_credits < 8 and plan.highest_limit < 32 {
+    @run<3, 5>(end, plan)
+  } else if plan.most_credits < 16 and plan.highest_limit < 64 {
+    @run<4, 6>(end, plan)
+  } else {
+    @run<8, 8>(end, plan)
+  }
+}
 
-  for course, exam in plan.exams {
-    @attempts_left[course] = if exam == @usual_exams[course] {
-      @usual_attempts[course]
-    } else {
-      exam.attempts_needed(@seed, @first_student)
+simd fn Block.run<credit_digits, room_digits>(edit self, end: Size, plan: Plan) -> Bool {
+  @pending.clear()
+  @pending.grow_to(plan.pages.size, u64.max_value())
+  for wait in @long_waits { @classes[wait.course].to_pass_next = @to_pass[wait.course] }
+
+  var courses_left = @classes.size, season = @term % plan.timetables.size
+  while @term < end and courses_left > 0 {
+    timetable = plan.timetables[season]
+    busy = @take_courses<credit_digits, room_digits>(timetable, plan.pages)
+    for edit wait in @long_waits {
+      wait.hold_back(@to_pass[wait.course], edit @classes[wait.course].to_pass_next)
     }
+
+    courses_left -= @end_term(timetable, plan.pages)
+    @last_terms.raise(busy, u8(@term))
+    season = if season + 1 == plan.timetables.size { 0 } else { season + 1 }
   }
 
-  for index in 0..@passed.size {
-    padding = u8.wrap(0xff << min(plan.exams.size - 8 * index, 8))
-    @passed[index] = [padding; lanes]
-    @passed_by_term_end[index] = [padding; lanes]
-    @passed_by_anyone[index] = padding
-    @passed_by_everyone[index] = padding
+  courses_left == 0
+}
+
+inline fn for_each_offering(page: Page, chosen: u64, visit: fn(Offering)) {
+  offerings = page.offerings[..]
+  var left = chosen
+  while left != 0 {
+    visit(offerings[masks.first_set_bit(left)])
+    left = masks.clear_first_set_bit(left)
   }
+}
+
+// Each number of credits, with a word of ones or zeros for each digit.
+const credit_words: [[u64; 8]; 256] = spread_all()
+
+fn spread_all() -> [[u64; 8]; 256] {
+  var words = [[u64(0); 8]; 256]
+  for credits in 0..256 { words[credits] = vector(place => spread(u8(credits), place)) }
+  words
 }
 
 // Each student goes down the timetable, and takes every course that they may and have room for.
-inline fn Block.take_courses(edit self, timetable: Timetable) {
-  var room = [timetable.credit_limit; lanes]
-  for offering in timetable.offerings {
-    own = MaskByte.of(offering.course)
-    if (own.bits & @passed_by_everyone[own.index]) != 0 { continue }
-    if offering.needs.any(need => (need.bits & ~@passed_by_anyone[need.index]) != 0) { continue }
-
-    enroll(
-      offering.credits,
-      own.bits,
-      obstacles(offering, @passed),
-      edit room,
-      edit @attempts_left[offering.course],
-      edit @passed_by_term_end[own.index],
-    )
-  }
-}
-
-// Is zero for each student who has passed the course's prerequisites, and not the course itself.
-inline fn obstacles(offering: Offering, passed: [Row]) -> Row {
-  own = MaskByte.of(offering.course)
-  var found = passed[own.index]
-  for k in 0..lanes { found[k] &= own.bits }
-  for need in offering.needs {
-    row = passed[need.index]
-    for k in 0..lanes { found[k] |= need.bits & ~row[k] }
+// Returns those who took any.
+inline fn Block.take_courses<credit_digits, room_digits>(
+  edit self,
+  timetable: Timetable,
+  pages: [Page],
+) -> Row {
+  var room = [[[u64(0); 8]; room_digits]; vectors], busy = [[u64(0); 8]; vectors]
+  for v in 0..vectors {
+    for place in 0..room_digits {
+      room[v][place] = [credit_words[timetable.credit_limit][place]; 8]
+    }
   }
 
-  found
-}
-
-// The subtractions never wrap, since a student who has no attempts left has passed the course.
-inline fn enroll(
-  credits: u8,
-  course_bit: u8,
-  blocked: Row,
-  edit room: Row,
-  edit attempts_left: Row,
-  edit passed: Row,
-) {
-  for k in 0..lanes {
-    is_taken = (blocked[k] == 0) & (room[k] >= credits)
-    room[k] = if is_taken { room[k] -% credits } else { room[k] }
-    left = if is_taken { attempts_left[k] -% 1 } else { attempts_left[k] }
-    attempts_left[k] = left
-    passed[k] |= if left == 0 { course_bit } else { 0 }
-  }
-}
-
-// Makes the term's results count. The result is 0xff for each student who has passed everything.
-inline fn Block.end_term(edit self) -> Row {
-  var passed_all = [u8(0xff); lanes]
-  for index in 0..@passed.size {
-    row = @passed_by_term_end[index]
-    var by_anyone: u8 = 0, by_everyone: u8 = 0xff
-    for k in 0..lanes {
-      passed_all[k] &= row[k]
-      by_anyone |= row[k]
-      by_everyone &= row[k]
+  edit to_pass = @to_pass[..]
+  edit classes = @classes[..]
+  for at in timetable.first_page..timetable.end_page {
+    page = pages[at]
+    open = @pending[at] & page.reachable(u8(@term))
+    for join in page.joins {
+      if (open & join.offering) == 0 { continue }
+      var lacking = nobody
+      for need in join.needs { lacking = lacking.either(to_pass[need]) }
+      to_pass[join.row] = lacking
     }
 
-    @passed[index] = row
-    @passed_by_anyone[index] = by_anyone
-    @passed_by_everyone[index] = by_everyone
+    for_each_offering(page, open, offering => {
+      course = Int(offering.course)
+      (a, b, c) = (Int(offering.needs[0]), Int(offering.needs[1]), Int(offering.needs[2]))
+      lacking = Row.of_words((v, k) => {
+        to_pass[a].bits[v][k] | to_pass[b].bits[v][k] | to_pass[c].bits[v][k]
+      })
+
+      var credits = [[u64(0); 8]; credit_digits]
+      for place in 0..credit_digits { credits[place] = [credit_words[offering.credits][place]; 8] }
+
+      edit class = classes[course]
+      for v in 0..vectors {
+        wanting = to_pass[course].bits[v]
+        eligible = vector(k => wanting[k] & ~lacking.bits[v][k])
+        taking = take_room<credit_digits, room_digits>(eligible, credits, edit room[v])
+        busy[v] = vector(k => busy[v][k] | taking[k])
+
+        // A digit borrows from the next if it goes from 0 to 1.
+        (ones, twos, fours) =
+          (class.failures[0].bits[v], class.failures[1].bits[v], class.failures[2].bits[v])
+        new_twos = vector(k => twos[k] ^ (taking[k] & ~ones[k]))
+        new_fours = vector(k => fours[k] ^ (new_twos[k] & ~twos[k]))
+        class.failures[0].bits[v] = vector(k => ones[k] ^ taking[k])
+        class.failures[1].bits[v] = new_twos
+        class.failures[2].bits[v] = new_fours
+        class.to_pass_next.bits[v] = vector(k => wanting[k] ^ (new_fours[k] & ~fours[k]))
+      }
+    })
   }
 
-  passed_all
+  Row { bits: busy }
+}
+
+// Returns the eligible students who have room for the credits, and subtracts those from their room.
+inline fn take_room<credit_digits, room_digits>(
+  eligible: Vector,
+  credits: [Vector; credit_digits],
+  edit room: [Vector; room_digits],
+) -> Vector {
+  before = room
+  var flips = credits
+  var borrow = vector(k => credits[0][k] & ~before[0][k])
+  for place in 1..credit_digits {
+    flip = vector(k => credits[place][k] ^ borrow[k])
+    borrow = vector(k => (flip[k] & ~before[place][k]) | (~flip[k] & credits[place][k]))
+    flips[place] = flip
+  }
+
+  var fits = vector(k => ~borrow[k])
+  for place in credit_digits..room_digits { fits = vector(k => fits[k] | before[place][k]) }
+  taking = vector(k => eligible[k] & fits[k])
+
+  for place in 0..credit_digits {
+    room[place] = vector(k => before[place][k] ^ (taking[k] & flips[place][k]))
+  }
+
+  borrow = vector(k => taking[k] & borrow[k])
+  for place in credit_digits..room_digits {
+    room[place] = vector(k => before[place][k] ^ borrow[k])
+    borrow = vector(k => room[place][k] & ~before[place][k])
+  }
+
+  taking
+}
+
+// A student whose low digits have run out hasn't passed if there are eights left to borrow.
+inline fn LongWait.hold_back(edit self, to_pass: Row, edit to_pass_next: Row) {
+  var borrow = to_pass.without(to_pass_next).both(@students)
+  if borrow.is_empty() { return }
+
+  to_pass_next = to_pass_next.either(borrow)
+  @students = nobody
+  for edit digit in @eights {
+    digit = digit.xor(borrow)
+    borrow = borrow.both(digit)
+    @students = @students.either(digit)
+  }
+}
+
+// Makes the term's results count. Returns how many courses it found that everyone has now passed.
+inline fn Block.end_term(edit self, timetable: Timetable, pages: [Page]) -> Int {
+  var finished = 0
+  edit to_pass = @to_pass[..]
+  classes = @classes[..]
+  for at in timetable.first_page..timetable.end_page {
+    page = pages[at]
+    for_each_offering(page, @pending[at] & page.reachable(u8(@term)), offering => {
+      course = Int(offering.course)
+      left = Row.of_words((v, k) => classes[course].to_pass_next.bits[v][k])
+      for v in 0..vectors { to_pass[course].bits[v] = left.bits[v] }
+      if left.is_empty() {
+        finished += 1
+        close(offering, pages, edit @pending)
+      }
+    })
+  }
+
+  @term += 1
+  finished
+}
+
+// Drops all of a course's offerings, of which a page has one at most.
+inline fn close(offering: Offering, pages: [Page], edit pending: [u64]) {
+  var next = offering.next
+  for _ in 0..pages.size {
+    (page, slot) = (Int(next) / page_size, Int(next) % page_size)
+    pending[page] &= ~(u64(1) << slot)
+    next = pages[page].offerings[slot].next
+    if next == offering.next { return }
+  }
 }

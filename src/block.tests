@@ -1,14 +1,39 @@
 import ./degree { Degree }
 import ./degree_file
+import ./luck { Exam }
 import ./model { Model, random_degree }
+import ./row { everyone, lanes }
 
-fn graduation_terms(degree: Degree, seed: u64, first_student: u32, horizon: Horizon) -> Row {
-  plan = Plan.of(degree)
-  var students = Block.new(plan, seed, first_student)
-  students.graduation_terms(plan, horizon)
+fn enroll(edit students: Block, degree: Degree, seed: u64, first_student: u32) {
+  students.restart(everyone)
+  for at, course in degree.courses {
+    students.set_failures(at, Exam.of(course).failures(seed, first_student))
+  }
 }
 
-fn expect_plain_terms(terms: Row, degree: Degree, seed: u64, first_student: u32, horizon: Horizon) {
+fn new_block(degree: Degree, seed: u64, first_student: u32) -> Block {
+  var students = Block.new(degree.courses.size)
+  enroll(edit students, degree, seed, first_student)
+  students
+}
+
+fn finish(edit students: Block, degree: Degree, horizon: Horizon) -> List<u8> {
+  terms = students.graduation_terms(Plan.of(degree), horizon)
+  List.filled_by(lanes, lane => terms.at(lane))
+}
+
+fn graduation_terms(degree: Degree, seed: u64, first_student: u32, horizon: Horizon) -> List<u8> {
+  var students = new_block(degree, seed, first_student)
+  finish(edit students, degree, horizon)
+}
+
+fn expect_plain_terms(
+  terms: [u8],
+  degree: Degree,
+  seed: u64,
+  first_student: u32,
+  horizon: Horizon,
+) {
   plain = Model.new(degree)
   for lane, term in terms {
     expect term == plain.graduation_term(seed, Int(first_student) + lane, horizon)
@@ -33,10 +58,10 @@ test "the sample degree matches the plain simulation" {
   expect_plain_terms(graduation_terms(degree, 1, first, 254), degree, 1, first, 254)
 }
 
-test "a registrar finds nothing wrong with a transcript" (shape: u64, seed: u64, lane: u8) {
+test "a registrar finds nothing wrong with a transcript" (shape: u64, seed: u64, lane: Lane) {
   degree = random_degree(shape)
   plan = Plan.of(degree)
-  var students = Block.new(plan, seed, 0)
+  var students = new_block(degree, seed, 0)
   transcript = students.transcript(plan, 60, lane)
 
   var earned = Set<Int>()
@@ -58,7 +83,7 @@ test "a registrar finds nothing wrong with a transcript" (shape: u64, seed: u64,
   }
 
   graduation_term = if earned.size == degree.courses.size { transcript.size } else { 61 }
-  expect students.graduation_terms(plan, 60)[lane] == graduation_term
+  expect graduation_terms(degree, seed, 0, 60)[lane] == graduation_term
 }
 
 test "a block that has been used gives the same terms as a new one" (shape: u64, seed: u64) {
@@ -67,9 +92,10 @@ test "a block that has been used gives the same terms as a new one" (shape: u64,
   courses[0].pass_rate = 40
   changed = Degree.new(degree.seasons, courses)
 
-  var students = Block.new(Plan.of(degree), seed, 0)
+  var students = new_block(degree, seed, 0)
   for version in [changed, degree] {
-    expect students.graduation_terms(Plan.of(version), 40) == graduation_terms(version, seed, 0, 40)
+    enroll(edit students, version, seed, 0)
+    expect finish(edit students, version, 40) == graduation_terms(version, seed, 0, 40)
   }
 }
 
@@ -77,7 +103,7 @@ test "a block that has been used gives the same terms as a new one" (shape: u64,
 fn sure_term(courses: [Str]) -> Int {
   lines = courses.map(course => "course {course}\n").join("")
   terms = graduation_terms(degree_file.parse("term fall 6\nterm spring 6\n{lines}"), 1, 0, 254)
-  expect terms == [terms[0]; lanes]
+  expect terms == List.filled(lanes, terms[0])
   terms[0]
 }
 
@@ -87,6 +113,28 @@ test "degrees that can be worked out by hand" {
   expect sure_term(["A 3 100% fall", "B 4 100% fall"]) == 3
   expect sure_term(["A 3 100% fall spring", "B 3 100% fall spring needs A"]) == 2
   expect sure_term(["A 3 100% spring", "B 3 100% spring needs A"]) == 4
+}
+
+test "credits and limits on each side of a change in their number of digits" {
+  credits = each(1, 2, 7, 8, 15, 16, 127)
+  limit = each(7, 8, 31, 32, 63, 64, 255)
+  if credits > limit { return }
+
+  // The last course keeps the unit at one credit, and needs more than three others.
+  codes = List.filled_by(9, at => "C{at}")
+  lines = codes.map(code => "course {code} {credits} 100% year\n").join("")
+  degree =
+    degree_file.parse("term year {limit}\n{lines}course Z 1 100% year needs {codes.join(" ")}")
+  expect graduation_terms(degree, 1, 0, 254)[0] == codes.size.ceil_div(limit / credits) + 1
+}
+
+test "a copy goes on as the original would have" (shape: u64, seed: u64, terms: u8) {
+  degree = random_degree(shape)
+  var original = new_block(degree, seed, 0), other = new_block(degree, seed, lanes)
+  _ = finish(edit other, degree, 40)
+  _ = original.run_until(terms % 41, Plan.of(degree))
+  other.copy_from(original)
+  expect finish(edit other, degree, 40) == graduation_terms(degree, seed, 0, 40)
 }
 
 test "masks of every size, up to a chain that's too long to finish" {

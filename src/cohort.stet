@@ -3,8 +3,9 @@ import parallel
 import ./block { Attempt, Block, Horizon }
 import ./change { Change }
 import ./degree { Degree }
-import ./luck { lanes }
+import ./luck { Exam }
 import ./plan { Plan }
+import ./row { Row, lanes }
 import ./saving { Saving }
 
 // Students are numbered from 0, in 32 bits. This leaves room to fill the last block.
@@ -20,9 +21,17 @@ const proposals_per_batch = 64
 
 fn Cohort.block_count(self) -> Int { @size.ceil_div(lanes) }
 
-fn Cohort.block(self, index: Int, usual: Plan) -> Block {
-  Block.new(usual, @seed, u32(index * lanes))
+fn Cohort.block(self, index: Int, exams: [Exam]) -> Block {
+  var students = Block.new(exams.size)
+  students.restart(Row.first(@students_in_block(index)))
+  for course, exam in exams {
+    students.set_failures(course, exam.failures(@seed, u32(index * lanes)))
+  }
+
+  students
 }
+
+fn exams_of(degree: Degree) -> List<Exam> { degree.courses.map(course => Exam.of(course)) }
 
 // The last block may have spare lanes, which mustn't be counted.
 fn Cohort.students_in_block(self, index: Int) -> Int { min(@size - index * lanes, lanes) }
@@ -31,7 +40,7 @@ pub fn Cohort.transcript(self, degree: Degree, student: Size) -> List<List<Attem
   require student < @size
 
   plan = Plan.of(degree)
-  var students = @block(student / lanes, plan)
+  var students = @block(student / lanes, exams_of(degree))
   students.transcript(plan, @horizon, student % lanes)
 }
 
@@ -41,14 +50,15 @@ pub data Graduations { by_term: List<Int> }
 
 pub fn Cohort.graduations(self, degree: Degree) -> Graduations {
   plan = Plan.of(degree)
+  exams = exams_of(degree)
   by_term = parallel.fold(
     @block_count(),
     parts,
     List.filled(@horizon + 2, 0),
     (edit counts, index) => {
-      var students = @block(index, plan)
+      var students = @block(index, exams)
       terms = students.graduation_terms(plan, @horizon)
-      for term in terms[..@students_in_block(index)] { counts[term] += 1 }
+      for lane in 0..@students_in_block(index) { counts[terms.at(lane)] += 1 }
     },
     (edit counts, take part) => {
       for term, count in part { counts[term] += count }
@@ -85,31 +95,40 @@ pub fn Graduations.percentile(self, percent: Int) -> Int {
 // What each proposal saves, when every student goes through the degree with it and without it, on
 // the same draws. No proposal may make the degree impossible to finish.
 pub fn Cohort.savings(self, degree: Degree, proposals: [List<Change>]) -> List<Saving> {
-  usual = Plan.of(degree)
+  usual = Version.of([], degree)
   batches = parallel.map(proposals.chunks(proposals_per_batch).list(), batch => {
-    @compare(usual, parallel.map(batch, changes => changed_plan(changes, degree)))
+    @compare(usual, parallel.map(batch, changes => Version.of(changes, degree)))
   })
 
   batches.flat_map(batch => batch)
 }
 
-fn changed_plan(changes: [Change], degree: Degree) -> Plan {
+type Version { plan: Plan, exams: List<Exam> }
+
+fn Version.of(changes: [Change], degree: Degree) -> Version {
   changed = change.apply(changes, degree) catch _ { panic("a proposal leaves the degree possible") }
-  Plan.of(changed)
+  Version { plan: Plan.of(changed), exams: exams_of(changed) }
 }
 
-fn Cohort.compare(self, usual: Plan, plans: [Plan]) -> List<Saving> {
+fn Cohort.compare(self, usual: Version, versions: [Version]) -> List<Saving> {
   parallel.fold(
     @block_count(),
     parts,
-    List.filled(plans.size, Saving {}),
+    List.filled(versions.size, Saving {}),
     (edit savings, index) => {
-      var students = @block(index, usual)
-      count = @students_in_block(index)
-      before = students.graduation_terms(usual, @horizon)
-      for at, plan in plans {
-        after = students.graduation_terms(plan, @horizon)
-        savings[at].add(Saving.of(before[..count], after[..count], @horizon))
+      fresh = @block(index, usual.exams)
+      present = Row.first(@students_in_block(index))
+      var students = copy fresh
+      before = students.graduation_terms(usual.plan, @horizon)
+      for at, version in versions {
+        students.copy_from(fresh)
+        for course, exam in version.exams {
+          if exam == usual.exams[course] { continue }
+          students.set_failures(course, exam.failures(@seed, u32(index * lanes)))
+        }
+
+        after = students.graduation_terms(version.plan, @horizon)
+        savings[at].add(Saving.of(present, before, after, @horizon))
       }
     },
     (edit savings, take part) => {

@@ -2,7 +2,7 @@ import ./degree { Percent }
 import ./degree_file
 import ./model { Model, random_degree }
 
-type FewStudents = Int where 1 <= it <= 600
+type FewStudents = Int where 1 <= it <= 2 * lanes + 100
 
 test "each student is counted once, in the plain simulation's term" (
   shape: u64,
@@ -18,7 +18,7 @@ test "each student is counted once, in the plain simulation's term" (
 
 test "a transcript is of the student who was asked for" (shape: u64, seed: u64) {
   degree = random_degree(shape)
-  student = each(0, 255, 256, 3_999_999_999)
+  student = each(0, lanes - 1, lanes, 3_999_999_999)
   expect Cohort { size: 4_000_000_000, seed, horizon: 30 }.transcript(degree, student).size
     == min(Model.new(degree).graduation_term(seed, student, 30), 30)
 }

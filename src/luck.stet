@@ -4,16 +4,10 @@
 import fnv
 import splitmix
 import ./degree { Course, PassRate }
+import ./row { Counts, lanes }
 
-// How many students are simulated side by side. A Row fills four AVX-512 registers, and 256 was
-// faster than 64, 128 or 512.
-pub const lanes = 256
-
-// One byte for each student.
-pub type Row = [u8; lanes]
-
-// The most attempts that a Row can count. A simulation has to stop before this many terms.
-pub const max_attempts = 255
+// The most failures that are counted. A simulation can't run for more terms than this.
+pub const max_failures = 254
 
 // All that a course's results depend on.
 pub data Exam { code_hash: u64, highest_pass: u32 }
@@ -36,23 +30,23 @@ pub fn draw(seed: u64, code: Str, attempt: u8, student: u32) -> u32 {
   keyed_draw(attempt_key(seed, fnv.hash_64(code), attempt), student)
 }
 
-// The attempt at which each student from `first_student` on will pass. `max_attempts` stands for
-// that one or any later one.
-pub simd fn Exam.attempts_needed(self, seed: u64, first_student: u32) -> Row {
-  var attempts = [u8(1); lanes], is_failing = [u8(1); lanes]
-  for attempt in 1..max_attempts {
+// How often each student from `first_student` on will fail. `max_failures` stands for that many or
+// more.
+pub simd fn Exam.failures(self, seed: u64, first_student: u32) -> Counts {
+  var failures = [u8(0); lanes], is_failing = [u8(1); lanes]
+  for attempt in 1..=max_failures {
     key = attempt_key(seed, @code_hash, u8(attempt))
     var is_anyone_failing: u8 = 0
     for k in 0..lanes {
       is_failing[k] &= u8(keyed_draw(key, first_student +% u32(k)) > @highest_pass)
-      attempts[k] +%= is_failing[k]
+      failures[k] +%= is_failing[k]
       is_anyone_failing |= is_failing[k]
     }
 
     if is_anyone_failing == 0 { break }
   }
 
-  attempts
+  Counts.of(failures)
 }
 
 fn attempt_key(seed: u64, code_hash: u64, attempt: u8) -> u64 {

@@ -3,7 +3,7 @@ fn exam(code: Str, pass_rate: PassRate) -> Exam {
 }
 
 test "a row matches drawing one attempt at a time" (seed: u64, first: u16, rate: PassRate) {
-  row = exam("CS1", rate).attempts_needed(seed, first)
+  row = exam("CS1", rate).failures(seed, first)
   for lane in 0..lanes by 15 {
     var attempt: u8 = 1
     while attempt < 255
@@ -11,19 +11,21 @@ test "a row matches drawing one attempt at a time" (seed: u64, first: u16, rate:
       attempt += 1
     }
 
-    expect row[lane] == attempt
+    expect row.at(lane) == attempt - 1
   }
 }
 
 test "a higher pass rate never costs a student an attempt" (seed: u64, a: PassRate, b: PassRate) {
-  harder = exam("CS1", min(a, b)).attempts_needed(seed, 0)
-  easier = exam("CS1", max(a, b)).attempts_needed(seed, 0)
-  for lane in 0..lanes { expect easier[lane] <= harder[lane] }
+  harder = exam("CS1", min(a, b)).failures(seed, 0)
+  easier = exam("CS1", max(a, b)).failures(seed, 0)
+  for lane in 0..lanes { expect easier.at(lane) <= harder.at(lane) }
 }
 
 test "the highest and lowest pass rates" {
-  expect exam("CS1", 100).attempts_needed(1, 0) == [1; lanes]
-  expect exam("CS1", 0.01).attempts_needed(1, 0).count(n => n == max_attempts) > 240
+  expect exam("CS1", 100).failures(1, 0) == Counts {}
+  hardest = exam("CS1", 0.01).failures(1, 0)
+  expect hardest.over(max_failures - 1).count() > lanes * 240 / 256
+  expect hardest.over(max_failures).is_empty()
 }
 
 // Of 40,000 students, 10,000 should have both draws in the lower half, give or take 87.

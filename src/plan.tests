@@ -4,9 +4,7 @@ import ./degree_file
 fn fall_choices(courses: [Str]) -> Text {
   lines = courses.map(course => "course {course}\n").join("")
   degree = degree_file.parse("term fall 6\nterm spring 9\n{lines}")
-  Plan.of(degree).timetables[0].offerings
-    .map(each_one => degree.courses[each_one.course].code)
-    .join(" ")
+  Plan.of(degree).pages[0].offerings.map(each_one => degree.courses[each_one.course].code).join(" ")
 }
 
 test "equally urgent courses keep the file's order" {
@@ -35,6 +33,19 @@ test "a course that's over a term's limit isn't open then" {
   expect fall_choices(["A 7 80% fall spring", "B 6 80% fall"]) == "B"
 }
 
-test "prerequisites in one byte share it" {
-  expect mask([0, 17, 7]) == [MaskByte { index: 0, bits: 0x81 }, MaskByte { index: 2, bits: 0x02 }]
+test "a course's first term waits for its prerequisites, and then for its season" {
+  degree = degree_file.parse("""
+    term fall 6
+    term spring 6
+    course A 3 80% spring
+    course B 3 80% spring needs A C
+    course C 3 80% fall spring
+    """)
+
+  expect first_terms(degree) == [1, 3, 0]
+}
+
+test "credits are counted in their common unit" {
+  plan = Plan.of(degree_file.parse("term year 64\ncourse A 10 80% year\ncourse B 15 80% year"))
+  expect plan.most_credits == 3 and plan.highest_limit == 12
 }

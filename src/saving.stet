@@ -1,6 +1,6 @@
 // What a change does to the same students' graduation terms.
 import ./block { Horizon }
-import ./luck { lanes }
+import ./row { Counts, Row, nobody }
 
 // A student's gain is how many terms sooner they graduate, and is negative if they're later. These
 // are exact sums, so they don't depend on how the students were shared among cores.
@@ -13,21 +13,44 @@ pub data Saving {
   unfinished: Int = 0,  // Those who are still studying at the horizon, with the change.
 }
 
-// Takes each student's graduation term without the change, and with it.
-pub simd fn Saving.of(before: [u8], after: [u8], horizon: Horizon) -> Saving {
-  require before.size == after.size, before.size <= lanes
-
-  var terms: i32 = 0, squares: i32 = 0, sooner: i32 = 0, later: i32 = 0, unfinished: i32 = 0
-  for k in 0..before.size {
-    gain = i32(before[k]) - i32(after[k])
-    terms += gain
-    squares += gain * gain
-    sooner += i32(gain > 0)
-    later += i32(gain < 0)
-    unfinished += i32(after[k] > u8(horizon))
+// Takes each student's graduation term without the change, and with it. Other lanes don't count.
+pub simd fn Saving.of(students: Row, before: Counts, after: Counts, horizon: Horizon) -> Saving {
+  // Subtracting leaves a borrow for those who are later.
+  var sizes = Counts {}, later = nobody
+  for place in 0..8 {
+    differs = before.digits[place].xor(after.digits[place]).both(students)
+    sizes.digits[place] = differs.xor(later)
+    later = later.without(differs).either(after.digits[place].both(differs))
   }
 
-  Saving { students: before.size, terms, squares, sooner, later, unfinished }
+  // Their gains are negated, by flipping the digits above the lowest 1.
+  var moved = nobody
+  for place in 0..8 {
+    digit = sizes.digits[place]
+    sizes.digits[place] = digit.xor(later.both(moved))
+    moved = moved.either(digit)
+  }
+
+  var terms = 0, squares = 0
+  for place in 0..sizes.width() {
+    digit = sizes.digits[place]
+    count = digit.count()
+    terms += (count - 2 * digit.both(later).count()) * (1 << place)
+    squares += count << (2 * place)
+    for lower in 0..place {
+      squares += digit.both(sizes.digits[lower]).count() << (place + lower + 1)
+    }
+  }
+
+  unfinished = after.over(u8(horizon)).both(students)
+  Saving {
+    students: students.count(),
+    terms,
+    squares,
+    sooner: moved.without(later).count(),
+    later: later.count(),
+    unfinished: if unfinished.is_empty() { 0 } else { unfinished.count() },
+  }
 }
 
 pub fn Saving.add(edit self, other: Saving) {

@@ -1,5 +1,28 @@
+import ./row { lanes }
+
+// The spare lanes have a gain, and are unfinished, which mustn't count.
+fn saving_of(before: [u8], after: [u8], horizon: Horizon) -> Saving {
+  var all_before = [u8(7); lanes], all_after = [u8(255); lanes]
+  all_before[..before.size].copy_from(before)
+  all_after[..after.size].copy_from(after)
+  Saving.of(Row.first(before.size), Counts.of(all_before), Counts.of(all_after), horizon)
+}
+
+test "matches plain sums" (terms: List<(u8, u8)>, horizon: Horizon) {
+  pairs = terms.first_items(lanes)
+  gains = pairs.map(((before, after)) => Int(before) - after)
+  expect saving_of(pairs.map(pair => pair.0), pairs.map(pair => pair.1), horizon) == Saving {
+    students: pairs.size,
+    terms: gains.sum(),
+    squares: gains.sum(gain => gain * gain),
+    sooner: gains.count(gain => gain > 0),
+    later: gains.count(gain => gain < 0),
+    unfinished: pairs.count(pair => pair.1 > horizon),
+  }
+}
+
 test "sums up gains of 2, 0, -1 and 3" {
-  saving = Saving.of([10, 8, 8, 12], [8, 8, 9, 9], 254)
+  saving = saving_of([10, 8, 8, 12], [8, 8, 9, 9], 254)
   expect saving == Saving { students: 4, terms: 4, squares: 14, sooner: 2, later: 1 }
   expect saving.mean() == 1.0
 
@@ -8,11 +31,11 @@ test "sums up gains of 2, 0, -1 and 3" {
 }
 
 test "the largest gains and losses" {
-  expect Saving.of([255; lanes], [1; lanes], 254).mean() == 254.0
-  expect Saving.of([1; lanes], [255; lanes], 254).margin() == 0.0
-  expect Saving.of([255], [1], 254).margin() is none
+  expect saving_of([255; lanes], [1; lanes], 254).mean() == 254.0
+  expect saving_of([1; lanes], [255; lanes], 254).margin() == 0.0
+  expect saving_of([255], [1], 254).margin() is none
 }
 
 test "a student who graduates at the horizon has finished" {
-  expect Saving.of([9, 9, 11], [10, 11, 9], 10).unfinished == 1
+  expect saving_of([9, 9, 11], [10, 11, 9], 10).unfinished == 1
 }

@@ -1,0 +1,146 @@
+// Rows of one-bit lanes, and numbers that are made of them. One instruction works on 512 lanes.
+import masks
+
+// One AVX-512 register.
+pub type Vector = [u64; 8]
+pub type Word = Int where 0 <= it < 8
+
+// Two vectors were faster than one, which waits on itself, and than four, which outgrow the cache.
+pub const vectors = 2
+pub type VectorIndex = Int where 0 <= it < vectors
+
+// How many students are simulated side by side.
+pub const lanes = 512 * vectors
+pub type Lane = Int where 0 <= it < lanes
+
+// One bit for each student.
+pub data Row { bits: [Vector; vectors] }
+
+pub const nobody = Row { bits: [[0; 8]; vectors] }
+pub const everyone = Row { bits: [[u64.max_value(); 8]; vectors] }
+
+pub inline fn vector(word: fn(Word) -> u64) -> Vector {
+  var words = [u64(0); 8]
+  for k in 0..8 { words[k] = word(k) }
+  words
+}
+
+pub inline fn Row.of_words(word: fn(VectorIndex, Word) -> u64) -> Row {
+  var bits = [[u64(0); 8]; vectors]
+  for v in 0..vectors { bits[v] = vector(k => word(v, k)) }
+  Row { bits }
+}
+
+// The first `count` lanes.
+pub fn Row.first(count: Size) -> Row {
+  Row.of_words((v, k) => {
+    left = count - 64 * (8 * v + k)
+    if left >= 64 { u64.max_value() } else if left <= 0 { 0 } else { (u64(1) << left) - 1 }
+  })
+}
+
+pub inline fn Row.both(self, other: Row) -> Row {
+  Row.of_words((v, k) => @bits[v][k] & other.bits[v][k])
+}
+
+pub inline fn Row.either(self, other: Row) -> Row {
+  Row.of_words((v, k) => @bits[v][k] | other.bits[v][k])
+}
+
+pub inline fn Row.without(self, other: Row) -> Row {
+  Row.of_words((v, k) => @bits[v][k] & ~other.bits[v][k])
+}
+
+pub inline fn Row.xor(self, other: Row) -> Row {
+  Row.of_words((v, k) => @bits[v][k] ^ other.bits[v][k])
+}
+
+pub fn Row.has(self, lane: Lane) -> Bool {
+  ((@bits[lane >> 9][(lane >> 6) & 7] >> (lane & 63)) & 1) == 1
+}
+
+pub inline fn Row.flip(edit self, lane: Lane) {
+  @bits[lane >> 9][(lane >> 6) & 7] ^= u64(1) << (lane & 63)
+}
+
+pub inline fn Row.is_empty(self) -> Bool {
+  var merged = @bits[0]
+  for v in 1..vectors { merged = vector(k => merged[k] | @bits[v][k]) }
+  var found: u8 = 0
+  for k in 0..8 {
+    found |= if merged[k] != 0 { u8(1) << k } else { 0 }
+  }
+
+  found == 0
+}
+
+pub inline fn Row.count(self) -> Int {
+  var total = 0
+  for v in 0..vectors {
+    for k in 0..8 { total += @bits[v][k].count_ones() }
+  }
+
+  total
+}
+
+// A word of ones if that bit of the number is set, and otherwise of zeros.
+pub inline fn spread(number: u8, place: Word) -> u64 { 0 -% ((u64(number) >> place) & 1) }
+
+// A number from 0 to 255 for each student, with a row for each binary digit, lowest first.
+pub data Counts { digits: [Row; 8] = [nobody; 8] }
+
+pub simd fn Counts.of(numbers: [u8; lanes]) -> Counts {
+  var counts = Counts {}
+  for v in 0..vectors {
+    for k in 0..8 {
+      var bytes = [u8(0); 64]
+      for bit in 0..64 { bytes[bit] = numbers[512 * v + 64 * k + bit] }
+      for place in 0..8 {
+        counts.digits[place].bits[v][k] =
+          masks.bitmask_x64(bit => (bytes[bit] & (u8(1) << place)) != 0)
+      }
+    }
+  }
+
+  counts
+}
+
+pub fn Counts.at(self, lane: Lane) -> u8 {
+  var number: u8 = 0
+  for place in 0..8 { number |= u8(@digits[place].has(lane)) << place }
+  number
+}
+
+// How many digits the largest number has.
+pub inline fn Counts.width(self) -> Int {
+  claim 0 <= result <= 8
+
+  for place in reverse 0..8 {
+    if not @digits[place].is_empty() { return place + 1 }
+  }
+
+  0
+}
+
+// The students whose numbers are over the limit.
+pub inline fn Counts.over(self, limit: u8) -> Row {
+  var found = nobody
+  for place in 0..8 {
+    digit = @digits[place]
+    found = if spread(limit, place) == 0 { found.either(digit) } else { found.both(digit) }
+  }
+
+  found
+}
+
+// Gives these students a number that's no less than the one they have.
+pub inline fn Counts.raise(edit self, students: Row, number: u8) {
+  for place in 0..8 {
+    if number >> place == 0 { break }
+    digit = spread(number, place)
+    for v in 0..vectors {
+      (chosen, had) = (students.bits[v], @digits[place].bits[v])
+      @digits[place].bits[v] = vector(k => (chosen[k] & digit) | (~chosen[k] & had[k]))
+    }
+  }
+}
