@@ -1,5 +1,4 @@
 // Sends a block of students through a degree, one in each one-bit SIMD lane.
-import masks
 import ./luck
 import ./plan { Offering, Page, Plan, Timetable, page_size }
 import ./row { Counts, Lane, Row, Vector, nobody, spread, vector, vectors }
@@ -156,11 +155,7 @@ simd fn Block.run<credit_digits, room_digits>(edit self, end: Size, plan: Plan) 
 
 inline fn for_each_offering(page: Page, chosen: u64, visit: fn(Offering)) {
   offerings = page.offerings[..]
-  var left = chosen
-  while left != 0 {
-    visit(offerings[masks.first_set_bit(left)])
-    left = masks.clear_first_set_bit(left)
-  }
+  row.each_bit(chosen, slot => visit(offerings[slot]))
 }
 
 // Each number of credits, with a word of ones or zeros for each digit.

@@ -1,13 +1,16 @@
 import ./degree { Degree }
 import ./degree_file
-import ./luck { Exam }
+import ./luck { Exam, Students }
 import ./model { Model, random_degree }
 import ./row { everyone, lanes }
 
 fn enroll(edit students: Block, degree: Degree, seed: u64, first_student: u32) {
   students.restart(everyone)
   for at, course in degree.courses {
-    students.set_failures(at, Exam.of(course).failures(seed, first_student))
+    students.set_failures(
+      at,
+      Exam.of(course).failures(seed, Students.in_a_run(first_student, lanes)),
+    )
   }
 }
 

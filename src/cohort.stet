@@ -3,7 +3,7 @@ import parallel
 import ./block { Attempt, Block, Horizon }
 import ./change { Change }
 import ./degree { Degree }
-import ./luck { Exam }
+import ./luck { Exam, Students }
 import ./plan { Plan }
 import ./row { Row, lanes }
 import ./saving { Saving }
@@ -23,12 +23,17 @@ fn Cohort.block_count(self) -> Int { @size.ceil_div(lanes) }
 
 fn Cohort.block(self, index: Int, exams: [Exam]) -> Block {
   var students = Block.new(exams.size)
-  students.restart(Row.first(@students_in_block(index)))
+  numbered = @students(index)
+  students.restart(numbered.present)
   for course, exam in exams {
-    students.set_failures(course, exam.failures(@seed, u32(index * lanes)))
+    students.set_failures(course, exam.failures(@seed, numbered))
   }
 
   students
+}
+
+fn Cohort.students(self, index: Int) -> Students {
+  Students.in_a_run(u32(index * lanes), @students_in_block(index))
 }
 
 fn exams_of(degree: Degree) -> List<Exam> { degree.courses.map(course => Exam.of(course)) }
@@ -117,18 +122,18 @@ fn Cohort.compare(self, usual: Version, versions: [Version]) -> List<Saving> {
     List.filled(versions.size, Saving {}),
     (edit savings, index) => {
       fresh = @block(index, usual.exams)
-      present = Row.first(@students_in_block(index))
+      numbered = @students(index)
       var students = copy fresh
       before = students.graduation_terms(usual.plan, @horizon)
       for at, version in versions {
         students.copy_from(fresh)
         for course, exam in version.exams {
           if exam == usual.exams[course] { continue }
-          students.set_failures(course, exam.failures(@seed, u32(index * lanes)))
+          students.set_failures(course, exam.failures(@seed, numbered))
         }
 
         after = students.graduation_terms(version.plan, @horizon)
-        savings[at].add(Saving.of(present, before, after, @horizon))
+        savings[at].add(Saving.of(numbered.present, before, after, @horizon))
       }
     },
     (edit savings, take part) => {

@@ -2,9 +2,11 @@ fn exam(code: Str, pass_rate: PassRate) -> Exam {
   Exam.of(Course { code, credits: 3, pass_rate, taught: [0], needs: [] })
 }
 
+const first_block = Students.in_a_run(0, lanes)
+
 test "a row matches drawing one attempt at a time" (seed: u64, first: u16, rate: PassRate) {
-  row = exam("CS1", rate).failures(seed, first)
-  for lane in 0..lanes by 15 {
+  row = exam("CS1", rate).failures(seed, Students.in_a_run(first, lanes))
+  for lane in 0..lanes {
     var attempt: u8 = 1
     while attempt < 255
         and Int(draw(seed, "CS1", attempt, u32(first + lane))) * 10_000 >= (rate.units << 32) {
@@ -15,15 +17,24 @@ test "a row matches drawing one attempt at a time" (seed: u64, first: u16, rate:
   }
 }
 
+test "a student's results don't depend on who else is in the block" (seed: u64, rate: PassRate) {
+  count = each(1, few, few + 1)
+  among_all = exam("CS1", rate).failures(seed, first_block)
+  among_few = exam("CS1", rate).failures(seed, Students.in_a_run(7, count))
+  for lane in 0..lanes {
+    expect among_few.at(lane) == if lane < count { among_all.at(7 + lane) } else { 0 }
+  }
+}
+
 test "a higher pass rate never costs a student an attempt" (seed: u64, a: PassRate, b: PassRate) {
-  harder = exam("CS1", min(a, b)).failures(seed, 0)
-  easier = exam("CS1", max(a, b)).failures(seed, 0)
+  harder = exam("CS1", min(a, b)).failures(seed, first_block)
+  easier = exam("CS1", max(a, b)).failures(seed, first_block)
   for lane in 0..lanes { expect easier.at(lane) <= harder.at(lane) }
 }
 
 test "the highest and lowest pass rates" {
-  expect exam("CS1", 100).failures(1, 0) == Counts {}
-  hardest = exam("CS1", 0.01).failures(1, 0)
+  expect exam("CS1", 100).failures(1, first_block) == Counts {}
+  hardest = exam("CS1", 0.01).failures(1, first_block)
   expect hardest.over(max_failures - 1).count() > lanes * 240 / 256
   expect hardest.over(max_failures).is_empty()
 }

@@ -83,6 +83,20 @@ pub inline fn Row.count(self) -> Int {
   total
 }
 
+pub inline fn Row.each_lane(self, visit: fn(Lane)) {
+  for word in 0..8 * vectors {
+    each_bit(@bits[word >> 3][word & 7], bit => visit(64 * word + bit))
+  }
+}
+
+pub inline fn each_bit(word: u64, visit: fn(masks.Lane64)) {
+  var left = word
+  while left != 0 {
+    visit(masks.first_set_bit(left))
+    left = masks.clear_first_set_bit(left)
+  }
+}
+
 // A word of ones if that bit of the number is set, and otherwise of zeros.
 pub inline fn spread(number: u8, place: Word) -> u64 { 0 -% ((u64(number) >> place) & 1) }
 
