@@ -7,6 +7,7 @@ import ./luck { Exam, Students }
 import ./plan { Plan }
 import ./row { Row, lanes }
 import ./saving { Saving }
+import ./study { Study }
 
 // Students are numbered from 0, in 32 bits. This leaves room to fill the last block.
 pub type StudentCount = Int where 1 <= it <= 4_000_000_000
@@ -17,7 +18,9 @@ pub data Cohort { size: StudentCount, seed: u64, horizon: Horizon = 254 }
 const parts = 32
 
 // How many proposals share one drawing of the exams. More would keep more plans in memory.
-const proposals_per_batch = 64
+fn proposals_per_study(degree: Degree) -> Int {
+  max(64, 200_000 / (degree.courses.size * degree.seasons.size))
+}
 
 fn Cohort.block_count(self) -> Int { @size.ceil_div(lanes) }
 
@@ -53,26 +56,6 @@ pub fn Cohort.transcript(self, degree: Degree, student: Size) -> List<List<Attem
 // is of those who haven't graduated.
 pub data Graduations { by_term: List<Int> }
 
-pub fn Cohort.graduations(self, degree: Degree) -> Graduations {
-  plan = Plan.of(degree)
-  exams = exams_of(degree)
-  by_term = parallel.fold(
-    @block_count(),
-    parts,
-    List.filled(@horizon + 2, 0),
-    (edit counts, index) => {
-      var students = @block(index, exams)
-      terms = students.graduation_terms(plan, @horizon)
-      for lane in 0..@students_in_block(index) { counts[terms.at(lane)] += 1 }
-    },
-    (edit counts, take part) => {
-      for term, count in part { counts[term] += count }
-    },
-  )
-
-  Graduations { by_term }
-}
-
 pub fn Graduations.students(self) -> Int { @by_term.sum() }
 pub fn Graduations.horizon(self) -> Int { @by_term.size - 2 }
 pub fn Graduations.unfinished(self) -> Int { @by_term[@horizon() + 1] }
@@ -97,47 +80,59 @@ pub fn Graduations.percentile(self, percent: Int) -> Int {
   panic("the counts add up to all of the students")
 }
 
-// What each proposal saves, when every student goes through the degree with it and without it, on
-// the same draws. No proposal may make the degree impossible to finish.
-pub fn Cohort.savings(self, degree: Degree, proposals: [List<Change>]) -> List<Saving> {
-  usual = Version.of([], degree)
-  batches = parallel.map(proposals.chunks(proposals_per_batch).list(), batch => {
-    @compare(usual, parallel.map(batch, changes => Version.of(changes, degree)))
-  })
+// When students graduate from the degree as it is, and what each proposal saves.
+pub data Survey { graduations: Graduations, savings: List<Saving> }
 
-  batches.flat_map(batch => batch)
+// Every student goes through the degree with each proposal and without it, on the same draws. No
+// proposal may make the degree impossible to finish.
+pub fn Cohort.survey(self, degree: Degree, proposals: [List<Change>]) -> Survey {
+  @survey_in_studies(degree, proposals, proposals_per_study(degree))
 }
 
-type Version { plan: Plan, exams: List<Exam> }
+fn Cohort.survey_in_studies(
+  self,
+  degree: Degree,
+  proposals: [List<Change>],
+  per_study: Size,
+) -> Survey {
+  if proposals.size <= per_study { return @carry_out(Study.of(degree, proposals)) }
 
-fn Version.of(changes: [Change], degree: Degree) -> Version {
-  changed = change.apply(changes, degree) catch _ { panic("a proposal leaves the degree possible") }
-  Version { plan: Plan.of(changed), exams: exams_of(changed) }
+  surveys = parallel.map(
+    proposals.chunks(per_study).list(),
+    some_of => @carry_out(Study.of(degree, some_of)),
+  )
+  Survey { graduations: surveys[0].graduations, savings: surveys.flat_map(one => one.savings) }
 }
 
-fn Cohort.compare(self, usual: Version, versions: [Version]) -> List<Saving> {
-  parallel.fold(
+fn Cohort.carry_out(self, study: Study) -> Survey {
+  (by_term, savings) = parallel.fold(
     @block_count(),
     parts,
-    List.filled(versions.size, Saving {}),
-    (edit savings, index) => {
-      fresh = @block(index, usual.exams)
+    (List.filled(@horizon + 2, 0), List.filled(study.trials.size, Saving {})),
+    (edit totals, index) => {
+      fresh = @block(index, study.exams)
       numbered = @students(index)
       var students = copy fresh
-      before = students.graduation_terms(usual.plan, @horizon)
-      for at, version in versions {
+      before = students.graduation_terms(study.plans[0], @horizon)
+      for lane in 0..@students_in_block(index) { totals.0[before.at(lane)] += 1 }
+      for at, trial in study.trials {
         students.copy_from(fresh)
-        for course, exam in version.exams {
-          if exam == usual.exams[course] { continue }
-          students.set_failures(course, exam.failures(@seed, numbered))
+        for new in trial.new_exams {
+          students.set_failures(new.course, new.exam.failures(@seed, numbered))
         }
 
-        after = students.graduation_terms(version.plan, @horizon)
-        savings[at].add(Saving.of(numbered.present, before, after, @horizon))
+        after = students.graduation_terms(study.plans[trial.plan], @horizon)
+        totals.1[at].add(Saving.of(numbered.present, before, after, @horizon))
       }
     },
-    (edit savings, take part) => {
-      for at, more in part { savings[at].add(more) }
+    (edit totals, take part) => {
+      for term, count in part.0 { totals.0[term] += count }
+      for at, more in part.1 { totals.1[at].add(more) }
     },
   )
+
+  Survey {
+    graduations: Graduations { by_term },
+    savings: study.answers.map(trial => savings[trial]),
+  }
 }

@@ -4,6 +4,12 @@ import ./model { Model, random_degree }
 
 type FewStudents = Int where 1 <= it <= 2 * lanes + 100
 
+fn Cohort.graduations(self, degree: Degree) -> Graduations { @survey(degree, []).graduations }
+
+fn Cohort.savings(self, degree: Degree, proposals: [List<Change>]) -> List<Saving> {
+  @survey(degree, proposals).savings
+}
+
 test "each student is counted once, in the plain simulation's term" (
   shape: u64,
   seed: u64,
@@ -80,11 +86,11 @@ test "students keep their luck when a course moves to another term" (seed: u64) 
     == [Saving { students: 300, terms: 300, squares: 300, sooner: 300 }]
 }
 
-test "a proposal's saving doesn't depend on the others, even across batches" {
+test "a proposal's saving doesn't depend on the others, even across studies" {
   degree = degree_file.parse("term year 3\ncourse A 3 30% year")
   proposals =
     List.filled_by(140, at => List.filled(1, Change.pass(Percent.units(3000 + 50 * at), 0)))
   cohort = Cohort { size: 300, seed: 5 }
-  expect cohort.savings(degree, proposals)
+  expect cohort.survey_in_studies(degree, proposals, 64).savings
     == proposals.map(changes => cohort.savings(degree, [changes])[0])
 }

@@ -17,6 +17,10 @@ pub fn Exam.of(course: Course) -> Exam {
   Exam { code_hash: fnv.hash_64(course.code), highest_pass: highest_pass(course.pass_rate) }
 }
 
+pub fn Exam.with_rate(self, rate: PassRate) -> Exam {
+  Exam { ..self, highest_pass: highest_pass(rate) }
+}
+
 fn highest_pass(rate: PassRate) -> u32 {
   // A draw passes just when, as a fraction of all draws, it's below the pass rate.
   claim every drawn: u32 {

@@ -5,7 +5,7 @@ import ./change { Change }
 import ./cohort { Cohort, StudentCount }
 import ./degree { Degree, Flaw }
 import ./degree_file { BadLine }
-import ./ranking { RowCount }
+import ./ranking { Findings, RowCount }
 import ./report
 
 // Sends simulated students through the degree in FILE, to find what delays graduation most.
@@ -55,16 +55,16 @@ fn transcripts(number: StudentCount, seed: u64, degree: Degree, proposals: [List
 
 fn full_report(options: Options, degree: Degree, proposals: [List<Change>]) -> Text {
   cohort = Cohort { size: options.students, seed: options.seed }
-  var sections: List<Text> = [
-    report.heading(degree, cohort),
-    report.time_to_graduate(degree, cohort.graduations(degree)),
-  ]
-
+  var sections: List<Text> = [report.heading(degree, cohort)]
   if proposals.is_empty() {
-    sections.push(report.bottlenecks(degree, ranking.bottlenecks(degree, cohort, options.top)))
-    sections.push(report.best_changes(degree, ranking.best_changes(degree, cohort, options.top)))
+    findings = Findings.of(degree, cohort, options.top)
+    sections.push(report.time_to_graduate(degree, findings.graduations))
+    sections.push(report.bottlenecks(degree, findings.bottlenecks))
+    sections.push(report.best_changes(degree, findings.best_changes))
   } else {
-    sections.push(report.proposals(degree, ranking.rank(proposals, degree, cohort)))
+    survey = cohort.survey(degree, proposals)
+    sections.push(report.time_to_graduate(degree, survey.graduations))
+    sections.push(report.proposals(degree, ranking.rank(proposals, survey.savings)))
   }
 
   sections.join("\n")

@@ -1,6 +1,6 @@
 // Decides what to simulate, and puts the results in order.
 import ./change { Change }
-import ./cohort { Cohort }
+import ./cohort { Cohort, Graduations }
 import ./degree { Degree }
 import ./saving { Saving }
 
@@ -8,17 +8,10 @@ pub type RowCount = Int where 1 <= it
 pub data Outcome { changes: List<Change>, saving: Saving }
 
 // The greatest saving comes first, and ties keep their order.
-pub fn rank(proposals: [List<Change>], degree: Degree, cohort: Cohort) -> List<Outcome> {
-  savings = cohort.savings(degree, proposals)
+pub fn rank(proposals: [List<Change>], savings: [Saving]) -> List<Outcome> {
   List
     .filled_by(proposals.size, at => Outcome { changes: proposals[at], saving: savings[at] })
     .sorted_by(outcome => -outcome.saving.terms)
-}
-
-// The single changes that save the most time. It leaves out those that save none.
-pub fn best_changes(degree: Degree, cohort: Cohort, top: RowCount) -> List<Outcome> {
-  proposals = change.candidates(degree).map(candidate => List.filled(1, candidate))
-  rank(proposals, degree, cohort).first_items(top).filter(outcome => outcome.saving.terms > 0)
 }
 
 // The time that a course costs, as what would be saved without each of its two kinds of delay.
@@ -29,26 +22,55 @@ pub data Bottleneck {
   both: Saving,
 }
 
-// The courses that cost the most time. It leaves out those that cost none.
-pub fn bottlenecks(degree: Degree, cohort: Cohort, top: RowCount) -> List<Bottleneck> {
-  all_courses = List.filled_by(degree.courses.size, course => course)
-  both =
-    cohort.savings(degree, all_courses.map(course => every_term(course, degree) + all_pass(course)))
-  worst = all_courses
-    .filter(course => both[course].terms > 0)
-    .sorted_by(course => -both[course].terms)
-    .first_items(top)
+// The courses that cost the most time, and the single changes that save the most. Both leave out
+// what saves none.
+pub data Findings {
+  graduations: Graduations,
+  bottlenecks: List<Bottleneck>,
+  best_changes: List<Outcome>,
+}
 
-  timetable = cohort.savings(degree, worst.map(course => every_term(course, degree)))
-  failing = cohort.savings(degree, worst.map(course => all_pass(course)))
-  List.filled_by(worst.size, at => {
-    course = worst[at]
-    Bottleneck { course, timetable: timetable[at], failing: failing[at], both: both[course] }
-  })
+// It's quicker to ask everything in one survey than to find the worst courses first, since most of
+// a course's proposals share their trials with the candidates.
+pub fn Findings.of(degree: Degree, cohort: Cohort, top: RowCount) -> Findings {
+  candidates = change.candidates(degree).map(candidate => List.filled(1, candidate))
+  var proposals = copy candidates
+  for course in 0..degree.courses.size {
+    (timetable, failing) = (every_term(course, degree), all_pass(course))
+    proposals.extend([timetable, failing, timetable + failing])
+  }
+
+  survey = cohort.survey(degree, proposals)
+  ranked = rank(candidates, survey.savings[..candidates.size])
+  Findings {
+    graduations: survey.graduations,
+    bottlenecks: worst_courses(survey.savings[candidates.size..], top),
+    best_changes: ranked.first_items(top).filter(outcome => outcome.saving.terms > 0),
+  }
+}
+
+// Takes three savings for each course, in a Bottleneck's order.
+fn worst_courses(savings: [Saving], top: RowCount) -> List<Bottleneck> {
+  var costly = List<Bottleneck>()
+  for course in 0..savings.size / 3 {
+    own = savings[3 * course..]
+    if own[2].terms > 0 {
+      costly.push(Bottleneck { course, timetable: own[0], failing: own[1], both: own[2] })
+    }
+  }
+
+  costly.sort_by(bottleneck => -bottleneck.both.terms)
+  costly.truncate(top)
+  costly
 }
 
 fn every_term(course: Size, degree: Degree) -> List<Change> {
-  List.filled_by(degree.seasons.size, season => Change.offer(course, season))
+  var offers = List<Change>()
+  for season in 0..degree.seasons.size {
+    if not degree.courses[course].taught.has(season) { offers.push(:offer(course, season)) }
+  }
+
+  offers
 }
 
 fn all_pass(course: Size) -> List<Change> { [:pass(100, course)] }

@@ -13,7 +13,7 @@ const ten_students = Cohort { size: 10, seed: 1 }
 
 fn best(top: RowCount) -> List<Text> {
   degree = degree_file.parse(late_start)
-  best_changes(degree, ten_students, top).map(outcome => {
+  Findings.of(degree, ten_students, top).best_changes.map(outcome => {
     "{outcome.changes[0].describe(degree)}: {outcome.saving.mean()}"
   })
 }
@@ -40,7 +40,8 @@ test "tells a course's timetable from its failures" {
     course Rare 3 100% spring needs Hard
     """)
 
-  [rare, hard] = bottlenecks(degree, Cohort { size: 1000, seed: 1 }, 10) else panic("expected two")
+  findings = Findings.of(degree, Cohort { size: 1000, seed: 1 }, 10)
+  [rare, hard] = findings.bottlenecks else panic("expected two")
 
   // Those who pass Hard in a spring wait a term for Rare, which is five students in six.
   expect rare.course == 2 and rare.failing.terms == 0 and rare.both == rare.timetable
