@@ -2,6 +2,7 @@ import ./degree { Degree }
 import ./degree_file
 import ./luck { Exam, Students }
 import ./model { Model, random_degree }
+import ./outline { Outline }
 import ./row { everyone, lanes }
 
 fn enroll(edit students: Block, degree: Degree, seed: u64, first_student: u32) {
@@ -21,7 +22,7 @@ fn new_block(degree: Degree, seed: u64, first_student: u32) -> Block {
 }
 
 fn finish(edit students: Block, degree: Degree, horizon: Horizon) -> List<u8> {
-  terms = students.graduation_terms(Plan.of(degree), horizon)
+  terms = students.graduation_terms(Plan.of(Outline.of(degree)), horizon)
   List.filled_by(lanes, lane => terms.at(lane))
 }
 
@@ -63,7 +64,7 @@ test "the sample degree matches the plain simulation" {
 
 test "a registrar finds nothing wrong with a transcript" (shape: u64, seed: u64, lane: Lane) {
   degree = random_degree(shape)
-  plan = Plan.of(degree)
+  plan = Plan.of(Outline.of(degree))
   var students = new_block(degree, seed, 0)
   transcript = students.transcript(plan, 60, lane)
 
@@ -135,7 +136,7 @@ test "a copy goes on as the original would have" (shape: u64, seed: u64, terms: 
   degree = random_degree(shape)
   var original = new_block(degree, seed, 0), other = new_block(degree, seed, lanes)
   _ = finish(edit other, degree, 40)
-  _ = original.run_until(terms % 41, Plan.of(degree))
+  _ = original.run_until(terms % 41, Plan.of(Outline.of(degree)))
   other.copy_from(original)
   expect finish(edit other, degree, 40) == graduation_terms(degree, seed, 0, 40)
 }

@@ -4,6 +4,7 @@ import ./block { Attempt, Block, Horizon }
 import ./change { Change }
 import ./degree { Degree }
 import ./luck { Exam, Students }
+import ./outline { Outline }
 import ./plan { Plan }
 import ./row { Row, lanes }
 import ./saving { Saving }
@@ -47,7 +48,7 @@ fn Cohort.students_in_block(self, index: Int) -> Int { min(@size - index * lanes
 pub fn Cohort.transcript(self, degree: Degree, student: Size) -> List<List<Attempt>> {
   require student < @size
 
-  plan = Plan.of(degree)
+  plan = Plan.of(Outline.of(degree))
   var students = @block(student / lanes, exams_of(degree))
   students.transcript(plan, @horizon, student % lanes)
 }
@@ -110,19 +111,21 @@ fn Cohort.carry_out(self, study: Study) -> Survey {
     parts,
     (List.filled(@horizon + 2, 0), List.filled(study.trials.size, Saving {})),
     (edit totals, index) => {
-      fresh = @block(index, study.exams)
+      var usual = @block(index, study.exams)
       numbered = @students(index)
-      var students = copy fresh
+      var students = copy usual
       before = students.graduation_terms(study.plans[0], @horizon)
       for lane in 0..@students_in_block(index) { totals.0[before.at(lane)] += 1 }
-      for at, trial in study.trials {
-        students.copy_from(fresh)
+      for start in study.starts {
+        trial = study.trials[start.trial]
+        _ = usual.run_until(min(start.after_terms, @horizon), study.plans[0])
+        students.copy_from(usual)
         for new in trial.new_exams {
           students.set_failures(new.course, new.exam.failures(@seed, numbered))
         }
 
         after = students.graduation_terms(study.plans[trial.plan], @horizon)
-        totals.1[at].add(Saving.of(numbered.present, before, after, @horizon))
+        totals.1[start.trial].add(Saving.of(numbered.present, before, after, @horizon))
       }
     },
     (edit totals, take part) => {

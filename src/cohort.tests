@@ -1,3 +1,4 @@
+import random
 import ./degree { Percent }
 import ./degree_file
 import ./model { Model, random_degree }
@@ -42,27 +43,71 @@ test "summarizes the counts" {
   expect graduations.horizon() == 3 and graduations.unfinished() == 1
 }
 
+fn Cohort.plain_terms(self, degree: Degree) -> List<Int> {
+  plain = Model.new(degree)
+  List.filled_by(@size, student => plain.graduation_term(@seed, student, @horizon))
+}
+
+fn Cohort.expect_plain_savings(self, degree: Degree, proposals: [List<Change>]) {
+  before = @plain_terms(degree)
+  savings = @savings(degree, proposals)
+  expect savings.size == proposals.size
+  for at, changes in proposals {
+    after = @plain_terms(change.apply(changes, degree))
+    gains = List.filled_by(@size, student => before[student] - after[student])
+    expect savings[at] == Saving {
+      students: @size,
+      terms: gains.sum(),
+      squares: gains.sum(gain => gain * gain),
+      sooner: gains.count(gain => gain > 0),
+      later: gains.count(gain => gain < 0),
+      unfinished: after.count(term => term == @horizon + 1),
+    }
+  }
+}
+
 test "savings match the plain simulation of both degrees" (shape: u64, seed: u64, pick: u16) {
   degree = random_degree(shape)
   candidates = change.candidates(degree)
   changes: List<Change> =
     [:pass(40, 0)] + candidates[Int(pick) % (candidates.size + 1)..].first_items(1)
 
-  plain = Model.new(degree)
-  plain_changed = Model.new(change.apply(changes, degree))
-  after = List.filled_by(270, student => plain_changed.graduation_term(seed, student, 30))
-  gains = List.filled_by(270, student => plain.graduation_term(seed, student, 30) - after[student])
+  Cohort { size: 270, seed, horizon: 30 }.expect_plain_savings(degree, [changes])
+}
 
-  expected = Saving {
-    students: 270,
-    terms: gains.sum(),
-    squares: gains.sum(gain => gain * gain),
-    sooner: gains.count(gain => gain > 0),
-    later: gains.count(gain => gain < 0),
-    unfinished: after.count(term => term == 31),
+test "every candidate's saving matches the plain simulation" (shape: u64, seed: u64) {
+  degree = random_degree(shape)
+  proposals = change.candidates(degree).map(candidate => List.filled(1, candidate))
+  Cohort { size: 20, seed, horizon: 30 }.expect_plain_savings(degree, proposals)
+}
+
+fn random_change(degree: Degree, edit rng: random.Rng) -> Change {
+  (course, other) = (rng.below(degree.courses.size), rng.below(degree.courses.size))
+  season = rng.below(degree.seasons.size)
+  match rng.below(7) {
+    0 => :offer(course, season)
+    1 => :cancel(course, season)
+    2 => :move(course, season)
+    3 => :allow(u8(rng.below(if rng.below(2) == 0 { 16 } else { 256 })), season)
+    4 => :waive(degree.courses[course].needs.first() else other, course)
+    5 => :demand(other, course)
+    else => :pass(Percent.units(1 + rng.below(10_000)), course)
+  }
+}
+
+test "changes of every kind, alone and together, match the plain simulation" (
+  shape: u64,
+  seed: u64,
+) {
+  degree = random_degree(shape)
+  var rng = random.new(seed), proposals = List<List<Change>>()
+  for _ in 0..20 {
+    changes = List.filled_by(1 + rng.below(3), _ => random_change(degree, edit rng))
+    _ = change.apply(changes, degree) catch _ { continue }  // The command refuses these.
+    proposals.push(changes)
   }
 
-  expect Cohort { size: 270, seed, horizon: 30 }.savings(degree, [changes]) == [expected]
+  Cohort { size: 40, seed, horizon: 1 + rng.below(40) }.expect_plain_savings(degree, proposals)
 }
 
 test "a change that changes nothing moves no student" (shape: u64, seed: u64) {

@@ -1,7 +1,8 @@
 // Turns a degree into what the simulation reads: for each season, the courses that are open, in the
 // order that students choose them.
 import masks
-import ./degree { Course, Degree }
+import ./degree { Course }
+import ./outline { Outline, out_of_reach }
 
 // Offerings come in pages, so that one word can say which of them to look at.
 pub const page_size = 64
@@ -26,9 +27,6 @@ pub data Page {
   first_terms: [u8; page_size] = [out_of_reach; page_size],  // Of each offering's course.
 }
 
-// Later than any term that's simulated.
-const out_of_reach: u8 = 255
-
 // The offerings that a student could have reached by this term, counting from 0.
 pub inline fn Page.reachable(self, term: u8) -> u64 {
   masks.bitmask_x64(slot => @first_terms[slot] <= term)
@@ -45,15 +43,14 @@ pub data Plan {
   highest_limit: u8,
 }
 
-pub fn Plan.of(degree: Degree) -> Plan {
-  chains = chain_lengths(degree)
-  firsts = first_terms(degree)
+pub fn Plan.of(outline: Outline) -> Plan {
+  degree = outline.degree
   unit = credit_unit(degree.courses)
   var plan = Plan { timetables: [], pages: [], most_credits: 0, highest_limit: 0 }
   for season, details in degree.seasons {
     first_page = plan.pages.size
-    for courses in choices(degree, season, chains).chunks(page_size) {
-      plan.pages.push(Page.of(courses, degree, firsts, unit))
+    for courses in outline.choices[season].chunks(page_size) {
+      plan.pages.push(Page.of(courses, outline, unit))
     }
 
     credit_limit = details.credit_limit / unit
@@ -75,19 +72,8 @@ fn credit_unit(courses: [Course]) -> u8 {
   if unit == 0 { 1 } else { u8(unit) }
 }
 
-// The most urgent course leaves the longest chain if it's put off. Ties keep the file's order.
-fn choices(degree: Degree, season: Size, chains: [List<Int>]) -> List<Size> {
-  var courses = List<Size>()
-  for at, course in degree.courses {
-    if course.is_open(season, degree.seasons) { courses.push(at) }
-  }
-
-  if_put_off = chains[(season + 1) % degree.seasons.size]
-  courses.sort_by(course => -if_put_off[course])
-  courses
-}
-
-fn Page.of(courses: [Size], degree: Degree, firsts: [Int], unit: u8) -> Page {
+fn Page.of(courses: [Size], outline: Outline, unit: u8) -> Page {
+  degree = outline.degree
   empty_row = u32(degree.courses.size)
   var page = Page {}
   page.offerings.reserve(courses.size)
@@ -107,7 +93,7 @@ fn Page.of(courses: [Size], degree: Degree, firsts: [Int], unit: u8) -> Page {
       credits: course.credits / unit,
     })
 
-    page.first_terms[slot] = u8(min(firsts[at], out_of_reach))
+    page.first_terms[slot] = outline.first_terms[at]
   }
 
   page
@@ -124,48 +110,4 @@ fn link_offerings(edit pages: [Page], course_count: Size) {
       }
     }
   }
-}
-
-// For each course, the term when it's taken by a student who never fails or runs out of room,
-// counting from 0. Nobody takes it sooner.
-fn first_terms(degree: Degree) -> List<Int> {
-  var firsts = List.filled(degree.courses.size, 0)
-  for at in degree.order {
-    course = degree.courses[at]
-    var ready = 0
-    for need in course.needs { ready = max(ready, firsts[need] + 1) }
-    firsts[at] = ready + terms_until_open(course, ready % degree.seasons.size, degree)
-  }
-
-  firsts
-}
-
-// For each season and course, the terms that it takes from the start of that season to finish the
-// course and the longest chain of courses that follow from it. That includes waiting for each to
-// be taught, but not failing or running out of room.
-fn chain_lengths(degree: Degree) -> List<List<Int>> {
-  season_count = degree.seasons.size
-  var chains = List.filled(season_count, List.filled(degree.courses.size, 0))
-  var longest_after = copy chains
-  for at in reverse degree.order {
-    course = degree.courses[at]
-    for season in 0..season_count {
-      own_terms = terms_until_open(course, season, degree) + 1
-      chain = own_terms + longest_after[(season + own_terms) % season_count][at]
-      chains[season][at] = chain
-      for need in course.needs {
-        longest_after[season][need] = max(longest_after[season][need], chain)
-      }
-    }
-  }
-
-  chains
-}
-
-fn terms_until_open(course: Course, season: Size, degree: Degree) -> Int {
-  for wait in 0..degree.seasons.size {
-    if course.is_open((season + wait) % degree.seasons.size, degree.seasons) { return wait }
-  }
-
-  panic("a degree has no course that's never open")
 }

@@ -1,51 +1,7 @@
 import ./degree_file
 
-// The courses that are open in the fall, most urgent first.
-fn fall_choices(courses: [Str]) -> Text {
-  lines = courses.map(course => "course {course}\n").join("")
-  degree = degree_file.parse("term fall 6\nterm spring 9\n{lines}")
-  Plan.of(degree).pages[0].offerings.map(each_one => degree.courses[each_one.course].code).join(" ")
-}
-
-test "equally urgent courses keep the file's order" {
-  expect fall_choices(["B 3 80% fall", "A 3 80% fall"]) == "B A"
-}
-
-test "the start of a longer chain comes first" {
-  expect fall_choices(["A 3 80% fall spring", "B 3 80% fall spring", "C 3 80% spring needs B"])
-    == "B A"
-}
-
-test "a course that won't be taught next term comes first" {
-  expect fall_choices(["A 3 80% fall spring", "B 3 80% fall"]) == "B A"
-}
-
-test "a chain is longer if it has to wait for a course" {
-  expect fall_choices([
-    "A 3 80% fall spring",
-    "B 3 80% fall spring",
-    "AfterA 3 80% fall spring needs A",
-    "AfterB 3 80% spring needs B",
-  ]) == "B A AfterA"
-}
-
-test "a course that's over a term's limit isn't open then" {
-  expect fall_choices(["A 7 80% fall spring", "B 6 80% fall"]) == "B"
-}
-
-test "a course's first term waits for its prerequisites, and then for its season" {
-  degree = degree_file.parse("""
-    term fall 6
-    term spring 6
-    course A 3 80% spring
-    course B 3 80% spring needs A C
-    course C 3 80% fall spring
-    """)
-
-  expect first_terms(degree) == [1, 3, 0]
-}
-
 test "credits are counted in their common unit" {
-  plan = Plan.of(degree_file.parse("term year 64\ncourse A 10 80% year\ncourse B 15 80% year"))
+  degree = degree_file.parse("term year 64\ncourse A 10 80% year\ncourse B 15 80% year")
+  plan = Plan.of(Outline.of(degree))
   expect plan.most_credits == 3 and plan.highest_limit == 12
 }

@@ -3,16 +3,21 @@ import parallel
 import ./change { Change }
 import ./degree { Degree }
 import ./luck { Exam }
+import ./outline { Outline }
 import ./plan { Plan }
 
 // One version of the degree to send students through.
 pub data Trial { plan: Size, new_exams: List<NewExam> }
 pub data NewExam { course: Size, exam: Exam }
 
+// A trial goes just as the usual degree does for this many terms, so it can start from there.
+pub data Start { trial: Size, after_terms: Size }
+
 pub data Study {
   exams: List<Exam>,  // The usual ones, for each course.
   plans: List<Plan>,  // The first is the usual one.
   trials: List<Trial>,
+  starts: List<Start>,  // One for each trial, earliest first.
   answers: List<Size>,  // The trial for each proposal.
 }
 
@@ -25,12 +30,22 @@ pub fn Study.of(degree: Degree, proposals: [List<Change>]) -> Study {
     answers.push(position(edit trials, Trial { plan, new_exams: new_exams(changes, degree) }))
   }
 
-  Study {
-    exams: degree.courses.map(course => Exam.of(course)),
-    plans: parallel.map(layouts.keys(), changes => changed_plan(changes, degree)),
-    trials: trials.keys(),
-    answers,
+  usual = Outline.of(degree)
+  versions = parallel.map(layouts.keys(), changes => Version.of(changes, usual))
+  var starts = List<Start>(), plans = List<Plan>()
+  for trial, at in trials {
+    var after_terms = versions[trial.plan].shared_terms
+    for new in trial.new_exams {
+      after_terms = min(after_terms, usual.first_terms[new.course])
+    }
+
+    starts.push(Start { trial: at, after_terms })
   }
+
+  starts.sort_by(start => start.after_terms)
+  for version in take versions { plans.push(version.plan) }
+  exams = degree.courses.map(course => Exam.of(course))
+  Study { exams, plans, trials: trials.keys(), starts, answers }
 }
 
 // Numbers the keys in the order that they're first seen.
@@ -54,7 +69,14 @@ fn new_exams(changes: [Change], degree: Degree) -> List<NewExam> {
   exams
 }
 
-fn changed_plan(changes: [Change], degree: Degree) -> Plan {
-  changed = change.apply(changes, degree) catch _ { panic("a proposal leaves the degree possible") }
-  Plan.of(changed)
+// What some changes make of the degree, apart from its exams.
+type Version { plan: Plan, shared_terms: Size }
+
+fn Version.of(changes: [Change], usual: Outline) -> Version {
+  degree = change.apply(changes, usual.degree) catch _ {
+    panic("a proposal leaves the degree possible")
+  }
+
+  changed = Outline.of(degree)
+  Version { plan: Plan.of(changed), shared_terms: usual.terms_shared_with(changed) }
 }

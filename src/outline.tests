@@ -1,0 +1,70 @@
+import ./change
+import ./degree_file
+
+// The courses that are open in the fall, most urgent first.
+fn fall_choices(courses: [Str]) -> Text {
+  lines = courses.map(course => "course {course}\n").join("")
+  degree = degree_file.parse("term fall 6\nterm spring 9\n{lines}")
+  Outline.of(degree).choices[0].map(course => degree.courses[course].code).join(" ")
+}
+
+test "equally urgent courses keep the file's order" {
+  expect fall_choices(["B 3 80% fall", "A 3 80% fall"]) == "B A"
+}
+
+test "the start of a longer chain comes first" {
+  expect fall_choices(["A 3 80% fall spring", "B 3 80% fall spring", "C 3 80% spring needs B"])
+    == "B A"
+}
+
+test "a course that won't be taught next term comes first" {
+  expect fall_choices(["A 3 80% fall spring", "B 3 80% fall"]) == "B A"
+}
+
+test "a chain is longer if it has to wait for a course" {
+  expect fall_choices([
+    "A 3 80% fall spring",
+    "B 3 80% fall spring",
+    "AfterA 3 80% fall spring needs A",
+    "AfterB 3 80% spring needs B",
+  ]) == "B A AfterA"
+}
+
+test "a course that's over a term's limit isn't open then" {
+  expect fall_choices(["A 7 80% fall spring", "B 6 80% fall"]) == "B"
+}
+
+test "a course's first term waits for its prerequisites, and then for its season" {
+  degree = degree_file.parse("""
+    term fall 6
+    term spring 6
+    course A 3 80% spring
+    course B 3 80% spring needs A C
+    course C 3 80% fall spring
+    """)
+
+  expect first_terms(degree) == [1, 3, 0]
+}
+
+fn terms_shared(proposal: Str) -> Int {
+  degree = degree_file.parse("""
+    term fall 6
+    term spring 6
+    course A 3 80% fall spring
+    course B 3 80% fall spring needs A
+    course C 3 80% fall spring needs A
+    course D 3 80% spring needs C
+    """)
+
+  changed = change.apply(change.parse(proposal, degree), degree)
+  Outline.of(degree).terms_shared_with(Outline.of(changed))
+}
+
+test "two versions share the terms before their first difference" {
+  expect terms_shared("offer A in fall") == out_of_reach
+  expect terms_shared("cancel D in spring, offer D in fall") == 2
+  expect terms_shared("cancel B in fall") == 1
+  expect terms_shared("allow 9 credits in spring") == 1
+  expect terms_shared("waive A for B") == 0
+  expect terms_shared("require A for D") == 3
+}
