@@ -9,11 +9,19 @@ import ./plan { Plan }
 import ./row { Row, lanes }
 import ./saving { Saving }
 import ./study { Study }
+import ./tally { Tally }
 
 // Students are numbered from 0, in 32 bits. This leaves room to fill the last block.
 pub type StudentCount = Int where 1 <= it <= 4_000_000_000
 
-pub data Cohort { size: StudentCount, seed: u64, horizon: Horizon = 254 }
+pub data Cohort {
+  size: StudentCount,
+  seed: u64,
+  horizon: Horizon = 254,
+
+  // Larger batches can be sorted into more even blocks, but each core has one in memory.
+  blocks_per_batch: Int where 1 <= it <= (1 << 16) / lanes = 32,
+}
 
 // How many pieces a cohort is cut into, for the cores to share.
 const parts = 32
@@ -25,32 +33,27 @@ fn proposals_per_study(degree: Degree) -> Int {
 
 fn Cohort.block_count(self) -> Int { @size.ceil_div(lanes) }
 
-fn Cohort.block(self, index: Int, exams: [Exam]) -> Block {
-  var students = Block.new(exams.size)
-  numbered = @students(index)
-  students.restart(numbered.present)
-  for course, exam in exams {
-    students.set_failures(course, exam.failures(@seed, numbered))
-  }
-
-  students
+// Rounding up gives four or eight cores equal shares, even of a small cohort.
+fn Cohort.batch_count(self) -> Int {
+  min(@block_count().ceil_div(@blocks_per_batch).round_up(8), @block_count())
 }
 
-fn Cohort.students(self, index: Int) -> Students {
-  Students.in_a_run(u32(index * lanes), @students_in_block(index))
+// The number of the batch's first student.
+fn Cohort.batch_start(self, batch: Int) -> Int {
+  min(@block_count() * batch / @batch_count() * lanes, @size)
 }
-
-fn exams_of(degree: Degree) -> List<Exam> { degree.courses.map(course => Exam.of(course)) }
-
-// The last block may have spare lanes, which mustn't be counted.
-fn Cohort.students_in_block(self, index: Int) -> Int { min(@size - index * lanes, lanes) }
 
 pub fn Cohort.transcript(self, degree: Degree, student: Size) -> List<List<Attempt>> {
   require student < @size
 
-  plan = Plan.of(Outline.of(degree))
-  var students = @block(student / lanes, exams_of(degree))
-  students.transcript(plan, @horizon, student % lanes)
+  alone = Students.in_a_run(u32(student), 1)
+  var students = Block.new(degree.courses.size)
+  students.restart(alone.present)
+  for at, course in degree.courses {
+    students.set_failures(at, Exam.of(course).failures(@seed, alone))
+  }
+
+  students.transcript(Plan.of(Outline.of(degree)), @horizon, 0)
 }
 
 // How many students graduate in each term, counting from 1. The last count, one past the horizon,
@@ -106,36 +109,19 @@ fn Cohort.survey_in_studies(
 }
 
 fn Cohort.carry_out(self, study: Study) -> Survey {
-  (by_term, savings) = parallel.fold(
-    @block_count(),
-    parts,
-    (List.filled(@horizon + 2, 0), List.filled(study.trials.size, Saving {})),
-    (edit totals, index) => {
-      var usual = @block(index, study.exams)
-      numbered = @students(index)
-      var students = copy usual
-      before = students.graduation_terms(study.plans[0], @horizon)
-      for lane in 0..@students_in_block(index) { totals.0[before.at(lane)] += 1 }
-      for start in study.starts {
-        trial = study.trials[start.trial]
-        _ = usual.run_until(min(start.after_terms, @horizon), study.plans[0])
-        students.copy_from(usual)
-        for new in trial.new_exams {
-          students.set_failures(new.course, new.exam.failures(@seed, numbered))
-        }
-
-        after = students.graduation_terms(study.plans[trial.plan], @horizon)
-        totals.1[start.trial].add(Saving.of(numbered.present, before, after, @horizon))
-      }
+  total = parallel.fold(
+    @batch_count(),
+    min(parts, @batch_count()),
+    Tally {},
+    (edit so_far, batch) => {
+      (start, end) = (@batch_start(batch), @batch_start(batch + 1))
+      so_far.add(Tally.of(study, u32(start), end - start, @seed, @horizon))
     },
-    (edit totals, take part) => {
-      for term, count in part.0 { totals.0[term] += count }
-      for at, more in part.1 { totals.1[at].add(more) }
-    },
+    (edit so_far, take part) => so_far.add(part),
   )
 
   Survey {
-    graduations: Graduations { by_term },
-    savings: study.answers.map(trial => savings[trial]),
+    graduations: Graduations { by_term: total.by_term },
+    savings: study.answers.map(trial => total.savings[trial]),
   }
 }

@@ -139,3 +139,11 @@ test "a proposal's saving doesn't depend on the others, even across studies" {
   expect cohort.survey_in_studies(degree, proposals, 64).savings
     == proposals.map(changes => cohort.savings(degree, [changes])[0])
 }
+
+test "the size of the batches makes no difference" (shape: u64, seed: u64) {
+  degree = random_degree(shape)
+  proposals = change.candidates(degree).map(candidate => List.filled(1, candidate))
+  cohort = Cohort { size: 20 * lanes + 7, seed, horizon: 20 }
+  expect cohort.survey(degree, proposals)
+    == Cohort { ..cohort, blocks_per_batch: 1 }.survey(degree, proposals)
+}

@@ -1,0 +1,32 @@
+import random
+import ./model { Model, random_degree }
+import ./outline { Outline }
+
+test "transposing swaps each bit with its mirror image" (seed: u64) {
+  var rng = random.new(seed), words = List.filled(lanes, u64(0))
+  (start, i, j) = (tile_size * rng.below(vectors) + rng.below(8), rng.below(64), rng.below(64))
+  words[start + 8 * i] = u64(1) << j
+  transpose(edit words)
+  expect words[start + 8 * j] == u64(1) << i and words.count(word => word != 0) == 1
+}
+
+test "students who are picked keep their own terms and results" (shape: u64, seed: u64) {
+  degree = random_degree(shape)
+  (plain, usual) = (Model.new(degree), Plan.of(Outline.of(degree)))
+  exams = degree.courses.map(course => Exam.of(course))
+  var rng = random.new(seed), students = Block.new(exams.size)
+  size = 1 + rng.below(3 * lanes)
+  var roster = Roster.new(77, size, seed, exams, usual, 40, edit students)
+
+  members = List.filled_by(rng.below(lanes + 1), _ => u16(rng.below(size)))
+  kept = roster.enroll(members, edit students)
+  again = students.graduation_terms(usual, 40)
+  for lane, member in members {
+    expected = plain.graduation_term(seed, 77 + Int(member), 40)
+    expect kept.at(lane) == expected and again.at(lane) == expected
+  }
+
+  (counts, order) = roster.by_term()
+  expect counts.sum() == size and order.sorted() == List.filled_by(size, member => u16(member))
+  expect order.map(member => u8.wrap(roster.records.columns[0][spot(member)])).is_sorted()
+}
