@@ -7,7 +7,7 @@ import ./row { Counts, Lane, Row, Vector, nobody, spread, vector, vectors }
 pub type Horizon = Int where 1 <= it <= luck.max_failures
 
 pub type Block {
-  term: Size = 0,  // How many have ended.
+  pub readonly term: Size = 0,  // How many have ended.
 
   // For each course, the mask of students who haven't passed it. The spare rows that a plan's
   // prerequisites may name come after those.
@@ -58,6 +58,17 @@ pub inline fn Block.set_failures(edit self, course: Size, failures: Counts) {
   var eights = [nobody; 5]
   for place in 0..5 { eights[place] = failures.digits[3 + place] }
   @long_waits.push(LongWait { course, eights, students })
+}
+
+// Those who are going to fail a course that nobody has taken yet.
+pub inline fn Block.will_fail(self, course: Size) -> Row {
+  digits = @classes[course].failures
+  var students = digits[0].either(digits[1]).either(digits[2])
+  for wait in @long_waits {
+    if wait.course == course { students = students.either(wait.students) }
+  }
+
+  students
 }
 
 // Takes up where another block of the same size has got to.

@@ -6,46 +6,108 @@ import ./luck { Exam }
 import ./outline { Outline }
 import ./plan { Plan }
 
-// One version of the degree to send students through.
-pub data Trial { plan: Size, new_exams: List<NewExam> }
+// The students whom a trial's change can reach. Only they are sent through it.
+pub type Group =
+  | everyone
+  | failed(course: Size)  // An easier exam makes no difference to those who pass the first time.
+
+// One version of the degree. Its group and its plan are positions in the study's.
+pub data Trial { group: Size, plan: Size, new_exams: List<NewExam> = [] }
 pub data NewExam { course: Size, exam: Exam }
 
-// A trial goes just as the usual degree does for this many terms, so it can start from there.
-pub data Start { trial: Size, after_terms: Size }
+pub data Run {
+  trial: Size,
+
+  // The trial goes just as the usual degree does for this many terms, so it can start from there.
+  shared_terms: Size,
+
+  // The trials that go just as this one does for the students outside their own groups.
+  stands_in_for: List<Size> = [],
+}
 
 pub data Study {
   exams: List<Exam>,  // The usual ones, for each course.
   plans: List<Plan>,  // The first is the usual one.
+  groups: List<Group>,
   trials: List<Trial>,
-  starts: List<Start>,  // One for each trial, earliest first.
+  runs: List<Run>,      // One for each trial, with the fewest shared terms first.
   answers: List<Size>,  // The trial for each proposal.
 }
 
 // No proposal may make the degree impossible to finish.
 pub fn Study.of(degree: Degree, proposals: [List<Change>]) -> Study {
-  var layouts = Map<List<Change>, Size>(), trials = Map<Trial, Size>(), answers = List<Size>()
+  var layouts = Map<List<Change>, Size>()
   layouts.put([], 0)
+  var plan_of_proposal = List<Size>()
   for changes in proposals {
-    plan = position(edit layouts, changes.filter(each_one => each_one is not :pass(_, _)))
-    answers.push(position(edit trials, Trial { plan, new_exams: new_exams(changes, degree) }))
+    layout = changes.filter(each_one => each_one is not :pass(_, _))
+    plan_of_proposal.push(position(edit layouts, layout))
   }
 
   usual = Outline.of(degree)
   versions = parallel.map(layouts.keys(), changes => Version.of(changes, usual))
-  var starts = List<Start>(), plans = List<Plan>()
-  for trial, at in trials {
-    var after_terms = versions[trial.plan].shared_terms
-    for new in trial.new_exams {
-      after_terms = min(after_terms, usual.first_terms[new.course])
-    }
-
-    starts.push(Start { trial: at, after_terms })
+  exams = degree.courses.map(course => Exam.of(course))
+  var draft = Draft { usual, exams, versions }, answers = List<Size>()
+  for at, changes in proposals {
+    answers.push(draft.trial_for(plan_of_proposal[at], new_exams(changes, degree)))
   }
 
-  starts.sort_by(start => start.after_terms)
+  draft.finish(answers)
+}
+
+type Draft {
+  usual: Outline,
+  exams: List<Exam>,
+  versions: List<Version>,
+  groups: Map<Group, Size> = Map(),
+  trials: Map<Trial, Size> = Map(),
+  runs: List<Run> = [],
+}
+
+fn Draft.trial_for(edit self, plan: Size, take new_exams: List<NewExam>) -> Size {
+  everyone = position(edit @groups, Group.everyone)
+  (group, plan_for_rest) =
+    @narrower_group(plan, new_exams) else return @add(Trial { group: everyone, plan, new_exams })
+
+  stand_in = @add(Trial { group: everyone, plan: plan_for_rest })
+  trial = @add(Trial { group: position(edit @groups, group), plan, new_exams })
+  @runs[stand_in].stands_in_for.push_unique(trial)
+  trial
+}
+
+// A group, and a plan that goes the same way with the usual exams for everyone outside it.
+fn Draft.narrower_group(self, plan: Size, new_exams: [NewExam]) -> (Group, Size)? {
+  match new_exams {
+    [new] if new.exam.highest_pass >= @exams[new.course].highest_pass => (:failed(new.course), plan)
+    else => none
+  }
+}
+
+fn Draft.add(edit self, trial: Trial) -> Size {
+  at = position(edit @trials, trial)
+  if at < @runs.size { return at }
+
+  var shared_terms = @versions[trial.plan].shared_terms
+  for new in trial.new_exams {
+    shared_terms = min(shared_terms, @usual.first_terms[new.course])
+  }
+
+  @runs.push(Run { trial: at, shared_terms })
+  at
+}
+
+fn Draft.finish(take self, take answers: List<Size>) -> Study {
+  Draft { exams, versions, groups, trials, runs, .. } = take self
+  var plans = List<Plan>()
   for version in take versions { plans.push(version.plan) }
-  exams = degree.courses.map(course => Exam.of(course))
-  Study { exams, plans, trials: trials.keys(), starts, answers }
+  Study {
+    exams,
+    plans,
+    groups: groups.keys(),
+    trials: trials.keys(),
+    runs: runs.sorted_by(run => run.shared_terms),
+    answers,
+  }
 }
 
 // Numbers the keys in the order that they're first seen.

@@ -18,3 +18,16 @@ test "proposals share their plans and trials" {
   expect study.plans.size == 2 and study.trials.size == 2
   expect study.answers[0] == study.answers[1]
 }
+
+fn group_for(proposal: Str) -> Group {
+  degree = degree_file.parse(small)
+  study = Study.of(degree, [change.parse(proposal, degree)])
+  study.groups[study.trials[study.answers[0]].group]
+}
+
+test "only one easier exam is left to those who failed it" {
+  expect group_for("pass 90% in B") == :failed(1)
+  expect group_for("offer B in fall, pass 100% in B") == :failed(1)
+  expect group_for("pass 79.99% in B") == :everyone
+  expect group_for("pass 90% in A, pass 90% in B") == :everyone
+}

@@ -1,9 +1,9 @@
 // Carries out a study's trials on one batch of students.
 import ./block { Block, Horizon }
 import ./roster { Member, Roster, RosterSize }
-import ./row { Row, lanes }
+import ./row { Counts, Row, lanes }
 import ./saving { Saving }
-import ./study { Study }
+import ./study { Run, Study }
 
 // How many usually graduate in each term, and what each trial saves.
 pub data Tally { by_term: List<Int> = [], savings: List<Saving> = [] }
@@ -25,6 +25,9 @@ type Batch {
   roster: Roster,
   usual: Block,
   changed: Block,
+
+  // For each group, those who have been set aside until they fill a block of their own.
+  waiting: List<List<Member>>,
   savings: List<Saving>,
 }
 
@@ -40,24 +43,75 @@ pub fn Tally.of(
 
   // A block runs until its slowest student is done, so those who take as long are put together.
   (by_term, order) = roster.by_term()
-  savings = List.filled(study.trials.size, Saving {})
-  var batch = Batch { seed, horizon, roster, usual, changed: Block.new(study.exams.size), savings }
+  var batch = Batch {
+    seed,
+    horizon,
+    roster,
+    usual,
+    changed: Block.new(study.exams.size),
+    waiting: List.filled(study.groups.size, []),
+    savings: List.filled(study.trials.size, Saving {}),
+  }
+
   for members in order.chunks(lanes) { batch.try_all(members, study) }
+  for group in 0..study.groups.size { batch.try_waiting(group, study) }
   Tally { by_term: by_term[..horizon + 2], savings: batch.savings }
 }
 
-fn Batch.try_all(edit self, members: [Member], study: Study) {
+simd fn Batch.try_all(edit self, members: [Member], study: Study) {
   before = @roster.enroll(members, edit @usual)
   present = Row.first(members.size)
-  for start in study.starts {
-    trial = study.trials[start.trial]
-    _ = @usual.run_until(min(start.after_terms, @horizon), study.plans[0])
-    @changed.copy_from(@usual)
-    for new in trial.new_exams {
-      @changed.set_failures(new.course, new.exam.failures(@seed, @roster.students(members)))
-    }
+  in_groups = study.groups.map(group => match group {
+    :everyone => present
+    :failed(course) => @usual.will_fail(course).both(present)
+  })
 
-    after = @changed.graduation_terms(study.plans[trial.plan], @horizon)
-    @savings[start.trial].add(Saving.of(present, before, after, @horizon))
+  // Moving students to another block costs about as much as a trial does.
+  stays = in_groups.map(students => 2 * students.count() > members.size)
+  for run in study.runs {
+    group = study.trials[run.trial].group
+    if not stays[group] { continue }
+
+    after = @try_one(run, members, before, study)
+    @savings[run.trial].add(Saving.of(in_groups[group], before, after, @horizon))
+    for trial in run.stands_in_for {
+      rest = present.without(in_groups[study.trials[trial].group])
+      @savings[trial].add(Saving.of(rest, before, after, @horizon))
+    }
   }
+
+  for group, students in in_groups {
+    if stays[group] { continue }
+    edit waiting = @waiting[group]
+    students.each_lane(lane => waiting.push(members[lane]))
+    if waiting.size >= lanes { @try_waiting(group, study) }
+  }
+}
+
+// Runs a group's trials on a block of those who are waiting.
+fn Batch.try_waiting(edit self, group: Size, study: Study) {
+  members = copy @waiting[group].first_items(lanes)
+  if members.is_empty() { return }
+
+  @waiting[group].remove_range(0, members.size)
+  before = @roster.enroll(members, edit @usual)
+  for run in study.runs {
+    if study.trials[run.trial].group != group { continue }
+    after = @try_one(run, members, before, study)
+    @savings[run.trial].add(Saving.of(Row.first(members.size), before, after, @horizon))
+  }
+}
+
+// Returns the graduation terms. A block's runs have to be tried in the study's order.
+fn Batch.try_one(edit self, run: Run, members: [Member], before: Counts, study: Study) -> Counts {
+  if run.shared_terms >= @horizon { return before }
+
+  trial = study.trials[run.trial]
+  if @usual.term < run.shared_terms { _ = @usual.run_until(run.shared_terms, study.plans[0]) }
+  @changed.copy_from(@usual)
+  for new in trial.new_exams {
+    @changed.set_failures(new.course, new.exam.failures(@seed, @roster.students(members)))
+  }
+
+  @changed.graduation_terms(study.plans[trial.plan], @horizon)
 }
