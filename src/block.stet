@@ -128,22 +128,53 @@ pub fn Block.transcript(
   terms
 }
 
+// Runs the remaining terms. For each course, and each of the three rows that it needs, returns the
+// students who at some point were kept from taking it by that row alone.
+pub fn Block.held_back(edit self, plan: Plan, horizon: Horizon) -> List<[Row; 3]> {
+  var found = List.filled(@classes.size, [nobody; 3])
+  _ = @run_watched(horizon, plan, (course, with_room, lacking) => {
+    edit rows = found[course]
+    for need in 0..3 {
+      others = lacking[(need + 1) % 3].either(lacking[(need + 2) % 3])
+      rows[need] = rows[need].either(with_room.without(others).both(lacking[need]))
+    }
+  })
+
+  found
+}
+
 // Runs until `end` terms have ended, or returns true as soon as it sees that everyone has
-// graduated. Each digit of the credits and of their limits costs instructions, so it leaves out
-// those that the plan doesn't use.
+// graduated.
 pub fn Block.run_until(edit self, end: Size, plan: Plan) -> Bool {
+  @run_watched(end, plan, (_, _, _) => {})
+}
+
+// At each offering, `watch` gets the course, those who want it and have room for it, and those who
+// lack each prerequisite.
+inline fn Block.run_watched(
+  edit self,
+  end: Size,
+  plan: Plan,
+  watch: fn(Size, Row, [Row; 3]),
+) -> Bool {
+  // Each digit of the credits and their limits costs instructions, so unused ones are left out.
   if plan.most_credits < 2 and plan.highest_limit < 8 {
-    @run<1, 3>(end, plan)
+    @run<1, 3>(end, plan, watch)
   } else if plan.most_credits < 8 and plan.highest_limit < 32 {
-    @run<3, 5>(end, plan)
+    @run<3, 5>(end, plan, watch)
   } else if plan.most_credits < 16 and plan.highest_limit < 64 {
-    @run<4, 6>(end, plan)
+    @run<4, 6>(end, plan, watch)
   } else {
-    @run<8, 8>(end, plan)
+    @run<8, 8>(end, plan, watch)
   }
 }
 
-simd fn Block.run<credit_digits, room_digits>(edit self, end: Size, plan: Plan) -> Bool {
+simd fn Block.run<credit_digits, room_digits>(
+  edit self,
+  end: Size,
+  plan: Plan,
+  watch: fn(Size, Row, [Row; 3]),
+) -> Bool {
   @pending.clear()
   @pending.grow_to(plan.pages.size, u64.max_value())
   for wait in @long_waits { @classes[wait.course].to_pass_next = @to_pass[wait.course] }
@@ -151,7 +182,7 @@ simd fn Block.run<credit_digits, room_digits>(edit self, end: Size, plan: Plan) 
   var courses_left = @classes.size, season = @term % plan.timetables.size
   while @term < end and courses_left > 0 {
     timetable = plan.timetables[season]
-    busy = @take_courses<credit_digits, room_digits>(timetable, plan.pages)
+    busy = @take_courses<credit_digits, room_digits>(timetable, plan.pages, watch)
     for edit wait in @long_waits {
       wait.hold_back(@to_pass[wait.course], edit @classes[wait.course].to_pass_next)
     }
@@ -184,6 +215,7 @@ inline fn Block.take_courses<credit_digits, room_digits>(
   edit self,
   timetable: Timetable,
   pages: [Page],
+  watch: fn(Size, Row, [Row; 3]),
 ) -> Row {
   var room = [[[u64(0); 8]; room_digits]; vectors], busy = [[u64(0); 8]; vectors]
   for v in 0..vectors {
@@ -206,10 +238,9 @@ inline fn Block.take_courses<credit_digits, room_digits>(
 
     for_each_offering(page, open, offering => {
       course = Int(offering.course)
-      (a, b, c) = (Int(offering.needs[0]), Int(offering.needs[1]), Int(offering.needs[2]))
-      lacking = Row.of_words((v, k) => {
-        to_pass[a].bits[v][k] | to_pass[b].bits[v][k] | to_pass[c].bits[v][k]
-      })
+      var lacking = [nobody; 3], with_room = nobody
+      for need in 0..3 { lacking[need] = to_pass[offering.needs[need]].loaded() }
+      lacking_any = lacking[0].either(lacking[1]).either(lacking[2])
 
       var credits = [[u64(0); 8]; credit_digits]
       for place in 0..credit_digits { credits[place] = [credit_words[offering.credits][place]; 8] }
@@ -217,8 +248,9 @@ inline fn Block.take_courses<credit_digits, room_digits>(
       edit class = classes[course]
       for v in 0..vectors {
         wanting = to_pass[course].bits[v]
-        eligible = vector(k => wanting[k] & ~lacking.bits[v][k])
-        taking = take_room<credit_digits, room_digits>(eligible, credits, edit room[v])
+        eligible = vector(k => wanting[k] & ~lacking_any.bits[v][k])
+        (taking, fits) = take_room<credit_digits, room_digits>(eligible, credits, edit room[v])
+        with_room.bits[v] = vector(k => wanting[k] & fits[k])
         busy[v] = vector(k => busy[v][k] | taking[k])
 
         // A digit borrows from the next if it goes from 0 to 1.
@@ -231,18 +263,21 @@ inline fn Block.take_courses<credit_digits, room_digits>(
         class.failures[2].bits[v] = new_fours
         class.to_pass_next.bits[v] = vector(k => wanting[k] ^ (new_fours[k] & ~fours[k]))
       }
+
+      watch(course, with_room, lacking)
     })
   }
 
   Row { bits: busy }
 }
 
-// Returns the eligible students who have room for the credits, and subtracts those from their room.
+// Subtracts the credits from the room of the eligible students who have enough. Returns them, and
+// everyone who had enough.
 inline fn take_room<credit_digits, room_digits>(
   eligible: Vector,
   credits: [Vector; credit_digits],
   edit room: [Vector; room_digits],
-) -> Vector {
+) -> (Vector, Vector) {
   before = room
   var flips = credits
   var borrow = vector(k => credits[0][k] & ~before[0][k])
@@ -266,7 +301,7 @@ inline fn take_room<credit_digits, room_digits>(
     borrow = vector(k => room[place][k] & ~before[place][k])
   }
 
-  taking
+  (taking, fits)
 }
 
 // A student whose low digits have run out hasn't passed if there are eights left to borrow.

@@ -66,6 +66,18 @@ pub fn Plan.of(outline: Outline) -> Plan {
   plan
 }
 
+// Has the simulation look at each course from these terms on, which mustn't be later than before.
+pub fn Plan.look_from(edit self, first_terms: [u8]) {
+  for edit page in @pages {
+    for slot, offering in page.offerings { page.first_terms[slot] = first_terms[offering.course] }
+  }
+}
+
+pub type NeedRow = Int where 0 <= it < 3
+
+// Which of an offering's rows has the prerequisite at this position in its course's list.
+pub fn need_row(position: Size) -> NeedRow { min(position, 2) }
+
 fn credit_unit(courses: [Course]) -> u8 {
   var unit = 0
   for course in courses { unit = unit.gcd(course.credits) }

@@ -31,6 +31,9 @@ pub inline fn Row.of_words(word: fn(VectorIndex, Word) -> u64) -> Row {
   Row { bits }
 }
 
+// The same row, read into registers a vector at a time.
+pub inline fn Row.loaded(self) -> Row { Row.of_words((v, k) => @bits[v][k]) }
+
 // The first `count` lanes.
 pub fn Row.first(count: Size) -> Row {
   Row.of_words((v, k) => {

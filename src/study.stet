@@ -4,12 +4,13 @@ import ./change { Change }
 import ./degree { Degree }
 import ./luck { Exam }
 import ./outline { Outline }
-import ./plan { Plan }
+import ./plan { NeedRow, Plan }
 
 // The students whom a trial's change can reach. Only they are sent through it.
 pub type Group =
   | everyone
-  | failed(course: Size)  // An easier exam makes no difference to those who pass the first time.
+  | failed(course: Size)                    // For an easier exam.
+  | held_back(course: Size, need: NeedRow)  // For a waived prerequisite.
 
 // One version of the degree. Its group and its plan are positions in the study's.
 pub data Trial { group: Size, plan: Size, new_exams: List<NewExam> = [] }
@@ -29,6 +30,11 @@ pub data Study {
   exams: List<Exam>,  // The usual ones, for each course.
   plans: List<Plan>,  // The first is the usual one.
   groups: List<Group>,
+
+  // The usual plan, but looking at courses as early as a waiver lets anyone take them. It's for
+  // finding who's held back, if any group asks that.
+  watch_plan: Plan?,
+
   trials: List<Trial>,
   runs: List<Run>,      // One for each trial, with the fewest shared terms first.
   answers: List<Size>,  // The trial for each proposal.
@@ -79,6 +85,7 @@ fn Draft.trial_for(edit self, plan: Size, take new_exams: List<NewExam>) -> Size
 fn Draft.narrower_group(self, plan: Size, new_exams: [NewExam]) -> (Group, Size)? {
   match new_exams {
     [new] if new.exam.highest_pass >= @exams[new.course].highest_pass => (:failed(new.course), plan)
+    [] if @versions[plan].waiver is some(waiver) => (:held_back(waiver.course, waiver.need), 0)
     else => none
   }
 }
@@ -96,7 +103,21 @@ fn Draft.add(edit self, trial: Trial) -> Size {
   at
 }
 
+fn Draft.watch_plan(self) -> Plan? {
+  waivers = @versions.filter_map(version => version.waiver)
+  if waivers.is_empty() { return none }
+
+  var first_terms = copy @usual.first_terms, usual = @versions[0].plan
+  for waiver in waivers {
+    first_terms[waiver.course] = min(first_terms[waiver.course], waiver.first_term)
+  }
+
+  usual.look_from(first_terms)
+  usual
+}
+
 fn Draft.finish(take self, take answers: List<Size>) -> Study {
+  watch_plan = @watch_plan()
   Draft { exams, versions, groups, trials, runs, .. } = take self
   var plans = List<Plan>()
   for version in take versions { plans.push(version.plan) }
@@ -104,6 +125,7 @@ fn Draft.finish(take self, take answers: List<Size>) -> Study {
     exams,
     plans,
     groups: groups.keys(),
+    watch_plan,
     trials: trials.keys(),
     runs: runs.sorted_by(run => run.shared_terms),
     answers,
@@ -132,7 +154,7 @@ fn new_exams(changes: [Change], degree: Degree) -> List<NewExam> {
 }
 
 // What some changes make of the degree, apart from its exams.
-type Version { plan: Plan, shared_terms: Size }
+type Version { plan: Plan, shared_terms: Size, waiver: Waiver? }
 
 fn Version.of(changes: [Change], usual: Outline) -> Version {
   degree = change.apply(changes, usual.degree) catch _ {
@@ -140,5 +162,21 @@ fn Version.of(changes: [Change], usual: Outline) -> Version {
   }
 
   changed = Outline.of(degree)
-  Version { plan: Plan.of(changed), shared_terms: usual.terms_shared_with(changed) }
+  Version {
+    plan: Plan.of(changed),
+    shared_terms: usual.terms_shared_with(changed),
+    waiver: Waiver.of(changes, usual, changed),
+  }
+}
+
+// A lone waived prerequisite that leaves the courses' order as it was. Nothing changes for a
+// student until that prerequisite is all that keeps them from the course.
+data Waiver { course: Size, need: NeedRow, first_term: u8 }
+
+fn Waiver.of(changes: [Change], usual: Outline, changed: Outline) -> Waiver? {
+  [:waive(need, course)] = changes else return none
+  if changed.choices != usual.choices { return none }
+
+  at = try usual.degree.courses[course].needs.find(need)
+  Waiver { course, need: plan.need_row(at), first_term: changed.first_terms[course] }
 }

@@ -31,3 +31,8 @@ test "only one easier exam is left to those who failed it" {
   expect group_for("pass 79.99% in B") == :everyone
   expect group_for("pass 90% in A, pass 90% in B") == :everyone
 }
+
+test "a waiver is left to those who were held back, unless it reorders the courses" {
+  expect group_for("waive B for C") == :held_back(2, 0)
+  expect group_for("waive A for B") == :everyone
+}

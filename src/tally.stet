@@ -61,9 +61,11 @@ pub fn Tally.of(
 simd fn Batch.try_all(edit self, members: [Member], study: Study) {
   before = @roster.enroll(members, edit @usual)
   present = Row.first(members.size)
+  held_back = @find_held_back(study)
   in_groups = study.groups.map(group => match group {
     :everyone => present
     :failed(course) => @usual.will_fail(course).both(present)
+    :held_back(course, need) => held_back[course][need]
   })
 
   // Moving students to another block costs about as much as a trial does.
@@ -86,6 +88,12 @@ simd fn Batch.try_all(edit self, members: [Member], study: Study) {
     students.each_lane(lane => waiting.push(members[lane]))
     if waiting.size >= lanes { @try_waiting(group, study) }
   }
+}
+
+fn Batch.find_held_back(edit self, study: Study) -> List<[Row; 3]> {
+  plan = study.watch_plan else return []
+  @changed.copy_from(@usual)
+  @changed.held_back(plan, @horizon)
 }
 
 // Runs a group's trials on a block of those who are waiting.
