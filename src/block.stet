@@ -1,56 +1,57 @@
 // Sends a block of students through a degree, one in each one-bit SIMD lane.
 import ./luck
-import ./plan { Offering, Page, Plan, Timetable, page_size }
-import ./row { Counts, Lane, Row, Vector, nobody, spread, vector, vectors }
+import ./plan {
+  Offering, Page, Plan, Timetable, low_failures, page_size, rows_per_course, to_pass,
+  to_pass_before,
+}
+import ./row { Counts, Lane, Row, Vector, VectorIndex, nobody, spread, vector, vectors }
 
 // How many terms a student is followed for. One more than this stands for not having graduated.
 pub type Horizon = Int where 1 <= it <= luck.max_failures
 
 pub type Block {
   pub readonly term: Size = 0,  // How many have ended.
-
-  // For each course, the mask of students who haven't passed it. The spare rows that a plan's
-  // prerequisites may name come after those.
-  to_pass: List<Row>,
-  classes: List<Class>,
+  course_count: Size,
+  rows: List<Row>,  // As src/plan.stet lays them out.
   long_waits: List<LongWait> = [],
 
   // The last term in which each student took a course, counting from 1.
   last_terms: Counts = Counts {},
 
-  // For each page of the plan, the offerings that someone may still have to pass.
-  pending: List<u64> = [],
+  progress: List<Progress> = [],  // For each page of the plan.
 }
 
-type Class {
-  // `to_pass` with this term's results, which don't count as prerequisites until it has ended.
-  to_pass_next: Row = nobody,
-
-  // The low digits of how many more times each student will fail. Borrowing from beyond is a pass.
-  failures: [Row; 3] = [nobody; 3],
-}
+// The offerings that someone may still have to pass, and those that the last of them just did.
+type Progress { pending: u64 = u64.max_value(), finished: u64 = 0 }
 
 // The high digits, for the rare course that someone in the block fails eight times or more.
 type LongWait { course: Size, eights: [Row; 5], students: Row }
 
 pub fn Block.new(course_count: Size) -> Block {
   Block {
-    to_pass: List.filled(course_count + plan.spare_rows, nobody),
-    classes: List.filled(course_count, Class {}),
+    course_count,
+    rows: List.filled(rows_per_course * course_count + plan.spare_rows, nobody),
   }
 }
 
+inline fn Block.rows_of(self, course: Size) -> edit [Row] {
+  @rows[rows_per_course * course..][..rows_per_course]
+}
+
 // Begins again with students in these lanes. Every course's failures have to be set afterward.
-pub fn Block.restart(edit self, students: Row) {
+pub simd fn Block.restart(edit self, students: Row) {
   @term = 0
-  @to_pass[..@classes.size].fill(students)
+  for course in 0..@course_count { @rows_of(course)[to_pass].set(students) }
   @long_waits.clear()
   @last_terms = Counts {}
 }
 
 // Says how often each student will fail a course that nobody has taken yet.
 pub inline fn Block.set_failures(edit self, course: Size, failures: Counts) {
-  for place in 0..3 { @classes[course].failures[place] = failures.digits[place] }
+  for place in 0..3 {
+    @rows_of(course)[low_failures + place].set(failures.digits[place])
+  }
+
   @long_waits.retain(wait => wait.course != course)
   students = failures.over(7)
   if students.is_empty() { return }
@@ -62,7 +63,7 @@ pub inline fn Block.set_failures(edit self, course: Size, failures: Counts) {
 
 // Those who are going to fail a course that nobody has taken yet.
 pub inline fn Block.will_fail(self, course: Size) -> Row {
-  digits = @classes[course].failures
+  digits = @rows_of(course)[low_failures..]
   var students = digits[0].either(digits[1]).either(digits[2])
   for wait in @long_waits {
     if wait.course == course { students = students.either(wait.students) }
@@ -77,12 +78,11 @@ pub simd fn Block.copy_from(edit self, other: Block) {
   @long_waits.clear()
   @long_waits.extend(other.long_waits)
   @last_terms = other.last_terms
-  for course, class in other.classes {
-    for v in 0..vectors {
-      @to_pass[course].bits[v] = vector(k => other.to_pass[course].bits[v][k])
-      for place in 0..3 {
-        @classes[course].failures[place].bits[v] = vector(k => class.failures[place].bits[v][k])
-      }
+  for course in 0..@course_count {
+    edit ours = @rows_of(course)
+    theirs = other.rows_of(course)
+    for at in 0..rows_per_course {
+      if at != to_pass_before { ours[at].set(theirs[at]) }
     }
   }
 }
@@ -93,7 +93,7 @@ pub simd fn Block.graduation_terms(edit self, plan: Plan, horizon: Horizon) -> C
   if @run_until(horizon, plan) { return @last_terms }
 
   var unfinished = nobody, terms = @last_terms
-  for students in @to_pass[..@classes.size] { unfinished = unfinished.either(students) }
+  for course in 0..@course_count { unfinished = unfinished.either(@rows_of(course)[to_pass]) }
   terms.raise(unfinished, u8(horizon + 1))
   terms
 }
@@ -108,20 +108,22 @@ pub fn Block.transcript(
   horizon: Horizon,
   lane: Lane,
 ) -> List<List<Attempt>> {
-  var terms = List<List<Attempt>>()
+  var terms = List<List<Attempt>>(), passes = 0
   for term in 1..=horizon {
-    if not @to_pass[..@classes.size].any(students => students.has(lane)) { break }
+    if passes == @course_count { break }
 
     // Each attempt flips the lowest digit.
-    before = @classes.map(class => class.failures[0].has(lane))
+    before = List.filled_by(@course_count, course => @rows_of(course)[low_failures].has(lane))
     _ = @run_until(term, plan)
 
     var load = List<Attempt>()
-    for course, class in @classes {
-      if class.failures[0].has(lane) == before[course] { continue }
-      load.push(Attempt { course, is_passed: not @to_pass[course].has(lane) })
+    for course in 0..@course_count {
+      rows = @rows_of(course)
+      if rows[low_failures].has(lane) == before[course] { continue }
+      load.push(Attempt { course, is_passed: not rows[to_pass].has(lane) })
     }
 
+    passes += load.count(attempt => attempt.is_passed)
     terms.push(load)
   }
 
@@ -131,7 +133,10 @@ pub fn Block.transcript(
 // Runs the remaining terms. For each course, and each of the three rows that it needs, returns the
 // students who at some point were kept from taking it by that row alone.
 pub fn Block.held_back(edit self, plan: Plan, horizon: Horizon) -> List<[Row; 3]> {
-  var found = List.filled(@classes.size, [nobody; 3])
+  // This plan may look at a course before its prerequisites have been offered.
+  for course in 0..@course_count { forget_term(edit @rows_of(course)) }
+
+  var found = List.filled(@course_count, [nobody; 3])
   _ = @run_watched(horizon, plan, (course, with_room, lacking) => {
     edit rows = found[course]
     for need in 0..3 {
@@ -175,29 +180,24 @@ simd fn Block.run<credit_digits, room_digits>(
   plan: Plan,
   watch: fn(Size, Row, [Row; 3]),
 ) -> Bool {
-  @pending.clear()
-  @pending.grow_to(plan.pages.size, u64.max_value())
-  for wait in @long_waits { @classes[wait.course].to_pass_next = @to_pass[wait.course] }
+  @progress.clear()
+  @progress.grow_to(plan.pages.size, Progress {})
+  for wait in @long_waits { forget_term(edit @rows[rows_per_course * wait.course..]) }
 
-  var courses_left = @classes.size, season = @term % plan.timetables.size
+  var courses_left = @course_count, season = @term % plan.timetables.size
   while @term < end and courses_left > 0 {
     timetable = plan.timetables[season]
     busy = @take_courses<credit_digits, room_digits>(timetable, plan.pages, watch)
     for edit wait in @long_waits {
-      wait.hold_back(@to_pass[wait.course], edit @classes[wait.course].to_pass_next)
+      wait.borrow_eights(edit @rows[rows_per_course * wait.course..][..rows_per_course])
     }
 
-    courses_left -= @end_term(timetable, plan.pages)
+    courses_left -= @end_term(timetable, plan)
     @last_terms.raise(busy, u8(@term))
     season = if season + 1 == plan.timetables.size { 0 } else { season + 1 }
   }
 
   courses_left == 0
-}
-
-inline fn for_each_offering(page: Page, chosen: u64, visit: fn(Offering)) {
-  offerings = page.offerings[..]
-  row.each_bit(chosen, slot => visit(offerings[slot]))
 }
 
 // Each number of credits, with a word of ones or zeros for each digit.
@@ -224,48 +224,47 @@ inline fn Block.take_courses<credit_digits, room_digits>(
     }
   }
 
-  edit to_pass = @to_pass[..]
-  edit classes = @classes[..]
+  edit rows = @rows[..]
   for at in timetable.first_page..timetable.end_page {
     page = pages[at]
-    open = @pending[at] & page.reachable(u8(@term))
+    open = @progress[at].pending & page.reachable(u8(@term))
     for join in page.joins {
       if (open & join.offering) == 0 { continue }
       var lacking = nobody
-      for need in join.needs { lacking = lacking.either(to_pass[need]) }
-      to_pass[join.row] = lacking
+      for need in join.needs { lacking = lacking.either(rows[need]) }
+      rows[join.row].set(lacking)
     }
 
-    for_each_offering(page, open, offering => {
-      course = Int(offering.course)
-      var lacking = [nobody; 3], with_room = nobody
-      for need in 0..3 { lacking[need] = to_pass[offering.needs[need]].loaded() }
+    offerings = page.offerings[..]
+    var finished: u64 = 0
+    row.each_bit(open, slot => {
+      offering = offerings[slot]
+      var lacking = [nobody; 3], with_room = nobody, left = nobody
+      for need in 0..3 { lacking[need] = rows[offering.needs[need]].loaded() }
       lacking_any = lacking[0].either(lacking[1]).either(lacking[2])
 
       var credits = [[u64(0); 8]; credit_digits]
       for place in 0..credit_digits { credits[place] = [credit_words[offering.credits][place]; 8] }
 
-      edit class = classes[course]
+      first_row = Int(offering.first_row)
+      edit own = rows[first_row..first_row + rows_per_course]
       for v in 0..vectors {
-        wanting = to_pass[course].bits[v]
+        wanting = own[to_pass].bits[v]
         eligible = vector(k => wanting[k] & ~lacking_any.bits[v][k])
         (taking, fits) = take_room<credit_digits, room_digits>(eligible, credits, edit room[v])
         with_room.bits[v] = vector(k => wanting[k] & fits[k])
         busy[v] = vector(k => busy[v][k] | taking[k])
-
-        // A digit borrows from the next if it goes from 0 to 1.
-        (ones, twos, fours) =
-          (class.failures[0].bits[v], class.failures[1].bits[v], class.failures[2].bits[v])
-        new_twos = vector(k => twos[k] ^ (taking[k] & ~ones[k]))
-        new_fours = vector(k => fours[k] ^ (new_twos[k] & ~twos[k]))
-        class.failures[0].bits[v] = vector(k => ones[k] ^ taking[k])
-        class.failures[1].bits[v] = new_twos
-        class.failures[2].bits[v] = new_fours
-        class.to_pass_next.bits[v] = vector(k => wanting[k] ^ (new_fours[k] & ~fours[k]))
+        passing = sit_exam(taking, v, edit own[low_failures..])
+        left.bits[v] = vector(k => wanting[k] ^ passing[k])
+        own[to_pass_before].bits[v] = wanting
+        own[to_pass].bits[v] = left.bits[v]
       }
 
-      watch(course, with_room, lacking)
+      finished |= u64(left.is_empty()) << slot
+      watch(offering.course(), with_room, lacking)
     })
+
+    @progress[at].finished = finished
   }
 
   Row { bits: busy }
@@ -304,12 +303,27 @@ inline fn take_room<credit_digits, room_digits>(
   (taking, fits)
 }
 
-// A student whose low digits have run out hasn't passed if there are eights left to borrow.
-inline fn LongWait.hold_back(edit self, to_pass: Row, edit to_pass_next: Row) {
-  var borrow = to_pass.without(to_pass_next).both(@students)
+// Takes one from the failures of those who sit the exam, and returns those who had none left.
+inline fn sit_exam(taking: Vector, v: VectorIndex, edit failures: [Row]) -> Vector {
+  // A digit borrows from the next if it goes from 0 to 1.
+  (ones, twos, fours) = (failures[0].bits[v], failures[1].bits[v], failures[2].bits[v])
+  new_twos = vector(k => twos[k] ^ (taking[k] & ~ones[k]))
+  new_fours = vector(k => fours[k] ^ (new_twos[k] & ~twos[k]))
+  failures[0].bits[v] = vector(k => ones[k] ^ taking[k])
+  failures[1].bits[v] = new_twos
+  failures[2].bits[v] = new_fours
+  vector(k => new_fours[k] & ~fours[k])
+}
+
+// Leaves a course's rows saying that nobody has passed it in this term.
+inline fn forget_term(edit own: [Row]) { own[to_pass_before].set(own[to_pass].loaded()) }
+
+// A student whose low digits ran out in this term hasn't passed, if there are eights to borrow.
+inline fn LongWait.borrow_eights(edit self, edit own: [Row]) {
+  var borrow = own[to_pass_before].without(own[to_pass]).both(@students)
   if borrow.is_empty() { return }
 
-  to_pass_next = to_pass_next.either(borrow)
+  own[to_pass].set(own[to_pass].either(borrow))
   @students = nobody
   for edit digit in @eights {
     digit = digit.xor(borrow)
@@ -318,35 +332,24 @@ inline fn LongWait.hold_back(edit self, to_pass: Row, edit to_pass_next: Row) {
   }
 }
 
-// Makes the term's results count. Returns how many courses it found that everyone has now passed.
-inline fn Block.end_term(edit self, timetable: Timetable, pages: [Page]) -> Int {
-  var finished = 0
-  edit to_pass = @to_pass[..]
-  classes = @classes[..]
+// Drops the offerings of the courses that everyone has now passed, and returns how many those are.
+inline fn Block.end_term(edit self, timetable: Timetable, plan: Plan) -> Int {
+  year = plan.timetables.size
+  var count = 0
   for at in timetable.first_page..timetable.end_page {
-    page = pages[at]
-    for_each_offering(page, @pending[at] & page.reachable(u8(@term)), offering => {
-      course = Int(offering.course)
-      left = Row.of_words((v, k) => classes[course].to_pass_next.bits[v][k])
-      for v in 0..vectors { to_pass[course].bits[v] = left.bits[v] }
-      if left.is_empty() {
-        finished += 1
-        close(offering, pages, edit @pending)
+    row.each_bit(@progress[at].finished, slot => {
+      offering = plan.pages[at].offerings[slot]
+      edit own = @rows[offering.first_row..][..rows_per_course]
+      if not own[to_pass].is_empty() { return }  // A long wait has put someone back.
+
+      count += 1
+      forget_term(edit own)
+      for place in plan.places[offering.course() * year..][..year] {
+        @progress[place / page_size].pending &= ~(u64(1) << (place % page_size))
       }
     })
   }
 
   @term += 1
-  finished
-}
-
-// Drops all of a course's offerings, of which a page has one at most.
-inline fn close(offering: Offering, pages: [Page], edit pending: [u64]) {
-  var next = offering.next
-  for _ in 0..pages.size {
-    (page, slot) = (Int(next) / page_size, Int(next) % page_size)
-    pending[page] &= ~(u64(1) << slot)
-    next = pages[page].offerings[slot].next
-    if next == offering.next { return }
-  }
+  count
 }

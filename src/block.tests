@@ -54,6 +54,11 @@ test "graduation terms match the plain simulation" (
   expect_plain_terms(graduation_terms(degree, seed, first, horizon), degree, seed, first, horizon)
 }
 
+test "a degree of several pages matches the plain simulation" {
+  degree = random_degree(u64(each(0..6)), extra_courses: 130)
+  expect_plain_terms(graduation_terms(degree, 1, 0, 254)[..20], degree, 1, 0, 254)
+}
+
 const sample: [u8] = embed "../samples/computing.txt"
 
 test "the sample degree matches the plain simulation" {

@@ -64,17 +64,17 @@ pub fn Model.graduation_term(self, seed: u64, student: Int, horizon: Int) -> Int
 
 const pass_rates: List<PassRate> = [100, 100, 95, 80, 80, 66.67, 50, 25]
 
-// Has up to 20 courses, in any order. Some have no credits, and some don't fit every term.
-pub fn random_degree(seed: u64) -> Degree {
+// Its courses are in any order. Some have no credits, and some don't fit every term.
+pub fn random_degree(seed: u64, extra_courses: Size = 0) -> Degree {
   var rng = random.new(seed)
   scale = if rng.below(4) == 0 { 17 } else { 1 }  // This reaches the largest limit, 255.
   seasons = List.filled_by(1 + rng.below(3), at => {
     Season { name: "T{at}", credit_limit: u8(scale * rng.below(16)) }
   })
 
-  var levels = List.filled_by(1 + rng.below(20), at => at)
+  var levels = List.filled_by(1 + rng.below(20) + extra_courses, at => at)
   rng.shuffle(edit levels)
-  sparseness = 2 + rng.below(10)
+  sparseness = 2 + rng.below(10) + extra_courses / 4
   var courses = List<Course>()
   for at, level in levels {
     home = rng.below(seasons.size)

@@ -34,6 +34,10 @@ pub inline fn Row.of_words(word: fn(VectorIndex, Word) -> u64) -> Row {
 // The same row, read into registers a vector at a time.
 pub inline fn Row.loaded(self) -> Row { Row.of_words((v, k) => @bits[v][k]) }
 
+pub inline fn Row.set(edit self, to: Row) {
+  for v in 0..vectors { @bits[v] = vector(k => to.bits[v][k]) }
+}
+
 // The first `count` lanes.
 pub fn Row.first(count: Size) -> Row {
   Row.of_words((v, k) => {
