@@ -4,7 +4,7 @@ import ./plan {
   Offering, Page, Plan, Timetable, low_failures, page_size, rows_per_course, to_pass,
   to_pass_before,
 }
-import ./row { Counts, Lane, Row, Vector, VectorIndex, nobody, spread, vector, vectors }
+import ./row { Counts, Lane, Row, Vector, VectorIndex, Word, nobody, spread, vector, vectors }
 
 // How many terms a student is followed for. One more than this stands for not having graduated.
 pub type Horizon = Int where 1 <= it <= luck.max_failures
@@ -46,19 +46,31 @@ pub simd fn Block.restart(edit self, students: Row) {
   @last_terms = Counts {}
 }
 
-// Says how often each student will fail a course that nobody has taken yet.
-pub inline fn Block.set_failures(edit self, course: Size, failures: Counts) {
+// Says how often each student will fail a course that nobody has taken yet, in `width` digits.
+pub inline fn Block.set_failures(edit self, course: Size, width: Size, digit: fn(Word) -> Row) {
+  edit own = @rows_of(course)
   for place in 0..3 {
-    @rows_of(course)[low_failures + place].set(failures.digits[place])
+    if place < width {
+      own[low_failures + place].set(digit(place))
+    } else {
+      own[low_failures + place].set(nobody)
+    }
   }
 
-  @long_waits.retain(wait => wait.course != course)
-  students = failures.over(7)
-  if students.is_empty() { return }
+  if width <= 3 { return }
+  var students = nobody
+  for place in 3..width { students = students.either(digit(place)) }
+  if students.both(own[to_pass]).is_empty() { return }
 
   var eights = [nobody; 5]
-  for place in 0..5 { eights[place] = failures.digits[3 + place] }
+  for place in 3..width { eights[place - 3] = digit(place) }
   @long_waits.push(LongWait { course, eights, students })
+}
+
+// The same, for a course whose failures may have been set already.
+pub simd fn Block.replace_failures(edit self, course: Size, failures: Counts) {
+  @long_waits.retain(wait => wait.course != course)
+  @set_failures(course, 8, place => failures.digits[place].loaded())
 }
 
 // Those who are going to fail a course that nobody has taken yet.

@@ -8,7 +8,7 @@ import ./row { everyone, lanes }
 fn enroll(edit students: Block, degree: Degree, seed: u64, first_student: u32) {
   students.restart(everyone)
   for at, course in degree.courses {
-    students.set_failures(
+    students.replace_failures(
       at,
       Exam.of(course).failures(seed, Students.in_a_run(first_student, lanes)),
     )

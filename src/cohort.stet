@@ -50,7 +50,7 @@ pub fn Cohort.transcript(self, degree: Degree, student: Size) -> List<List<Attem
   var students = Block.new(degree.courses.size)
   students.restart(alone.present)
   for at, course in degree.courses {
-    students.set_failures(at, Exam.of(course).failures(@seed, alone))
+    students.replace_failures(at, Exam.of(course).failures(@seed, alone))
   }
 
   students.transcript(Plan.of(Outline.of(degree)), @horizon, 0)

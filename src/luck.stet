@@ -79,6 +79,14 @@ pub simd fn Exam.failures(self, seed: u64, students: Students) -> Counts {
   failures
 }
 
+const every_lane = lane_numbers()
+
+fn lane_numbers() -> [u16; lanes] {
+  var numbers = [u16(0); lanes]
+  for lane in 0..lanes { numbers[lane] = u16(lane) }
+  numbers
+}
+
 // Follows the few who have failed every attempt before `next_attempt`, sixteen at a time.
 inline fn Exam.add_later_failures(
   self,
@@ -88,13 +96,9 @@ inline fn Exam.add_later_failures(
   all_numbers: [u32; lanes],
   edit failures: Counts,
 ) {
-  var picked_lanes = [u16(0); few + 16], picked_numbers = [u32(0); few + 16], count: Size = 0
-  failing.each_lane(lane => {
-    picked_lanes[count] = u16(lane)
-    picked_numbers[count] = all_numbers[lane]
-    count += 1
-  })
-
+  var picked_lanes = [u16(0); few + row.pick_margin], picked_numbers = [u32(0); few + 16]
+  count = failing.pick(every_lane, edit picked_lanes)
+  for at in 0..count { picked_numbers[at] = all_numbers[picked_lanes[at]] }
   for start in 0..count by 16 {
     var numbers = [u32(0); 16], left = (u64(1) << min(count - start, 16)) - 1
     for k in 0..16 { numbers[k] = picked_numbers[start + k] }

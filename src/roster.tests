@@ -3,11 +3,12 @@ import ./model { Model, random_degree }
 import ./outline { Outline }
 
 test "transposing swaps each bit with its mirror image" (seed: u64) {
-  var rng = random.new(seed), words = List.filled(lanes, u64(0))
-  (start, i, j) = (tile_size * rng.below(vectors) + rng.below(8), rng.below(64), rng.below(64))
-  words[start + 8 * i] = u64(1) << j
+  var rng = random.new(seed), words = List.filled(block_words, u64(0))
+  (start, i, j) =
+    (tile_words * rng.below(vectors) + rng.below(line_words), rng.below(64), rng.below(64))
+  words[start + line_words * i] = u64(1) << j
   transpose(edit words)
-  expect words[start + 8 * j] == u64(1) << i and words.count(word => word != 0) == 1
+  expect words[start + line_words * j] == u64(1) << i and words.count(word => word != 0) == 1
 }
 
 test "students who are picked keep their own terms and results" (shape: u64, seed: u64) {
@@ -28,5 +29,5 @@ test "students who are picked keep their own terms and results" (shape: u64, see
 
   (counts, order) = roster.by_term()
   expect counts.sum() == size and order.sorted() == List.filled_by(size, member => u16(member))
-  expect order.map(member => u8.wrap(roster.records.columns[0][spot(member)])).is_sorted()
+  expect order.map(member => u8.wrap(roster.records.columns[0][2 * Int(spot(member))])).is_sorted()
 }

@@ -1,4 +1,5 @@
 // Rows of one-bit lanes, and numbers that are made of them. One instruction works on 512 lanes.
+import hint
 import masks
 
 // One AVX-512 register.
@@ -90,10 +91,35 @@ pub inline fn Row.count(self) -> Int {
   total
 }
 
-pub inline fn Row.each_lane(self, visit: fn(Lane)) {
+// `Row.pick` may write this many items past the last that it picks.
+pub const pick_margin = 8
+
+// Copies the items in this row's lanes to the start of `out`, and returns how many there are.
+pub inline fn Row.pick(self, items: [u16; lanes], edit out: [u16]) -> Size {
+  var count: Size = 0
   for word in 0..8 * vectors {
-    each_bit(@bits[word >> 3][word & 7], bit => visit(64 * word + bit))
+    count += pick_word(@bits[word >> 3][word & 7], items[64 * word..][..64], edit out[count..])
   }
+
+  count
+}
+
+// Writing several at a time, wanted or not, saves a branch that the processor can't predict.
+simd fn pick_word(word: u64, items: [u16], edit out: [u16]) -> Size {
+  require items.size == 64
+
+  hint.no_inline()
+  var left = word
+  count = word.count_ones()
+  for start in 0..count by pick_margin {
+    edit several = out[start..start + pick_margin]
+    for at in 0..pick_margin {
+      several[at] = items[masks.first_set_bit(left) % 64]
+      left = masks.clear_first_set_bit(left)
+    }
+  }
+
+  count
 }
 
 pub inline fn each_bit(word: u64, visit: fn(masks.Lane64)) {

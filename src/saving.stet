@@ -15,6 +15,16 @@ pub data Saving {
 
 // Takes each student's graduation term without the change, and with it. Other lanes don't count.
 pub simd fn Saving.of(students: Row, before: Counts, after: Counts, horizon: Horizon) -> Saving {
+  still_studying = after.over(u8(horizon)).both(students)
+  unfinished = if still_studying.is_empty() { 0 } else { still_studying.count() }
+  var moved = nobody
+  for place in 0..8 {
+    moved = moved.either(before.digits[place].xor(after.digits[place]))
+  }
+
+  moved = moved.both(students)
+  if moved.is_empty() { return Saving { students: students.count(), unfinished } }
+
   // Subtracting leaves a borrow for those who are later.
   var sizes = Counts {}, later = nobody
   for place in 0..8 {
@@ -24,11 +34,11 @@ pub simd fn Saving.of(students: Row, before: Counts, after: Counts, horizon: Hor
   }
 
   // Their gains are negated, by flipping the digits above the lowest 1.
-  var moved = nobody
+  var negated = nobody
   for place in 0..8 {
     digit = sizes.digits[place]
-    sizes.digits[place] = digit.xor(later.both(moved))
-    moved = moved.either(digit)
+    sizes.digits[place] = digit.xor(negated)
+    negated = negated.either(digit.both(later))
   }
 
   var terms = 0, squares = 0
@@ -42,14 +52,13 @@ pub simd fn Saving.of(students: Row, before: Counts, after: Counts, horizon: Hor
     }
   }
 
-  unfinished = after.over(u8(horizon)).both(students)
   Saving {
     students: students.count(),
     terms,
     squares,
     sooner: moved.without(later).count(),
     later: later.count(),
-    unfinished: if unfinished.is_empty() { 0 } else { unfinished.count() },
+    unfinished,
   }
 }
 

@@ -82,12 +82,23 @@ simd fn Batch.try_all(edit self, members: [Member], study: Study) {
     }
   }
 
+  var by_lane = [u16(0); lanes], picked = [u16(0); lanes + row.pick_margin]
+  by_lane[..members.size].copy_from(members)
   for group, students in in_groups {
-    if stays[group] { continue }
-    edit waiting = @waiting[group]
-    students.each_lane(lane => waiting.push(members[lane]))
-    if waiting.size >= lanes { @try_waiting(group, study) }
+    if stays[group] or students.is_empty() { continue }
+    count = students.pick(by_lane, edit picked)
+    @set_aside(picked[..count], group, study)
   }
+}
+
+fn Batch.set_aside(edit self, members: [Member], group: Size, study: Study) {
+  fitting = members.first_items(lanes - @waiting[group].size)
+  @waiting[group].reserve(lanes - @waiting[group].size)
+  @waiting[group].extend(fitting)
+  if @waiting[group].size < lanes { return }
+
+  @try_waiting(group, study)
+  @waiting[group].extend(members[fitting.size..])
 }
 
 fn Batch.find_held_back(edit self, study: Study) -> List<[Row; 3]> {
@@ -96,12 +107,11 @@ fn Batch.find_held_back(edit self, study: Study) -> List<[Row; 3]> {
   @changed.held_back(plan, @horizon)
 }
 
-// Runs a group's trials on a block of those who are waiting.
+// Runs a group's trials on those who are waiting.
 fn Batch.try_waiting(edit self, group: Size, study: Study) {
-  members = copy @waiting[group].first_items(lanes)
+  members = replace(edit @waiting[group], [])
   if members.is_empty() { return }
 
-  @waiting[group].remove_range(0, members.size)
   before = @roster.enroll(members, edit @usual)
   for run in study.runs {
     if study.trials[run.trial].group != group { continue }
@@ -118,7 +128,7 @@ fn Batch.try_one(edit self, run: Run, members: [Member], before: Counts, study: 
   if @usual.term < run.shared_terms { _ = @usual.run_until(run.shared_terms, study.plans[0]) }
   @changed.copy_from(@usual)
   for new in trial.new_exams {
-    @changed.set_failures(new.course, new.exam.failures(@seed, @roster.students(members)))
+    @changed.replace_failures(new.course, new.exam.failures(@seed, @roster.students(members)))
   }
 
   @changed.graduation_terms(study.plans[trial.plan], @horizon)
