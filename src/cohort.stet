@@ -19,8 +19,9 @@ pub data Cohort {
   seed: u64,
   horizon: Horizon = 254,
 
-  // Larger batches can be sorted into more even blocks, but each core has one in memory.
-  blocks_per_batch: Int where 1 <= it <= (1 << 16) / lanes = 32,
+  // Larger batches can be sorted into more even blocks, but each core has one in memory. Twice
+  // this was no faster, and half was slower.
+  blocks_per_batch: Int where 1 <= it <= (1 << 16) / lanes = 16,
 }
 
 // How many pieces a cohort is cut into, for the cores to share.
@@ -28,7 +29,8 @@ const parts = 32
 
 // How many proposals share one drawing of the exams. More would keep more plans in memory.
 fn proposals_per_study(degree: Degree) -> Int {
-  max(64, 200_000 / (degree.courses.size * degree.seasons.size))
+  plan_size = degree.seasons.size * degree.courses.sum(course => 1 + course.needs.size / 4)
+  max(64, 120_000 / plan_size)
 }
 
 fn Cohort.block_count(self) -> Int { @size.ceil_div(lanes) }
