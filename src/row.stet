@@ -1,5 +1,4 @@
 // Rows of one-bit lanes, and numbers that are made of them. One instruction works on 512 lanes.
-import hint
 import masks
 
 // One AVX-512 register.
@@ -104,11 +103,11 @@ pub inline fn Row.pick(self, items: [u16; lanes], edit out: [u16]) -> Size {
   count
 }
 
-// Writing several at a time, wanted or not, saves a branch that the processor can't predict.
+// Writing several at a time, wanted or not, saves a branch that the processor can't predict. Once
+// the bits run out, the first item fills in.
 simd fn pick_word(word: u64, items: [u16], edit out: [u16]) -> Size {
   require items.size == 64
 
-  hint.no_inline()
   var left = word
   count = word.count_ones()
   for start in 0..count by pick_margin {
