@@ -147,3 +147,13 @@ test "the size of the batches makes no difference" (shape: u64, seed: u64) {
   expect cohort.survey(degree, proposals)
     == Cohort { ..cohort, blocks_per_batch: 1 }.survey(degree, proposals)
 }
+
+test "any one of five prerequisites can be waived" {
+  firsts = ["A", "B", "C", "D", "E"].map(code => "course {code} 3 70% year\n").join("")
+
+  // With two courses after them, a waiver leaves their order alone.
+  lasts = ["Y", "Z"].map(code => "course {code} 3 70% year needs A B C D E\n").join("")
+  degree = degree_file.parse("term year 15\n{firsts}{lasts}")
+  proposals = List.filled_by(5, need => List.filled(1, Change.waive(need, 6)))
+  Cohort { size: 300, seed: 1 }.expect_plain_savings(degree, proposals)
+}

@@ -31,3 +31,19 @@ test "students who are picked keep their own terms and results" (shape: u64, see
   expect counts.sum() == size and order.sorted() == List.filled_by(size, member => u16(member))
   expect order.map(member => u8.wrap(roster.records.columns[0][2 * Int(spot(member))])).is_sorted()
 }
+
+test "records that need several columns" {
+  degree = random_degree(u64(each(0..4)), extra_courses: 100)
+  (plain, usual) = (Model.new(degree), Plan.of(Outline.of(degree)))
+  exams = degree.courses.map(course => Exam.of(course))
+  var students = Block.new(exams.size)
+  var roster = Roster.new(0, 2 * lanes, 1, exams, usual, 254, edit students)
+  expect roster.records.columns.size > 2
+
+  members = List.filled_by(20, at => u16(100 * at))
+  _ = roster.enroll(members, edit students)
+  terms = students.graduation_terms(usual, 254)
+  for lane, member in members {
+    expect terms.at(lane) == plain.graduation_term(1, member, 254)
+  }
+}
