@@ -19,9 +19,9 @@ SPEC.md is a brief, so these were decided here. The owner may want other answers
 6. A degree with circular prerequisites is rejected.
 
 ## Other rules
-- A lane is one byte wide. So credits and credit limits are whole numbers from 0 to 255 (double them
-  all for half credits), and a student is followed for 254 terms. One who hasn't graduated by then
-  counts as 255, and the report says how many there were.
+- A lane counts in eight bits. So credits and credit limits are whole numbers from 0 to 255 (double
+  them all for half credits), and a student is followed for 254 terms. One who hasn't graduated by
+  then counts as 255, and the report says how many there were.
 - A cohort has at most 4,000,000,000 students, since they're numbered in 32 bits.
 - A pass rate is from 0.01% to 100%, with up to two decimal places, and is the same at each attempt.
 - A degree that nobody could finish is rejected: one with no courses, or with a course that's never

@@ -83,10 +83,23 @@ be read, and 3 if the report couldn't be written.
 
 ## Speed
 
-Each SIMD lane follows one student, 256 at a time on each core (src/block.stet). On four cores with
-AVX-512, the sample's whole report, which simulates some 140 versions of the degree, takes 12 ms for
-10,000 students and 0.9 s for a million. Time grows with at least the square of the number of
-courses: 300 take 0.6 s, and 1,000 take 22 s.
+Each SIMD lane is one bit wide and follows one student, 1,024 at a time on each core
+(src/block.stet). On four shared cores with AVX-512, the whole report takes:
+
+| degree                | students  | time   | memory |
+|-|-|-|-|
+| samples/computing.txt | 10,000    | 0.01 s | 4 MB   |
+| samples/computing.txt | 5,000,000 | 0.5 s  | 5 MB   |
+| samples/sixty.txt     | 1,000,000 | 0.7 s  | 10 MB  |
+
+AVX2 takes about twice as long. Time grows with about the square of the number of courses: for
+10,000 students and eight levels of prerequisites, 300 courses take 1 s, and 1,000 take 9 s.
+
+Every student counts toward every change. What's skipped is work whose result is already known
+(src/study.stet and src/tally.stet):
+- A change is simulated from the first term that it can affect.
+- An easier exam is only tried on the students who failed it.
+- A waived prerequisite is only tried on those it held back, unless it changes what's most urgent.
 
 ## What's proved and what's tested
 
@@ -99,13 +112,14 @@ courses: 300 take 0.6 s, and 1,000 take 22 s.
 
 **Only tested,** on random degrees and on ones worked out by hand
 - Graduation terms and savings match a plain simulation of one student at a time (src/model.tests),
-  which shares only the degree and the draws with the real one.
+  which shares only the degree and the draws with the real one, and skips nothing.
 - In the lanes' own transcripts, nobody takes a course before its prerequisites, after passing it,
   in a term when it isn't taught, or over the credit limit, and nobody graduates with one missing.
 - A change that changes nothing moves no student, and a proposal's result doesn't depend on which
   others are tried.
 - The vector instructions give the same report for the sample as one lane at a time does
-  (test/run.sh, on an optimized build). `slow/huge.sh tmp/degreepath` tries ten million students.
+  (test/run.sh, on an optimized build). `slow/huge.sh tmp/degreepath` tries ten million students,
+  and `slow/load.sh tmp/degreepath` checks the reports for the last two rows of the table above.
 
-Indexes and sums that aren't proved to be in range are checked at run time, except in the lanes'
-inner loops, whose byte arithmetic is only tested.
+Indexes and sums that aren't proved to be in range are checked at run time, except for the lanes'
+own counts of credits, failures and terms, which are worked out bit by bit and only tested.
