@@ -157,3 +157,43 @@ test "any one of five prerequisites can be waived" {
   proposals = List.filled_by(5, need => List.filled(1, Change.waive(need, 6)))
   Cohort { size: 300, seed: 1 }.expect_plain_savings(degree, proposals)
 }
+
+test "a waiver's saving is right on every page of a term's courses" {
+  // The fillers are the most urgent, so they decide where Z is among the offerings.
+  count = each(60, 61, 124, 125)
+  fillers = List.filled_by(count, at => "F{at}")
+  lines = fillers.map(code => "course {code} 0 100% year\n").join("")
+  degree = degree_file.parse("""
+    term year 9
+    {lines}
+    course A 3 70% year
+    course X 0 100% year needs {fillers.join(" ")}
+    course Y 3 90% year needs A
+    course Z 3 50% year needs A
+    """)
+
+  proposals = [change.parse("waive A for Z", degree)]
+  expect Outline.of(degree).choices[0].find(count + 3) == count + 3
+  expect Study.of(degree, proposals).groups.has(:held_back(count + 3, 0))
+  Cohort { size: 40, seed: 1 }.expect_plain_savings(degree, proposals)
+}
+
+test "candidates for a degree of several pages match the plain simulation" {
+  set_time_limit(120s)
+  shape = u64(each(0..4))
+  degree = random_degree(shape, extra_courses: 130)
+  var rng = random.new(shape), candidates = change.candidates(degree)
+  rng.shuffle(edit candidates)
+  proposals = candidates.first_items(30).map(candidate => List.filled(1, candidate))
+  Cohort { size: 5, seed: shape }.expect_plain_savings(degree, proposals)
+}
+
+test "a cohort that outgrows 16 bits has no student twice" {
+  set_time_limit(120s)
+  degree = degree_file.parse("term year 3\ncourse A 3 50% year")
+  cohort = Cohort { size: 100_000, seed: 1, horizon: 12, blocks_per_batch: each(1, 16) }
+  terms = cohort.plain_terms(degree)
+  expect cohort.graduations(degree).by_term
+    == List.filled_by(14, term => terms.count(own => own == term))
+  cohort.expect_plain_savings(degree, [[:pass(75, 0)]])
+}
