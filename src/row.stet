@@ -19,6 +19,17 @@ pub data Row { bits: [Vector; vectors] }
 pub const nobody = Row { bits: [[0; 8]; vectors] }
 pub const everyone = Row { bits: [[u64.max_value(); 8]; vectors] }
 
+// Whether a vector has a 1 in one of its 512 lanes.
+pub spec fn is_on(words: Vector, at: Int) -> Bool {
+  0 <= at < 512 and has_bit(words[at / 64], at % 64)
+}
+
+// What claims call `has`.
+pub spec fn Row.holds(self, lane: Int) -> Bool {
+  opaque
+  0 <= lane < lanes and is_on(@bits[lane / 512], lane % 512)
+}
+
 pub inline fn vector(word: fn(Word) -> u64) -> Vector {
   var words = [u64(0); 8]
   for k in 0..8 { words[k] = word(k) }
@@ -32,14 +43,22 @@ pub inline fn Row.of_words(word: fn(VectorIndex, Word) -> u64) -> Row {
 }
 
 // The same row, read into registers a vector at a time.
-pub inline fn Row.loaded(self) -> Row { Row.of_words((v, k) => @bits[v][k]) }
+pub inline fn Row.loaded(self) -> Row {
+  claim result == self
+
+  Row.of_words((v, k) => @bits[v][k])
+}
 
 pub inline fn Row.set(edit self, to: Row) {
+  claim self == to
+
   for v in 0..vectors { @bits[v] = vector(k => to.bits[v][k]) }
 }
 
 // The first `count` lanes.
 pub fn Row.first(count: Size) -> Row {
+  claim every lane in 0..lanes { result.holds(lane) == (lane < count) }
+
   Row.of_words((v, k) => {
     left = count - 64 * (8 * v + k)
     if left >= 64 { u64.max_value() } else if left <= 0 { 0 } else { (u64(1) << left) - 1 }
@@ -47,30 +66,50 @@ pub fn Row.first(count: Size) -> Row {
 }
 
 pub inline fn Row.both(self, other: Row) -> Row {
+  claim every lane in 0..lanes { result.holds(lane) == (@holds(lane) and other.holds(lane)) }
+
   Row.of_words((v, k) => @bits[v][k] & other.bits[v][k])
 }
 
 pub inline fn Row.either(self, other: Row) -> Row {
+  claim every lane in 0..lanes { result.holds(lane) == (@holds(lane) or other.holds(lane)) }
+
   Row.of_words((v, k) => @bits[v][k] | other.bits[v][k])
 }
 
 pub inline fn Row.without(self, other: Row) -> Row {
+  claim every lane in 0..lanes {
+    result.holds(lane) == (@holds(lane) and not other.holds(lane))
+  }
+
   Row.of_words((v, k) => @bits[v][k] & ~other.bits[v][k])
 }
 
 pub inline fn Row.xor(self, other: Row) -> Row {
+  claim every lane in 0..lanes { result.holds(lane) == (@holds(lane) != other.holds(lane)) }
+
   Row.of_words((v, k) => @bits[v][k] ^ other.bits[v][k])
 }
 
 pub fn Row.has(self, lane: Lane) -> Bool {
+  claim result == @holds(lane)
+
   ((@bits[lane >> 9][(lane >> 6) & 7] >> (lane & 63)) & 1) == 1
 }
 
 pub inline fn Row.flip(edit self, lane: Lane) {
+  claim every other in 0..lanes {
+    @holds(other) == ((old self).holds(other) != (other == lane))
+  }
+
   @bits[lane >> 9][(lane >> 6) & 7] ^= u64(1) << (lane & 63)
 }
 
 pub inline fn Row.is_empty(self) -> Bool {
+  claim if result {
+    every lane in 0..lanes { not @holds(lane) }
+  }
+
   var merged = @bits[0]
   for v in 1..vectors { merged = vector(k => merged[k] | @bits[v][k]) }
   var found: u8 = 0
@@ -130,10 +169,28 @@ pub inline fn each_bit(word: u64, visit: fn(masks.Lane64)) {
 }
 
 // A word of ones if that bit of the number is set, and otherwise of zeros.
-pub inline fn spread(number: u8, place: Word) -> u64 { 0 -% ((u64(number) >> place) & 1) }
+pub inline fn spread(number: u8, place: Word) -> u64 {
+  claim result == if has_bit(number, place) { u64.max_value() } else { 0 }
+
+  0 -% ((u64(number) >> place) & 1)
+}
 
 // A number from 0 to 255 for each student, with a row for each binary digit, lowest first.
 pub data Counts { digits: [Row; 8] = [nobody; 8] }
+
+// What claims call `at`.
+pub spec fn Counts.number(self, lane: Int) -> Int {
+  claim 0 <= result <= 255
+
+  Int(@digits[0].holds(lane))
+    + 2 * Int(@digits[1].holds(lane))
+    + 4 * Int(@digits[2].holds(lane))
+    + 8 * Int(@digits[3].holds(lane))
+    + 16 * Int(@digits[4].holds(lane))
+    + 32 * Int(@digits[5].holds(lane))
+    + 64 * Int(@digits[6].holds(lane))
+    + 128 * Int(@digits[7].holds(lane))
+}
 
 pub simd fn Counts.of(numbers: [u8; lanes]) -> Counts {
   var counts = Counts {}
@@ -152,6 +209,8 @@ pub simd fn Counts.of(numbers: [u8; lanes]) -> Counts {
 }
 
 pub fn Counts.at(self, lane: Lane) -> u8 {
+  claim result == @number(lane)
+
   var number: u8 = 0
   for place in 0..8 { number |= u8(@digits[place].has(lane)) << place }
   number
@@ -170,10 +229,20 @@ pub inline fn Counts.width(self) -> Int {
 
 // The students whose numbers are over the limit.
 pub inline fn Counts.over(self, limit: u8) -> Row {
+  claim every lane in 0..lanes { result.holds(lane) == (@number(lane) > limit) }
+
   var found = nobody
   for place in 0..8 {
+    invariant every lane in 0..lanes { found.holds(lane) == is_over(@number(lane), limit, place) }
+
     digit = @digits[place]
     found = if spread(limit, place) == 0 { found.either(digit) } else { found.both(digit) }
+    prove every lane in 0..lanes {
+      found.holds(lane) == is_over(@number(lane), limit, place + 1)
+    } by {
+      has_its_digits(self, lane, place)
+      next_digit_decides(u8(@number(lane)), limit, place)
+    }
   }
 
   found
@@ -181,12 +250,82 @@ pub inline fn Counts.over(self, limit: u8) -> Row {
 
 // Gives these students a number that's no less than the one they have.
 pub inline fn Counts.raise(edit self, students: Row, number: u8) {
-  for place in 0..8 {
-    if number >> place == 0 { break }
-    digit = spread(number, place)
-    for v in 0..vectors {
-      (chosen, had) = (students.bits[v], @digits[place].bits[v])
-      @digits[place].bits[v] = vector(k => (chosen[k] & digit) | (~chosen[k] & had[k]))
+  claim every lane in 0..lanes {
+    had = (old self).number(lane)
+    if not students.holds(lane) {
+      @number(lane) == had
+    } else if had <= number {
+      @number(lane) == number
     }
   }
+
+  spec var done = 0
+  for place in 0..8 {
+    invariant done == place
+    invariant every at in place..8 { @digits[at] == (old self).digits[at] }
+    invariant every at in 0..place {
+      every lane in 0..lanes {
+        @digits[at].holds(lane)
+          == if students.holds(lane) {
+            has_bit(number, at)
+          } else {
+            (old self).digits[at].holds(lane)
+          }
+      }
+    }
+
+    if number >> place == 0 { break }
+    @digits[place].overwrite(students, spread(number, place))
+    spec done += 1
+  }
+
+  prove every lane in 0..lanes {
+    had = (old self).number(lane)
+    if students.holds(lane) and had <= number { @number(lane) == number }
+  } by {
+    low_digits_suffice(old self, self, lane, number, done)
+  }
+}
+
+// Gives these students the bit that `word` is filled with.
+inline fn Row.overwrite(edit self, students: Row, word: u64) {
+  proved require word == 0 or word == u64.max_value()
+  claim every lane in 0..lanes {
+    @holds(lane) == if students.holds(lane) { word != 0 } else { (old self).holds(lane) }
+  }
+
+  for v in 0..vectors {
+    (chosen, had) = (students.bits[v], @bits[v])
+    @bits[v] = vector(k => (chosen[k] & word) | (~chosen[k] & had[k]))
+  }
+}
+
+// Compares two numbers' lowest digits.
+spec fn is_over(number: Int, limit: Int, digits: Size) -> Bool {
+  number % (1 << digits) > limit % (1 << digits)
+}
+
+proof fn next_digit_decides(number: u8, limit: u8, place: Word) {
+  claim is_over(number, limit, place + 1)
+    == if has_bit(limit, place) {
+      is_over(number, limit, place) and has_bit(number, place)
+    } else {
+      is_over(number, limit, place) or has_bit(number, place)
+    } by bits
+}
+
+proof fn has_its_digits(counts: Counts, lane: Int, place: Word) {
+  claim has_bit(u8(counts.number(lane)), place) == counts.digits[place].holds(lane) by {
+    cases place
+  }
+}
+
+proof fn low_digits_suffice(before: Counts, after: Counts, lane: Int, number: u8, done: Size) {
+  require done <= 8, done == 8 or number >> done == 0, before.number(lane) <= number
+  require every at in 0..8 {
+    after.digits[at].holds(lane)
+      == if at < done { has_bit(number, at) } else { before.digits[at].holds(lane) }
+  }
+
+  claim after.number(lane) == number by { cases done }
 }
