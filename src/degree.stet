@@ -39,6 +39,7 @@ pub type Degree {
 }
   // The courses can be taken one after another, so their prerequisites aren't circular.
   claim lists_all(@order, @courses), follows_prerequisites(@order, @courses)
+  claim @seasons.size > 0, @courses.size > 0
 
 spec fn is_in_first(count: Int, order: [u32], course: Int) -> Bool {
   count <= order.size and any at in 0..count { order[at] == course }

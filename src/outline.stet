@@ -13,6 +13,20 @@ pub type Outline {
   // For each course, a term that nobody takes it before, counting from 0.
   pub readonly first_terms: List<u8>,
 }
+  claim @choices.size == @degree.seasons.size
+  claim every season, courses in @choices { lists_open_courses(courses, @degree, season) }
+
+// Has each course once if it's taught in that season and fits its limit, and has no others.
+pub spec fn lists_open_courses(choices: [Size], degree: Degree, season: Size) -> Bool {
+  season < degree.seasons.size
+    and (every course in choices {
+      course < degree.courses.size and choices.count_of(course) == 1
+    })
+    and every at, course in degree.courses {
+      choices.has(at)
+        == (course.taught.has(season) and course.credits <= degree.seasons[season].credit_limit)
+    }
+}
 
 pub fn Outline.of(take degree: Degree) -> Outline {
   chains = chain_lengths(degree)
@@ -55,6 +69,9 @@ fn Outline.is_alike_in(self, term: Size, other: Outline) -> Bool {
 
 // The most urgent course leaves the longest chain if it's put off. Ties keep the file's order.
 fn choices(degree: Degree, season: Size, chains: [List<Int>]) -> List<Size> {
+  require season < degree.seasons.size
+  claim lists_open_courses(result, degree, season)
+
   var courses = List<Size>()
   for at, course in degree.courses {
     if course.is_open(season, degree.seasons) { courses.push(at) }
