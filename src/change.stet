@@ -1,5 +1,6 @@
 // The changes that a department could make to a degree.
 import ./degree { Course, Degree, PassRate, Season }
+import ./shortcuts
 import ./words { Mistake, Names }
 
 // Courses and seasons are named by their positions in the degree, which no change moves.
@@ -14,6 +15,8 @@ pub type Change =
 
 // Fails if nobody could finish the changed degree.
 pub fn apply(changes: [Change], degree: Degree) -> Degree {
+  claim if succeeds { shortcuts.are_versions(degree, result) }
+
   var seasons = copy degree.seasons, courses = copy degree.courses
   for change in changes { change.make(edit seasons, edit courses) }
 
@@ -22,6 +25,8 @@ pub fn apply(changes: [Change], degree: Degree) -> Degree {
 }
 
 fn Change.make(self, edit seasons: [Season], edit courses: [Course]) {
+  claim every at, course in courses { course.credits == (old courses)[at].credits }
+
   match self {
     :offer(course, season) => courses[course].taught.push_unique(season)
     :cancel(course, season) => courses[course].taught.retain(other => other != season)

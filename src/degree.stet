@@ -40,8 +40,11 @@ pub type Degree {
   // The courses can be taken one after another, so their prerequisites aren't circular.
   claim lists_all(@order, @courses), follows_prerequisites(@order, @courses)
   claim @seasons.size > 0, @courses.size > 0
+  claim every course in @courses {
+    every need in course.needs { need < @courses.size }
+  }
 
-spec fn is_in_first(count: Int, order: [u32], course: Int) -> Bool {
+pub spec fn is_in_first(count: Int, order: [u32], course: Int) -> Bool {
   count <= order.size and any at in 0..count { order[at] == course }
 }
 
@@ -62,6 +65,7 @@ pub fn Course.is_open(self, season: Size, seasons: [Season]) -> Bool {
 
 pub fn Degree.new(take seasons: List<Season>, take courses: List<Course>) -> Degree {
   require courses.all(course => course.taught.all(season => season < seasons.size))
+  claim if succeeds { result.seasons == seasons and result.courses == courses }
 
   if courses.is_empty() { fail Flaw.no_courses }
   for course in courses {

@@ -1,5 +1,7 @@
 // What a degree's calendar and prerequisites say about all of its students, whatever their luck.
-import ./degree { Course, Degree }
+import ./degree { Course, Degree, is_in_first }
+import ./rules
+import ./shortcuts
 
 // Later than any term that's simulated.
 pub const out_of_reach: u8 = 255
@@ -15,6 +17,29 @@ pub type Outline {
 }
   claim @choices.size == @degree.seasons.size
   claim every season, courses in @choices { lists_open_courses(courses, @degree, season) }
+  claim @first_terms.size == @degree.courses.size
+  claim every course in 0..@first_terms.size { is_safe_first_term(@first_terms, @degree, course) }
+
+pub spec fn is_open_in(course: Course, term: Int, degree: Degree) -> Bool {
+  season = max(term, 0) % degree.seasons.size
+  course.taught.has(season) and course.credits <= degree.seasons[season].credit_limit
+}
+
+// A course's first term isn't before its prerequisites', and skips no term after those when the
+// course is open.
+pub spec fn is_safe_first_term(first_terms: [u8], degree: Degree, at: Size) -> Bool {
+  opaque
+
+  require at < first_terms.size, at < degree.courses.size
+
+  course = degree.courses[at]
+  (every need in course.needs {
+    need < first_terms.size and first_terms[need] <= first_terms[at]
+  })
+    and every term in 0..Int(first_terms[at]) {
+      not is_open_in(course, term, degree) or any need in course.needs { first_terms[need] >= term }
+    }
+}
 
 // Has each course once if it's taught in that season and fits its limit, and has no others.
 pub spec fn lists_open_courses(choices: [Size], degree: Degree, season: Size) -> Bool {
@@ -32,7 +57,7 @@ pub fn Outline.of(take degree: Degree) -> Outline {
   chains = chain_lengths(degree)
   Outline {
     choices: List.filled_by(degree.seasons.size, season => choices(degree, season, chains)),
-    first_terms: first_terms(degree).map(term => u8(min(term, out_of_reach))),
+    first_terms: first_terms_in_reach(degree),
     degree,
   }
 }
@@ -40,27 +65,67 @@ pub fn Outline.of(take degree: Degree) -> Outline {
 // How many terms are sure to go the same way in another version of the degree, for a student who
 // has the same results in both.
 pub fn Outline.terms_shared_with(self, other: Outline) -> Size {
+  proved require shortcuts.are_versions(@degree, other.degree)
+  claim result <= out_of_reach, shortcuts.start_alike(self, other, result)
+
   var shared: Size = out_of_reach
   for at, course in @degree.courses {
+    invariant shared <= out_of_reach
+    invariant every earlier in 0..at { shortcuts.is_same_until(self, other, earlier, shared) }
+
     (ours, theirs) = (@first_terms[at], other.first_terms[at])
     if ours != theirs or course.needs != other.degree.courses[at].needs {
       shared = min(shared, min(ours, theirs))
     }
   }
 
-  year = @degree.seasons.size
-  for season in 0..year {
-    // More courses are in reach each year, so a season that differs once goes on differing.
-    terms = List.filled_by(max(shared - season, 0).ceil_div(year), count => season + count * year)
-    alike = terms.partition_point(term => @is_alike_in(term, other))
-    if terms.get(alike) is some(term) { shared = term }
+  spec most = shared
+  for season in 0..@degree.seasons.size {
+    invariant shared <= most
+    invariant every term in 0..shared {
+      if rules.season_of(self, term) < season { shortcuts.offer_the_same(self, other, term) }
+    }
+
+    shared = @first_unlike_term(season, shared, other)
   }
 
+  proof shortcuts.same_offers_start_alike(self, other, shared)
   shared
+}
+
+// The first term of that season in which the two aren't alike, or `end` if none comes before it.
+fn Outline.first_unlike_term(self, season: Size, end: Size, other: Outline) -> Size {
+  proved require season < @degree.seasons.size, other.degree.seasons.size == @degree.seasons.size
+  proved require end <= out_of_reach
+  claim result <= end
+  claim every term in 0..result {
+    if rules.season_of(self, term) == season { shortcuts.offer_the_same(self, other, term) }
+  }
+
+  // More courses are in reach each year, so a season that differs once goes on differing.
+  year = @degree.seasons.size
+  terms = List.filled_by(max(end - season, 0).ceil_div(year), count => season + count * year)
+  alike = terms.partition_point(term => @is_alike_in(term, other))
+  first = terms.get(alike) else end
+  prove first <= end, first <= season + alike * year
+  prove if alike > 0 { shortcuts.offer_the_same(self, other, terms[alike - 1]) }
+  prove every term in 0..first {
+    if rules.season_of(self, term) == season { shortcuts.offer_the_same(self, other, term) }
+  } by {
+    prove term / year < alike
+    seasons_repeat(season, alike - 1, year)
+    shortcuts.earlier_years_offer_the_same(self, other, term, terms[alike - 1])
+  }
+
+  first
 }
 
 // Whether both have the same limit in that term, and the same order for the courses in our reach.
 fn Outline.is_alike_in(self, term: Size, other: Outline) -> Bool {
+  claim if other.degree.seasons.size == @degree.seasons.size {
+    result == shortcuts.offer_the_same(self, other, term)
+  }
+
   season = term % @degree.seasons.size
   @degree.seasons[season].credit_limit == other.degree.seasons[season].credit_limit
     and @choices[season].filter(course => @first_terms[course] <= term)
@@ -82,18 +147,96 @@ fn choices(degree: Degree, season: Size, chains: [List<Int>]) -> List<Size> {
   courses
 }
 
+fn first_terms_in_reach(degree: Degree) -> List<u8> {
+  claim result.size == degree.courses.size
+  claim every course in 0..result.size { is_safe_first_term(result, degree, course) }
+
+  exact = first_terms(degree)
+  capped = exact.map(term => u8(min(term, out_of_reach)))
+  prove every course in 0..capped.size { is_safe_first_term(capped, degree, course) } by {
+    unfold is_safe_first_term(capped, degree, course)
+    unfold is_first_term(exact, degree, course)
+  }
+
+  capped
+}
+
+// It's the first term after all of the prerequisites' when the course is open.
+spec fn is_first_term(firsts: [Int], degree: Degree, at: Size) -> Bool {
+  opaque
+
+  require at < degree.courses.size, firsts.size == degree.courses.size
+
+  course = degree.courses[at]
+  firsts[at] >= 0
+    and is_open_in(course, firsts[at], degree)
+    and (every need in course.needs { firsts[need] < firsts[at] })
+    and every term in 0..firsts[at] {
+      not is_open_in(course, term, degree) or any need in course.needs { firsts[need] >= term }
+    }
+}
+
 // For each course, the term when it's taken by a student who never fails or runs out of room,
 // counting from 0.
 fn first_terms(degree: Degree) -> List<Int> {
+  claim result.size == degree.courses.size
+  claim every course in 0..result.size { is_first_term(result, degree, course) }
+
   var firsts = List.filled(degree.courses.size, 0)
-  for at in degree.order {
+  for done, at in degree.order {
+    invariant firsts.size == degree.courses.size
+    invariant every earlier in 0..done { is_first_term(firsts, degree, degree.order[earlier]) }
+
+    spec before = firsts
     course = degree.courses[at]
     var ready = 0
-    for need in course.needs { ready = max(ready, firsts[need] + 1) }
-    firsts[at] = ready + terms_until_open(course, ready % degree.seasons.size, degree)
+    for index, need in course.needs {
+      invariant ready >= 0, every i in 0..index { firsts[course.needs[i]] < ready }
+      invariant ready == 0 or any other in course.needs { firsts[other] + 1 == ready }
+
+      ready = max(ready, firsts[need] + 1)
+    }
+
+    firsts[at] = next_open_term(course, ready, degree)
+
+    // The order isn't claimed to be free of repeats, but a repeat would change nothing.
+    prove if is_in_first(done, degree.order, at) { firsts == before } by {
+      prove is_first_term(before, degree, at)
+      unfold is_first_term(before, degree, at)
+    }
+
+    prove is_first_term(firsts, degree, at) by { unfold is_first_term(firsts, degree, at) }
+    prove every earlier in 0..done { is_first_term(firsts, degree, degree.order[earlier]) } by {
+      prove every need in degree.courses[degree.order[earlier]].needs {
+        is_in_first(done, degree.order, need) and firsts[need] == before[need]
+      }
+
+      unfold is_first_term(before, degree, degree.order[earlier])
+      unfold is_first_term(firsts, degree, degree.order[earlier])
+    }
   }
 
   firsts
+}
+
+fn next_open_term(course: Course, from: Size, degree: Degree) -> Int {
+  claim result >= from, is_open_in(course, result, degree)
+  claim every term in from..result { not is_open_in(course, term, degree) }
+
+  year = degree.seasons.size
+  wait = terms_until_open(course, from % year, degree)
+  prove every term in from..from + wait + 1 {
+    is_open_in(course, term, degree) == is_open_in(course, from % year + term - from, degree)
+  } by {
+    seasons_repeat(from % year + term - from, from / year, year)
+  }
+
+  from + wait
+}
+
+pub proof fn seasons_repeat(term: Int, years: Int, year: Int) {
+  require term >= 0, years >= 0, year > 0
+  claim (term + years * year) % year == term % year
 }
 
 // For each season and course, the terms that it takes from the start of that season to finish the
@@ -119,6 +262,9 @@ fn chain_lengths(degree: Degree) -> List<List<Int>> {
 }
 
 fn terms_until_open(course: Course, season: Size, degree: Degree) -> Int {
+  claim result >= 0, is_open_in(course, season + result, degree)
+  claim every term in season..season + result { not is_open_in(course, term, degree) }
+
   for wait in 0..degree.seasons.size {
     if course.is_open((season + wait) % degree.seasons.size, degree.seasons) { return wait }
   }

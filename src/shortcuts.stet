@@ -1,0 +1,192 @@
+// Why the work that a study skips can't change a result. It's all about the plain simulation in
+// src/rules.stet, and none of it is compiled.
+import ./degree { Degree }
+import ./outline { Outline, is_open_in, is_safe_first_term }
+import ./rules { Record, choices_in, limit_in, load, record, season_of, total_credits }
+
+// No change adds or removes a season or a course, or alters a course's credits.
+pub spec fn are_versions(one: Degree, other: Degree) -> Bool {
+  one.seasons.size == other.seasons.size
+    and one.courses.size == other.courses.size
+    and every at, course in one.courses { course.credits == other.courses[at].credits }
+}
+
+// Whatever their luck, a student has the same record in both after each of these terms.
+pub spec fn start_alike(one: Outline, other: Outline, terms: Int) -> Bool {
+  opaque
+  every failures: List<u8> {
+    every term in 0..terms + 1 { record(one, failures, term) == record(other, failures, term) }
+  }
+}
+
+pub proof fn nobody_starts_early(outline: Outline, failures: [u8], term: Int) {
+  require term >= 0
+  claim every course, first_term in outline.first_terms {
+    if term <= first_term {
+      record(outline, failures, term).attempts.count_of(course) == 0
+    }
+  }
+
+  if term == 0 { return }
+  nobody_starts_early(outline, failures, term - 1)
+  prove every course, first_term in outline.first_terms {
+    if term <= first_term {
+      record(outline, failures, term).attempts.count_of(course) == 0
+    }
+  } by {
+    rules.a_term_adds_its_load(outline, failures, term - 1, course)
+    prerequisites_take_time(outline, record(outline, failures, term - 1), term - 1, course)
+  }
+}
+
+proof fn prerequisites_take_time(outline: Outline, student: Record, term: Int, course: Size) {
+  require term >= 0
+  require every at, first_term in outline.first_terms {
+    if term <= first_term { student.attempts.count_of(at) == 0 }
+  }
+
+  claim if student.may_take(outline.degree, course) and choices_in(outline, term).has(course) {
+    outline.first_terms[course] <= term
+  } by {
+    prove is_open_in(outline.degree.courses[course], term, outline.degree)
+    unfold is_safe_first_term(outline.first_terms, outline.degree, course)
+  }
+}
+
+pub proof fn nobody_is_ready_early(outline: Outline, failures: [u8], term: Int, course: Size) {
+  require term >= 0, choices_in(outline, term).has(course)
+  claim if record(outline, failures, term).may_take(outline.degree, course) {
+    outline.first_terms[course] <= term
+  }
+
+  nobody_starts_early(outline, failures, term)
+  prerequisites_take_time(outline, record(outline, failures, term), term, course)
+}
+
+// A course has the same prerequisites in both, or else isn't reached in these terms.
+pub spec fn is_same_until(one: Outline, other: Outline, course: Size, terms: Int) -> Bool {
+  require course < one.degree.courses.size, course < other.degree.courses.size
+
+  (ours, theirs) = (one.first_terms[course], other.first_terms[course])
+  terms <= min(ours, theirs)
+    or (ours == theirs and one.degree.courses[course].needs == other.degree.courses[course].needs)
+}
+
+pub spec fn in_reach(choices: [Size], first_terms: [u8], term: Int) -> [Size] {
+  choices.filter(course => course < first_terms.size and first_terms[course] <= term)
+}
+
+pub spec fn offer_the_same(one: Outline, other: Outline, term: Int) -> Bool {
+  limit_in(one, term) == limit_in(other, term)
+    and in_reach(choices_in(one, term), one.first_terms, term)
+      == in_reach(choices_in(other, term), one.first_terms, term)
+}
+
+pub proof fn earlier_years_offer_the_same(one: Outline, other: Outline, term: Int, later: Int) {
+  require one.degree.seasons.size == other.degree.seasons.size
+  require term <= later,
+    season_of(one, term) == season_of(one, later),
+    offer_the_same(one, other, later)
+  claim offer_the_same(one, other, term)
+
+  reach_grows(choices_in(one, term), one.first_terms, term, later)
+  reach_grows(choices_in(other, term), one.first_terms, term, later)
+}
+
+proof fn reach_grows(choices: [Size], first_terms: [u8], term: Int, later: Int) {
+  require term <= later
+  claim in_reach(in_reach(choices, first_terms, later), first_terms, term)
+    == in_reach(choices, first_terms, term)
+
+  if choices.size > 0 {
+    reach_grows(choices[..choices.size - 1], first_terms, term, later)
+  }
+}
+
+pub proof fn same_offers_start_alike(one: Outline, other: Outline, terms: Size) {
+  require are_versions(one.degree, other.degree)
+  require every course in 0..one.degree.courses.size { is_same_until(one, other, course, terms) }
+  require every term in 0..terms { offer_the_same(one, other, term) }
+  claim start_alike(one, other, terms)
+
+  unfold start_alike(one, other, terms)
+  if terms == 0 { return }
+  same_offers_start_alike(one, other, terms - 1)
+  unfold start_alike(one, other, terms - 1)
+  prove every failures: List<u8> {
+    record(one, failures, terms) == record(other, failures, terms)
+  } by {
+    same_offer_gives_same_load(one, other, failures, terms - 1)
+  }
+}
+
+proof fn same_offer_gives_same_load(one: Outline, other: Outline, failures: [u8], term: Size) {
+  require are_versions(one.degree, other.degree), offer_the_same(one, other, term)
+  require every course in 0..one.degree.courses.size { is_same_until(one, other, course, term + 1) }
+  require record(one, failures, term) == record(other, failures, term)
+  claim load(one, failures, term) == load(other, failures, term)
+
+  student = record(one, failures, term)
+  firsts = one.first_terms
+  limit = limit_in(one, term)
+  prove every course in choices_in(one, term) {
+    if student.may_take(one.degree, course) { firsts[course] <= term }
+  } by {
+    nobody_is_ready_early(one, failures, term, course)
+  }
+
+  prove every course in choices_in(other, term) {
+    if student.may_take(other.degree, course) { firsts[course] <= term }
+  } by {
+    nobody_is_ready_early(other, failures, term, course)
+  }
+
+  only_reach_matters(student, one.degree, choices_in(one, term), limit, firsts, term)
+  only_reach_matters(student, other.degree, choices_in(other, term), limit, firsts, term)
+  chooses_alike(
+    student,
+    one.degree,
+    other.degree,
+    in_reach(choices_in(one, term), firsts, term),
+    limit,
+  )
+}
+
+proof fn only_reach_matters(
+  student: Record,
+  degree: Degree,
+  choices: [Size],
+  limit: Int,
+  first_terms: [u8],
+  term: Int,
+) {
+  require first_terms.size == degree.courses.size
+  require every course in choices {
+    if student.may_take(degree, course) { first_terms[course] <= term }
+  }
+
+  claim student.choose(degree, choices, limit)
+    == student.choose(degree, in_reach(choices, first_terms, term), limit)
+
+  if choices.size > 0 {
+    only_reach_matters(student, degree, choices[..choices.size - 1], limit, first_terms, term)
+  }
+}
+
+proof fn chooses_alike(student: Record, one: Degree, other: Degree, choices: [Size], limit: Int) {
+  require are_versions(one, other)
+  require every course in choices {
+    student.may_take(one, course) == student.may_take(other, course)
+  }
+
+  claim student.choose(one, choices, limit) == student.choose(other, choices, limit)
+
+  if choices.size == 0 { return }
+  chooses_alike(student, one, other, choices[..choices.size - 1], limit)
+  credits_are_alike(one, other, student.choose(one, choices[..choices.size - 1], limit))
+}
+
+proof fn credits_are_alike(one: Degree, other: Degree, courses: [Size]) {
+  require are_versions(one, other)
+  claim total_credits(one, courses) == total_credits(other, courses)
+}
