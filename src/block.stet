@@ -145,9 +145,6 @@ pub fn Block.transcript(
 // Runs the remaining terms. For each course, and each of the three rows that it needs, returns the
 // students who at some point were kept from taking it by that row alone.
 pub fn Block.held_back(edit self, plan: Plan, horizon: Horizon) -> List<[Row; 3]> {
-  // This plan may look at a course before its prerequisites have been offered.
-  for course in 0..@course_count { forget_term(edit @rows_of(course)) }
-
   var found = List.filled(@course_count, [nobody; 3])
   _ = @run_watched(horizon, plan, (course, with_room, lacking) => {
     edit rows = found[course]
@@ -195,6 +192,9 @@ simd fn Block.run<credit_digits, room_digits>(
   @progress.clear()
   @progress.grow_to(plan.pages.size, Progress {})
   for wait in @long_waits { forget_term(edit @rows[rows_per_course * wait.course..]) }
+  if plan.looks_early {
+    for course in 0..@course_count { forget_term(edit @rows_of(course)) }
+  }
 
   var courses_left = @course_count, season = @term % plan.timetables.size
   while @term < end and courses_left > 0 {

@@ -1,5 +1,7 @@
 // Turns a degree into what the simulation reads: for each season, the courses that are open, in the
 // order that students choose them.
+part proofs/plan
+
 import masks
 import ./degree { Course }
 import ./outline { Outline, out_of_reach }
@@ -37,45 +39,156 @@ pub data Timetable { credit_limit: u8, first_page: Size, end_page: Size }
 
 // There's a timetable for each season. Credits are counted in the largest unit that divides every
 // course's, so that they have fewer digits.
-pub data Plan {
-  timetables: List<Timetable>,
-  pages: List<Page>,
+pub type Plan {
+  pub readonly timetables: List<Timetable>,
+  pub readonly pages: List<Page>,
 
   // For each course and then each season, the page and slot of its offering, as one number. A
   // season without one repeats another's.
-  places: List<u32>,
+  pub readonly places: List<u32>,
 
-  most_credits: u8,
-  highest_limit: u8,
+  pub readonly course_count: Size,
+  pub readonly most_credits: u8,
+  pub readonly highest_limit: u8,
+  pub readonly looks_early: Bool = false,  // At a course whose prerequisites may be out of reach.
+  pub readonly source: ProofOnly<Source>,
 }
+  claim @course_count == @source.outline.degree.courses.size
+  claim @timetables.size == @source.outline.degree.seasons.size
+  claim @looks_early or @source.looks_from == @source.outline.first_terms
+  claim every course in @source.outline.degree.courses {
+    course.credits / @source.unit <= @most_credits
+  }
+  claim every timetable in @timetables { timetable.credit_limit <= @highest_limit }
+  claim are_timetables(@timetables, @pages.size, @source.outline, @source.unit)
+  claim are_pages(@pages, @timetables, @source)
+  claim are_places(@places, @timetables, @source.outline)
+
+// What a plan stands for: an outline, its unit of credit, and when each course is first looked at.
+pub spec data Source { outline: Outline, unit: u8, looks_from: List<u8> }
+  where unit > 0,
+    looks_from.size == outline.degree.courses.size,
+    every course in outline.degree.courses { course.credits % unit == 0 },
+    every course, term in looks_from { term <= outline.first_terms[course] }
 
 pub fn Plan.of(outline: Outline) -> Plan {
+  claim result.source.outline == outline, not result.looks_early
+
   degree = outline.degree
   unit = credit_unit(degree.courses)
-  var timetables = List<Timetable>(), pages = List<Page>()
+  spec source = Source { outline, unit, looks_from: outline.first_terms }
+  var timetables = List<Timetable>(), pages = List<Page>(), all_turns = List<List<Int>>()
   for season, details in degree.seasons {
+    invariant timetables.size == season, all_turns.size == season
+    invariant are_timetables(timetables, pages.size, outline, unit),
+      are_pages(pages, timetables, source)
+    invariant every at, turns in all_turns { are_turns(turns, outline, at) }
+
     first_page = pages.size
-    choices = outline.choices[season]
-    var turns = List.filled(degree.courses.size, choices.size)
-    for turn, course in choices { turns[course] = turn }
-    for courses in choices.chunks(page_size) { pages.push(Page.of(courses, outline, unit, turns)) }
+    turns = turns_in(season, outline)
+    spec earlier = (pages, timetables)
+    for at in 0..outline.choices[season].size.ceil_div(page_size) {
+      invariant pages.size == first_page + at,
+        every done in 0..first_page { pages[done] == earlier.0[done] }
+      invariant every done in first_page..pages.size {
+        is_page(pages[done], source, outline.choices[season], page_size * (done - first_page))
+      }
+
+      pages.push(Page.of(outline, season, page_size * at, unit, turns))
+    }
 
     credit_limit = details.credit_limit / unit
     timetables.push(Timetable { credit_limit, first_page, end_page: pages.size })
+    all_turns.push(turns)
+    proof {
+      unfold are_pages(earlier.0, earlier.1, source)
+      unfold are_pages(pages, timetables, source)
+    }
   }
 
   var most_credits: u8 = 0, highest_limit: u8 = 0
-  for course in degree.courses { most_credits = max(most_credits, course.credits / unit) }
+  for at, course in degree.courses {
+    invariant every done in 0..at { degree.courses[done].credits / unit <= most_credits }
+
+    most_credits = max(most_credits, course.credits / unit)
+  }
+
   for timetable in timetables { highest_limit = max(highest_limit, timetable.credit_limit) }
-  Plan { places: places(outline, timetables), timetables, pages, most_credits, highest_limit }
+  Plan {
+    places: places(outline, timetables, all_turns),
+    timetables,
+    pages,
+    course_count: degree.courses.size,
+    most_credits,
+    highest_limit,
+    source: proof_only(source),
+  }
+}
+
+// Each course's position among the season's choices, or their end if it isn't one.
+fn turns_in(season: Size, outline: Outline) -> List<Int> {
+  claim are_turns(result, outline, season)
+
+  choices = outline.choices[season]
+  proof each_choice_has_one_turn(outline, season)
+  var turns = List.filled(outline.degree.courses.size, choices.size)
+  for turn, course in choices {
+    invariant turns.size == outline.degree.courses.size
+    invariant every at, own in turns {
+      own == if turn_of(choices, at) < turn { turn_of(choices, at) } else { choices.size }
+    }
+
+    turns[course] = turn
+  }
+
+  turns
 }
 
 pub fn Offering.course(self) -> Size { @first_row / rows_per_course }
 
-// Has the simulation look at each course from these terms on, which mustn't be later than before.
-pub fn Plan.look_from(edit self, first_terms: [u8]) {
-  for edit page in @pages {
-    for slot, offering in page.offerings { page.first_terms[slot] = first_terms[offering.course()] }
+// The same plan, but looking at each course from these terms on, if that's earlier.
+pub fn Plan.looking_from(self, first_terms: [u8]) -> Plan {
+  require first_terms.size == @course_count
+  claim result.source.outline == @source.outline
+  claim every course, term in first_terms { result.source.looks_from[course] <= term }
+
+  spec looks_from = range_list(0, first_terms.size)
+    .map(course => min(first_terms[course], @source.looks_from[course]))
+  spec source = Source { ..@source, looks_from }
+  var pages = copy @pages
+  for at, edit page in pages { page.look_from(first_terms) }
+
+  prove every at, page in pages { is_brought_forward(page, @pages[at], first_terms) }
+  proof { unfold are_pages(@pages, @timetables, @source) }
+  prove every season, timetable in @timetables {
+    every at in timetable.first_page..timetable.end_page {
+      is_page(
+        pages[at],
+        source,
+        source.outline.choices[season],
+        page_size * (at - timetable.first_page),
+      )
+    }
+  } by {
+    stays_a_page(
+      pages[at],
+      @pages[at],
+      first_terms,
+      source,
+      @source,
+      source.outline.choices[season],
+      page_size * (at - timetable.first_page),
+    )
+  }
+
+  Plan { ..self, pages, looks_early: true, source: proof_only(source) }
+}
+
+fn Page.look_from(edit self, first_terms: [u8]) {
+  claim is_brought_forward(self, old self, first_terms)
+
+  for slot, offering in @offerings {
+    @first_terms[slot] = min(@first_terms[slot], first_terms[offering.course()])
   }
 }
 
@@ -85,33 +198,94 @@ pub type NeedRow = Int where 0 <= it < 3
 pub fn need_row(position: Size) -> NeedRow { min(position, 2) }
 
 fn credit_unit(courses: [Course]) -> u8 {
+  claim result > 0, every course in courses { course.credits % result == 0 }
+
   var unit = 0
-  for course in courses { unit = unit.gcd(course.credits) }
+  for at, course in courses {
+    invariant unit >= 0, every done in 0..at { divides(unit, courses[done].credits) }
+
+    spec before = unit
+    unit = unit.gcd(course.credits)
+    prove every done in 0..at { divides(unit, courses[done].credits) } by {
+      dividing_is_transitive(unit, before, courses[done].credits)
+    }
+  }
+
   if unit == 0 { 1 } else { u8(unit) }
 }
 
-// `turns` has each course's position among the season's choices, or their end if it isn't one.
-fn Page.of(courses: [Size], outline: Outline, unit: u8, turns: [Int]) -> Page {
-  empty_row = u32(rows_per_course * outline.degree.courses.size)
+// The page of a season's choices that begins at turn `start`.
+fn Page.of(outline: Outline, season: Size, start: Size, unit: u8, turns: [Int]) -> Page {
+  proved require are_turns(turns, outline, season), start < outline.choices[season].size
+  proved require unit > 0, every course in outline.degree.courses { course.credits % unit == 0 }
+  claim is_page(
+    result,
+    Source { outline, unit, looks_from: outline.first_terms },
+    outline.choices[season],
+    start,
+  )
+
+  (courses, choices) = (outline.degree.courses[..], outline.choices[season][..])
+  count = min(page_size, choices.size - start)
   var page = Page {}
-  page.offerings.reserve(courses.size)
-  for slot, at in courses {
-    course = outline.degree.courses[at]
-    var needs = [empty_row; 3]
-    for index, need in course.needs.first_items(3) {
-      needs[index] = lacking(need, turns[at], turns)
+  page.offerings.reserve(count)
+  for slot in 0..count {
+    invariant page.offerings.size == slot
+    invariant every done, offering in page.offerings {
+      course = choices[start + done]
+      course < courses.size
+        and offering.first_row == rows_per_course * course
+        and offering.credits == courses[course].credits / unit
+        and page.first_terms[done] == outline.first_terms[course]
+        and are_need_rows(offering.needs, courses, choices, start, done)
+    }
+
+    invariant every done in 0..slot {
+      needs_at(courses, choices, start + done).size <= 3
+        or any join in page.joins { join.row == join_row(courses.size, done) }
+    }
+
+    invariant every join in page.joins { is_join(join, courses, choices, start) }
+
+    at = choices[start + slot]
+    course = courses[at]
+    var needs = [u32(rows_per_course * courses.size); 3]
+    for index in 0..min(course.needs.size, 3) {
+      invariant every i in 0..3 {
+        needs[i]
+          == if i < index {
+            lacking_row(course.needs[i], choices, start + slot)
+          } else {
+            rows_per_course * courses.size
+          }
+      }
+
+      needs[index] = lacking(course.needs[index], start + slot, turns)
     }
 
     if course.needs.size > 3 {
       // Joins are made before the page's first offering.
-      joined = course.needs[2..].map(need => lacking(need, turns[courses[0]], turns))
-      needs[2] = u32(empty_row + 1 + slot)
-      page.joins.push(Join { offering: u64(1) << slot, needs: joined, row: needs[2] })
+      joined = course.needs[2..].map(need => lacking(need, start, turns))
+      needs[2] = u32(rows_per_course * courses.size + 1 + slot)
+      join = Join { offering: u64(1) << slot, needs: joined, row: needs[2] }
+      prove is_join(join, courses, choices, start) by {
+        unfold is_join(join, courses, choices, start)
+      }
+
+      page.joins.push(join)
+    }
+
+    prove are_need_rows(needs, courses, choices, start, slot) by {
+      unfold are_need_rows(needs, courses, choices, start, slot)
     }
 
     first_row = u32(rows_per_course * at)
     page.offerings.push(Offering { first_row, needs, credits: course.credits / unit })
     page.first_terms[slot] = outline.first_terms[at]
+  }
+
+  proof {
+    unfold is_page(page, Source { outline, unit, looks_from: outline.first_terms }, choices, start)
   }
 
   page
@@ -122,18 +296,67 @@ fn lacking(course: Size, turn: Int, turns: [Int]) -> u32 {
   u32(rows_per_course * course + if turns[course] < turn { to_pass_before } else { to_pass })
 }
 
-fn places(outline: Outline, timetables: [Timetable]) -> List<u32> {
+fn places(outline: Outline, timetables: [Timetable], turns: [List<Int>]) -> List<u32> {
+  proved require timetables.size == outline.choices.size, turns.size == timetables.size
+  proved require every season, own in turns { are_turns(own, outline, season) }
+  claim are_places(result, timetables, outline)
+
   year = timetables.size
-  var found = List.filled(outline.degree.courses.size * year, u32(0))
-  var is_placed = List.filled(outline.degree.courses.size, false)
-  for season, timetable in timetables {
-    for position, course in outline.choices[season] {
-      place = u32(timetable.first_page * page_size + position)
-      if not is_placed[course] { found[course * year..(course + 1) * year].fill(place) }
-      found[course * year + season] = place
-      is_placed[course] = true
+  var found = List<u32>()
+  found.reserve(outline.degree.courses.size * year)
+  for course in 0..outline.degree.courses.size {
+    invariant found.size == course * year
+    invariant every done in 0..course {
+      done * year + year <= found.size
+        and are_places_of(done, found[done * year..done * year + year], timetables, outline)
+    }
+
+    spec before = found
+    add_places(course, outline, timetables, turns, edit found)
+    prove every done in 0..course {
+      found[done * year..done * year + year] == before[done * year..done * year + year]
     }
   }
 
   found
+}
+
+inline fn add_places(
+  course: Size,
+  outline: Outline,
+  timetables: [Timetable],
+  turns: [List<Int>],
+  edit found: List<u32>,
+) {
+  proved require timetables.size == outline.choices.size, turns.size == timetables.size
+  proved require every season, own in turns { are_turns(own, outline, season) }
+  spec start = (old found).size
+  claim found.size == start + timetables.size, found[..start] == old found
+  claim are_places_of(course, found[start..], timetables, outline)
+
+  var home: Size = 0
+  while turns[home][course] == outline.choices[home].size { home += 1 }
+  for season in 0..timetables.size {
+    invariant found.size == start + season, found[..start] == old found
+    invariant every done in 0..season {
+      is_place(
+        found[start + done],
+        course,
+        if turn_of(outline.choices[done], course) < outline.choices[done].size {
+          done
+        } else {
+          home
+        },
+        timetables,
+        outline,
+      )
+    }
+
+    own = if turns[season][course] < outline.choices[season].size { season } else { home }
+    found.push(u32(timetables[own].first_page * page_size + turns[own][course]))
+  }
+
+  proof {
+    unfold are_places_of(course, found[start..], timetables, outline)
+  }
 }

@@ -107,13 +107,12 @@ fn Draft.watch_plan(self) -> Plan? {
   waivers = @versions.filter_map(version => version.waiver)
   if waivers.is_empty() { return none }
 
-  var first_terms = copy @usual.first_terms, usual = @versions[0].plan
+  var first_terms = copy @usual.first_terms
   for waiver in waivers {
     first_terms[waiver.course] = min(first_terms[waiver.course], waiver.first_term)
   }
 
-  usual.look_from(first_terms)
-  usual
+  @versions[0].plan.looking_from(first_terms)
 }
 
 fn Draft.finish(take self, take answers: List<Size>) -> Study {

@@ -1,0 +1,217 @@
+// What it means for a plan to stand for its outline, and the lemmas that show that it does.
+part of plan
+
+// Each season has its own limit, and enough pages of its own.
+pub spec fn are_timetables(
+  timetables: [Timetable],
+  page_count: Int,
+  outline: Outline,
+  unit: u8,
+) -> Bool {
+  unit > 0 and timetables.size <= outline.choices.size and every season, timetable in timetables {
+    timetable.credit_limit == outline.degree.seasons[season].credit_limit / unit
+      and timetable.end_page
+        == timetable.first_page + (outline.choices[season].size + page_size - 1) / page_size
+      and timetable.end_page <= page_count
+      and every earlier in 0..season { timetables[earlier].end_page <= timetable.first_page }
+  }
+}
+
+pub spec fn are_pages(pages: [Page], timetables: [Timetable], source: Source) -> Bool {
+  opaque
+  timetables.size <= source.outline.choices.size and every season, timetable in timetables {
+    every at in timetable.first_page..timetable.end_page {
+      at < pages.size
+        and is_page(
+          pages[at],
+          source,
+          source.outline.choices[season],
+          page_size * (at - timetable.first_page),
+        )
+    }
+  }
+}
+
+// The page has the choices from turn `start` on.
+pub spec fn is_page(page: Page, source: Source, choices: [Size], start: Int) -> Bool {
+  opaque
+  courses = source.outline.degree.courses
+  0 <= start
+    and page.offerings.size == min(page_size, choices.size - start)
+    and (every slot, offering in page.offerings {
+      course = choices[start + slot]
+      course < courses.size
+        and offering.first_row == rows_per_course * course
+        and offering.credits == courses[course].credits / source.unit
+        and page.first_terms[slot] == source.looks_from[course]
+        and are_need_rows(offering.needs, courses, choices, start, slot)
+        and (courses[course].needs.size <= 3
+          or any join in page.joins { join.row == join_row(courses.size, slot) })
+    })
+    and every join in page.joins { is_join(join, courses, choices, start) }
+}
+
+pub spec fn join_row(course_count: Int, slot: Int) -> Int {
+  rows_per_course * course_count + 1 + slot
+}
+
+pub spec fn needs_at(courses: [Course], choices: [Size], turn: Int) -> [Size] {
+  if 0 <= turn < choices.size and choices[turn] < courses.size {
+    courses[choices[turn]].needs
+  } else {
+    []
+  }
+}
+
+pub spec fn are_need_rows(
+  rows: [u32; 3],
+  courses: [Course],
+  choices: [Size],
+  start: Int,
+  slot: Int,
+) -> Bool {
+  opaque
+  needs = needs_at(courses, choices, start + slot)
+  every at in 0..3 {
+    rows[at]
+      == if at >= needs.size {
+        rows_per_course * courses.size
+      } else if at == 2 and needs.size > 3 {
+        join_row(courses.size, slot)
+      } else {
+        lacking_row(needs[at], choices, start + slot)
+      }
+  }
+}
+
+pub spec fn is_join(join: Join, courses: [Course], choices: [Size], start: Int) -> Bool {
+  opaque
+  slot = join.row - join_row(courses.size, 0)
+  needs = needs_at(courses, choices, start + slot)
+  0 <= slot < page_size
+    and join.offering == u64(1) << slot
+    and join.needs.size == needs.size - 2
+    and every at, row in join.needs { row == lacking_row(needs[at + 2], choices, start) }
+}
+
+// A course's position among the choices, or their end if it isn't one.
+pub spec fn turn_of(choices: [Size], course: Size) -> Int {
+  opaque
+
+  claim 0 <= result <= choices.size, result == choices.size or choices[result] == course
+
+  choices.find(course) else choices.size
+}
+
+pub proof fn each_choice_has_one_turn(outline: Outline, season: Size) {
+  require season < outline.choices.size
+
+  spec choices = outline.choices[season]
+  claim every turn, course in choices {
+    turn_of(choices, course) == turn and course < outline.degree.courses.size
+  } by {
+    unfold turn_of(choices, course)
+    prove choices == choices[..turn] + choices[turn..]
+    count_of_concat(choices[..turn], choices[turn..], course)
+    prove choices[turn..].has(course)
+    prove not choices[..turn].has(course)
+  }
+}
+
+pub spec fn lacking_row(course: Size, choices: [Size], turn: Int) -> Int {
+  rows_per_course * course + if turn_of(choices, course) < turn { to_pass_before } else { to_pass }
+}
+
+// Whether that season offers the course, and does so at that place.
+pub spec fn is_place(
+  place: Int,
+  course: Size,
+  season: Int,
+  timetables: [Timetable],
+  outline: Outline,
+) -> Bool {
+  0 <= season < min(timetables.size, outline.choices.size)
+    and turn_of(outline.choices[season], course) < outline.choices[season].size
+    and place
+      == page_size * timetables[season].first_page + turn_of(outline.choices[season], course)
+}
+
+// These are the places of all of a course's offerings, and of no others.
+pub spec fn are_places_of(
+  course: Size,
+  places: [u32],
+  timetables: [Timetable],
+  outline: Outline,
+) -> Bool {
+  opaque
+  places.size == outline.choices.size and every season, place in places {
+    if turn_of(outline.choices[season], course) < outline.choices[season].size {
+      is_place(place, course, season, timetables, outline)
+    } else {
+      any other in 0..places.size { is_place(place, course, other, timetables, outline) }
+    }
+  }
+}
+
+pub spec fn are_places(places: [u32], timetables: [Timetable], outline: Outline) -> Bool {
+  opaque
+  year = timetables.size
+  every course in 0..outline.degree.courses.size {
+    course * year + year <= places.size
+      and are_places_of(course, places[course * year..course * year + year], timetables, outline)
+  }
+}
+
+spec fn are_turns(turns: [Int], outline: Outline, season: Size) -> Bool {
+  season < outline.choices.size
+    and turns.size == outline.degree.courses.size
+    and every course, turn in turns { turn == turn_of(outline.choices[season], course) }
+}
+
+proof fn stays_a_page(
+  page: Page,
+  was: Page,
+  first_terms: [u8],
+  source: Source,
+  old_source: Source,
+  choices: [Size],
+  start: Int,
+) {
+  require is_brought_forward(page, was, first_terms), is_page(was, old_source, choices, start)
+  require source.outline == old_source.outline,
+    source.unit == old_source.unit,
+    first_terms.size == source.looks_from.size
+  require every course, term in source.looks_from {
+    term == min(first_terms[course], old_source.looks_from[course])
+  }
+
+  claim is_page(page, source, choices, start)
+
+  unfold is_page(was, old_source, choices, start)
+  unfold is_page(page, source, choices, start)
+}
+
+spec fn is_brought_forward(page: Page, was: Page, first_terms: [u8]) -> Bool {
+  page.offerings == was.offerings
+    and page.joins == was.joins
+    and every slot, offering in page.offerings {
+      course = Int(offering.first_row) / rows_per_course
+      slot < page_size
+        and course < first_terms.size
+        and page.first_terms[slot] == min(was.first_terms[slot], first_terms[course])
+    }
+}
+
+spec fn divides(unit: Int, number: Int) -> Bool {
+  if unit == 0 { number == 0 } else { number % unit == 0 }
+}
+
+proof fn dividing_is_transitive(a: Int, b: Int, c: Int) {
+  require a >= 0, b >= 0, c >= 0, divides(a, b), divides(b, c)
+  claim divides(a, c)
+
+  if a > 0 and b > 0 {
+    prove c == (c / b * (b / a)) * a
+    outline.seasons_repeat(0, c / b * (b / a), a)
+  }
+}
