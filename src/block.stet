@@ -1,10 +1,15 @@
 // Sends a block of students through a degree, one in each one-bit SIMD lane.
+part proofs/block
+
+import masks
 import ./luck
 import ./plan {
   Offering, Page, Plan, Timetable, low_failures, page_size, rows_per_course, to_pass,
   to_pass_before,
 }
-import ./row { Counts, Lane, Row, Vector, VectorIndex, Word, nobody, spread, vector, vectors }
+import ./row {
+  Counts, Lane, Row, Vector, VectorIndex, Word, is_on, lanes, nobody, spread, vector, vectors,
+}
 
 // How many terms a student is followed for. One more than this stands for not having graduated.
 pub type Horizon = Int where 1 <= it <= luck.max_failures
@@ -18,14 +23,18 @@ pub type Block {
   // The last term in which each student took a course, counting from 1.
   last_terms: Counts = Counts {},
 
-  progress: List<Progress> = [],  // For each page of the plan.
+  // For each page of the plan, the offerings that someone may still have to pass, and those that
+  // the last of them just did.
+  pending: List<u64> = [],
+  finished: List<u64> = [],
 }
-
-// The offerings that someone may still have to pass, and those that the last of them just did.
-type Progress { pending: u64 = u64.max_value(), finished: u64 = 0 }
 
 // The high digits, for the rare course that someone in the block fails eight times or more.
 type LongWait { course: Size, eights: [Row; 5], students: Row }
+  claim every lane in 0..lanes { @students.holds(lane) == (eights_in(@eights, lane) > 0) }
+
+// For each of the three rows that a course needs, the students whom it alone has kept out.
+pub type HeldBack = [Row; 3]
 
 pub fn Block.new(course_count: Size) -> Block {
   Block {
@@ -144,53 +153,47 @@ pub fn Block.transcript(
 
 // Runs the remaining terms. For each course, and each of the three rows that it needs, returns the
 // students who at some point were kept from taking it by that row alone.
-pub fn Block.held_back(edit self, plan: Plan, horizon: Horizon) -> List<[Row; 3]> {
+pub fn Block.held_back(edit self, plan: Plan, horizon: Horizon) -> List<HeldBack> {
   var found = List.filled(@course_count, [nobody; 3])
-  _ = @run_watched(horizon, plan, (course, with_room, lacking) => {
-    edit rows = found[course]
-    for need in 0..3 {
-      others = lacking[(need + 1) % 3].either(lacking[(need + 2) % 3])
-      rows[need] = rows[need].either(with_room.without(others).both(lacking[need]))
-    }
-  })
-
+  _ = @run_with_fewest_digits<1>(horizon, plan, edit found)
   found
 }
 
 // Runs until `end` terms have ended, or returns true as soon as it sees that everyone has
 // graduated.
 pub fn Block.run_until(edit self, end: Size, plan: Plan) -> Bool {
-  @run_watched(end, plan, (_, _, _) => {})
+  var unused = List<HeldBack>()
+  @run_with_fewest_digits<0>(end, plan, edit unused)
 }
 
-// At each offering, `watch` gets the course, those who want it and have room for it, and those who
-// lack each prerequisite.
-inline fn Block.run_watched(
+// If `watches` is 1, it also adds to `held`, for each course.
+inline fn Block.run_with_fewest_digits<watches>(
   edit self,
   end: Size,
   plan: Plan,
-  watch: fn(Size, Row, [Row; 3]),
+  edit held: [HeldBack],
 ) -> Bool {
   // Each digit of the credits and their limits costs instructions, so unused ones are left out.
   if plan.most_credits < 2 and plan.highest_limit < 8 {
-    @run<1, 3>(end, plan, watch)
+    @run<1, 3, watches>(end, plan, edit held)
   } else if plan.most_credits < 8 and plan.highest_limit < 32 {
-    @run<3, 5>(end, plan, watch)
+    @run<3, 5, watches>(end, plan, edit held)
   } else if plan.most_credits < 16 and plan.highest_limit < 64 {
-    @run<4, 6>(end, plan, watch)
+    @run<4, 6, watches>(end, plan, edit held)
   } else {
-    @run<8, 8>(end, plan, watch)
+    @run<8, 8, watches>(end, plan, edit held)
   }
 }
 
-simd fn Block.run<credit_digits, room_digits>(
+simd fn Block.run<credit_digits, room_digits, watches>(
   edit self,
   end: Size,
   plan: Plan,
-  watch: fn(Size, Row, [Row; 3]),
+  edit held: [HeldBack],
 ) -> Bool {
-  @progress.clear()
-  @progress.grow_to(plan.pages.size, Progress {})
+  @pending.clear()
+  @pending.grow_to(plan.pages.size, u64.max_value())
+  @finished.grow_to(plan.pages.size, 0)
   for wait in @long_waits { forget_term(edit @rows[rows_per_course * wait.course..]) }
   if plan.looks_early {
     for course in 0..@course_count { forget_term(edit @rows_of(course)) }
@@ -199,7 +202,7 @@ simd fn Block.run<credit_digits, room_digits>(
   var courses_left = @course_count, season = @term % plan.timetables.size
   while @term < end and courses_left > 0 {
     timetable = plan.timetables[season]
-    busy = @take_courses<credit_digits, room_digits>(timetable, plan.pages, watch)
+    busy = @take_courses<credit_digits, room_digits, watches>(timetable, plan.pages, edit held)
     for edit wait in @long_waits {
       wait.borrow_eights(edit @rows[rows_per_course * wait.course..][..rows_per_course])
     }
@@ -223,23 +226,19 @@ fn spread_all() -> [[u64; 8]; 256] {
 
 // Each student goes down the timetable, and takes every course that they may and have room for.
 // Returns those who took any.
-inline fn Block.take_courses<credit_digits, room_digits>(
+inline fn Block.take_courses<credit_digits, room_digits, watches>(
   edit self,
   timetable: Timetable,
   pages: [Page],
-  watch: fn(Size, Row, [Row; 3]),
+  edit held: [HeldBack],
 ) -> Row {
-  var room = [[[u64(0); 8]; room_digits]; vectors], busy = [[u64(0); 8]; vectors]
-  for v in 0..vectors {
-    for place in 0..room_digits {
-      room[v][place] = [credit_words[timetable.credit_limit][place]; 8]
-    }
-  }
+  var room = [[[u64(0); 8]; room_digits]; vectors], busy = nobody
+  for v in 0..vectors { room[v] = in_every_lane<room_digits>(timetable.credit_limit) }
 
   edit rows = @rows[..]
   for at in timetable.first_page..timetable.end_page {
     page = pages[at]
-    open = @progress[at].pending & page.reachable(u8(@term))
+    open = @pending[at] & page.reachable(u8(@term))
     for join in page.joins {
       if (open & join.offering) == 0 { continue }
       var lacking = nobody
@@ -248,38 +247,178 @@ inline fn Block.take_courses<credit_digits, room_digits>(
     }
 
     offerings = page.offerings[..]
-    var finished: u64 = 0
-    row.each_bit(open, slot => {
-      offering = offerings[slot]
-      var lacking = [nobody; 3], with_room = nobody, left = nobody
-      for need in 0..3 { lacking[need] = rows[offering.needs[need]].loaded() }
-      lacking_any = lacking[0].either(lacking[1]).either(lacking[2])
+    var finished: u64 = 0, left = open
+    while left != 0 {
+      slot = masks.first_set_bit(left)
+      is_finished = offer<credit_digits, room_digits, watches>(
+        offerings[slot],
+        edit rows,
+        edit room,
+        edit busy,
+        edit held,
+      )
+      finished |= u64(is_finished) << slot
+      left = masks.clear_first_set_bit(left)
+    }
 
-      var credits = [[u64(0); 8]; credit_digits]
-      for place in 0..credit_digits { credits[place] = [credit_words[offering.credits][place]; 8] }
-
-      first_row = Int(offering.first_row)
-      edit own = rows[first_row..first_row + rows_per_course]
-      for v in 0..vectors {
-        wanting = own[to_pass].bits[v]
-        eligible = vector(k => wanting[k] & ~lacking_any.bits[v][k])
-        (taking, fits) = take_room<credit_digits, room_digits>(eligible, credits, edit room[v])
-        with_room.bits[v] = vector(k => wanting[k] & fits[k])
-        busy[v] = vector(k => busy[v][k] | taking[k])
-        passing = sit_exam(taking, v, edit own[low_failures..])
-        left.bits[v] = vector(k => wanting[k] ^ passing[k])
-        own[to_pass_before].bits[v] = wanting
-        own[to_pass].bits[v] = left.bits[v]
-      }
-
-      finished |= u64(left.is_empty()) << slot
-      watch(offering.course(), with_room, lacking)
-    })
-
-    @progress[at].finished = finished
+    @finished[at] = finished
   }
 
-  Row { bits: busy }
+  busy
+}
+
+inline fn in_every_lane<digits>(credits: u8) -> [Vector; digits] {
+  claim if credits < 1 << digits {
+    every at in 0..512 { number_in(result, at) == credits }
+  }
+
+  var found = [[u64(0); 8]; digits]
+  for place in 0..digits { found[place] = [credit_words[credits][place]; 8] }
+  proof credit_words_are_right(credits)
+  prove every place in 0..digits {
+    every at in 0..512 { is_on(found[place], at) == has_bit(credits, place) }
+  }
+
+  prove every at in 0..512 { number_in(found, at) == credits % (1 << digits) } by {
+    digits_add_up(found, credits, digits, at)
+  }
+
+  found
+}
+
+// Offers one course to every student. Returns true if nobody has it left to pass.
+inline fn offer<credit_digits, room_digits, watches>(
+  offering: Offering,
+  edit rows: [Row],
+  edit room: [[Vector; room_digits]; vectors],
+  edit busy: Row,
+  edit held: [HeldBack],
+) -> Bool {
+  spec first = Int(offering.first_row)
+  claim every at in 0..rows.size {
+    first <= at < first + rows_per_course or rows[at] == (old rows)[at]
+  }
+
+  claim if offering.credits < 1 << credit_digits {
+    every lane in 0..lanes {
+      had = room_in(old room, lane)
+      is_taking = wants_and_fits(offering, old rows, had, lane)
+        and every need in 0..3 { not bit(old rows, offering.needs[need], lane) }
+      standing(rows, first, lane) == standing(old rows, first, lane).after_offer(is_taking)
+        and room_in(room, lane) == had - (if is_taking { Int(offering.credits) } else { 0 })
+        and busy.holds(lane) == ((old busy).holds(lane) or is_taking)
+    }
+  }
+
+  claim only_grows(old held, held)
+  claim if offering.credits < 1 << credit_digits and watches == 1 {
+    every lane in 0..lanes {
+      every need in 0..3 {
+        if wants_and_fits(offering, old rows, room_in(old room, lane), lane)
+            and every other in 0..3 {
+              bit(old rows, offering.needs[other], lane) == (other == need)
+            } {
+          is_held(held, first / rows_per_course, need, lane)
+        }
+      }
+    }
+  }
+
+  var lacking = [nobody; 3]
+  for need in 0..3 { lacking[need] = rows[offering.needs[need]].loaded() }
+  lacking_any = lacking[0].either(lacking[1]).either(lacking[2])
+  credits = in_every_lane<credit_digits>(offering.credits)
+
+  first_row = Int(offering.first_row)
+  (with_room, left) = take_course<credit_digits, room_digits>(
+    lacking_any,
+    credits,
+    edit rows[first_row..first_row + rows_per_course],
+    edit room,
+    edit busy,
+  )
+  if watches == 1 {
+    note_held_back(offering.course(), with_room, lacking, edit held)
+  }
+
+  left.is_empty()
+}
+
+// Those who want a course, lack nothing and have room take it. Returns those who wanted it and had
+// room, and those who still have to pass it.
+inline fn take_course<credit_digits, room_digits>(
+  lacking: Row,
+  credits: [Vector; credit_digits],
+  edit own: [Row],
+  edit room: [[Vector; room_digits]; vectors],
+  edit busy: Row,
+) -> (Row, Row) {
+  require own.size == rows_per_course
+  claim every lane in 0..lanes {
+    (was, had, cost) =
+      (standing(old own, 0, lane), room_in(old room, lane), number_in(credits, lane % 512))
+    is_taking = was.to_pass and cost <= had and not lacking.holds(lane)
+    result.0.holds(lane) == (was.to_pass and cost <= had)
+      and standing(own, 0, lane) == was.after_offer(is_taking)
+      and room_in(room, lane) == had - (if is_taking { cost } else { 0 })
+      and busy.holds(lane) == ((old busy).holds(lane) or is_taking)
+  }
+
+  var with_room = nobody, left = nobody
+  for v in 0..vectors {
+    invariant every later in v..vectors {
+      room[later] == (old room)[later]
+        and busy.bits[later] == (old busy).bits[later]
+        and every at in 0..rows_per_course { own[at].bits[later] == (old own)[at].bits[later] }
+    }
+
+    invariant every done in 0..v {
+      every at in 0..512 {
+        (was, had, cost) =
+          (standing_in(old own, done, at), number_in((old room)[done], at), number_in(credits, at))
+        is_taking = was.to_pass and cost <= had and not is_on(lacking.bits[done], at)
+        is_on(with_room.bits[done], at) == (was.to_pass and cost <= had)
+          and standing_in(own, done, at) == was.after_offer(is_taking)
+          and number_in(room[done], at) == had - (if is_taking { cost } else { 0 })
+          and is_on(busy.bits[done], at) == (is_on((old busy).bits[done], at) or is_taking)
+      }
+    }
+
+    wanting = own[to_pass].bits[v]
+    eligible = vector(k => wanting[k] & ~lacking.bits[v][k])
+    (taking, fits) = take_room<credit_digits, room_digits>(eligible, credits, edit room[v])
+    with_room.bits[v] = vector(k => wanting[k] & fits[k])
+    busy.bits[v] = vector(k => busy.bits[v][k] | taking[k])
+    passing = sit_exam(taking, v, edit own)
+    left.bits[v] = vector(k => wanting[k] ^ passing[k])
+    own[to_pass_before].bits[v] = wanting
+    own[to_pass].bits[v] = left.bits[v]
+  }
+
+  proof {
+    standings_agree(old own)
+    standings_agree(own)
+  }
+
+  (with_room, left)
+}
+
+inline fn note_held_back(course: Size, with_room: Row, lacking: [Row; 3], edit held: [HeldBack]) {
+  claim only_grows(old held, held)
+  claim every lane in 0..lanes {
+    every need in 0..3 {
+      if with_room.holds(lane)
+          and every other in 0..3 { lacking[other].holds(lane) == (other == need) } {
+        is_held(held, course, need, lane)
+      }
+    }
+  }
+
+  edit rows = held[course]
+  for need in 0..3 {
+    others = lacking[(need + 1) % 3].either(lacking[(need + 2) % 3])
+    rows[need] = rows[need].either(with_room.without(others).both(lacking[need]))
+  }
 }
 
 // Subtracts the credits from the room of the eligible students who have enough. Returns them, and
@@ -289,35 +428,84 @@ inline fn take_room<credit_digits, room_digits>(
   credits: [Vector; credit_digits],
   edit room: [Vector; room_digits],
 ) -> (Vector, Vector) {
+  claim every at in 0..512 {
+    (had, cost) = (number_in(old room, at), number_in(credits, at))
+    is_on(result.1, at) == (cost <= had)
+      and is_on(result.0, at) == (is_on(eligible, at) and cost <= had)
+      and number_in(room, at) == if is_on(result.0, at) { had - cost } else { had }
+  }
+
   before = room
   var flips = credits
   var borrow = vector(k => credits[0][k] & ~before[0][k])
   for place in 1..credit_digits {
+    invariant every at in 0..512 { is_on(borrow, at) == borrows(before, credits, place, at) }
+    invariant every done in 0..place {
+      every at in 0..512 {
+        is_on(flips[done], at) == is_flipped(before, credits, done, at)
+      }
+    }
+
     flip = vector(k => credits[place][k] ^ borrow[k])
     borrow = vector(k => (flip[k] & ~before[place][k]) | (~flip[k] & credits[place][k]))
     flips[place] = flip
   }
 
   var fits = vector(k => ~borrow[k])
-  for place in credit_digits..room_digits { fits = vector(k => fits[k] | before[place][k]) }
+  for place in credit_digits..room_digits {
+    invariant every at in 0..512 { is_on(fits, at) != borrows(before, credits, place, at) }
+
+    fits = vector(k => fits[k] | before[place][k])
+  }
+
   taking = vector(k => eligible[k] & fits[k])
 
   for place in 0..credit_digits {
+    invariant every done in 0..place { is_difference(room[done], before, credits, done, taking) }
+
     room[place] = vector(k => before[place][k] ^ (taking[k] & flips[place][k]))
   }
 
   borrow = vector(k => taking[k] & borrow[k])
   for place in credit_digits..room_digits {
+    invariant every done in 0..place { is_difference(room[done], before, credits, done, taking) }
+    invariant every at in 0..512 {
+      is_on(borrow, at) == (is_on(taking, at) and borrows(before, credits, place, at))
+    }
+
     room[place] = vector(k => before[place][k] ^ borrow[k])
     borrow = vector(k => room[place][k] & ~before[place][k])
+  }
+
+  prove every at in 0..512 {
+    (had, cost) = (number_in(before, at), number_in(credits, at))
+    is_on(fits, at) == (cost <= had)
+      and number_in(room, at) == if is_on(taking, at) { had - cost } else { had }
+  } by {
+    borrowing_subtracts(before, credits, room, is_on(taking, at), at)
   }
 
   (taking, fits)
 }
 
 // Takes one from the failures of those who sit the exam, and returns those who had none left.
-inline fn sit_exam(taking: Vector, v: VectorIndex, edit failures: [Row]) -> Vector {
+inline fn sit_exam(taking: Vector, v: VectorIndex, edit own: [Row]) -> Vector {
+  require own.size == rows_per_course
+  claim every at in 0..rows_per_course {
+    every other in 0..vectors {
+      (at >= low_failures and other == v) or own[at].bits[other] == (old own)[at].bits[other]
+    }
+  }
+
+  claim every at in 0..512 {
+    had = low_digits(old own, v, at)
+    is_on(result, at) == (is_on(taking, at) and had == 0)
+      and low_digits(own, v, at)
+        == if not is_on(taking, at) { had } else if had == 0 { 7 } else { had - 1 }
+  }
+
   // A digit borrows from the next if it goes from 0 to 1.
+  edit failures = own[low_failures..]
   (ones, twos, fours) = (failures[0].bits[v], failures[1].bits[v], failures[2].bits[v])
   new_twos = vector(k => twos[k] ^ (taking[k] & ~ones[k]))
   new_fours = vector(k => fours[k] ^ (new_twos[k] & ~twos[k]))
@@ -332,16 +520,41 @@ inline fn forget_term(edit own: [Row]) { own[to_pass_before].set(own[to_pass].lo
 
 // A student whose low digits ran out in this term hasn't passed, if there are eights to borrow.
 inline fn LongWait.borrow_eights(edit self, edit own: [Row]) {
-  var borrow = own[to_pass_before].without(own[to_pass]).both(@students)
+  require own.size == rows_per_course
+  claim @course == old @course
+  claim every lane in 0..lanes {
+    (was, had) = (standing(old own, 0, lane), eights_in(old @eights, lane))
+    borrows = was.has_run_out() and had > 0
+    standing(own, 0, lane) == Standing { ..was, to_pass: was.to_pass or borrows }
+      and eights_in(@eights, lane) == had - Int(borrows)
+  }
+
+  borrow = own[to_pass_before].without(own[to_pass]).both(@students)
   if borrow.is_empty() { return }
 
   own[to_pass].set(own[to_pass].either(borrow))
-  @students = nobody
-  for edit digit in @eights {
-    digit = digit.xor(borrow)
-    borrow = borrow.both(digit)
-    @students = @students.either(digit)
+  @students = count_down(borrow, edit @eights)
+}
+
+// Takes one from these students' numbers, and returns everyone who has any left.
+inline fn count_down(students: Row, edit digits: [Row; 5]) -> Row {
+  proved require every lane in 0..lanes {
+    if students.holds(lane) { eights_in(digits, lane) > 0 }
   }
+
+  claim every lane in 0..lanes {
+    eights_in(digits, lane) == eights_in(old digits, lane) - Int(students.holds(lane))
+      and result.holds(lane) == (eights_in(digits, lane) > 0)
+  }
+
+  var borrow = students, with_any = nobody
+  for place in 0..5 {
+    digits[place] = digits[place].xor(borrow)
+    borrow = borrow.both(digits[place])
+    with_any = with_any.either(digits[place])
+  }
+
+  with_any
 }
 
 // Drops the offerings of the courses that everyone has now passed, and returns how many those are.
@@ -349,7 +562,7 @@ inline fn Block.end_term(edit self, timetable: Timetable, plan: Plan) -> Int {
   year = plan.timetables.size
   var count = 0
   for at in timetable.first_page..timetable.end_page {
-    row.each_bit(@progress[at].finished, slot => {
+    row.each_bit(@finished[at], slot => {
       offering = plan.pages[at].offerings[slot]
       edit own = @rows[offering.first_row..][..rows_per_course]
       if not own[to_pass].is_empty() { return }  // A long wait has put someone back.
@@ -357,7 +570,7 @@ inline fn Block.end_term(edit self, timetable: Timetable, plan: Plan) -> Int {
       count += 1
       forget_term(edit own)
       for place in plan.places[offering.course() * year..][..year] {
-        @progress[place / page_size].pending &= ~(u64(1) << (place % page_size))
+        @pending[place / page_size] &= ~(u64(1) << (place % page_size))
       }
     })
   }
@@ -365,3 +578,6 @@ inline fn Block.end_term(edit self, timetable: Timetable, plan: Plan) -> Int {
   @term += 1
   count
 }
+
+// What one course's rows say about one student.
+spec data Standing { to_pass: Bool, to_pass_before: Bool, low_failures: Int }
