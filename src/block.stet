@@ -1,18 +1,26 @@
 // Sends a block of students through a degree, one in each one-bit SIMD lane.
-part proofs/block
+part proofs/block, proofs/pending, proofs/term
 
 import masks
 import ./luck
+import ./outline { Outline }
 import ./plan {
+  Join, are_need_rows, are_places, are_places_of, each_choice_has_one_turn, are_pages,
+  page_has_its_courses, is_join, is_page, join_row, lacking_row, need_row, needs_at, turn_of,
   Offering, Page, Plan, Timetable, low_failures, page_size, rows_per_course, to_pass,
   to_pass_before,
 }
 import ./row {
   Counts, Lane, Row, Vector, VectorIndex, Word, is_on, lanes, nobody, spread, vector, vectors,
 }
+import ./rules { Record, is_held_back, record, takes }
+import ./shortcuts
 
 // How many terms a student is followed for. One more than this stands for not having graduated.
 pub type Horizon = Int where 1 <= it <= luck.max_failures
+
+// Whom claims follow: the student in a lane, and how often they fail each course.
+pub data Student { lane: Lane, failures: List<u8> }
 
 pub type Block {
   pub readonly term: Size = 0,  // How many have ended.
@@ -27,6 +35,7 @@ pub type Block {
   // the last of them just did.
   pending: List<u64> = [],
   finished: List<u64> = [],
+  is_dropped: ProofOnly<List<Bool>> = proof_only([]),  // The courses that aren't pending.
 }
 
 // The high digits, for the rare course that someone in the block fails eight times or more.
@@ -191,23 +200,40 @@ simd fn Block.run<credit_digits, room_digits, watches>(
   plan: Plan,
   edit held: [HeldBack],
 ) -> Bool {
+  require plan.course_count == @course_count
+  proved require plan.most_credits < 1 << credit_digits, plan.highest_limit < 1 << room_digits
+
   @pending.clear()
   @pending.grow_to(plan.pages.size, u64.max_value())
   @finished.grow_to(plan.pages.size, 0)
-  for wait in @long_waits { forget_term(edit @rows[rows_per_course * wait.course..]) }
+  @is_dropped = proof_only(range_list(0, @course_count).map(_ => false))
+  proof all_begin_pending(@pending, @is_dropped, plan)
+  for at in 0..@long_waits.size { @forget_term(@long_waits[at].course) }
   if plan.looks_early {
-    for course in 0..@course_count { forget_term(edit @rows_of(course)) }
+    for course in 0..@course_count { @forget_term(course) }
   }
 
   var courses_left = @course_count, season = @term % plan.timetables.size
   while @term < end and courses_left > 0 {
-    timetable = plan.timetables[season]
-    busy = @take_courses<credit_digits, room_digits, watches>(timetable, plan.pages, edit held)
+    invariant season == rules.season_of(plan.source.outline, @term)
+    invariant @is_dropped.size == @course_count, are_pending(@pending, @is_dropped, plan)
+    invariant courses_left == @is_dropped.count_of(false)
+
+    term = Term {
+      plan: proof_only(plan),
+      number: @term,
+      rows: proof_only(@rows),
+      is_dropped: proof_only(@is_dropped),
+    }
+
+    busy = @take_courses<credit_digits, room_digits, watches>(season, plan, edit held, term)
     for edit wait in @long_waits {
       wait.borrow_eights(edit @rows[rows_per_course * wait.course..][..rows_per_course])
     }
 
-    courses_left -= @end_term(timetable, plan)
+    courses_left -= @drop_finished(season, plan)
+    proof outline.seasons_take_turns(@term, plan.timetables.size)
+    @term += 1
     @last_terms.raise(busy, u8(@term))
     season = if season + 1 == plan.timetables.size { 0 } else { season + 1 }
   }
@@ -228,43 +254,259 @@ fn spread_all() -> [[u64; 8]; 256] {
 // Returns those who took any.
 inline fn Block.take_courses<credit_digits, room_digits, watches>(
   edit self,
-  timetable: Timetable,
-  pages: [Page],
+  season: Size,
+  plan: Plan,
   edit held: [HeldBack],
+  term: Term,
 ) -> Row {
+  proved require term.plan == plan,
+    term.number == @term,
+    term.rows == @rows,
+    plan.course_count == @course_count
+  proved require season == rules.season_of(term.outline(), @term),
+    are_pending(@pending, term.is_dropped, plan)
+  proved require plan.most_credits < 1 << credit_digits, plan.highest_limit < 1 << room_digits
+  spec timetable = plan.timetables[season]
+  claim only_grows(old held, held)
+  claim are_within(@finished, @pending, timetable.first_page, timetable.end_page)
+  claim every student: Student {
+    if term.suits(student) {
+      term.has_rows_at(term.choices().size, student, @rows)
+        and busy_is_right(term, student, result)
+        and (watches == 0 or term.has_held_at(term.choices().size, student, held))
+    }
+  }
+
+  Timetable { credit_limit, first_page, end_page } = plan.timetables[season]
   var room = [[[u64(0); 8]; room_digits]; vectors], busy = nobody
-  for v in 0..vectors { room[v] = in_every_lane<room_digits>(timetable.credit_limit) }
+  for v in 0..vectors { room[v] = in_every_lane<room_digits>(credit_limit) }
+  proof row.nobody_is_empty()
+  prove every student: Student {
+    if term.suits(student) {
+      term.has_rows_at(0, student, @rows)
+        and term.has_held_at(0, student, held)
+        and term.has_load_at(0, student, room_in(room, student.lane), busy.holds(student.lane))
+    }
+  } by {
+    a_term_begins(term, student, room_in(room, student.lane), held)
+  }
 
-  edit rows = @rows[..]
-  for at in timetable.first_page..timetable.end_page {
-    page = pages[at]
+  for at in first_page..end_page {
+    invariant term.is_at(
+      min(page_size * (at - first_page), term.choices().size),
+      @rows,
+      room,
+      busy,
+      held,
+      watches,
+    )
+    invariant only_grows(old held, held), keeps_empty_row(term.rows, @rows, term)
+    invariant are_within(@finished, @pending, first_page, at)
+
+    spec start = page_size * (at - first_page)
+    page = plan.pages[at]
     open = @pending[at] & page.reachable(u8(@term))
-    for join in page.joins {
-      if (open & join.offering) == 0 { continue }
-      var lacking = nobody
-      for need in join.needs { lacking = lacking.either(rows[need]) }
-      rows[join.row].set(lacking)
+    proof { unfold are_pages(plan.pages, plan.timetables, plan.source) }
+    prove is_page(page, plan.source, term.choices(), start)
+    prove term.are_open(open, start) by {
+      unfold is_page(page, plan.source, term.choices(), start)
+      pending_on_a_page(@pending, term.is_dropped, plan, season, at)
     }
 
-    offerings = page.offerings[..]
-    var finished: u64 = 0, left = open
-    while left != 0 {
-      slot = masks.first_set_bit(left)
-      is_finished = offer<credit_digits, room_digits, watches>(
-        offerings[slot],
-        edit rows,
-        edit room,
-        edit busy,
-        edit held,
-      )
-      finished |= u64(is_finished) << slot
-      left = masks.clear_first_set_bit(left)
-    }
+    make_joins(page, open, edit @rows, term, proof_only(start))
+    @finished[at] = offer_page<credit_digits, room_digits, watches>(
+      page,
+      open,
+      edit @rows,
+      edit room,
+      edit busy,
+      edit held,
+      term,
+      proof_only(start),
+    )
+  }
 
-    @finished[at] = finished
+  prove every student: Student {
+    if term.suits(student) { busy_is_right(term, student, busy) }
+  } by {
+    unfold term.has_load_at(
+      term.choices().size,
+      student,
+      room_in(room, student.lane),
+      busy.holds(student.lane),
+    )
+    unfold rules.load_before(term.outline(), student.failures, term.number, term.choices().size)
   }
 
   busy
+}
+
+inline fn make_joins(page: Page, open: u64, edit rows: [Row], term: Term, start: ProofOnly<Int>) {
+  proved require is_page(page, term.plan.source, term.choices(), start), term.are_open(open, start)
+  proved require every student: Student {
+    if term.suits(student) { term.has_rows_at(start, student, rows) }
+  }
+
+  claim keeps_empty_row(old rows, rows, term)
+  claim every student: Student {
+    if term.suits(student) {
+      term.has_rows_at(start, student, rows) and term.has_joins(open, start, student, rows)
+    }
+  }
+
+  proof {
+    unfold is_page(page, term.plan.source, term.choices(), start)
+  }
+
+  for at, join in page.joins {
+    invariant keeps_empty_row(old rows, rows, term)
+    invariant every student: Student {
+      if term.suits(student) { term.has_rows_at(start, student, rows) }
+    }
+
+    invariant every student: Student {
+      every done in 0..at {
+        if term.suits(student) {
+          term.has_join(
+            page.joins[done].row - join_row(term.plan.course_count, 0),
+            open,
+            start,
+            student,
+            rows,
+          )
+        }
+      }
+    }
+
+    proof {
+      unfold is_join(join, term.outline().degree.courses, term.choices(), start)
+    }
+
+    spec slot = join.row - join_row(term.plan.course_count, 0)
+    proof one_bit_tests(open, slot)
+    if (open & join.offering) == 0 { continue }
+
+    spec before = rows
+    lacking = either_of(rows, join.needs)
+    rows[join.row].set(lacking)
+    prove every student: Student {
+      if term.suits(student) {
+        term.has_rows_at(start, student, rows) and term.has_join(slot, open, start, student, rows)
+      }
+    } by {
+      joins_leave_the_courses(term, start, student, before, rows)
+      a_join_is_right(term, student, before, start, join)
+    }
+  }
+}
+
+inline fn either_of(rows: [Row], needs: [u32]) -> Row {
+  claim every lane in 0..lanes { result.holds(lane) == lacks_any(rows, needs, lane) }
+
+  var lacking = nobody
+  for at, need in needs {
+    invariant every lane in 0..lanes {
+      lacking.holds(lane) == any done in 0..at { bit(rows, needs[done], lane) }
+    }
+
+    lacking = lacking.either(rows[need])
+  }
+
+  lacking
+}
+
+// Makes a page's open offerings, and returns those that nobody has left to pass.
+inline fn offer_page<credit_digits, room_digits, watches>(
+  page: Page,
+  open: u64,
+  edit rows: [Row],
+  edit room: [[Vector; room_digits]; vectors],
+  edit busy: Row,
+  edit held: [HeldBack],
+  term: Term,
+  start: ProofOnly<Int>,
+) -> u64 {
+  proved require is_page(page, term.plan.source, term.choices(), start), term.are_open(open, start)
+  proved require term.plan.most_credits < 1 << credit_digits,
+    term.is_at(start, rows, room, busy, held, watches)
+  proved require every student: Student {
+    if term.suits(student) { term.has_joins(open, start, student, rows) }
+  }
+
+  claim term.is_at(min(start + page_size, term.choices().size), rows, room, busy, held, watches)
+  claim only_grows(old held, held), keeps_empty_row(old rows, rows, term), is_within(result, open)
+
+  proof page_has_its_courses(page, term.plan.source, term.choices(), start)
+  offerings = page.offerings[..]
+  var finished: u64 = 0, left = open
+  spec var next = 0
+  while left != 0 {
+    invariant 0 <= next <= offerings.size,
+      every k in 0..64 { has_bit(left, k) == (k >= next and has_bit(open, k)) }
+    invariant term.is_at(start + next, rows, room, busy, held, watches)
+    invariant every student: Student {
+      if term.suits(student) { term.has_joins(open, start, student, rows) }
+    }
+
+    invariant only_grows(old held, held),
+      keeps_empty_row(old rows, rows, term),
+      is_within(finished, open)
+
+    slot = masks.first_set_bit(left)
+    offering = offerings[slot]
+    prove every turn in start + next..start + slot {
+      not has_bit(left, turn - start) and not term.looks_at(term.choices()[turn])
+    }
+
+    proof all_skip(term, start + next, start + slot, rows, room, busy, held, watches)
+
+    spec was = (rows, room, busy, held)
+    is_finished = offer<credit_digits, room_digits, watches>(
+      offering,
+      edit rows,
+      edit room,
+      edit busy,
+      edit held,
+    )
+    prove every student: Student {
+      if term.suits(student) {
+        term.has_rows_at(start + slot + 1, student, rows)
+          and term.has_load_at(
+            start + slot + 1,
+            student,
+            room_in(room, student.lane),
+            busy.holds(student.lane),
+          )
+          and (watches == 0 or term.has_held_at(start + slot + 1, student, held))
+      }
+    } by {
+      an_offering_is_right(
+        term,
+        student,
+        was.0,
+        room_in(was.1, student.lane),
+        was.2.holds(student.lane),
+        page,
+        start,
+        slot,
+        open,
+      )
+      rows_move_on(term, start + slot, student, was.0, rows)
+      if watches == 1 { held_moves_on(term, start + slot, student, was.3, held) }
+    }
+
+    proof adding_a_bit(finished, open, slot, is_finished)
+    finished |= u64(is_finished) << slot
+    left = masks.clear_first_set_bit(left)
+    spec next = slot + 1
+  }
+
+  prove every turn in start + next..start + offerings.size {
+    not has_bit(left, turn - start) and not term.looks_at(term.choices()[turn])
+  }
+
+  proof all_skip(term, start + next, start + offerings.size, rows, room, busy, held, watches)
+  finished
 }
 
 inline fn in_every_lane<digits>(credits: u8) -> [Vector; digits] {
@@ -295,31 +537,20 @@ inline fn offer<credit_digits, room_digits, watches>(
   edit held: [HeldBack],
 ) -> Bool {
   spec first = Int(offering.first_row)
-  claim every at in 0..rows.size {
-    first <= at < first + rows_per_course or rows[at] == (old rows)[at]
+  proved require offering.credits < 1 << credit_digits
+  claim differ_only_from(first, old rows, rows), only_grows(old held, held)
+  claim every lane in 0..lanes {
+    had = room_in(old room, lane)
+    is_taken = is_taking(offering, old rows, had, lane)
+    standing(rows, first, lane) == standing(old rows, first, lane).after_offer(is_taken)
+      and room_in(room, lane) == (if is_taken { had - offering.credits } else { had })
+      and busy.holds(lane) == ((old busy).holds(lane) or is_taken)
   }
 
-  claim if offering.credits < 1 << credit_digits {
-    every lane in 0..lanes {
-      had = room_in(old room, lane)
-      is_taking = wants_and_fits(offering, old rows, had, lane)
-        and every need in 0..3 { not bit(old rows, offering.needs[need], lane) }
-      standing(rows, first, lane) == standing(old rows, first, lane).after_offer(is_taking)
-        and room_in(room, lane) == had - (if is_taking { Int(offering.credits) } else { 0 })
-        and busy.holds(lane) == ((old busy).holds(lane) or is_taking)
-    }
-  }
-
-  claim only_grows(old held, held)
-  claim if offering.credits < 1 << credit_digits and watches == 1 {
-    every lane in 0..lanes {
-      every need in 0..3 {
-        if wants_and_fits(offering, old rows, room_in(old room, lane), lane)
-            and every other in 0..3 {
-              bit(old rows, offering.needs[other], lane) == (other == need)
-            } {
-          is_held(held, first / rows_per_course, need, lane)
-        }
+  claim watches == 0 or every lane in 0..lanes {
+    every need in 0..3 {
+      if is_kept_out(offering, old rows, room_in(old room, lane), lane, need) {
+        is_held(held, first / rows_per_course, need, lane)
       }
     }
   }
@@ -516,7 +747,13 @@ inline fn sit_exam(taking: Vector, v: VectorIndex, edit own: [Row]) -> Vector {
 }
 
 // Leaves a course's rows saying that nobody has passed it in this term.
-inline fn forget_term(edit own: [Row]) { own[to_pass_before].set(own[to_pass].loaded()) }
+inline fn Block.forget_term(edit self, course: Size) {
+  require course < @course_count
+  claim has_forgotten(course, old @rows, @rows, @course_count)
+
+  edit own = @rows_of(course)
+  own[to_pass_before].set(own[to_pass].loaded())
+}
 
 // A student whose low digits ran out in this term hasn't passed, if there are eights to borrow.
 inline fn LongWait.borrow_eights(edit self, edit own: [Row]) {
@@ -558,25 +795,93 @@ inline fn count_down(students: Row, edit digits: [Row; 5]) -> Row {
 }
 
 // Drops the offerings of the courses that everyone has now passed, and returns how many those are.
-inline fn Block.end_term(edit self, timetable: Timetable, plan: Plan) -> Int {
-  year = plan.timetables.size
-  var count = 0
-  for at in timetable.first_page..timetable.end_page {
-    row.each_bit(@finished[at], slot => {
-      offering = plan.pages[at].offerings[slot]
-      edit own = @rows[offering.first_row..][..rows_per_course]
-      if not own[to_pass].is_empty() { return }  // A long wait has put someone back.
+inline fn Block.drop_finished(edit self, season: Size, plan: Plan) -> Int {
+  proved require season < plan.timetables.size, plan.course_count == @course_count
+  proved require @is_dropped.size == @course_count, are_pending(@pending, @is_dropped, plan)
+  proved require are_within(
+    @finished,
+    @pending,
+    plan.timetables[season].first_page,
+    plan.timetables[season].end_page,
+  )
+  claim are_pending(@pending, @is_dropped, plan),
+    drops_only_passed(old @rows, @rows, old @is_dropped, @is_dropped)
+  claim result == (old @is_dropped).count_of(false) - @is_dropped.count_of(false)
 
-      count += 1
-      forget_term(edit own)
-      for place in plan.places[offering.course() * year..][..year] {
-        @pending[place / page_size] &= ~(u64(1) << (place % page_size))
-      }
-    })
+  timetable = plan.timetables[season]
+  spec choices = plan.source.outline.choices[season]
+  proof {
+    each_choice_has_one_turn(plan.source.outline, season)
+    unfold are_pages(plan.pages, plan.timetables, plan.source)
   }
 
-  @term += 1
+  var count = 0
+  for at in timetable.first_page..timetable.end_page {
+    spec start = page_size * (at - timetable.first_page)
+
+    invariant has_dropped(old self, self, count, plan, choices, start)
+
+    proof page_has_its_courses(plan.pages[at], plan.source, choices, start)
+    proof pending_on_a_page(old @pending, old @is_dropped, plan, season, at)
+    var left = @finished[at]
+    spec var next = 0
+    while left != 0 {
+      invariant 0 <= next <= page_size,
+        every k in 0..64 {
+          has_bit(left, k) == (k >= next and has_bit(@finished[at], k))
+        }
+
+      invariant has_dropped(old self, self, count, plan, choices, start + next)
+
+      slot = masks.first_set_bit(left)
+      course = plan.pages[at].offerings[slot].course()
+      prove course == choices[start + slot], not @is_dropped[course]
+
+      // A long wait may have put someone back.
+      if @rows_of(course)[to_pass].is_empty() {
+        @drop_course(course, plan)
+        count += 1
+      }
+
+      left = masks.clear_first_set_bit(left)
+      spec next = slot + 1
+    }
+  }
+
   count
+}
+
+inline fn Block.drop_course(edit self, course: Size, plan: Plan) {
+  proved require course < @is_dropped.size,
+    @is_dropped.size == plan.course_count,
+    plan.course_count == @course_count
+  proved require are_pending(@pending, @is_dropped, plan)
+  claim @is_dropped == (old @is_dropped).with_item_at(course, true),
+    are_pending(@pending, @is_dropped, plan)
+  claim has_forgotten(course, old @rows, @rows, @course_count)
+
+  @forget_term(course)
+  year = plan.timetables.size
+  places = plan.places[course * year..course * year + year]
+  clear_places(places, edit @pending)
+  proof {
+    unfold are_places(plan.places, plan.timetables, plan.source.outline)
+    dropping_clears_its_places(old @pending, @pending, @is_dropped, plan, course, places)
+  }
+
+  @is_dropped = proof_only(@is_dropped.with_item_at(course, true))
+}
+
+inline fn clear_places(places: [u32], edit pending: [u64]) {
+  claim are_cleared(places, old pending, pending)
+
+  for at, place in places {
+    invariant are_cleared(places[..at], old pending, pending)
+
+    edit word = pending[place / page_size]
+    proof clearing_a_bit(word, place % page_size)
+    word &= ~(u64(1) << (place % page_size))
+  }
 }
 
 // What one course's rows say about one student.

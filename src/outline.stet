@@ -234,6 +234,13 @@ fn next_open_term(course: Course, from: Size, degree: Degree) -> Int {
   from + wait
 }
 
+pub proof fn seasons_take_turns(term: Int, year: Int) {
+  require term >= 0, year > 0
+  claim (term + 1) % year == if term % year + 1 == year { 0 } else { term % year + 1 }
+
+  seasons_repeat(term % year + 1, term / year, year)
+}
+
 pub proof fn seasons_repeat(term: Int, years: Int, year: Int) {
   require term >= 0, years >= 0, year > 0
   claim (term + years * year) % year == term % year

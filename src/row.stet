@@ -30,6 +30,10 @@ pub spec fn Row.holds(self, lane: Int) -> Bool {
   0 <= lane < lanes and is_on(@bits[lane / 512], lane % 512)
 }
 
+pub proof fn nobody_is_empty() {
+  claim every lane in 0..lanes { not nobody.holds(lane) }
+}
+
 pub inline fn vector(word: fn(Word) -> u64) -> Vector {
   var words = [u64(0); 8]
   for k in 0..8 { words[k] = word(k) }

@@ -2,6 +2,7 @@
 // it is compiled. Like src/model.tests, it must never share code with the lanes that it judges.
 import ./degree { Degree }
 import ./outline { Outline }
+import ./plan { turn_of }
 
 // `failures` is a student's luck: how often they fail each course before they pass it. `attempts`
 // has a course once for each time that they've taken it.
@@ -169,4 +170,79 @@ pub proof fn graduating_is_final(outline: Outline, failures: [u8], terms: Int, l
       a_term_adds_its_load(outline, failures, later - 1, course)
     }
   }
+}
+
+// The part of a term's load that comes from its first choices.
+pub spec fn load_before(outline: Outline, failures: [u8], term: Int, turn: Int) -> [Size] {
+  opaque
+  choices = choices_in(outline, term)
+  record(outline, failures, term)
+    .choose(outline.degree, choices[..max(0, min(turn, choices.size))], limit_in(outline, term))
+}
+
+pub spec fn room_at(outline: Outline, failures: [u8], term: Int, turn: Int) -> Int {
+  limit_in(outline, term)
+    - total_credits(outline.degree, load_before(outline, failures, term, turn))
+}
+
+// Whether the course is a choice in that term, and fits when its turn comes.
+pub spec fn has_room_for(outline: Outline, failures: [u8], term: Int, course: Size) -> Bool {
+  turn = turn_of(choices_in(outline, term), course)
+  turn < choices_in(outline, term).size
+    and credits_of(outline.degree, course) <= room_at(outline, failures, term, turn)
+}
+
+pub spec fn takes(outline: Outline, failures: [u8], term: Int, course: Size) -> Bool {
+  has_room_for(outline, failures, term, course)
+    and record(outline, failures, term).may_take(outline.degree, course)
+}
+
+pub proof fn a_turn_adds_its_course(outline: Outline, failures: [u8], term: Int, turn: Int) {
+  require 0 <= turn < choices_in(outline, term).size
+
+  spec course = choices_in(outline, term)[turn]
+  spec before = load_before(outline, failures, term, turn)
+  claim turn_of(choices_in(outline, term), course) == turn, course < outline.degree.courses.size
+  claim load_before(outline, failures, term, turn + 1)
+    == if takes(outline, failures, term, course) { before + [course] } else { before }
+
+  plan.each_choice_has_one_turn(outline, season_of(outline, term))
+  unfold load_before(outline, failures, term, turn)
+  unfold load_before(outline, failures, term, turn + 1)
+}
+
+pub proof fn loads_have_what_is_taken(
+  outline: Outline,
+  failures: [u8],
+  term: Int,
+  turn: Int,
+  course: Size,
+) {
+  require 0 <= turn <= choices_in(outline, term).size
+  claim load_before(outline, failures, term, turn).has(course)
+    == (turn_of(choices_in(outline, term), course) < turn
+      and takes(outline, failures, term, course))
+
+  if turn == 0 { return }
+  loads_have_what_is_taken(outline, failures, term, turn - 1, course)
+  a_turn_adds_its_course(outline, failures, term, turn - 1)
+}
+
+// Whether the prerequisite at this position is all that keeps the student from the course.
+pub spec fn is_held_back(
+  outline: Outline,
+  failures: [u8],
+  term: Int,
+  course: Size,
+  position: Size,
+) -> Bool {
+  opaque
+  student = record(outline, failures, term)
+  course < outline.degree.courses.size
+    and position < outline.degree.courses[course].needs.size
+    and has_room_for(outline, failures, term, course)
+    and not student.has_passed(course)
+    and every at, need in outline.degree.courses[course].needs {
+      student.has_passed(need) == (at != position)
+    }
 }

@@ -171,3 +171,20 @@ proof fn borrowing_subtracts(
     low_number(cost, count, at) == number_in(cost, at)
   }
 }
+
+spec fn is_taking(offering: Offering, rows: [Row], room: Int, lane: Int) -> Bool {
+  wants_and_fits(offering, rows, room, lane)
+    and every need in 0..3 { not bit(rows, offering.needs[need], lane) }
+}
+
+spec fn is_kept_out(offering: Offering, rows: [Row], room: Int, lane: Int, need: Int) -> Bool {
+  wants_and_fits(offering, rows, room, lane)
+    and every other in 0..3 { bit(rows, offering.needs[other], lane) == (other == need) }
+}
+
+// Only the rows of the course that starts at `first` may differ.
+spec fn differ_only_from(first: Int, before: [Row], after: [Row]) -> Bool {
+  before.size == after.size and every at in 0..after.size {
+    first <= at < first + rows_per_course or after[at] == before[at]
+  }
+}

@@ -215,3 +215,14 @@ proof fn dividing_is_transitive(a: Int, b: Int, c: Int) {
     outline.seasons_repeat(0, c / b * (b / a), a)
   }
 }
+
+pub proof fn page_has_its_courses(page: Page, source: Source, choices: [Size], start: Int) {
+  require is_page(page, source, choices, start)
+  claim start >= 0, page.offerings.size == min(page_size, choices.size - start)
+  claim every slot, offering in page.offerings {
+    course = choices[start + slot]
+    course < source.outline.degree.courses.size
+      and offering.first_row == rows_per_course * course
+      and offering.credits == source.outline.degree.courses[course].credits / source.unit
+  }
+}
