@@ -1,9 +1,9 @@
 // Sends a block of students through a degree, one in each one-bit SIMD lane.
-part proofs/block, proofs/pending, proofs/term
+part proofs/block, proofs/pending, proofs/run, proofs/term
 
 import masks
 import ./luck
-import ./outline { Outline }
+import ./outline { Outline, seasons_take_turns }
 import ./plan {
   Join, are_need_rows, are_places, are_places_of, each_choice_has_one_turn, are_pages,
   page_has_its_courses, is_join, is_page, join_row, lacking_row, need_row, needs_at, turn_of,
@@ -13,7 +13,7 @@ import ./plan {
 import ./row {
   Counts, Lane, Row, Vector, VectorIndex, Word, is_on, lanes, nobody, spread, vector, vectors,
 }
-import ./rules { Record, is_held_back, record, takes }
+import ./rules { Record, graduation_term, has_graduated, is_held_back, record, takes }
 import ./shortcuts
 
 // How many terms a student is followed for. One more than this stands for not having graduated.
@@ -24,7 +24,7 @@ pub data Student { lane: Lane, failures: List<u8> }
 
 pub type Block {
   pub readonly term: Size = 0,  // How many have ended.
-  course_count: Size,
+  pub readonly course_count: Size,
   rows: List<Row>,  // As src/plan.stet lays them out.
   long_waits: List<LongWait> = [],
 
@@ -37,6 +37,39 @@ pub type Block {
   finished: List<u64> = [],
   is_dropped: ProofOnly<List<Bool>> = proof_only([]),  // The courses that aren't pending.
 }
+  claim @rows.size == rows_per_course * @course_count + plan.spare_rows
+  claim @rows[rows_per_course * @course_count] == nobody
+  claim are_distinct(@long_waits), every wait in @long_waits { wait.course < @course_count }
+
+// The student's lane says just what the plain simulation does, after the terms that have ended.
+pub spec fn Block.follows(self, outline: Outline, student: Student) -> Bool {
+  opaque
+  (lane, failures) = (student.lane, student.failures)
+  last_term = @last_terms.number(lane)
+  @course_count == outline.degree.courses.size
+    and failures.size == @course_count
+    and (every course in 0..@course_count {
+      @has_record_of(course, lane, record(outline, failures, @term))
+    })
+    and last_term <= @term
+    and (not has_graduated(outline, failures, @term)
+      or last_term == graduation_term(outline, failures, @term))
+}
+
+spec fn Block.has_record_of(self, course: Size, lane: Int, plain: Record) -> Bool {
+  if plain.has_passed(course) { return not @has_to_pass(course, lane) }
+  course < plain.failures.size
+    and @has_to_pass(course, lane)
+    and @failures_left(course, lane) == plain.failures[course] - plain.attempts.count_of(course)
+}
+
+pub spec fn Block.has_to_pass(self, course: Size, lane: Int) -> Bool {
+  @standing(course, lane).to_pass
+}
+
+pub spec fn Block.failures_left(self, course: Size, lane: Int) -> Int {
+  @standing(course, lane).low_failures + 8 * eights_of(@long_waits, course, lane)
+}
 
 // The high digits, for the rare course that someone in the block fails eight times or more.
 type LongWait { course: Size, eights: [Row; 5], students: Row }
@@ -46,6 +79,8 @@ type LongWait { course: Size, eights: [Row; 5], students: Row }
 pub type HeldBack = [Row; 3]
 
 pub fn Block.new(course_count: Size) -> Block {
+  claim result.course_count == course_count
+
   Block {
     course_count,
     rows: List.filled(rows_per_course * course_count + plan.spare_rows, nobody),
@@ -58,14 +93,29 @@ inline fn Block.rows_of(self, course: Size) -> edit [Row] {
 
 // Begins again with students in these lanes. Every course's failures have to be set afterward.
 pub simd fn Block.restart(edit self, students: Row) {
+  claim @has_set_only(0)
+
   @term = 0
   for course in 0..@course_count { @rows_of(course)[to_pass].set(students) }
   @long_waits.clear()
   @last_terms = Counts {}
 }
 
+// Since the restart, no failures have been set that a later course's would have to replace.
+pub spec fn Block.has_set_only(self, courses: Int) -> Bool {
+  every wait in @long_waits { wait.course < courses }
+}
+
+pub spec fn Block.is_unset(self, course: Int) -> Bool {
+  every wait in @long_waits { wait.course != course }
+}
+
 // Says how often each student will fail a course that nobody has taken yet, in `width` digits.
 pub inline fn Block.set_failures(edit self, course: Size, width: Size, digit: fn(Word) -> Row) {
+  require course < @course_count
+  proved require @is_unset(course)
+  claim if (old self).has_set_only(course) { @has_set_only(course + 1) }
+
   edit own = @rows_of(course)
   for place in 0..3 {
     if place < width {
@@ -76,12 +126,18 @@ pub inline fn Block.set_failures(edit self, course: Size, width: Size, digit: fn
   }
 
   if width <= 3 { return }
-  var students = nobody
-  for place in 3..width { students = students.either(digit(place)) }
-  if students.both(own[to_pass]).is_empty() { return }
-
   var eights = [nobody; 5]
   for place in 3..width { eights[place - 3] = digit(place) }
+  @add_long_wait(course, eights)
+}
+
+inline fn Block.add_long_wait(edit self, course: Size, eights: [Row; 5]) {
+  proved require course < @course_count, @is_unset(course)
+
+  proof row.nobody_is_empty()
+  var students = nobody
+  for place in 0..5 { students = students.either(eights[place]) }
+  if students.both(@rows_of(course)[to_pass]).is_empty() { return }
   @long_waits.push(LongWait { course, eights, students })
 }
 
@@ -104,11 +160,26 @@ pub inline fn Block.will_fail(self, course: Size) -> Row {
 
 // Takes up where another block of the same size has got to.
 pub simd fn Block.copy_from(edit self, other: Block) {
+  require other.course_count == @course_count
+  claim @term == other.term
+  claim every outline: Outline {
+    every student: Student {
+      if other.follows(outline, student) { @follows(outline, student) }
+    }
+  } by {
+    like_blocks_follow_alike(other, self)
+  }
+
   @term = other.term
   @long_waits.clear()
   @long_waits.extend(other.long_waits)
   @last_terms = other.last_terms
   for course in 0..@course_count {
+    invariant @rows.size == other.rows.size, @rows[rows_per_course * @course_count] == nobody
+    invariant every at in 0..rows_per_course * course {
+      at % rows_per_course == to_pass_before or @rows[at] == other.rows[at]
+    }
+
     edit ours = @rows_of(course)
     theirs = other.rows_of(course)
     for at in 0..rows_per_course {
@@ -120,11 +191,46 @@ pub simd fn Block.copy_from(edit self, other: Block) {
 // Runs the remaining terms, and returns the one in which each student passes their last course,
 // counting from 1. An empty lane has 0.
 pub simd fn Block.graduation_terms(edit self, plan: Plan, horizon: Horizon) -> Counts {
-  if @run_until(horizon, plan) { return @last_terms }
+  require @term <= horizon
+  spec outline = plan.source.outline
+  claim every student: Student {
+    if (old self).follows(outline, student) {
+      result.number(student.lane) == graduation_term(outline, student.failures, horizon)
+    }
+  }
+
+  if @run_until(horizon, plan) {
+    prove every student: Student {
+      if (old self).follows(outline, student) {
+        @last_terms.number(student.lane) == graduation_term(outline, student.failures, horizon)
+      }
+    } by {
+      unfold @follows(outline, student)
+      rules.graduating_is_final(outline, student.failures, @term, horizon)
+    }
+
+    return @last_terms
+  }
 
   var unfinished = nobody, terms = @last_terms
-  for course in 0..@course_count { unfinished = unfinished.either(@rows_of(course)[to_pass]) }
+  for course in 0..@course_count {
+    invariant every lane in 0..lanes {
+      unfinished.holds(lane) == any done in 0..course { @has_to_pass(done, lane) }
+    }
+
+    unfinished = unfinished.either(@rows_of(course)[to_pass])
+  }
+
   terms.raise(unfinished, u8(horizon + 1))
+  prove every student: Student {
+    if @follows(outline, student) {
+      terms.number(student.lane) == graduation_term(outline, student.failures, horizon)
+    }
+  } by {
+    unfold @follows(outline, student)
+    passing_all_is_graduating(self, outline, student)
+  }
+
   terms
 }
 
@@ -163,14 +269,67 @@ pub fn Block.transcript(
 // Runs the remaining terms. For each course, and each of the three rows that it needs, returns the
 // students who at some point were kept from taking it by that row alone.
 pub fn Block.held_back(edit self, plan: Plan, horizon: Horizon) -> List<HeldBack> {
+  claim every student: Student {
+    if (old self).follows(plan.source.outline, student) {
+      notes_holds(result, plan, student, old @term, horizon)
+    }
+  }
+
   var found = List.filled(@course_count, [nobody; 3])
   _ = @run_with_fewest_digits<1>(horizon, plan, edit found)
+  prove every student: Student {
+    if (old self).follows(plan.source.outline, student) {
+      notes_holds(found, plan, student, old @term, horizon)
+    }
+  } by {
+    if @term < horizon {
+      rules.graduates_are_not_held_back(plan.source.outline, student.failures, @term)
+    }
+  }
+
   found
+}
+
+// Has the student for each time in these terms that they're held back from a course that's looked
+// at.
+pub spec fn notes_holds(
+  held: [HeldBack],
+  plan: Plan,
+  student: Student,
+  from: Int,
+  to: Int,
+) -> Bool {
+  opaque
+  every term in from..to {
+    every course in 0..plan.course_count {
+      every position: Size {
+        if plan.source.looks_from[course] <= term
+            and is_held_back(plan.source.outline, student.failures, term, course, position) {
+          is_held(held, course, need_row(position), student.lane)
+        }
+      }
+    }
+  }
+}
+
+// The students have been taken on to term `end`, or else until `is_done`, when they've graduated.
+pub spec fn Block.has_run(self, start: Block, end: Size, plan: Plan, is_done: Bool) -> Bool {
+  min(start.term + 1, end) <= @term
+    and start.term <= @term <= max(start.term, end)
+    and (is_done or @term >= end)
+    and every student: Student {
+      if start.follows(plan.source.outline, student) {
+        @follows(plan.source.outline, student)
+          and (not is_done or has_graduated(plan.source.outline, student.failures, @term))
+      }
+    }
 }
 
 // Runs until `end` terms have ended, or returns true as soon as it sees that everyone has
 // graduated.
 pub fn Block.run_until(edit self, end: Size, plan: Plan) -> Bool {
+  claim @has_run(old self, end, plan, result)
+
   var unused = List<HeldBack>()
   @run_with_fewest_digits<0>(end, plan, edit unused)
 }
@@ -182,6 +341,13 @@ inline fn Block.run_with_fewest_digits<watches>(
   plan: Plan,
   edit held: [HeldBack],
 ) -> Bool {
+  claim @has_run(old self, end, plan, result)
+  claim watches == 0 or every student: Student {
+    if (old self).follows(plan.source.outline, student) {
+      notes_holds(held, plan, student, old @term, @term)
+    }
+  }
+
   // Each digit of the credits and their limits costs instructions, so unused ones are left out.
   if plan.most_credits < 2 and plan.highest_limit < 8 {
     @run<1, 3, watches>(end, plan, edit held)
@@ -202,43 +368,188 @@ simd fn Block.run<credit_digits, room_digits, watches>(
 ) -> Bool {
   require plan.course_count == @course_count
   proved require plan.most_credits < 1 << credit_digits, plan.highest_limit < 1 << room_digits
+  claim @has_run(old self, end, plan, result)
+  claim watches == 0 or every student: Student {
+    if (old self).follows(plan.source.outline, student) {
+      notes_holds(held, plan, student, old @term, @term)
+    }
+  }
+
+  spec outline = plan.source.outline
+  @begin_run(plan)
+  var courses_left = @course_count, season = @term % plan.timetables.size
+  while @term < end and courses_left > 0 {
+    invariant old @term <= @term <= max(old @term, end), season == rules.season_of(outline, @term)
+    invariant @is_dropped.size == @course_count, are_pending(@pending, @is_dropped, plan)
+    invariant courses_left == @is_dropped.count_of(false), courses_left > 0 or @term > old @term
+    invariant every student: Student {
+      if (old self).follows(outline, student) {
+        @follows(outline, student)
+          and @is_between_terms(plan, student.lane)
+          and (watches == 0 or notes_holds(held, plan, student, old @term, @term))
+      }
+    }
+
+    spec held_before = held
+    courses_left -= @run_term<credit_digits, room_digits, watches>(season, plan, edit held)
+    prove watches == 0 or every student: Student {
+      if (old self).follows(outline, student) { notes_holds(held, plan, student, old @term, @term) }
+    }
+
+    proof seasons_take_turns(@term - 1, plan.timetables.size)
+    season = if season + 1 == plan.timetables.size { 0 } else { season + 1 }
+  }
+
+  prove every student: Student {
+    if courses_left == 0 and (old self).follows(outline, student) {
+      has_graduated(outline, student.failures, @term)
+    }
+  } by {
+    dropping_all_is_graduating(self, plan, student)
+  }
+
+  courses_left == 0
+}
+
+inline fn Block.begin_run(edit self, plan: Plan) {
+  proved require plan.course_count == @course_count
+  claim @is_dropped.size == @course_count, @is_dropped.count_of(false) == @course_count
+  claim are_pending(@pending, @is_dropped, plan)
+  claim every lane in 0..lanes { @is_between_terms(plan, lane) }
+  claim every student: Student {
+    if (old self).follows(plan.source.outline, student) { @follows(plan.source.outline, student) }
+  }
 
   @pending.clear()
   @pending.grow_to(plan.pages.size, u64.max_value())
   @finished.grow_to(plan.pages.size, 0)
   @is_dropped = proof_only(range_list(0, @course_count).map(_ => false))
   proof all_begin_pending(@pending, @is_dropped, plan)
-  for at in 0..@long_waits.size { @forget_term(@long_waits[at].course) }
+  for at in 0..@long_waits.size {
+    invariant @is_like(old self, -1),
+      every done in 0..at { @is_forgotten(@long_waits[done].course) }
+
+    @forget_term(@long_waits[at].course)
+  }
+
   if plan.looks_early {
-    for course in 0..@course_count { @forget_term(course) }
+    for course in 0..@course_count {
+      invariant @is_like(old self, -1), every done in 0..course { @is_forgotten(done) }
+
+      @forget_term(course)
+    }
   }
 
-  var courses_left = @course_count, season = @term % plan.timetables.size
-  while @term < end and courses_left > 0 {
-    invariant season == rules.season_of(plan.source.outline, @term)
-    invariant @is_dropped.size == @course_count, are_pending(@pending, @is_dropped, plan)
-    invariant courses_left == @is_dropped.count_of(false)
-
-    term = Term {
-      plan: proof_only(plan),
-      number: @term,
-      rows: proof_only(@rows),
-      is_dropped: proof_only(@is_dropped),
+  proof like_blocks_follow_alike(old self, self)
+  prove every course in 0..@course_count {
+    every lane in 0..lanes {
+      not (@standing(course, lane).has_run_out() and eights_of(@long_waits, course, lane) > 0)
     }
+  } by {
+    finding_eights(@long_waits, course, lane)
+  }
+}
 
-    busy = @take_courses<credit_digits, room_digits, watches>(season, plan, edit held, term)
-    for edit wait in @long_waits {
-      wait.borrow_eights(edit @rows[rows_per_course * wait.course..][..rows_per_course])
+// Returns how many courses the last of the students have passed.
+inline fn Block.run_term<credit_digits, room_digits, watches>(
+  edit self,
+  season: Size,
+  plan: Plan,
+  edit held: [HeldBack],
+) -> Int {
+  spec outline = plan.source.outline
+  proved require plan.course_count == @course_count, season == rules.season_of(outline, @term)
+  proved require plan.most_credits < 1 << credit_digits, plan.highest_limit < 1 << room_digits
+  proved require @is_dropped.size == @course_count, are_pending(@pending, @is_dropped, plan)
+  claim @term == old @term + 1, only_grows(old held, held)
+  claim @is_dropped.size == @course_count, are_pending(@pending, @is_dropped, plan)
+  claim result == (old @is_dropped).count_of(false) - @is_dropped.count_of(false)
+  claim every student: Student {
+    if (old self).follows(outline, student) and (old self).is_between_terms(plan, student.lane) {
+      @follows(outline, student)
+        and @is_between_terms(plan, student.lane)
+        and (watches == 0 or notes_holds(held, plan, student, old @term, @term))
     }
-
-    courses_left -= @drop_finished(season, plan)
-    proof outline.seasons_take_turns(@term, plan.timetables.size)
-    @term += 1
-    @last_terms.raise(busy, u8(@term))
-    season = if season + 1 == plan.timetables.size { 0 } else { season + 1 }
   }
 
-  courses_left == 0
+  term = Term {
+    plan: proof_only(plan),
+    number: @term,
+    rows: proof_only(@rows),
+    is_dropped: proof_only(@is_dropped),
+  }
+
+  prove every student: Student {
+    if @follows(outline, student) and @is_between_terms(plan, student.lane) { term.suits(student) }
+  } by {
+    a_follower_suits_the_term(self, term, student)
+  }
+
+  busy = @take_courses<credit_digits, room_digits, watches>(season, plan, edit held, term)
+  spec offered = self
+  @settle_long_waits()
+  spec borrowed = self
+  count = @drop_finished(season, plan)
+  @term += 1
+  @last_terms.raise(busy, u8(@term))
+
+  prove every student: Student {
+    if (old self).follows(outline, student) and (old self).is_between_terms(plan, student.lane) {
+      @follows(outline, student) and @is_between_terms(plan, student.lane)
+    }
+  } by {
+    a_term_ends(term, student, old self, offered, borrowed, self)
+  }
+
+  count
+}
+
+inline fn Block.settle_long_waits(edit self) {
+  claim every course in 0..@course_count {
+    every lane in 0..lanes {
+      has_borrowed(
+        (old self).standing(course, lane),
+        eights_of(old @long_waits, course, lane),
+        @standing(course, lane),
+        eights_of(@long_waits, course, lane),
+      )
+    }
+  } by {
+    finding_eights(old @long_waits, course, lane)
+    finding_eights(@long_waits, course, lane)
+  }
+
+  for at in 0..@long_waits.size {
+    invariant @long_waits.size == (old @long_waits).size,
+      @rows.size == (old @rows).size,
+      @rows[rows_per_course * @course_count] == nobody
+    invariant every index, wait in @long_waits {
+      wait.course == (old @long_waits)[index].course
+        and (index < at or wait == (old @long_waits)[index])
+    }
+
+    invariant every done in 0..at {
+      every lane in 0..lanes {
+        (was, now) = ((old @long_waits)[done], @long_waits[done])
+        has_borrowed(
+          (old self).standing(was.course, lane),
+          eights_in(was.eights, lane),
+          @standing(was.course, lane),
+          eights_in(now.eights, lane),
+        )
+      }
+    }
+
+    invariant every course in 0..@course_count {
+      every lane in 0..lanes {
+        @standing(course, lane) == (old self).standing(course, lane)
+          or any done in 0..at { (old @long_waits)[done].course == course }
+      }
+    }
+
+    first_row = rows_per_course * @long_waits[at].course
+    @long_waits[at].borrow_eights(edit @rows[first_row..first_row + rows_per_course])
+  }
 }
 
 // Each number of credits, with a word of ones or zeros for each digit.
@@ -760,10 +1071,12 @@ inline fn LongWait.borrow_eights(edit self, edit own: [Row]) {
   require own.size == rows_per_course
   claim @course == old @course
   claim every lane in 0..lanes {
-    (was, had) = (standing(old own, 0, lane), eights_in(old @eights, lane))
-    borrows = was.has_run_out() and had > 0
-    standing(own, 0, lane) == Standing { ..was, to_pass: was.to_pass or borrows }
-      and eights_in(@eights, lane) == had - Int(borrows)
+    has_borrowed(
+      standing(old own, 0, lane),
+      eights_in(old @eights, lane),
+      standing(own, 0, lane),
+      eights_in(@eights, lane),
+    )
   }
 
   borrow = own[to_pass_before].without(own[to_pass]).both(@students)

@@ -146,6 +146,8 @@ pub simd fn Roster.students(self, members: [Member]) -> Students {
 simd fn Sheet.enroll(self, start: Size, count: Size, fields: [Field], edit students: Block) {
   students.restart(Row.first(count))
   for course, field in fields {
+    invariant students.has_set_only(course)
+
     students.set_failures(course, field.width, place => @get(start, field.first_bit + place))
   }
 }

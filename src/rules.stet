@@ -246,3 +246,44 @@ pub spec fn is_held_back(
       student.has_passed(need) == (at != position)
     }
 }
+
+pub proof fn a_term_adds_what_is_taken(outline: Outline, failures: [u8], term: Int, course: Size) {
+  require term >= 0
+  claim record(outline, failures, term + 1).attempts.count_of(course)
+    == record(outline, failures, term).attempts.count_of(course)
+      + Int(takes(outline, failures, term, course))
+
+  a_term_adds_its_load(outline, failures, term, course)
+  loads_have_what_is_taken(outline, failures, term, choices_in(outline, term).size, course)
+  unfold load_before(outline, failures, term, choices_in(outline, term).size)
+}
+
+pub proof fn graduates_in_the_last_busy_term(outline: Outline, failures: [u8], term: Int) {
+  require term >= 0
+  claim if has_graduated(outline, failures, term + 1) {
+    if load(outline, failures, term).size > 0 {
+      graduation_term(outline, failures, term + 1) == term + 1
+    } else {
+      has_graduated(outline, failures, term)
+        and graduation_term(outline, failures, term + 1) == graduation_term(outline, failures, term)
+    }
+  }
+
+  if load(outline, failures, term).size > 0 {
+    a_term_adds_its_load(outline, failures, term, load(outline, failures, term)[0])
+  }
+}
+
+pub proof fn graduates_are_not_held_back(outline: Outline, failures: [u8], terms: Int) {
+  require terms >= 0, has_graduated(outline, failures, terms)
+  claim every term: Size {
+    every course: Size {
+      every position: Size {
+        term < terms or not is_held_back(outline, failures, term, course, position)
+      }
+    }
+  } by {
+    graduating_is_final(outline, failures, terms, term)
+    unfold is_held_back(outline, failures, term, course, position)
+  }
+}

@@ -1,0 +1,179 @@
+// Shows that a lane goes on following the plain simulation from one term to the next.
+part of block
+
+spec fn are_distinct(waits: [LongWait]) -> Bool {
+  every at, wait in waits {
+    every earlier in 0..at { waits[earlier].course != wait.course }
+  }
+}
+
+spec fn eights_of(waits: [LongWait], course: Size, lane: Int) -> Int {
+  opaque
+
+  claim result >= 0
+
+  at = waits.find_where(wait => wait.course == course) else return 0
+  eights_in(waits[at].eights, lane)
+}
+
+proof fn finding_eights(waits: [LongWait], course: Size, lane: Int) {
+  require are_distinct(waits)
+  claim every wait in waits {
+    wait.course != course or eights_of(waits, course, lane) == eights_in(wait.eights, lane)
+  }
+
+  claim eights_of(waits, course, lane) == 0 or any wait in waits { wait.course == course }
+
+  unfold eights_of(waits, course, lane)
+}
+
+spec fn Block.standing(self, course: Size, lane: Int) -> Standing {
+  standing(@rows, rows_per_course * course, lane)
+}
+
+// What `borrow_eights` does to one course of one student.
+spec fn has_borrowed(was: Standing, had: Int, now: Standing, eights: Int) -> Bool {
+  borrows = was.has_run_out() and had > 0
+  now == Standing { ..was, to_pass: was.to_pass or borrows } and eights == had - Int(borrows)
+}
+
+// Between terms, the rows of who had to pass a course before are up to date wherever they'll be
+// read.
+spec fn Block.is_between_terms(self, plan: Plan, lane: Int) -> Bool {
+  opaque
+  @is_dropped.size == plan.course_count and every course, is_dropped in @is_dropped {
+    now = @standing(course, lane)
+    is_unseen = plan.looks_early and plan.source.looks_from[course] >= @term
+    not (is_dropped and now.to_pass)
+      and (now.to_pass_before == now.to_pass or not (is_dropped or is_unseen))
+      and not (now.has_run_out() and eights_of(@long_waits, course, lane) > 0)
+  }
+}
+
+proof fn a_follower_suits_the_term(students: Block, term: Term, student: Student) {
+  require term.number == students.term,
+    term.rows == students.rows,
+    term.is_dropped == students.is_dropped
+  require students.follows(term.outline(), student),
+    students.is_between_terms(term.plan, student.lane)
+  claim term.suits(student)
+
+  row.nobody_is_empty()
+  unfold students.follows(term.outline(), student)
+  unfold students.is_between_terms(term.plan, student.lane)
+  unfold term.suits(student)
+}
+
+// Takes the block as the term begins, after its offerings, after its long waits and at its end.
+proof fn a_term_ends(
+  term: Term,
+  student: Student,
+  start: Block,
+  offered: Block,
+  borrowed: Block,
+  end: Block,
+) {
+  spec lane = student.lane
+
+  require term.number == start.term, term.rows == start.rows, term.is_dropped == start.is_dropped
+  require start.follows(term.outline(), student),
+    start.is_between_terms(term.plan, lane),
+    term.suits(student)
+  require term.has_rows_at(term.choices().size, student, offered.rows)
+  require every course in 0..start.course_count {
+    has_borrowed(
+      offered.standing(course, lane),
+      eights_of(start.long_waits, course, lane),
+      borrowed.standing(course, lane),
+      eights_of(end.long_waits, course, lane),
+    )
+  }
+
+  require drops_only_passed(borrowed.rows, end.rows, start.is_dropped, end.is_dropped)
+  require end.term == start.term + 1, end.course_count == start.course_count
+  require if start.last_terms.number(lane) <= end.term {
+    end.last_terms.number(lane)
+      == if rules.load(term.outline(), student.failures, term.number).size > 0 {
+        end.term
+      } else {
+        start.last_terms.number(lane)
+      }
+  }
+
+  claim end.follows(term.outline(), student), end.is_between_terms(term.plan, lane)
+
+  outline = term.outline()
+  unfold start.follows(outline, student)
+  prove every course in 0..start.course_count {
+    now = end.standing(course, lane)
+    is_unseen = term.plan.looks_early and term.plan.source.looks_from[course] >= end.term
+    end.has_record_of(course, lane, record(outline, student.failures, end.term))
+      and not (end.is_dropped[course] and now.to_pass)
+      and (now.to_pass_before == now.to_pass or not (end.is_dropped[course] or is_unseen))
+      and not (now.has_run_out() and eights_of(end.long_waits, course, lane) > 0)
+  } by {
+    unfold start.is_between_terms(term.plan, lane)
+    prove offered.standing(course, lane)
+        == term.standing_at(term.choices().size, student, course) by {
+      unfold term.has_rows_at(term.choices().size, student, offered.rows)
+    }
+
+    rules.a_term_adds_what_is_taken(outline, student.failures, term.number, course)
+    if not term.looks_at(course) { only_open_courses_matter(term, student, course) }
+    prove start.has_record_of(course, lane, term.record(student))
+  }
+
+  rules.graduates_in_the_last_busy_term(outline, student.failures, term.number)
+  unfold end.follows(outline, student)
+  unfold end.is_between_terms(term.plan, lane)
+}
+
+proof fn passing_all_is_graduating(students: Block, outline: Outline, student: Student) {
+  require students.follows(outline, student)
+  claim has_graduated(outline, student.failures, students.term)
+    == every course in 0..students.course_count { not students.has_to_pass(course, student.lane) }
+
+  unfold students.follows(outline, student)
+}
+
+proof fn dropping_all_is_graduating(students: Block, plan: Plan, student: Student) {
+  require students.follows(plan.source.outline, student),
+    students.is_between_terms(plan, student.lane)
+  require students.is_dropped.count_of(false) == 0, students.course_count == plan.course_count
+  claim has_graduated(plan.source.outline, student.failures, students.term)
+
+  passing_all_is_graduating(students, plan.source.outline, student)
+  unfold students.is_between_terms(plan, student.lane)
+}
+
+// The two say the same of every student, except for their failures in one course.
+spec fn Block.is_like(self, other: Block, except_course: Int) -> Bool {
+  @term == other.term
+    and @course_count == other.course_count
+    and @last_terms == other.last_terms
+    and every course in 0..@course_count {
+      every lane in 0..lanes {
+        @has_to_pass(course, lane) == other.has_to_pass(course, lane)
+          and (course == except_course
+            or @failures_left(course, lane) == other.failures_left(course, lane))
+      }
+    }
+}
+
+proof fn like_blocks_follow_alike(one: Block, other: Block) {
+  require other.is_like(one, -1)
+  claim every outline: Outline {
+    every student: Student {
+      if one.follows(outline, student) { other.follows(outline, student) }
+    }
+  } by {
+    unfold one.follows(outline, student)
+    unfold other.follows(outline, student)
+  }
+}
+
+spec fn Block.is_forgotten(self, course: Size) -> Bool {
+  every lane in 0..lanes {
+    @standing(course, lane).to_pass_before == @has_to_pass(course, lane)
+  }
+}
