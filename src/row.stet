@@ -1,4 +1,6 @@
 // Rows of one-bit lanes, and numbers that are made of them. One instruction works on 512 lanes.
+part proofs/row
+
 import masks
 
 // One AVX-512 register.
@@ -28,10 +30,6 @@ pub spec fn is_on(words: Vector, at: Int) -> Bool {
 pub spec fn Row.holds(self, lane: Int) -> Bool {
   opaque
   0 <= lane < lanes and is_on(@bits[lane / 512], lane % 512)
-}
-
-pub proof fn nobody_is_empty() {
-  claim every lane in 0..lanes { not nobody.holds(lane) }
 }
 
 pub inline fn vector(word: fn(Word) -> u64) -> Vector {
@@ -109,6 +107,15 @@ pub inline fn Row.flip(edit self, lane: Lane) {
   @bits[lane >> 9][(lane >> 6) & 7] ^= u64(1) << (lane & 63)
 }
 
+// Of the 64 lanes in that word of the row, keeps only those in `kept`.
+pub inline fn Row.keep_in_word(edit self, word: Size, kept: u64) {
+  claim every lane in 0..lanes {
+    @holds(lane) == ((old self).holds(lane) and (lane / 64 != word or has_bit(kept, lane % 64)))
+  }
+
+  @bits[word >> 3][word & 7] &= kept
+}
+
 pub inline fn Row.is_empty(self) -> Bool {
   claim if result {
     every lane in 0..lanes { not @holds(lane) }
@@ -125,12 +132,34 @@ pub inline fn Row.is_empty(self) -> Bool {
 }
 
 pub inline fn Row.count(self) -> Int {
+  claim result == @rank(lanes)
+
   var total = 0
   for v in 0..vectors {
-    for k in 0..8 { total += @bits[v][k].count_ones() }
+    invariant total == @rank(512 * v)
+
+    for k in 0..8 {
+      invariant total == @rank(512 * v + 64 * k)
+
+      proof ranks_in_a_word(self, 8 * v + k)
+      total += count_bits(@bits[v][k])
+    }
   }
 
   total
+}
+
+// How many students are in the lanes before this one.
+pub spec fn Row.rank(self, lane: Int) -> Int {
+  claim 0 <= result <= max(lane, 0)
+
+  if lane <= 0 { 0 } else { @rank(lane - 1) + Int(@holds(lane - 1)) }
+}
+
+inline fn count_bits(word: u64) -> Size {
+  claim result <= 64, result == ones_below(word, 64) by { ones_are_counted(word, 64) }
+
+  word.count_ones()
 }
 
 // `Row.pick` may write this many items past the last that it picks.
@@ -138,38 +167,69 @@ pub const pick_margin = 8
 
 // Copies the items in this row's lanes to the start of `out`, and returns how many there are.
 pub inline fn Row.pick(self, items: [u16; lanes], edit out: [u16]) -> Size {
+  claim result == @rank(lanes), @has_picked(lanes, items, out)
+
   var count: Size = 0
   for word in 0..8 * vectors {
+    invariant count == @rank(64 * word), @has_picked(64 * word, items, out)
+
+    proof {
+      ranks_in_a_word(self, word)
+      ranks_are_in_order(self, 64 * word)
+    }
+
     count += pick_word(@bits[word >> 3][word & 7], items[64 * word..][..64], edit out[count..])
   }
 
   count
 }
 
+pub spec fn Row.has_picked(self, end: Int, items: [u16], out: [u16]) -> Bool {
+  every lane in 0..min(end, items.size) {
+    not @holds(lane) or (@rank(lane) < out.size and out[@rank(lane)] == items[lane])
+  }
+}
+
 // Writing several at a time, wanted or not, saves a branch that the processor can't predict. Once
 // the bits run out, the first item fills in.
 simd fn pick_word(word: u64, items: [u16], edit out: [u16]) -> Size {
   require items.size == 64
+  claim result == ones_below(word, 64), has_picked_bits(word, 64, items, out)
 
   var left = word
-  count = word.count_ones()
-  for start in 0..count by pick_margin {
-    edit several = out[start..start + pick_margin]
+  count = count_bits(word)
+  spec var next: Size = 0
+  for group in 0..count.ceil_div(pick_margin) {
+    invariant is_picking(word, left, next, pick_margin * group),
+      has_picked_bits(word, next, items, out)
+
+    var several = [u16(0); pick_margin]
+    spec first = next
     for at in 0..pick_margin {
-      several[at] = items[masks.first_set_bit(left) % 64]
+      invariant first <= next, is_picking(word, left, next, pick_margin * group + at)
+      invariant every k in first..next {
+        rank = ones_below(word, k) - pick_margin * group
+        not has_bit(word, k) or (0 <= rank < at and several[rank] == items[k])
+      }
+
+      bit = masks.first_set_bit(left)
+      proof ones_only_grow(word, next, bit)
+      several[at] = items[bit % 64]
       left = masks.clear_first_set_bit(left)
+      spec next = min(bit + 1, 64)
     }
+
+    prove every k in 0..first {
+      not has_bit(word, k) or ones_below(word, k) < pick_margin * group
+    } by {
+      ones_only_grow(word, k, first)
+    }
+
+    out[pick_margin * group..][..pick_margin].copy_from(several)
   }
 
+  proof ones_only_grow(word, next, 64)
   count
-}
-
-pub inline fn each_bit(word: u64, visit: fn(masks.Lane64)) {
-  var left = word
-  while left != 0 {
-    visit(masks.first_set_bit(left))
-    left = masks.clear_first_set_bit(left)
-  }
 }
 
 // A word of ones if that bit of the number is set, and otherwise of zeros.
@@ -223,6 +283,9 @@ pub fn Counts.at(self, lane: Lane) -> u8 {
 // How many digits the largest number has.
 pub inline fn Counts.width(self) -> Int {
   claim 0 <= result <= 8
+  claim every place in result..8 {
+    every lane in 0..lanes { not @digits[place].holds(lane) }
+  }
 
   for place in reverse 0..8 {
     if not @digits[place].is_empty() { return place + 1 }
@@ -302,34 +365,4 @@ inline fn Row.overwrite(edit self, students: Row, word: u64) {
     (chosen, had) = (students.bits[v], @bits[v])
     @bits[v] = vector(k => (chosen[k] & word) | (~chosen[k] & had[k]))
   }
-}
-
-// Compares two numbers' lowest digits.
-spec fn is_over(number: Int, limit: Int, digits: Size) -> Bool {
-  number % (1 << digits) > limit % (1 << digits)
-}
-
-proof fn next_digit_decides(number: u8, limit: u8, place: Word) {
-  claim is_over(number, limit, place + 1)
-    == if has_bit(limit, place) {
-      is_over(number, limit, place) and has_bit(number, place)
-    } else {
-      is_over(number, limit, place) or has_bit(number, place)
-    } by bits
-}
-
-proof fn has_its_digits(counts: Counts, lane: Int, place: Word) {
-  claim has_bit(u8(counts.number(lane)), place) == counts.digits[place].holds(lane) by {
-    cases place
-  }
-}
-
-proof fn low_digits_suffice(before: Counts, after: Counts, lane: Int, number: u8, done: Size) {
-  require done <= 8, done == 8 or number >> done == 0, before.number(lane) <= number
-  require every at in 0..8 {
-    after.digits[at].holds(lane)
-      == if at < done { has_bit(number, at) } else { before.digits[at].holds(lane) }
-  }
-
-  claim after.number(lane) == number by { cases done }
 }
