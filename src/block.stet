@@ -93,12 +93,24 @@ inline fn Block.rows_of(self, course: Size) -> edit [Row] {
 
 // Begins again with students in these lanes. Every course's failures have to be set afterward.
 pub simd fn Block.restart(edit self, students: Row) {
-  claim @has_set_only(0)
+  claim @is_starting(students), @has_set_only(0)
 
   @term = 0
-  for course in 0..@course_count { @rows_of(course)[to_pass].set(students) }
+  for course in 0..@course_count {
+    invariant @rows.size == (old @rows).size, @rows[rows_per_course * @course_count] == nobody
+    invariant every done in 0..course { @rows[rows_per_course * done + to_pass] == students }
+
+    @rows_of(course)[to_pass].set(students)
+  }
+
   @long_waits.clear()
   @last_terms = Counts {}
+}
+
+pub spec fn Block.is_starting(self, students: Row) -> Bool {
+  @term == 0 and @last_terms == Counts {} and every course in 0..@course_count {
+    every lane in 0..lanes { @has_to_pass(course, lane) == students.holds(lane) }
+  }
 }
 
 // Since the restart, no failures have been set that a later course's would have to replace.
@@ -115,6 +127,20 @@ pub inline fn Block.set_failures(edit self, course: Size, width: Size, digit: fn
   require course < @course_count
   proved require @is_unset(course)
   claim if (old self).has_set_only(course) { @has_set_only(course + 1) }
+  claim @is_like(old self, course)
+  claim every lane in 0..lanes {
+    every number: u8 {
+      if @has_to_pass(course, lane) and every place in 0..8 {
+        has_bit(number, place) == (place < width and digit(place).holds(lane))
+      } {
+        @failures_left(course, lane) == number
+      }
+    }
+  } by {
+    row.bits_add_up(number)
+    row.nobody_is_empty()
+    finding_eights(old @long_waits, course, lane)
+  }
 
   edit own = @rows_of(course)
   for place in 0..3 {
@@ -133,6 +159,20 @@ pub inline fn Block.set_failures(edit self, course: Size, width: Size, digit: fn
 
 inline fn Block.add_long_wait(edit self, course: Size, eights: [Row; 5]) {
   proved require course < @course_count, @is_unset(course)
+  claim every wait in @long_waits { wait.course == course or (old @long_waits).has(wait) }
+  claim every lane in 0..lanes {
+    every other in 0..@course_count {
+      now = eights_of(@long_waits, other, lane)
+      if other != course {
+        now == eights_of(old @long_waits, other, lane)
+      } else if @has_to_pass(course, lane) {
+        now == eights_in(eights, lane)
+      }
+    }
+  } by {
+    finding_eights(old @long_waits, other, lane)
+    finding_eights(@long_waits, other, lane)
+  }
 
   proof row.nobody_is_empty()
   var students = nobody
@@ -143,15 +183,47 @@ inline fn Block.add_long_wait(edit self, course: Size, eights: [Row; 5]) {
 
 // The same, for a course whose failures may have been set already.
 pub simd fn Block.replace_failures(edit self, course: Size, failures: Counts) {
+  claim @is_like(old self, course)
+  claim every lane in 0..lanes {
+    if @has_to_pass(course, lane) { @failures_left(course, lane) == failures.number(lane) }
+  } by {
+    prove every place in 0..8 {
+      has_bit(u8(failures.number(lane)), place) == failures.digits[place].holds(lane)
+    } by {
+      row.has_its_digits(failures, lane, place)
+    }
+  }
+
   @long_waits.retain(wait => wait.course != course)
+  prove every lane in 0..lanes {
+    every other in 0..@course_count {
+      if other != course {
+        eights_of(@long_waits, other, lane) == eights_of(old @long_waits, other, lane)
+      }
+    }
+  } by {
+    same_waits_give_same_eights(old @long_waits, @long_waits, other, lane)
+  }
+
   @set_failures(course, 8, place => failures.digits[place].loaded())
 }
 
 // Those who are going to fail a course that nobody has taken yet.
 pub inline fn Block.will_fail(self, course: Size) -> Row {
+  claim every lane in 0..lanes { result.holds(lane) == (@failures_left(course, lane) > 0) } by {
+    finding_eights(@long_waits, course, lane)
+  }
+
   digits = @rows_of(course)[low_failures..]
   var students = digits[0].either(digits[1]).either(digits[2])
-  for wait in @long_waits {
+  for at, wait in @long_waits {
+    invariant every lane in 0..lanes {
+      students.holds(lane)
+        == (@standing(course, lane).low_failures > 0 or any done in 0..at {
+          @long_waits[done].course == course and @long_waits[done].students.holds(lane)
+        })
+    }
+
     if wait.course == course { students = students.either(wait.students) }
   }
 
@@ -237,33 +309,114 @@ pub simd fn Block.graduation_terms(edit self, plan: Plan, horizon: Horizon) -> C
 pub data Attempt { course: Size, is_passed: Bool }
 
 // The courses that one student takes in each term. It watches the same steps that
-// `graduation_terms` takes, so the tests can check the rules on what the lanes really do.
+// `graduation_terms` takes, so its claim and the tests are about what the lanes really do.
 pub fn Block.transcript(
   edit self,
   plan: Plan,
   horizon: Horizon,
   lane: Lane,
 ) -> List<List<Attempt>> {
-  var terms = List<List<Attempt>>(), passes = 0
-  for term in 1..=horizon {
-    if passes == @course_count { break }
+  require @term == 0
+  spec outline = plan.source.outline
+  claim every failures: List<u8> {
+    if (old self).follows(outline, Student { lane, failures }) {
+      result.size == min(graduation_term(outline, failures, horizon), horizon)
+        and are_loads(result, outline, failures)
+    }
+  }
 
-    // Each attempt flips the lowest digit.
-    before = List.filled_by(@course_count, course => @rows_of(course)[low_failures].has(lane))
-    _ = @run_until(term, plan)
-
-    var load = List<Attempt>()
-    for course in 0..@course_count {
-      rows = @rows_of(course)
-      if rows[low_failures].has(lane) == before[course] { continue }
-      load.push(Attempt { course, is_passed: not rows[to_pass].has(lane) })
+  var terms = List<List<Attempt>>(), marks = @marks(lane)
+  while @term < horizon and marks.any(mark => mark is not :passed) {
+    invariant terms.size == @term, @term <= horizon, @are_marks(marks, lane)
+    invariant every failures: List<u8> {
+      if (old self).follows(outline, Student { lane, failures }) {
+        @follows(outline, Student { lane, failures })
+          and are_loads(terms, outline, failures)
+          and (@term == 0 or not has_graduated(outline, failures, @term - 1))
+      }
     }
 
-    passes += load.count(attempt => attempt.is_passed)
+    spec start = self
+    _ = @run_until(@term + 1, plan)
+    before = replace(edit marks, @marks(lane))
+    load = attempts_between(before, marks)
+    prove every failures: List<u8> {
+      if start.follows(outline, Student { lane, failures }) {
+        is_load(load, outline, failures, start.term)
+          and not has_graduated(outline, failures, start.term)
+      }
+    } by {
+      marks_show_the_load(start, self, before, marks, load, outline, Student { lane, failures })
+      passing_all_is_graduating(start, outline, Student { lane, failures })
+    }
+
     terms.push(load)
   }
 
+  prove every failures: List<u8> {
+    if (old self).follows(outline, Student { lane, failures }) {
+      @term == min(graduation_term(outline, failures, horizon), horizon)
+    }
+  } by {
+    passing_all_is_graduating(self, outline, Student { lane, failures })
+    rules.graduates_on_passing_all(outline, failures, horizon, @term)
+    rules.graduates_on_passing_all(outline, failures, horizon, max(@term - 1, 0))
+  }
+
   terms
+}
+
+pub spec fn are_loads(terms: [List<Attempt>], outline: Outline, failures: [u8]) -> Bool {
+  every term, load in terms { is_load(load, outline, failures, term) }
+}
+
+// Lists the plain simulation's courses for that term, once each, with their results.
+pub spec fn is_load(load: [Attempt], outline: Outline, failures: [u8], term: Int) -> Bool {
+  opaque
+  plain = rules.load(outline, failures, term)
+  are_in_order(load)
+    and (every course in plain {
+      any attempt in load { attempt.course == course }
+    })
+    and every attempt in load {
+      plain.has(attempt.course)
+        and attempt.is_passed == record(outline, failures, term + 1).has_passed(attempt.course)
+    }
+}
+
+spec fn are_in_order(load: [Attempt]) -> Bool {
+  every at in 1..load.size { load[at - 1].course < load[at].course }
+}
+
+// Each attempt changes a course's mark, since it flips the lowest digit of the failures left.
+type Mark = passed | even | odd
+
+fn Block.marks(self, lane: Lane) -> List<Mark> {
+  claim @are_marks(result, lane)
+
+  List.filled_by(@course_count, course => {
+    rows = @rows_of(course)
+    if not rows[to_pass].has(lane) {
+      Mark.passed
+    } else if rows[low_failures].has(lane) {
+      :odd
+    } else {
+      :even
+    }
+  })
+}
+
+fn attempts_between(before: [Mark], after: [Mark]) -> List<Attempt> {
+  claim are_changes(result, before, after, after.size)
+
+  var load = List<Attempt>()
+  for course, mark in after {
+    invariant are_changes(load, before, after, course)
+
+    if mark != before[course] { load.push(Attempt { course, is_passed: mark is :passed }) }
+  }
+
+  load
 }
 
 // Runs the remaining terms. For each course, and each of the three rows that it needs, returns the

@@ -1,12 +1,13 @@
 // Sends a whole cohort of students through a degree, a block at a time and on all cores.
 import parallel
-import ./block { Attempt, Block, Horizon }
+import ./block { Attempt, Block, Horizon, Student, are_loads }
 import ./change { Change }
 import ./degree { Degree }
-import ./luck { Exam, Students }
+import ./luck { Students, exams_of, luck_of }
 import ./outline { Outline }
 import ./plan { Plan }
 import ./row { Row, lanes }
+import ./rules { graduation_term }
 import ./saving { Saving }
 import ./study { Study }
 import ./tally { Tally }
@@ -47,15 +48,27 @@ fn Cohort.batch_start(self, batch: Int) -> Int {
 
 pub fn Cohort.transcript(self, degree: Degree, student: Size) -> List<List<Attempt>> {
   require student < @size
+  spec failures = luck_of(exams_of(degree), @seed, student)
+  claim are_loads(result, Outline.of(degree), failures)
+  claim result.size == min(graduation_term(Outline.of(degree), failures, @horizon), @horizon)
 
   alone = Students.in_a_run(u32(student), 1)
   var students = Block.new(degree.courses.size)
   students.restart(alone.present)
-  for at, course in degree.courses {
-    students.replace_failures(at, Exam.of(course).failures(@seed, alone))
+  for course, exam in exams_of(degree) {
+    invariant students.is_starting(alone.present), students.course_count == degree.courses.size
+    invariant every done in 0..course { students.failures_left(done, 0) == failures[done] }
+
+    students.replace_failures(course, exam.failures(@seed, alone))
   }
 
-  students.transcript(Plan.of(Outline.of(degree)), @horizon, 0)
+  plan = Plan.of(Outline.of(degree))
+  proof block.a_new_student_follows(students, alone.present, plan.source.outline, Student {
+    lane: 0,
+    failures,
+  })
+
+  students.transcript(plan, @horizon, 0)
 }
 
 // How many students graduate in each term, counting from 1. The last count, one past the horizon,

@@ -6,7 +6,7 @@ part proofs/luck
 import fnv
 import masks
 import splitmix
-import ./degree { Course, PassRate }
+import ./degree { Course, Degree, PassRate }
 import ./row { Counts, Row, lanes, vectors }
 
 // The most failures that are counted. A simulation can't run for more terms than this.
@@ -17,6 +17,13 @@ pub data Exam { code_hash: u64, highest_pass: u32 }
 
 pub fn Exam.of(course: Course) -> Exam {
   Exam { code_hash: fnv.hash_64(course.code), highest_pass: highest_pass(course.pass_rate) }
+}
+
+pub fn exams_of(degree: Degree) -> List<Exam> {
+  claim result.size == degree.courses.size,
+    every at, exam in result { exam == Exam.of(degree.courses[at]) }
+
+  degree.courses.map(course => Exam.of(course))
 }
 
 pub fn Exam.with_rate(self, rate: PassRate) -> Exam {
@@ -41,6 +48,19 @@ pub fn draw(seed: u64, code: Str, attempt: u8, student: u32) -> u32 {
 pub spec fn Exam.failures_of(self, seed: u64, student: u32) -> u8 {
   opaque
   u8(@failures_within(course_key(seed, @code_hash), student, max_failures))
+}
+
+// All of a student's luck, as src/rules.stet takes it.
+pub spec fn luck_of(exams: [Exam], seed: u64, student: Int) -> [u8] {
+  opaque
+
+  require 0 <= student
+  claim result.size == exams.size
+  claim every course, failures in result {
+    failures == exams[course].failures_of(seed, u32(student % 0x1_0000_0000))
+  }
+
+  exams.map(exam => exam.failures_of(seed, u32(student % 0x1_0000_0000)))
 }
 
 spec fn Exam.is_failed(self, course: u64, student: u32, attempt: u8) -> Bool {

@@ -54,6 +54,8 @@ pub spec fn lists_open_courses(choices: [Size], degree: Degree, season: Size) ->
 }
 
 pub fn Outline.of(take degree: Degree) -> Outline {
+  claim result.degree == degree
+
   chains = chain_lengths(degree)
   Outline {
     choices: List.filled_by(degree.seasons.size, season => choices(degree, season, chains)),

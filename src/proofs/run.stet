@@ -147,7 +147,7 @@ proof fn dropping_all_is_graduating(students: Block, plan: Plan, student: Studen
 }
 
 // The two say the same of every student, except for their failures in one course.
-spec fn Block.is_like(self, other: Block, except_course: Int) -> Bool {
+pub spec fn Block.is_like(self, other: Block, except_course: Int) -> Bool {
   @term == other.term
     and @course_count == other.course_count
     and @last_terms == other.last_terms
@@ -175,5 +175,91 @@ proof fn like_blocks_follow_alike(one: Block, other: Block) {
 spec fn Block.is_forgotten(self, course: Size) -> Bool {
   every lane in 0..lanes {
     @standing(course, lane).to_pass_before == @has_to_pass(course, lane)
+  }
+}
+
+proof fn same_waits_give_same_eights(
+  before: [LongWait],
+  after: [LongWait],
+  course: Size,
+  lane: Int,
+) {
+  require are_distinct(before), are_distinct(after)
+  require every wait in before { wait.course != course or after.has(wait) }
+  require every wait in after { wait.course != course or before.has(wait) }
+  claim eights_of(after, course, lane) == eights_of(before, course, lane)
+
+  finding_eights(before, course, lane)
+  finding_eights(after, course, lane)
+}
+
+pub proof fn a_new_student_follows(
+  students: Block,
+  present: Row,
+  outline: Outline,
+  student: Student,
+) {
+  require students.is_starting(present), present.holds(student.lane)
+  require students.course_count == outline.degree.courses.size,
+    student.failures.size == students.course_count
+  require every course, failures in student.failures {
+    students.failures_left(course, student.lane) == failures
+  }
+
+  claim students.follows(outline, student)
+
+  row.nobody_is_empty()
+  unfold students.follows(outline, student)
+}
+
+spec fn Block.are_marks(self, marks: [Mark], lane: Int) -> Bool {
+  marks.size == @course_count and every course, mark in marks {
+    mark
+      == if not @has_to_pass(course, lane) {
+        Mark.passed
+      } else if @failures_left(course, lane) % 2 == 1 {
+        :odd
+      } else {
+        :even
+      }
+  }
+}
+
+spec fn are_changes(load: [Attempt], before: [Mark], after: [Mark], end: Int) -> Bool {
+  end <= min(before.size, after.size)
+    and are_in_order(load)
+    and (every course in 0..end {
+      before[course] == after[course] or any attempt in load { attempt.course == course }
+    })
+    and every attempt in load {
+      attempt.course < end
+        and before[attempt.course] != after[attempt.course]
+        and attempt.is_passed == (after[attempt.course] is :passed)
+    }
+}
+
+proof fn marks_show_the_load(
+  start: Block,
+  end: Block,
+  before: [Mark],
+  after: [Mark],
+  load: [Attempt],
+  outline: Outline,
+  student: Student,
+) {
+  require start.follows(outline, student), end.follows(outline, student), end.term == start.term + 1
+  require start.are_marks(before, student.lane),
+    end.are_marks(after, student.lane),
+    are_changes(load, before, after, after.size)
+  claim is_load(load, outline, student.failures, start.term)
+
+  unfold start.follows(outline, student)
+  unfold end.follows(outline, student)
+  unfold is_load(load, outline, student.failures, start.term)
+  rules.every_load_is_allowed(outline, student.failures, start.term)
+  prove every course, mark in after {
+    (mark != before[course]) == rules.load(outline, student.failures, start.term).has(course)
+  } by {
+    rules.a_term_adds_its_load(outline, student.failures, start.term, course)
   }
 }
