@@ -1,5 +1,7 @@
 // Keeps a batch of students' exam results, so that any of them can be put in a block together
 // without drawing again.
+part proofs/transpose
+
 import ./block { Block, Horizon }
 import ./luck { Exam, Students }
 import ./plan { Plan }
@@ -183,41 +185,211 @@ const bit_span = tile_words * (vectors - 1) + line_words - 1
 // so in two passes, since 64 vectors don't fit in the registers.
 simd fn transpose(edit words: [u64]) {
   require words.size == block_words
+  claim every at in 0..block_words { is_transposed(old words, words, at) }
 
-  for v in 0..vectors {
-    for half in 0..2 {
-      edit lines = words[tile_words * v + 8 * half..][..tile_words - 8]
-      for first in 0..8 { transpose_eight(edit lines, first, 8) }
-      for group in 0..8 { transpose_eight(edit lines, 8 * group, 1) }
+  for strip in 0..2 * vectors {
+    invariant every at in 0..block_words {
+      if strip_of(at) < strip {
+        is_transposed(old words, words, at)
+      } else {
+        words[at] == (old words)[at]
+      }
     }
+
+    spec before = words
+    start = tile_words * (strip / 2) + 8 * (strip % 2)
+    transpose_strip(edit words[start..start + tile_words - 8])
+    prove every at in 0..block_words {
+      if strip_of(at) == strip {
+        is_transposed(old words, words, at)
+      } else {
+        words[at] == before[at]
+      }
+    } by {
+      a_strip_is_transposed(old words, before, words, strip, at)
+    }
+  }
+}
+
+// Does so for the first eight words of each line.
+inline fn transpose_strip(edit lines: [u64]) {
+  require lines.size == tile_words - 8
+  claim is_transposed_strip(old lines, lines)
+
+  for first in 0..8 {
+    invariant every at in 0..lines.size {
+      if at % line_words < 8 and at / line_words % 8 < first {
+        has_swapped(old lines, lines, at, 8)
+      } else {
+        lines[at] == (old lines)[at]
+      }
+    }
+
+    transpose_eight<8>(edit lines, first)
+  }
+
+  spec halfway = lines
+  for group in 0..8 {
+    invariant every at in 0..lines.size {
+      if at % line_words < 8 and at / line_words / 8 < group {
+        has_swapped(halfway, lines, at, 1)
+      } else {
+        lines[at] == halfway[at]
+      }
+    }
+
+    transpose_eight<1>(edit lines, 8 * group)
+  }
+
+  prove every at in 0..lines.size {
+    at % line_words >= 8 or is_transposed(old lines, lines, at)
+  } by {
+    two_swaps_transpose(old lines, halfway, lines, at)
   }
 }
 
 // Takes a vector from each of eight lines that are `step` apart, and transposes their pieces of
 // `step` bits.
-inline fn transpose_eight(edit lines: [u64], first: Size, step: Size) {
-  require lines.size == tile_words - 8, 1 <= step <= 8, first + 7 * step < 64
+inline fn transpose_eight<step>(edit lines: [u64], first: Size) {
+  require lines.size == tile_words - 8, first + 7 * step < 64
+  proved require first / step % 8 == 0
+  claim every at in 0..lines.size {
+    if is_among_eight(at, first, step) {
+      has_swapped(old lines, lines, at, step)
+    } else {
+      lines[at] == (old lines)[at]
+    }
+  }
 
   var eight = [[u64(0); 8]; 8]
   for at in 0..8 {
+    invariant every done in 0..at {
+      every k in 0..8 {
+        eight[done][k] == lines[line_words * (first + step * done) + k]
+      }
+    }
+
     eight[at] = vector(k => lines[line_words * (first + step * at) + k])
   }
 
-  swap_pieces(edit eight, 4, step)
-  swap_pieces(edit eight, 2, step)
-  swap_pieces(edit eight, 1, step)
+  spec loaded = eight
+  transpose_pieces<step>(edit eight)
   for at in 0..8 {
-    for k in 0..8 { lines[line_words * (first + step * at) + k] = eight[at][k] }
+    invariant every word in 0..lines.size {
+      piece = word / line_words / step % 8
+      lines[word]
+        == if is_among_eight(word, first, step) and piece < at {
+          eight[piece][word % line_words]
+        } else {
+          (old lines)[word]
+        }
+    }
+
+    store(eight[at], line_words * (first + step * at), edit lines)
+  }
+
+  prove every at in 0..lines.size {
+    if is_among_eight(at, first, step) { has_swapped(old lines, lines, at, step) }
+  } by {
+    piece = at / line_words / step % 8
+    prove every bit in 0..64 {
+      has_bit(lines[at], bit)
+        == has_bit(loaded[bit / step % 8][at % line_words], bit + step * (piece - bit / step % 8))
+    }
+
+    prove every other in 0..8 {
+      loaded[other][at % line_words] == word_at(old lines, at + line_words * step * (other - piece))
+    }
+
+    unfold is_swapped_word(old lines, lines[at], at, step)
   }
 }
 
-inline fn swap_pieces(edit eight: [Vector; 8], apart: Size, step: Size) {
-  width = apart * step
-  even_pieces = u64.max_value() / ((u64(1) << width) + 1)
-  for at in 0..8 {
-    if (at & apart) != 0 { continue }
-    (low, high) = (eight[at], eight[at | apart])
-    eight[at] = vector(k => (low[k] & even_pieces) | ((high[k] <<% width) & ~even_pieces))
-    eight[at | apart] = vector(k => ((low[k] >> width) & even_pieces) | (high[k] & ~even_pieces))
+inline fn store(words: Vector, start: Size, edit lines: [u64]) {
+  require start + 8 <= lines.size
+  claim every at in 0..lines.size {
+    lines[at] == if start <= at < start + 8 { words[at - start] } else { (old lines)[at] }
   }
+
+  for k in 0..8 { lines[start + k] = words[k] }
+}
+
+inline fn transpose_pieces<step>(edit eight: [Vector; 8]) {
+  claim every at in 0..8 {
+    every k in 0..8 {
+      every bit in 0..64 {
+        has_bit(eight[at][k], bit)
+          == has_bit((old eight)[bit / step % 8][k], bit + step * (at - bit / step % 8))
+      }
+    }
+  }
+
+  swap_pieces<4, step>(edit eight)
+  spec once = eight
+  swap_pieces<2, step>(edit eight)
+  spec twice = eight
+  swap_pieces<1, step>(edit eight)
+  prove every at in 0..8 {
+    every k in 0..8 {
+      every bit in 0..64 {
+        has_bit(eight[at][k], bit)
+          == has_bit((old eight)[bit / step % 8][k], bit + step * (at - bit / step % 8))
+      }
+    }
+  } by {
+    three_swaps_transpose(old eight, once, twice, eight, step, at, k, bit)
+  }
+}
+
+inline fn swap_pieces<apart, step>(edit eight: [Vector; 8]) {
+  claim have_swapped_pieces(old eight, eight, apart, step)
+
+  width = apart * step
+  for at in 0..8 {
+    invariant every other in 0..8 {
+      every k in 0..8 {
+        is_high = other / apart % 2 == 1
+        eight[other][k]
+          == if (if is_high { other - apart } else { other }) >= at {
+            (old eight)[other][k]
+          } else if is_high {
+            odd_pieces((old eight)[other - apart][k], (old eight)[other][k], width)
+          } else {
+            even_pieces((old eight)[other][k], (old eight)[other + apart][k], width)
+          }
+      }
+    }
+
+    if at / apart % 2 == 1 { continue }
+    (low, high) = (eight[at], eight[at + apart])
+    eight[at] = vector(k => even_pieces(low[k], high[k], width))
+    eight[at + apart] = vector(k => odd_pieces(low[k], high[k], width))
+  }
+}
+
+type PieceWidth = Int where it is 1 | 2 | 4 | 8 | 16 | 32
+
+inline fn even_mask(width: PieceWidth) -> u64 { u64.max_value() / ((u64(1) << width) + 1) }
+
+// Interleaves the even-numbered pieces of two words.
+inline fn even_pieces(low: u64, high: u64, width: PieceWidth) -> u64 {
+  claim every bit in 0..64 {
+    has_bit(result, bit)
+      == if bit / width % 2 == 0 { has_bit(low, bit) } else { has_bit(high, bit - width) }
+  } by {
+    cases width
+  }
+
+  (low & even_mask(width)) | ((high <<% width) & ~even_mask(width))
+}
+
+inline fn odd_pieces(low: u64, high: u64, width: PieceWidth) -> u64 {
+  claim every bit in 0..64 {
+    has_bit(result, bit)
+      == if bit / width % 2 == 0 { has_bit(low, bit + width) } else { has_bit(high, bit) }
+  } by {
+    cases width
+  }
+
+  ((low >> width) & even_mask(width)) | (high & ~even_mask(width))
 }
