@@ -142,19 +142,47 @@ pub inline fn Block.set_failures(edit self, course: Size, width: Size, digit: fn
     finding_eights(old @long_waits, course, lane)
   }
 
-  edit own = @rows_of(course)
+  var low = [nobody; 3]
   for place in 0..3 {
-    if place < width {
-      own[low_failures + place].set(digit(place))
-    } else {
-      own[low_failures + place].set(nobody)
+    if place < width { low[place] = digit(place) }
+  }
+
+  @set_low_failures(course, low)
+  prove every place in 0..3 {
+    every lane in 0..lanes {
+      low[place].holds(lane) == (place < width and digit(place).holds(lane))
     }
+  } by {
+    row.nobody_is_empty()
   }
 
   if width <= 3 { return }
   var eights = [nobody; 5]
-  for place in 3..width { eights[place - 3] = digit(place) }
+  for place in 3..width {
+    invariant every at in 0..5 {
+      every lane in 0..lanes {
+        eights[at].holds(lane) == (at + 3 < place and digit(at + 3).holds(lane))
+      }
+    }
+
+    eights[place - 3] = digit(place)
+  }
+
   @add_long_wait(course, eights)
+}
+
+inline fn Block.set_low_failures(edit self, course: Size, digits: [Row; 3]) {
+  proved require course < @course_count
+  claim @is_like(old self, course)
+  claim every lane in 0..lanes {
+    @standing(course, lane).low_failures
+      == Int(digits[0].holds(lane))
+        + 2 * Int(digits[1].holds(lane))
+        + 4 * Int(digits[2].holds(lane))
+  }
+
+  edit own = @rows_of(course)
+  for place in 0..3 { own[low_failures + place].set(digits[place]) }
 }
 
 inline fn Block.add_long_wait(edit self, course: Size, eights: [Row; 5]) {

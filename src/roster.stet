@@ -1,11 +1,13 @@
 // Keeps a batch of students' exam results, so that any of them can be put in a block together
 // without drawing again.
-part proofs/transpose
+part proofs/sheet, proofs/transpose
 
-import ./block { Block, Horizon }
-import ./luck { Exam, Students }
+import ./block { Block, Horizon, Student }
+import ./luck { Exam, Students, luck_of }
+import ./outline { Outline }
 import ./plan { Plan }
 import ./row { Counts, Row, Vector, lanes, vector, vectors }
+import ./rules { graduation_term }
 
 // A student's position in the roster.
 pub type Member = u16
@@ -14,12 +16,23 @@ pub type RosterSize = Int where 1 <= it <= 1 << 16
 // Each student has a record of a few words. It holds their usual graduation term, and how often
 // they fail each course, in no more bits than the batch needs.
 pub type Roster {
-  first_student: u32,
-  size: RosterSize,
+  pub readonly first_student: u32,
+  pub readonly size: RosterSize,
   failure_fields: List<Field>,
   records: Sheet,
   picked: Sheet,  // Has room for one block.
+
+  // What each member's record says.
+  pub readonly luck: ProofOnly<List<List<u8>>>,
+  pub readonly terms: ProofOnly<List<u8>>,
 }
+  claim @luck.size == @size, @terms.size == @size, @picked.columns.size == @records.columns.size
+  claim every member in 0..@size {
+    @records.has_luck(:in_pairs, member, @failure_fields, @luck[member])
+  }
+  claim every member in 0..@size {
+    @records.has_number(:in_pairs, member, term_field, @terms[member])
+  }
 
 type Field { first_bit: Size, width: Int where 0 <= it <= 8 }
 
@@ -47,41 +60,241 @@ pub simd fn Roster.new(
   horizon: Horizon,
   edit scratch: Block,
 ) -> Roster {
-  block_count = size.ceil_div(lanes)
-  var records = Sheet { columns: [new_column(block_count)] }
-  var failure_fields = List<Field>(), first_bit: Size = term_field.width
-  blocks = List.filled_by(block_count, at => {
-    Students.in_a_run(first_student + u32(at * lanes), min(size - at * lanes, lanes))
-  })
-
-  for exam in exams {
-    var field = Field { first_bit, width: 0 }
-    for at, students in blocks {
-      failures = exam.failures(seed, students)
-      field.width = max(field.width, failures.width())
-      if first_bit + field.width > column_bits * records.columns.size {
-        records.columns.push(new_column(block_count))
-      }
-
-      records.put(at * lanes, field, failures)
-    }
-
-    failure_fields.push(field)
-    first_bit += field.width
+  require usual.course_count == exams.size
+  claim result.first_student == first_student, result.size == size
+  claim every member in 0..size {
+    result.luck[member] == luck_of(exams, seed, first_student + member)
+      and result.terms[member]
+        == graduation_term(usual.source.outline, result.luck[member], horizon)
   }
 
-  for start in 0..size by lanes {
-    records.enroll(start, min(size - start, lanes), failure_fields, edit scratch)
-    records.put(start, term_field, scratch.graduation_terms(usual, horizon))
-    for edit column in records.columns { transpose(edit column[2 * start..][..block_words]) }
+  spec luck = range_list(0, size).map(member => luck_of(exams, seed, first_student + member))
+  spec terms = luck.map(failures => u8(graduation_term(usual.source.outline, failures, horizon)))
+  var records = Sheet { columns: [] }
+  failure_fields = records.draw(first_student, size, seed, exams)
+  for at in 0..size.ceil_div(lanes) {
+    invariant every member in 0..size {
+      records.has_luck(:in_lines, member, failure_fields, luck[member])
+    }
+
+    invariant every member in 0..min(at * lanes, size) {
+      records.has_number(:in_lines, member, term_field, terms[member])
+    }
+
+    spec before = records
+    (start, count) = (at * lanes, min(size - at * lanes, lanes))
+    records.enroll(start, count, failure_fields, edit scratch)
+    spec enrolled = scratch
+    found = scratch.graduation_terms(usual, horizon)
+    prove every member in start..start + count {
+      found.number(member - start) == terms[member]
+    } by {
+      prove enrolled.follows(usual.source.outline, Student {
+        lane: member - start,
+        failures: luck[member],
+      })
+    }
+
+    records.put(start, term_field, found)
+    prove every member in 0..size {
+      records.has_luck(:in_lines, member, failure_fields, luck[member])
+    } by {
+      same_bits_keep_the_luck(
+        before,
+        :in_lines,
+        member,
+        records,
+        :in_lines,
+        member,
+        failure_fields,
+        luck[member],
+      )
+    }
+
+    prove every member in 0..start + count {
+      records.has_number(:in_lines, member, term_field, terms[member])
+    } by {
+      if member >= start { row.has_all_its_digits(found, member - start) }
+    }
+  }
+
+  spec in_lines = records
+  records.transpose()
+  prove every member in 0..size {
+    records.has_luck(:in_pairs, member, failure_fields, luck[member])
+  } by {
+    same_bits_keep_the_luck(
+      in_lines,
+      :in_lines,
+      member,
+      records,
+      :in_pairs,
+      member,
+      failure_fields,
+      luck[member],
+    )
   }
 
   picked = Sheet { columns: List.filled(records.columns.size, new_column(1)) }
-  Roster { first_student, size, failure_fields, records, picked }
+  Roster {
+    first_student,
+    size,
+    failure_fields,
+    records,
+    picked,
+    luck: proof_only(luck),
+    terms: proof_only(terms),
+  }
+}
+
+// Fills an empty sheet with each exam's failures, and returns where they are.
+inline fn Sheet.draw(
+  edit self,
+  first_student: u32,
+  size: RosterSize,
+  seed: u64,
+  exams: [Exam],
+) -> List<Field> {
+  proved require @columns.is_empty()
+  claim result.size == exams.size, every field in result { field.first_bit >= term_field.width }
+  claim every member in 0..size {
+    @has_luck(:in_lines, member, result, luck_of(exams, seed, first_student + member))
+  }
+
+  blocks = List.filled_by(size.ceil_div(lanes), at => {
+    Students.in_a_run(first_student + u32(at * lanes), min(size - at * lanes, lanes))
+  })
+
+  prove every member in 0..size {
+    students = blocks[member / lanes]
+    students.present.holds(member % lanes)
+      and students.numbers[member % lanes] == first_student + member
+  }
+
+  @add_column(blocks.size)
+  var fields = List<Field>(), first_bit: Size = term_field.width
+  for course, exam in exams {
+    invariant fields.size == course, first_bit >= term_field.width, @is_blank(0, first_bit)
+    invariant every field in fields {
+      term_field.width <= field.first_bit <= first_bit - field.width
+    }
+
+    invariant every done, field in fields {
+      every member in 0..size {
+        @has_number(:in_lines, member, field, luck_of(exams, seed, first_student + member)[done])
+      }
+    }
+
+    field = @add_exam(exam, seed, blocks, first_bit)
+    fields.push(field)
+    first_bit += field.width
+  }
+
+  fields
+}
+
+// A field widens as it has to. Earlier blocks are left with the zeros that they need there.
+inline fn Sheet.add_exam(
+  edit self,
+  exam: Exam,
+  seed: u64,
+  blocks: [Students],
+  first_bit: Size,
+) -> Field {
+  proved require @is_blank(0, first_bit), lanes * blocks.size <= 1 << 16
+  claim result.first_bit == first_bit,
+    @is_blank(0, first_bit + result.width),
+    @agrees_below(first_bit, old self)
+  claim every member in 0..lanes * blocks.size {
+    @has_failures(member, result, exam, seed, blocks[member / lanes])
+  }
+
+  var field = Field { first_bit, width: 0 }
+  for at, students in blocks {
+    invariant field.first_bit == first_bit, @agrees_below(first_bit, old self)
+    invariant @is_blank(0, first_bit + field.width), @is_blank(lanes * at, first_bit)
+    invariant every member in 0..lanes * at {
+      @has_failures(member, field, exam, seed, blocks[member / lanes])
+    }
+
+    failures = exam.failures(seed, students)
+    field.width = max(field.width, failures.width())
+    end_bit: Size = first_bit + field.width
+    if end_bit > column_bits * @columns.size { @add_column(blocks.size) }
+    @put(lanes * at, field, failures)
+    prove every member in lanes * at..lanes * at + lanes {
+      @has_failures(member, field, exam, seed, students)
+    } by {
+      row.has_all_its_digits(failures, member % lanes)
+    }
+  }
+
+  field
+}
+
+fn Sheet.add_column(edit self, block_count: Size) {
+  claim every member: Size {
+    every bit: Size {
+      @bit(:in_lines, member, bit) == (old self).bit(:in_lines, member, bit)
+    }
+  }
+
+  @columns.push(new_column(block_count))
+}
+
+// Changes from either layout to the other.
+inline fn Sheet.transpose(edit self) {
+  claim @columns.size == (old @columns).size
+  claim every member: Size {
+    every bit: Size {
+      @bit(:in_pairs, member, bit) == (old self).bit(:in_lines, member, bit)
+        and @bit(:in_lines, member, bit) == (old self).bit(:in_pairs, member, bit)
+    }
+  }
+
+  for at in 0..@columns.size {
+    invariant @columns.size == (old @columns).size
+    invariant every index, column in @columns {
+      if index < at {
+        are_mirrored((old @columns)[index], column)
+      } else {
+        column == (old @columns)[index]
+      }
+    }
+
+    transpose_column(edit @columns[at])
+  }
+}
+
+inline fn transpose_column(edit column: [u64]) {
+  claim are_mirrored(old column, column)
+
+  for block in 0..column.size.ceil_div(block_words) {
+    invariant block_words * block <= column.size
+    invariant every at in 0..column.size {
+      if at < block_words * block {
+        is_transposed(old column, column, at)
+      } else {
+        column[at] == (old column)[at]
+      }
+    }
+
+    spec before = column
+    start = block_words * block
+    transpose(edit column[start..start + block_words])
+    prove before[start..start + block_words] == (old column)[start..start + block_words]
+    prove every at in start..start + block_words { is_transposed(old column, column, at) } by {
+      a_block_is_transposed(old column, column, start, at)
+    }
+  }
+
+  proof transposing_mirrors(old column, column)
 }
 
 // Where a student's pair is in a transposed column.
 inline fn spot(member: Member) -> u16 {
+  claim result == spot_of(member) by bits
+
   (member & 0xfe00) | ((member & 63) << 3) | ((member >> 6) & 7)
 }
 
@@ -106,39 +319,152 @@ pub fn Roster.by_term(self) -> ([Int; 256], List<Member>) {
 // and anything in the other lanes.
 pub simd fn Roster.enroll(edit self, members: [Member], edit students: Block) -> Counts {
   require members.size <= lanes
+  claim students.term == 0
+  claim every lane, member in members {
+    if member < @size { result.number(lane) == @terms[member] }
+  }
 
-  for at, column in @records.columns {
-    edit picked = @picked.columns[at][..block_words]
-    pick(members, column, edit picked)
-    transpose(edit picked)
+  claim every outline: Outline {
+    every lane, member in members {
+      if member < @size and outline.degree.courses.size == @luck[member].size {
+        students.follows(outline, Student { lane, failures: @luck[member] })
+      }
+    }
+  }
+
+  @picked.pick(members, @records)
+  prove every lane, member in members {
+    if member < @size {
+      @picked.has_luck(:in_lines, lane, @failure_fields, @luck[member])
+    }
+  } by {
+    same_bits_keep_the_luck(
+      @records,
+      :in_pairs,
+      member,
+      @picked,
+      :in_lines,
+      lane,
+      @failure_fields,
+      @luck[member],
+    )
   }
 
   @picked.enroll(0, members.size, @failure_fields, edit students)
   var terms = Counts {}
   for place in 0..8 {
+    invariant every done in 0..place {
+      every lane in 0..lanes {
+        terms.digits[done].holds(lane) == @picked.bit(:in_lines, lane, done)
+      }
+    }
+
     terms.digits[place] = @picked.get(0, term_field.first_bit + place)
+  }
+
+  prove every lane, member in members {
+    if member < @size { terms.number(lane) == @terms[member] }
+  } by {
+    prove every place in 0..8 {
+      terms.digits[place].holds(lane) == has_bit(@terms[member], place)
+    }
+
+    row.bits_add_up(@terms[member])
   }
 
   terms
 }
 
+// Takes these members' records from a transposed sheet, and lays them out for `get`.
+inline fn Sheet.pick(edit self, members: [Member], records: Sheet) {
+  proved require @columns.size == records.columns.size
+  claim @columns.size == records.columns.size
+  claim every lane, member in members {
+    every bit: Size {
+      @bit(:in_lines, lane, bit) == records.bit(:in_pairs, member, bit)
+    }
+  }
+
+  for at, column in records.columns {
+    invariant @columns.size == records.columns.size
+    invariant every done in 0..at {
+      every lane, member in members {
+        every bit in 0..column_bits {
+          bit_in(@columns[done], :in_lines, lane, bit)
+            == bit_in(records.columns[done], :in_pairs, member, bit)
+        }
+      }
+    }
+
+    pick(members, column, edit @columns[at])
+    transpose_column(edit @columns[at])
+  }
+}
+
 simd fn pick(members: [Member], column: [u64], edit picked: [u64]) {
   require members.size <= lanes, picked.size == block_words
+  claim every lane, member in members {
+    every bit in 0..column_bits {
+      bit_in(picked, :in_pairs, lane, bit) == bit_in(column, :in_pairs, member, bit)
+    }
+  }
 
   var spots = [u16(0); lanes]
-  for lane, member in members { spots[lane] = spot(member) }
-  for first in 0..members.size by 64 {
-    to = 2 * Int(spot(u16(first)))
-    edit words = picked[to..to + 63 * line_words + 2]
-    for bit in 0..64 {
-      from = 2 * Int(spots[first + bit])
-      words[line_words * bit..][..2].copy_from(column[from..from + 2])
+  for lane, member in members {
+    invariant every done in 0..lane { spots[done] == spot_of(members[done]) }
+
+    spots[lane] = spot(member)
+  }
+
+  for group in 0..members.size.ceil_div(64) {
+    invariant every lane in 0..64 * group {
+      is_same_pair(picked, spot_of(lane), column, spots[lane])
     }
+
+    first = 64 * group
+    to = 2 * Int(spot(u16(first)))
+    spec before = picked
+    pick_sixty_four(spots[first..first + 64], column, edit picked[to..to + 63 * line_words + 2])
+    prove every lane in 0..first + 64 {
+      is_same_pair(picked, spot_of(lane), column, spots[lane])
+    } by {
+      offset = 2 * spot_of(lane) - to
+      words = picked[to..to + 63 * line_words + 2]
+      if lane >= first {
+        prove offset == line_words * (lane - first)
+        prove is_same_pair(
+          words,
+          8 * (lane - first),
+          column,
+          spots[first..first + 64][lane - first],
+        )
+      } else if 0 <= offset < words.size {
+        prove 2 <= offset % line_words < line_words - 1
+        prove words[offset] == before[to + offset], words[offset + 1] == before[to + offset + 1]
+      }
+    }
+  }
+}
+
+inline fn pick_sixty_four(spots: [u16], column: [u64], edit words: [u64]) {
+  require spots.size == 64, words.size == 63 * line_words + 2
+  claim every line in 0..64 { is_same_pair(words, 8 * line, column, spots[line]) }
+  claim every at in 0..words.size { at % line_words < 2 or words[at] == (old words)[at] }
+
+  for line in 0..64 {
+    invariant every done in 0..line { is_same_pair(words, 8 * done, column, spots[done]) }
+    invariant every at in 0..words.size { at % line_words < 2 or words[at] == (old words)[at] }
+
+    from = 2 * Int(spots[line])
+    words[line_words * line..][..2].copy_from(column[from..from + 2])
   }
 }
 
 pub simd fn Roster.students(self, members: [Member]) -> Students {
   require members.size <= lanes
+  claim every lane, member in members {
+    result.present.holds(lane) and result.numbers[lane] == @first_student + member
+  }
 
   var numbers = [u32(0); lanes]
   for lane, member in members { numbers[lane] = @first_student + member }
@@ -146,30 +472,111 @@ pub simd fn Roster.students(self, members: [Member]) -> Students {
 }
 
 simd fn Sheet.enroll(self, start: Size, count: Size, fields: [Field], edit students: Block) {
-  students.restart(Row.first(count))
-  for course, field in fields {
-    invariant students.has_set_only(course)
+  require students.course_count == fields.size
+  proved require start % lanes == 0
+  claim students.term == 0
+  claim every outline: Outline {
+    every student: Student {
+      if student.lane < count
+          and outline.degree.courses.size == fields.size
+          and @has_luck(:in_lines, start + student.lane, fields, student.failures) {
+        students.follows(outline, student)
+      }
+    }
+  } by {
+    block.a_new_student_follows(students, Row.first(count), outline, student)
+  }
 
+  present = Row.first(count)
+  students.restart(present)
+  for course, field in fields {
+    invariant students.has_set_only(course),
+      students.is_starting(present),
+      students.course_count == fields.size
+    invariant every done in 0..course {
+      every lane in 0..min(count, lanes) {
+        every number: u8 {
+          if @has_number(:in_lines, start + lane, fields[done], number) {
+            students.failures_left(done, lane) == number
+          }
+        }
+      }
+    }
+
+    spec before = students
     students.set_failures(course, field.width, place => @get(start, field.first_bit + place))
+    prove every done in 0..course {
+      every lane in 0..lanes {
+        students.failures_left(done, lane) == before.failures_left(done, lane)
+      }
+    }
+
+    prove students.is_starting(present)
   }
 }
 
 // `start` is the position of a block's first student.
 inline fn Sheet.get(self, start: Size, bit: Size) -> Row {
+  claim if start % lanes == 0 {
+    every lane in 0..lanes { result.holds(lane) == @bit(:in_lines, start + lane, bit) }
+  }
+
   first = first_word(start, bit)
   words = @columns[bit / column_bits][first..first + bit_span]
   Row.of_words((v, k) => words[tile_words * v + 2 * k])
 }
 
 inline fn Sheet.put(edit self, start: Size, field: Field, counts: Counts) {
+  proved require start % lanes == 0
+  claim @has_put(old self, start, field.first_bit, field.width, counts)
+
   for place in 0..field.width {
-    bit = field.first_bit + place
-    first = first_word(start, bit)
-    edit words = @columns[bit / column_bits][first..first + bit_span]
-    for v in 0..vectors {
-      for k in 0..8 {
-        words[tile_words * v + 2 * k] = counts.digits[place].bits[v][k]
-      }
+    invariant @has_put(old self, start, field.first_bit, place, counts)
+
+    @put_row(start, field.first_bit + place, counts.digits[place])
+  }
+}
+
+inline fn Sheet.put_row(edit self, start: Size, bit: Size, digit: Row) {
+  proved require start % lanes == 0
+  claim every member: Size {
+    every other: Size {
+      @bit(:in_lines, member, other)
+        == if other == bit and start <= member < start + lanes {
+          digit.holds(member - start)
+        } else {
+          (old self).bit(:in_lines, member, other)
+        }
+    }
+  } by {
+    unfold @bit(:in_lines, member, other)
+    unfold (old self).bit(:in_lines, member, other)
+    a_row_is_put(
+      (old @columns)[bit / column_bits],
+      @columns[bit / column_bits],
+      start,
+      bit % column_bits,
+      digit,
+      member,
+      other % column_bits,
+    )
+  }
+
+  first = first_word(start, bit)
+  scatter(digit, edit @columns[bit / column_bits][first..first + bit_span])
+}
+
+inline fn scatter(digit: Row, edit words: [u64]) {
+  require words.size == bit_span
+  claim is_scattered(digit, old words, words, bit_span)
+
+  for v in 0..vectors {
+    invariant is_scattered(digit, old words, words, tile_words * v)
+
+    for k in 0..8 {
+      invariant is_scattered(digit, old words, words, tile_words * v + 2 * k)
+
+      words[tile_words * v + 2 * k] = digit.bits[v][k]
     }
   }
 }

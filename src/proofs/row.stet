@@ -130,3 +130,11 @@ pub proof fn bits_add_up(n: u8) {
       + 64 * Int(has_bit(n, 6))
       + 128 * Int(has_bit(n, 7)) by bits
 }
+
+pub proof fn has_all_its_digits(counts: Counts, lane: Int) {
+  claim every place in 0..8 {
+    has_bit(u8(counts.number(lane)), place) == counts.digits[place].holds(lane)
+  } by {
+    has_its_digits(counts, lane, place)
+  }
+}
