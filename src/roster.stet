@@ -1,6 +1,6 @@
 // Keeps a batch of students' exam results, so that any of them can be put in a block together
 // without drawing again.
-part proofs/sheet, proofs/transpose
+part proofs/sheet, proofs/sorting, proofs/transpose
 
 import ./block { Block, Horizon, Student }
 import ./luck { Exam, Students, luck_of }
@@ -300,16 +300,74 @@ inline fn spot(member: Member) -> u16 {
 
 // How many usually graduate in each term, and everyone in that order.
 pub fn Roster.by_term(self) -> ([Int; 256], List<Member>) {
-  words = @records.columns[0][..]
-  var counts = [0; 256]
-  for member in 0..@size { counts[u8.wrap(words[2 * Int(spot(u16(member)))])] += 1 }
+  claim every term in 0..256 { result.0[term] == @terms.count(own => own == term) }
+  claim lists_everyone(result.1, @size)
 
-  var next = [0; 256], order = List.filled(@size, u16(0))
-  for term in 1..256 { next[term] = next[term - 1] + counts[term - 1] }
-  for member in 0..@size {
-    edit at = next[u8.wrap(words[2 * Int(spot(u16(member)))])]
-    order[at] = u16(member)
-    at += 1
+  words = @records.columns[0][..]
+  terms = List.filled_by(@size, member => u8.wrap(words[2 * Int(spot(u16(member)))]))
+  prove every member, term in terms { term == @terms[member] } by {
+    prove @records.has_number(:in_pairs, member, term_field, @terms[member])
+    prove every place in 0..8 {
+      has_bit(@terms[member], place) == has_bit(words[2 * spot_of(member)], place)
+    } by {
+      unfold @records.bit(:in_pairs, member, place)
+      unfold bit_in(words, :in_pairs, member, place)
+    }
+
+    low_bits_make_a_byte(words[2 * spot_of(member)], @terms[member])
+  }
+
+  prove terms == @terms
+  sort_by_counting(terms)
+}
+
+// There's room for each just once.
+pub spec fn lists_everyone(order: [Member], size: Int) -> Bool {
+  order.size == size and (every member in order { member < size }) and every member in 0..size {
+    any listed in order { listed == member }
+  }
+}
+
+fn sort_by_counting(terms: [u8]) -> ([Int; 256], List<Member>) {
+  claim every term in 0..256 { result.0[term] == terms.count(own => own == term) }
+  claim lists_everyone(result.1, terms.size)
+
+  var counts = [0; 256]
+  for member, term in terms {
+    invariant every other in 0..256 { counts[other] == with_term(terms, other, member) }
+
+    counts[term] += 1
+  }
+
+  var next = [0; 256], order = List.filled(terms.size, u16(0))
+  for term in 1..256 {
+    invariant every other in 0..term { next[other] == before_term(terms, other) }
+
+    next[term] = next[term - 1] + counts[term - 1]
+  }
+
+  for member, term in terms {
+    invariant order.size == terms.size, every listed in order { listed < terms.size }
+    invariant every other in 0..256 {
+      next[other] == before_term(terms, other) + with_term(terms, other, member)
+    }
+
+    invariant every done in 0..member {
+      sorted_place(terms, done) < order.size and order[sorted_place(terms, done)] == done
+    }
+
+    prove every done in 0..member { sorted_place(terms, done) != sorted_place(terms, member) } by {
+      sorted_places_differ(terms, done, member)
+    }
+
+    order[next[term]] = u16(member)
+    next[term] += 1
+  }
+
+  prove every member in 0..terms.size {
+    any listed in order { listed == member }
+  } by {
+    prove order[sorted_place(terms, member)] == member
   }
 
   (counts, order)
