@@ -16,9 +16,19 @@ pub type Change =
 // Fails if nobody could finish the changed degree.
 pub fn apply(changes: [Change], degree: Degree) -> Degree {
   claim if succeeds { shortcuts.are_versions(degree, result) }
+  claim if succeeds and changes is [:waive(need, course)] {
+    shortcuts.only_waives(degree, result, need, course)
+  }
 
   var seasons = copy degree.seasons, courses = copy degree.courses
-  for change in changes { change.make(edit seasons, edit courses) }
+  for done, change in changes {
+    invariant done > 0 or (seasons == degree.seasons and courses == degree.courses)
+    invariant if done == 1 and changes[0] is :waive(need, course) {
+      seasons == degree.seasons and shortcuts.lack_one_need(degree.courses, courses, need, course)
+    }
+
+    change.make(edit seasons, edit courses)
+  }
 
   // allow(slow-guard): the check is one pass over the courses, as building the degree is.
   Degree.new(seasons, courses)
@@ -26,6 +36,9 @@ pub fn apply(changes: [Change], degree: Degree) -> Degree {
 
 fn Change.make(self, edit seasons: [Season], edit courses: [Course]) {
   claim every at, course in courses { course.credits == (old courses)[at].credits }
+  claim if self is :waive(need, course) {
+    seasons == old seasons and shortcuts.lack_one_need(old courses, courses, need, course)
+  }
 
   match self {
     :offer(course, season) => courses[course].taught.push_unique(season)

@@ -1,8 +1,11 @@
 // Why the work that a study skips can't change a result. It's all about the plain simulation in
 // src/rules.stet, and none of it is compiled.
-import ./degree { Degree }
+import ./degree { Course, Degree }
 import ./outline { Outline, is_open_in, is_safe_first_term }
-import ./rules { Record, choices_in, limit_in, load, record, season_of, total_credits }
+import ./rules {
+  Record, choices_in, graduation_term, has_graduated, is_held_back, limit_in, load, load_before,
+  record, season_of, total_credits,
+}
 
 // No change adds or removes a season or a course, or alters a course's credits.
 pub spec fn are_versions(one: Degree, other: Degree) -> Bool {
@@ -189,4 +192,154 @@ proof fn chooses_alike(student: Record, one: Degree, other: Degree, choices: [Si
 proof fn credits_are_alike(one: Degree, other: Degree, courses: [Size]) {
   require are_versions(one, other)
   claim total_credits(one, courses) == total_credits(other, courses)
+}
+
+pub proof fn fewer_terms_start_alike(one: Outline, other: Outline, terms: Int, fewer: Int) {
+  require start_alike(one, other, terms), fewer <= terms
+  claim start_alike(one, other, fewer)
+}
+
+pub proof fn same_records_graduate_together(
+  one: Outline,
+  other: Outline,
+  failures: [u8],
+  terms: Size,
+) {
+  require one.degree.courses.size == other.degree.courses.size
+  require every term in 0..terms + 1 {
+    record(one, failures, term) == record(other, failures, term)
+  }
+
+  claim graduation_term(one, failures, terms) == graduation_term(other, failures, terms)
+  claim has_graduated(one, failures, terms) == has_graduated(other, failures, terms)
+
+  if terms > 0 {
+    same_records_graduate_together(one, other, failures, terms - 1)
+  }
+}
+
+// A new exam can't matter before anyone has reached its course.
+pub proof fn luck_waits_for_its_course(
+  outline: Outline,
+  failures: [u8],
+  course: Size,
+  own: u8,
+  terms: Size,
+) {
+  require failures.size == outline.first_terms.size,
+    course < failures.size,
+    terms <= outline.first_terms[course]
+
+  spec usual = record(outline, failures, terms)
+  spec changed = record(outline, failures.with_item_at(course, own), terms)
+  claim changed.attempts == usual.attempts, usual.attempts.count_of(course) == 0
+
+  nobody_starts_early(outline, failures, terms)
+  if terms == 0 { return }
+  luck_waits_for_its_course(outline, failures, course, own, terms - 1)
+  same_passes_choose_alike(
+    record(outline, failures, terms - 1),
+    record(outline, failures.with_item_at(course, own), terms - 1),
+    outline.degree,
+    choices_in(outline, terms - 1),
+    limit_in(outline, terms - 1),
+  )
+}
+
+proof fn same_passes_choose_alike(
+  one: Record,
+  other: Record,
+  degree: Degree,
+  choices: [Size],
+  limit: Int,
+) {
+  require every course: Size { one.has_passed(course) == other.has_passed(course) }
+  claim one.choose(degree, choices, limit) == other.choose(degree, choices, limit)
+
+  if choices.size > 0 {
+    same_passes_choose_alike(one, other, degree, choices[..choices.size - 1], limit)
+  }
+}
+
+// Only that course's prerequisites differ, and only by that one.
+pub spec fn only_waives(usual: Degree, changed: Degree, need: Size, course: Size) -> Bool {
+  are_versions(usual, changed)
+    and usual.seasons == changed.seasons
+    and lack_one_need(usual.courses, changed.courses, need, course)
+}
+
+pub spec fn lack_one_need(usual: [Course], changed: [Course], need: Size, course: Size) -> Bool {
+  usual.size == changed.size and every at, own in usual {
+    changed[at].needs
+      == if at == course { own.needs.filter(other => other != need) } else { own.needs }
+  }
+}
+
+// The prerequisite at that position is waived, and the courses are chosen in the same order.
+pub spec fn is_lone_waiver(usual: Outline, changed: Outline, course: Size, position: Size) -> Bool {
+  opaque
+
+  claim if result {
+    course < usual.degree.courses.size and are_versions(usual.degree, changed.degree)
+  }
+
+  own = usual.degree.courses.get(course) else return false
+  need = own.needs.get(position) else return false
+  usual.choices == changed.choices
+    and only_waives(usual.degree, changed.degree, need, course)
+    and every at, other in own.needs { at == position or other != need }
+}
+
+// A waiver changes nothing for a student whom that prerequisite never holds back.
+pub proof fn waivers_only_move_the_held_back(
+  usual: Outline,
+  changed: Outline,
+  course: Size,
+  position: Size,
+  failures: [u8],
+  terms: Size,
+) {
+  require is_lone_waiver(usual, changed, course, position)
+  require every term in Int(changed.first_terms[course])..terms {
+    not is_held_back(usual, failures, term, course, position)
+  }
+
+  claim every term in 0..terms + 1 {
+    record(usual, failures, term) == record(changed, failures, term)
+  }
+
+  if terms == 0 { return }
+  waivers_only_move_the_held_back(usual, changed, course, position, failures, terms - 1)
+  turns = choices_in(usual, terms - 1).size
+  a_waiver_leaves_the_load(usual, changed, course, position, failures, terms - 1, turns)
+  unfold is_lone_waiver(usual, changed, course, position)
+  unfold load_before(usual, failures, terms - 1, turns)
+  unfold load_before(changed, failures, terms - 1, turns)
+}
+
+proof fn a_waiver_leaves_the_load(
+  usual: Outline,
+  changed: Outline,
+  course: Size,
+  position: Size,
+  failures: [u8],
+  term: Size,
+  turn: Size,
+) {
+  require is_lone_waiver(usual, changed, course, position), turn <= choices_in(usual, term).size
+  require record(usual, failures, term) == record(changed, failures, term)
+  require term < changed.first_terms[course]
+    or not is_held_back(usual, failures, term, course, position)
+  claim load_before(usual, failures, term, turn) == load_before(changed, failures, term, turn)
+
+  if turn == 0 { return }
+  a_waiver_leaves_the_load(usual, changed, course, position, failures, term, turn - 1)
+  unfold is_lone_waiver(usual, changed, course, position)
+  unfold is_held_back(usual, failures, term, course, position)
+  next = choices_in(usual, term)[turn - 1]
+  nobody_is_ready_early(changed, failures, term, next)
+  credits_are_alike(usual.degree, changed.degree, load_before(usual, failures, term, turn - 1))
+  rules.a_turn_adds_its_course(usual, failures, term, turn - 1)
+  rules.a_turn_adds_its_course(changed, failures, term, turn - 1)
+  prove rules.takes(usual, failures, term, next) == rules.takes(changed, failures, term, next)
 }

@@ -263,3 +263,52 @@ proof fn marks_show_the_load(
     rules.a_term_adds_its_load(outline, student.failures, start.term, course)
   }
 }
+
+pub proof fn a_follower_takes_new_luck(
+  before: Block,
+  after: Block,
+  outline: Outline,
+  student: Student,
+  course: Size,
+  own: u8,
+) {
+  require before.follows(outline, student), after.is_like(before, course)
+  require course < outline.first_terms.size,
+    course < student.failures.size,
+    before.term <= outline.first_terms[course]
+  require not after.has_to_pass(course, student.lane)
+    or after.failures_left(course, student.lane) == own
+
+  spec failures = student.failures.with_item_at(course, own)
+  claim after.follows(outline, Student { lane: student.lane, failures })
+
+  unfold before.follows(outline, student)
+  unfold after.follows(outline, Student { lane: student.lane, failures })
+  shortcuts.luck_waits_for_its_course(outline, student.failures, course, own, before.term)
+  prove not record(outline, failures, before.term).has_passed(course)
+}
+
+pub proof fn a_follower_changes_over(
+  students: Block,
+  usual: Outline,
+  changed: Outline,
+  student: Student,
+) {
+  require students.follows(usual, student), shortcuts.start_alike(usual, changed, students.term)
+  require usual.degree.courses.size == changed.degree.courses.size
+  claim students.follows(changed, student)
+
+  unfold students.follows(usual, student)
+  unfold students.follows(changed, student)
+  unfold shortcuts.start_alike(usual, changed, students.term)
+  shortcuts.same_records_graduate_together(usual, changed, student.failures, students.term)
+}
+
+pub proof fn all_failures_are_left_at_first(students: Block, outline: Outline, student: Student) {
+  require students.follows(outline, student), students.term == 0
+  claim every course, failures in student.failures {
+    students.failures_left(course, student.lane) == failures
+  }
+
+  unfold students.follows(outline, student)
+}
