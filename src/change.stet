@@ -1,5 +1,6 @@
 // The changes that a department could make to a degree.
 import ./degree { Course, Degree, PassRate, Season }
+import ./luck { Exam }
 import ./shortcuts
 import ./words { Mistake, Names }
 
@@ -13,15 +14,35 @@ pub type Change =
   | demand(need: Size, course: Size)
   | pass(rate: PassRate, course: Size)
 
+// Rule 5: only a new pass rate alters a course's exam, and even that leaves its draws alone.
+pub spec fn exam_after(changes: [Change], course: Size, usual: Exam) -> Exam {
+  claim result.code_hash == usual.code_hash
+
+  last = changes.last() else return usual
+  before = exam_after(changes[..changes.size - 1], course, usual)
+  if last is :pass(rate, own) and own == course { before.with_rate(rate) } else { before }
+}
+
 // Fails if nobody could finish the changed degree.
 pub fn apply(changes: [Change], degree: Degree) -> Degree {
   claim if succeeds { shortcuts.are_versions(degree, result) }
+  claim if succeeds {
+    every at, course in result.courses {
+      Exam.of(course) == exam_after(changes, at, Exam.of(degree.courses[at]))
+    }
+  }
+
   claim if succeeds and changes is [:waive(need, course)] {
     shortcuts.only_waives(degree, result, need, course)
   }
 
   var seasons = copy degree.seasons, courses = copy degree.courses
   for done, change in changes {
+    invariant courses.size == degree.courses.size
+    invariant every at, course in courses {
+      Exam.of(course) == exam_after(changes[..done], at, Exam.of(degree.courses[at]))
+    }
+
     invariant done > 0 or (seasons == degree.seasons and courses == degree.courses)
     invariant if done == 1 and changes[0] is :waive(need, course) {
       seasons == degree.seasons and shortcuts.lack_one_need(degree.courses, courses, need, course)
@@ -36,6 +57,12 @@ pub fn apply(changes: [Change], degree: Degree) -> Degree {
 
 fn Change.make(self, edit seasons: [Season], edit courses: [Course]) {
   claim every at, course in courses { course.credits == (old courses)[at].credits }
+  claim every at, course in courses {
+    course.code == (old courses)[at].code
+      and course.pass_rate
+        == if self is :pass(rate, own) and own == at { rate } else { (old courses)[at].pass_rate }
+  }
+
   claim if self is :waive(need, course) {
     seasons == old seasons and shortcuts.lack_one_need(old courses, courses, need, course)
   }

@@ -30,6 +30,11 @@ pub fn Exam.with_rate(self, rate: PassRate) -> Exam {
   Exam { ..self, highest_pass: highest_pass(rate) }
 }
 
+// Whether it has the same draws, and passes all that the other does.
+pub fn Exam.is_as_easy_as(self, other: Exam) -> Bool {
+  @code_hash == other.code_hash and @highest_pass >= other.highest_pass
+}
+
 fn highest_pass(rate: PassRate) -> u32 {
   // A draw passes just when, as a fraction of all draws, it's below the pass rate.
   claim every drawn: u32 {
@@ -78,7 +83,7 @@ spec fn Exam.failures_within(self, course: u64, student: u32, attempts: u8) -> I
 
 // Rule 5: both exams have the same draws, so raising a pass rate never costs a student an attempt.
 pub proof fn an_easier_exam_is_failed_no_more(usual: Exam, easier: Exam, seed: u64, student: u32) {
-  require easier.code_hash == usual.code_hash, easier.highest_pass >= usual.highest_pass
+  require easier.is_as_easy_as(usual)
   claim easier.failures_of(seed, student) <= usual.failures_of(seed, student)
 
   course = course_key(seed, usual.code_hash)

@@ -1,10 +1,13 @@
 // Works out which simulations it takes to measure some proposals, so that they can share the work.
-import parallel
-import ./change { Change }
+part proofs/study
+
+import ./change { Change, exam_after }
 import ./degree { Degree }
-import ./luck { Exam }
+import ./luck { Exam, exams_of, luck_of }
 import ./outline { Outline }
-import ./plan { NeedRow, Plan }
+import ./plan { NeedRow, Plan, need_row }
+import ./rules { graduation_term, is_held_back }
+import ./shortcuts { is_lone_waiver, only_waives, start_alike }
 
 // The students whom a trial's change can reach. Only they are sent through it.
 pub type Group =
@@ -12,50 +15,117 @@ pub type Group =
   | failed(course: Size)                    // For an easier exam.
   | held_back(course: Size, need: NeedRow)  // For a waived prerequisite.
 
-// One version of the degree. Its group and its plan are positions in the study's.
-pub data Trial { group: Size, plan: Size, new_exams: List<NewExam> = [] }
+// One version of the degree. Its group, plan and stand-in are positions in the study's.
+pub data Trial {
+  group: Size,
+  plan: Size,
+  new_exams: List<NewExam> = [],
+  stand_in: Size? = none,  // A trial that goes just as this one would for those outside its group.
+}
+
 pub data NewExam { course: Size, exam: Exam }
 
 pub data Run {
-  trial: Size,
-
   // The trial goes just as the usual degree does for this many terms, so it can start from there.
   shared_terms: Size,
 
-  // The trials that go just as this one does for the students outside their own groups.
   stands_in_for: List<Size> = [],
 }
 
-pub data Study {
-  exams: List<Exam>,  // The usual ones, for each course.
-  plans: List<Plan>,  // The first is the usual one.
-  groups: List<Group>,
+pub type Study {
+  pub readonly exams: List<Exam>,  // The usual ones, for each course.
+  pub readonly plans: List<Plan>,  // The first is the usual one.
+  pub readonly groups: List<Group>,
 
   // The usual plan, but looking at courses as early as a waiver lets anyone take them. It's for
   // finding who's held back, if any group asks that.
-  watch_plan: Plan?,
+  pub readonly watch_plan: Plan?,
 
-  trials: List<Trial>,
-  runs: List<Run>,      // One for each trial, with the fewest shared terms first.
-  answers: List<Size>,  // The trial for each proposal.
+  pub readonly trials: List<Trial>,
+  pub readonly runs: List<Run>,      // One for each trial.
+  pub readonly order: List<Size>,    // The trials, with the fewest shared terms first.
+  pub readonly answers: List<Size>,  // The trial for each proposal.
+}
+  claim are_plans(@plans, @watch_plan, @exams.size)
+  claim every trial in @trials { trial.fits(@plans.size, @groups.size, @exams.size) }
+  claim @runs.size == @trials.size, every answer in @answers { answer < @trials.size }
+  claim every at, trial in @trials { trial.can_start_at(@runs[at].shared_terms, @plans) }
+  claim every trial in @trials {
+    trial.is_covered(@trials, @groups, @plans, @watch_plan, @exams)
+  }
+  claim list_their_trials(@runs, @trials, @trials.size), is_run_order(@order, @runs)
+
+pub spec fn Study.usual(self) -> Outline { @plans[0].source.outline }
+
+// The trial is of the degree with these changes.
+pub spec fn Study.has_exams(self, trial: Size, changes: [Change]) -> Bool {
+  trial < @trials.size
+    and are_exams_after(with_new(@exams, @trials[trial].new_exams), changes, @exams)
+}
+
+pub spec fn Study.outline_of(self, trial: Size) -> Outline {
+  require trial < @trials.size
+
+  @plans[@trials[trial].plan].source.outline
+}
+
+// The changes that aren't to an exam.
+pub fn layout_of(changes: [Change]) -> List<Change> {
+  changes.filter(each_one => each_one is not :pass(_, _))
+}
+
+pub fn outline_after(changes: [Change], degree: Degree) -> Outline {
+  claim shortcuts.are_versions(degree, result.degree)
+  claim if changes is [:waive(need, course)] { only_waives(degree, result.degree, need, course) }
+  claim if changes.is_empty() {
+    result == Outline.of(degree)
+  } else {
+    result.degree == change.apply(changes, degree)
+  }
+
+  if changes.is_empty() { return Outline.of(degree) }
+  Outline.of(change.apply(changes, degree) catch _ {
+    panic("a proposal leaves the degree possible")
+  })
 }
 
 // No proposal may make the degree impossible to finish.
 pub fn Study.of(degree: Degree, proposals: [List<Change>]) -> Study {
-  var layouts = Map<List<Change>, Size>()
-  layouts.put([], 0)
-  var plan_of_proposal = List<Size>()
-  for changes in proposals {
-    layout = changes.filter(each_one => each_one is not :pass(_, _))
-    plan_of_proposal.push(position(edit layouts, layout))
+  claim result.usual() == Outline.of(degree), result.exams == exams_of(degree)
+  claim result.answers.size == proposals.size
+  claim every at, changes in proposals { result.has_exams(result.answers[at], changes) }
+  claim every at, changes in proposals {
+    result.outline_of(result.answers[at]) == outline_after(layout_of(changes), degree)
+  }
+
+  var layouts = Numbering<List<Change>> {}, plan_of_proposal = List<Size>()
+  _ = layouts.position([])
+  for at, changes in proposals {
+    invariant plan_of_proposal.size == at, layouts.keys.size > 0, layouts.keys[0].is_empty()
+    invariant every done, plan in plan_of_proposal {
+      plan < layouts.keys.size and layouts.keys[plan] == layout_of(proposals[done])
+    }
+
+    plan_of_proposal.push(layouts.position(layout_of(changes)))
   }
 
   usual = Outline.of(degree)
-  versions = parallel.map(layouts.keys(), changes => Version.of(changes, usual))
-  exams = degree.courses.map(course => Exam.of(course))
-  var draft = Draft { usual, exams, versions }, answers = List<Size>()
+  versions = versions_of(layouts.keys, usual)
+  watch_plan = watch_plan_for(versions, usual)
+  var draft = Draft { usual, exams: exams_of(degree), versions, watch_plan }, answers = List<Size>()
   for at, changes in proposals {
-    answers.push(draft.trial_for(plan_of_proposal[at], new_exams(changes, degree)))
+    invariant answers.size == at
+    invariant every done, answer in answers {
+      answer < draft.trials.keys.size
+        and draft.trials.keys[answer].plan == plan_of_proposal[done]
+        and are_exams_after(
+          with_new(draft.exams, draft.trials.keys[answer].new_exams),
+          proposals[done],
+          draft.exams,
+        )
+    }
+
+    answers.push(draft.trial_for(plan_of_proposal[at], new_exams(changes, draft.exams)))
   }
 
   draft.finish(answers)
@@ -65,102 +135,170 @@ type Draft {
   usual: Outline,
   exams: List<Exam>,
   versions: List<Version>,
-  groups: Map<Group, Size> = Map(),
-  trials: Map<Trial, Size> = Map(),
-  runs: List<Run> = [],
+  watch_plan: Plan?,
+  groups: Numbering<Group> = Numbering {},
+  trials: Numbering<Trial> = Numbering {},
 }
+  claim are_plans(plans_of(@versions), @watch_plan, @exams.size), are_versions_of(@versions, @usual)
+  claim every version in @versions { version.is_watched_by(@watch_plan) }
+  claim every trial in @trials.keys { trial.fits(@versions.size, @groups.keys.size, @exams.size) }
+  claim every trial in @trials.keys {
+    trial.is_covered(@trials.keys, @groups.keys, plans_of(@versions), @watch_plan, @exams)
+  }
 
 fn Draft.trial_for(edit self, plan: Size, take new_exams: List<NewExam>) -> Size {
-  everyone = position(edit @groups, Group.everyone)
-  (group, plan_for_rest) =
-    @narrower_group(plan, new_exams) else return @add(Trial { group: everyone, plan, new_exams })
+  proved require plan < @versions.size, every new in new_exams { new.course < @exams.size }
+  claim extends(@trials.keys, old @trials.keys), result < @trials.keys.size
+  claim @trials.keys[result].plan == plan, @trials.keys[result].new_exams == new_exams
 
-  stand_in = @add(Trial { group: everyone, plan: plan_for_rest })
-  trial = @add(Trial { group: position(edit @groups, group), plan, new_exams })
-  @runs[stand_in].stands_in_for.push_unique(trial)
-  trial
+  narrower = @narrower_group(plan, new_exams)
+  everyone = @groups.position(:everyone)
+  (group, plan_for_rest) =
+    narrower else return @trials.position(Trial { group: everyone, plan, new_exams })
+
+  stand_in = @trials.position(Trial { group: everyone, plan: plan_for_rest })
+  @trials.position(Trial { group: @groups.position(group), plan, new_exams, stand_in })
 }
 
 // A group, and a plan that goes the same way with the usual exams for everyone outside it.
 fn Draft.narrower_group(self, plan: Size, new_exams: [NewExam]) -> (Group, Size)? {
+  proved require plan < @versions.size
+  claim if result is some((group, plan_for_rest)) {
+    plan_for_rest < @versions.size
+      and group.is_enough(plan, new_exams, plan_for_rest, plans_of(@versions), @watch_plan, @exams)
+  }
+
   match new_exams {
-    [new] if new.exam.highest_pass >= @exams[new.course].highest_pass => (:failed(new.course), plan)
-    [] if @versions[plan].waiver is some(waiver) => (:held_back(waiver.course, waiver.need), 0)
+    [new] if new.exam.is_as_easy_as(@exams[new.course]) => (:failed(new.course), plan)
+    [] if @versions[plan].waiver is some(waiver) =>
+      (:held_back(waiver.course, need_row(waiver.position)), 0)
     else => none
   }
 }
 
-fn Draft.add(edit self, trial: Trial) -> Size {
-  at = position(edit @trials, trial)
-  if at < @runs.size { return at }
+fn Draft.shared_terms(self, trial: Trial) -> Size {
+  claim trial.can_start_at(result, plans_of(@versions))
 
-  var shared_terms = @versions[trial.plan].shared_terms
-  for new in trial.new_exams {
-    shared_terms = min(shared_terms, @usual.first_terms[new.course])
+  version = @versions[trial.plan]
+  var shared = version.shared_terms
+  for at, new in trial.new_exams {
+    invariant shared <= version.shared_terms
+    invariant every done in 0..at {
+      trial.new_exams[done].course < @usual.first_terms.size
+        and shared <= @usual.first_terms[trial.new_exams[done].course]
+    }
+
+    shared = min(shared, @usual.first_terms[new.course])
   }
 
-  @runs.push(Run { trial: at, shared_terms })
-  at
+  proof shortcuts.fewer_terms_start_alike(
+    @usual, version.plan.source.outline, version.shared_terms, shared,
+  )
+  shared
 }
 
-fn Draft.watch_plan(self) -> Plan? {
-  waivers = @versions.filter_map(version => version.waiver)
-  if waivers.is_empty() { return none }
-
-  var first_terms = copy @usual.first_terms
-  for waiver in waivers {
-    first_terms[waiver.course] = min(first_terms[waiver.course], waiver.first_term)
+fn Draft.runs(self) -> List<Run> {
+  spec trials = @trials.keys
+  claim result.size == trials.size, list_their_trials(result, trials, trials.size)
+  claim every at, trial in trials {
+    trial.can_start_at(result[at].shared_terms, plans_of(@versions))
   }
 
-  @versions[0].plan.looking_from(first_terms)
+  var runs = @trials.keys.map(trial => Run { shared_terms: @shared_terms(trial) })
+  for at, trial in @trials.keys {
+    invariant runs.size == trials.size, list_their_trials(runs, trials, at)
+    invariant every other, own in trials {
+      own.can_start_at(runs[other].shared_terms, plans_of(@versions))
+    }
+
+    if trial.stand_in is some(stand_in) { runs[stand_in].stands_in_for.push(at) }
+  }
+
+  runs
+}
+
+fn run_order(runs: [Run]) -> List<Size> {
+  claim is_run_order(result, runs)
+
+  var order = List<Size>()
+  for at in 0..runs.size {
+    invariant every trial: Size { order.count_of(trial) == Int(trial < at) }
+
+    order.push(at)
+  }
+
+  prove every trial in order { trial < runs.size }
+  order.sort_by(trial => runs[trial].shared_terms)
+  order
 }
 
 fn Draft.finish(take self, take answers: List<Size>) -> Study {
-  watch_plan = @watch_plan()
-  Draft { exams, versions, groups, trials, runs, .. } = take self
-  var plans = List<Plan>()
-  for version in take versions { plans.push(version.plan) }
-  Study {
-    exams,
-    plans,
-    groups: groups.keys(),
-    watch_plan,
-    trials: trials.keys(),
-    runs: runs.sorted_by(run => run.shared_terms),
-    answers,
-  }
+  proved require every answer in answers { answer < @trials.keys.size }
+  claim result.exams == @exams, result.plans == plans_of(@versions)
+  claim result.trials == @trials.keys, result.answers == answers
+
+  runs = @runs()
+  order = run_order(runs)
+  Draft { exams, versions, watch_plan, groups, trials, .. } = take self
+  plans = into_plans(versions)
+  Study { exams, plans, groups: groups.keys, watch_plan, trials: trials.keys, runs, order, answers }
 }
 
-// Numbers the keys in the order that they're first seen.
-fn position<K: Key + Copy + Owned>(edit seen: Map<K, Size>, key: K) -> Size {
-  next = seen.size
-  seen.get_or_insert(key, next)
+fn into_plans(take versions: List<Version>) -> List<Plan> {
+  claim result == plans_of(versions)
+
+  var plans = List<Plan>()
+  for version in take versions { plans.push(version.plan) }
+  plans
+}
+
+// Numbers its keys in the order that they're first seen.
+type Numbering<K: Key + Copy + Owned> { keys: List<K> = [], positions: Map<K, Size> = Map() }
+  claim every key, at in @positions { at < @keys.size and @keys[at] == key }
+
+fn Numbering.position(edit self, key: K) -> Size {
+  claim extends(@keys, old @keys), result < @keys.size, @keys[result] == key
+  claim @keys.size == max((old @keys).size, result + 1), result <= (old @keys).size
+
+  if @positions.get(key) is some(at) { return at }
+  @positions.put(key, @keys.size)
+  @keys.push(key)
+  @keys.size - 1
 }
 
 // A course's last pass rate is the one that counts.
-fn new_exams(changes: [Change], degree: Degree) -> List<NewExam> {
-  var exams = List<NewExam>()
-  for each_one in changes {
-    :pass(pass_rate, course) = each_one else continue
-    usual = degree.courses[course]
-    exams.retain(earlier => earlier.course != course)
-    if pass_rate != usual.pass_rate {
-      exams.push(NewExam { course, exam: Exam.of(usual).with_rate(pass_rate) })
-    }
+fn new_exams(changes: [Change], usual: [Exam]) -> List<NewExam> {
+  claim every new in result { new.course < usual.size }
+  claim are_exams_after(with_new(usual, result), changes, usual)
+
+  var exams = copy usual
+  for at, each_one in changes {
+    invariant are_exams_after(exams, changes[..at], usual)
+
+    if each_one is :pass(rate, course) { exams[course] = exams[course].with_rate(rate) }
   }
 
-  exams
+  var found = List<NewExam>()
+  for course, exam in exams {
+    invariant every new in found { new.course < course }
+    invariant every at, own in with_new(usual, found) {
+      own == if at < course { exams[at] } else { usual[at] }
+    }
+
+    if exam != usual[course] { found.push(NewExam { course, exam }) }
+  }
+
+  prove with_new(usual, found) == exams
+  found
 }
 
 // What some changes make of the degree, apart from its exams.
 type Version { plan: Plan, shared_terms: Size, waiver: Waiver? }
 
 fn Version.of(changes: [Change], usual: Outline) -> Version {
-  degree = change.apply(changes, usual.degree) catch _ {
-    panic("a proposal leaves the degree possible")
-  }
+  claim result.plan.source.outline == outline_after(changes, usual.degree), result.is_of(usual)
 
-  changed = Outline.of(degree)
+  changed = outline_after(changes, usual.degree)
   Version {
     plan: Plan.of(changed),
     shared_terms: usual.terms_shared_with(changed),
@@ -168,14 +306,74 @@ fn Version.of(changes: [Change], usual: Outline) -> Version {
   }
 }
 
+fn versions_of(layouts: [List<Change>], usual: Outline) -> List<Version> {
+  claim result.size == layouts.size, every version in result { version.is_of(usual) }
+  claim every at, version in result {
+    version.plan.source.outline == outline_after(layouts[at], usual.degree)
+  }
+
+  // With `parallel.map`, a proof wouldn't know that each call had returned.
+  var made = List<Version?>()
+  made.grow_to(layouts.size, none)
+  made.parallel_each((at, edit slot) => {
+    invariant every done in 0..at {
+      made[done] is some(version)
+        and version.is_of(usual)
+        and version.plan.source.outline == outline_after(layouts[done], usual.degree)
+    }
+
+    slot = Version.of(layouts[at], usual)
+  })
+
+  spec all = made
+  var versions = List<Version>()
+  for at, slot in take made {
+    invariant versions.size == at, every done, version in versions { all[done] == version }
+
+    versions.push(slot else panic("each version has been made"))
+  }
+
+  versions
+}
+
 // A lone waived prerequisite that leaves the courses' order as it was. Nothing changes for a
 // student until that prerequisite is all that keeps them from the course.
-data Waiver { course: Size, need: NeedRow, first_term: u8 }
+data Waiver { course: Size, position: Size, first_term: u8 }
 
 fn Waiver.of(changes: [Change], usual: Outline, changed: Outline) -> Waiver? {
+  proved require if changes is [:waive(need, course)] {
+    only_waives(usual.degree, changed.degree, need, course)
+  }
+
+  claim if result is some(waiver) { waiver.is_between(usual, changed) }
+
   [:waive(need, course)] = changes else return none
+  needs = usual.degree.courses[course].needs
   if changed.choices != usual.choices { return none }
 
-  at = try usual.degree.courses[course].needs.find(need)
-  Waiver { course, need: plan.need_row(at), first_term: changed.first_terms[course] }
+  position = try needs.find(need)
+  if needs[position + 1..].has(need) { return none }  // It would never be all that's lacking.
+  proof { unfold is_lone_waiver(usual, changed, course, position) }
+  Waiver { course, position, first_term: changed.first_terms[course] }
+}
+
+fn watch_plan_for(versions: [Version], usual: Outline) -> Plan? {
+  proved require are_versions_of(versions, usual)
+  claim if result is some(plan) { plan.source.outline == usual }
+  claim every version in versions { version.is_watched_by(result) }
+
+  if versions.all(version => version.waiver is none) { return none }
+
+  var first_terms = copy usual.first_terms
+  for at, version in versions {
+    invariant first_terms.size == usual.first_terms.size
+    invariant every done in 0..at {
+      if versions[done].waiver is some(own) { first_terms[own.course] <= own.first_term }
+    }
+
+    waiver = version.waiver else continue
+    first_terms[waiver.course] = min(first_terms[waiver.course], waiver.first_term)
+  }
+
+  versions[0].plan.looking_from(first_terms)
 }

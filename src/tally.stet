@@ -3,7 +3,7 @@ import ./block { Block, Horizon }
 import ./roster { Member, Roster, RosterSize }
 import ./row { Counts, Row, lanes }
 import ./saving { Saving }
-import ./study { Run, Study }
+import ./study { Study }
 
 // How many usually graduate in each term, and what each trial saves.
 pub data Tally { by_term: List<Int> = [], savings: List<Saving> = [] }
@@ -70,13 +70,13 @@ simd fn Batch.try_all(edit self, members: [Member], study: Study) {
 
   // Moving students to another block costs about as much as a trial does.
   stays = in_groups.map(students => 2 * students.count() > members.size)
-  for run in study.runs {
-    group = study.trials[run.trial].group
+  for at in study.order {
+    group = study.trials[at].group
     if not stays[group] { continue }
 
-    after = @try_one(run, members, before, study)
-    @savings[run.trial].add(Saving.of(in_groups[group], before, after, @horizon))
-    for trial in run.stands_in_for {
+    after = @try_one(at, members, before, study)
+    @savings[at].add(Saving.of(in_groups[group], before, after, @horizon))
+    for trial in study.runs[at].stands_in_for {
       rest = present.without(in_groups[study.trials[trial].group])
       @savings[trial].add(Saving.of(rest, before, after, @horizon))
     }
@@ -113,19 +113,22 @@ fn Batch.try_waiting(edit self, group: Size, study: Study) {
   if members.is_empty() { return }
 
   before = @roster.enroll(members, edit @usual)
-  for run in study.runs {
-    if study.trials[run.trial].group != group { continue }
-    after = @try_one(run, members, before, study)
-    @savings[run.trial].add(Saving.of(Row.first(members.size), before, after, @horizon))
+  for at in study.order {
+    if study.trials[at].group != group { continue }
+    after = @try_one(at, members, before, study)
+    @savings[at].add(Saving.of(Row.first(members.size), before, after, @horizon))
   }
 }
 
 // Returns the graduation terms. A block's runs have to be tried in the study's order.
-fn Batch.try_one(edit self, run: Run, members: [Member], before: Counts, study: Study) -> Counts {
-  if run.shared_terms >= @horizon { return before }
+fn Batch.try_one(edit self, at: Size, members: [Member], before: Counts, study: Study) -> Counts {
+  if study.runs[at].shared_terms >= @horizon { return before }
 
-  trial = study.trials[run.trial]
-  if @usual.term < run.shared_terms { _ = @usual.run_until(run.shared_terms, study.plans[0]) }
+  trial = study.trials[at]
+  if @usual.term < study.runs[at].shared_terms {
+    _ = @usual.run_until(study.runs[at].shared_terms, study.plans[0])
+  }
+
   @changed.copy_from(@usual)
   for new in trial.new_exams {
     @changed.replace_failures(new.course, new.exam.failures(@seed, @roster.students(members)))
