@@ -238,6 +238,7 @@ pub simd fn Block.replace_failures(edit self, course: Size, failures: Counts) {
 
 // Those who are going to fail a course that nobody has taken yet.
 pub inline fn Block.will_fail(self, course: Size) -> Row {
+  require course < @course_count
   claim every lane in 0..lanes { result.holds(lane) == (@failures_left(course, lane) > 0) } by {
     finding_eights(@long_waits, course, lane)
   }

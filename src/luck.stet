@@ -59,13 +59,12 @@ pub spec fn Exam.failures_of(self, seed: u64, student: u32) -> u8 {
 pub spec fn luck_of(exams: [Exam], seed: u64, student: Int) -> [u8] {
   opaque
 
-  require 0 <= student
   claim result.size == exams.size
   claim every course, failures in result {
-    failures == exams[course].failures_of(seed, u32(student % 0x1_0000_0000))
+    failures == exams[course].failures_of(seed, u32(max(student, 0) % 0x1_0000_0000))
   }
 
-  exams.map(exam => exam.failures_of(seed, u32(student % 0x1_0000_0000)))
+  exams.map(exam => exam.failures_of(seed, u32(max(student, 0) % 0x1_0000_0000)))
 }
 
 spec fn Exam.is_failed(self, course: u64, student: u32, attempt: u8) -> Bool {

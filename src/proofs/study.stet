@@ -152,7 +152,7 @@ pub spec fn Study.can_leave_out(self, group: Group, failures: [u8], horizon: Int
 pub spec fn Study.term_in(self, trial: Size, seed: u64, student: Int, horizon: Size) -> Int {
   opaque
 
-  require trial < @trials.size, student >= 0
+  require trial < @trials.size
 
   graduation_term(
     @outline_of(trial),
@@ -169,7 +169,7 @@ pub proof fn a_stand_in_gives_the_same_term(
   student: Int,
   horizon: Size,
 ) {
-  require at < study.trials.size, student >= 0
+  require at < study.trials.size
 
   spec trial = study.trials[at]
   spec group = study.groups[trial.group]
@@ -205,7 +205,7 @@ pub proof fn a_stand_in_gives_the_same_term(
       study.exams[course],
       trial.new_exams[0].exam,
       seed,
-      u32(student % 0x1_0000_0000),
+      u32(max(student, 0) % 0x1_0000_0000),
     )
     prove with_new(study.exams, trial.new_exams)
       == study.exams.with_item_at(course, trial.new_exams[0].exam)
