@@ -1,15 +1,16 @@
 // Sends a whole cohort of students through a degree, a block at a time and on all cores.
-import parallel
+part proofs/cohort
+
 import ./block { Attempt, Block, Horizon, Student, are_loads }
-import ./change { Change }
+import ./change { Change, exam_after }
 import ./degree { Degree }
-import ./luck { Students, exams_of, luck_of }
+import ./luck { Exam, Students, exams_of, luck_of }
 import ./outline { Outline }
 import ./plan { Plan }
 import ./row { Row, lanes }
 import ./rules { graduation_term }
-import ./saving { Saving }
-import ./study { Study }
+import ./saving { Measure, Saving }
+import ./study { Study, layout_of, outline_after, with_new }
 import ./tally { Tally }
 
 // Students are numbered from 0, in 32 bits. This leaves room to fill the last block.
@@ -38,11 +39,16 @@ fn Cohort.block_count(self) -> Int { @size.ceil_div(lanes) }
 
 // Rounding up gives four or eight cores equal shares, even of a small cohort.
 fn Cohort.batch_count(self) -> Int {
+  claim result >= 1
+
   min(@block_count().ceil_div(@blocks_per_batch).round_up(8), @block_count())
 }
 
 // The number of the batch's first student.
 fn Cohort.batch_start(self, batch: Int) -> Int {
+  claim if batch == 0 { result == 0 }
+  claim if batch == @batch_count() { result == @size }
+
   min(@block_count() * batch / @batch_count() * lanes, @size)
 }
 
@@ -102,9 +108,69 @@ pub fn Graduations.percentile(self, percent: Int) -> Int {
 // When students graduate from the degree as it is, and what each proposal saves.
 pub data Survey { graduations: Graduations, savings: List<Saving> }
 
+// One version of a degree, as the plain simulation takes it.
+pub spec data Setup { outline: Outline, exams: List<Exam> }
+
+pub spec fn Cohort.plain_term(self, student: Int, setup: Setup) -> Int {
+  graduation_term(setup.outline, luck_of(setup.exams, @seed, student), @horizon)
+}
+
+pub spec fn Cohort.are_plain_graduations(self, graduations: Graduations, usual: Setup) -> Bool {
+  opaque
+  graduations.by_term.size == @horizon + 2 and every term, count in graduations.by_term {
+    count == range_list(0, @size).count(student => @plain_term(student, usual) == term)
+  }
+}
+
+// Every student goes through both versions from the first term, once, on the same draws.
+pub spec fn Cohort.is_plain_saving(self, saving: Saving, usual: Setup, changed: Setup) -> Bool {
+  opaque
+  every measure: Measure {
+    saving.total(measure) == range_list(0, @size).sum(student => {
+      measure.share(@plain_term(student, usual), @plain_term(student, changed), @horizon)
+    })
+  }
+}
+
+pub spec fn exams_after(changes: [Change], usual: [Exam]) -> [Exam] {
+  opaque
+
+  claim study.are_exams_after(result, changes, usual)
+
+  range_list(0, usual.size).map(course => exam_after(changes, course, usual[course]))
+}
+
+// Takes the outline that the changes lead to.
+pub spec fn Setup.after(self, changes: [Change], outline: Outline) -> Setup {
+  Setup { outline, exams: exams_after(changes, @exams) }
+}
+
+// Rule 5: luck never passes for a saving.
+pub proof fn no_change_saves_nothing(cohort: Cohort, saving: Saving, setup: Setup) {
+  require cohort.is_plain_saving(saving, setup, setup)
+  claim saving.terms == 0 and saving.sooner == 0 and saving.later == 0
+  claim saving.students == cohort.size
+
+  unfold cohort.is_plain_saving(saving, setup, setup)
+  prove saving.total(:terms) == 0,
+    saving.total(:sooner) == 0,
+    saving.total(:later) == 0,
+    saving.total(:students) == cohort.size
+}
+
 // Every student goes through the degree with each proposal and without it, on the same draws. No
 // proposal may make the degree impossible to finish.
 pub fn Cohort.survey(self, degree: Degree, proposals: [List<Change>]) -> Survey {
+  spec usual = Setup { outline: Outline.of(degree), exams: exams_of(degree) }
+  claim @are_plain_graduations(result.graduations, usual), result.savings.size == proposals.size
+  claim every at, changes in proposals {
+    @is_plain_saving(
+      result.savings[at],
+      usual,
+      usual.after(changes, outline_after(layout_of(changes), degree)),
+    )
+  }
+
   @survey_in_studies(degree, proposals, proposals_per_study(degree))
 }
 
@@ -114,29 +180,166 @@ fn Cohort.survey_in_studies(
   proposals: [List<Change>],
   per_study: Size,
 ) -> Survey {
-  if proposals.size <= per_study { return @carry_out(Study.of(degree, proposals)) }
+  require per_study > 0
+  spec usual = Setup { outline: Outline.of(degree), exams: exams_of(degree) }
+  claim @are_plain_graduations(result.graduations, usual), result.savings.size == proposals.size
+  claim every at, changes in proposals {
+    @is_plain_saving(
+      result.savings[at],
+      usual,
+      usual.after(changes, outline_after(layout_of(changes), degree)),
+    )
+  }
 
-  surveys = parallel.map(
-    proposals.chunks(per_study).list(),
-    some_of => @carry_out(Study.of(degree, some_of)),
-  )
-  Survey { graduations: surveys[0].graduations, savings: surveys.flat_map(one => one.savings) }
+  if proposals.size <= per_study { return @survey_in_one_study(degree, proposals) }
+
+  var surveys = List.filled(proposals.size.ceil_div(per_study), Survey {
+    graduations: Graduations { by_term: [] },
+    savings: [],
+  })
+
+  surveys.parallel_each((at, edit own) => {
+    invariant at == 0 or @are_plain_graduations(surveys[0].graduations, usual)
+    invariant every done in 0..at {
+      surveys[done].savings.size == min(per_study, proposals.size - done * per_study)
+    }
+
+    invariant every done in 0..at {
+      every index, saving in surveys[done].savings {
+        changes = proposals[done * per_study + index]
+        @is_plain_saving(
+          saving,
+          usual,
+          usual.after(changes, outline_after(layout_of(changes), degree)),
+        )
+      }
+    }
+
+    own = @survey_in_one_study(degree, proposals[at * per_study..].first_items(per_study))
+  })
+
+  var savings = List<Saving>()
+  for done, own in surveys {
+    invariant savings.size == min(done * per_study, proposals.size)
+    invariant every at, saving in savings {
+      changes = proposals[at]
+      @is_plain_saving(
+        saving,
+        usual,
+        usual.after(changes, outline_after(layout_of(changes), degree)),
+      )
+    }
+
+    savings.extend(own.savings)
+  }
+
+  Survey { graduations: surveys[0].graduations, savings }
 }
 
-fn Cohort.carry_out(self, study: Study) -> Survey {
-  total = parallel.fold(
-    @batch_count(),
-    min(parts, @batch_count()),
-    Tally {},
-    (edit so_far, batch) => {
-      (start, end) = (@batch_start(batch), @batch_start(batch + 1))
-      so_far.add(Tally.of(study, u32(start), end - start, @seed, @horizon))
-    },
-    (edit so_far, take part) => so_far.add(part),
-  )
+fn Cohort.survey_in_one_study(self, degree: Degree, proposals: [List<Change>]) -> Survey {
+  spec usual = Setup { outline: Outline.of(degree), exams: exams_of(degree) }
+  claim @are_plain_graduations(result.graduations, usual), result.savings.size == proposals.size
+  claim every at, changes in proposals {
+    @is_plain_saving(
+      result.savings[at],
+      usual,
+      usual.after(changes, outline_after(layout_of(changes), degree)),
+    )
+  }
+
+  trials = Study.of(degree, proposals)
+  total = @carry_out(trials)
+  proof a_tally_has_the_graduations(self, total, trials)
+  prove every at, changes in proposals {
+    @is_plain_saving(
+      total.savings[trials.answers[at]],
+      usual,
+      usual.after(changes, outline_after(layout_of(changes), degree)),
+    )
+  } by {
+    a_tally_has_the_saving(self, total, trials, trials.answers[at], changes)
+  }
 
   Survey {
     graduations: Graduations { by_term: total.by_term },
-    savings: study.answers.map(trial => total.savings[trial]),
+    savings: trials.answers.map(trial => total.savings[trial]),
   }
+}
+
+// The first batch of one of `count` parts.
+fn Cohort.part_start(self, part: Int, count: Int) -> Int { @batch_count() * part / count }
+
+fn Cohort.carry_out(self, study: Study) -> Tally {
+  claim result.is_of(study, @seed, @horizon, 0, @size)
+
+  count = min(parts, @batch_count())
+  var tallies = List.filled(count, Tally {})
+  tallies.parallel_each((part, edit own) => {
+    invariant every done in 0..part {
+      tallies[done].is_of(
+        study,
+        @seed,
+        @horizon,
+        @batch_start(@part_start(done, count)),
+        @batch_start(@part_start(done + 1, count)),
+      )
+    }
+
+    own = @tally_batches(@part_start(part, count), @part_start(part + 1, count), study)
+  })
+
+  var total = copy tallies[0]
+  for part in 1..count {
+    invariant total.is_of(study, @seed, @horizon, 0, @batch_start(@part_start(part, count)))
+
+    spec so_far = total
+    total.add(tallies[part])
+    proof tally.neighbors_add_up(
+      total,
+      so_far,
+      tallies[part],
+      study,
+      @seed,
+      @horizon,
+      0,
+      @batch_start(@part_start(part, count)),
+      @batch_start(@part_start(part + 1, count)),
+    )
+  }
+
+  total
+}
+
+fn Cohort.tally_batches(self, first: Int, end: Int, study: Study) -> Tally {
+  require first < end
+  claim result.is_of(study, @seed, @horizon, @batch_start(first), @batch_start(end))
+
+  var total = @tally_batch(first, study)
+  for batch in first + 1..end {
+    invariant total.is_of(study, @seed, @horizon, @batch_start(first), @batch_start(batch))
+
+    spec so_far = total
+    more = @tally_batch(batch, study)
+    total.add(more)
+    proof tally.neighbors_add_up(
+      total,
+      so_far,
+      more,
+      study,
+      @seed,
+      @horizon,
+      @batch_start(first),
+      @batch_start(batch),
+      @batch_start(batch + 1),
+    )
+  }
+
+  total
+}
+
+fn Cohort.tally_batch(self, batch: Int, study: Study) -> Tally {
+  claim result.is_of(study, @seed, @horizon, @batch_start(batch), @batch_start(batch + 1))
+
+  (start, end) = (@batch_start(batch), @batch_start(batch + 1))
+  Tally.of(study, u32(start), end - start, @seed, @horizon)
 }

@@ -68,15 +68,23 @@ pub spec fn share(
   )
 }
 
-// An empty tally holds no memory, and takes its sizes from the first that's added.
-pub fn Tally.add(edit self, take more: Tally) {
-  if @by_term.is_empty() {
-    self = more
-    return
-  }
+pub fn Tally.add(edit self, more: Tally) {
+  require more.by_term.size == @by_term.size, more.savings.size == @savings.size
+  claim @is_sum_of(old self, more)
 
   for term, count in more.by_term { @by_term[term] += count }
-  for trial, saving in more.savings { @savings[trial].add(saving) }
+  for trial, saving in more.savings {
+    invariant @savings.size == more.savings.size
+    invariant every at, own in @savings {
+      every measure: Measure {
+        own.total(measure)
+          == (old @savings)[at].total(measure)
+            + if at < trial { more.savings[at].total(measure) } else { 0 }
+      }
+    }
+
+    @savings[trial].add(saving)
+  }
 }
 
 // Which students a batch has, and how they're simulated.

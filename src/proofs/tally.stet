@@ -462,3 +462,40 @@ proof fn a_new_exam_is_sat(
     )
   }
 }
+
+pub spec fn Tally.is_sum_of(self, one: Tally, other: Tally) -> Bool {
+  @by_term.size == one.by_term.size
+    and @by_term.size == other.by_term.size
+    and @savings.size == one.savings.size
+    and @savings.size == other.savings.size
+    and (every term, count in @by_term { count == one.by_term[term] + other.by_term[term] })
+    and every trial, saving in @savings {
+      every measure: Measure {
+        saving.total(measure)
+          == one.savings[trial].total(measure) + other.savings[trial].total(measure)
+      }
+    }
+}
+
+pub proof fn neighbors_add_up(
+  sum: Tally,
+  one: Tally,
+  other: Tally,
+  study: Study,
+  seed: u64,
+  horizon: Horizon,
+  first: Int,
+  middle: Int,
+  end: Int,
+) {
+  require sum.is_sum_of(one, other),
+    one.is_of(study, seed, horizon, first, middle),
+    other.is_of(study, seed, horizon, middle, end)
+  claim sum.is_of(study, seed, horizon, first, end)
+
+  prove range_list(first, end) == range_list(first, middle) + range_list(middle, end)
+
+  unfold one.is_of(study, seed, horizon, first, middle)
+  unfold other.is_of(study, seed, horizon, middle, end)
+  unfold sum.is_of(study, seed, horizon, first, end)
+}
