@@ -14,6 +14,9 @@ grep -q '^offer Systems in fall  *spring only  *0\.5' out
 # The cores share the work differently in each run, which mustn't show.
 "$PROGRAM" "$sample" -n "$students" | diff out -
 
+# This report came from the version before tuning, which had no batches and no shortcuts.
+"$PROGRAM" "$sample" -n 1000000 --top 3 | diff "$(dirname "$0")/million.out" -
+
 # Five chains of courses. Nobody fails, and only the first chain waits for springs, so the best
 # change cuts that one in the middle.
 awk -v count=$((5 * chain_length)) 'BEGIN {
