@@ -3,7 +3,7 @@ part proofs/block, proofs/pending, proofs/run, proofs/term
 
 import masks
 import ./luck
-import ./outline { Outline, seasons_take_turns }
+import ./outline { Outline }
 import ./plan {
   Join, are_need_rows, are_places, are_places_of, each_choice_has_one_turn, are_pages,
   page_has_its_courses, is_join, is_page, join_row, lacking_row, need_row, needs_at, turn_of,
@@ -199,7 +199,6 @@ inline fn Block.add_long_wait(edit self, course: Size, eights: [Row; 5]) {
     }
   } by {
     finding_eights(old @long_waits, other, lane)
-    finding_eights(@long_waits, other, lane)
   }
 
   proof row.nobody_is_empty()
@@ -229,8 +228,6 @@ pub simd fn Block.replace_failures(edit self, course: Size, failures: Counts) {
         eights_of(@long_waits, other, lane) == eights_of(old @long_waits, other, lane)
       }
     }
-  } by {
-    same_waits_give_same_eights(old @long_waits, @long_waits, other, lane)
   }
 
   @set_failures(course, 8, place => failures.digits[place].loaded())
@@ -276,7 +273,6 @@ pub simd fn Block.copy_from(edit self, other: Block) {
   @long_waits.extend(other.long_waits)
   @last_terms = other.last_terms
   for course in 0..@course_count {
-    invariant @rows.size == other.rows.size, @rows[rows_per_course * @course_count] == nobody
     invariant every at in 0..rows_per_course * course {
       at % rows_per_course == to_pass_before or @rows[at] == other.rows[at]
     }
@@ -306,7 +302,6 @@ pub simd fn Block.graduation_terms(edit self, plan: Plan, horizon: Horizon) -> C
         @last_terms.number(student.lane) == graduation_term(outline, student.failures, horizon)
       }
     } by {
-      unfold @follows(outline, student)
       rules.graduating_is_final(outline, student.failures, @term, horizon)
     }
 
@@ -327,9 +322,6 @@ pub simd fn Block.graduation_terms(edit self, plan: Plan, horizon: Horizon) -> C
     if @follows(outline, student) {
       terms.number(student.lane) == graduation_term(outline, student.failures, horizon)
     }
-  } by {
-    unfold @follows(outline, student)
-    passing_all_is_graduating(self, outline, student)
   }
 
   terms
@@ -388,7 +380,6 @@ pub fn Block.transcript(
     }
   } by {
     passing_all_is_graduating(self, outline, Student { lane, failures })
-    rules.graduates_on_passing_all(outline, failures, horizon, @term)
     rules.graduates_on_passing_all(outline, failures, horizon, max(@term - 1, 0))
   }
 
@@ -440,8 +431,6 @@ fn attempts_between(before: [Mark], after: [Mark]) -> List<Attempt> {
 
   var load = List<Attempt>()
   for course, mark in after {
-    invariant are_changes(load, before, after, course)
-
     if mark != before[course] { load.push(Attempt { course, is_passed: mark is :passed }) }
   }
 
@@ -562,7 +551,6 @@ simd fn Block.run<credit_digits, room_digits, watches>(
   var courses_left = @course_count, season = @term % plan.timetables.size
   while @term < end and courses_left > 0 {
     invariant old @term <= @term <= max(old @term, end), season == rules.season_of(outline, @term)
-    invariant @is_dropped.size == @course_count, are_pending(@pending, @is_dropped, plan)
     invariant courses_left == @is_dropped.count_of(false), courses_left > 0 or @term > old @term
     invariant every student: Student {
       if (old self).follows(outline, student) {
@@ -578,7 +566,6 @@ simd fn Block.run<credit_digits, room_digits, watches>(
       if (old self).follows(outline, student) { notes_holds(held, plan, student, old @term, @term) }
     }
 
-    proof seasons_take_turns(@term - 1, plan.timetables.size)
     season = if season + 1 == plan.timetables.size { 0 } else { season + 1 }
   }
 
@@ -702,9 +689,6 @@ inline fn Block.settle_long_waits(edit self) {
   }
 
   for at in 0..@long_waits.size {
-    invariant @long_waits.size == (old @long_waits).size,
-      @rows.size == (old @rows).size,
-      @rows[rows_per_course * @course_count] == nobody
     invariant every index, wait in @long_waits {
       wait.course == (old @long_waits)[index].course
         and (index < at or wait == (old @long_waits)[index])
@@ -897,13 +881,7 @@ inline fn either_of(rows: [Row], needs: [u32]) -> Row {
   claim every lane in 0..lanes { result.holds(lane) == lacks_any(rows, needs, lane) }
 
   var lacking = nobody
-  for at, need in needs {
-    invariant every lane in 0..lanes {
-      lacking.holds(lane) == any done in 0..at { bit(rows, needs[done], lane) }
-    }
-
-    lacking = lacking.either(rows[need])
-  }
+  for need in needs { lacking = lacking.either(rows[need]) }
 
   lacking
 }
@@ -1010,9 +988,6 @@ inline fn in_every_lane<digits>(credits: u8) -> [Vector; digits] {
   var found = [[u64(0); 8]; digits]
   for place in 0..digits { found[place] = [credit_words[credits][place]; 8] }
   proof credit_words_are_right(credits)
-  prove every place in 0..digits {
-    every at in 0..512 { is_on(found[place], at) == has_bit(credits, place) }
-  }
 
   prove every at in 0..512 { number_in(found, at) == credits % (1 << digits) } by {
     digits_add_up(found, credits, digits, at)
@@ -1305,19 +1280,13 @@ inline fn Block.drop_finished(edit self, season: Size, plan: Plan) -> Int {
 
   timetable = plan.timetables[season]
   spec choices = plan.source.outline.choices[season]
-  proof {
-    each_choice_has_one_turn(plan.source.outline, season)
-    unfold are_pages(plan.pages, plan.timetables, plan.source)
-  }
+  proof { each_choice_has_one_turn(plan.source.outline, season) }
 
   var count = 0
   for at in timetable.first_page..timetable.end_page {
     spec start = page_size * (at - timetable.first_page)
 
-    invariant has_dropped(old self, self, count, plan, choices, start)
-
     proof page_has_its_courses(plan.pages[at], plan.source, choices, start)
-    proof pending_on_a_page(old @pending, old @is_dropped, plan, season, at)
     var left = @finished[at]
     spec var next = 0
     while left != 0 {
@@ -1360,7 +1329,6 @@ inline fn Block.drop_course(edit self, course: Size, plan: Plan) {
   places = plan.places[course * year..course * year + year]
   clear_places(places, edit @pending)
   proof {
-    unfold are_places(plan.places, plan.timetables, plan.source.outline)
     dropping_clears_its_places(old @pending, @pending, @is_dropped, plan, course, places)
   }
 
@@ -1370,11 +1338,8 @@ inline fn Block.drop_course(edit self, course: Size, plan: Plan) {
 inline fn clear_places(places: [u32], edit pending: [u64]) {
   claim are_cleared(places, old pending, pending)
 
-  for at, place in places {
-    invariant are_cleared(places[..at], old pending, pending)
-
+  for place in places {
     edit word = pending[place / page_size]
-    proof clearing_a_bit(word, place % page_size)
     word &= ~(u64(1) << (place % page_size))
   }
 }

@@ -38,7 +38,6 @@ pub fn apply(changes: [Change], degree: Degree) -> Degree {
 
   var seasons = copy degree.seasons, courses = copy degree.courses
   for done, change in changes {
-    invariant courses.size == degree.courses.size
     invariant every at, course in courses {
       Exam.of(course) == exam_after(changes[..done], at, Exam.of(degree.courses[at]))
     }

@@ -318,20 +318,8 @@ fn Cohort.tally_batches(self, first: Int, end: Int, study: Study) -> Tally {
   for batch in first + 1..end {
     invariant total.is_of(study, @seed, @horizon, @batch_start(first), @batch_start(batch))
 
-    spec so_far = total
     more = @tally_batch(batch, study)
     total.add(more)
-    proof tally.neighbors_add_up(
-      total,
-      so_far,
-      more,
-      study,
-      @seed,
-      @horizon,
-      @batch_start(first),
-      @batch_start(batch),
-      @batch_start(batch + 1),
-    )
   }
 
   total

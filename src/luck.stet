@@ -121,12 +121,10 @@ pub simd fn Exam.failures(self, seed: u64, students: Students) -> Counts {
 
   course = course_key(seed, @code_hash)
   var failures = Counts {}, failing = students.present
-  proof row.nobody_is_empty()
   if @highest_pass == u32.max_value() {
     prove every number in students.numbers {
       @failures_within(course, number, max_failures) == 0
     } by {
-      unfold @is_failed(course, number, 1)
       passing_ends_the_failures(self, course, number, 1, max_failures)
     }
 
@@ -135,7 +133,6 @@ pub simd fn Exam.failures(self, seed: u64, students: Students) -> Counts {
 
   var attempts: u8 = 0
   while attempts < max_failures and failing.count() > few {
-    invariant attempts <= max_failures
     invariant every lane in 0..lanes {
       so_far = @failures_within(course, students.numbers[lane], attempts)
       failing.holds(lane) == (students.present.holds(lane) and so_far == attempts)
@@ -191,13 +188,7 @@ inline fn Exam.drop_those_who_pass(
       var numbers = [u32(0); 16]
       for k in 0..16 { numbers[k] = all_numbers[64 * word + 16 * part + k] }
       sixteen = @failed_by(key, numbers)
-      prove every k in 0..16 {
-        has_bit(sixteen, k) == @is_failed(course, all_numbers[64 * word + 16 * part + k], attempt)
-      } by {
-        unfold @is_failed(course, numbers[k], attempt)
-      }
 
-      proof adding_sixteen_bits(failed, sixteen, part)
       failed |= u64(sixteen) << (16 * part)
     }
 
@@ -253,7 +244,6 @@ inline fn Exam.add_later_failures(
   }
 
   for at in 0..count { picked_numbers[at] = all_numbers[picked_lanes[at]] }
-  prove every at in 0..count { picked_numbers[at] == all_numbers[picked_lanes[at]] }
   for group in 0..count.ceil_div(16) {
     invariant every lane in 0..lanes {
       is_done = failing.holds(lane) and failing.rank(lane) < 16 * group
@@ -271,12 +261,6 @@ inline fn Exam.add_later_failures(
     own_lanes = picked_lanes[start..min(start + 16, count)]
     prove every k, lane in own_lanes {
       failing.holds(lane) and failing.rank(lane) == start + k and numbers[k] == all_numbers[lane]
-    }
-
-    prove every lane in 0..lanes {
-      if failing.holds(lane) and start <= failing.rank(lane) < start + 16 {
-        own_lanes[failing.rank(lane) - start] == lane
-      }
     }
 
     @follow_sixteen(course, attempts, own_lanes, numbers, edit failures)
@@ -303,9 +287,7 @@ inline fn Exam.follow_sixteen(
   claim differ_only_in(own_lanes, old failures, failures)
 
   var left = (u64(1) << own_lanes.size) - 1, attempt = attempts
-  proof lowest_bits_are_set(own_lanes.size)
   while left != 0 and attempt < max_failures {
-    invariant attempt <= max_failures, differ_only_in(own_lanes, old failures, failures)
     invariant every k, lane in own_lanes {
       failures.number(lane) == @failures_within(course, numbers[k], attempt)
     }
@@ -319,8 +301,6 @@ inline fn Exam.follow_sixteen(
     failed = @failed_by(attempt_key(course, attempt), numbers)
     prove every k in 0..16 {
       has_bit(failed, k) == @is_failed(course, numbers[k], attempt)
-    } by {
-      unfold @is_failed(course, numbers[k], attempt)
     }
 
     left &= u64(failed)
@@ -330,7 +310,6 @@ inline fn Exam.follow_sixteen(
   prove every k, lane in own_lanes {
     failures.number(lane) == @failures_within(course, numbers[k], max_failures)
   } by {
-    prove attempt == max_failures or not has_bit(left, k)
     passing_ends_the_failures(self, course, numbers[k], attempt, max_failures)
   }
 }
@@ -362,7 +341,6 @@ inline fn count_up_to(number: u8, chosen: u64, own_lanes: [u16], edit counts: Co
     flip_chosen(chosen, own_lanes, edit counts.digits[place])
   }
 
-  prove every k, lane in own_lanes { is_chosen(lane, chosen, own_lanes, 64) == has_bit(chosen, k) }
   prove every lane in 0..lanes {
     counts.number(lane) == (old counts).number(lane) + Int(is_chosen(lane, chosen, own_lanes, 64))
   } by {

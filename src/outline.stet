@@ -73,7 +73,6 @@ pub fn Outline.terms_shared_with(self, other: Outline) -> Size {
   var shared: Size = out_of_reach
   for at, course in @degree.courses {
     invariant shared <= out_of_reach
-    invariant every earlier in 0..at { shortcuts.is_same_until(self, other, earlier, shared) }
 
     (ours, theirs) = (@first_terms[at], other.first_terms[at])
     if ours != theirs or course.needs != other.degree.courses[at].needs {
@@ -81,9 +80,7 @@ pub fn Outline.terms_shared_with(self, other: Outline) -> Size {
     }
   }
 
-  spec most = shared
   for season in 0..@degree.seasons.size {
-    invariant shared <= most
     invariant every term in 0..shared {
       if rules.season_of(self, term) < season { shortcuts.offer_the_same(self, other, term) }
     }
@@ -109,8 +106,6 @@ fn Outline.first_unlike_term(self, season: Size, end: Size, other: Outline) -> S
   terms = List.filled_by(max(end - season, 0).ceil_div(year), count => season + count * year)
   alike = terms.partition_point(term => @is_alike_in(term, other))
   first = terms.get(alike) else end
-  prove first <= end, first <= season + alike * year
-  prove if alike > 0 { shortcuts.offer_the_same(self, other, terms[alike - 1]) }
   prove every term in 0..first {
     if rules.season_of(self, term) == season { shortcuts.offer_the_same(self, other, term) }
   } by {
@@ -155,10 +150,6 @@ fn first_terms_in_reach(degree: Degree) -> List<u8> {
 
   exact = first_terms(degree)
   capped = exact.map(term => u8(min(term, out_of_reach)))
-  prove every course in 0..capped.size { is_safe_first_term(capped, degree, course) } by {
-    unfold is_safe_first_term(capped, degree, course)
-    unfold is_first_term(exact, degree, course)
-  }
 
   capped
 }
@@ -186,7 +177,6 @@ fn first_terms(degree: Degree) -> List<Int> {
 
   var firsts = List.filled(degree.courses.size, 0)
   for done, at in degree.order {
-    invariant firsts.size == degree.courses.size
     invariant every earlier in 0..done { is_first_term(firsts, degree, degree.order[earlier]) }
 
     spec before = firsts
@@ -204,17 +194,12 @@ fn first_terms(degree: Degree) -> List<Int> {
     // The order isn't claimed to be free of repeats, but a repeat would change nothing.
     prove if is_in_first(done, degree.order, at) { firsts == before } by {
       prove is_first_term(before, degree, at)
-      unfold is_first_term(before, degree, at)
     }
 
-    prove is_first_term(firsts, degree, at) by { unfold is_first_term(firsts, degree, at) }
     prove every earlier in 0..done { is_first_term(firsts, degree, degree.order[earlier]) } by {
       prove every need in degree.courses[degree.order[earlier]].needs {
         is_in_first(done, degree.order, need) and firsts[need] == before[need]
       }
-
-      unfold is_first_term(before, degree, degree.order[earlier])
-      unfold is_first_term(firsts, degree, degree.order[earlier])
     }
   }
 
@@ -229,21 +214,12 @@ fn next_open_term(course: Course, from: Size, degree: Degree) -> Int {
   wait = terms_until_open(course, from % year, degree)
   prove every term in from..from + wait + 1 {
     is_open_in(course, term, degree) == is_open_in(course, from % year + term - from, degree)
-  } by {
-    seasons_repeat(from % year + term - from, from / year, year)
   }
 
   from + wait
 }
 
-pub proof fn seasons_take_turns(term: Int, year: Int) {
-  require term >= 0, year > 0
-  claim (term + 1) % year == if term % year + 1 == year { 0 } else { term % year + 1 }
-
-  seasons_repeat(term % year + 1, term / year, year)
-}
-
-pub proof fn seasons_repeat(term: Int, years: Int, year: Int) {
+proof fn seasons_repeat(term: Int, years: Int, year: Int) {
   require term >= 0, years >= 0, year > 0
   claim (term + years * year) % year == term % year
 }

@@ -80,9 +80,6 @@ pub fn Plan.of(outline: Outline) -> Plan {
   var timetables = List<Timetable>(), pages = List<Page>(), all_turns = List<List<Int>>()
   for season, details in degree.seasons {
     invariant timetables.size == season, all_turns.size == season
-    invariant are_timetables(timetables, pages.size, outline, unit),
-      are_pages(pages, timetables, source)
-    invariant every at, turns in all_turns { are_turns(turns, outline, at) }
 
     first_page = pages.size
     turns = turns_in(season, outline)
@@ -90,9 +87,6 @@ pub fn Plan.of(outline: Outline) -> Plan {
     for at in 0..outline.choices[season].size.ceil_div(page_size) {
       invariant pages.size == first_page + at,
         every done in 0..first_page { pages[done] == earlier.0[done] }
-      invariant every done in first_page..pages.size {
-        is_page(pages[done], source, outline.choices[season], page_size * (done - first_page))
-      }
 
       pages.push(Page.of(outline, season, page_size * at, unit, turns))
     }
@@ -100,18 +94,10 @@ pub fn Plan.of(outline: Outline) -> Plan {
     credit_limit = details.credit_limit / unit
     timetables.push(Timetable { credit_limit, first_page, end_page: pages.size })
     all_turns.push(turns)
-    proof {
-      unfold are_pages(earlier.0, earlier.1, source)
-      unfold are_pages(pages, timetables, source)
-    }
   }
 
   var most_credits: u8 = 0, highest_limit: u8 = 0
-  for at, course in degree.courses {
-    invariant every done in 0..at { degree.courses[done].credits / unit <= most_credits }
-
-    most_credits = max(most_credits, course.credits / unit)
-  }
+  for course in degree.courses { most_credits = max(most_credits, course.credits / unit) }
 
   for timetable in timetables { highest_limit = max(highest_limit, timetable.credit_limit) }
   Plan {
@@ -133,7 +119,6 @@ fn turns_in(season: Size, outline: Outline) -> List<Int> {
   proof each_choice_has_one_turn(outline, season)
   var turns = List.filled(outline.degree.courses.size, choices.size)
   for turn, course in choices {
-    invariant turns.size == outline.degree.courses.size
     invariant every at, own in turns {
       own == if turn_of(choices, at) < turn { turn_of(choices, at) } else { choices.size }
     }
@@ -158,7 +143,6 @@ pub fn Plan.looking_from(self, first_terms: [u8]) -> Plan {
   var pages = copy @pages
   for at, edit page in pages { page.look_from(first_terms) }
 
-  prove every at, page in pages { is_brought_forward(page, @pages[at], first_terms) }
   proof { unfold are_pages(@pages, @timetables, @source) }
   prove every season, timetable in @timetables {
     every at in timetable.first_page..timetable.end_page {
@@ -169,16 +153,6 @@ pub fn Plan.looking_from(self, first_terms: [u8]) -> Plan {
         page_size * (at - timetable.first_page),
       )
     }
-  } by {
-    stays_a_page(
-      pages[at],
-      @pages[at],
-      first_terms,
-      source,
-      @source,
-      source.outline.choices[season],
-      page_size * (at - timetable.first_page),
-    )
   }
 
   Plan { ..self, pages, looks_early: true, source: proof_only(source) }
@@ -204,11 +178,7 @@ fn credit_unit(courses: [Course]) -> u8 {
   for at, course in courses {
     invariant unit >= 0, every done in 0..at { divides(unit, courses[done].credits) }
 
-    spec before = unit
     unit = unit.gcd(course.credits)
-    prove every done in 0..at { divides(unit, courses[done].credits) } by {
-      dividing_is_transitive(unit, before, courses[done].credits)
-    }
   }
 
   if unit == 0 { 1 } else { u8(unit) }
@@ -251,15 +221,6 @@ fn Page.of(outline: Outline, season: Size, start: Size, unit: u8, turns: [Int]) 
     course = courses[at]
     var needs = [u32(rows_per_course * courses.size); 3]
     for index in 0..min(course.needs.size, 3) {
-      invariant every i in 0..3 {
-        needs[i]
-          == if i < index {
-            lacking_row(course.needs[i], choices, start + slot)
-          } else {
-            rows_per_course * courses.size
-          }
-      }
-
       needs[index] = lacking(course.needs[index], start + slot, turns)
     }
 
@@ -268,24 +229,13 @@ fn Page.of(outline: Outline, season: Size, start: Size, unit: u8, turns: [Int]) 
       joined = course.needs[2..].map(need => lacking(need, start, turns))
       needs[2] = u32(rows_per_course * courses.size + 1 + slot)
       join = Join { offering: u64(1) << slot, needs: joined, row: needs[2] }
-      prove is_join(join, courses, choices, start) by {
-        unfold is_join(join, courses, choices, start)
-      }
 
       page.joins.push(join)
-    }
-
-    prove are_need_rows(needs, courses, choices, start, slot) by {
-      unfold are_need_rows(needs, courses, choices, start, slot)
     }
 
     first_row = u32(rows_per_course * at)
     page.offerings.push(Offering { first_row, needs, credits: course.credits / unit })
     page.first_terms[slot] = outline.first_terms[at]
-  }
-
-  proof {
-    unfold is_page(page, Source { outline, unit, looks_from: outline.first_terms }, choices, start)
   }
 
   page
@@ -306,16 +256,8 @@ fn places(outline: Outline, timetables: [Timetable], turns: [List<Int>]) -> List
   found.reserve(outline.degree.courses.size * year)
   for course in 0..outline.degree.courses.size {
     invariant found.size == course * year
-    invariant every done in 0..course {
-      done * year + year <= found.size
-        and are_places_of(done, found[done * year..done * year + year], timetables, outline)
-    }
 
-    spec before = found
     add_places(course, outline, timetables, turns, edit found)
-    prove every done in 0..course {
-      found[done * year..done * year + year] == before[done * year..done * year + year]
-    }
   }
 
   found
@@ -354,9 +296,5 @@ inline fn add_places(
 
     own = if turns[season][course] < outline.choices[season].size { season } else { home }
     found.push(u32(timetables[own].first_page * page_size + turns[own][course]))
-  }
-
-  proof {
-    unfold are_places_of(course, found[start..], timetables, outline)
   }
 }

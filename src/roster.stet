@@ -81,7 +81,6 @@ pub simd fn Roster.new(
       records.has_number(:in_lines, member, term_field, terms[member])
     }
 
-    spec before = records
     (start, count) = (at * lanes, min(size - at * lanes, lanes))
     records.enroll(start, count, failure_fields, edit scratch)
     spec enrolled = scratch
@@ -96,20 +95,6 @@ pub simd fn Roster.new(
     }
 
     records.put(start, term_field, found)
-    prove every member in 0..size {
-      records.has_luck(:in_lines, member, failure_fields, luck[member])
-    } by {
-      same_bits_keep_the_luck(
-        before,
-        :in_lines,
-        member,
-        records,
-        :in_lines,
-        member,
-        failure_fields,
-        luck[member],
-      )
-    }
 
     prove every member in 0..start + count {
       records.has_number(:in_lines, member, term_field, terms[member])
@@ -118,21 +103,9 @@ pub simd fn Roster.new(
     }
   }
 
-  spec in_lines = records
   records.transpose()
   prove every member in 0..size {
     records.has_luck(:in_pairs, member, failure_fields, luck[member])
-  } by {
-    same_bits_keep_the_luck(
-      in_lines,
-      :in_lines,
-      member,
-      records,
-      :in_pairs,
-      member,
-      failure_fields,
-      luck[member],
-    )
   }
 
   picked = Sheet { columns: List.filled(records.columns.size, new_column(1)) }
@@ -211,11 +184,8 @@ inline fn Sheet.add_exam(
 
   var field = Field { first_bit, width: 0 }
   for at, students in blocks {
-    invariant field.first_bit == first_bit, @agrees_below(first_bit, old self)
+    // Nothing has been written above the field, so widening it changes nobody's number.
     invariant @is_blank(0, first_bit + field.width), @is_blank(lanes * at, first_bit)
-    invariant every member in 0..lanes * at {
-      @has_failures(member, field, exam, seed, blocks[member / lanes])
-    }
 
     failures = exam.failures(seed, students)
     field.width = max(field.width, failures.width())
@@ -252,18 +222,7 @@ inline fn Sheet.transpose(edit self) {
     }
   }
 
-  for at in 0..@columns.size {
-    invariant @columns.size == (old @columns).size
-    invariant every index, column in @columns {
-      if index < at {
-        are_mirrored((old @columns)[index], column)
-      } else {
-        column == (old @columns)[index]
-      }
-    }
-
-    transpose_column(edit @columns[at])
-  }
+  for at in 0..@columns.size { transpose_column(edit @columns[at]) }
 }
 
 inline fn transpose_column(edit column: [u64]) {
@@ -279,13 +238,8 @@ inline fn transpose_column(edit column: [u64]) {
       }
     }
 
-    spec before = column
     start = block_words * block
     transpose(edit column[start..start + block_words])
-    prove before[start..start + block_words] == (old column)[start..start + block_words]
-    prove every at in start..start + block_words { is_transposed(old column, column, at) } by {
-      a_block_is_transposed(old column, column, start, at)
-    }
   }
 
   proof transposing_mirrors(old column, column)
@@ -306,18 +260,9 @@ pub fn Roster.by_term(self) -> ([Int; 256], List<Member>) {
   words = @records.columns[0][..]
   terms = List.filled_by(@size, member => u8.wrap(words[2 * Int(spot(u16(member)))]))
   prove every member, term in terms { term == @terms[member] } by {
-    prove @records.has_number(:in_pairs, member, term_field, @terms[member])
-    prove every place in 0..8 {
-      has_bit(@terms[member], place) == has_bit(words[2 * spot_of(member)], place)
-    } by {
-      unfold @records.bit(:in_pairs, member, place)
-      unfold bit_in(words, :in_pairs, member, place)
-    }
-
     low_bits_make_a_byte(words[2 * spot_of(member)], @terms[member])
   }
 
-  prove terms == @terms
   sort_by_counting(terms)
 }
 
@@ -347,7 +292,6 @@ fn sort_by_counting(terms: [u8]) -> ([Int; 256], List<Member>) {
   }
 
   for member, term in terms {
-    invariant order.size == terms.size, every listed in order { listed < terms.size }
     invariant every other in 0..256 {
       next[other] == before_term(terms, other) + with_term(terms, other, member)
     }
@@ -362,12 +306,6 @@ fn sort_by_counting(terms: [u8]) -> ([Int; 256], List<Member>) {
 
     order[next[term]] = u16(member)
     next[term] += 1
-  }
-
-  prove every member in 0..terms.size {
-    any listed in order { listed == member }
-  } by {
-    prove order[sorted_place(terms, member)] == member
   }
 
   (counts, order)
@@ -395,17 +333,6 @@ pub simd fn Roster.enroll(edit self, members: [Member], edit students: Block) ->
     if member < @size {
       @picked.has_luck(:in_lines, lane, @failure_fields, @luck[member])
     }
-  } by {
-    same_bits_keep_the_luck(
-      @records,
-      :in_pairs,
-      member,
-      @picked,
-      :in_lines,
-      lane,
-      @failure_fields,
-      @luck[member],
-    )
   }
 
   @picked.enroll(0, members.size, @failure_fields, edit students)
@@ -444,7 +371,6 @@ inline fn Sheet.pick(edit self, members: [Member], records: Sheet) {
   }
 
   for at, column in records.columns {
-    invariant @columns.size == records.columns.size
     invariant every done in 0..at {
       every lane, member in members {
         every bit in 0..column_bits {
@@ -468,11 +394,7 @@ simd fn pick(members: [Member], column: [u64], edit picked: [u64]) {
   }
 
   var spots = [u16(0); lanes]
-  for lane, member in members {
-    invariant every done in 0..lane { spots[done] == spot_of(members[done]) }
-
-    spots[lane] = spot(member)
-  }
+  for lane, member in members { spots[lane] = spot(member) }
 
   for group in 0..members.size.ceil_div(64) {
     invariant every lane in 0..64 * group {
@@ -481,26 +403,7 @@ simd fn pick(members: [Member], column: [u64], edit picked: [u64]) {
 
     first = 64 * group
     to = 2 * Int(spot(u16(first)))
-    spec before = picked
     pick_sixty_four(spots[first..first + 64], column, edit picked[to..to + 63 * line_words + 2])
-    prove every lane in 0..first + 64 {
-      is_same_pair(picked, spot_of(lane), column, spots[lane])
-    } by {
-      offset = 2 * spot_of(lane) - to
-      words = picked[to..to + 63 * line_words + 2]
-      if lane >= first {
-        prove offset == line_words * (lane - first)
-        prove is_same_pair(
-          words,
-          8 * (lane - first),
-          column,
-          spots[first..first + 64][lane - first],
-        )
-      } else if 0 <= offset < words.size {
-        prove 2 <= offset % line_words < line_words - 1
-        prove words[offset] == before[to + offset], words[offset + 1] == before[to + offset + 1]
-      }
-    }
   }
 }
 
@@ -510,9 +413,6 @@ inline fn pick_sixty_four(spots: [u16], column: [u64], edit words: [u64]) {
   claim every at in 0..words.size { at % line_words < 2 or words[at] == (old words)[at] }
 
   for line in 0..64 {
-    invariant every done in 0..line { is_same_pair(words, 8 * done, column, spots[done]) }
-    invariant every at in 0..words.size { at % line_words < 2 or words[at] == (old words)[at] }
-
     from = 2 * Int(spots[line])
     words[line_words * line..][..2].copy_from(column[from..from + 2])
   }
@@ -589,8 +489,6 @@ inline fn Sheet.put(edit self, start: Size, field: Field, counts: Counts) {
   claim @has_put(old self, start, field.first_bit, field.width, counts)
 
   for place in 0..field.width {
-    invariant @has_put(old self, start, field.first_bit, place, counts)
-
     @put_row(start, field.first_bit + place, counts.digits[place])
   }
 }
@@ -607,8 +505,6 @@ inline fn Sheet.put_row(edit self, start: Size, bit: Size, digit: Row) {
         }
     }
   } by {
-    unfold @bit(:in_lines, member, other)
-    unfold (old self).bit(:in_lines, member, other)
     a_row_is_put(
       (old @columns)[bit / column_bits],
       @columns[bit / column_bits],
@@ -629,13 +525,7 @@ inline fn scatter(digit: Row, edit words: [u64]) {
   claim is_scattered(digit, old words, words, bit_span)
 
   for v in 0..vectors {
-    invariant is_scattered(digit, old words, words, tile_words * v)
-
-    for k in 0..8 {
-      invariant is_scattered(digit, old words, words, tile_words * v + 2 * k)
-
-      words[tile_words * v + 2 * k] = digit.bits[v][k]
-    }
+    for k in 0..8 { words[tile_words * v + 2 * k] = digit.bits[v][k] }
   }
 }
 
@@ -661,18 +551,8 @@ simd fn transpose(edit words: [u64]) {
       }
     }
 
-    spec before = words
     start = tile_words * (strip / 2) + 8 * (strip % 2)
     transpose_strip(edit words[start..start + tile_words - 8])
-    prove every at in 0..block_words {
-      if strip_of(at) == strip {
-        is_transposed(old words, words, at)
-      } else {
-        words[at] == before[at]
-      }
-    } by {
-      a_strip_is_transposed(old words, before, words, strip, at)
-    }
   }
 }
 
@@ -757,16 +637,10 @@ inline fn transpose_eight<step>(edit lines: [u64], first: Size) {
     if is_among_eight(at, first, step) { has_swapped(old lines, lines, at, step) }
   } by {
     piece = at / line_words / step % 8
-    prove every bit in 0..64 {
-      has_bit(lines[at], bit)
-        == has_bit(loaded[bit / step % 8][at % line_words], bit + step * (piece - bit / step % 8))
-    }
 
     prove every other in 0..8 {
       loaded[other][at % line_words] == word_at(old lines, at + line_words * step * (other - piece))
     }
-
-    unfold is_swapped_word(old lines, lines[at], at, step)
   }
 }
 

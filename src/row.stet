@@ -136,8 +136,6 @@ pub inline fn Row.count(self) -> Int {
 
   var total = 0
   for v in 0..vectors {
-    invariant total == @rank(512 * v)
-
     for k in 0..8 {
       invariant total == @rank(512 * v + 64 * k)
 
@@ -157,7 +155,7 @@ pub spec fn Row.rank(self, lane: Int) -> Int {
 }
 
 inline fn count_bits(word: u64) -> Size {
-  claim result <= 64, result == ones_below(word, 64) by { ones_are_counted(word, 64) }
+  claim result <= 64, result == ones_below(word, 64)
 
   word.count_ones()
 }
@@ -221,8 +219,6 @@ simd fn pick_word(word: u64, items: [u16], edit out: [u16]) -> Size {
 
     prove every k in 0..first {
       not has_bit(word, k) or ones_below(word, k) < pick_margin * group
-    } by {
-      ones_only_grow(word, k, first)
     }
 
     out[pick_margin * group..][..pick_margin].copy_from(several)
@@ -328,7 +324,6 @@ pub inline fn Counts.raise(edit self, students: Row, number: u8) {
 
   spec var done = 0
   for place in 0..8 {
-    invariant done == place
     invariant every at in place..8 { @digits[at] == (old self).digits[at] }
     invariant every at in 0..place {
       every lane in 0..lanes {

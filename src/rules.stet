@@ -117,10 +117,6 @@ pub proof fn graduates_on_passing_all(outline: Outline, failures: [u8], horizon:
   if terms < horizon {
     graduates_on_passing_all(outline, failures, horizon - 1, terms)
   }
-
-  if has_graduated(outline, failures, terms) {
-    graduating_is_final(outline, failures, terms, horizon)
-  }
 }
 
 pub proof fn chooses_what_it_may(student: Record, degree: Degree, choices: [Size], limit: Size) {
@@ -162,14 +158,7 @@ pub proof fn graduating_is_final(outline: Outline, failures: [u8], terms: Int, l
   claim has_graduated(outline, failures, later)
   claim graduation_term(outline, failures, later) == graduation_term(outline, failures, terms)
 
-  if terms < later {
-    graduating_is_final(outline, failures, terms, later - 1)
-    prove every course in 0..outline.degree.courses.size {
-      record(outline, failures, later).has_passed(course)
-    } by {
-      a_term_adds_its_load(outline, failures, later - 1, course)
-    }
-  }
+  if terms < later { graduating_is_final(outline, failures, terms, later - 1) }
 }
 
 // The part of a term's load that comes from its first choices.
@@ -207,8 +196,6 @@ pub proof fn a_turn_adds_its_course(outline: Outline, failures: [u8], term: Int,
     == if takes(outline, failures, term, course) { before + [course] } else { before }
 
   plan.each_choice_has_one_turn(outline, season_of(outline, term))
-  unfold load_before(outline, failures, term, turn)
-  unfold load_before(outline, failures, term, turn + 1)
 }
 
 pub proof fn loads_have_what_is_taken(
@@ -255,7 +242,6 @@ pub proof fn a_term_adds_what_is_taken(outline: Outline, failures: [u8], term: I
 
   a_term_adds_its_load(outline, failures, term, course)
   loads_have_what_is_taken(outline, failures, term, choices_in(outline, term).size, course)
-  unfold load_before(outline, failures, term, choices_in(outline, term).size)
 }
 
 pub proof fn graduates_in_the_last_busy_term(outline: Outline, failures: [u8], term: Int) {
@@ -284,6 +270,5 @@ pub proof fn graduates_are_not_held_back(outline: Outline, failures: [u8], terms
     }
   } by {
     graduating_is_final(outline, failures, terms, term)
-    unfold is_held_back(outline, failures, term, course, position)
   }
 }

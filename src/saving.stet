@@ -101,7 +101,6 @@ inline fn differences(before: Counts, after: Counts) -> Row {
     result.holds(lane) == (before.number(lane) != after.number(lane))
   }
 
-  proof row.nobody_is_empty()
   var found = nobody
   for place in 0..8 {
     invariant every lane in 0..lanes {
@@ -148,7 +147,6 @@ inline fn distances(students: Row, before: Counts, after: Counts) -> (Counts, Ro
   spec wrapped = sizes
   var negated = nobody
   for place in 0..8 {
-    invariant every at in place..8 { sizes.digits[at] == wrapped.digits[at] }
     invariant every lane in 0..lanes {
       part = low_part(wrapped, lane, place)
       negated.holds(lane) == (later.holds(lane) and part > 0)
@@ -156,17 +154,14 @@ inline fn distances(students: Row, before: Counts, after: Counts) -> (Counts, Ro
           == if negated.holds(lane) { (1 << place) - part } else { part }
     }
 
-    spec earlier = sizes
     digit = sizes.digits[place]
     sizes.digits[place] = digit.xor(negated)
     negated = negated.either(digit.both(later))
-    proof low_digits_decide(earlier, sizes, place)
   }
 
   proof {
     eight_digits_are_all(before)
     eight_digits_are_all(after)
-    eight_digits_are_all(wrapped)
     eight_digits_are_all(sizes)
   }
 
@@ -198,7 +193,6 @@ inline fn add_up(sizes: Counts, later: Row) -> (Int, Int) {
   }
 
   prove every lane in 0..lanes { low_part(sizes, lane, width) == sizes.number(lane) } by {
-    prove every count in width..9 { low_part(sizes, lane, count) == low_part(sizes, lane, width) }
     eight_digits_are_all(sizes)
   }
 

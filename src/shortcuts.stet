@@ -50,9 +50,6 @@ proof fn prerequisites_take_time(outline: Outline, student: Record, term: Int, c
 
   claim if student.may_take(outline.degree, course) and choices_in(outline, term).has(course) {
     outline.first_terms[course] <= term
-  } by {
-    prove is_open_in(outline.degree.courses[course], term, outline.degree)
-    unfold is_safe_first_term(outline.first_terms, outline.degree, course)
   }
 }
 
@@ -63,7 +60,6 @@ pub proof fn nobody_is_ready_early(outline: Outline, failures: [u8], term: Int, 
   }
 
   nobody_starts_early(outline, failures, term)
-  prerequisites_take_time(outline, record(outline, failures, term), term, course)
 }
 
 // A course has the same prerequisites in both, or else isn't reached in these terms.
@@ -112,10 +108,8 @@ pub proof fn same_offers_start_alike(one: Outline, other: Outline, terms: Size) 
   require every term in 0..terms { offer_the_same(one, other, term) }
   claim start_alike(one, other, terms)
 
-  unfold start_alike(one, other, terms)
   if terms == 0 { return }
   same_offers_start_alike(one, other, terms - 1)
-  unfold start_alike(one, other, terms - 1)
   prove every failures: List<u8> {
     record(one, failures, terms) == record(other, failures, terms)
   } by {
@@ -132,11 +126,6 @@ proof fn same_offer_gives_same_load(one: Outline, other: Outline, failures: [u8]
   student = record(one, failures, term)
   firsts = one.first_terms
   limit = limit_in(one, term)
-  prove every course in choices_in(one, term) {
-    if student.may_take(one.degree, course) { firsts[course] <= term }
-  } by {
-    nobody_is_ready_early(one, failures, term, course)
-  }
 
   prove every course in choices_in(other, term) {
     if student.may_take(other.degree, course) { firsts[course] <= term }
@@ -312,9 +301,6 @@ pub proof fn waivers_only_move_the_held_back(
   waivers_only_move_the_held_back(usual, changed, course, position, failures, terms - 1)
   turns = choices_in(usual, terms - 1).size
   a_waiver_leaves_the_load(usual, changed, course, position, failures, terms - 1, turns)
-  unfold is_lone_waiver(usual, changed, course, position)
-  unfold load_before(usual, failures, terms - 1, turns)
-  unfold load_before(changed, failures, terms - 1, turns)
 }
 
 proof fn a_waiver_leaves_the_load(

@@ -191,9 +191,6 @@ fn Draft.shared_terms(self, trial: Trial) -> Size {
     shared = min(shared, @usual.first_terms[new.course])
   }
 
-  proof shortcuts.fewer_terms_start_alike(
-    @usual, version.plan.source.outline, version.shared_terms, shared,
-  )
   shared
 }
 
@@ -206,11 +203,6 @@ fn Draft.runs(self) -> List<Run> {
 
   var runs = @trials.keys.map(trial => Run { shared_terms: @shared_terms(trial) })
   for at, trial in @trials.keys {
-    invariant runs.size == trials.size, list_their_trials(runs, trials, at)
-    invariant every other, own in trials {
-      own.can_start_at(runs[other].shared_terms, plans_of(@versions))
-    }
-
     if trial.stand_in is some(stand_in) { runs[stand_in].stands_in_for.push(at) }
   }
 
@@ -221,13 +213,8 @@ fn run_order(runs: [Run]) -> List<Size> {
   claim is_run_order(result, runs)
 
   var order = List<Size>()
-  for at in 0..runs.size {
-    invariant every trial: Size { order.count_of(trial) == Int(trial < at) }
+  for at in 0..runs.size { order.push(at) }
 
-    order.push(at)
-  }
-
-  prove every trial in order { trial < runs.size }
   order.sort_by(trial => runs[trial].shared_terms)
   order
 }
@@ -280,7 +267,6 @@ fn new_exams(changes: [Change], usual: [Exam]) -> List<NewExam> {
 
   var found = List<NewExam>()
   for course, exam in exams {
-    invariant every new in found { new.course < course }
     invariant every at, own in with_new(usual, found) {
       own == if at < course { exams[at] } else { usual[at] }
     }
@@ -288,7 +274,6 @@ fn new_exams(changes: [Change], usual: [Exam]) -> List<NewExam> {
     if exam != usual[course] { found.push(NewExam { course, exam }) }
   }
 
-  prove with_new(usual, found) == exams
   found
 }
 
@@ -325,13 +310,8 @@ fn versions_of(layouts: [List<Change>], usual: Outline) -> List<Version> {
     slot = Version.of(layouts[at], usual)
   })
 
-  spec all = made
   var versions = List<Version>()
-  for at, slot in take made {
-    invariant versions.size == at, every done, version in versions { all[done] == version }
-
-    versions.push(slot else panic("each version has been made"))
-  }
+  for slot in take made { versions.push(slot else panic("each version has been made")) }
 
   versions
 }
@@ -353,7 +333,6 @@ fn Waiver.of(changes: [Change], usual: Outline, changed: Outline) -> Waiver? {
 
   position = try needs.find(need)
   if needs[position + 1..].has(need) { return none }  // It would never be all that's lacking.
-  proof { unfold is_lone_waiver(usual, changed, course, position) }
   Waiver { course, position, first_term: changed.first_terms[course] }
 }
 
@@ -366,7 +345,6 @@ fn watch_plan_for(versions: [Version], usual: Outline) -> Plan? {
 
   var first_terms = copy usual.first_terms
   for at, version in versions {
-    invariant first_terms.size == usual.first_terms.size
     invariant every done in 0..at {
       if versions[done].waiver is some(own) { first_terms[own.course] <= own.first_term }
     }

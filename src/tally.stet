@@ -73,18 +73,7 @@ pub fn Tally.add(edit self, more: Tally) {
   claim @is_sum_of(old self, more)
 
   for term, count in more.by_term { @by_term[term] += count }
-  for trial, saving in more.savings {
-    invariant @savings.size == more.savings.size
-    invariant every at, own in @savings {
-      every measure: Measure {
-        own.total(measure)
-          == (old @savings)[at].total(measure)
-            + if at < trial { more.savings[at].total(measure) } else { 0 }
-      }
-    }
-
-    @savings[trial].add(saving)
-  }
+  for trial, saving in more.savings { @savings[trial].add(saving) }
 }
 
 // Which students a batch has, and how they're simulated.
@@ -163,7 +152,6 @@ fn Batch.try_in_order(edit self, order: [Member], study: Study) {
 
     (start, end) = (lanes * at, min(lanes * at + lanes, order.size))
     @try_all(order[start..end], study)
-    prove order[..end] == order[..start] + order[start..end]
     proof totals_join(@intake, study, order[..start], order[start..end])
   }
 
@@ -201,10 +189,6 @@ inline fn Batch.enroll(edit self, members: [Member], study: Study) -> Counts {
     @intake.is_enrolled(members, @usual, study.usual(), study.exams)
   claim @intake.are_usual_terms(result, members, study)
 
-  proof {
-    unfold @intake.has_records(@roster.luck, @roster.terms, study)
-  }
-
   @roster.enroll(members, edit @usual)
 }
 
@@ -233,12 +217,7 @@ inline fn Batch.find_groups(edit self, members: [Member], study: Study) -> List<
         or study.can_leave_out(group, @intake.luck(member, study.exams), @intake.horizon)
     } by {
       student = Student { lane, failures: @intake.luck(member, study.exams) }
-      prove @usual.follows(study.usual(), student)
       block.all_failures_are_left_at_first(@usual, study.usual(), student)
-      unfold study.can_leave_out(group, student.failures, @intake.horizon)
-      if study.watch_plan is some(plan) {
-        unfold notes_holds(held_back, plan, student, 0, @intake.horizon)
-      }
     }
 
     found.push(students)
@@ -310,10 +289,7 @@ inline fn Batch.try_those_who_stay(
       }
     }
 
-    proof {
-      a_turn_passes(study, turn)
-      stand_ins_are_for_everyone(study)
-    }
+    proof { a_turn_passes(study, turn) }
 
     group = study.trials[at].group
     if not stays[group] { continue }
@@ -323,10 +299,7 @@ inline fn Batch.try_those_who_stay(
     @count_for_others(at, members, before, after, in_groups, study)
   }
 
-  proof {
-    all_turns_pass(study)
-    stand_ins_are_for_everyone(study)
-  }
+  proof { all_turns_pass(study) }
 
   prove every trial, own in study.trials {
     every measure: Measure {
@@ -336,7 +309,6 @@ inline fn Batch.try_those_who_stay(
       }
     }
   } by {
-    row.nobody_is_empty()
     two_rows_share_the_total(
       @intake,
       in_groups[own.group],
@@ -412,7 +384,6 @@ inline fn Batch.count_for_others(
   if others.is_empty() { return }
   present = Row.first(members.size)
   for done, other in others {
-    invariant @savings.size == study.trials.size
     invariant every trial, own in study.trials {
       every measure: Measure {
         outside = @intake.total(members, study, trial, measure)
@@ -426,7 +397,6 @@ inline fn Batch.count_for_others(
     prove others.count_of(other) == 1,
       other < study.trials.size,
       study.trials[other].stand_in == stand_in
-    proof comes_once(others, done)
     inside = in_groups[study.trials[other].group]
     rest = present.without(inside)
     prove every lane, member in members {
@@ -481,7 +451,6 @@ inline fn Batch.set_the_rest_aside(
   var by_lane = [u16(0); lanes], picked = [u16(0); lanes + row.pick_margin]
   by_lane[..members.size].copy_from(members)
   for group, students in in_groups {
-    invariant @is_for(study)
     invariant every trial, own in study.trials {
       every measure: Measure {
         @counted(study, trial, measure)
@@ -514,7 +483,6 @@ fn Batch.set_aside(edit self, members: [Member], group: Size, study: Study) {
   @add_waiting(fitting, group, study)
   if @waiting[group].size == lanes { @try_waiting(group, study) }
   if fitting.size < members.size { @add_waiting(members[fitting.size..], group, study) }
-  prove members == fitting + members[fitting.size..]
   proof totals_join(@intake, study, fitting, members[fitting.size..])
 }
 
@@ -523,7 +491,6 @@ inline fn Batch.add_waiting(edit self, members: [Member], group: Size, _study: S
   claim @is_for(_study), @has_added_to(group, members, old self, _study)
 
   @waiting[group].reserve(lanes - @waiting[group].size)
-  proof totals_join(@intake, _study, @waiting[group], members)
   @waiting[group].extend(members)
 }
 
@@ -563,7 +530,6 @@ fn Batch.try_waiting(edit self, group: Size, study: Study) {
       @intake.total_in(present, members, study, at, measure)
         == @intake.total(members, study, at, measure)
     } by {
-      row.nobody_is_empty()
       two_rows_share_the_total(@intake, present, row.nobody, members, study, at, measure)
     }
   }
@@ -585,12 +551,10 @@ fn Batch.try_one(edit self, at: Size, members: [Member], before: Counts, study: 
   trial = study.trials[at]
   shared_terms = study.runs[at].shared_terms
   spec outline = study.outline_of(at)
-  proof { unfold trial.can_start_at(shared_terms, study.plans) }
   if shared_terms >= @intake.horizon and trial.new_exams.is_empty() {
     prove every member in members {
       @intake.term_in(member, study, at) == @intake.usual_term(member, study)
     } by {
-      unfold shortcuts.start_alike(study.usual(), outline, shared_terms)
       shortcuts.same_records_graduate_together(
         study.usual(),
         outline,
@@ -628,8 +592,6 @@ fn Batch.try_one(edit self, at: Size, members: [Member], before: Counts, study: 
       new,
       failures,
     )
-    prove with_new(study.exams, trial.new_exams[..done + 1])
-      == exams.with_item_at(new.course, new.exam)
   }
 
   spec exams = with_new(study.exams, trial.new_exams)

@@ -7,7 +7,6 @@ proof fn a_tally_has_the_graduations(cohort: Cohort, total: Tally, study: Study)
   spec usual = Setup { outline: study.usual(), exams: study.exams }
   claim cohort.are_plain_graduations(Graduations { by_term: total.by_term }, usual)
 
-  unfold total.is_of(study, cohort.seed, cohort.horizon, 0, cohort.size)
   prove every student in 0..cohort.size {
     tally.usual_term(study, cohort.seed, student, cohort.horizon)
       == cohort.plain_term(student, usual)
@@ -33,8 +32,6 @@ proof fn a_tally_has_the_saving(
   claim cohort.is_plain_saving(total.savings[trial], usual, changed)
 
   prove changed.exams == with_new(study.exams, study.trials[trial].new_exams)
-  unfold total.is_of(study, cohort.seed, cohort.horizon, 0, cohort.size)
-  unfold cohort.is_plain_saving(total.savings[trial], usual, changed)
   prove every measure: Measure {
     every student in 0..cohort.size {
       tally.share(study, trial, measure, cohort.seed, student, cohort.horizon) == measure.share(

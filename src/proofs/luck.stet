@@ -12,16 +12,6 @@ proof fn passing_ends_the_failures(exam: Exam, course: u64, student: u32, attemp
   }
 }
 
-proof fn adding_sixteen_bits(word: u64, sixteen: u16, part: Size) {
-  require part < 4
-  claim every k in 0..64 {
-    has_bit(word | (u64(sixteen) <<% (16 * part)), k)
-      == (has_bit(word, k) or (k < 16 * part + 16 and has_bit(sixteen, k - 16 * part)))
-  } by {
-    cases part
-  }
-}
-
 spec fn are_distinct_lanes(own_lanes: [u16]) -> Bool {
   every k, lane in own_lanes {
     lane < lanes and every earlier in 0..k { own_lanes[earlier] != lane }
@@ -36,11 +26,6 @@ spec fn differ_only_in(own_lanes: [u16], before: Counts, after: Counts) -> Bool 
   every lane in 0..lanes {
     after.number(lane) == before.number(lane) or any own in own_lanes { own == lane }
   }
-}
-
-proof fn lowest_bits_are_set(count: Size) {
-  require count <= 16
-  claim every k in 0..64 { has_bit((u64(1) <<% count) - 1, k) == (k < count) }
 }
 
 proof fn flipping_counts_up(before: Counts, after: Counts, lane: Int, number: u8) {
@@ -59,6 +44,4 @@ proof fn flipping_counts_up(before: Counts, after: Counts, lane: Int, number: u8
   prove every at in 0..8 { after.digits[at].holds(lane) == has_bit(number, at) } by {
     row.has_its_digits(before, lane, at)
   }
-
-  row.bits_add_up(number)
 }

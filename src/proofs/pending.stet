@@ -33,8 +33,6 @@ proof fn all_begin_pending(pending: [u64], is_dropped: [Bool], plan: Plan) {
   require pending.size == plan.pages.size, every word in pending { word == u64.max_value() }
   require is_dropped.size == plan.course_count, not is_dropped.has(true)
   claim are_pending(pending, is_dropped, plan)
-
-  prove every k in 0..64 { has_bit(u64.max_value(), k) }
 }
 
 proof fn dropping_clears_its_places(
@@ -50,16 +48,12 @@ proof fn dropping_clears_its_places(
   require are_cleared(places, before, after)
   claim are_pending(after, is_dropped.with_item_at(course, true), plan)
 
-  unfold are_places_of(course, places, plan.timetables, plan.source.outline)
-  unfold are_pending(before, is_dropped, plan)
-  unfold are_pending(after, is_dropped.with_item_at(course, true), plan)
   prove every season, timetable in plan.timetables {
     every turn, other in plan.source.outline.choices[season] {
       (other == course) == any place in places { place == page_size * timetable.first_page + turn }
     }
   } by {
     each_choice_has_one_turn(plan.source.outline, season)
-    prove other != course or places[season] == page_size * timetable.first_page + turn
   }
 }
 
@@ -125,11 +119,5 @@ spec fn has_forgotten(course: Size, before: [Row], after: [Row], course_count: S
       standing(after, rows_per_course * other, lane)
         == if other == course { was.after_offer(false) } else { was }
     }
-  }
-}
-
-proof fn clearing_a_bit(word: u64, slot: masks.Lane64) {
-  claim every k in 0..64 {
-    has_bit(word & ~(u64(1) <<% slot), k) == (has_bit(word, k) and k != slot)
   }
 }

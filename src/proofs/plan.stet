@@ -110,11 +110,7 @@ pub proof fn each_choice_has_one_turn(outline: Outline, season: Size) {
   claim every turn, course in choices {
     turn_of(choices, course) == turn and course < outline.degree.courses.size
   } by {
-    unfold turn_of(choices, course)
-    prove choices == choices[..turn] + choices[turn..]
     count_of_concat(choices[..turn], choices[turn..], course)
-    prove choices[turn..].has(course)
-    prove not choices[..turn].has(course)
   }
 }
 
@@ -168,29 +164,6 @@ spec fn are_turns(turns: [Int], outline: Outline, season: Size) -> Bool {
     and every course, turn in turns { turn == turn_of(outline.choices[season], course) }
 }
 
-proof fn stays_a_page(
-  page: Page,
-  was: Page,
-  first_terms: [u8],
-  source: Source,
-  old_source: Source,
-  choices: [Size],
-  start: Int,
-) {
-  require is_brought_forward(page, was, first_terms), is_page(was, old_source, choices, start)
-  require source.outline == old_source.outline,
-    source.unit == old_source.unit,
-    first_terms.size == source.looks_from.size
-  require every course, term in source.looks_from {
-    term == min(first_terms[course], old_source.looks_from[course])
-  }
-
-  claim is_page(page, source, choices, start)
-
-  unfold is_page(was, old_source, choices, start)
-  unfold is_page(page, source, choices, start)
-}
-
 spec fn is_brought_forward(page: Page, was: Page, first_terms: [u8]) -> Bool {
   page.offerings == was.offerings
     and page.joins == was.joins
@@ -204,16 +177,6 @@ spec fn is_brought_forward(page: Page, was: Page, first_terms: [u8]) -> Bool {
 
 spec fn divides(unit: Int, number: Int) -> Bool {
   if unit == 0 { number == 0 } else { number % unit == 0 }
-}
-
-proof fn dividing_is_transitive(a: Int, b: Int, c: Int) {
-  require a >= 0, b >= 0, c >= 0, divides(a, b), divides(b, c)
-  claim divides(a, c)
-
-  if a > 0 and b > 0 {
-    prove c == (c / b * (b / a)) * a
-    outline.seasons_repeat(0, c / b * (b / a), a)
-  }
 }
 
 pub proof fn page_has_its_courses(page: Page, source: Source, choices: [Size], start: Int) {

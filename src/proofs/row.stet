@@ -11,24 +11,6 @@ spec fn ones_below(word: u64, end: Int) -> Int {
   if end <= 0 { 0 } else { ones_below(word, end - 1) + Int(has_bit(word, end - 1)) }
 }
 
-spec fn from_bit(word: u64, start: Size) -> u64 {
-  if start < 64 { word >> start } else { 0 }
-}
-
-proof fn lowest_bit_is_counted(word: u64) {
-  claim word.count_ones() == (word >> 1).count_ones() + Int(word & 1) by bits
-}
-
-proof fn ones_are_counted(word: u64, end: Size) {
-  require end <= 64
-  claim word.count_ones() == ones_below(word, end) + from_bit(word, end).count_ones()
-
-  if end == 0 { return }
-  ones_are_counted(word, end - 1)
-  lowest_bit_is_counted(from_bit(word, end - 1))
-  prove from_bit(word, end - 1) >> 1 == from_bit(word, end) by bits
-}
-
 proof fn ones_only_grow(word: u64, from: Size, to: Size) {
   require from <= to
   claim ones_below(word, from) <= ones_below(word, to)
@@ -47,16 +29,6 @@ proof fn ranks_in_a_word(students: Row, word: Size) {
   }
 
   claim every lane in 64 * word..64 * word + 65 {
-    students.rank(lane) == students.rank(64 * word) + ones_below(bits, lane - 64 * word)
-  }
-
-  prove every lane in 64 * word..64 * word + 64 {
-    students.holds(lane) == has_bit(bits, lane - 64 * word)
-  } by {
-    unfold students.holds(lane)
-  }
-
-  prove every lane in 64 * word..64 * word + 65 {
     students.rank(lane) == students.rank(64 * word) + ones_below(bits, lane - 64 * word)
   }
 }
@@ -104,9 +76,7 @@ proof fn next_digit_decides(number: u8, limit: u8, place: Word) {
 }
 
 pub proof fn has_its_digits(counts: Counts, lane: Int, place: Word) {
-  claim has_bit(u8(counts.number(lane)), place) == counts.digits[place].holds(lane) by {
-    cases place
-  }
+  claim has_bit(u8(counts.number(lane)), place) == counts.digits[place].holds(lane)
 }
 
 proof fn low_digits_suffice(before: Counts, after: Counts, lane: Int, number: u8, done: Size) {
@@ -116,7 +86,7 @@ proof fn low_digits_suffice(before: Counts, after: Counts, lane: Int, number: u8
       == if at < done { has_bit(number, at) } else { before.digits[at].holds(lane) }
   }
 
-  claim after.number(lane) == number by { cases done }
+  claim after.number(lane) == number
 }
 
 pub proof fn bits_add_up(n: u8) {

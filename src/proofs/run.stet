@@ -23,8 +23,6 @@ proof fn finding_eights(waits: [LongWait], course: Size, lane: Int) {
   }
 
   claim eights_of(waits, course, lane) == 0 or any wait in waits { wait.course == course }
-
-  unfold eights_of(waits, course, lane)
 }
 
 spec fn Block.standing(self, course: Size, lane: Int) -> Standing {
@@ -57,11 +55,6 @@ proof fn a_follower_suits_the_term(students: Block, term: Term, student: Student
   require students.follows(term.outline(), student),
     students.is_between_terms(term.plan, student.lane)
   claim term.suits(student)
-
-  row.nobody_is_empty()
-  unfold students.follows(term.outline(), student)
-  unfold students.is_between_terms(term.plan, student.lane)
-  unfold term.suits(student)
 }
 
 // Takes the block as the term begins, after its offerings, after its long waits and at its end.
@@ -132,8 +125,6 @@ proof fn passing_all_is_graduating(students: Block, outline: Outline, student: S
   require students.follows(outline, student)
   claim has_graduated(outline, student.failures, students.term)
     == every course in 0..students.course_count { not students.has_to_pass(course, student.lane) }
-
-  unfold students.follows(outline, student)
 }
 
 proof fn dropping_all_is_graduating(students: Block, plan: Plan, student: Student) {
@@ -141,9 +132,6 @@ proof fn dropping_all_is_graduating(students: Block, plan: Plan, student: Studen
     students.is_between_terms(plan, student.lane)
   require students.is_dropped.count_of(false) == 0, students.course_count == plan.course_count
   claim has_graduated(plan.source.outline, student.failures, students.term)
-
-  passing_all_is_graduating(students, plan.source.outline, student)
-  unfold students.is_between_terms(plan, student.lane)
 }
 
 // The two say the same of every student, except for their failures in one course.
@@ -166,9 +154,6 @@ proof fn like_blocks_follow_alike(one: Block, other: Block) {
     every student: Student {
       if one.follows(outline, student) { other.follows(outline, student) }
     }
-  } by {
-    unfold one.follows(outline, student)
-    unfold other.follows(outline, student)
   }
 }
 
@@ -176,21 +161,6 @@ spec fn Block.is_forgotten(self, course: Size) -> Bool {
   every lane in 0..lanes {
     @standing(course, lane).to_pass_before == @has_to_pass(course, lane)
   }
-}
-
-proof fn same_waits_give_same_eights(
-  before: [LongWait],
-  after: [LongWait],
-  course: Size,
-  lane: Int,
-) {
-  require are_distinct(before), are_distinct(after)
-  require every wait in before { wait.course != course or after.has(wait) }
-  require every wait in after { wait.course != course or before.has(wait) }
-  claim eights_of(after, course, lane) == eights_of(before, course, lane)
-
-  finding_eights(before, course, lane)
-  finding_eights(after, course, lane)
 }
 
 pub proof fn a_new_student_follows(
@@ -207,9 +177,6 @@ pub proof fn a_new_student_follows(
   }
 
   claim students.follows(outline, student)
-
-  row.nobody_is_empty()
-  unfold students.follows(outline, student)
 }
 
 spec fn Block.are_marks(self, marks: [Mark], lane: Int) -> Bool {
@@ -253,9 +220,6 @@ proof fn marks_show_the_load(
     are_changes(load, before, after, after.size)
   claim is_load(load, outline, student.failures, start.term)
 
-  unfold start.follows(outline, student)
-  unfold end.follows(outline, student)
-  unfold is_load(load, outline, student.failures, start.term)
   rules.every_load_is_allowed(outline, student.failures, start.term)
   prove every course, mark in after {
     (mark != before[course]) == rules.load(outline, student.failures, start.term).has(course)
@@ -282,10 +246,7 @@ pub proof fn a_follower_takes_new_luck(
   spec failures = student.failures.with_item_at(course, own)
   claim after.follows(outline, Student { lane: student.lane, failures })
 
-  unfold before.follows(outline, student)
-  unfold after.follows(outline, Student { lane: student.lane, failures })
   shortcuts.luck_waits_for_its_course(outline, student.failures, course, own, before.term)
-  prove not record(outline, failures, before.term).has_passed(course)
 }
 
 pub proof fn a_follower_changes_over(
@@ -298,10 +259,7 @@ pub proof fn a_follower_changes_over(
   require usual.degree.courses.size == changed.degree.courses.size
   claim students.follows(changed, student)
 
-  unfold students.follows(usual, student)
-  unfold students.follows(changed, student)
   unfold shortcuts.start_alike(usual, changed, students.term)
-  shortcuts.same_records_graduate_together(usual, changed, student.failures, students.term)
 }
 
 pub proof fn all_failures_are_left_at_first(students: Block, outline: Outline, student: Student) {
@@ -309,6 +267,4 @@ pub proof fn all_failures_are_left_at_first(students: Block, outline: Outline, s
   claim every course, failures in student.failures {
     students.failures_left(course, student.lane) == failures
   }
-
-  unfold students.follows(outline, student)
 }

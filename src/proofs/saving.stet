@@ -12,9 +12,7 @@ spec fn low_part(counts: Counts, lane: Int, digits: Int) -> Int {
 }
 
 proof fn eight_digits_are_all(counts: Counts) {
-  claim every lane in 0..lanes { low_part(counts, lane, 8) == counts.number(lane) } by {
-    unfold low_part(counts, lane, 8) 9
-  }
+  claim every lane in 0..lanes { low_part(counts, lane, 8) == counts.number(lane) }
 }
 
 proof fn low_digits_decide(one: Counts, other: Counts, digits: Size) {
@@ -193,8 +191,6 @@ proof fn a_digit_adds(sizes: Counts, later: Row, lost: Row, place: row.Word) {
   )
   prove every lane in 0..lanes {
     square_across(sizes, lane, place, place) == square(low_part(sizes, lane, place + 1))
-  } by {
-    cases place
   }
 }
 
@@ -210,8 +206,6 @@ proof fn two_digits_add(sizes: Counts, with_both: Row, place: row.Word, lower: r
 
   claim squares_across(sizes, place, lower + 1)
     == squares_across(sizes, place, lower) + (with_both.rank(lanes) << (place + lower + 1))
-
-  prove (1 << lower) << (place + 1) == 1 << (place + lower + 1) by { cases place }
 
   a_row_adds(
     with_both,

@@ -93,29 +93,6 @@ spec fn Sheet.has_put(
   }
 }
 
-proof fn same_bits_keep_the_luck(
-  from: Sheet,
-  from_layout: Layout,
-  from_member: Size,
-  to: Sheet,
-  layout: Layout,
-  member: Size,
-  fields: [Field],
-  failures: [u8],
-) {
-  require from.has_luck(from_layout, from_member, fields, failures)
-  require every field in fields {
-    every bit in field.first_bit..field.first_bit + field.width {
-      to.bit(layout, member, bit) == from.bit(from_layout, from_member, bit)
-    }
-  }
-
-  claim to.has_luck(layout, member, fields, failures)
-
-  unfold from.has_luck(from_layout, from_member, fields, failures)
-  unfold to.has_luck(layout, member, fields, failures)
-}
-
 spec fn are_mirrored(before: [u64], after: [u64]) -> Bool {
   every member: Size {
     every bit in 0..column_bits {
@@ -123,25 +100,6 @@ spec fn are_mirrored(before: [u64], after: [u64]) -> Bool {
         and bit_in(after, :in_lines, member, bit) == bit_in(before, :in_pairs, member, bit)
     }
   }
-}
-
-proof fn a_block_is_transposed(before: [u64], after: [u64], start: Size, at: Size) {
-  spec end = start + block_words
-
-  require start % block_words == 0, start <= at < end <= before.size, after.size == before.size
-  require is_transposed(before[start..end], after[start..end], at - start)
-
-  claim is_transposed(before, after, at)
-
-  line = at / line_words % 64
-  prove (at - start) / line_words % 64 == line
-  prove every bit in 0..64 {
-    word_at(before[start..end], at - start + line_words * (bit - line))
-      == word_at(before, at + line_words * (bit - line))
-  }
-
-  unfold is_transposed_word(before[start..end], after[at], at - start)
-  unfold is_transposed_word(before, after[at], at)
 }
 
 proof fn transposing_mirrors(before: [u64], after: [u64]) {
@@ -158,13 +116,7 @@ proof fn transposing_mirrors(before: [u64], after: [u64]) {
   } by {
     corner = member / 512 * tile_words + 2 * (member / 64 % 8) + bit / 64
     (in_line, in_pair) = (corner + line_words * (bit % 64), corner + line_words * (member % 64))
-    prove in_line == 2 * spot_of(member - member % 64) + line_words * (bit % 64) + bit / 64
     prove in_line / line_words % 64 == bit % 64, in_pair / line_words % 64 == member % 64
-    if corner < after.size {
-      prove is_transposed(before, after, in_line), is_transposed(before, after, in_pair)
-      unfold is_transposed_word(before, after[in_line], in_line)
-      unfold is_transposed_word(before, after[in_pair], in_pair)
-    }
   }
 }
 
@@ -218,11 +170,4 @@ proof fn a_row_is_put(
 
   at = member / 512 * tile_words + 2 * (member / 64 % 8) + line_words * (other % 64) + other / 64
   prove at == 2 * spot_of(member - member % 64) + line_words * (other % 64) + other / 64
-  offset = at - first
-  prove (0 <= offset < bit_span and offset % 2 == 0 and offset % tile_words < line_words)
-    == (other == bit and start <= member < start + lanes)
-  if 0 <= offset < bit_span { prove after[first..first + bit_span][offset] == after[at] }
-  unfold bit_in(after, :in_lines, member, other)
-  unfold bit_in(before, :in_lines, member, other)
-  unfold digit.holds(member - start)
 }

@@ -180,7 +180,6 @@ pub proof fn a_stand_in_gives_the_same_term(
   claim trial.stand_in is some(stand_in)
     and study.term_in(at, seed, student, horizon) == study.term_in(stand_in, seed, student, horizon)
 
-  unfold study.can_leave_out(group, failures, horizon)
   other = trial.stand_in else 0
   prove group.is_enough(
     trial.plan,
@@ -190,16 +189,6 @@ pub proof fn a_stand_in_gives_the_same_term(
     study.watch_plan,
     study.exams,
   )
-  unfold group.is_enough(
-    trial.plan,
-    trial.new_exams,
-    study.trials[other].plan,
-    study.plans,
-    study.watch_plan,
-    study.exams,
-  )
-  unfold study.term_in(at, seed, student, horizon)
-  unfold study.term_in(other, seed, student, horizon)
   if group is :failed(course) {
     luck.an_easier_exam_is_failed_no_more(
       study.exams[course],
@@ -207,8 +196,6 @@ pub proof fn a_stand_in_gives_the_same_term(
       seed,
       u32(max(student, 0) % 0x1_0000_0000),
     )
-    prove with_new(study.exams, trial.new_exams)
-      == study.exams.with_item_at(course, trial.new_exams[0].exam)
     prove luck_of(with_new(study.exams, trial.new_exams), seed, student) == failures
   }
 

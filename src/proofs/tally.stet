@@ -174,11 +174,6 @@ proof fn comes_once(items: [Size], at: Size) {
   claim every item: Size {
     items[..at + 1].has(item) == (items[..at].has(item) or item == items[at])
   }
-
-  prove items == items[..at] + items[at..]
-
-  count_of_concat(items[..at], items[at..], items[at])
-  prove items[at..].has(items[at])
 }
 
 proof fn a_turn_passes(study: Study, turn: Size) {
@@ -194,16 +189,6 @@ proof fn a_turn_passes(study: Study, turn: Size) {
 
 proof fn all_turns_pass(study: Study) {
   claim every trial in 0..study.trials.size { has_had_turn(study, trial, study.order.size) }
-}
-
-proof fn stand_ins_are_for_everyone(study: Study) {
-  claim every trial in study.trials {
-    if trial.stand_in is some(at) {
-      at < study.trials.size and study.groups[study.trials[at].group] is :everyone
-    } else {
-      study.groups[trial.group] is :everyone
-    }
-  }
 }
 
 proof fn totals_join(intake: Intake, study: Study, one: [Member], other: [Member]) {
@@ -231,8 +216,6 @@ proof fn two_rows_share_the_total(
     == intake.total(members, study, trial, measure)
   claim in_other == 0 or any lane in 0..members.size { other.holds(lane) }
 
-  unfold intake.total_in(one, members, study, trial, measure)
-  unfold intake.total_in(other, members, study, trial, measure)
   if members.size > 0 {
     two_rows_share_the_total(intake, one, other, members[..members.size - 1], study, trial, measure)
   }
@@ -258,14 +241,6 @@ proof fn lanes_are_members(
   claim measure.in_lanes(students, before, after, intake.horizon)
     == intake.total_in(students, members, study, trial, measure)
 
-  prove every lane, member in members {
-    not students.holds(lane)
-      or intake.share(member, study, trial, measure)
-        == measure.share(before.number(lane), after.number(lane), intake.horizon)
-  } by {
-    unfold share(study, trial, measure, intake.seed, intake.first_student + member, intake.horizon)
-  }
-
   first_lanes_are_members(
     intake,
     students,
@@ -280,7 +255,6 @@ proof fn lanes_are_members(
       0
     },
   )
-  unfold measure.in_lanes(students, before, after, intake.horizon)
 }
 
 proof fn first_lanes_are_members(
@@ -305,7 +279,6 @@ proof fn first_lanes_are_members(
   claim range_list(0, end).sum(in_lane)
     == intake.total_in(students, members[..min(end, members.size)], study, trial, measure)
 
-  unfold intake.total_in(students, members[..min(end, members.size)], study, trial, measure)
   if end > 0 {
     first_lanes_are_members(intake, students, members, study, trial, measure, end - 1, in_lane)
   }
@@ -355,7 +328,6 @@ proof fn picked_members_add_up(
   claim intake.total(picked[..students.rank(members.size)], study, trial, measure)
     == intake.total_in(students, members, study, trial, measure)
 
-  unfold intake.total_in(students, members, study, trial, measure)
   if members.size > 0 {
     picked_members_add_up(
       intake,
@@ -382,7 +354,6 @@ proof fn records_are_counted(
     == range_list(intake.first_student, intake.first_student + end)
       .count(student => usual_term(study, intake.seed, student, intake.horizon) == term)
 
-  unfold intake.has_records(luck, terms, study)
   if end > 0 {
     records_are_counted(intake, study, luck, terms, term, end - 1)
   }
@@ -408,14 +379,7 @@ proof fn any_order_adds_up(
       .sum(student => share(study, trial, measure, intake.seed, student, intake.horizon))
 
   if size == 0 { return }
-  prove any listed in order { listed == size - 1 }
   at = order.find_where(listed => listed == size - 1) else 0
-  prove every member in 0..size - 1 {
-    any listed in order.without(at) { listed == member }
-  } by {
-    own = order.find_where(listed => listed == member) else 0
-    prove order.without(at)[if own < at { own } else { own - 1 }] == member
-  }
 
   any_order_adds_up(intake, study, trial, measure, order.without(at), size - 1)
   sum_without(order, at, member => intake.share(member, study, trial, measure))
@@ -494,8 +458,4 @@ pub proof fn neighbors_add_up(
   claim sum.is_of(study, seed, horizon, first, end)
 
   prove range_list(first, end) == range_list(first, middle) + range_list(middle, end)
-
-  unfold one.is_of(study, seed, horizon, first, middle)
-  unfold other.is_of(study, seed, horizon, middle, end)
-  unfold sum.is_of(study, seed, horizon, first, end)
 }

@@ -115,8 +115,6 @@ proof fn a_term_begins(term: Term, student: Student, room: Int, held: [HeldBack]
   claim term.has_rows_at(0, student, term.rows),
     term.has_load_at(0, student, room, false),
     term.has_held_at(0, student, held)
-
-  unfold rules.load_before(term.outline(), student.failures, term.number, 0)
 }
 
 // At any turn, a prerequisite's row says whether it was lacking when the term began.
@@ -131,11 +129,6 @@ proof fn lacking_rows_are_right(
   claim every need in term.outline().degree.courses[course].needs {
     bit(rows, lacking_row(need, term.choices(), turn), student.lane)
       != term.record(student).has_passed(need)
-  } by {
-    unfold term.suits(student)
-    unfold term.has_rows_at(turn, student, rows)
-    unfold outline.is_safe_first_term(term.outline().first_terms, term.outline().degree, course)
-    prove student.standing(rows, need) == term.standing_at(turn, student, need)
   }
 }
 
@@ -149,12 +142,6 @@ proof fn a_join_is_right(term: Term, student: Student, rows: [Row], start: Int, 
   claim lacks_any(rows, join.needs, student.lane) == term.lacks_later_need(turn, student)
 
   lacking_rows_are_right(term, student, rows, start, term.choices()[turn])
-  unfold is_join(join, term.outline().degree.courses, term.choices(), start)
-  unfold term.lacks_later_need(turn, student)
-  prove every at in 2..term.needs_at(turn).size {
-    bit(rows, join.needs[at - 2], student.lane)
-      != term.record(student).has_passed(term.needs_at(turn)[at])
-  }
 }
 
 spec fn lacks_any(rows: [Row], needs: [u32], lane: Int) -> Bool {
@@ -171,10 +158,6 @@ proof fn joins_leave_the_courses(
   require term.has_rows_at(turn, student, before), before.size == after.size
   require every at in 0..before.size { at > term.empty_row() or after[at] == before[at] }
   claim term.has_rows_at(turn, student, after)
-
-  prove every course in 0..term.plan.course_count {
-    student.standing(after, course) == student.standing(before, course)
-  }
 }
 
 proof fn need_rows_are_right(
@@ -201,7 +184,6 @@ proof fn need_rows_are_right(
   }
 
   lacking_rows_are_right(term, student, rows, start + slot, term.choices()[start + slot])
-  unfold are_need_rows(need_rows, term.outline().degree.courses, term.choices(), start, slot)
   unfold term.lacks_later_need(start + slot, student)
 }
 
@@ -248,12 +230,8 @@ proof fn an_offering_is_right(
     if is_held_back(term.outline(), student.failures, term.number, course, position) {
       is_kept_out(offering, rows, room, student.lane, need_row(position))
     }
-  } by {
-    unfold is_held_back(term.outline(), student.failures, term.number, course, position)
   }
 
-  unfold is_page(page, term.plan.source, term.choices(), start)
-  unfold term.has_load_at(start + slot, student, room, is_busy)
   rules.a_turn_adds_its_course(term.outline(), student.failures, term.number, start + slot)
   need_rows_are_right(term, student, rows, start, slot, open, offering.needs)
   counting_in_units(
@@ -262,12 +240,7 @@ proof fn an_offering_is_right(
     term.outline().degree.courses[course].credits,
     term.plan.source.unit,
   )
-  prove student.standing(rows, course).to_pass != term.record(student).has_passed(course) by {
-    unfold term.suits(student)
-    unfold term.has_rows_at(start + slot, student, rows)
-  }
-
-  prove is_taken == takes(term.outline(), student.failures, term.number, course)
+  prove student.standing(rows, course).to_pass != term.record(student).has_passed(course)
 }
 
 proof fn rows_move_on(term: Term, turn: Int, student: Student, before: [Row], after: [Row]) {
@@ -282,11 +255,6 @@ proof fn rows_move_on(term: Term, turn: Int, student: Student, before: [Row], af
   claim term.has_rows_at(turn + 1, student, after)
 
   rules.a_turn_adds_its_course(term.outline(), student.failures, term.number, turn)
-  unfold term.has_rows_at(turn, student, before)
-  unfold term.has_rows_at(turn + 1, student, after)
-  prove every other in 0..term.plan.course_count {
-    other == course or student.standing(after, other) == student.standing(before, other)
-  }
 }
 
 // The plain simulation takes none of the courses that the lanes don't look at.
@@ -295,7 +263,6 @@ proof fn only_open_courses_matter(term: Term, student: Student, course: Size) {
   claim not takes(term.outline(), student.failures, term.number, course)
   claim term.plan.source.looks_from[course] > term.number or term.record(student).has_passed(course)
 
-  unfold term.suits(student)
   if turn_of(term.choices(), course) < term.choices().size {
     shortcuts.nobody_is_ready_early(term.outline(), student.failures, term.number, course)
   }
@@ -320,7 +287,6 @@ proof fn turns_can_be_skipped(
 
   if from == to { return }
   turns_can_be_skipped(term, from, to - 1, student, rows, room, is_busy, held)
-  rules.a_turn_adds_its_course(term.outline(), student.failures, term.number, to - 1)
   only_open_courses_matter(term, student, term.choices()[to - 1])
 }
 

@@ -83,19 +83,7 @@ proof fn three_swaps_transpose(
   claim has_bit(end[at][k], bit)
     == has_bit(start[bit / step % 8][k], bit + step * (at - bit / step % 8))
 
-  piece = bit / step % 8
-  (one, two) = (piece % 2 - at % 2, piece % 4 - at % 4)
   swap_distances_add_up(step, at, bit)
-  prove has_bit(end[at][k], bit) == has_bit(twice[at + one][k], bit - step * one)
-  prove has_bit(twice[at + one][k], bit - step * one)
-      == has_bit(once[at + two][k], bit - step * two) by {
-    cases step == 1
-  }
-
-  prove has_bit(once[at + two][k], bit - step * two)
-      == has_bit(start[piece][k], bit + step * (at - piece)) by {
-    cases step == 1
-  }
 }
 
 proof fn swap_distances_add_up(step: Int, at: row.Word, bit: Size) {
@@ -105,14 +93,12 @@ proof fn swap_distances_add_up(step: Int, at: row.Word, bit: Size) {
   spec one = piece % 2 - at % 2
   spec two = piece % 4 - at % 4
   claim swap_distance(at, bit, 1, step) == one
-      and 0 <= at + one < 8
-      and 0 <= bit - step * one < 64
-      and swap_distance(at + one, bit - step * one, 2, step) == two - one
-      and 0 <= at + two < 8
-      and 0 <= bit - step * two < 64
-      and swap_distance(at + two, bit - step * two, 4, step) == piece - at - two by {
-    cases step == 1, at
-  }
+    and 0 <= at + one < 8
+    and 0 <= bit - step * one < 64
+    and swap_distance(at + one, bit - step * one, 2, step) == two - one
+    and 0 <= at + two < 8
+    and 0 <= bit - step * two < 64
+    and swap_distance(at + two, bit - step * two, 4, step) == piece - at - two
 }
 
 proof fn two_swaps_transpose(start: [u64], halfway: [u64], end: [u64], at: Size) {
@@ -131,58 +117,7 @@ proof fn two_swaps_transpose(start: [u64], halfway: [u64], end: [u64], at: Size)
     has_bit(word_at(end, at), bit) == has_bit(word_at(start, at + line_words * (bit - line)), line)
   } by {
     between = at + line_words * (bit % 8 - line % 8)
-    unfold is_swapped_word(halfway, word_at(end, at), at, 1)
     prove has_bit(word_at(end, at), bit)
       == has_bit(word_at(halfway, between), bit - bit % 8 + line % 8)
-    prove has_swapped(start, halfway, between, 8)
-    unfold is_swapped_word(start, word_at(halfway, between), between, 8)
   }
-
-  unfold is_transposed_word(start, word_at(end, at), at)
-}
-
-proof fn a_strip_is_transposed(
-  original: [u64],
-  before: [u64],
-  after: [u64],
-  strip: Size,
-  at: Size,
-) {
-  require original.size == block_words,
-    before.size == block_words,
-    after.size == block_words,
-    strip < 2 * vectors,
-    at < block_words
-
-  spec start = tile_words * (strip / 2) + 8 * (strip % 2)
-  spec end = start + tile_words - 8
-
-  require every other in 0..block_words {
-    strip_of(other) != strip or before[other] == original[other]
-  }
-
-  require every other in 0..block_words { start <= other < end or after[other] == before[other] }
-  require is_transposed_strip(before[start..end], after[start..end])
-
-  claim if strip_of(at) == strip {
-    is_transposed(original, after, at)
-  } else {
-    after[at] == before[at]
-  }
-
-  prove (strip_of(at) == strip) == (start <= at < end and (at - start) % line_words < 8)
-  if not (start <= at < end) { return }
-  prove after[start..end][at - start] == after[at]
-  if strip_of(at) != strip { return }
-  line = at / line_words % 64
-  prove (at - start) / line_words % 64 == line
-  prove every bit in 0..64 {
-    word_at(before[start..end], at - start + line_words * (bit - line))
-      == word_at(original, at + line_words * (bit - line))
-  } by {
-    prove strip_of(at + line_words * (bit - line)) == strip
-  }
-
-  unfold is_transposed_word(before[start..end], after[at], at - start)
-  unfold is_transposed_word(original, after[at], at)
 }
