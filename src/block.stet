@@ -1,14 +1,14 @@
 // Sends a block of students through a degree, one in each one-bit SIMD lane.
+part block_offering, block_term, block_transcript
 part proofs/block, proofs/pending, proofs/run, proofs/term
 
 import masks
 import ./luck
 import ./outline { Outline }
 import ./plan {
-  Join, are_need_rows, are_places, are_places_of, each_choice_has_one_turn, are_pages,
-  page_has_its_courses, is_join, is_page, join_row, lacking_row, need_row, needs_at, turn_of,
-  Offering, Page, Plan, Timetable, low_failures, page_size, rows_per_course, to_pass,
-  to_pass_before,
+  Join, Offering, Page, Plan, Timetable, are_need_rows, are_pages, are_places, are_places_of,
+  each_choice_has_one_turn, is_join, is_page, join_row, lacking_row, low_failures, need_row,
+  needs_at, page_has_its_courses, page_size, rows_per_course, to_pass, to_pass_before, turn_of,
 }
 import ./row {
   Counts, Lane, Row, Vector, VectorIndex, Word, is_on, lanes, nobody, spread, vector, vectors,
@@ -327,116 +327,6 @@ pub simd fn Block.graduation_terms(edit self, plan: Plan, horizon: Horizon) -> C
   terms
 }
 
-pub data Attempt { course: Size, is_passed: Bool }
-
-// The courses that one student takes in each term. It watches the same steps that
-// `graduation_terms` takes, so its claim and the tests are about what the lanes really do.
-pub fn Block.transcript(
-  edit self,
-  plan: Plan,
-  horizon: Horizon,
-  lane: Lane,
-) -> List<List<Attempt>> {
-  require @term == 0
-  spec outline = plan.source.outline
-  claim every failures: List<u8> {
-    if (old self).follows(outline, Student { lane, failures }) {
-      result.size == min(graduation_term(outline, failures, horizon), horizon)
-        and are_loads(result, outline, failures)
-    }
-  }
-
-  var terms = List<List<Attempt>>(), marks = @marks(lane)
-  while @term < horizon and marks.any(mark => mark is not :passed) {
-    invariant terms.size == @term, @term <= horizon, @are_marks(marks, lane)
-    invariant every failures: List<u8> {
-      if (old self).follows(outline, Student { lane, failures }) {
-        @follows(outline, Student { lane, failures })
-          and are_loads(terms, outline, failures)
-          and (@term == 0 or not has_graduated(outline, failures, @term - 1))
-      }
-    }
-
-    spec start = self
-    _ = @run_until(@term + 1, plan)
-    before = replace(edit marks, @marks(lane))
-    load = attempts_between(before, marks)
-    prove every failures: List<u8> {
-      if start.follows(outline, Student { lane, failures }) {
-        is_load(load, outline, failures, start.term)
-          and not has_graduated(outline, failures, start.term)
-      }
-    } by {
-      marks_show_the_load(start, self, before, marks, load, outline, Student { lane, failures })
-      passing_all_is_graduating(start, outline, Student { lane, failures })
-    }
-
-    terms.push(load)
-  }
-
-  prove every failures: List<u8> {
-    if (old self).follows(outline, Student { lane, failures }) {
-      @term == min(graduation_term(outline, failures, horizon), horizon)
-    }
-  } by {
-    passing_all_is_graduating(self, outline, Student { lane, failures })
-    rules.graduates_on_passing_all(outline, failures, horizon, max(@term - 1, 0))
-  }
-
-  terms
-}
-
-pub spec fn are_loads(terms: [List<Attempt>], outline: Outline, failures: [u8]) -> Bool {
-  every term, load in terms { is_load(load, outline, failures, term) }
-}
-
-// Lists the plain simulation's courses for that term, once each, with their results.
-pub spec fn is_load(load: [Attempt], outline: Outline, failures: [u8], term: Int) -> Bool {
-  opaque
-  plain = rules.load(outline, failures, term)
-  are_in_order(load)
-    and (every course in plain {
-      any attempt in load { attempt.course == course }
-    })
-    and every attempt in load {
-      plain.has(attempt.course)
-        and attempt.is_passed == record(outline, failures, term + 1).has_passed(attempt.course)
-    }
-}
-
-spec fn are_in_order(load: [Attempt]) -> Bool {
-  every at in 1..load.size { load[at - 1].course < load[at].course }
-}
-
-// Each attempt changes a course's mark, since it flips the lowest digit of the failures left.
-type Mark = passed | even | odd
-
-fn Block.marks(self, lane: Lane) -> List<Mark> {
-  claim @are_marks(result, lane)
-
-  List.filled_by(@course_count, course => {
-    rows = @rows_of(course)
-    if not rows[to_pass].has(lane) {
-      Mark.passed
-    } else if rows[low_failures].has(lane) {
-      :odd
-    } else {
-      :even
-    }
-  })
-}
-
-fn attempts_between(before: [Mark], after: [Mark]) -> List<Attempt> {
-  claim are_changes(result, before, after, after.size)
-
-  var load = List<Attempt>()
-  for course, mark in after {
-    if mark != before[course] { load.push(Attempt { course, is_passed: mark is :passed }) }
-  }
-
-  load
-}
-
 // Runs the remaining terms. For each course, and each of the three rows that it needs, returns the
 // students who at some point were kept from taking it by that row alone.
 pub fn Block.held_back(edit self, plan: Plan, horizon: Horizon) -> List<HeldBack> {
@@ -718,502 +608,6 @@ inline fn Block.settle_long_waits(edit self) {
   }
 }
 
-// Each number of credits, with a word of ones or zeros for each digit.
-const credit_words: [[u64; 8]; 256] = spread_all()
-
-fn spread_all() -> [[u64; 8]; 256] {
-  var words = [[u64(0); 8]; 256]
-  for credits in 0..256 { words[credits] = vector(place => spread(u8(credits), place)) }
-  words
-}
-
-// Each student goes down the timetable, and takes every course that they may and have room for.
-// Returns those who took any.
-inline fn Block.take_courses<credit_digits, room_digits, watches>(
-  edit self,
-  season: Size,
-  plan: Plan,
-  edit held: [HeldBack],
-  term: Term,
-) -> Row {
-  proved require term.plan == plan,
-    term.number == @term,
-    term.rows == @rows,
-    plan.course_count == @course_count
-  proved require season == rules.season_of(term.outline(), @term),
-    are_pending(@pending, term.is_dropped, plan)
-  proved require plan.most_credits < 1 << credit_digits, plan.highest_limit < 1 << room_digits
-  spec timetable = plan.timetables[season]
-  claim only_grows(old held, held)
-  claim are_within(@finished, @pending, timetable.first_page, timetable.end_page)
-  claim every student: Student {
-    if term.suits(student) {
-      term.has_rows_at(term.choices().size, student, @rows)
-        and busy_is_right(term, student, result)
-        and (watches == 0 or term.has_held_at(term.choices().size, student, held))
-    }
-  }
-
-  Timetable { credit_limit, first_page, end_page } = plan.timetables[season]
-  var room = [[[u64(0); 8]; room_digits]; vectors], busy = nobody
-  for v in 0..vectors { room[v] = in_every_lane<room_digits>(credit_limit) }
-  proof row.nobody_is_empty()
-  prove every student: Student {
-    if term.suits(student) {
-      term.has_rows_at(0, student, @rows)
-        and term.has_held_at(0, student, held)
-        and term.has_load_at(0, student, room_in(room, student.lane), busy.holds(student.lane))
-    }
-  } by {
-    a_term_begins(term, student, room_in(room, student.lane), held)
-  }
-
-  for at in first_page..end_page {
-    invariant term.is_at(
-      min(page_size * (at - first_page), term.choices().size),
-      @rows,
-      room,
-      busy,
-      held,
-      watches,
-    )
-    invariant only_grows(old held, held), keeps_empty_row(term.rows, @rows, term)
-    invariant are_within(@finished, @pending, first_page, at)
-
-    spec start = page_size * (at - first_page)
-    page = plan.pages[at]
-    open = @pending[at] & page.reachable(u8(@term))
-    proof { unfold are_pages(plan.pages, plan.timetables, plan.source) }
-    prove is_page(page, plan.source, term.choices(), start)
-    prove term.are_open(open, start) by {
-      unfold is_page(page, plan.source, term.choices(), start)
-      pending_on_a_page(@pending, term.is_dropped, plan, season, at)
-    }
-
-    make_joins(page, open, edit @rows, term, proof_only(start))
-    @finished[at] = offer_page<credit_digits, room_digits, watches>(
-      page,
-      open,
-      edit @rows,
-      edit room,
-      edit busy,
-      edit held,
-      term,
-      proof_only(start),
-    )
-  }
-
-  prove every student: Student {
-    if term.suits(student) { busy_is_right(term, student, busy) }
-  } by {
-    unfold term.has_load_at(
-      term.choices().size,
-      student,
-      room_in(room, student.lane),
-      busy.holds(student.lane),
-    )
-    unfold rules.load_before(term.outline(), student.failures, term.number, term.choices().size)
-  }
-
-  busy
-}
-
-inline fn make_joins(page: Page, open: u64, edit rows: [Row], term: Term, start: ProofOnly<Int>) {
-  proved require is_page(page, term.plan.source, term.choices(), start), term.are_open(open, start)
-  proved require every student: Student {
-    if term.suits(student) { term.has_rows_at(start, student, rows) }
-  }
-
-  claim keeps_empty_row(old rows, rows, term)
-  claim every student: Student {
-    if term.suits(student) {
-      term.has_rows_at(start, student, rows) and term.has_joins(open, start, student, rows)
-    }
-  }
-
-  proof {
-    unfold is_page(page, term.plan.source, term.choices(), start)
-  }
-
-  for at, join in page.joins {
-    invariant keeps_empty_row(old rows, rows, term)
-    invariant every student: Student {
-      if term.suits(student) { term.has_rows_at(start, student, rows) }
-    }
-
-    invariant every student: Student {
-      every done in 0..at {
-        if term.suits(student) {
-          term.has_join(
-            page.joins[done].row - join_row(term.plan.course_count, 0),
-            open,
-            start,
-            student,
-            rows,
-          )
-        }
-      }
-    }
-
-    proof {
-      unfold is_join(join, term.outline().degree.courses, term.choices(), start)
-    }
-
-    spec slot = join.row - join_row(term.plan.course_count, 0)
-    proof one_bit_tests(open, slot)
-    if (open & join.offering) == 0 { continue }
-
-    spec before = rows
-    lacking = either_of(rows, join.needs)
-    rows[join.row].set(lacking)
-    prove every student: Student {
-      if term.suits(student) {
-        term.has_rows_at(start, student, rows) and term.has_join(slot, open, start, student, rows)
-      }
-    } by {
-      joins_leave_the_courses(term, start, student, before, rows)
-      a_join_is_right(term, student, before, start, join)
-    }
-  }
-}
-
-inline fn either_of(rows: [Row], needs: [u32]) -> Row {
-  claim every lane in 0..lanes { result.holds(lane) == lacks_any(rows, needs, lane) }
-
-  var lacking = nobody
-  for need in needs { lacking = lacking.either(rows[need]) }
-
-  lacking
-}
-
-// Makes a page's open offerings, and returns those that nobody has left to pass.
-inline fn offer_page<credit_digits, room_digits, watches>(
-  page: Page,
-  open: u64,
-  edit rows: [Row],
-  edit room: [[Vector; room_digits]; vectors],
-  edit busy: Row,
-  edit held: [HeldBack],
-  term: Term,
-  start: ProofOnly<Int>,
-) -> u64 {
-  proved require is_page(page, term.plan.source, term.choices(), start), term.are_open(open, start)
-  proved require term.plan.most_credits < 1 << credit_digits,
-    term.is_at(start, rows, room, busy, held, watches)
-  proved require every student: Student {
-    if term.suits(student) { term.has_joins(open, start, student, rows) }
-  }
-
-  claim term.is_at(min(start + page_size, term.choices().size), rows, room, busy, held, watches)
-  claim only_grows(old held, held), keeps_empty_row(old rows, rows, term), is_within(result, open)
-
-  proof page_has_its_courses(page, term.plan.source, term.choices(), start)
-  offerings = page.offerings[..]
-  var finished: u64 = 0, left = open
-  spec var next = 0
-  while left != 0 {
-    invariant 0 <= next <= offerings.size,
-      every k in 0..64 { has_bit(left, k) == (k >= next and has_bit(open, k)) }
-    invariant term.is_at(start + next, rows, room, busy, held, watches)
-    invariant every student: Student {
-      if term.suits(student) { term.has_joins(open, start, student, rows) }
-    }
-
-    invariant only_grows(old held, held),
-      keeps_empty_row(old rows, rows, term),
-      is_within(finished, open)
-
-    slot = masks.first_set_bit(left)
-    offering = offerings[slot]
-    prove every turn in start + next..start + slot {
-      not has_bit(left, turn - start) and not term.looks_at(term.choices()[turn])
-    }
-
-    proof all_skip(term, start + next, start + slot, rows, room, busy, held, watches)
-
-    spec was = (rows, room, busy, held)
-    is_finished = offer<credit_digits, room_digits, watches>(
-      offering,
-      edit rows,
-      edit room,
-      edit busy,
-      edit held,
-    )
-    prove every student: Student {
-      if term.suits(student) {
-        term.has_rows_at(start + slot + 1, student, rows)
-          and term.has_load_at(
-            start + slot + 1,
-            student,
-            room_in(room, student.lane),
-            busy.holds(student.lane),
-          )
-          and (watches == 0 or term.has_held_at(start + slot + 1, student, held))
-      }
-    } by {
-      an_offering_is_right(
-        term,
-        student,
-        was.0,
-        room_in(was.1, student.lane),
-        was.2.holds(student.lane),
-        page,
-        start,
-        slot,
-        open,
-      )
-      rows_move_on(term, start + slot, student, was.0, rows)
-      if watches == 1 { held_moves_on(term, start + slot, student, was.3, held) }
-    }
-
-    proof adding_a_bit(finished, open, slot, is_finished)
-    finished |= u64(is_finished) << slot
-    left = masks.clear_first_set_bit(left)
-    spec next = slot + 1
-  }
-
-  prove every turn in start + next..start + offerings.size {
-    not has_bit(left, turn - start) and not term.looks_at(term.choices()[turn])
-  }
-
-  proof all_skip(term, start + next, start + offerings.size, rows, room, busy, held, watches)
-  finished
-}
-
-inline fn in_every_lane<digits>(credits: u8) -> [Vector; digits] {
-  claim if credits < 1 << digits {
-    every at in 0..512 { number_in(result, at) == credits }
-  }
-
-  var found = [[u64(0); 8]; digits]
-  for place in 0..digits { found[place] = [credit_words[credits][place]; 8] }
-  proof credit_words_are_right(credits)
-
-  prove every at in 0..512 { number_in(found, at) == credits % (1 << digits) } by {
-    digits_add_up(found, credits, digits, at)
-  }
-
-  found
-}
-
-// Offers one course to every student. Returns true if nobody has it left to pass.
-inline fn offer<credit_digits, room_digits, watches>(
-  offering: Offering,
-  edit rows: [Row],
-  edit room: [[Vector; room_digits]; vectors],
-  edit busy: Row,
-  edit held: [HeldBack],
-) -> Bool {
-  spec first = Int(offering.first_row)
-  proved require offering.credits < 1 << credit_digits
-  claim differ_only_from(first, old rows, rows), only_grows(old held, held)
-  claim every lane in 0..lanes {
-    had = room_in(old room, lane)
-    is_taken = is_taking(offering, old rows, had, lane)
-    standing(rows, first, lane) == standing(old rows, first, lane).after_offer(is_taken)
-      and room_in(room, lane) == (if is_taken { had - offering.credits } else { had })
-      and busy.holds(lane) == ((old busy).holds(lane) or is_taken)
-  }
-
-  claim watches == 0 or every lane in 0..lanes {
-    every need in 0..3 {
-      if is_kept_out(offering, old rows, room_in(old room, lane), lane, need) {
-        is_held(held, first / rows_per_course, need, lane)
-      }
-    }
-  }
-
-  var lacking = [nobody; 3]
-  for need in 0..3 { lacking[need] = rows[offering.needs[need]].loaded() }
-  lacking_any = lacking[0].either(lacking[1]).either(lacking[2])
-  credits = in_every_lane<credit_digits>(offering.credits)
-
-  first_row = Int(offering.first_row)
-  (with_room, left) = take_course<credit_digits, room_digits>(
-    lacking_any,
-    credits,
-    edit rows[first_row..first_row + rows_per_course],
-    edit room,
-    edit busy,
-  )
-  if watches == 1 {
-    note_held_back(offering.course(), with_room, lacking, edit held)
-  }
-
-  left.is_empty()
-}
-
-// Those who want a course, lack nothing and have room take it. Returns those who wanted it and had
-// room, and those who still have to pass it.
-inline fn take_course<credit_digits, room_digits>(
-  lacking: Row,
-  credits: [Vector; credit_digits],
-  edit own: [Row],
-  edit room: [[Vector; room_digits]; vectors],
-  edit busy: Row,
-) -> (Row, Row) {
-  require own.size == rows_per_course
-  claim every lane in 0..lanes {
-    (was, had, cost) =
-      (standing(old own, 0, lane), room_in(old room, lane), number_in(credits, lane % 512))
-    is_taking = was.to_pass and cost <= had and not lacking.holds(lane)
-    result.0.holds(lane) == (was.to_pass and cost <= had)
-      and standing(own, 0, lane) == was.after_offer(is_taking)
-      and room_in(room, lane) == had - (if is_taking { cost } else { 0 })
-      and busy.holds(lane) == ((old busy).holds(lane) or is_taking)
-  }
-
-  var with_room = nobody, left = nobody
-  for v in 0..vectors {
-    invariant every later in v..vectors {
-      room[later] == (old room)[later]
-        and busy.bits[later] == (old busy).bits[later]
-        and every at in 0..rows_per_course { own[at].bits[later] == (old own)[at].bits[later] }
-    }
-
-    invariant every done in 0..v {
-      every at in 0..512 {
-        (was, had, cost) =
-          (standing_in(old own, done, at), number_in((old room)[done], at), number_in(credits, at))
-        is_taking = was.to_pass and cost <= had and not is_on(lacking.bits[done], at)
-        is_on(with_room.bits[done], at) == (was.to_pass and cost <= had)
-          and standing_in(own, done, at) == was.after_offer(is_taking)
-          and number_in(room[done], at) == had - (if is_taking { cost } else { 0 })
-          and is_on(busy.bits[done], at) == (is_on((old busy).bits[done], at) or is_taking)
-      }
-    }
-
-    wanting = own[to_pass].bits[v]
-    eligible = vector(k => wanting[k] & ~lacking.bits[v][k])
-    (taking, fits) = take_room<credit_digits, room_digits>(eligible, credits, edit room[v])
-    with_room.bits[v] = vector(k => wanting[k] & fits[k])
-    busy.bits[v] = vector(k => busy.bits[v][k] | taking[k])
-    passing = sit_exam(taking, v, edit own)
-    left.bits[v] = vector(k => wanting[k] ^ passing[k])
-    own[to_pass_before].bits[v] = wanting
-    own[to_pass].bits[v] = left.bits[v]
-  }
-
-  proof {
-    standings_agree(old own)
-    standings_agree(own)
-  }
-
-  (with_room, left)
-}
-
-inline fn note_held_back(course: Size, with_room: Row, lacking: [Row; 3], edit held: [HeldBack]) {
-  claim only_grows(old held, held)
-  claim every lane in 0..lanes {
-    every need in 0..3 {
-      if with_room.holds(lane)
-          and every other in 0..3 { lacking[other].holds(lane) == (other == need) } {
-        is_held(held, course, need, lane)
-      }
-    }
-  }
-
-  edit rows = held[course]
-  for need in 0..3 {
-    others = lacking[(need + 1) % 3].either(lacking[(need + 2) % 3])
-    rows[need] = rows[need].either(with_room.without(others).both(lacking[need]))
-  }
-}
-
-// Subtracts the credits from the room of the eligible students who have enough. Returns them, and
-// everyone who had enough.
-inline fn take_room<credit_digits, room_digits>(
-  eligible: Vector,
-  credits: [Vector; credit_digits],
-  edit room: [Vector; room_digits],
-) -> (Vector, Vector) {
-  claim every at in 0..512 {
-    (had, cost) = (number_in(old room, at), number_in(credits, at))
-    is_on(result.1, at) == (cost <= had)
-      and is_on(result.0, at) == (is_on(eligible, at) and cost <= had)
-      and number_in(room, at) == if is_on(result.0, at) { had - cost } else { had }
-  }
-
-  before = room
-  var flips = credits
-  var borrow = vector(k => credits[0][k] & ~before[0][k])
-  for place in 1..credit_digits {
-    invariant every at in 0..512 { is_on(borrow, at) == borrows(before, credits, place, at) }
-    invariant every done in 0..place {
-      every at in 0..512 {
-        is_on(flips[done], at) == is_flipped(before, credits, done, at)
-      }
-    }
-
-    flip = vector(k => credits[place][k] ^ borrow[k])
-    borrow = vector(k => (flip[k] & ~before[place][k]) | (~flip[k] & credits[place][k]))
-    flips[place] = flip
-  }
-
-  var fits = vector(k => ~borrow[k])
-  for place in credit_digits..room_digits {
-    invariant every at in 0..512 { is_on(fits, at) != borrows(before, credits, place, at) }
-
-    fits = vector(k => fits[k] | before[place][k])
-  }
-
-  taking = vector(k => eligible[k] & fits[k])
-
-  for place in 0..credit_digits {
-    invariant every done in 0..place { is_difference(room[done], before, credits, done, taking) }
-
-    room[place] = vector(k => before[place][k] ^ (taking[k] & flips[place][k]))
-  }
-
-  borrow = vector(k => taking[k] & borrow[k])
-  for place in credit_digits..room_digits {
-    invariant every done in 0..place { is_difference(room[done], before, credits, done, taking) }
-    invariant every at in 0..512 {
-      is_on(borrow, at) == (is_on(taking, at) and borrows(before, credits, place, at))
-    }
-
-    room[place] = vector(k => before[place][k] ^ borrow[k])
-    borrow = vector(k => room[place][k] & ~before[place][k])
-  }
-
-  prove every at in 0..512 {
-    (had, cost) = (number_in(before, at), number_in(credits, at))
-    is_on(fits, at) == (cost <= had)
-      and number_in(room, at) == if is_on(taking, at) { had - cost } else { had }
-  } by {
-    borrowing_subtracts(before, credits, room, is_on(taking, at), at)
-  }
-
-  (taking, fits)
-}
-
-// Takes one from the failures of those who sit the exam, and returns those who had none left.
-inline fn sit_exam(taking: Vector, v: VectorIndex, edit own: [Row]) -> Vector {
-  require own.size == rows_per_course
-  claim every at in 0..rows_per_course {
-    every other in 0..vectors {
-      (at >= low_failures and other == v) or own[at].bits[other] == (old own)[at].bits[other]
-    }
-  }
-
-  claim every at in 0..512 {
-    had = low_digits(old own, v, at)
-    is_on(result, at) == (is_on(taking, at) and had == 0)
-      and low_digits(own, v, at)
-        == if not is_on(taking, at) { had } else if had == 0 { 7 } else { had - 1 }
-  }
-
-  // A digit borrows from the next if it goes from 0 to 1.
-  edit failures = own[low_failures..]
-  (ones, twos, fours) = (failures[0].bits[v], failures[1].bits[v], failures[2].bits[v])
-  new_twos = vector(k => twos[k] ^ (taking[k] & ~ones[k]))
-  new_fours = vector(k => fours[k] ^ (new_twos[k] & ~twos[k]))
-  failures[0].bits[v] = vector(k => ones[k] ^ taking[k])
-  failures[1].bits[v] = new_twos
-  failures[2].bits[v] = new_fours
-  vector(k => new_fours[k] & ~fours[k])
-}
-
 // Leaves a course's rows saying that nobody has passed it in this term.
 inline fn Block.forget_term(edit self, course: Size) {
   require course < @course_count
@@ -1343,6 +737,3 @@ inline fn clear_places(places: [u32], edit pending: [u64]) {
     word &= ~(u64(1) << (place % page_size))
   }
 }
-
-// What one course's rows say about one student.
-spec data Standing { to_pass: Bool, to_pass_before: Bool, low_failures: Int }

@@ -119,6 +119,7 @@ pub proof fn graduates_on_passing_all(outline: Outline, failures: [u8], horizon:
   }
 }
 
+// From here on are lemmas for the proofs above, and for those of the lanes and the shortcuts.
 pub proof fn chooses_what_it_may(student: Record, degree: Degree, choices: [Size], limit: Size) {
   spec chosen = student.choose(degree, choices, limit)
   claim every course in chosen { choices.has(course) and student.may_take(degree, course) }

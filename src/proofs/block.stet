@@ -5,6 +5,9 @@ spec fn bit(rows: [Row], at: Int, lane: Int) -> Bool {
   0 <= at < rows.size and rows[at].holds(lane)
 }
 
+// What one course's rows say about one student.
+spec data Standing { to_pass: Bool, to_pass_before: Bool, low_failures: Int }
+
 spec fn standing(rows: [Row], first_row: Int, lane: Int) -> Standing {
   digits = first_row + low_failures
   Standing {
