@@ -453,16 +453,12 @@ simd fn Sheet.enroll(self, start: Size, count: Size, fields: [Field], edit stude
       students.course_count == fields.size
     invariant every done in 0..course {
       every lane in 0..min(count, lanes) {
-        every number: u8 {
-          if @has_number(:in_lines, start + lane, fields[done], number) {
-            students.failures_left(done, lane) == number
-          }
-        }
+        @is_loaded(start + lane, fields[done], students.failures_left(done, lane))
       }
     }
 
     spec before = students
-    students.set_failures(course, field.width, place => @get(start, field.first_bit + place))
+    @load_failures(start, field, course, edit students)
     prove every done in 0..course {
       every lane in 0..lanes {
         students.failures_left(done, lane) == before.failures_left(done, lane)
@@ -471,6 +467,17 @@ simd fn Sheet.enroll(self, start: Size, count: Size, fields: [Field], edit stude
 
     prove students.is_starting(present)
   }
+}
+
+inline fn Sheet.load_failures(self, start: Size, field: Field, course: Size, edit students: Block) {
+  proved require start % lanes == 0, students.has_set_only(course)
+  claim students.has_set_only(course + 1), students.is_like(old students, course)
+  claim every lane in 0..lanes {
+    not students.has_to_pass(course, lane)
+      or @is_loaded(start + lane, field, students.failures_left(course, lane))
+  }
+
+  students.set_failures(course, field.width, place => @get(start, field.first_bit + place))
 }
 
 // `start` is the position of a block's first student.

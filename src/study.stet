@@ -80,7 +80,7 @@ pub fn outline_after(changes: [Change], degree: Degree) -> Outline {
   claim if changes.is_empty() {
     result == Outline.of(degree)
   } else {
-    result.degree == change.apply(changes, degree)
+    result == Outline.of(change.apply(changes, degree))
   }
 
   if changes.is_empty() { return Outline.of(degree) }

@@ -35,6 +35,14 @@ spec fn Sheet.has_number(self, layout: Layout, member: Int, field: Field, number
   }
 }
 
+// Whatever number the field has, it's this one.
+spec fn Sheet.is_loaded(self, member: Int, field: Field, loaded: Int) -> Bool {
+  opaque
+  every number: u8 {
+    loaded == number or not @has_number(:in_lines, member, field, number)
+  }
+}
+
 spec fn Sheet.has_luck(self, layout: Layout, member: Int, fields: [Field], failures: [u8]) -> Bool {
   opaque
 
