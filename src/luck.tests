@@ -55,3 +55,11 @@ test "one draw says nothing about another seed, course, attempt or student" {
   expect are_independent(n => draw(0, "CS1", 1, n), n => draw(0, "CS1", 2, n))
   expect are_independent(n => draw(0, "CS1", 1, n), n => draw(0, "CS1", 1, n + 1))
 }
+
+// The plain simulation shares the draws, so it wouldn't notice if they repeated.
+test "every bit of the seed, the attempt and the student counts" {
+  usual = draw(0, "CS1", 0, 0)
+  for bit in 0..64 { expect draw(u64(1) << bit, "CS1", 0, 0) != usual }
+  for bit in 0..8 { expect draw(0, "CS1", u8(1) << bit, 0) != usual }
+  for bit in 0..32 { expect draw(0, "CS1", 0, u32(1) << bit) != usual }
+}

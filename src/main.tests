@@ -1,5 +1,6 @@
 // These tests run the real main on a simulated machine.
 import server/scenarios { CommandResult, run_command, start_command }
+import ./model { Model }
 
 const sample: [u8] = embed "../samples/computing.txt"
 const sample_report: [u8] = embed "../test/computing.out"
@@ -12,11 +13,14 @@ const two_springs = """
   course B 3 100% spring needs A
   """
 
+fn hard_course(rate: Str) -> Text { "term year 3\ncourse A 3 {rate} year" }
+
 fn with_tool(scene: fn()) {
   files = [
     ("springs", two_springs),
     ("circle", "term year 9\ncourse A 3 90% year needs B\ncourse B 3 90% year needs A"),
     ("smooth", "term year 9\ncourse A 3 100% year"),
+    ("hard", hard_course("20%")),
     ("typo", "term year 9\ncourse A 3 90% yaer"),
   ]
 
@@ -102,6 +106,35 @@ test "a student's transcript, with and without a change" with scenarios {
   with_tool(() => {
     expect run_command(`springs --student 7 --try "offer A in fall"`)
       == CommandResult { stdout: expected }
+  })
+}
+
+fn plain_term(rate: Str, seed: u64, student: Int) -> Int {
+  degree = degree_file.parse(hard_course(rate)) catch _ { panic("the degree is valid") }
+  Model.new(degree).graduation_term(seed, student, 254)
+}
+
+test "the report is of the seed that was asked for" with scenarios {
+  with_tool(() => {
+    for seed in 0..4 {
+      mean = F64(List.filled_by(10, student => plain_term("20%", u64(seed), student)).sum()) / 10.0
+      expect run_command("hard -n 10 --seed {seed}").stdout
+        .contains("Mean {mean.to_fixed(2)} terms")
+    }
+  })
+}
+
+test "both transcripts are of the student and the seed that were asked for" with scenarios {
+  with_tool(() => {
+    for number in 1..=6 {
+      output = run_command("hard --seed 7 --student {number} --try \"pass 30% in A\"").stdout
+      expect output.contains(
+        "Student {number} graduates after {plain_term("20%", 7, number - 1)} term"
+      )
+      expect output.contains(
+        "student {number} graduates after {plain_term("30%", 7, number - 1)} term"
+      )
+    }
   })
 }
 

@@ -51,3 +51,17 @@ test "tells a course's timetable from its failures" {
   expect hard.course == 1 and hard.timetable.terms == 0 and hard.both == hard.failing
   expect 0.04 < hard.both.mean() < 0.13
 }
+
+test "a course's timetable is compared with every term of a longer year" {
+  degree = degree_file.parse("""
+    term fall 6
+    term spring 6
+    term summer 6
+    course A 3 100% spring
+    course B 3 100% fall needs A
+    """)
+
+  // B waits through the summer.
+  [worst] = Findings.of(degree, ten_students, 10).bottlenecks else panic("expected one")
+  expect worst.course == 1 and worst.timetable.mean() == 1.0
+}
