@@ -103,23 +103,41 @@ Every student counts toward every change. What's skipped is work whose result is
 
 ## What's proved and what's tested
 
+The proofs compare the real code with a plain simulation of one student at a time (src/rules.stet),
+which skips nothing. They cover every degree, seed, cohort size and proposal. The claims to read
+first are on `Cohort.survey` and `Cohort.transcript`, in src/cohort.stet.
+
 **Proved**
+- Every lane takes the plain simulation's courses in each term, and graduates in its term. That
+  covers the lanes' bit-by-bit counts of credits, failures and terms, and a student's transcript.
+- So nobody takes a course before passing its prerequisites in an earlier term, after passing it,
+  in a term when it isn't taught, or over the credit limit. Nobody graduates with one missing.
+- The numbers who graduate in each term, and the sums behind each saving, are exactly the plain
+  simulation's, with every student counted once. The three shortcuts above change none of them, and
+  nor does the way that students are shared among blocks, batches and cores.
+- A student has the same draws with a change as without it, and a higher pass rate never costs them
+  an attempt. A change that leaves the degree as it was moves no student.
 - The courses of any degree that's simulated, with or without changes, can be put in an order where
-  each follows all of its prerequisites. So a circular degree is never simulated. That the file is
-  read correctly, and that a degree without a circle is accepted, are only tested.
-- The cutoff for passing an exam matches the pass rate exactly. That the draws are evenly spread and
-  independent is only tested.
+  each follows all of its prerequisites. So a circular degree is never simulated.
+- The cutoff for passing an exam matches the pass rate exactly.
 
-**Only tested,** on random degrees and on ones worked out by hand
-- Graduation terms and savings match a plain simulation of one student at a time (src/model.tests),
-  which shares only the degree and the draws with the real one, and skips nothing.
-- In the lanes' own transcripts, nobody takes a course before its prerequisites, after passing it,
-  in a term when it isn't taught, or over the credit limit, and nobody graduates with one missing.
-- A change that changes nothing moves no student, and a proposal's result doesn't depend on which
-  others are tried.
+**Where the proofs stop.** They go from a degree that has been read to the counts and sums. The
+plain simulation takes three things from the real code, so these are only tested:
+- Which courses are the most urgent. It's proved only that a term's order has each open course once.
+- That a change edits the degree as its words say. Of the seven kinds, only `pass` and a lone
+  `waive` have claims.
+- That the draws are evenly spread and independent.
+
+**Also only tested,** on random degrees and on ones worked out by hand
+- Reading the file, the options and the proposals, and that a degree without a circle is accepted.
+- Which changes are tried, the rankings, means, percentiles and margins, and the report's words.
+- Graduation terms and savings match a second plain simulation (src/model.tests), which works out
+  for itself what's most urgent.
 - The vector instructions give the same report for the sample as one lane at a time does
-  (test/run.sh, on an optimized build). `slow/huge.sh tmp/degreepath` tries ten million students,
-  and `slow/load.sh tmp/degreepath` checks the reports for the last two rows of the table above.
+  (test/run.sh, on an optimized build), and test/large.sh checks the report for a million students.
+  `slow/huge.sh tmp/degreepath` tries ten million, and `slow/load.sh tmp/degreepath` checks the
+  reports for the last two rows of the table above.
 
-Indexes and sums that aren't proved to be in range are checked at run time, except for the lanes'
-own counts of credits, failures and terms, which are worked out bit by bit and only tested.
+**Checked at run time.** The proofs are about runs that finish, and don't show that every run does.
+Indexes, sizes and sums that aren't proved to be in range are checked as the program runs, and one
+that's out of range would stop it with no report.
