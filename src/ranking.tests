@@ -65,3 +65,18 @@ test "a course's timetable is compared with every term of a longer year" {
   [worst] = Findings.of(degree, ten_students, 10).bottlenecks else panic("expected one")
   expect worst.course == 1 and worst.timetable.mean() == 1.0
 }
+
+test "a course's failures count even if another offering of it would backfire" {
+  degree = degree_file.parse("""
+    term fall 3
+    term spring 3
+    course A 3 80% spring
+    course B 3 100% fall needs A
+    course C 3 100% fall
+    """)
+
+  // Each failure of A costs a year. If A were taught in the fall too, it would crowd out C.
+  found = Findings.of(degree, Cohort { size: 1000, seed: 1 }, 10).bottlenecks
+  expect found.map(bottleneck => bottleneck.course) == [0]
+  expect 0.4 < found[0].failing.mean() < 0.6 and found[0].both.terms < 0
+}
