@@ -22,6 +22,10 @@ pub data Bottleneck {
   both: Saving,
 }
 
+spec fn Bottleneck.costs_at_least(self, terms: Int) -> Bool {
+  @timetable.terms >= terms or @failing.terms >= terms or @both.terms >= terms
+}
+
 // The courses that cost the most time, and the single changes that save the most. Both leave out
 // what saves none.
 pub data Findings {
@@ -51,6 +55,24 @@ pub fn Findings.of(degree: Degree, cohort: Cohort, top: RowCount) -> Findings {
 
 // Takes three savings for each course, in a Bottleneck's order.
 fn worst_courses(savings: [Saving], top: RowCount) -> List<Bottleneck> {
+  require savings.size % 3 == 0
+
+  // No delay is hidden: its course is listed, unless the list is full of courses that cost as much.
+  claim every at, saving in savings {
+    saving.terms <= 0
+      or (any row in result { row.course == at / 3 })
+      or (result.size == top and every row in result { row.costs_at_least(saving.terms) })
+  }
+
+  // No course is blamed for nothing, or for another's delays.
+  claim every row in result {
+    row.costs_at_least(1)
+      and 3 * row.course + 2 < savings.size
+      and row.timetable == savings[3 * row.course]
+      and row.failing == savings[3 * row.course + 1]
+      and row.both == savings[3 * row.course + 2]
+  }
+
   var costly = List<Bottleneck>()
   for course in 0..savings.size / 3 {
     own = savings[3 * course..]
