@@ -40,7 +40,8 @@ waive Systems for OperatingSys       needed       0.449  0.013   37.8%   0.4%
 ```
 
 - **Courses:** the semesters that would be saved if the course were taught every term (`timetable`),
-  if nobody failed it (`failing`), and with `both`.
+  if nobody failed it (`failing`), and with `both`. They're ranked by the largest of the three, and
+  the margin is that of `both`.
 - **Changes:** the best of every extra offering, every move of a once-a-year course, every waived
   prerequisite, halving each course's failures, and room for one more course in each term. `sooner`
   and `later` are the shares of students whose graduation moves.

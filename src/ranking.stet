@@ -22,6 +22,9 @@ pub data Bottleneck {
   both: Saving,
 }
 
+// That isn't always `both`, since another offering can lead students to make worse choices.
+fn Bottleneck.largest_cost(self) -> Int { max(@both.terms, max(@timetable.terms, @failing.terms)) }
+
 spec fn Bottleneck.costs_at_least(self, terms: Int) -> Bool {
   @timetable.terms >= terms or @failing.terms >= terms or @both.terms >= terms
 }
@@ -75,13 +78,18 @@ fn worst_courses(savings: [Saving], top: RowCount) -> List<Bottleneck> {
 
   var costly = List<Bottleneck>()
   for course in 0..savings.size / 3 {
-    own = savings[3 * course..]
-    if own[2].terms > 0 {
-      costly.push(Bottleneck { course, timetable: own[0], failing: own[1], both: own[2] })
+    invariant every at in 0..3 * course {
+      savings[at].terms <= 0 or any row in costly {
+        row.course == at / 3 and row.largest_cost() >= savings[at].terms
+      }
     }
+
+    own = savings[3 * course..]
+    bottleneck = Bottleneck { course, timetable: own[0], failing: own[1], both: own[2] }
+    if bottleneck.largest_cost() > 0 { costly.push(bottleneck) }
   }
 
-  costly.sort_by(bottleneck => -bottleneck.both.terms)
+  costly.sort_by(bottleneck => -bottleneck.largest_cost())
   costly.truncate(top)
   costly
 }
