@@ -80,3 +80,27 @@ test "a course's failures count even if another offering of it would backfire" {
   expect found.map(bottleneck => bottleneck.course) == [0]
   expect 0.4 < found[0].failing.mean() < 0.6 and found[0].both.terms < 0
 }
+
+fn best_change(degree_text: Str) -> Text? {
+  degree = degree_file.parse(degree_text)
+  Findings.of(degree, ten_students, 1).best_changes
+    .first()
+    .map(outcome => change.describe_all(outcome.changes, degree))
+}
+
+test "a higher limit is tried when most courses have no credits" {
+  expect best_change("""
+    term year 3
+    course A 3 100% year
+    course B 3 100% year
+    course Lab 0 100% year
+    course Recital 0 100% year
+    course Seminar 0 100% year
+    """)
+    == "allow 6 credits in year"
+}
+
+test "a higher limit is tried when one more course would take it past 255" {
+  expect best_change("term year 240\ncourse A 125 100% year\ncourse B 125 100% year")
+    == "allow 255 credits in year"
+}
