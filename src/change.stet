@@ -135,6 +135,15 @@ fn parse_one(sentence: Str, courses: Names, seasons: Names) -> Change {
 
 // The single changes that are worth trying on any degree. None makes it impossible to finish.
 pub fn candidates(degree: Degree) -> List<Change> {
+  // Any limit that could hold a student back is questioned, if there's a higher one to try.
+  claim if any course in degree.courses { course.credits > 0 } {
+    every at, season in degree.seasons {
+      season.credit_limit == 255 or any change in result {
+        change is :allow(limit, own) and own == at and limit > season.credit_limit
+      }
+    }
+  }
+
   var changes = List<Change>()
   for at, course in degree.courses {
     for season, details in degree.seasons {
