@@ -37,7 +37,8 @@ SPEC.md is a brief, so these were decided here. The owner may want other answers
   the best plan, so a helpful change can make a few students later.
 - Waiving a prerequisite removes that one link, so the waived course's own prerequisites no longer
   hold the later course back either, unless it lists them.
-- "One more course" is the credits of the median course.
+- "One more course" is the credits of the median course among those that have any. A limit that this
+  would take past 255 is tried at 255.
 - The two rankings leave out what saves no time, and have 10 rows unless `--top` says otherwise.
   `--try` replaces them with a ranking of all the proposals.
 - `--student` counts from 1, and ignores `-n`.

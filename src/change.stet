@@ -160,9 +160,8 @@ pub fn candidates(degree: Degree) -> List<Change> {
 
   one_more_course = median_credits(degree.courses)
   for at, season in degree.seasons {
-    if season.credit_limit.checked_add(one_more_course) is some(limit) {
-      changes.push(:allow(limit, at))
-    }
+    limit = season.credit_limit.saturating_add(one_more_course)  // No term may allow over 255.
+    if limit > season.credit_limit { changes.push(:allow(limit, at)) }
   }
 
   changes
@@ -170,6 +169,8 @@ pub fn candidates(degree: Degree) -> List<Change> {
 
 fn with_half_the_failures(rate: PassRate) -> PassRate { (rate + 100).div(2, :up) }
 
+// Leaves out the courses that have no credits, since they take no room.
 fn median_credits(courses: [Course]) -> u8 {
-  courses.map(course => course.credits).sorted()[courses.size / 2]
+  amounts = courses.map(course => course.credits).filter(credits => credits > 0).sorted()
+  if amounts.is_empty() { 0 } else { amounts[amounts.size / 2] }
 }

@@ -68,6 +68,20 @@ test "the candidates for a small degree" {
   ]
 }
 
+fn limits_tried(limit: u8, credits: List<Int>) -> List<u8> {
+  lines = List.filled_by(credits.size, at => "course C{at} {credits[at]} 100% year\n").join("")
+  candidates(degree_file.parse("term year {limit}\n{lines}"))
+    .filter_map(change => if change is :allow(higher, _) { some(higher) } else { none })
+}
+
+test limits_tried {
+  10, [9, 1, 3]          => [13]
+  10, [0, 9, 0, 1, 0, 3] => [13]
+  10, [0]                => []
+  254, [3]               => [255]
+  255, [3]               => []
+}
+
 test "no candidate makes a degree impossible" (shape: u64) {
   degree = random_degree(shape)
   for change in candidates(degree) { expect apply([change], degree) succeeds }
