@@ -1,4 +1,6 @@
+import random
 import ./degree { Flaw }
+import ./model { random_degree }
 
 fn complaint(text: Str) -> Text {
   _ = parse(text) catch e {
@@ -60,4 +62,50 @@ test "a course that's listed twice, and so would count twice, is rejected" {
 test "a comment doesn't swallow the course on the next line" {
   expect course_complaint("A 3 80% fall  # Pasted in.\rcourse B 3 80% fall needs A")
     == "2: there's a line break that isn't LF or CR LF"
+}
+
+fn lines_of(degree: Degree) -> List<Text> {
+  var lines = degree.seasons.map(season => "term {season.name} {season.credit_limit}")
+  for course in degree.courses {
+    var line = "course {course.code} {course.credits} {course.pass_rate}%"
+    for season in course.taught { line.add(" {degree.seasons[season].name}") }
+    if not course.needs.is_empty() { line.add(" needs") }
+    for need in course.needs { line.add(" {degree.courses[need].code}") }
+    lines.push(line)
+  }
+
+  lines
+}
+
+const gaps: List<Text> = [" ", "\t", ", "]
+const comments: List<Text> = ["", "#", " # needs C0", "\t# \u{200f}Right to left."]
+
+// All that Unicode takes to end a line.
+const line_breaks: List<Text> = [
+  "\n",
+  "\r\n",
+  "\r",
+  "\u{b}",
+  "\u{c}",
+  "\u{85}",
+  "\u{2028}",
+  "\u{2029}",
+]
+
+test "a file is read as the whole degree that it shows, or is refused" (shape: u64, layout: u64) {
+  degree = random_degree(shape)
+  var rng = random.new(layout)
+  lines = lines_of(degree).map(line => {
+    line.replace(" ", gaps[rng.below(gaps.size)]) + comments[rng.below(comments.size)]
+  })
+
+  cut = 1 + rng.below(lines.size - 1)
+  for line_break in line_breaks {
+    text = lines[..cut].join("\n") + line_break + lines[cut..].join("\n")
+    if line_break.ends_with("\n") {
+      expect parse(text) == degree
+    } else {
+      expect complaint(text).starts_with("{cut}: ")
+    }
+  }
 }
