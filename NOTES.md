@@ -28,6 +28,7 @@ SPEC.md is a brief, so these were decided here. The owner may want other answers
   taught or is over the limit of every term when it's taught. So is a proposal that leads to one.
 - Names are case-sensitive single words without `#` or `,`, and a term can't be named `needs`. A
   comma in the file counts as a space. A course or a term that's listed twice is an error.
+- A line ends with LF or CR LF. Any other kind of line break is an error, even in a comment.
 - A draw depends only on the seed, the student's number, the course's code and the attempt. So a
   `--try` gives just what editing the file would, and renaming a course changes its luck.
 - Time counts every term of the calendar, even one in which a student takes nothing. Terms are

@@ -40,6 +40,10 @@ pub fn parse(text: Str) -> Degree {
 fn split_entries(text: Str) -> List<Entry> {
   var entries = List<Entry>()
   for index, line in text.trim_prefix("\u{feff}").lines() {
+    if line.char_list().any(c => is_line_break(c)) {
+      fail BadLine { number: index + 1, message: "there's a line break that isn't LF or CR LF" }
+    }
+
     (content, _) = line.cut('#')
     if content.char_list().any(c => c != '\t' and c.is_unsafe_to_print()) {
       fail BadLine { number: index + 1, message: "there's a control character" }
@@ -52,6 +56,11 @@ fn split_entries(text: Str) -> List<Entry> {
   }
 
   entries
+}
+
+// An editor may start a new line at any of these, so a comment mustn't run on past one.
+fn is_line_break(c: Char) -> Bool {
+  c is '\n' | '\r' | '\u{b}' | '\u{c}' | '\u{85}' | '\u{2028}' | '\u{2029}'
 }
 
 fn for_each_entry(entries: [Entry], handle: fn([Str]) fails Mistake) {
