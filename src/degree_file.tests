@@ -59,6 +59,10 @@ test "a course that's listed twice, and so would count twice, is rejected" {
   expect course_complaint("A 3 80% fall\ncourse A 3 80% fall") == "3: the course A is listed twice"
 }
 
+test "a pass rate that's too precise is refused for that reason" {
+  expect course_complaint("A 3 66.667% fall").contains("up to two decimal places")
+}
+
 test "a comment doesn't swallow the course on the next line" {
   expect course_complaint("A 3 80% fall  # Pasted in.\rcourse B 3 80% fall needs A")
     == "2: there's a line break that isn't LF or CR LF"
