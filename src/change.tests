@@ -44,7 +44,7 @@ test complaint {
   "require B for A"         => "circular prerequisites: A needs B needs A"
   "cancel A in spring"      => "A is never taught"
   "move A to summer"        => "A is over the credit limit of every term when it's taught"
-  "pass 0% in A"            => "expected a pass rate from 0.01% to 100%, not \"0%\""
+  "pass 0% in A"            => "expected a pass rate from 0.01% to 100% with up to two decimal places, not \"0%\""
   "allow 0 credits in fall" => "accepted"
 }
 

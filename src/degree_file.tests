@@ -46,9 +46,9 @@ test course_complaint {
   "A 3 80%"              => "2: expected course CODE CREDITS PASS_RATE TERM... [needs CODE...]"
   "A -1 80% fall"        => "2: expected a whole number of credits from 0 to 255, not \"-1\""
   "A 7.5 80% fall"       => "2: expected a whole number of credits from 0 to 255, not \"7.5\""
-  "A 3 0.8 fall"         => "2: expected a pass rate from 0.01% to 100%, not \"0.8\""
-  "A 3 0% fall"          => "2: expected a pass rate from 0.01% to 100%, not \"0%\""
-  "A 3 100.01% fall"     => "2: expected a pass rate from 0.01% to 100%, not \"100.01%\""
+  "A 3 0.8 fall"         => "2: expected a pass rate from 0.01% to 100% with up to two decimal places, not \"0.8\""
+  "A 3 0% fall"          => "2: expected a pass rate from 0.01% to 100% with up to two decimal places, not \"0%\""
+  "A 3 100.01% fall"     => "2: expected a pass rate from 0.01% to 100% with up to two decimal places, not \"100.01%\""
   "A 3 80% autumn"       => "2: there's no term named \"autumn\""
   "A 3 80% fall needs B" => "2: there's no course named \"B\""
   "A 3 80% fall needs A" => "circular prerequisites: A needs A"

@@ -15,7 +15,9 @@ pub fn pass_rate(word: Str) -> PassRate {
     return rate
   }
 
-  fail Mistake { message: "expected a pass rate from 0.01% to 100%, not \"{word}\"" }
+  fail Mistake {
+    message: "expected a pass rate from 0.01% to 100% with up to two decimal places, not \"{word}\"",
+  }
 }
 
 // The names of one kind of thing, such as courses, in the order that they were added.
