@@ -116,17 +116,17 @@ first are on `Cohort.survey` and `Cohort.transcript`, in src/cohort.stet.
 - The numbers who graduate in each term, and the sums behind each saving, are exactly the plain
   simulation's, with every student counted once. The three shortcuts above change none of them, and
   nor does the way that students are shared among blocks, batches and cores.
+- The degree that's simulated for a proposal has the timetable, limits, prerequisites and pass rates
+  that its changes ask for, and keeps the rest. Where two changes disagree, the later one wins.
 - A student has the same draws with a change as without it, and a higher pass rate never costs them
   an attempt. A change that leaves the degree as it was moves no student.
 - The courses of any degree that's simulated, with or without changes, can be put in an order where
   each follows all of its prerequisites. So a circular degree is never simulated.
 - The cutoff for passing an exam matches the pass rate exactly.
 
-**Where the proofs stop.** They go from a degree that has been read to the counts and sums. The
-plain simulation takes three things from the real code, so these are only tested:
+**Where the proofs stop.** They go from a degree and proposals that have been read to the counts and
+sums. The plain simulation takes two things from the real code, so these are only tested:
 - Which courses are the most urgent. It's proved only that a term's order has each open course once.
-- That a change edits the degree as its words say. Of the seven kinds, only `pass` and a lone
-  `waive` have claims.
 - That the draws are evenly spread and independent.
 
 **Also only tested,** on random degrees and on ones worked out by hand

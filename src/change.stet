@@ -23,9 +23,43 @@ pub spec fn exam_after(changes: [Change], course: Size, usual: Exam) -> Exam {
   if last is :pass(rate, own) and own == course { before.with_rate(rate) } else { before }
 }
 
+// Something that's true or false of a degree's timetable, limits or prerequisites.
+pub type Fact =
+  | is_taught(course: Size, season: Size)
+  | has_limit(credits: u8, season: Size)
+  | is_needed(need: Size, course: Size)
+
+pub spec fn Fact.holds_in(self, seasons: [Season], courses: [Course]) -> Bool {
+  match self {
+    :is_taught(course, season) => course < courses.size and courses[course].taught.has(season)
+    :has_limit(credits, season) => season < seasons.size and seasons[season].credit_limit == credits
+    :is_needed(need, course) => course < courses.size and courses[course].needs.has(need)
+  }
+}
+
+// The last change that speaks of a fact decides it. If none does, it stays as it was.
+pub spec fn Fact.holds_after(self, changes: [Change], usual: Degree) -> Bool {
+  last = changes.last() else return @holds_in(usual.seasons, usual.courses)
+  match last {
+    :offer(course, season) if self == :is_taught(course, season) => true
+    :cancel(course, season) if self == :is_taught(course, season) => false
+    :move(course, to) if self is :is_taught(own, season) and own == course => season == to
+    :allow(limit, season) if self is :has_limit(credits, own) and own == season => credits == limit
+    :waive(need, course) if self == :is_needed(need, course) => false
+    :demand(need, course) if self == :is_needed(need, course) => true
+    else => @holds_after(changes[..changes.size - 1], usual)
+  }
+}
+
 // Fails if nobody could finish the changed degree.
 pub fn apply(changes: [Change], degree: Degree) -> Degree {
   claim if succeeds { shortcuts.are_versions(degree, result) }
+  claim if succeeds {
+    every fact: Fact {
+      fact.holds_in(result.seasons, result.courses) == fact.holds_after(changes, degree)
+    }
+  }
+
   claim if succeeds {
     every at, course in result.courses {
       Exam.of(course) == exam_after(changes, at, Exam.of(degree.courses[at]))
@@ -40,6 +74,10 @@ pub fn apply(changes: [Change], degree: Degree) -> Degree {
   for done, change in changes {
     invariant every at, course in courses {
       Exam.of(course) == exam_after(changes[..done], at, Exam.of(degree.courses[at]))
+    }
+
+    invariant every fact: Fact {
+      fact.holds_in(seasons, courses) == fact.holds_after(changes[..done], degree)
     }
 
     invariant done > 0 or (seasons == degree.seasons and courses == degree.courses)

@@ -1,7 +1,7 @@
 // Works out which simulations it takes to measure some proposals, so that they can share the work.
 part proofs/study
 
-import ./change { Change, exam_after }
+import ./change { Change, Fact, exam_after }
 import ./degree { Degree }
 import ./luck { Exam, exams_of, luck_of }
 import ./outline { Outline }
@@ -71,11 +71,23 @@ pub spec fn Study.outline_of(self, trial: Size) -> Outline {
 
 // The changes that aren't to an exam.
 pub fn layout_of(changes: [Change]) -> List<Change> {
+  claim every degree: Degree {
+    every fact: Fact {
+      fact.holds_after(result, degree) == fact.holds_after(changes, degree)
+    }
+  } by {
+    pass_rates_decide_no_fact(changes, degree, fact)
+  }
+
   changes.filter(each_one => each_one is not :pass(_, _))
 }
 
 pub fn outline_after(changes: [Change], degree: Degree) -> Outline {
   claim shortcuts.are_versions(degree, result.degree)
+  claim every fact: Fact {
+    fact.holds_in(result.degree.seasons, result.degree.courses) == fact.holds_after(changes, degree)
+  }
+
   claim if changes is [:waive(need, course)] { only_waives(degree, result.degree, need, course) }
   claim if changes.is_empty() {
     result == Outline.of(degree)

@@ -219,3 +219,12 @@ pub proof fn a_stand_in_gives_the_same_term(
     }
   }
 }
+
+proof fn pass_rates_decide_no_fact(changes: [Change], degree: Degree, fact: Fact) {
+  claim fact.holds_after(changes.filter(each_one => each_one is not :pass(_, _)), degree)
+    == fact.holds_after(changes, degree)
+
+  if changes.size > 0 {
+    pass_rates_decide_no_fact(changes[..changes.size - 1], degree, fact)
+  }
+}
