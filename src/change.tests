@@ -68,6 +68,17 @@ test "the candidates for a small degree" {
   ]
 }
 
+test "a course that's taught twice a year is offered wherever it fits, but isn't moved" {
+  degree = degree_file.parse("""
+    term fall 6
+    term spring 6
+    term summer 3
+    course A 3 100% fall spring
+    """)
+
+  expect candidates(degree).filter(change => change is not :allow(_, _)) == [:offer(0, 2)]
+}
+
 fn limits_tried(limit: u8, credits: List<Int>) -> List<u8> {
   lines = List.filled_by(credits.size, at => "course C{at} {credits[at]} 100% year\n").join("")
   candidates(degree_file.parse("term year {limit}\n{lines}"))

@@ -1,4 +1,6 @@
+import ./degree { Course }
 import ./degree_file
+import ./model { Model, random_degree }
 
 // Nobody fails, so everyone takes A in term 2, B in term 4 and C in term 5.
 const late_start = """
@@ -79,6 +81,38 @@ test "a course's failures count even if another offering of it would backfire" {
   found = Findings.of(degree, Cohort { size: 1000, seed: 1 }, 10).bottlenecks
   expect found.map(bottleneck => bottleneck.course) == [0]
   expect 0.4 < found[0].failing.mean() < 0.6 and found[0].both.terms < 0
+}
+
+// The terms that ten students take in all, with another version of one course.
+fn plain_total(degree: Degree, at: Size, course: Course) -> Int {
+  var courses = copy degree.courses
+  courses[at] = course
+  plain = Model.new(Degree.new(degree.seasons, courses))
+  Cohort { size, seed, horizon, .. } = ten_students
+  List.filled_by(size, student => plain.graduation_term(seed, student, horizon)).sum()
+}
+
+test "the courses' costs and their order match the plain simulation" (shape: u64) {
+  degree = random_degree(shape)
+  all_year: List<Size> = List.filled_by(degree.seasons.size, season => season)
+  var expected = List<(Int, [Int; 3])>()
+  for at, course in degree.courses {
+    usual = plain_total(degree, at, course)
+    costs = [
+      usual - plain_total(degree, at, Course { ..course, taught: all_year }),
+      usual - plain_total(degree, at, Course { ..course, pass_rate: 100 }),
+      usual - plain_total(degree, at, Course { ..course, taught: all_year, pass_rate: 100 }),
+    ]
+
+    if costs.any(cost => cost > 0) { expected.push((at, costs)) }
+  }
+
+  expected.sort_by(((_, costs)) => -costs.sorted()[2])
+  found = Findings.of(degree, ten_students, 5).bottlenecks.map(row => {
+    (Int(row.course), [row.timetable.terms, row.failing.terms, row.both.terms])
+  })
+
+  expect found == expected.first_items(5)
 }
 
 fn best_change(degree_text: Str) -> Text? {
