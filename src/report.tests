@@ -43,3 +43,54 @@ test "a failed course earns nothing" {
 
     """
 }
+
+fn three_terms() -> Degree {
+  degree_file.parse("""
+    term fall 9
+    term spring 6
+    term summer 3
+    course A 3 50% fall spring
+    course B 3 80% summer
+    """)
+}
+
+test "a year may have three terms" {
+  expect time_to_graduate(three_terms(), Graduations { by_term: [0, 0, 0, 1, 0, 0, 1, 0] })
+    .contains("Mean 4.50 terms (1.50 years)")
+
+  (a, b) = (Attempt { course: 0, is_passed: true }, Attempt { course: 1, is_passed: true })
+  terms: List<List<Attempt>> = [[], [], [b], [a]]
+  expect transcript("Student 1", three_terms(), terms) == """
+    Student 1 graduates after 4 terms
+
+    year  term    earned  courses
+       1  fall         0  -
+       1  spring       0  -
+       1  summer       3  B
+       2  fall         6  A
+
+    """
+}
+
+fn now(proposal: Str) -> Text {
+  what_it_replaces(change.parse(proposal, three_terms())[0], three_terms())
+}
+
+test now {
+  "offer A in summer"         => "fall and spring only"
+  "allow 9 credits in spring" => "6 credits"
+  "require A for B"           => "not needed"
+  "pass 90% in B"             => "80%"
+}
+
+fn report_on(saving: Saving) -> Text {
+  proposals(one_course(), [Outcome { changes: [:pass(1, 0)], saving }])
+}
+
+test "one student gives no margin" {
+  expect report_on(Saving { students: 1 }).ends_with("0.000    ?    0.0%   0.0%\n")
+}
+
+test "counts just those whom a change leaves unfinished" {
+  expect report_on(Saving { students: 9, unfinished: 2 }).contains(", 2 students hadn't graduated")
+}

@@ -32,5 +32,10 @@ expect_text err 'circular prerequisites: Programming1 needs Capstone2 needs Caps
 expect_exit 2 "$PROGRAM" missing
 expect_text err 'no such file or folder'
 
+if [ -c /dev/full ]; then
+  expect_exit 3 sh -c '"$0" "$1" -n 1 > /dev/full' "$PROGRAM" "$sample"
+  expect_text err 'the report is incomplete'
+fi
+
 expect_exit 0 "$PROGRAM" --help
 expect_text out usage
