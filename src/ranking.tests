@@ -68,6 +68,11 @@ test "a course's timetable is compared with every term of a longer year" {
   expect worst.course == 1 and worst.timetable.mean() == 1.0
 }
 
+test "a course's timetable is compared with earlier terms too" {
+  degree = degree_file.parse("term fall 3\nterm spring 3\nterm summer 3\ncourse A 3 100% spring")
+  expect Findings.of(degree, ten_students, 10).bottlenecks.map(row => row.timetable.terms) == [10]
+}
+
 test "a course's failures count even if another offering of it would backfire" {
   degree = degree_file.parse("""
     term fall 3
