@@ -8,6 +8,11 @@ SPEC.md is a brief, so these were decided here. The owner may want other answers
 - **How does a student choose a load?** They fill the term's credit limit, starting with the course
   that would cost the most time to put off. Nobody studies part time, drops out or finds a class
   full, and one result says nothing about the same student's next.
+- **Should students plan further ahead?** They don't. They ignore how full later terms will be, and
+  break ties by the file's order. So an extra offering can make most of them later, and the order of
+  the lines can move a saving by more than its margin. With 3 credits a term and 3-credit courses,
+  A in spring, B in fall after A, and C in fall, "offer A in fall" costs a year, since A crowds out
+  C. The alternative is for the department to give an order of study, which every change keeps.
 
 ## Rules that must always hold
 1. No student takes a course before passing all of its prerequisites in an earlier term.
@@ -34,8 +39,7 @@ SPEC.md is a brief, so these were decided here. The owner may want other answers
 - Time counts every term of the calendar, even one in which a student takes nothing. Terms are
   called semesters when a year has two.
 - A chain's length includes waiting for its courses to be taught. Equally urgent courses are chosen
-  in the file's order, and one that doesn't fit is skipped for the next that does. This isn't always
-  the best plan, so a helpful change can make a few students later.
+  in the file's order, and one that doesn't fit is skipped for the next that does.
 - Waiving a prerequisite removes that one link, so the waived course's own prerequisites no longer
   hold the later course back either, unless it lists them.
 - "One more course" is the credits of the median course among those that have any. A limit that this

@@ -46,7 +46,8 @@ waive Systems for OperatingSys       needed       0.449  0.013   37.8%   0.4%
   prerequisite, halving each course's failures, and room for one more course in each term. `sooner`
   and `later` are the shares of students whose graduation moves.
 - **`+/-`** is the 95% margin that comes from simulating only so many students. `-n 1000000` narrows
-  it, and `--seed 2` gives other students.
+  it, and `--seed 2` gives other students. It's too narrow with under about 100 students, and doesn't
+  allow for real students choosing their courses in another way.
 
 ## Describing a degree
 
@@ -94,7 +95,9 @@ Each SIMD lane is one bit wide and follows one student, 1,024 at a time on each 
 | samples/sixty.txt     | 1,000,000 | 0.7 s  | 10 MB  |
 
 AVX2 takes about twice as long. Time grows with about the square of the number of courses: for
-10,000 students and eight levels of prerequisites, 300 courses take 1 s, and 1,000 take 9 s.
+10,000 students and eight levels of prerequisites, 300 courses take 1 s, and 1,000 take 9 s. It also
+grows with the square of the number of prerequisites, and up to the cube of the terms in a year. So
+200 courses that each list all before them take 27 s, and 40 courses in a year of 365 terms, 36 s.
 
 Every student counts toward every change. What's skipped is work whose result is already known
 (src/study.stet and src/tally.stet):
@@ -119,10 +122,13 @@ first are on `Cohort.survey` and `Cohort.transcript`, in src/cohort.stet.
 - The degree that's simulated for a proposal has the timetable, limits, prerequisites and pass rates
   that its changes ask for, and keeps the rest. Where two changes disagree, the later one wins.
 - A student has the same draws with a change as without it, and a higher pass rate never costs them
-  an attempt. A change that leaves the degree as it was moves no student.
+  an attempt. Two identical versions of a degree give each student the same term.
 - The courses of any degree that's simulated, with or without changes, can be put in an order where
   each follows all of its prerequisites. So a circular degree is never simulated.
 - The cutoff for passing an exam matches the pass rate exactly.
+- Given each course's three savings, the ranking lists a course only if one of them saves time, and
+  leaves such a course out only if it's full of others that cost as much.
+- If any course has credits, a higher limit is tried in every term whose limit is under 255.
 
 **Where the proofs stop.** They go from a degree and proposals that have been read to the counts and
 sums. The plain simulation takes two things from the real code, so these are only tested:
@@ -131,7 +137,9 @@ sums. The plain simulation takes two things from the real code, so these are onl
 
 **Also only tested,** on random degrees and on ones worked out by hand
 - Reading the file, the options and the proposals, and that a degree without a circle is accepted.
-- Which changes are tried, the rankings, means, percentiles and margins, and the report's words.
+- That changes which undo each other, or ask for what's already so, move no student.
+- The rest of which changes are tried and how they're ranked, the means, percentiles and margins,
+  and the report's words.
 - Graduation terms and savings match a second plain simulation (src/model.tests), which works out
   for itself what's most urgent.
 - The vector instructions give the same report for the sample as one lane at a time does
