@@ -29,9 +29,9 @@ Courses that cost the most terms per student
 
 course  taught                pass  timetable  failing   both    +/-
 C201    fall and spring only   71%      0.425    0.271  0.546  0.002
+C502    fall only              75%      0.335    0.529  0.500  0.003
 C406    fall and spring only   68%      0.332    0.332  0.526  0.002
 C108    spring only            79%      0.464    0.185  0.514  0.002
-C502    fall only              75%      0.335    0.529  0.500  0.003
 C603    spring only            67%      0.393    0.490  0.495  0.003
 C104    fall and spring only   82%      0.349    0.132  0.458  0.002
 C203    fall and spring only   67%      0.276    0.160  0.394  0.002
