@@ -96,12 +96,7 @@ pub simd fn Block.restart(edit self, students: Row) {
   claim @is_starting(students), @has_set_only(0)
 
   @term = 0
-  for course in 0..@course_count {
-    invariant @rows.size == (old @rows).size, @rows[rows_per_course * @course_count] == nobody
-    invariant every done in 0..course { @rows[rows_per_course * done + to_pass] == students }
-
-    @rows_of(course)[to_pass].set(students)
-  }
+  for course in 0..@course_count { @rows_of(course)[to_pass].set(students) }
 
   @long_waits.clear()
   @last_terms = Counts {}

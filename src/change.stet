@@ -72,6 +72,7 @@ pub fn apply(changes: [Change], degree: Degree) -> Degree {
 
   var seasons = copy degree.seasons, courses = copy degree.courses
   for done, change in changes {
+    // The exams and the facts are as the changes so far have left them.
     invariant every at, course in courses {
       Exam.of(course) == exam_after(changes[..done], at, Exam.of(degree.courses[at]))
     }

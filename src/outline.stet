@@ -72,8 +72,6 @@ pub fn Outline.terms_shared_with(self, other: Outline) -> Size {
 
   var shared: Size = out_of_reach
   for at, course in @degree.courses {
-    invariant shared <= out_of_reach
-
     (ours, theirs) = (@first_terms[at], other.first_terms[at])
     if ours != theirs or course.needs != other.degree.courses[at].needs {
       shared = min(shared, min(ours, theirs))
@@ -194,12 +192,6 @@ fn first_terms(degree: Degree) -> List<Int> {
     // The order isn't claimed to be free of repeats, but a repeat would change nothing.
     prove if is_in_first(done, degree.order, at) { firsts == before } by {
       prove is_first_term(before, degree, at)
-    }
-
-    prove every earlier in 0..done { is_first_term(firsts, degree, degree.order[earlier]) } by {
-      prove every need in degree.courses[degree.order[earlier]].needs {
-        is_in_first(done, degree.order, need) and firsts[need] == before[need]
-      }
     }
   }
 

@@ -200,6 +200,7 @@ fn Page.of(outline: Outline, season: Size, start: Size, unit: u8, turns: [Int]) 
   var page = Page {}
   page.offerings.reserve(count)
   for slot in 0..count {
+    // Each slot so far describes its course, and has a join if that needs more than three others.
     invariant page.offerings.size == slot
     invariant every done, offering in page.offerings {
       course = choices[start + done]

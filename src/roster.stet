@@ -229,7 +229,6 @@ inline fn transpose_column(edit column: [u64]) {
   claim are_mirrored(old column, column)
 
   for block in 0..column.size.ceil_div(block_words) {
-    invariant block_words * block <= column.size
     invariant every at in 0..column.size {
       if at < block_words * block {
         is_transposed(old column, column, at)
@@ -259,9 +258,7 @@ pub fn Roster.by_term(self) -> ([Int; 256], List<Member>) {
 
   words = @records.columns[0][..]
   terms = List.filled_by(@size, member => u8.wrap(words[2 * Int(spot(u16(member)))]))
-  prove every member, term in terms { term == @terms[member] } by {
-    low_bits_make_a_byte(words[2 * spot_of(member)], @terms[member])
-  }
+  prove every member, term in terms { term == @terms[member] }
 
   sort_by_counting(terms)
 }
@@ -285,11 +282,7 @@ fn sort_by_counting(terms: [u8]) -> ([Int; 256], List<Member>) {
   }
 
   var next = [0; 256], order = List.filled(terms.size, u16(0))
-  for term in 1..256 {
-    invariant every other in 0..term { next[other] == before_term(terms, other) }
-
-    next[term] = next[term - 1] + counts[term - 1]
-  }
+  for term in 1..256 { next[term] = next[term - 1] + counts[term - 1] }
 
   for member, term in terms {
     invariant every other in 0..256 {
@@ -457,15 +450,7 @@ simd fn Sheet.enroll(self, start: Size, count: Size, fields: [Field], edit stude
       }
     }
 
-    spec before = students
     @load_failures(start, field, course, edit students)
-    prove every done in 0..course {
-      every lane in 0..lanes {
-        students.failures_left(done, lane) == before.failures_left(done, lane)
-      }
-    }
-
-    prove students.is_starting(present)
   }
 }
 

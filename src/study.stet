@@ -193,12 +193,8 @@ fn Draft.shared_terms(self, trial: Trial) -> Size {
 
   version = @versions[trial.plan]
   var shared = version.shared_terms
-  for at, new in trial.new_exams {
+  for new in trial.new_exams {
     invariant shared <= version.shared_terms
-    invariant every done in 0..at {
-      trial.new_exams[done].course < @usual.first_terms.size
-        and shared <= @usual.first_terms[trial.new_exams[done].course]
-    }
 
     shared = min(shared, @usual.first_terms[new.course])
   }

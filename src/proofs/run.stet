@@ -258,8 +258,6 @@ pub proof fn a_follower_changes_over(
   require students.follows(usual, student), shortcuts.start_alike(usual, changed, students.term)
   require usual.degree.courses.size == changed.degree.courses.size
   claim students.follows(changed, student)
-
-  unfold shortcuts.start_alike(usual, changed, students.term)
 }
 
 pub proof fn all_failures_are_left_at_first(students: Block, outline: Outline, student: Student) {

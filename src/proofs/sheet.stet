@@ -175,7 +175,4 @@ proof fn a_row_is_put(
     } else {
       bit_in(before, :in_lines, member, other)
     }
-
-  at = member / 512 * tile_words + 2 * (member / 64 % 8) + line_words * (other % 64) + other / 64
-  prove at == 2 * spot_of(member - member % 64) + line_words * (other % 64) + other / 64
 }

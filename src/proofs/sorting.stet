@@ -43,8 +43,3 @@ proof fn sorted_places_differ(terms: [u8], one: Size, other: Size) {
   lower = Int(min(terms[one], terms[other]))
   prove every term in lower + 1..256 { before_term(terms, lower + 1) <= before_term(terms, term) }
 }
-
-proof fn low_bits_make_a_byte(word: u64, byte: u8) {
-  require every place in 0..8 { has_bit(byte, place) == has_bit(word, place) }
-  claim u8.wrap(word) == byte by bits
-}

@@ -215,7 +215,6 @@ pub proof fn a_stand_in_gives_the_same_term(
         failures,
         horizon,
       )
-      shortcuts.same_records_graduate_together(study.usual(), changed, failures, horizon)
     }
   }
 }
