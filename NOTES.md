@@ -1,29 +1,24 @@
 # Notes
 
 ## Open questions
-SPEC.md is a brief, so these were decided here. The owner may want other answers.
-
-- **Are there electives, or a choice of prerequisites?** No. A student has to pass every course in
-  the file, and every prerequisite of a course. An elective slot can be listed as a course.
-- **How does a student choose a load?** They fill the term's credit limit, starting with the course
-  that would cost the most time to put off. Nobody studies part time, drops out or finds a class
-  full, and one result says nothing about the same student's next.
-- **Should students plan further ahead?** They don't. They ignore how full later terms will be, and
-  break ties by the file's order. So an extra offering can make most of them later, and the order of
-  the lines can move a saving by more than its margin. With 3 credits a term and 3-credit courses,
-  A in spring, B in fall after A, and C in fall, "offer A in fall" costs a year, since A crowds out
-  C. The alternative is for the department to give an order of study, which every change keeps.
+None.
 
 ## Rules that must always hold
-1. No student takes a course before passing all of its prerequisites in an earlier term.
-2. No student earns a course's credits twice, or graduates without earning them all.
+1. No student takes a course before meeting each of its prerequisites in an earlier term. Any one
+   course of a choice meets it.
+2. No student earns a course's credits twice, or graduates without passing every required course.
 3. No student takes a course in a term when it isn't taught, or goes over the term's credit limit.
 4. Every student graduates in exactly the term that a plain simulation gives.
 5. Changes are compared on the same random draws, so luck never passes for a saving: a change that
    changes nothing saves exactly nothing.
-6. A degree with circular prerequisites is rejected.
+6. A degree with circular prerequisites is rejected, even if a choice offers a way around the circle.
+7. No student passes more of a group's electives than its count, or graduates with fewer.
+8. In an accepted degree nobody is ever stuck: until they graduate, there's a course that they may
+   take within the next year.
 
 ## Other rules
+- Nobody studies part time, drops out or finds a class full, and one result says nothing about the
+  same student's next.
 - A lane counts in eight bits. So credits and credit limits are whole numbers from 0 to 255 (double
   them all for half credits), and a student is followed for 254 terms. One who hasn't graduated by
   then counts as 255, and the report says how many there were.
@@ -33,6 +28,8 @@ SPEC.md is a brief, so these were decided here. The owner may want other answers
   taught or is over the limit of every term when it's taught. So is a proposal that leads to one.
 - Names are case-sensitive single words without `#` or `,`, and a term can't be named `needs`. A
   comma in the file counts as a space. A course or a term that's listed twice is an error.
+- Since a comma is a space, `needs A, B or C` needs A, and either B or C.
+- A group may share its name with a course or a term, and a group or a term may be named `or`.
 - A line ends with LF or CR LF. Any other kind of line break is an error, even in a comment.
 - A draw depends only on the seed, the student's number, the course's code and the attempt. So a
   `--try` gives just what editing the file would, and renaming a course changes its luck.
@@ -42,6 +39,8 @@ SPEC.md is a brief, so these were decided here. The owner may want other answers
   in the file's order, and one that doesn't fit is skipped for the next that does.
 - Waiving a prerequisite removes that one link, so the waived course's own prerequisites no longer
   hold the later course back either, unless it lists them.
+- A proposal's changes are made in order, and only the result is checked for circles and dead ends.
+  But a bad count is rejected even if a later `choose` replaces it. `now` is always the file's.
 - "One more course" is the credits of the median course among those that have any. A limit that this
   would take past 255 is tried at 255.
 - The two rankings leave out what saves no time, and have 10 rows unless `--top` says otherwise.
