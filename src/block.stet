@@ -11,7 +11,8 @@ import ./plan {
   needs_at, page_has_its_courses, page_size, rows_per_course, to_pass, to_pass_before, turn_of,
 }
 import ./row {
-  Counts, Lane, Row, Vector, VectorIndex, Word, is_on, lanes, nobody, spread, vector, vectors,
+  Counts, Lane, Row, Vector, VectorIndex, Word, everyone, is_on, lanes, nobody, spread, vector,
+  vectors,
 }
 import ./rules { Record, graduation_term, has_graduated, is_held_back, record, takes }
 import ./shortcuts

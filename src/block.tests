@@ -1,7 +1,7 @@
 import ./degree { Degree }
 import ./degree_file
 import ./luck { Exam, Students }
-import ./model { Model, random_degree }
+import ./model { Model, prerequisites, random_degree }
 import ./outline { Outline }
 import ./row { everyone, lanes }
 
@@ -79,7 +79,7 @@ test "a registrar finds nothing wrong with a transcript" (shape: u64, seed: u64,
     expect earned.size < degree.courses.size
     for attempt in load {
       course = degree.courses[attempt.course]
-      expect course.needs.all(need => earned.has(need))
+      expect prerequisites(course).all(options => options.any(option => earned.has(option)))
       expect not earned.has(attempt.course)
       expect course.taught.has(season)
     }
@@ -122,6 +122,29 @@ test "degrees that can be worked out by hand" {
   expect sure_term(["A 3 100% fall", "B 4 100% fall"]) == 3
   expect sure_term(["A 3 100% fall spring", "B 3 100% fall spring needs A"]) == 2
   expect sure_term(["A 3 100% spring", "B 3 100% spring needs A"]) == 4
+}
+
+test "any one course meets a choice, from the next term on" {
+  (a, b) = ("A 1 100% fall", "B 1 100% spring")
+  expect sure_term([a, b, "C 1 100% fall spring needs B or A"]) == 2
+  expect sure_term([a, b, "C 1 100% fall needs B or A"]) == 3
+  expect sure_term([a, b, "C 1 100% spring", "D 1 100% fall spring needs A or B C"]) == 3
+}
+
+test "a choice isn't met by a course on an earlier page that nobody has reached" {
+  // The fillers leave Late on the first page, and push Z to the second.
+  fillers = List.filled_by(70, at => "course F{at} 0 100% year\n").join("")
+  degree = degree_file.parse("""
+    term year 9
+    {fillers}
+    course Hard 3 50% year
+    course First 3 100% year
+    course Second 3 100% year needs First
+    course Late 3 100% year needs Second
+    course Z 3 50% year needs Hard or Late
+    """)
+
+  expect_plain_terms(graduation_terms(degree, 1, 0, 254)[..100], degree, 1, 0, 254)
 }
 
 test "credits and limits on each side of a change in their number of digits" {

@@ -138,7 +138,7 @@ inline fn make_joins(page: Page, open: u64, edit rows: [Row], term: Term, start:
     if (open & join.offering) == 0 { continue }
 
     spec before = rows
-    lacking = either_of(rows, join.needs)
+    lacking = either_of(rows, join.needs).either(lacking_a_choice(rows, join.needs_one_of))
     rows[join.row].set(lacking)
     prove every student: Student {
       if term.suits(student) {
@@ -156,6 +156,21 @@ inline fn either_of(rows: [Row], needs: [u32]) -> Row {
 
   var lacking = nobody
   for need in needs { lacking = lacking.either(rows[need]) }
+
+  lacking
+}
+
+// Those who lack every course of some choice.
+inline fn lacking_a_choice(rows: [Row], choices: [List<u32>]) -> Row {
+  var lacking = nobody
+  for choice in choices { lacking = lacking.either(all_of(rows, choice)) }
+
+  lacking
+}
+
+inline fn all_of(rows: [Row], options: [u32]) -> Row {
+  var lacking = everyone
+  for option in options { lacking = lacking.both(rows[option]) }
 
   lacking
 }

@@ -31,7 +31,10 @@ const parts = 32
 
 // How many proposals share one drawing of the exams. More would keep more plans in memory.
 fn proposals_per_study(degree: Degree) -> Int {
-  plan_size = degree.seasons.size * degree.courses.sum(course => 1 + course.needs.size / 4)
+  plan_size = degree.seasons.size * degree.courses.sum(course => {
+    1 + course.needs.size / 4 + course.needs_one_of.sum(choice => 2 + choice.size / 4)
+  })
+
   max(64, 120_000 / plan_size)
 }
 

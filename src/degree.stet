@@ -9,12 +9,19 @@ pub type PassRate = Percent where 0 < it <= 100
 // A part of the academic year, such as fall. A term is one season of one year.
 pub data Season { name: Text, credit_limit: u8 }
 
+// A prerequisite that any one of these courses meets. They're in the order that they were written.
+pub type Choice = List<Size>
+  where it.size >= 2 and every at, course in it { not it[..at].has(course) }
+
 pub data Course {
   code: Text,
   credits: u8,
   pass_rate: PassRate,
   taught: List<Size>,  // Positions in the degree's seasons.
   needs: List<Size>,   // Positions in the degree's courses.
+
+  // These are kept apart from `needs`, which is copied for every change and so has to stay flat.
+  needs_one_of: List<Choice> = [],
 }
 
 pub type Flaw =
@@ -35,7 +42,7 @@ pub fn Flaw.message(self) -> Text {
 pub type Degree {
   pub readonly seasons: List<Season>,  // Students start in the first.
   pub readonly courses: List<Course>,
-  pub readonly order: List<u32>,  // The courses, each after its prerequisites.
+  pub readonly order: List<u32>,  // The courses, each after all that its prerequisites name.
 }
   // The courses can be taken one after another, so their prerequisites aren't circular.
   claim lists_all(@order, @courses), follows_prerequisites(@order, @courses)
@@ -90,7 +97,7 @@ fn prerequisite_order(courses: [Course]) -> List<u32> {
   }
 }
 
-// Pairs each course with each course that it needs.
+// Pairs each course with each course that it needs, alone or in a choice.
 pub fn prerequisite_pairs(courses: [Course]) -> List<(Int, Int)> {
   claim every at, course in courses {
     every need in course.needs { result.has((at, need)) }
@@ -99,6 +106,9 @@ pub fn prerequisite_pairs(courses: [Course]) -> List<(Int, Int)> {
   var pairs = List<(Int, Int)>()
   for at, course in courses {
     for need in course.needs { pairs.push((at, need)) }
+    for choice in course.needs_one_of {
+      for option in choice { pairs.push((at, option)) }
+    }
   }
 
   pairs

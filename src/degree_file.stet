@@ -1,5 +1,5 @@
 // Reads a degree from its file. README.md describes the format.
-import ./degree { Course, Degree, Season }
+import ./degree { Choice, Course, Degree, Season }
 import ./words { Mistake, Names }
 
 pub data BadLine { number: Int, message: Text }
@@ -17,6 +17,7 @@ pub fn parse(text: Str) -> Degree {
   for_each_entry(entries, line => match line {
     ["term", "needs", ..] => fail Mistake { message: "a term can't be named \"needs\"" }
     ["term", name, _] => season_names.add(name)
+    ["course", "or", ..] => fail Mistake { message: "a course can't be named \"or\"" }
     ["course", code, _, _, _, ..] => course_codes.add(code)
     ["term", ..] => fail Mistake { message: "expected {term_form}" }
     ["course", ..] => fail Mistake { message: "expected {course_form}" }
@@ -75,16 +76,46 @@ fn parse_course(fields: [Str], season_names: Names, course_codes: Names) -> Cour
   require fields.size >= 4
 
   lists = fields[3..]
-  (taught, needs) = match lists.find("needs") {
+  (taught, needed) = match lists.find("needs") {
     some(at) => (lists[..at], lists[at + 1..])
     none => (lists, lists[..0])
   }
 
-  Course {
+  var course = Course {
     code: fields[0],
     credits: words.credits(fields[1]),
     pass_rate: words.pass_rate(fields[2]),
     taught: season_names.find_all(taught),
-    needs: course_codes.find_all(needs),
+    needs: [],
   }
+
+  for options in parse_prerequisites(needed, course_codes) {
+    if options is [need] { course.needs.push(need) } else { course.needs_one_of.push(options) }
+  }
+
+  course
+}
+
+// Lists the courses that meet each prerequisite. The lists are in the file's order of their first
+// courses, and a lone course that's repeated counts once.
+fn parse_prerequisites(needed: [Str], course_codes: Names) -> List<List<Size>> {
+  if not needed.is_empty() and needed.split_where(word => word == "or").any(run => run.is_empty()) {
+    fail Mistake { message: "expected a course on each side of \"or\"" }
+  }
+
+  var found = List<List<Size>>()
+  for at, word in needed {
+    if word == "or" { continue }
+    course = course_codes.find(word)
+    follows_or = needed.get(at - 1) == "or"
+    if (follows_or or needed.get(at + 1) == "or") and needed.count(other => other == word) > 1 {
+      fail Mistake { message: "{word} is in a choice, so it can't be named again after \"needs\"" }
+    }
+
+    if follows_or { found[found.size - 1].push(course) } else { found.push([course]) }
+  }
+
+  found.sort()
+  found.dedup()
+  found
 }

@@ -1,6 +1,6 @@
 import random
 import ./degree { Flaw }
-import ./model { random_degree }
+import ./model { prerequisites, random_degree }
 
 fn complaint(text: Str) -> Text {
   _ = parse(text) catch e {
@@ -55,6 +55,38 @@ test course_complaint {
   "A 3 80% needs"        => "A is never taught"
 }
 
+fn with_needs(needs: Str) -> Text {
+  others = ["A", "B", "C", "D", "E"].map(code => "course {code} 3 80% fall\n").join("")
+  "term fall 15\n{others}course Z 3 80% fall needs {needs}"
+}
+
+test "\"or\" joins just its neighbors, and keeps their order" {
+  course = parse(with_needs("E D or A or C B E")).courses[5]
+  expect course.needs == [1, 4] and course.needs_one_of == [[3, 0, 2]]
+  expect parse(with_needs("D or A, B or C")).courses[5].needs_one_of == [[1, 2], [3, 0]]
+}
+
+fn needs_complaint(needs: Str) -> Text { complaint(with_needs(needs)) }
+
+test needs_complaint {
+  ""              => "accepted"
+  "or"            => "7: expected a course on each side of \"or\""
+  "or A"          => "7: expected a course on each side of \"or\""
+  "A or"          => "7: expected a course on each side of \"or\""
+  "A or or B"     => "7: expected a course on each side of \"or\""
+  "A or F"        => "7: there's no course named \"F\""
+  "A or A"        => "7: A is in a choice, so it can't be named again after \"needs\""
+  "B A or B"      => "7: B is in a choice, so it can't be named again after \"needs\""
+  "A or B A"      => "7: A is in a choice, so it can't be named again after \"needs\""
+  "A or B C or B" => "7: B is in a choice, so it can't be named again after \"needs\""
+  "A or Z"        => "circular prerequisites: Z needs Z"
+}
+
+test "a term may be named \"or\", but a course may not" {
+  expect complaint("term or 15\ncourse A 3 80% or") == "accepted"
+  expect course_complaint("or 3 80% fall") == "2: a course can't be named \"or\""
+}
+
 test "a course that's listed twice, and so would count twice, is rejected" {
   expect course_complaint("A 3 80% fall\ncourse A 3 80% fall") == "3: the course A is listed twice"
 }
@@ -73,8 +105,9 @@ fn lines_of(degree: Degree) -> List<Text> {
   for course in degree.courses {
     var line = "course {course.code} {course.credits} {course.pass_rate}%"
     for season in course.taught { line.add(" {degree.seasons[season].name}") }
-    if not course.needs.is_empty() { line.add(" needs") }
-    for need in course.needs { line.add(" {degree.courses[need].code}") }
+    needs =
+      prerequisites(course).map(options => options.map(at => degree.courses[at].code).join(" or "))
+    if not needs.is_empty() { line.add(" needs {needs.join(" ")}") }
     lines.push(line)
   }
 

@@ -16,6 +16,13 @@ pub fn Model.new(degree: Degree) -> Model {
   Model { degree, choices }
 }
 
+// Each prerequisite, as the courses that meet it.
+pub fn prerequisites(course: Course) -> List<List<Size>> {
+  var found = course.needs.map(need => List.filled(1, need))
+  for choice in course.needs_one_of { found.push(choice) }
+  found
+}
+
 // The first term after a course and all that follows from it, if it's started as soon as it can be.
 fn chain_end(degree: Degree, course: Int, from_term: Int) -> Int {
   season = from_term % degree.seasons.size
@@ -26,7 +33,9 @@ fn chain_end(degree: Degree, course: Int, from_term: Int) -> Int {
 
   var end = from_term + 1
   for later, details in degree.courses {
-    if details.needs.has(course) { end = max(end, chain_end(degree, later, from_term + 1)) }
+    if details.needs.has(course) or details.needs_one_of.any(choice => choice.has(course)) {
+      end = max(end, chain_end(degree, later, from_term + 1))
+    }
   }
 
   end
@@ -44,6 +53,7 @@ pub fn Model.graduation_term(self, seed: u64, student: Int, horizon: Int) -> Int
       if not is_passed[at]
           and course.taught.has(season)
           and course.needs.all(need => is_passed[need])
+          and course.needs_one_of.all(choice => choice.any(option => is_passed[option]))
           and credits + course.credits <= @degree.seasons[season].credit_limit {
         load.push(at)
         credits += course.credits
@@ -64,7 +74,8 @@ pub fn Model.graduation_term(self, seed: u64, student: Int, horizon: Int) -> Int
 
 const pass_rates: List<PassRate> = [100, 100, 95, 80, 80, 66.67, 50, 25]
 
-// Its courses are in any order. Some have no credits, and some don't fit every term.
+// Its courses are in any order. Some have no credits, and some don't fit every term. Half of
+// the degrees may have choices.
 pub fn random_degree(seed: u64, extra_courses: Size = 0) -> Degree {
   var rng = random.new(seed)
   scale = if rng.below(4) == 0 { 17 } else { 1 }  // This reaches the largest limit, 255.
@@ -92,5 +103,21 @@ pub fn random_degree(seed: u64, extra_courses: Size = 0) -> Degree {
     courses.push(Course { code: "C{at}", credits, pass_rate, taught, needs })
   }
 
+  if rng.below(2) == 0 {
+    for edit course in courses { make_choices(edit course, edit rng) }
+  }
+
   Degree.new(seasons, courses)
+}
+
+// Joins some of a course's prerequisites into choices.
+fn make_choices(edit course: Course, edit rng: random.Rng) {
+  rng.shuffle(edit course.needs)
+  while course.needs.size >= 2 and rng.below(3) > 0 {
+    size = 2 + rng.below(min(course.needs.size - 1, 3))
+    course.needs_one_of.push(course.needs.split_off(course.needs.size - size))
+  }
+
+  course.needs.sort()
+  course.needs_one_of.sort()
 }

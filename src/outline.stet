@@ -1,5 +1,5 @@
 // What a degree's calendar and prerequisites say about all of its students, whatever their luck.
-import ./degree { Course, Degree, is_in_first }
+import ./degree { Choice, Course, Degree, is_in_first }
 import ./rules
 import ./shortcuts
 
@@ -73,7 +73,10 @@ pub fn Outline.terms_shared_with(self, other: Outline) -> Size {
   var shared: Size = out_of_reach
   for at, course in @degree.courses {
     (ours, theirs) = (@first_terms[at], other.first_terms[at])
-    if ours != theirs or course.needs != other.degree.courses[at].needs {
+    changed = other.degree.courses[at]
+    if ours != theirs
+        or course.needs != changed.needs
+        or course.needs_one_of != changed.needs_one_of {
       shared = min(shared, min(ours, theirs))
     }
   }
@@ -187,6 +190,8 @@ fn first_terms(degree: Degree) -> List<Int> {
       ready = max(ready, firsts[need] + 1)
     }
 
+    for choice in course.needs_one_of { ready = max(ready, earliest(choice, firsts) + 1) }
+
     firsts[at] = next_open_term(course, ready, degree)
 
     // The order isn't claimed to be free of repeats, but a repeat would change nothing.
@@ -196,6 +201,12 @@ fn first_terms(degree: Degree) -> List<Int> {
   }
 
   firsts
+}
+
+fn earliest(choice: Choice, firsts: [Int]) -> Int {
+  var first = firsts[choice[0]]
+  for option in choice { first = min(first, firsts[option]) }
+  first
 }
 
 fn next_open_term(course: Course, from: Size, degree: Degree) -> Int {
@@ -218,7 +229,7 @@ proof fn seasons_repeat(term: Int, years: Int, year: Int) {
 
 // For each season and course, the terms that it takes from the start of that season to finish the
 // course and the longest chain of courses that follow from it. That includes waiting for each to
-// be taught, but not failing or running out of room.
+// be taught, but not failing or running out of room. A chain runs through every course of a choice.
 fn chain_lengths(degree: Degree) -> List<List<Int>> {
   season_count = degree.seasons.size
   var chains = List.filled(season_count, List.filled(degree.courses.size, 0))
@@ -231,6 +242,12 @@ fn chain_lengths(degree: Degree) -> List<List<Int>> {
       chains[season][at] = chain
       for need in course.needs {
         longest_after[season][need] = max(longest_after[season][need], chain)
+      }
+
+      for choice in course.needs_one_of {
+        for option in choice {
+          longest_after[season][option] = max(longest_after[season][option], chain)
+        }
       }
     }
   }

@@ -30,6 +30,15 @@ test "a chain is longer if it has to wait for a course" {
   ]) == "B A AfterA"
 }
 
+test "a chain runs through every course of a choice" {
+  expect fall_choices([
+    "A 3 80% fall",
+    "B 3 80% fall",
+    "C 3 80% fall",
+    "D 3 80% spring needs C or B",
+  ]) == "B C A"
+}
+
 test "a course that's over a term's limit isn't open then" {
   expect fall_choices(["A 7 80% fall spring", "B 6 80% fall"]) == "B"
 }
@@ -41,9 +50,10 @@ test "a course's first term waits for its prerequisites, and then for its season
     course A 3 80% spring
     course B 3 80% spring needs A C
     course C 3 80% fall spring
+    course D 3 80% fall spring needs B or A
     """)
 
-  expect first_terms(degree) == [1, 3, 0]
+  expect first_terms(degree) == [1, 3, 0, 2]
 }
 
 fn terms_shared(proposal: Str) -> Int {

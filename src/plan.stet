@@ -21,8 +21,9 @@ pub const spare_rows = 1 + page_size
 // `needs` are the rows of the students who lacked each prerequisite when the term began.
 pub data Offering { first_row: u32, needs: [u32; 3], credits: u8 }
 
-// Merges a course's third and later prerequisites into one row. `offering` is its bit in the page.
-pub data Join { offering: u64, needs: List<u32>, row: u32 }
+// Merges a course's choices, and its third and later single prerequisites, into one row. `offering`
+// is its bit in the page.
+pub data Join { offering: u64, needs: List<u32>, needs_one_of: List<List<u32>>, row: u32 }
 
 pub data Page {
   offerings: List<Offering> = [],
@@ -72,7 +73,8 @@ pub spec data Source { outline: Outline, unit: u8, looks_from: List<u8> }
     every course, term in looks_from { term <= outline.first_terms[course] }
 
 pub fn Plan.of(outline: Outline) -> Plan {
-  claim result.source.outline == outline, not result.looks_early
+  claim result.source.outline == outline
+  claim result.looks_early == any course in outline.degree.courses { course.needs_one_of.size > 0 }
 
   degree = outline.degree
   unit = credit_unit(degree.courses)
@@ -107,6 +109,7 @@ pub fn Plan.of(outline: Outline) -> Plan {
     course_count: degree.courses.size,
     most_credits,
     highest_limit,
+    looks_early: degree.courses.any(course => not course.needs_one_of.is_empty()),
     source: proof_only(source),
   }
 }
@@ -225,11 +228,13 @@ fn Page.of(outline: Outline, season: Size, start: Size, unit: u8, turns: [Int]) 
       needs[index] = lacking(course.needs[index], start + slot, turns)
     }
 
-    if course.needs.size > 3 {
+    if course.needs.size > 3 or not course.needs_one_of.is_empty() {
       // Joins are made before the page's first offering.
-      joined = course.needs[2..].map(need => lacking(need, start, turns))
+      joined = course.needs[min(course.needs.size, 2)..].map(need => lacking(need, start, turns))
+      needs_one_of =
+        course.needs_one_of.map(choice => choice.map(option => lacking(option, start, turns)))
       needs[2] = u32(rows_per_course * courses.size + 1 + slot)
-      join = Join { offering: u64(1) << slot, needs: joined, row: needs[2] }
+      join = Join { offering: u64(1) << slot, needs: joined, needs_one_of, row: needs[2] }
 
       page.joins.push(join)
     }
