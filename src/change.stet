@@ -1,5 +1,5 @@
 // The changes that a department could make to a degree.
-import ./degree { Course, Degree, PassRate, Season }
+import ./degree { Choice, Course, Degree, PassRate, Season }
 import ./luck { Exam }
 import ./shortcuts
 import ./words { Mistake, Names }
@@ -28,12 +28,15 @@ pub type Fact =
   | is_taught(course: Size, season: Size)
   | has_limit(credits: u8, season: Size)
   | is_needed(need: Size, course: Size)
+  | has_choice(choice: Choice, course: Size)
 
 pub spec fn Fact.holds_in(self, seasons: [Season], courses: [Course]) -> Bool {
   match self {
     :is_taught(course, season) => course < courses.size and courses[course].taught.has(season)
     :has_limit(credits, season) => season < seasons.size and seasons[season].credit_limit == credits
     :is_needed(need, course) => course < courses.size and courses[course].needs.has(need)
+    :has_choice(choice, course) =>
+      course < courses.size and courses[course].needs_one_of.has(choice)
   }
 }
 
@@ -47,6 +50,8 @@ pub spec fn Fact.holds_after(self, changes: [Change], usual: Degree) -> Bool {
     :allow(limit, season) if self is :has_limit(credits, own) and own == season => credits == limit
     :waive(need, course) if self == :is_needed(need, course) => false
     :demand(need, course) if self == :is_needed(need, course) => true
+    :waive(need, course) | :demand(need, course)
+      if self is :has_choice(choice, own) and own == course and choice.has(need) => false
     else => @holds_after(changes[..changes.size - 1], usual)
   }
 }
@@ -110,8 +115,14 @@ fn Change.make(self, edit seasons: [Season], edit courses: [Course]) {
     :cancel(course, season) => courses[course].taught.retain(other => other != season)
     :move(course, season) => courses[course].taught = [season]
     :allow(credits, season) => seasons[season].credit_limit = credits
-    :waive(need, course) => courses[course].needs.retain(other => other != need)
-    :demand(need, course) => courses[course].needs.push_unique(need)
+    :waive(need, course) => {
+      courses[course].needs_one_of.retain(choice => not choice.has(need))
+      courses[course].needs.retain(other => other != need)
+    }
+    :demand(need, course) => {
+      courses[course].needs_one_of.retain(choice => not choice.has(need))
+      courses[course].needs.push_unique(need)
+    }
     :pass(rate, course) => courses[course].pass_rate = rate
   }
 }
@@ -191,7 +202,9 @@ pub fn candidates(degree: Degree) -> List<Change> {
       if course.taught.size == 1 { changes.push(:move(at, season)) }
     }
 
-    for need in course.needs { changes.push(:waive(need, at)) }
+    // A choice goes by its first written course.
+    needs = course.needs + course.needs_one_of.map(choice => choice[0])
+    for need in needs.sorted() { changes.push(:waive(need, at)) }
     if course.pass_rate < 100 {
       changes.push(:pass(with_half_the_failures(course.pass_rate), at))
     }

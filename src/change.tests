@@ -79,6 +79,30 @@ test "a course that's taught twice a year is offered wherever it fits, but isn't
   expect candidates(degree).filter(change => change is not :allow(_, _)) == [:offer(0, 2)]
 }
 
+fn with_needs(needs: Str) -> Degree {
+  others = ["A", "B", "C", "D", "E"].map(code => "course {code} 0 100% year\n").join("")
+  degree_file.parse("term year 9\n{others}course Z 0 100% year needs {needs}")
+}
+
+test "any course of a choice stands for all of it" {
+  degree = with_needs("E or A C D or B")
+  (proposal, needs) = each(
+    ("waive E for Z", "C D or B"),
+    ("waive A for Z", "C D or B"),
+    ("waive C for Z", "E or A D or B"),
+    ("require E for Z", "E C D or B"),
+    ("waive C for Z, require A for Z, require E for Z", "A E D or B"),
+    ("require E for Z, waive A for Z", "E C D or B"),
+  )
+
+  expect apply(parse(proposal, degree), degree) == with_needs(needs)
+}
+
+test "each choice is waived once, in the place of its first written course" {
+  degree = with_needs("E or A C B or D")
+  expect describe_all(candidates(degree), degree) == "waive B for Z, waive C for Z, waive E for Z"
+}
+
 fn limits_tried(limit: u8, credits: List<Int>) -> List<u8> {
   lines = List.filled_by(credits.size, at => "course C{at} {credits[at]} 100% year\n").join("")
   candidates(degree_file.parse("term year {limit}\n{lines}"))

@@ -70,6 +70,11 @@ pub fn Course.is_open(self, season: Size, seasons: [Season]) -> Bool {
   @taught.has(season) and @credits <= seasons[season].credit_limit
 }
 
+// Words a prerequisite as the file does.
+pub fn prerequisite_text(options: [Size], courses: [Course]) -> Text {
+  options.map(option => courses[option].code).join(" or ")
+}
+
 pub fn Degree.new(take seasons: List<Season>, take courses: List<Course>) -> Degree {
   require courses.all(course => course.taught.all(season => season < seasons.size))
   claim if succeeds { result.seasons == seasons and result.courses == courses }

@@ -190,3 +190,62 @@ test "a reader that goes away ends the tool with 141" with scenarios {
     expect process.wait_for_exit(1m) == 141
   })
 }
+
+fn expect_result(degree: Str, options: Str, expected: CommandResult) {
+  scenarios.run(main, autostart: false, files: [("degree", degree.bytes)], () => {
+    expect run_command("degree {options}") == expected
+  })
+}
+
+fn expect_report(degree: Str, options: Str, expected: Str) {
+  expect_result(degree, options, CommandResult { stdout: expected })
+}
+
+test "a choice is waived or narrowed as a whole" with scenarios {
+  degree = """
+    term fall 9
+    term spring 9
+    course Algebra 3 100% fall spring
+    course Calculus 3 100% spring
+    course Probability 3 100% fall needs Calculus
+    course Statistics 3 100% spring
+    course Learning 3 100% fall spring needs Probability or Statistics Algebra
+    """
+
+  options = `-n 10 --try "require Probability for Learning"`
+    + ` --try "require Statistics for Learning" --try "waive Probability for Learning"`
+    + ` --try "waive Statistics for Learning, waive Algebra for Learning"`
+  expect_report(degree, options, """
+    5 courses, 15 credits. Simulated 10 students with seed 1.
+
+    Time to graduate
+    Mean 3.00 semesters (1.50 years), median 3, 90th percentile 3.
+
+    semesters  students  so far
+            3        10  100.0%  ########################################
+
+    Your changes, by semesters saved per student
+
+    change                                                     now                                 saved    +/-  sooner   later
+    require Statistics for Learning                            Probability or Statistics           0.000  0.000    0.0%    0.0%
+    waive Probability for Learning                             Probability or Statistics           0.000  0.000    0.0%    0.0%
+    waive Statistics for Learning, waive Algebra for Learning  Probability or Statistics, needed   0.000  0.000    0.0%    0.0%
+    require Probability for Learning                           Probability or Statistics          -1.000  0.000    0.0%  100.0%
+
+    """)
+}
+
+test "a circle through one course of a choice is rejected" with scenarios {
+  degree = """
+    term fall 9
+    course Algebra 3 90% fall
+    course Logic 3 90% fall needs Algebra or Proofs
+    course Proofs 3 90% fall needs Logic
+    """
+
+  expect_result(
+    degree,
+    "",
+    refusal(1, "degree: circular prerequisites: Logic needs Proofs needs Logic"),
+  )
+}

@@ -3,7 +3,7 @@ import unicode
 import ./block { Attempt }
 import ./change { Change, percent_text }
 import ./cohort { Cohort, Graduations }
-import ./degree { Course, Degree }
+import ./degree { Course, Degree, prerequisite_text }
 import ./ranking { Bottleneck, Outcome }
 import ./saving { Saving }
 
@@ -143,13 +143,15 @@ fn what_it_replaces(proposed: Change, degree: Degree) -> Text {
     :offer(course, _) | :cancel(course, _) | :move(course, _) =>
       when_taught(degree.courses[course], degree)
     :allow(_, season) => counted(degree.seasons[season].credit_limit, "credit")
-    :waive(need, course) | :demand(need, course) => if degree.courses[course].needs.has(need) {
-      "needed"
-    } else {
-      "not needed"
-    }
+    :waive(need, course) | :demand(need, course) => how_needed(need, degree.courses[course], degree)
     :pass(_, course) => percent_text(degree.courses[course].pass_rate)
   }
+}
+
+fn how_needed(need: Size, course: Course, degree: Degree) -> Text {
+  if course.needs.has(need) { return "needed" }
+  choice = course.needs_one_of.first_where(options => options.has(need)) else return "not needed"
+  prerequisite_text(choice, degree.courses)
 }
 
 fn when_taught(course: Course, degree: Degree) -> Text {
