@@ -10,6 +10,7 @@ import ./plan {
   each_choice_has_one_turn, is_join, is_page, join_row, lacking_row, low_failures, need_row,
   needs_at, page_has_its_courses, page_size, rows_per_course, to_pass, to_pass_before, turn_of,
 }
+import ./quota { Quota }
 import ./row {
   Counts, Lane, Row, Vector, VectorIndex, Word, everyone, is_on, lanes, nobody, spread, vector,
   vectors,
@@ -304,16 +305,8 @@ pub simd fn Block.graduation_terms(edit self, plan: Plan, horizon: Horizon) -> C
     return @last_terms
   }
 
-  var unfinished = nobody, terms = @last_terms
-  for course in 0..@course_count {
-    invariant every lane in 0..lanes {
-      unfinished.holds(lane) == any done in 0..course { @has_to_pass(done, lane) }
-    }
-
-    unfinished = unfinished.either(@rows_of(course)[to_pass])
-  }
-
-  terms.raise(unfinished, u8(horizon + 1))
+  var terms = @last_terms
+  terms.raise(@unfinished(plan), u8(horizon + 1))
   prove every student: Student {
     if @follows(outline, student) {
       terms.number(student.lane) == graduation_term(outline, student.failures, horizon)
@@ -321,6 +314,32 @@ pub simd fn Block.graduation_terms(edit self, plan: Plan, horizon: Horizon) -> C
   }
 
   terms
+}
+
+// Those who haven't graduated.
+simd fn Block.unfinished(self, plan: Plan) -> Row {
+  var students = nobody
+  for course, group in plan.course_groups {
+    if group is none { students = students.either(@rows_of(course)[to_pass]) }
+  }
+
+  for own in @quotas(plan) { students = students.either(own.students) }
+
+  students
+}
+
+// For each group, how many more of its electives each student has to pass.
+inline fn Block.quotas(self, plan: Plan) -> List<Quota> {
+  if plan.group_counts.is_empty() { return [] }
+
+  var quotas = plan.group_counts.map(count => Quota.new(count))
+  for course, group in plan.course_groups {
+    if group is some(own) {
+      quotas[own].use_one(everyone.without(@rows_of(course)[to_pass]))
+    }
+  }
+
+  quotas
 }
 
 // Runs the remaining terms. For each course, and each of the three rows that it needs, returns the
@@ -435,9 +454,10 @@ simd fn Block.run<credit_digits, room_digits, watches>(
   spec outline = plan.source.outline
   @begin_run(plan)
   var courses_left = @course_count, season = @term % plan.timetables.size
-  while @term < end and courses_left > 0 {
+  var is_done = false
+  while @term < end and not is_done {
     invariant old @term <= @term <= max(old @term, end), season == rules.season_of(outline, @term)
-    invariant courses_left == @is_dropped.count_of(false), courses_left > 0 or @term > old @term
+    invariant courses_left == @is_dropped.count_of(false), not is_done or @term > old @term
     invariant every student: Student {
       if (old self).follows(outline, student) {
         @follows(outline, student)
@@ -452,18 +472,21 @@ simd fn Block.run<credit_digits, room_digits, watches>(
       if (old self).follows(outline, student) { notes_holds(held, plan, student, old @term, @term) }
     }
 
+    // An elective is seldom passed by everyone, so it may be left when they've all graduated.
+    is_done =
+      courses_left == 0 or (courses_left <= plan.elective_count and @unfinished(plan).is_empty())
     season = if season + 1 == plan.timetables.size { 0 } else { season + 1 }
   }
 
   prove every student: Student {
-    if courses_left == 0 and (old self).follows(outline, student) {
+    if is_done and (old self).follows(outline, student) {
       has_graduated(outline, student.failures, @term)
     }
   } by {
     dropping_all_is_graduating(self, plan, student)
   }
 
-  courses_left == 0
+  is_done
 }
 
 inline fn Block.begin_run(edit self, plan: Plan) {

@@ -55,7 +55,7 @@ test "graduation terms match the plain simulation" (
 }
 
 test "a degree of several pages matches the plain simulation" {
-  degree = random_degree(u64(each(0..6)), extra_courses: 130)
+  degree = random_degree(u64(each(0..16)), extra_courses: 130)
   expect_plain_terms(graduation_terms(degree, 1, 0, 254)[..20], degree, 1, 0, 254)
 }
 
@@ -67,6 +67,15 @@ test "the sample degree matches the plain simulation" {
   expect_plain_terms(graduation_terms(degree, 1, first, 254), degree, 1, first, 254)
 }
 
+fn completes(degree: Degree, earned: Set<Int>) -> Bool {
+  for at, group in degree.groups {
+    if earned.count(course => degree.courses[course].group == at) < group.count { return false }
+  }
+
+  earned.count(course => degree.courses[course].group is none)
+    == degree.courses.count(course => course.group is none)
+}
+
 test "a registrar finds nothing wrong with a transcript" (shape: u64, seed: u64, lane: Lane) {
   degree = random_degree(shape)
   plan = Plan.of(Outline.of(degree))
@@ -76,7 +85,7 @@ test "a registrar finds nothing wrong with a transcript" (shape: u64, seed: u64,
   var earned = Set<Int>()
   for term, load in transcript {
     season = term % degree.seasons.size
-    expect earned.size < degree.courses.size
+    expect not completes(degree, earned)
     for attempt in load {
       course = degree.courses[attempt.course]
       expect prerequisites(course).all(options => options.any(option => earned.has(option)))
@@ -89,9 +98,13 @@ test "a registrar finds nothing wrong with a transcript" (shape: u64, seed: u64,
     for attempt in load {
       if attempt.is_passed { earned.add(attempt.course) }
     }
+
+    for at, group in degree.groups {
+      expect earned.count(course => degree.courses[course].group == at) <= group.count
+    }
   }
 
-  graduation_term = if earned.size == degree.courses.size { transcript.size } else { 61 }
+  graduation_term = if completes(degree, earned) { transcript.size } else { 61 }
   expect graduation_terms(degree, seed, 0, 60)[lane] == graduation_term
 }
 
@@ -99,7 +112,7 @@ test "a block that has been used gives the same terms as a new one" (shape: u64,
   degree = random_degree(shape)
   var courses = copy degree.courses
   courses[0].pass_rate = 40
-  changed = Degree.new(degree.seasons, courses)
+  changed = Degree.new(degree.seasons, courses, degree.groups)
 
   var students = new_block(degree, seed, 0)
   for version in [changed, degree] {
@@ -145,6 +158,35 @@ test "a choice isn't met by a course on an earlier page that nobody has reached"
     """)
 
   expect_plain_terms(graduation_terms(degree, 1, 0, 254)[..100], degree, 1, 0, 254)
+}
+
+test "a group's count may outgrow eight bits" {
+  codes = List.filled_by(300, at => "C{at}")
+  lines = codes.map(code => "course {code} 1 100% year\n").join("")
+  count = each(1, 255, 256, 257, 300)
+  degree = degree_file.parse("term year 16\n{lines}group G {count} of {codes.join(" ")}")
+  expect graduation_terms(degree, 1, 0, 254) == List.filled(lanes, u8(count.ceil_div(16)))
+}
+
+test "an elective that's failed eight times or more doesn't count toward its group" {
+  degree = degree_file.parse("""
+    term fall 6
+    term spring 6
+    course A 3 5% fall
+    course B 3 5% fall spring
+    course C 3 5% spring
+    group G 2 of A B C
+    """)
+
+  horizon = each(20, 254)
+  expect_plain_terms(graduation_terms(degree, 1, 0, horizon), degree, 1, 0, horizon)
+}
+
+test "a block stops once everyone has graduated, though electives are left" {
+  degree =
+    degree_file.parse("term year 3\ncourse A 3 100% year\ncourse B 3 100% year\ngroup G 1 of A B")
+  var students = new_block(degree, 1, 0)
+  expect students.run_until(254, Plan.of(Outline.of(degree))) and students.term == 1
 }
 
 test "credits and limits on each side of a change in their number of digits" {

@@ -31,6 +31,7 @@ inline fn offer<credit_digits, room_digits, watches>(
   offering: Offering,
   edit rows: [Row],
   edit room: [[Vector; room_digits]; vectors],
+  edit quotas: [Quota],
   edit busy: Row,
   edit held: [HeldBack],
 ) -> Bool {
@@ -56,32 +57,39 @@ inline fn offer<credit_digits, room_digits, watches>(
   var lacking = [nobody; 3]
   for need in 0..3 { lacking[need] = rows[offering.needs[need]].loaded() }
   lacking_any = lacking[0].either(lacking[1]).either(lacking[2])
+  filled = filled_group(offering, quotas)
   credits = in_every_lane<credit_digits>(offering.credits)
 
   first_row = Int(offering.first_row)
-  (with_room, left) = take_course<credit_digits, room_digits>(
-    lacking_any,
+  (with_room, takers, left) = take_course<credit_digits, room_digits>(
+    lacking_any.either(filled),
     credits,
     edit rows[first_row..first_row + rows_per_course],
     edit room,
     edit busy,
   )
+  if offering.group is some(group) { quotas[group].use_one(takers) }
   if watches == 1 {
-    note_held_back(offering.course(), with_room, lacking, edit held)
+    note_held_back(offering.course(), with_room.without(filled), lacking, edit held)
   }
 
   left.is_empty()
 }
 
+// Those who skip an elective, since they've passed or are taking enough of its group.
+inline fn filled_group(offering: Offering, quotas: [Quota]) -> Row {
+  if offering.group is some(group) { everyone.without(quotas[group].students) } else { nobody }
+}
+
 // Those who want a course, lack nothing and have room take it. Returns those who wanted it and had
-// room, and those who still have to pass it.
+// room, those who took it, and those who still have to pass it.
 inline fn take_course<credit_digits, room_digits>(
   lacking: Row,
   credits: [Vector; credit_digits],
   edit own: [Row],
   edit room: [[Vector; room_digits]; vectors],
   edit busy: Row,
-) -> (Row, Row) {
+) -> (Row, Row, Row) {
   require own.size == rows_per_course
   claim every lane in 0..lanes {
     (was, had, cost) =
@@ -93,7 +101,7 @@ inline fn take_course<credit_digits, room_digits>(
       and busy.holds(lane) == ((old busy).holds(lane) or is_taking)
   }
 
-  var with_room = nobody, left = nobody
+  var with_room = nobody, takers = nobody, left = nobody
   for v in 0..vectors {
     invariant every later in v..vectors {
       room[later] == (old room)[later]
@@ -117,6 +125,7 @@ inline fn take_course<credit_digits, room_digits>(
     eligible = vector(k => wanting[k] & ~lacking.bits[v][k])
     (taking, fits) = take_room<credit_digits, room_digits>(eligible, credits, edit room[v])
     with_room.bits[v] = vector(k => wanting[k] & fits[k])
+    takers.bits[v] = taking
     busy.bits[v] = vector(k => busy.bits[v][k] | taking[k])
     passing = sit_exam(taking, v, edit own)
     left.bits[v] = vector(k => wanting[k] ^ passing[k])
@@ -129,7 +138,7 @@ inline fn take_course<credit_digits, room_digits>(
     standings_agree(own)
   }
 
-  (with_room, left)
+  (with_room, takers, left)
 }
 
 inline fn note_held_back(course: Size, with_room: Row, lacking: [Row; 3], edit held: [HeldBack]) {

@@ -29,7 +29,7 @@ inline fn Block.take_courses<credit_digits, room_digits, watches>(
   }
 
   Timetable { credit_limit, first_page, end_page } = plan.timetables[season]
-  var room = [[[u64(0); 8]; room_digits]; vectors], busy = nobody
+  var room = [[[u64(0); 8]; room_digits]; vectors], quotas = @quotas(plan), busy = nobody
   for v in 0..vectors { room[v] = in_every_lane<room_digits>(credit_limit) }
   proof row.nobody_is_empty()
   prove every student: Student {
@@ -70,6 +70,7 @@ inline fn Block.take_courses<credit_digits, room_digits, watches>(
       open,
       edit @rows,
       edit room,
+      edit quotas,
       edit busy,
       edit held,
       term,
@@ -181,6 +182,7 @@ inline fn offer_page<credit_digits, room_digits, watches>(
   open: u64,
   edit rows: [Row],
   edit room: [[Vector; room_digits]; vectors],
+  edit quotas: [Quota],
   edit busy: Row,
   edit held: [HeldBack],
   term: Term,
@@ -225,6 +227,7 @@ inline fn offer_page<credit_digits, room_digits, watches>(
       offering,
       edit rows,
       edit room,
+      edit quotas,
       edit busy,
       edit held,
     )

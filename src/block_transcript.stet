@@ -21,7 +21,7 @@ pub fn Block.transcript(
   }
 
   var terms = List<List<Attempt>>(), marks = @marks(lane)
-  while @term < horizon and marks.any(mark => mark is not :passed) {
+  while @term < horizon and @unfinished(plan).has(lane) {
     invariant terms.size == @term, @term <= horizon, @are_marks(marks, lane)
     invariant every failures: List<u8> {
       if (old self).follows(outline, Student { lane, failures }) {

@@ -95,7 +95,7 @@ pub fn apply(changes: [Change], degree: Degree) -> Degree {
   }
 
   // allow(slow-guard): the check is one pass over the courses, as building the degree is.
-  Degree.new(seasons, courses)
+  Degree.new(seasons, courses, degree.groups)
 }
 
 fn Change.make(self, edit seasons: [Season], edit courses: [Course]) {

@@ -22,7 +22,13 @@ pub data Course {
 
   // These are kept apart from `needs`, which is copied for every change and so has to stay flat.
   needs_one_of: List<Choice> = [],
+
+  // An elective's position in the degree's groups. Other courses are required.
+  group: Size? = none,
 }
+
+// A student passes just `count` of the courses that are in the group.
+pub data ElectiveGroup { name: Text, count: Size }
 
 pub type Flaw =
   | no_courses
@@ -42,6 +48,7 @@ pub fn Flaw.message(self) -> Text {
 pub type Degree {
   pub readonly seasons: List<Season>,  // Students start in the first.
   pub readonly courses: List<Course>,
+  pub readonly groups: List<ElectiveGroup>,
   pub readonly order: List<u32>,  // The courses, each after all that its prerequisites name.
 }
   // The courses can be taken one after another, so their prerequisites aren't circular.
@@ -75,9 +82,35 @@ pub fn prerequisite_text(options: [Size], courses: [Course]) -> Text {
   options.map(option => courses[option].code).join(" or ")
 }
 
-pub fn Degree.new(take seasons: List<Season>, take courses: List<Course>) -> Degree {
+// How many electives each group has.
+pub fn group_sizes(courses: [Course], group_count: Size) -> List<Int> {
+  var sizes = List.filled(group_count, 0)
+  for course in courses {
+    if course.group is some(group) { sizes[group] += 1 }
+  }
+
+  sizes
+}
+
+// How many courses a graduate has passed.
+pub fn Degree.passes_needed(self) -> Int {
+  @courses.count(course => course.group is none) + @groups.sum(group => Int(group.count))
+}
+
+pub fn Degree.new(
+  take seasons: List<Season>,
+  take courses: List<Course>,
+  take groups: List<ElectiveGroup> = [],
+) -> Degree {
   require courses.all(course => course.taught.all(season => season < seasons.size))
-  claim if succeeds { result.seasons == seasons and result.courses == courses }
+  claim if succeeds {
+    result.seasons == seasons and result.courses == courses and result.groups == groups
+  }
+
+  sizes = group_sizes(courses, groups.size)
+  for at, group in groups {
+    if not 1 <= group.count <= sizes[at] { panic("a count is checked as it's read") }
+  }
 
   if courses.is_empty() { fail Flaw.no_courses }
   for course in courses {
@@ -88,7 +121,7 @@ pub fn Degree.new(take seasons: List<Season>, take courses: List<Course>) -> Deg
   }
 
   order = prerequisite_order(courses)
-  Degree { seasons, courses, order }
+  Degree { seasons, courses, groups, order }
 }
 
 fn prerequisite_order(courses: [Course]) -> List<u32> {

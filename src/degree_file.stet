@@ -1,5 +1,5 @@
 // Reads a degree from its file. README.md describes the format.
-import ./degree { Choice, Course, Degree, Season }
+import ./degree { Choice, Course, Degree, ElectiveGroup, Season }
 import ./words { Mistake, Names }
 
 pub data BadLine { number: Int, message: Text }
@@ -8,33 +8,50 @@ type Entry { line_number: Int, words: List<Text> }
 
 const term_form = "term NAME CREDIT_LIMIT"
 const course_form = "course CODE CREDITS PASS_RATE TERM... [needs CODE...]"
+const group_form = "group NAME COUNT of CODE..."
 
 pub fn parse(text: Str) -> Degree {
   entries = split_entries(text)
 
   // Names come first, since a line may use one that's listed further down.
   var season_names = Names.new("term"), course_codes = Names.new("course")
+  var group_names = Names.new("group")
   for_each_entry(entries, line => match line {
     ["term", "needs", ..] => fail Mistake { message: "a term can't be named \"needs\"" }
     ["term", name, _] => season_names.add(name)
     ["course", "or", ..] => fail Mistake { message: "a course can't be named \"or\"" }
     ["course", code, _, _, _, ..] => course_codes.add(code)
+    ["group", name, _, "of", _, ..] => group_names.add(name)
     ["term", ..] => fail Mistake { message: "expected {term_form}" }
     ["course", ..] => fail Mistake { message: "expected {course_form}" }
-    else => fail Mistake { message: "expected a line that starts with \"term\" or \"course\"" }
+    ["group", ..] => fail Mistake { message: "expected {group_form}" }
+    else => fail Mistake {
+      message: "expected a line that starts with \"term\", \"course\" or \"group\"",
+    }
   })
 
   var seasons = List<Season>(), courses = List<Course>()
   for_each_entry(entries, line => {
     if line is ["term", name, limit] {
       seasons.push(Season { name, credit_limit: words.credits(limit) })
-    } else {
+    } else if line is ["course", ..] {
       courses.push(parse_course(line[1..], season_names, course_codes))
     }
   })
 
+  var groups = List<ElectiveGroup>()
+  for_each_entry(entries, line => {
+    ["group", name, count, "of", ..] = line else return
+    codes = line[4..]
+    for code in codes {
+      make_elective(edit courses[course_codes.find(code)], groups.size)
+    }
+
+    groups.push(ElectiveGroup { name, count: words.group_count(count, codes.size) })
+  })
+
   // allow(slow-guard): the check is one pass over the courses, as building the degree is.
-  Degree.new(seasons, courses)
+  Degree.new(seasons, courses, groups)
 }
 
 // Leaves out comments and blank lines.
@@ -118,4 +135,12 @@ fn parse_prerequisites(needed: [Str], course_codes: Names) -> List<List<Size>> {
   found.sort()
   found.dedup()
   found
+}
+
+fn make_elective(edit course: Course, group: Size) {
+  if course.group is not none {
+    fail Mistake { message: "the course {course.code} is listed twice in groups" }
+  }
+
+  course.group = group
 }

@@ -32,7 +32,7 @@ test "reads every part of the format" {
 
 test complaint {
   ""                         => "the degree has no courses"
-  "\nsemester fall 15"       => "2: expected a line that starts with \"term\" or \"course\""
+  "\nsemester fall 15"       => "2: expected a line that starts with \"term\", \"course\" or \"group\""
   "term fall"                => "1: expected term NAME CREDIT_LIMIT"
   "term fall 15 18"          => "1: expected term NAME CREDIT_LIMIT"
   "term needs 15"            => "1: a term can't be named \"needs\""
@@ -87,6 +87,28 @@ test "a term may be named \"or\", but a course may not" {
   expect course_complaint("or 3 80% fall") == "2: a course can't be named \"or\""
 }
 
+fn group_complaint(fields: Str) -> Text { complaint("group {fields}\n{with_needs("")}") }
+
+test group_complaint {
+  "A 2 of A, B"              => "accepted"
+  ""                         => "1: expected group NAME COUNT of CODE..."
+  "G 1 of"                   => "1: expected group NAME COUNT of CODE..."
+  "G 1 A B"                  => "1: expected group NAME COUNT of CODE..."
+  "G 0 of A B"               => "1: expected a count from 1 to 2, not \"0\""
+  "G 3 of A B"               => "1: expected a count from 1 to 2, not \"3\""
+  "G one of A B"             => "1: expected a count from 1 to 2, not \"one\""
+  "G 1 of A F"               => "1: there's no course named \"F\""
+  "G 1 of A or B"            => "1: there's no course named \"or\""
+  "G 1 of A B A"             => "1: the course A is listed twice in groups"
+  "G 1 of A\ngroup H 1 of A" => "2: the course A is listed twice in groups"
+  "G 1 of A\ngroup G 1 of B" => "2: the group G is listed twice"
+}
+
+test "an elective has to be taught where it fits, even if its group could do without it" {
+  expect group_complaint("G 1 of A F\ncourse F 16 80% fall")
+    == "F is over the credit limit of every term when it's taught"
+}
+
 test "a course that's listed twice, and so would count twice, is rejected" {
   expect course_complaint("A 3 80% fall\ncourse A 3 80% fall") == "3: the course A is listed twice"
 }
@@ -109,6 +131,11 @@ fn lines_of(degree: Degree) -> List<Text> {
       prerequisites(course).map(options => options.map(at => degree.courses[at].code).join(" or "))
     if not needs.is_empty() { line.add(" needs {needs.join(" ")}") }
     lines.push(line)
+  }
+
+  for at, group in degree.groups {
+    codes = degree.courses.filter(course => course.group == at).map(course => course.code)
+    lines.push("group {group.name} {group.count} of {codes.join(" ")}")
   }
 
   lines

@@ -249,3 +249,25 @@ test "a circle through one course of a choice is rejected" with scenarios {
     refusal(1, "degree: circular prerequisites: Logic needs Proofs needs Logic"),
   )
 }
+
+test "a failed elective doesn't bind a student" with scenarios {
+  degree = """
+    term fall 9
+    term spring 9
+    course Statistics 3 100% spring
+    course Probability 4 0.01% fall spring
+    course Learning 3 100% fall spring needs Probability or Statistics
+    group Stats 1 of Probability Statistics
+    """
+
+  options = `--student 1`
+  expect_report(degree, options, """
+    Student 1 graduates after 3 semesters
+
+    year  term    earned  courses
+       1  fall         0  Probability (failed)
+       1  spring       3  Statistics
+       2  fall         6  Learning
+
+    """)
+}

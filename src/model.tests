@@ -1,7 +1,7 @@
 // The plain simulation, which follows one student at a time, and random degrees to try it on. It
 // shares nothing with the real one but the degree and the random draws, and has to stay that way.
 import random
-import ./degree { Course, Degree, PassRate, Season }
+import ./degree { Course, Degree, ElectiveGroup, PassRate, Season }
 import ./luck
 
 pub type Model { degree: Degree, choices: List<List<Int>> }
@@ -54,6 +54,7 @@ pub fn Model.graduation_term(self, seed: u64, student: Int, horizon: Int) -> Int
           and course.taught.has(season)
           and course.needs.all(need => is_passed[need])
           and course.needs_one_of.all(choice => choice.any(option => is_passed[option]))
+          and not @is_filled(course.group, is_passed, load)
           and credits + course.credits <= @degree.seasons[season].credit_limit {
         load.push(at)
         credits += course.credits
@@ -66,16 +67,34 @@ pub fn Model.graduation_term(self, seed: u64, student: Int, horizon: Int) -> Int
       is_passed[at] = Int(drawn) * 10_000 < (courses[at].pass_rate.units << 32)
     }
 
-    if not is_passed.has(false) { return term }
+    if @has_graduated(is_passed) { return term }
   }
 
   horizon + 1
 }
 
+fn Model.is_filled(self, group: Size?, is_passed: [Bool], load: [Int]) -> Bool {
+  own = group else return false
+  var found = 0
+  for at, course in @degree.courses {
+    if course.group == own and (is_passed[at] or load.has(at)) { found += 1 }
+  }
+
+  found >= @degree.groups[own].count
+}
+
+fn Model.has_graduated(self, is_passed: [Bool]) -> Bool {
+  for at, course in @degree.courses {
+    if not is_passed[at] and not @is_filled(course.group, is_passed, []) { return false }
+  }
+
+  true
+}
+
 const pass_rates: List<PassRate> = [100, 100, 95, 80, 80, 66.67, 50, 25]
 
 // Its courses are in any order. Some have no credits, and some don't fit every term. Half of
-// the degrees may have choices.
+// the degrees may have choices, and half may have groups.
 pub fn random_degree(seed: u64, extra_courses: Size = 0) -> Degree {
   var rng = random.new(seed)
   scale = if rng.below(4) == 0 { 17 } else { 1 }  // This reaches the largest limit, 255.
@@ -107,7 +126,56 @@ pub fn random_degree(seed: u64, extra_courses: Size = 0) -> Degree {
     for edit course in courses { make_choices(edit course, edit rng) }
   }
 
-  Degree.new(seasons, courses)
+  if rng.below(2) == 0 { return Degree.new(seasons, courses) }
+
+  groups = make_groups(edit courses, edit rng)
+  for at, course in copy courses {
+    courses[at].needs =
+      course.needs.filter(need => not is_dead_end([need], course, courses, groups))
+    courses[at].needs_one_of =
+      course.needs_one_of.filter(choice => not is_dead_end(choice, course, courses, groups))
+  }
+
+  Degree.new(seasons, courses, groups)
+}
+
+// Puts some or all of the courses in up to three groups.
+pub fn make_groups(edit courses: [Course], edit rng: random.Rng) -> List<ElectiveGroup> {
+  var groups = List<ElectiveGroup>()
+  for _ in 0..1 + rng.below(3) {
+    rarity = 1 + rng.below(5)
+    var size = 0
+    for edit course in courses {
+      if course.group is not none or rng.below(rarity) > 0 { continue }
+      course.group = groups.size
+      size += 1
+    }
+
+    if size > 0 {
+      groups.push(ElectiveGroup { name: "G{groups.size}", count: 1 + rng.below(size) })
+    }
+  }
+
+  groups
+}
+
+// Whether a student could pass every required course and fill every other group, and still not meet
+// this prerequisite of the course.
+pub fn is_dead_end(
+  options: [Size],
+  course: Course,
+  courses: [Course],
+  groups: [ElectiveGroup],
+) -> Bool {
+  options.all(option => {
+    group = courses[option].group else return false
+    var others = 0
+    for at, other in courses {
+      if other.group == group and not options.has(at) { others += 1 }
+    }
+
+    course.group != group and others >= groups[group].count
+  })
 }
 
 // Joins some of a course's prerequisites into choices.

@@ -19,7 +19,7 @@ pub const rows_per_course = 5
 pub const spare_rows = 1 + page_size
 
 // `needs` are the rows of the students who lacked each prerequisite when the term began.
-pub data Offering { first_row: u32, needs: [u32; 3], credits: u8 }
+pub data Offering { first_row: u32, needs: [u32; 3], credits: u8, group: Size? }
 
 // Merges a course's choices, and its third and later single prerequisites, into one row. `offering`
 // is its bit in the page.
@@ -47,6 +47,10 @@ pub type Plan {
   // For each course and then each season, the page and slot of its offering, as one number. A
   // season without one repeats another's.
   pub readonly places: List<u32>,
+
+  pub readonly course_groups: List<Size?>,  // For each course, its group if it's an elective.
+  pub readonly group_counts: List<Size>,
+  pub readonly elective_count: Size,
 
   pub readonly course_count: Size,
   pub readonly most_credits: u8,
@@ -106,6 +110,9 @@ pub fn Plan.of(outline: Outline) -> Plan {
     places: places(outline, timetables, all_turns),
     timetables,
     pages,
+    course_groups: degree.courses.map(course => course.group),
+    group_counts: degree.groups.map(group => group.count),
+    elective_count: degree.courses.count(course => course.group is not none),
     course_count: degree.courses.size,
     most_credits,
     highest_limit,
@@ -240,7 +247,13 @@ fn Page.of(outline: Outline, season: Size, start: Size, unit: u8, turns: [Int]) 
     }
 
     first_row = u32(rows_per_course * at)
-    page.offerings.push(Offering { first_row, needs, credits: course.credits / unit })
+    page.offerings.push(Offering {
+      first_row,
+      needs,
+      credits: course.credits / unit,
+      group: course.group,
+    })
+
     page.first_terms[slot] = outline.first_terms[at]
   }
 

@@ -92,7 +92,7 @@ test "a course's failures count even if another offering of it would backfire" {
 fn plain_total(degree: Degree, at: Size, course: Course) -> Int {
   var courses = copy degree.courses
   courses[at] = course
-  plain = Model.new(Degree.new(degree.seasons, courses))
+  plain = Model.new(Degree.new(degree.seasons, courses, degree.groups))
   Cohort { size, seed, horizon, .. } = ten_students
   List.filled_by(size, student => plain.graduation_term(seed, student, horizon)).sum()
 }

@@ -182,7 +182,7 @@ pub fn transcript(title: Str, degree: Degree, terms: [List<Attempt>]) -> Text {
     ])
   }
 
-  result = if passes == degree.courses.size { "graduates" } else { "hasn't graduated" }
+  result = if passes == degree.passes_needed() { "graduates" } else { "hasn't graduated" }
   columns = unicode.format_table(rows, [:right, :left, :right])
   "{title} {result} after {counted(terms.size, term_noun(degree))}\n\n{columns}"
 }

@@ -20,6 +20,12 @@ pub fn pass_rate(word: Str) -> PassRate {
   }
 }
 
+// How many to pass, of a group with this many electives.
+pub fn group_count(word: Str, electives: Int) -> Size {
+  if word.to_int() is some(count) and 1 <= count <= electives { return count }
+  fail Mistake { message: "expected a count from 1 to {electives}, not \"{word}\"" }
+}
+
 // The names of one kind of thing, such as courses, in the order that they were added.
 pub type Names { kind: Text, positions: Map<Text, Size> = Map() }
 
