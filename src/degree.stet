@@ -97,6 +97,23 @@ pub fn Degree.passes_needed(self) -> Int {
   @courses.count(course => course.group is none) + @groups.sum(group => Int(group.count))
 }
 
+// The fewest and most credits that the groups' counts allow, whatever the prerequisites say.
+pub fn Degree.credit_range(self) -> (Int, Int) {
+  required = @credits_in(none).sum()
+  var fewest = required, most = required
+  for at, group in @groups {
+    credits = @credits_in(at).sorted()
+    fewest += credits.first_items(group.count).sum()
+    most += credits.last_items(group.count).sum()
+  }
+
+  (fewest, most)
+}
+
+fn Degree.credits_in(self, group: Size?) -> List<Int> {
+  @courses.filter(course => course.group == group).map(course => Int(course.credits))
+}
+
 pub fn Degree.new(
   take seasons: List<Season>,
   take courses: List<Course>,

@@ -271,3 +271,56 @@ test "a failed elective doesn't bind a student" with scenarios {
 
     """)
 }
+
+const two_groups = """
+  term fall 7
+  term spring 7
+  course Programming 4 85% fall spring
+  course Algebra 3 80% fall spring
+  course Probability 3 70% fall needs Algebra
+  course Statistics 4 90% spring needs Algebra
+  course Learning 3 88% spring needs Statistics or Probability Programming
+  course Databases 3 91% fall needs Programming
+  course Web 2 95% fall spring needs Databases
+  course Capstone 3 97% fall spring needs Learning or Databases Statistics or Probability
+  group Stats 1 of Probability Statistics
+  group Advanced 2 of Databases Web Learning
+  """
+
+test "electives and choices are ranked like other courses and prerequisites" with scenarios {
+  options = `-n 2003 --top 6`
+  expect_report(two_groups, options, """
+    8 courses, 18 to 20 credits. Simulated 2,003 students with seed 1.
+
+    Time to graduate
+    Mean 4.57 semesters (2.29 years), median 4, 90th percentile 6.
+
+    semesters  students  so far
+            4     1,186   59.2%  ########################################
+            5       600   89.2%  #####################
+            6       128   95.6%  #####
+            7        73   99.2%  ###
+       over 7        16  100.0%  #
+
+    Courses that cost the most semesters per student
+
+    course       taught       pass  timetable  failing   both    +/-
+    Databases    fall only     91%      0.710    0.114  0.782  0.032
+    Learning     spring only   88%      0.172    0.113  0.210  0.020
+    Programming  every term    85%      0.000    0.176  0.176  0.022
+    Statistics   spring only   90%      0.100    0.036  0.137  0.017
+    Probability  fall only     70%      0.000    0.081  0.081  0.014
+    Algebra      every term    80%      0.000    0.069  0.069  0.017
+
+    Changes that would save the most semesters per student
+
+    change                           now                        saved    +/-  sooner  later
+    offer Databases in spring        fall only                  0.710  0.027   63.0%   0.0%
+    waive Statistics for Learning    Statistics or Probability  0.682  0.022   66.8%   0.1%
+    move Databases to spring         fall only                  0.606  0.029   57.7%   3.4%
+    offer Learning in fall           spring only                0.172  0.018   16.5%   0.3%
+    move Learning to fall            spring only                0.145  0.019   15.9%   2.1%
+    waive Programming for Databases  needed                     0.136  0.017   12.0%   0.0%
+
+    """)
+}

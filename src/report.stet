@@ -25,7 +25,13 @@ fn margin_text(saving: Saving) -> Text { saving.margin()?.to_fixed(3) else "?" }
 
 pub fn heading(degree: Degree, cohort: Cohort) -> Text {
   courses = counted(degree.courses.size, "course")
-  credits = counted(degree.courses.sum(course => Int(course.credits)), "credit")
+  (fewest, most) = degree.credit_range()
+  credits = if fewest == most {
+    counted(most, "credit")
+  } else {
+    "{fewest.with_commas()} to {most.with_commas()} credits"
+  }
+
   "{courses}, {credits}. Simulated {counted(cohort.size, "student")} with seed {cohort.seed}.\n"
 }
 

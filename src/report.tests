@@ -94,3 +94,17 @@ test "one student gives no margin" {
 test "counts just those whom a change leaves unfinished" {
   expect report_on(Saving { students: 9, unfinished: 2 }).contains(", 2 students hadn't graduated")
 }
+
+fn heading_with(groups: Str) -> Text {
+  credits = [250, 3, 255, 3, 254, 253]
+  lines = List.filled_by(credits.size, at => "course C{at} {credits[at]} 80% year\n").join("")
+  text = heading(degree_file.parse("term year 255\n{lines}{groups}"), Cohort { size: 1, seed: 1 })
+  text.trim_suffix(" Simulated 1 student with seed 1.\n")
+}
+
+test heading_with {
+  "group G 1 of C1 C3"                           => "6 courses, 1,015 credits."
+  "group G 2 of C0 C1"                           => "6 courses, 1,018 credits."
+  "group G 2 of C0 C1 C2"                        => "6 courses, 763 to 1,015 credits."
+  "group G 1 of C0 C1 C2\ngroup H 1 of C3 C4 C5" => "6 courses, 6 to 509 credits."
+}
