@@ -86,6 +86,10 @@ test "a registrar finds nothing wrong with a transcript" (shape: u64, seed: u64,
   for term, load in transcript {
     season = term % degree.seasons.size
     expect not completes(degree, earned)
+    if transcript.slice(term, term + degree.seasons.size) is some(year) {
+      expect year.any(courses => not courses.is_empty())  // Nobody is stuck.
+    }
+
     for attempt in load {
       course = degree.courses[attempt.course]
       expect prerequisites(course).all(options => options.any(option => earned.has(option)))

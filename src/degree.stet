@@ -35,6 +35,7 @@ pub type Flaw =
   | never_taught(code: Text)
   | never_fits(code: Text)
   | circular(codes: List<Text>)  // Each needs the next, and the last needs the first.
+  | dead_end(code: Text, prerequisite: Text)
 
 pub fn Flaw.message(self) -> Text {
   match self {
@@ -42,6 +43,8 @@ pub fn Flaw.message(self) -> Text {
     :never_taught(code) => "{code} is never taught"
     :never_fits(code) => "{code} is over the credit limit of every term when it's taught"
     :circular(codes) => "circular prerequisites: {codes.join(" needs ")} needs {codes[0]}"
+    :dead_end(code, prerequisite) =>
+      "dead end: {code} needs {prerequisite}, which taking other electives can rule out"
   }
 }
 
@@ -138,7 +141,31 @@ pub fn Degree.new(
   }
 
   order = prerequisite_order(courses)
+  for course in courses {
+    for need in course.needs { refuse_dead_end(course, [need], courses, groups, sizes) }
+    for choice in course.needs_one_of { refuse_dead_end(course, choice, courses, groups, sizes) }
+  }
+
   Degree { seasons, courses, groups, order }
+}
+
+// Fails if filling groups could leave a student who still needs the course unable to meet this
+// prerequisite of it.
+fn refuse_dead_end(
+  course: Course,
+  options: [Size],
+  courses: [Course],
+  groups: [ElectiveGroup],
+  sizes: [Int],
+) {
+  for option in options {
+    group = courses[option].group else return
+    if course.group == group { return }
+    unnamed = sizes[group] - options.count(other => courses[other].group == group)
+    if unnamed < groups[group].count { return }
+  }
+
+  fail Flaw.dead_end(course.code, prerequisite_text(options, courses))
 }
 
 fn prerequisite_order(courses: [Course]) -> List<u32> {

@@ -1,3 +1,6 @@
+import random
+import ./model { is_dead_end, make_groups, prerequisites, random_degree }
+
 const year: List<Season> = [
   Season { name: "fall", credit_limit: 6 },
   Season { name: "spring", credit_limit: 3 },
@@ -49,5 +52,18 @@ test "of all the ways to link three courses, just the circular ones are rejected
     }
 
     expect (flaw_of(courses) is none) == (passed.size == 3)
+  }
+}
+
+test "of random groups, just those that make a dead end are rejected" (shape: u64, seed: u64) {
+  usual = random_degree(shape)
+  var rng = random.new(seed), courses = usual.courses.map(own => Course { ..own, group: none })
+  groups = make_groups(edit courses, edit rng)
+  if courses.any(
+    own => prerequisites(own).any(options => is_dead_end(options, own, courses, groups))
+  ) {
+    expect Degree.new(usual.seasons, courses, groups) fails :dead_end(_, _)
+  } else {
+    expect Degree.new(usual.seasons, courses, groups) succeeds
   }
 }

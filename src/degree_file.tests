@@ -109,6 +109,24 @@ test "an elective has to be taught where it fits, even if its group could do wit
     == "F is over the credit limit of every term when it's taught"
 }
 
+fn dead_end(needs: Str, groups: List<Text>) -> Text {
+  lines = groups.map(group => "group {group}\n").join("")
+  complaint(lines + with_needs(needs)).trim_suffix(", which taking other electives can rule out")
+}
+
+test dead_end {
+  "A", ["G 1 of A B"]                         => "dead end: Z needs A"
+  "A", ["G 2 of A B"]                         => "accepted"
+  "A", ["G 1 of A B Z"]                       => "accepted"
+  "A", ["G 1 of A B", "H 1 of C Z"]           => "dead end: Z needs A"
+  "A or E", ["G 1 of A B"]                    => "accepted"
+  "E B or A", ["G 1 of A B C"]                => "dead end: Z needs B or A"
+  "E B or A", ["G 2 of A B C"]                => "accepted"
+  "A B", ["G 2 of A B C"]                     => "dead end: Z needs A"
+  "A or C", ["G 1 of A B", "H 1 of C D"]      => "dead end: Z needs A or C"
+  "A or C or D", ["G 1 of A B", "H 1 of C D"] => "accepted"
+}
+
 test "a course that's listed twice, and so would count twice, is rejected" {
   expect course_complaint("A 3 80% fall\ncourse A 3 80% fall") == "3: the course A is listed twice"
 }

@@ -324,3 +324,22 @@ test "electives and choices are ranked like other courses and prerequisites" wit
 
     """)
 }
+
+test "a degree with a dead end is rejected" with scenarios {
+  degree = """
+    term fall 9
+    course Probability 3 90% fall
+    course Statistics 3 90% fall
+    course Learning 3 90% fall needs Statistics
+    group Stats 1 of Probability Statistics
+    """
+
+  expect_result(
+    degree,
+    "",
+    refusal(
+      1,
+      "degree: dead end: Learning needs Statistics, which taking other electives can rule out",
+    ),
+  )
+}
