@@ -1,10 +1,10 @@
 // The changes that a department could make to a degree.
-import ./degree { Choice, Course, Degree, PassRate, Season }
+import ./degree { Choice, Course, Degree, ElectiveGroup, PassRate, Season, group_sizes }
 import ./luck { Exam }
 import ./shortcuts
 import ./words { Mistake, Names }
 
-// Courses and seasons are named by their positions in the degree, which no change moves.
+// Courses, seasons and groups are named by their positions in the degree, which no change moves.
 pub type Change =
   | offer(course: Size, season: Size)
   | cancel(course: Size, season: Size)
@@ -13,6 +13,7 @@ pub type Change =
   | waive(need: Size, course: Size)
   | demand(need: Size, course: Size)
   | pass(rate: PassRate, course: Size)
+  | choose(count: Size, group: Size)
 
 // Rule 5: only a new pass rate alters a course's exam, and even that leaves its draws alone.
 pub spec fn exam_after(changes: [Change], course: Size, usual: Exam) -> Exam {
@@ -23,26 +24,33 @@ pub spec fn exam_after(changes: [Change], course: Size, usual: Exam) -> Exam {
   if last is :pass(rate, own) and own == course { before.with_rate(rate) } else { before }
 }
 
-// Something that's true or false of a degree's timetable, limits or prerequisites.
+// Something that's true or false of a degree's timetable, limits, prerequisites or groups.
 pub type Fact =
   | is_taught(course: Size, season: Size)
   | has_limit(credits: u8, season: Size)
   | is_needed(need: Size, course: Size)
   | has_choice(choice: Choice, course: Size)
+  | has_count(count: Size, group: Size)
 
-pub spec fn Fact.holds_in(self, seasons: [Season], courses: [Course]) -> Bool {
+pub spec fn Fact.holds_in(
+  self,
+  seasons: [Season],
+  courses: [Course],
+  groups: [ElectiveGroup],
+) -> Bool {
   match self {
     :is_taught(course, season) => course < courses.size and courses[course].taught.has(season)
     :has_limit(credits, season) => season < seasons.size and seasons[season].credit_limit == credits
     :is_needed(need, course) => course < courses.size and courses[course].needs.has(need)
     :has_choice(choice, course) =>
       course < courses.size and courses[course].needs_one_of.has(choice)
+    :has_count(count, group) => group < groups.size and groups[group].count == count
   }
 }
 
 // The last change that speaks of a fact decides it. If none does, it stays as it was.
 pub spec fn Fact.holds_after(self, changes: [Change], usual: Degree) -> Bool {
-  last = changes.last() else return @holds_in(usual.seasons, usual.courses)
+  last = changes.last() else return @holds_in(usual.seasons, usual.courses, usual.groups)
   match last {
     :offer(course, season) if self == :is_taught(course, season) => true
     :cancel(course, season) if self == :is_taught(course, season) => false
@@ -52,6 +60,7 @@ pub spec fn Fact.holds_after(self, changes: [Change], usual: Degree) -> Bool {
     :demand(need, course) if self == :is_needed(need, course) => true
     :waive(need, course) | :demand(need, course)
       if self is :has_choice(choice, own) and own == course and choice.has(need) => false
+    :choose(to, group) if self is :has_count(count, own) and own == group => count == to
     else => @holds_after(changes[..changes.size - 1], usual)
   }
 }
@@ -61,7 +70,8 @@ pub fn apply(changes: [Change], degree: Degree) -> Degree {
   claim if succeeds { shortcuts.are_versions(degree, result) }
   claim if succeeds {
     every fact: Fact {
-      fact.holds_in(result.seasons, result.courses) == fact.holds_after(changes, degree)
+      fact.holds_in(result.seasons, result.courses, result.groups)
+        == fact.holds_after(changes, degree)
     }
   }
 
@@ -75,7 +85,7 @@ pub fn apply(changes: [Change], degree: Degree) -> Degree {
     shortcuts.only_waives(degree, result, need, course)
   }
 
-  var seasons = copy degree.seasons, courses = copy degree.courses
+  var seasons = copy degree.seasons, courses = copy degree.courses, groups = copy degree.groups
   for done, change in changes {
     // The exams and the facts are as the changes so far have left them.
     invariant every at, course in courses {
@@ -83,7 +93,7 @@ pub fn apply(changes: [Change], degree: Degree) -> Degree {
     }
 
     invariant every fact: Fact {
-      fact.holds_in(seasons, courses) == fact.holds_after(changes[..done], degree)
+      fact.holds_in(seasons, courses, groups) == fact.holds_after(changes[..done], degree)
     }
 
     invariant done > 0 or (seasons == degree.seasons and courses == degree.courses)
@@ -91,14 +101,14 @@ pub fn apply(changes: [Change], degree: Degree) -> Degree {
       seasons == degree.seasons and shortcuts.lack_one_need(degree.courses, courses, need, course)
     }
 
-    change.make(edit seasons, edit courses)
+    change.make(edit seasons, edit courses, edit groups)
   }
 
   // allow(slow-guard): the check is one pass over the courses, as building the degree is.
-  Degree.new(seasons, courses, degree.groups)
+  Degree.new(seasons, courses, groups)
 }
 
-fn Change.make(self, edit seasons: [Season], edit courses: [Course]) {
+fn Change.make(self, edit seasons: [Season], edit courses: [Course], edit groups: [ElectiveGroup]) {
   claim every at, course in courses { course.credits == (old courses)[at].credits }
   claim every at, course in courses {
     course.code == (old courses)[at].code
@@ -124,6 +134,7 @@ fn Change.make(self, edit seasons: [Season], edit courses: [Course]) {
       courses[course].needs.push_unique(need)
     }
     :pass(rate, course) => courses[course].pass_rate = rate
+    :choose(count, group) => groups[group].count = count
   }
 }
 
@@ -139,6 +150,7 @@ pub fn Change.describe(self, degree: Degree) -> Text {
     :waive(need, course) => "waive {courses[need].code} for {courses[course].code}"
     :demand(need, course) => "require {courses[need].code} for {courses[course].code}"
     :pass(rate, course) => "pass {percent_text(rate)} in {courses[course].code}"
+    :choose(count, group) => "choose {count} from {degree.groups[group].name}"
   }
 }
 
@@ -156,6 +168,7 @@ const forms = [
   "waive COURSE for COURSE",
   "require COURSE for COURSE",
   "pass N% in COURSE",
+  "choose N from GROUP",
 ]
 
 // Reads changes that are to be made together, with commas between them. It refuses them if nobody
@@ -165,12 +178,12 @@ pub fn parse(text: Str, degree: Degree) -> List<Change> {
   for season in degree.seasons { seasons.add(season.name) }
   for course in degree.courses { courses.add(course.code) }
 
-  changes = text.split(',').map(sentence => parse_one(sentence, courses, seasons))
+  changes = text.split(',').map(sentence => parse_one(sentence, courses, seasons, degree))
   _ = apply(changes, degree) catch flaw { fail Mistake { message: flaw.message() } }
   changes
 }
 
-fn parse_one(sentence: Str, courses: Names, seasons: Names) -> Change {
+fn parse_one(sentence: Str, courses: Names, seasons: Names, degree: Degree) -> Change {
   match sentence.words().list() {
     ["offer", course, "in", season] => :offer(courses.find(course), seasons.find(season))
     ["cancel", course, "in", season] => :cancel(courses.find(course), seasons.find(season))
@@ -179,8 +192,17 @@ fn parse_one(sentence: Str, courses: Names, seasons: Names) -> Change {
     ["waive", need, "for", course] => :waive(courses.find(need), courses.find(course))
     ["require", need, "for", course] => :demand(courses.find(need), courses.find(course))
     ["pass", rate, "in", course] => :pass(words.pass_rate(rate), courses.find(course))
+    ["choose", count, "from", group] => parse_choose(count, group, degree)
     else => fail Mistake { message: "expected one of: {forms.join("; ")}" }
   }
+}
+
+fn parse_choose(count: Str, name: Str, degree: Degree) -> Change {
+  var groups = Names.new("group")
+  for group in degree.groups { groups.add(group.name) }
+
+  at = groups.find(name)
+  :choose(words.group_count(count, group_sizes(degree.courses, degree.groups.size)[at]), at)
 }
 
 // The single changes that are worth trying on any degree. None makes it impossible to finish.

@@ -84,13 +84,18 @@ test "every candidate's saving matches the plain simulation" (shape: u64, seed: 
 fn random_change(degree: Degree, edit rng: random.Rng) -> Change {
   (course, other) = (rng.below(degree.courses.size), rng.below(degree.courses.size))
   season = rng.below(degree.seasons.size)
-  match rng.below(7) {
+  options = degree.courses[course].needs_one_of.flat_map(choice => choice)
+  match rng.below(10) {
     0 => :offer(course, season)
     1 => :cancel(course, season)
     2 => :move(course, season)
     3 => :allow(u8(rng.below(if rng.below(2) == 0 { 16 } else { 256 })), season)
     4 => :waive(degree.courses[course].needs.first() else other, course)
     5 => :demand(other, course)
+    6 if rng.choice(options) is some(option) => :waive(option, course)
+    7 if rng.choice(options) is some(option) => :demand(option, course)
+    8 if degree.courses[course].group is some(group) =>
+      :choose(1 + rng.below(degree.courses.count(own => own.group == group)), group)
     else => :pass(Percent.units(1 + rng.below(10_000)), course)
   }
 }
@@ -101,7 +106,7 @@ test "changes of every kind, alone and together, match the plain simulation" (
 ) {
   degree = random_degree(shape)
   var rng = random.new(seed), proposals = List<List<Change>>()
-  for _ in 0..20 {
+  for _ in 0..30 {
     changes = List.filled_by(1 + rng.below(3), _ => random_change(degree, edit rng))
     _ = change.apply(changes, degree) catch _ { continue }  // The command refuses these.
     proposals.push(changes)

@@ -343,3 +343,80 @@ test "a degree with a dead end is rejected" with scenarios {
     ),
   )
 }
+
+test "a student takes as many electives as each proposal asks for" with scenarios {
+  degree = """
+    term fall 12
+    term spring 12
+    group Arts 2 of Music Drama Film
+    course Writing 3 100% fall spring
+    course Film 3 100% fall spring
+    course Drama 4 100% fall spring
+    course Music 2 100% fall
+    """
+
+  options = `--student 1 --try "choose 1 from Arts" --try "choose 3 from Arts"`
+  expect_report(degree, options, """
+    Student 1 graduates after 1 semester
+
+    year  term  earned  courses
+       1  fall       8  Writing, Film, Music
+
+    With "choose 1 from Arts", student 1 graduates after 1 semester
+
+    year  term  earned  courses
+       1  fall       5  Writing, Music
+
+    With "choose 3 from Arts", student 1 graduates after 1 semester
+
+    year  term  earned  courses
+       1  fall      12  Writing, Film, Drama, Music
+
+    """)
+}
+
+test "a group's count can be changed" with scenarios {
+  options = `-n 2003 --seed 7 --try "choose 3 from Advanced" --try "choose 2 from Advanced"`
+    + ` --try "choose 1 from Advanced, waive Databases for Capstone"`
+    + ` --try "require Probability for Learning, choose 2 from Stats"`
+  expect_report(two_groups, options, """
+    8 courses, 18 to 20 credits. Simulated 2,003 students with seed 7.
+
+    Time to graduate
+    Mean 4.55 semesters (2.27 years), median 4, 90th percentile 5.
+
+    semesters  students  so far
+            4     1,187   59.3%  ########################################
+            5       625   90.5%  ######################
+            6       116   96.3%  ####
+            7        68   99.7%  ###
+       over 7         7  100.0%  #
+
+    Your changes, by semesters saved per student
+
+    change                                                 now                                 saved    +/-  sooner  later
+    choose 1 from Advanced, waive Databases for Capstone   2 of 3, Learning or Databases       0.892  0.030   75.1%   0.0%
+    choose 2 from Advanced                                 2 of 3                              0.000  0.000    0.0%   0.0%
+    require Probability for Learning, choose 2 from Stats  Statistics or Probability, 1 of 2  -0.498  0.050    2.7%  32.5%
+    choose 3 from Advanced                                 2 of 3                             -1.046  0.018    0.0%  98.0%
+
+    """)
+}
+
+test "a proposal that makes a dead end, or has a bad count or group, is rejected" with scenarios {
+  (proposal, reason) = each(
+    (
+      "choose 1 from Advanced",
+      "dead end: Capstone needs Learning or Databases, which taking other electives can rule out",
+    ),
+    (
+      "require Probability for Learning",
+      "dead end: Learning needs Probability, which taking other electives can rule out",
+    ),
+    ("choose 0 from Stats", `expected a count from 1 to 2, not "0"`),
+    ("choose 4 from Advanced, choose 2 from Advanced", `expected a count from 1 to 3, not "4"`),
+    ("choose 1 from Web", `there's no group named "Web"`),
+  )
+
+  expect_result(two_groups, "--try \"{proposal}\"", refusal(1, "--try \"{proposal}\": {reason}"))
+}

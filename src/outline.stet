@@ -76,7 +76,8 @@ pub fn Outline.terms_shared_with(self, other: Outline) -> Size {
     changed = other.degree.courses[at]
     if ours != theirs
         or course.needs != changed.needs
-        or course.needs_one_of != changed.needs_one_of {
+        or course.needs_one_of != changed.needs_one_of
+        or @degree.count_for(at) != other.degree.count_for(at) {
       shared = min(shared, min(ours, theirs))
     }
   }

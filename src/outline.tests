@@ -78,3 +78,16 @@ test "two versions share the terms before their first difference" {
   expect terms_shared("waive A for B") == 0
   expect terms_shared("require A for D") == 3
 }
+
+test "a new count matters from the first term when one of its electives is in reach" {
+  degree = degree_file.parse("""
+    term year 6
+    course A 3 80% year
+    course B 3 80% year needs A
+    course C 3 80% year needs B
+    group G 1 of B C
+    """)
+
+  changed = change.apply([:choose(2, 0)], degree)
+  expect Outline.of(degree).terms_shared_with(Outline.of(changed)) == 1
+}

@@ -151,6 +151,8 @@ fn what_it_replaces(proposed: Change, degree: Degree) -> Text {
     :allow(_, season) => counted(degree.seasons[season].credit_limit, "credit")
     :waive(need, course) | :demand(need, course) => how_needed(need, degree.courses[course], degree)
     :pass(_, course) => percent_text(degree.courses[course].pass_rate)
+    :choose(_, group) =>
+      "{degree.groups[group].count} of {degree.courses.count(course => course.group == group)}"
   }
 }
 

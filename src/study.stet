@@ -85,7 +85,8 @@ pub fn layout_of(changes: [Change]) -> List<Change> {
 pub fn outline_after(changes: [Change], degree: Degree) -> Outline {
   claim shortcuts.are_versions(degree, result.degree)
   claim every fact: Fact {
-    fact.holds_in(result.degree.seasons, result.degree.courses) == fact.holds_after(changes, degree)
+    fact.holds_in(result.degree.seasons, result.degree.courses, result.degree.groups)
+      == fact.holds_after(changes, degree)
   }
 
   claim if changes is [:waive(need, course)] { only_waives(degree, result.degree, need, course) }
