@@ -330,8 +330,6 @@ simd fn Block.unfinished(self, plan: Plan) -> Row {
 
 // For each group, how many more of its electives each student has to pass.
 inline fn Block.quotas(self, plan: Plan) -> List<Quota> {
-  if plan.group_counts.is_empty() { return [] }
-
   var quotas = plan.group_counts.map(count => Quota.new(count))
   for course, group in plan.course_groups {
     if group is some(own) {
@@ -424,19 +422,26 @@ inline fn Block.run_with_fewest_digits<watches>(
     }
   }
 
-  // Each digit of the credits and their limits costs instructions, so unused ones are left out.
-  if plan.most_credits < 2 and plan.highest_limit < 8 {
-    @run<1, 3, watches>(end, plan, edit held)
+  // Each digit of the credits and their limits costs instructions, so unused ones are left out. So
+  // is the test for an elective, in a degree that has none.
+  if not plan.group_counts.is_empty() {
+    if plan.most_credits < 8 and plan.highest_limit < 32 {
+      @run<3, 5, watches, 1>(end, plan, edit held)
+    } else {
+      @run<8, 8, watches, 1>(end, plan, edit held)
+    }
+  } else if plan.most_credits < 2 and plan.highest_limit < 8 {
+    @run<1, 3, watches, 0>(end, plan, edit held)
   } else if plan.most_credits < 8 and plan.highest_limit < 32 {
-    @run<3, 5, watches>(end, plan, edit held)
+    @run<3, 5, watches, 0>(end, plan, edit held)
   } else if plan.most_credits < 16 and plan.highest_limit < 64 {
-    @run<4, 6, watches>(end, plan, edit held)
+    @run<4, 6, watches, 0>(end, plan, edit held)
   } else {
-    @run<8, 8, watches>(end, plan, edit held)
+    @run<8, 8, watches, 0>(end, plan, edit held)
   }
 }
 
-simd fn Block.run<credit_digits, room_digits, watches>(
+simd fn Block.run<credit_digits, room_digits, watches, has_groups>(
   edit self,
   end: Size,
   plan: Plan,
@@ -467,14 +472,18 @@ simd fn Block.run<credit_digits, room_digits, watches>(
     }
 
     spec held_before = held
-    courses_left -= @run_term<credit_digits, room_digits, watches>(season, plan, edit held)
+    courses_left -= @run_term<credit_digits, room_digits, watches, has_groups>(
+      season,
+      plan,
+      edit held,
+    )
     prove watches == 0 or every student: Student {
       if (old self).follows(outline, student) { notes_holds(held, plan, student, old @term, @term) }
     }
 
     // An elective is seldom passed by everyone, so it may be left when they've all graduated.
-    is_done =
-      courses_left == 0 or (courses_left <= plan.elective_count and @unfinished(plan).is_empty())
+    is_done = courses_left == 0
+      or (has_groups == 1 and courses_left <= plan.elective_count and @unfinished(plan).is_empty())
     season = if season + 1 == plan.timetables.size { 0 } else { season + 1 }
   }
 
@@ -529,7 +538,7 @@ inline fn Block.begin_run(edit self, plan: Plan) {
 }
 
 // Returns how many courses the last of the students have passed.
-inline fn Block.run_term<credit_digits, room_digits, watches>(
+inline fn Block.run_term<credit_digits, room_digits, watches, has_groups>(
   edit self,
   season: Size,
   plan: Plan,
@@ -563,7 +572,8 @@ inline fn Block.run_term<credit_digits, room_digits, watches>(
     a_follower_suits_the_term(self, term, student)
   }
 
-  busy = @take_courses<credit_digits, room_digits, watches>(season, plan, edit held, term)
+  busy =
+    @take_courses<credit_digits, room_digits, watches, has_groups>(season, plan, edit held, term)
   spec offered = self
   @settle_long_waits()
   spec borrowed = self

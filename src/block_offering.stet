@@ -27,7 +27,7 @@ inline fn in_every_lane<digits>(credits: u8) -> [Vector; digits] {
 }
 
 // Offers one course to every student. Returns true if nobody has it left to pass.
-inline fn offer<credit_digits, room_digits, watches>(
+inline fn offer<credit_digits, room_digits, watches, has_groups>(
   offering: Offering,
   edit rows: [Row],
   edit room: [[Vector; room_digits]; vectors],
@@ -57,7 +57,10 @@ inline fn offer<credit_digits, room_digits, watches>(
   var lacking = [nobody; 3]
   for need in 0..3 { lacking[need] = rows[offering.needs[need]].loaded() }
   lacking_any = lacking[0].either(lacking[1]).either(lacking[2])
-  filled = filled_group(offering, quotas)
+  group = if has_groups == 1 { offering.group } else { none }
+
+  // Those who skip an elective, since they've passed or are taking enough of its group.
+  filled = if group is some(own) { everyone.without(quotas[own].students) } else { nobody }
   credits = in_every_lane<credit_digits>(offering.credits)
 
   first_row = Int(offering.first_row)
@@ -68,17 +71,12 @@ inline fn offer<credit_digits, room_digits, watches>(
     edit room,
     edit busy,
   )
-  if offering.group is some(group) { quotas[group].use_one(takers) }
+  if group is some(own) { quotas[own].use_one(takers) }
   if watches == 1 {
     note_held_back(offering.course(), with_room.without(filled), lacking, edit held)
   }
 
   left.is_empty()
-}
-
-// Those who skip an elective, since they've passed or are taking enough of its group.
-inline fn filled_group(offering: Offering, quotas: [Quota]) -> Row {
-  if offering.group is some(group) { everyone.without(quotas[group].students) } else { nobody }
 }
 
 // Those who want a course, lack nothing and have room take it. Returns those who wanted it and had

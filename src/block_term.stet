@@ -3,7 +3,7 @@ part of block
 
 // Each student goes down the timetable, and takes every course that they may and have room for.
 // Returns those who took any.
-inline fn Block.take_courses<credit_digits, room_digits, watches>(
+inline fn Block.take_courses<credit_digits, room_digits, watches, has_groups>(
   edit self,
   season: Size,
   plan: Plan,
@@ -29,7 +29,8 @@ inline fn Block.take_courses<credit_digits, room_digits, watches>(
   }
 
   Timetable { credit_limit, first_page, end_page } = plan.timetables[season]
-  var room = [[[u64(0); 8]; room_digits]; vectors], quotas = @quotas(plan), busy = nobody
+  var room = [[[u64(0); 8]; room_digits]; vectors], busy = nobody
+  var quotas = if has_groups == 1 { @quotas(plan) } else { List<Quota>() }
   for v in 0..vectors { room[v] = in_every_lane<room_digits>(credit_limit) }
   proof row.nobody_is_empty()
   prove every student: Student {
@@ -65,7 +66,7 @@ inline fn Block.take_courses<credit_digits, room_digits, watches>(
     }
 
     make_joins(page, open, edit @rows, term, proof_only(start))
-    @finished[at] = offer_page<credit_digits, room_digits, watches>(
+    @finished[at] = offer_page<credit_digits, room_digits, watches, has_groups>(
       page,
       open,
       edit @rows,
@@ -177,7 +178,7 @@ inline fn all_of(rows: [Row], options: [u32]) -> Row {
 }
 
 // Makes a page's open offerings, and returns those that nobody has left to pass.
-inline fn offer_page<credit_digits, room_digits, watches>(
+inline fn offer_page<credit_digits, room_digits, watches, has_groups>(
   page: Page,
   open: u64,
   edit rows: [Row],
@@ -223,7 +224,7 @@ inline fn offer_page<credit_digits, room_digits, watches>(
     proof all_skip(term, start + next, start + slot, rows, room, busy, held, watches)
 
     spec was = (rows, room, busy, held)
-    is_finished = offer<credit_digits, room_digits, watches>(
+    is_finished = offer<credit_digits, room_digits, watches, has_groups>(
       offering,
       edit rows,
       edit room,

@@ -107,6 +107,7 @@ fn parse_course(fields: [Str], season_names: Names, course_codes: Names) -> Cour
   }
 
   for options in parse_prerequisites(needed, course_codes) {
+    // allow(slow-guard): each choice is checked once, as the file is read.
     if options is [need] { course.needs.push(need) } else { course.needs_one_of.push(options) }
   }
 

@@ -19,7 +19,7 @@ pub const rows_per_course = 5
 pub const spare_rows = 1 + page_size
 
 // `needs` are the rows of the students who lacked each prerequisite when the term began.
-pub data Offering { first_row: u32, needs: [u32; 3], credits: u8, group: Size? }
+pub data Offering { first_row: u32, needs: [u32; 3], credits: u8, group: u32? }
 
 // Merges a course's choices, and its third and later single prerequisites, into one row. `offering`
 // is its bit in the page.
@@ -251,7 +251,7 @@ fn Page.of(outline: Outline, season: Size, start: Size, unit: u8, turns: [Int]) 
       first_row,
       needs,
       credits: course.credits / unit,
-      group: course.group,
+      group: if course.group is some(own) { u32(own) } else { none },
     })
 
     page.first_terms[slot] = outline.first_terms[at]
