@@ -3,12 +3,14 @@ part block_offering, block_term, block_transcript
 part proofs/block, proofs/pending, proofs/run, proofs/term
 
 import masks
+import ./degree { Choice }
 import ./luck
 import ./outline { Outline }
 import ./plan {
-  Join, Offering, Page, Plan, Timetable, are_need_rows, are_pages, are_places, are_places_of,
-  each_choice_has_one_turn, is_join, is_page, join_row, lacking_row, low_failures, need_row,
-  needs_at, page_has_its_courses, page_size, rows_per_course, to_pass, to_pass_before, turn_of,
+  Join, Offering, Page, Plan, Timetable, are_choice_rows, are_need_rows, are_pages, are_places,
+  are_places_of, each_choice_has_one_turn, is_join, is_joined, is_page, join_row, lacking_row,
+  low_failures, need_row, needs_at, needs_one_of_at, page_has_its_courses, page_size,
+  rows_per_course, to_pass, to_pass_before, turn_of,
 }
 import ./quota { Quota }
 import ./row {
@@ -318,20 +320,58 @@ pub simd fn Block.graduation_terms(edit self, plan: Plan, horizon: Horizon) -> C
 
 // Those who haven't graduated.
 simd fn Block.unfinished(self, plan: Plan) -> Row {
+  spec outline = plan.source.outline
+  claim every student: Student {
+    if @follows(outline, student) {
+      result.holds(student.lane) != has_graduated(outline, student.failures, @term)
+    }
+  }
+
+  proof row.nobody_is_empty()
   var students = nobody
   for course, group in plan.course_groups {
+    invariant every lane in 0..lanes {
+      students.holds(lane) == any done in 0..course {
+        plan.course_groups[done] is none and @has_to_pass(done, lane)
+      }
+    }
+
     if group is none { students = students.either(@rows_of(course)[to_pass]) }
   }
 
-  for own in @quotas(plan) { students = students.either(own.students) }
+  spec lacking_required = students
+  quotas = @quotas(plan)
+  for at, own in quotas {
+    invariant every lane in 0..lanes {
+      students.holds(lane)
+        == (lacking_required.holds(lane) or any done in 0..at { quotas[done].left(lane) > 0 })
+    }
+
+    students = students.either(own.students)
+  }
+
+  prove every student: Student {
+    if @follows(outline, student) { @shows_passes(outline, student) }
+  }
 
   students
 }
 
 // For each group, how many more of its electives each student has to pass.
 inline fn Block.quotas(self, plan: Plan) -> List<Quota> {
+  spec outline = plan.source.outline
+  claim result.size == plan.group_counts.size
+  claim every student: Student {
+    if @shows_passes(outline, student) { @are_quotas(result, plan.course_count, outline, student) }
+  }
+
+  proof row.everyone_is_full()
   var quotas = plan.group_counts.map(count => Quota.new(count))
   for course, group in plan.course_groups {
+    invariant every student: Student {
+      if @shows_passes(outline, student) { @are_quotas(quotas, course, outline, student) }
+    }
+
     if group is some(own) {
       quotas[own].use_one(everyone.without(@rows_of(course)[to_pass]))
     }
@@ -449,6 +489,7 @@ simd fn Block.run<credit_digits, room_digits, watches, has_groups>(
 ) -> Bool {
   require plan.course_count == @course_count
   proved require plan.most_credits < 1 << credit_digits, plan.highest_limit < 1 << room_digits
+  proved require has_groups == 1 or plan.group_counts.size == 0
   claim @has_run(old self, end, plan, result)
   claim watches == 0 or every student: Student {
     if (old self).follows(plan.source.outline, student) {
@@ -463,6 +504,12 @@ simd fn Block.run<credit_digits, room_digits, watches, has_groups>(
   while @term < end and not is_done {
     invariant old @term <= @term <= max(old @term, end), season == rules.season_of(outline, @term)
     invariant courses_left == @is_dropped.count_of(false), not is_done or @term > old @term
+    invariant every student: Student {
+      if is_done and (old self).follows(outline, student) {
+        has_graduated(outline, student.failures, @term)
+      }
+    }
+
     invariant every student: Student {
       if (old self).follows(outline, student) {
         @follows(outline, student)
@@ -481,18 +528,18 @@ simd fn Block.run<credit_digits, room_digits, watches, has_groups>(
       if (old self).follows(outline, student) { notes_holds(held, plan, student, old @term, @term) }
     }
 
+    prove every student: Student {
+      if courses_left == 0 and (old self).follows(outline, student) {
+        has_graduated(outline, student.failures, @term)
+      }
+    } by {
+      dropping_all_is_graduating(self, plan, student)
+    }
+
     // An elective is seldom passed by everyone, so it may be left when they've all graduated.
     is_done = courses_left == 0
       or (has_groups == 1 and courses_left <= plan.elective_count and @unfinished(plan).is_empty())
     season = if season + 1 == plan.timetables.size { 0 } else { season + 1 }
-  }
-
-  prove every student: Student {
-    if is_done and (old self).follows(outline, student) {
-      has_graduated(outline, student.failures, @term)
-    }
-  } by {
-    dropping_all_is_graduating(self, plan, student)
   }
 
   is_done
@@ -547,6 +594,7 @@ inline fn Block.run_term<credit_digits, room_digits, watches, has_groups>(
   spec outline = plan.source.outline
   proved require plan.course_count == @course_count, season == rules.season_of(outline, @term)
   proved require plan.most_credits < 1 << credit_digits, plan.highest_limit < 1 << room_digits
+  proved require has_groups == 1 or plan.group_counts.size == 0
   proved require @is_dropped.size == @course_count, are_pending(@pending, @is_dropped, plan)
   claim @term == old @term + 1, only_grows(old held, held)
   claim @is_dropped.size == @course_count, are_pending(@pending, @is_dropped, plan)

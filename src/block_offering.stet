@@ -36,22 +36,28 @@ inline fn offer<credit_digits, room_digits, watches, has_groups>(
   edit held: [HeldBack],
 ) -> Bool {
   spec first = Int(offering.first_row)
-  proved require offering.credits < 1 << credit_digits
+  proved require offering.credits < 1 << credit_digits, has_groups == 1 or offering.group is none
   claim differ_only_from(first, old rows, rows), only_grows(old held, held)
   claim every lane in 0..lanes {
     had = room_in(old room, lane)
-    is_taken = is_taking(offering, old rows, had, lane)
+    is_taken = is_taking(offering, old rows, old quotas, had, lane)
     standing(rows, first, lane) == standing(old rows, first, lane).after_offer(is_taken)
       and room_in(room, lane) == (if is_taken { had - offering.credits } else { had })
       and busy.holds(lane) == ((old busy).holds(lane) or is_taken)
+      and has_used_quota(offering, is_taken, old quotas, quotas, lane)
   }
 
   claim watches == 0 or every lane in 0..lanes {
     every need in 0..3 {
-      if is_kept_out(offering, old rows, room_in(old room, lane), lane, need) {
+      if is_kept_out(offering, old rows, old quotas, room_in(old room, lane), lane, need) {
         is_held(held, first / rows_per_course, need, lane)
       }
     }
+  }
+
+  proof {
+    row.nobody_is_empty()
+    row.everyone_is_full()
   }
 
   var lacking = [nobody; 3]
@@ -94,6 +100,7 @@ inline fn take_course<credit_digits, room_digits>(
       (standing(old own, 0, lane), room_in(old room, lane), number_in(credits, lane % 512))
     is_taking = was.to_pass and cost <= had and not lacking.holds(lane)
     result.0.holds(lane) == (was.to_pass and cost <= had)
+      and result.1.holds(lane) == is_taking
       and standing(own, 0, lane) == was.after_offer(is_taking)
       and room_in(room, lane) == had - (if is_taking { cost } else { 0 })
       and busy.holds(lane) == ((old busy).holds(lane) or is_taking)
@@ -113,6 +120,7 @@ inline fn take_course<credit_digits, room_digits>(
           (standing_in(old own, done, at), number_in((old room)[done], at), number_in(credits, at))
         is_taking = was.to_pass and cost <= had and not is_on(lacking.bits[done], at)
         is_on(with_room.bits[done], at) == (was.to_pass and cost <= had)
+          and is_on(takers.bits[done], at) == is_taking
           and standing_in(own, done, at) == was.after_offer(is_taking)
           and number_in(room[done], at) == had - (if is_taking { cost } else { 0 })
           and is_on(busy.bits[done], at) == (is_on((old busy).bits[done], at) or is_taking)

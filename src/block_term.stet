@@ -17,6 +17,7 @@ inline fn Block.take_courses<credit_digits, room_digits, watches, has_groups>(
   proved require season == rules.season_of(term.outline(), @term),
     are_pending(@pending, term.is_dropped, plan)
   proved require plan.most_credits < 1 << credit_digits, plan.highest_limit < 1 << room_digits
+  proved require has_groups == 1 or plan.group_counts.size == 0
   spec timetable = plan.timetables[season]
   claim only_grows(old held, held)
   claim are_within(@finished, @pending, timetable.first_page, timetable.end_page)
@@ -37,10 +38,13 @@ inline fn Block.take_courses<credit_digits, room_digits, watches, has_groups>(
     if term.suits(student) {
       term.has_rows_at(0, student, @rows)
         and term.has_held_at(0, student, held)
+        and term.has_quotas_at(0, student, quotas)
         and term.has_load_at(0, student, room_in(room, student.lane), busy.holds(student.lane))
     }
   } by {
     a_term_begins(term, student, room_in(room, student.lane), held)
+    prove @shows_passes(term.outline(), student)
+    unfold rules.load_before(term.outline(), student.failures, term.number, 0)
   }
 
   for at in first_page..end_page {
@@ -48,6 +52,7 @@ inline fn Block.take_courses<credit_digits, room_digits, watches, has_groups>(
       min(page_size * (at - first_page), term.choices().size),
       @rows,
       room,
+      quotas,
       busy,
       held,
       watches,
@@ -164,6 +169,8 @@ inline fn either_of(rows: [Row], needs: [u32]) -> Row {
 
 // Those who lack every course of some choice.
 inline fn lacking_a_choice(rows: [Row], choices: [List<u32>]) -> Row {
+  claim every lane in 0..lanes { result.holds(lane) == lacks_a_choice(rows, choices, lane) }
+
   var lacking = nobody
   for choice in choices { lacking = lacking.either(all_of(rows, choice)) }
 
@@ -171,6 +178,9 @@ inline fn lacking_a_choice(rows: [Row], choices: [List<u32>]) -> Row {
 }
 
 inline fn all_of(rows: [Row], options: [u32]) -> Row {
+  claim every lane in 0..lanes { result.holds(lane) == lacks_all(rows, options, lane) }
+
+  proof row.everyone_is_full()
   var lacking = everyone
   for option in options { lacking = lacking.both(rows[option]) }
 
@@ -190,13 +200,22 @@ inline fn offer_page<credit_digits, room_digits, watches, has_groups>(
   start: ProofOnly<Int>,
 ) -> u64 {
   proved require is_page(page, term.plan.source, term.choices(), start), term.are_open(open, start)
+  proved require has_groups == 1 or term.plan.group_counts.size == 0
   proved require term.plan.most_credits < 1 << credit_digits,
-    term.is_at(start, rows, room, busy, held, watches)
+    term.is_at(start, rows, room, quotas, busy, held, watches)
   proved require every student: Student {
     if term.suits(student) { term.has_joins(open, start, student, rows) }
   }
 
-  claim term.is_at(min(start + page_size, term.choices().size), rows, room, busy, held, watches)
+  claim term.is_at(
+    min(start + page_size, term.choices().size),
+    rows,
+    room,
+    quotas,
+    busy,
+    held,
+    watches,
+  )
   claim only_grows(old held, held), keeps_empty_row(old rows, rows, term), is_within(result, open)
 
   proof page_has_its_courses(page, term.plan.source, term.choices(), start)
@@ -206,7 +225,7 @@ inline fn offer_page<credit_digits, room_digits, watches, has_groups>(
   while left != 0 {
     invariant 0 <= next <= offerings.size,
       every k in 0..64 { has_bit(left, k) == (k >= next and has_bit(open, k)) }
-    invariant term.is_at(start + next, rows, room, busy, held, watches)
+    invariant term.is_at(start + next, rows, room, quotas, busy, held, watches)
     invariant every student: Student {
       if term.suits(student) { term.has_joins(open, start, student, rows) }
     }
@@ -221,9 +240,9 @@ inline fn offer_page<credit_digits, room_digits, watches, has_groups>(
       not has_bit(left, turn - start) and not term.looks_at(term.choices()[turn])
     }
 
-    proof all_skip(term, start + next, start + slot, rows, room, busy, held, watches)
+    proof all_skip(term, start + next, start + slot, rows, room, quotas, busy, held, watches)
 
-    spec was = (rows, room, busy, held)
+    spec was = (rows, room, busy, held, quotas)
     is_finished = offer<credit_digits, room_digits, watches, has_groups>(
       offering,
       edit rows,
@@ -241,6 +260,7 @@ inline fn offer_page<credit_digits, room_digits, watches, has_groups>(
             room_in(room, student.lane),
             busy.holds(student.lane),
           )
+          and term.has_quotas_at(start + slot + 1, student, quotas)
           and (watches == 0 or term.has_held_at(start + slot + 1, student, held))
       }
     } by {
@@ -248,6 +268,7 @@ inline fn offer_page<credit_digits, room_digits, watches, has_groups>(
         term,
         student,
         was.0,
+        was.4,
         room_in(was.1, student.lane),
         was.2.holds(student.lane),
         page,
@@ -256,6 +277,7 @@ inline fn offer_page<credit_digits, room_digits, watches, has_groups>(
         open,
       )
       rows_move_on(term, start + slot, student, was.0, rows)
+      quotas_move_on(term, start + slot, student, offering, was.4, quotas)
       if watches == 1 { held_moves_on(term, start + slot, student, was.3, held) }
     }
 
@@ -269,6 +291,16 @@ inline fn offer_page<credit_digits, room_digits, watches, has_groups>(
     not has_bit(left, turn - start) and not term.looks_at(term.choices()[turn])
   }
 
-  proof all_skip(term, start + next, start + offerings.size, rows, room, busy, held, watches)
+  proof all_skip(
+    term,
+    start + next,
+    start + offerings.size,
+    rows,
+    room,
+    quotas,
+    busy,
+    held,
+    watches,
+  )
   finished
 }

@@ -42,7 +42,6 @@ pub fn Block.transcript(
       }
     } by {
       marks_show_the_load(start, self, before, marks, load, outline, Student { lane, failures })
-      passing_all_is_graduating(start, outline, Student { lane, failures })
     }
 
     terms.push(load)
@@ -53,7 +52,6 @@ pub fn Block.transcript(
       @term == min(graduation_term(outline, failures, horizon), horizon)
     }
   } by {
-    passing_all_is_graduating(self, outline, Student { lane, failures })
     rules.graduates_on_passing_all(outline, failures, horizon, max(@term - 1, 0))
   }
 

@@ -96,9 +96,12 @@ pub fn apply(changes: [Change], degree: Degree) -> Degree {
       fact.holds_in(seasons, courses, groups) == fact.holds_after(changes[..done], degree)
     }
 
-    invariant done > 0 or (seasons == degree.seasons and courses == degree.courses)
+    invariant done > 0
+      or (seasons == degree.seasons and courses == degree.courses and groups == degree.groups)
     invariant if done == 1 and changes[0] is :waive(need, course) {
-      seasons == degree.seasons and shortcuts.lack_one_need(degree.courses, courses, need, course)
+      seasons == degree.seasons
+        and groups == degree.groups
+        and shortcuts.lack_one_need(degree.courses, courses, need, course)
     }
 
     change.make(edit seasons, edit courses, edit groups)
@@ -109,7 +112,10 @@ pub fn apply(changes: [Change], degree: Degree) -> Degree {
 }
 
 fn Change.make(self, edit seasons: [Season], edit courses: [Course], edit groups: [ElectiveGroup]) {
-  claim every at, course in courses { course.credits == (old courses)[at].credits }
+  claim every at, course in courses {
+    course.credits == (old courses)[at].credits and course.group == (old courses)[at].group
+  }
+
   claim every at, course in courses {
     course.code == (old courses)[at].code
       and course.pass_rate
@@ -117,7 +123,9 @@ fn Change.make(self, edit seasons: [Season], edit courses: [Course], edit groups
   }
 
   claim if self is :waive(need, course) {
-    seasons == old seasons and shortcuts.lack_one_need(old courses, courses, need, course)
+    seasons == old seasons
+      and groups == old groups
+      and shortcuts.lack_one_need(old courses, courses, need, course)
   }
 
   match self {

@@ -60,6 +60,19 @@ pub type Degree {
   claim every course in @courses {
     every need in course.needs { need < @courses.size }
   }
+  claim every course in @courses {
+    every choice in course.needs_one_of {
+      every option in choice { option < @courses.size }
+    }
+  }
+  claim every course in @courses {
+    if course.group is some(group) { group < @groups.size }
+  }
+  claim every at, group in @groups { 1 <= group.count <= group_size(@courses, at) }
+
+pub spec fn group_size(courses: [Course], group: Size) -> Int {
+  courses.count(course => course.group == group)
+}
 
 pub spec fn is_in_first(count: Int, order: [u32], course: Int) -> Bool {
   count <= order.size and any at in 0..count { order[at] == course }
@@ -71,7 +84,11 @@ spec fn lists_all(order: [u32], courses: [Course]) -> Bool {
 
 spec fn follows_prerequisites(order: [u32], courses: [Course]) -> Bool {
   every at, course in order {
-    course < courses.size and every need in courses[course].needs { is_in_first(at, order, need) }
+    course < courses.size
+      and (every need in courses[course].needs { is_in_first(at, order, need) })
+      and every choice in courses[course].needs_one_of {
+        every option in choice { is_in_first(at, order, option) }
+      }
   }
 }
 
@@ -87,8 +104,16 @@ pub fn prerequisite_text(options: [Size], courses: [Course]) -> Text {
 
 // How many electives each group has.
 pub fn group_sizes(courses: [Course], group_count: Size) -> List<Int> {
+  claim result.size == group_count,
+    every group, size in result { size == group_size(courses, group) }
+  claim every course in courses {
+    if course.group is some(group) { group < group_count }
+  }
+
   var sizes = List.filled(group_count, 0)
-  for course in courses {
+  for at, course in courses {
+    invariant every group, size in sizes { size == group_size(courses[..at], group) }
+
     if course.group is some(group) { sizes[group] += 1 }
   }
 
@@ -188,13 +213,38 @@ pub fn prerequisite_pairs(courses: [Course]) -> List<(Int, Int)> {
     every need in course.needs { result.has((at, need)) }
   }
 
+  claim every at, course in courses {
+    every choice in course.needs_one_of {
+      every option in choice { result.has((at, option)) }
+    }
+  }
+
   var pairs = List<(Int, Int)>()
   for at, course in courses {
-    for need in course.needs { pairs.push((at, need)) }
-    for choice in course.needs_one_of {
-      for option in choice { pairs.push((at, option)) }
+    invariant every done in 0..at {
+      every choice in courses[done].needs_one_of {
+        every option in choice { pairs.has((done, option)) }
+      }
+    }
+
+    add_pairs(at, course.needs, edit pairs)
+    spec before = pairs
+    for index, choice in course.needs_one_of {
+      invariant every pair in before { pairs.has(pair) }
+      invariant every done in 0..index {
+        every option in course.needs_one_of[done] { pairs.has((at, option)) }
+      }
+
+      add_pairs(at, choice, edit pairs)
     }
   }
 
   pairs
+}
+
+fn add_pairs(course: Int, needs: [Size], edit pairs: List<(Int, Int)>) {
+  claim every pair in old pairs { pairs.has(pair) }
+  claim every need in needs { pairs.has((course, need)) }
+
+  for need in needs { pairs.push((course, need)) }
 }

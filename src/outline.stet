@@ -25,8 +25,8 @@ pub spec fn is_open_in(course: Course, term: Int, degree: Degree) -> Bool {
   course.taught.has(season) and course.credits <= degree.seasons[season].credit_limit
 }
 
-// A course's first term isn't before its prerequisites', and skips no term after those when the
-// course is open.
+// A course's first term isn't before its single prerequisites', and skips no term when the course
+// is open and its prerequisites could have been met.
 pub spec fn is_safe_first_term(first_terms: [u8], degree: Degree, at: Size) -> Bool {
   opaque
 
@@ -37,7 +37,11 @@ pub spec fn is_safe_first_term(first_terms: [u8], degree: Degree, at: Size) -> B
     need < first_terms.size and first_terms[need] <= first_terms[at]
   })
     and every term in 0..Int(first_terms[at]) {
-      not is_open_in(course, term, degree) or any need in course.needs { first_terms[need] >= term }
+      not is_open_in(course, term, degree)
+        or (any need in course.needs { first_terms[need] >= term })
+        or any choice in course.needs_one_of {
+          every option in choice { first_terms[option] >= term }
+        }
     }
 }
 
@@ -156,7 +160,7 @@ fn first_terms_in_reach(degree: Degree) -> List<u8> {
   capped
 }
 
-// It's the first term after all of the prerequisites' when the course is open.
+// It's the first term when the course is open and its prerequisites can have been met.
 spec fn is_first_term(firsts: [Int], degree: Degree, at: Size) -> Bool {
   opaque
 
@@ -166,8 +170,15 @@ spec fn is_first_term(firsts: [Int], degree: Degree, at: Size) -> Bool {
   firsts[at] >= 0
     and is_open_in(course, firsts[at], degree)
     and (every need in course.needs { firsts[need] < firsts[at] })
+    and (every choice in course.needs_one_of {
+      any option in choice { firsts[option] < firsts[at] }
+    })
     and every term in 0..firsts[at] {
-      not is_open_in(course, term, degree) or any need in course.needs { firsts[need] >= term }
+      not is_open_in(course, term, degree)
+        or (any need in course.needs { firsts[need] >= term })
+        or any choice in course.needs_one_of {
+          every option in choice { firsts[option] >= term }
+        }
     }
 }
 
@@ -191,7 +202,19 @@ fn first_terms(degree: Degree) -> List<Int> {
       ready = max(ready, firsts[need] + 1)
     }
 
-    for choice in course.needs_one_of { ready = max(ready, earliest(choice, firsts) + 1) }
+    spec after_needs = ready
+    for index, choice in course.needs_one_of {
+      invariant ready >= after_needs
+      invariant every i in 0..index {
+        any option in course.needs_one_of[i] { firsts[option] < ready }
+      }
+
+      invariant ready == after_needs or any other in course.needs_one_of {
+        every option in other { firsts[option] + 1 >= ready }
+      }
+
+      ready = max(ready, earliest(choice, firsts) + 1)
+    }
 
     firsts[at] = next_open_term(course, ready, degree)
 
@@ -205,6 +228,9 @@ fn first_terms(degree: Degree) -> List<Int> {
 }
 
 fn earliest(choice: Choice, firsts: [Int]) -> Int {
+  claim every option in choice { option < firsts.size and result <= firsts[option] }
+  claim any option in choice { option < firsts.size and result == firsts[option] }
+
   var first = firsts[choice[0]]
   for option in choice { first = min(first, firsts[option]) }
   first

@@ -3,7 +3,7 @@
 part proofs/plan
 
 import masks
-import ./degree { Course }
+import ./degree { Choice, Course }
 import ./outline { Outline, out_of_reach }
 
 // Offerings come in pages, so that one word can say which of them to look at.
@@ -61,6 +61,12 @@ pub type Plan {
   claim @course_count == @source.outline.degree.courses.size
   claim @timetables.size == @source.outline.degree.seasons.size
   claim @looks_early or @source.looks_from == @source.outline.first_terms
+  claim @looks_early
+    or every course in @source.outline.degree.courses { course.needs_one_of.size == 0 }
+  claim @course_groups.size == @course_count,
+    every at, group in @course_groups { group == @source.outline.degree.courses[at].group }
+  claim @group_counts.size == @source.outline.degree.groups.size,
+    every at, count in @group_counts { count == @source.outline.degree.groups[at].count }
   claim every course in @source.outline.degree.courses {
     course.credits / @source.unit <= @most_credits
   }
@@ -210,19 +216,20 @@ fn Page.of(outline: Outline, season: Size, start: Size, unit: u8, turns: [Int]) 
   var page = Page {}
   page.offerings.reserve(count)
   for slot in 0..count {
-    // Each slot so far describes its course, and has a join if that needs more than three others.
+    // Each slot so far describes its course, and has a join if that needs one.
     invariant page.offerings.size == slot
     invariant every done, offering in page.offerings {
       course = choices[start + done]
       course < courses.size
         and offering.first_row == rows_per_course * course
         and offering.credits == courses[course].credits / unit
+        and offering.is_in(courses[course].group)
         and page.first_terms[done] == outline.first_terms[course]
         and are_need_rows(offering.needs, courses, choices, start, done)
     }
 
     invariant every done in 0..slot {
-      needs_at(courses, choices, start + done).size <= 3
+      not is_joined(courses, choices, start + done)
         or any join in page.joins { join.row == join_row(courses.size, done) }
     }
 

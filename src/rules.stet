@@ -1,6 +1,6 @@
 // The plain simulation that claims are stated in: what one student does, a term at a time. None of
 // it is compiled. Like src/model.tests, it must never share code with the lanes that it judges.
-import ./degree { Degree }
+import ./degree { Choice, Degree, group_size }
 import ./outline { Outline }
 import ./plan { turn_of }
 
@@ -15,7 +15,49 @@ pub spec fn Record.has_passed(self, course: Size) -> Bool {
 pub spec fn Record.may_take(self, degree: Degree, course: Size) -> Bool {
   course < degree.courses.size
     and not @has_passed(course)
+    and @meets_all(degree.courses[course].needs_one_of)
     and every need in degree.courses[course].needs { @has_passed(need) }
+}
+
+pub spec fn Record.meets_all(self, needs_one_of: [Choice]) -> Bool {
+  every choice in needs_one_of {
+    any option in choice { @has_passed(option) }
+  }
+}
+
+pub spec fn group_of(degree: Degree, course: Size) -> Size? {
+  if course < degree.courses.size { degree.courses[course].group } else { none }
+}
+
+// How many of a group's electives the student has passed, among the degree's first `end` courses.
+pub spec fn Record.passes_in(self, degree: Degree, group: Size, end: Size) -> Int {
+  claim result >= 0
+
+  if end == 0 { return 0 }
+  @passes_in(degree, group, end - 1)
+    + Int(group_of(degree, end - 1) == group and @has_passed(end - 1))
+}
+
+pub spec fn electives_in(degree: Degree, group: Size, courses: [Size]) -> Int {
+  courses.count(course => group_of(degree, course) == group)
+}
+
+// A group's count, less its electives that the student has passed or has in this load.
+pub spec fn Record.quota(self, degree: Degree, group: Size, chosen: [Size]) -> Int {
+  count = if group < degree.groups.size { degree.groups[group].count } else { 0 }
+  count - @passes_in(degree, group, degree.courses.size) - electives_in(degree, group, chosen)
+}
+
+pub spec fn Record.has_quota_for(self, degree: Degree, course: Size, chosen: [Size]) -> Bool {
+  if group_of(degree, course) is some(group) { @quota(degree, group, chosen) > 0 } else { true }
+}
+
+// Has passed every required course, and each group's count.
+pub spec fn Record.completes(self, degree: Degree) -> Bool {
+  (every at, course in degree.courses { course.group is not none or @has_passed(at) })
+    and every at, group in degree.groups {
+      @passes_in(degree, at, degree.courses.size) >= group.count
+    }
 }
 
 pub spec fn credits_of(degree: Degree, course: Size) -> Int {
@@ -26,12 +68,17 @@ pub spec fn total_credits(degree: Degree, courses: [Size]) -> Int {
   courses.sum(course => credits_of(degree, course))
 }
 
-// Goes down the choices, and takes every course that the student may and has room for.
+// Goes down the choices, and takes every course that the student may and has room for, in the
+// term and in its group.
 pub spec fn Record.choose(self, degree: Degree, choices: [Size], limit: Int) -> [Size] {
   last = choices.last() else return []
   before = @choose(degree, choices[..choices.size - 1], limit)
   fits = total_credits(degree, before) + credits_of(degree, last) <= limit
-  if @may_take(degree, last) and fits { before + [last] } else { before }
+  if @may_take(degree, last) and fits and @has_quota_for(degree, last, before) {
+    before + [last]
+  } else {
+    before
+  }
 }
 
 // Terms count from 0 here.
@@ -66,9 +113,7 @@ pub spec fn load(outline: Outline, failures: [u8], term: Int) -> [Size] {
 }
 
 pub spec fn has_graduated(outline: Outline, failures: [u8], terms: Int) -> Bool {
-  every course in 0..outline.degree.courses.size {
-    record(outline, failures, terms).has_passed(course)
-  }
+  record(outline, failures, terms).completes(outline.degree)
 }
 
 // How many terms it takes to graduate, or one more than the horizon if that isn't enough.
@@ -89,7 +134,10 @@ pub proof fn every_load_is_allowed(outline: Outline, failures: [u8], term: Int) 
     course < degree.courses.size
       and degree.courses[course].taught.has(season)
       and not before.has_passed(course)
-      and every need in degree.courses[course].needs { before.has_passed(need) }
+      and (every need in degree.courses[course].needs { before.has_passed(need) })
+      and every choice in degree.courses[course].needs_one_of {
+        any option in choice { before.has_passed(option) }
+      }
   }
 
   claim total_credits(degree, load(outline, failures, term)) <= degree.seasons[season].credit_limit
@@ -108,7 +156,8 @@ pub proof fn credits_are_earned_once(outline: Outline, failures: [u8], terms: In
   }
 }
 
-// Rule 2: a student graduates as soon as they've passed every course, and no sooner.
+// Rules 2 and 7: a student graduates as soon as they've passed every required course and each
+// group's count, and no sooner.
 pub proof fn graduates_on_passing_all(outline: Outline, failures: [u8], horizon: Int, terms: Int) {
   require 0 <= terms <= horizon
   claim has_graduated(outline, failures, terms)
@@ -116,6 +165,9 @@ pub proof fn graduates_on_passing_all(outline: Outline, failures: [u8], horizon:
 
   if terms < horizon {
     graduates_on_passing_all(outline, failures, horizon - 1, terms)
+    if has_graduated(outline, failures, terms) {
+      graduating_is_final(outline, failures, terms, horizon)
+    }
   }
 }
 
@@ -159,7 +211,45 @@ pub proof fn graduating_is_final(outline: Outline, failures: [u8], terms: Int, l
   claim has_graduated(outline, failures, later)
   claim graduation_term(outline, failures, later) == graduation_term(outline, failures, terms)
 
-  if terms < later { graduating_is_final(outline, failures, terms, later - 1) }
+  if terms == later { return }
+  graduating_is_final(outline, failures, terms, later - 1)
+  graduates_take_nothing(outline, failures, later - 1)
+}
+
+pub proof fn passing_all_fills_a_group(student: Record, degree: Degree, group: Size, end: Size) {
+  require end <= degree.courses.size
+  claim student.passes_in(degree, group, end) == group_size(degree.courses[..end], group)
+    or any course in 0..end {
+      group_of(degree, course) == group and not student.has_passed(course)
+    }
+
+  if end > 0 { passing_all_fills_a_group(student, degree, group, end - 1) }
+}
+
+proof fn graduates_want_nothing(student: Record, degree: Degree, course: Size, chosen: [Size]) {
+  require student.completes(degree), course < degree.courses.size
+  claim student.has_passed(course) or not student.has_quota_for(degree, course, chosen)
+}
+
+proof fn graduates_choose_nothing(student: Record, degree: Degree, choices: [Size], limit: Int) {
+  require student.completes(degree)
+  claim student.choose(degree, choices, limit).size == 0
+
+  if choices.size == 0 { return }
+  graduates_choose_nothing(student, degree, choices[..choices.size - 1], limit)
+}
+
+proof fn graduates_take_nothing(outline: Outline, failures: [u8], term: Int) {
+  require term >= 0, has_graduated(outline, failures, term)
+  claim load(outline, failures, term).size == 0
+  claim record(outline, failures, term + 1) == record(outline, failures, term)
+
+  graduates_choose_nothing(
+    record(outline, failures, term),
+    outline.degree,
+    choices_in(outline, term),
+    limit_in(outline, term),
+  )
 }
 
 // The part of a term's load that comes from its first choices.
@@ -175,11 +265,18 @@ pub spec fn room_at(outline: Outline, failures: [u8], term: Int, turn: Int) -> I
     - total_credits(outline.degree, load_before(outline, failures, term, turn))
 }
 
-// Whether the course is a choice in that term, and fits when its turn comes.
+pub spec fn quota_at(outline: Outline, failures: [u8], term: Int, turn: Int, group: Size) -> Int {
+  record(outline, failures, term)
+    .quota(outline.degree, group, load_before(outline, failures, term, turn))
+}
+
+// Whether the course is open in that term, and fits the load and its group when its turn comes.
 pub spec fn has_room_for(outline: Outline, failures: [u8], term: Int, course: Size) -> Bool {
   turn = turn_of(choices_in(outline, term), course)
   turn < choices_in(outline, term).size
     and credits_of(outline.degree, course) <= room_at(outline, failures, term, turn)
+    and record(outline, failures, term)
+      .has_quota_for(outline.degree, course, load_before(outline, failures, term, turn))
 }
 
 pub spec fn takes(outline: Outline, failures: [u8], term: Int, course: Size) -> Bool {
@@ -216,7 +313,7 @@ pub proof fn loads_have_what_is_taken(
   a_turn_adds_its_course(outline, failures, term, turn - 1)
 }
 
-// Whether the prerequisite at this position is all that keeps the student from the course.
+// Whether the single prerequisite at this position is all that keeps the student from the course.
 pub spec fn is_held_back(
   outline: Outline,
   failures: [u8],
@@ -230,6 +327,7 @@ pub spec fn is_held_back(
     and position < outline.degree.courses[course].needs.size
     and has_room_for(outline, failures, term, course)
     and not student.has_passed(course)
+    and student.meets_all(outline.degree.courses[course].needs_one_of)
     and every at, need in outline.degree.courses[course].needs {
       student.has_passed(need) == (at != position)
     }
@@ -256,8 +354,9 @@ pub proof fn graduates_in_the_last_busy_term(outline: Outline, failures: [u8], t
     }
   }
 
-  if load(outline, failures, term).size > 0 {
-    a_term_adds_its_load(outline, failures, term, load(outline, failures, term)[0])
+  if has_graduated(outline, failures, term) { graduates_take_nothing(outline, failures, term) }
+  if load(outline, failures, term).size == 0 {
+    prove record(outline, failures, term + 1) == record(outline, failures, term)
   }
 }
 
@@ -271,5 +370,12 @@ pub proof fn graduates_are_not_held_back(outline: Outline, failures: [u8], terms
     }
   } by {
     graduating_is_final(outline, failures, terms, term)
+    unfold is_held_back(outline, failures, term, course, position)
+    graduates_want_nothing(
+      record(outline, failures, term),
+      outline.degree,
+      course,
+      load_before(outline, failures, term, turn_of(choices_in(outline, term), course)),
+    )
   }
 }

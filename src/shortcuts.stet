@@ -7,19 +7,28 @@ import ./rules {
   record, season_of, total_credits,
 }
 
-// No change adds or removes a season or a course, or alters a course's credits.
+// No change adds or removes a season, a course or a group, or alters a course's credits or group.
 pub spec fn are_versions(one: Degree, other: Degree) -> Bool {
   one.seasons.size == other.seasons.size
     and one.courses.size == other.courses.size
-    and every at, course in one.courses { course.credits == other.courses[at].credits }
+    and one.groups.size == other.groups.size
+    and every at, course in one.courses {
+      course.credits == other.courses[at].credits and course.group == other.courses[at].group
+    }
 }
 
-// Whatever their luck, a student has the same record in both after each of these terms.
+// Whatever their luck, a student has the same record in both after each of these terms, and has
+// graduated from both or neither.
 pub spec fn start_alike(one: Outline, other: Outline, terms: Int) -> Bool {
   opaque
   every failures: List<u8> {
-    every term in 0..terms + 1 { record(one, failures, term) == record(other, failures, term) }
+    every term in 0..terms + 1 { is_level(one, other, failures, term) }
   }
+}
+
+pub spec fn is_level(one: Outline, other: Outline, failures: [u8], terms: Int) -> Bool {
+  record(one, failures, terms) == record(other, failures, terms)
+    and has_graduated(one, failures, terms) == has_graduated(other, failures, terms)
 }
 
 pub proof fn nobody_starts_early(outline: Outline, failures: [u8], term: Int) {
@@ -62,13 +71,21 @@ pub proof fn nobody_is_ready_early(outline: Outline, failures: [u8], term: Int, 
   nobody_starts_early(outline, failures, term)
 }
 
-// A course has the same prerequisites in both, or else isn't reached in these terms.
+// A course has the same prerequisites and count in both, or else isn't reached in these terms.
 pub spec fn is_same_until(one: Outline, other: Outline, course: Size, terms: Int) -> Bool {
   require course < one.degree.courses.size, course < other.degree.courses.size
 
   (ours, theirs) = (one.first_terms[course], other.first_terms[course])
   terms <= min(ours, theirs)
-    or (ours == theirs and one.degree.courses[course].needs == other.degree.courses[course].needs)
+    or (ours == theirs
+      and one.degree.courses[course].needs == other.degree.courses[course].needs
+      and one.degree.courses[course].needs_one_of == other.degree.courses[course].needs_one_of
+      and has_same_count(one.degree, other.degree, course))
+}
+
+pub spec fn has_same_count(one: Degree, other: Degree, course: Size) -> Bool {
+  group = rules.group_of(one, course) else return true
+  group < other.groups.size and one.groups[group].count == other.groups[group].count
 }
 
 pub spec fn in_reach(choices: [Size], first_terms: [u8], term: Int) -> [Size] {
@@ -108,13 +125,52 @@ pub proof fn same_offers_start_alike(one: Outline, other: Outline, terms: Size) 
   require every term in 0..terms { offer_the_same(one, other, term) }
   claim start_alike(one, other, terms)
 
-  if terms == 0 { return }
-  same_offers_start_alike(one, other, terms - 1)
-  prove every failures: List<u8> {
-    record(one, failures, terms) == record(other, failures, terms)
-  } by {
-    same_offer_gives_same_load(one, other, failures, terms - 1)
+  if terms > 0 { same_offers_start_alike(one, other, terms - 1) }
+  prove every failures: List<u8> { is_level(one, other, failures, terms) } by {
+    if terms > 0 {
+      prove is_level(one, other, failures, terms - 1)
+      same_offer_gives_same_load(one, other, failures, terms - 1)
+    }
+
+    prove record(one, failures, terms) == record(other, failures, terms)
+    nobody_starts_early(one, failures, terms)
+    completes_alike(record(one, failures, terms), one.degree, other.degree)
   }
+}
+
+// A group's count doesn't matter to someone who has passed none of its electives.
+proof fn completes_alike(student: Record, one: Degree, other: Degree) {
+  require are_versions(one, other)
+  require every course in 0..one.courses.size {
+    not student.has_passed(course) or has_same_count(one, other, course)
+  }
+
+  claim student.completes(one) == student.completes(other)
+
+  passes_are_alike(student, student, one, other, one.courses.size)
+  prove every at, group in one.groups {
+    group.count == other.groups[at].count or student.passes_in(one, at, one.courses.size) == 0
+  } by {
+    passes_are_of_electives(student, one, at, one.courses.size)
+  }
+}
+
+proof fn passes_are_of_electives(student: Record, degree: Degree, group: Size, end: Size) {
+  claim student.passes_in(degree, group, end) == 0 or any course in 0..end {
+    rules.group_of(degree, course) == group and student.has_passed(course)
+  }
+
+  if end > 0 { passes_are_of_electives(student, degree, group, end - 1) }
+}
+
+proof fn passes_are_alike(student: Record, twin: Record, one: Degree, other: Degree, end: Size) {
+  require are_versions(one, other),
+    every course: Size { student.has_passed(course) == twin.has_passed(course) }
+  claim every group: Size {
+    student.passes_in(one, group, end) == twin.passes_in(other, group, end)
+  }
+
+  if end > 0 { passes_are_alike(student, twin, one, other, end - 1) }
 }
 
 proof fn same_offer_gives_same_load(one: Outline, other: Outline, failures: [u8], term: Size) {
@@ -169,18 +225,23 @@ proof fn chooses_alike(student: Record, one: Degree, other: Degree, choices: [Si
   require are_versions(one, other)
   require every course in choices {
     student.may_take(one, course) == student.may_take(other, course)
+      and has_same_count(one, other, course)
   }
 
   claim student.choose(one, choices, limit) == student.choose(other, choices, limit)
 
   if choices.size == 0 { return }
   chooses_alike(student, one, other, choices[..choices.size - 1], limit)
-  credits_are_alike(one, other, student.choose(one, choices[..choices.size - 1], limit))
+  passes_are_alike(student, student, one, other, one.courses.size)
+  loads_are_alike(one, other, student.choose(one, choices[..choices.size - 1], limit))
 }
 
-proof fn credits_are_alike(one: Degree, other: Degree, courses: [Size]) {
+proof fn loads_are_alike(one: Degree, other: Degree, courses: [Size]) {
   require are_versions(one, other)
   claim total_credits(one, courses) == total_credits(other, courses)
+  claim every group: Size {
+    rules.electives_in(one, group, courses) == rules.electives_in(other, group, courses)
+  }
 }
 
 pub proof fn fewer_terms_start_alike(one: Outline, other: Outline, terms: Int, fewer: Int) {
@@ -194,10 +255,7 @@ pub proof fn same_records_graduate_together(
   failures: [u8],
   terms: Size,
 ) {
-  require one.degree.courses.size == other.degree.courses.size
-  require every term in 0..terms + 1 {
-    record(one, failures, term) == record(other, failures, term)
-  }
+  require every term in 0..terms + 1 { is_level(one, other, failures, term) }
 
   claim graduation_term(one, failures, terms) == graduation_term(other, failures, terms)
   claim has_graduated(one, failures, terms) == has_graduated(other, failures, terms)
@@ -220,19 +278,26 @@ pub proof fn luck_waits_for_its_course(
     terms <= outline.first_terms[course]
 
   spec usual = record(outline, failures, terms)
-  spec changed = record(outline, failures.with_item_at(course, own), terms)
+  spec new_luck = failures.with_item_at(course, own)
+  spec changed = record(outline, new_luck, terms)
   claim changed.attempts == usual.attempts, usual.attempts.count_of(course) == 0
+  claim has_graduated(outline, new_luck, terms) == has_graduated(outline, failures, terms)
+  claim graduation_term(outline, new_luck, terms) == graduation_term(outline, failures, terms)
 
   nobody_starts_early(outline, failures, terms)
-  if terms == 0 { return }
-  luck_waits_for_its_course(outline, failures, course, own, terms - 1)
-  same_passes_choose_alike(
-    record(outline, failures, terms - 1),
-    record(outline, failures.with_item_at(course, own), terms - 1),
-    outline.degree,
-    choices_in(outline, terms - 1),
-    limit_in(outline, terms - 1),
-  )
+  if terms > 0 {
+    luck_waits_for_its_course(outline, failures, course, own, terms - 1)
+    same_passes_choose_alike(
+      record(outline, failures, terms - 1),
+      record(outline, new_luck, terms - 1),
+      outline.degree,
+      choices_in(outline, terms - 1),
+      limit_in(outline, terms - 1),
+    )
+  }
+
+  prove changed.attempts == usual.attempts
+  passes_are_alike(usual, changed, outline.degree, outline.degree, outline.degree.courses.size)
 }
 
 proof fn same_passes_choose_alike(
@@ -245,26 +310,29 @@ proof fn same_passes_choose_alike(
   require every course: Size { one.has_passed(course) == other.has_passed(course) }
   claim one.choose(degree, choices, limit) == other.choose(degree, choices, limit)
 
+  passes_are_alike(one, other, degree, degree, degree.courses.size)
   if choices.size > 0 {
     same_passes_choose_alike(one, other, degree, choices[..choices.size - 1], limit)
   }
 }
 
-// Only that course's prerequisites differ, and only by that one.
+// Only that course's prerequisites differ, and its single ones only by that one.
 pub spec fn only_waives(usual: Degree, changed: Degree, need: Size, course: Size) -> Bool {
   are_versions(usual, changed)
     and usual.seasons == changed.seasons
+    and usual.groups == changed.groups
     and lack_one_need(usual.courses, changed.courses, need, course)
 }
 
 pub spec fn lack_one_need(usual: [Course], changed: [Course], need: Size, course: Size) -> Bool {
   usual.size == changed.size and every at, own in usual {
     changed[at].needs
-      == if at == course { own.needs.filter(other => other != need) } else { own.needs }
+        == if at == course { own.needs.filter(other => other != need) } else { own.needs }
+      and (at == course or changed[at].needs_one_of == own.needs_one_of)
   }
 }
 
-// The prerequisite at that position is waived, and the courses are chosen in the same order.
+// The single prerequisite at that position is waived, and the courses are chosen in the same order.
 pub spec fn is_lone_waiver(usual: Outline, changed: Outline, course: Size, position: Size) -> Bool {
   opaque
 
@@ -276,6 +344,7 @@ pub spec fn is_lone_waiver(usual: Outline, changed: Outline, course: Size, posit
   need = own.needs.get(position) else return false
   usual.choices == changed.choices
     and only_waives(usual.degree, changed.degree, need, course)
+    and changed.degree.courses[course].needs_one_of == own.needs_one_of
     and every at, other in own.needs { at == position or other != need }
 }
 
@@ -293,14 +362,18 @@ pub proof fn waivers_only_move_the_held_back(
     not is_held_back(usual, failures, term, course, position)
   }
 
-  claim every term in 0..terms + 1 {
-    record(usual, failures, term) == record(changed, failures, term)
+  claim every term in 0..terms + 1 { is_level(usual, changed, failures, term) }
+
+  if terms > 0 {
+    waivers_only_move_the_held_back(usual, changed, course, position, failures, terms - 1)
+    prove is_level(usual, changed, failures, terms - 1)
+    turns = choices_in(usual, terms - 1).size
+    a_waiver_leaves_the_load(usual, changed, course, position, failures, terms - 1, turns)
   }
 
-  if terms == 0 { return }
-  waivers_only_move_the_held_back(usual, changed, course, position, failures, terms - 1)
-  turns = choices_in(usual, terms - 1).size
-  a_waiver_leaves_the_load(usual, changed, course, position, failures, terms - 1, turns)
+  unfold is_lone_waiver(usual, changed, course, position)
+  prove record(usual, failures, terms) == record(changed, failures, terms)
+  completes_alike(record(usual, failures, terms), usual.degree, changed.degree)
 }
 
 proof fn a_waiver_leaves_the_load(
@@ -324,7 +397,9 @@ proof fn a_waiver_leaves_the_load(
   unfold is_held_back(usual, failures, term, course, position)
   next = choices_in(usual, term)[turn - 1]
   nobody_is_ready_early(changed, failures, term, next)
-  credits_are_alike(usual.degree, changed.degree, load_before(usual, failures, term, turn - 1))
+  loads_are_alike(usual.degree, changed.degree, load_before(usual, failures, term, turn - 1))
+  student = record(usual, failures, term)
+  passes_are_alike(student, student, usual.degree, changed.degree, usual.degree.courses.size)
   rules.a_turn_adds_its_course(usual, failures, term, turn - 1)
   rules.a_turn_adds_its_course(changed, failures, term, turn - 1)
   prove rules.takes(usual, failures, term, next) == rules.takes(changed, failures, term, next)

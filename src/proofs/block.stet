@@ -99,8 +99,32 @@ proof fn digits_add_up(digits: [Vector], number: u8, count: Size, at: Int) {
   if count > 0 { digits_add_up(digits, number, count - 1, at) }
 }
 
-spec fn wants_and_fits(offering: Offering, rows: [Row], room: Int, lane: Int) -> Bool {
-  bit(rows, offering.first_row + to_pass, lane) and offering.credits <= room
+spec fn wants_and_fits(
+  offering: Offering,
+  rows: [Row],
+  quotas: [Quota],
+  room: Int,
+  lane: Int,
+) -> Bool {
+  bit(rows, offering.first_row + to_pass, lane)
+    and offering.credits <= room
+    and if offering.group is some(group) {
+      group < quotas.size and quotas[group].left(lane) > 0
+    } else {
+      true
+    }
+}
+
+spec fn has_used_quota(
+  offering: Offering,
+  is_taken: Bool,
+  before: [Quota],
+  after: [Quota],
+  lane: Int,
+) -> Bool {
+  before.size == after.size and every group, own in after {
+    own.left(lane) == before[group].left(lane) - Int(is_taken and offering.is_in(group))
+  }
 }
 
 spec fn standing_in(own: [Row], v: VectorIndex, at: Int) -> Standing {
@@ -175,13 +199,20 @@ proof fn borrowing_subtracts(
   }
 }
 
-spec fn is_taking(offering: Offering, rows: [Row], room: Int, lane: Int) -> Bool {
-  wants_and_fits(offering, rows, room, lane)
+spec fn is_taking(offering: Offering, rows: [Row], quotas: [Quota], room: Int, lane: Int) -> Bool {
+  wants_and_fits(offering, rows, quotas, room, lane)
     and every need in 0..3 { not bit(rows, offering.needs[need], lane) }
 }
 
-spec fn is_kept_out(offering: Offering, rows: [Row], room: Int, lane: Int, need: Int) -> Bool {
-  wants_and_fits(offering, rows, room, lane)
+spec fn is_kept_out(
+  offering: Offering,
+  rows: [Row],
+  quotas: [Quota],
+  room: Int,
+  lane: Int,
+  need: Int,
+) -> Bool {
+  wants_and_fits(offering, rows, quotas, room, lane)
     and every other in 0..3 { bit(rows, offering.needs[other], lane) == (other == need) }
 }
 

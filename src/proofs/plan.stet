@@ -43,12 +43,17 @@ pub spec fn is_page(page: Page, source: Source, choices: [Size], start: Int) -> 
       course < courses.size
         and offering.first_row == rows_per_course * course
         and offering.credits == courses[course].credits / source.unit
+        and offering.is_in(courses[course].group)
         and page.first_terms[slot] == source.looks_from[course]
         and are_need_rows(offering.needs, courses, choices, start, slot)
-        and (courses[course].needs.size <= 3
+        and (not is_joined(courses, choices, start + slot)
           or any join in page.joins { join.row == join_row(courses.size, slot) })
     })
     and every join in page.joins { is_join(join, courses, choices, start) }
+}
+
+pub spec fn Offering.is_in(self, group: Size?) -> Bool {
+  if @group is some(own) { group is some(other) and other == own } else { group is none }
 }
 
 pub spec fn join_row(course_count: Int, slot: Int) -> Int {
@@ -63,6 +68,18 @@ pub spec fn needs_at(courses: [Course], choices: [Size], turn: Int) -> [Size] {
   }
 }
 
+pub spec fn needs_one_of_at(courses: [Course], choices: [Size], turn: Int) -> [Choice] {
+  if 0 <= turn < choices.size and choices[turn] < courses.size {
+    courses[choices[turn]].needs_one_of
+  } else {
+    []
+  }
+}
+
+pub spec fn is_joined(courses: [Course], choices: [Size], turn: Int) -> Bool {
+  needs_at(courses, choices, turn).size > 3 or needs_one_of_at(courses, choices, turn).size > 0
+}
+
 pub spec fn are_need_rows(
   rows: [u32; 3],
   courses: [Course],
@@ -74,10 +91,10 @@ pub spec fn are_need_rows(
   needs = needs_at(courses, choices, start + slot)
   every at in 0..3 {
     rows[at]
-      == if at >= needs.size {
-        rows_per_course * courses.size
-      } else if at == 2 and needs.size > 3 {
+      == if at == 2 and is_joined(courses, choices, start + slot) {
         join_row(courses.size, slot)
+      } else if at >= needs.size {
+        rows_per_course * courses.size
       } else {
         lacking_row(needs[at], choices, start + slot)
       }
@@ -90,8 +107,27 @@ pub spec fn is_join(join: Join, courses: [Course], choices: [Size], start: Int) 
   needs = needs_at(courses, choices, start + slot)
   0 <= slot < page_size
     and join.offering == u64(1) << slot
-    and join.needs.size == needs.size - 2
+    and are_choice_rows(
+      join.needs_one_of,
+      needs_one_of_at(courses, choices, start + slot),
+      choices,
+      start,
+    )
+    and join.needs.size == max(needs.size - 2, 0)
     and every at, row in join.needs { row == lacking_row(needs[at + 2], choices, start) }
+}
+
+pub spec fn are_choice_rows(
+  rows: [List<u32>],
+  needs_one_of: [Choice],
+  choices: [Size],
+  turn: Int,
+) -> Bool {
+  opaque
+  rows.size == needs_one_of.size and every at, own in rows {
+    own.size == needs_one_of[at].size
+      and every index, row in own { row == lacking_row(needs_one_of[at][index], choices, turn) }
+  }
 }
 
 // A course's position among the choices, or their end if it isn't one.
@@ -187,5 +223,6 @@ pub proof fn page_has_its_courses(page: Page, source: Source, choices: [Size], s
     course < source.outline.degree.courses.size
       and offering.first_row == rows_per_course * course
       and offering.credits == source.outline.degree.courses[course].credits / source.unit
+      and offering.is_in(source.outline.degree.courses[course].group)
   }
 }

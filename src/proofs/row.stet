@@ -5,6 +5,10 @@ pub proof fn nobody_is_empty() {
   claim every lane in 0..lanes { not nobody.holds(lane) }
 }
 
+pub proof fn everyone_is_full() {
+  claim every lane in 0..lanes { everyone.holds(lane) }
+}
+
 spec fn ones_below(word: u64, end: Int) -> Int {
   claim 0 <= result <= max(end, 0)
 

@@ -121,10 +121,26 @@ proof fn a_term_ends(
   unfold end.is_between_terms(term.plan, lane)
 }
 
-proof fn passing_all_is_graduating(students: Block, outline: Outline, student: Student) {
-  require students.follows(outline, student)
-  claim has_graduated(outline, student.failures, students.term)
-    == every course in 0..students.course_count { not students.has_to_pass(course, student.lane) }
+spec fn Block.shows_passes(self, outline: Outline, student: Student) -> Bool {
+  opaque
+  every course in 0..outline.degree.courses.size {
+    @has_to_pass(course, student.lane)
+      != record(outline, student.failures, @term).has_passed(course)
+  }
+}
+
+// Each group's count, less the student's passes among the first `end` courses.
+spec fn Block.are_quotas(
+  self,
+  quotas: [Quota],
+  end: Size,
+  outline: Outline,
+  student: Student,
+) -> Bool {
+  quotas.size == outline.degree.groups.size and every at, own in quotas {
+    passes = record(outline, student.failures, @term).passes_in(outline.degree, at, end)
+    own.left(student.lane) == max(outline.degree.groups[at].count - passes, 0)
+  }
 }
 
 proof fn dropping_all_is_graduating(students: Block, plan: Plan, student: Student) {
@@ -132,6 +148,15 @@ proof fn dropping_all_is_graduating(students: Block, plan: Plan, student: Studen
     students.is_between_terms(plan, student.lane)
   require students.is_dropped.count_of(false) == 0, students.course_count == plan.course_count
   claim has_graduated(plan.source.outline, student.failures, students.term)
+
+  outline = plan.source.outline
+  plain = record(outline, student.failures, students.term)
+  prove every course in 0..plan.course_count { plain.has_passed(course) }
+  prove every at, group in outline.degree.groups {
+    plain.passes_in(outline.degree, at, plan.course_count) >= group.count
+  } by {
+    rules.passing_all_fills_a_group(plain, outline.degree, at, plan.course_count)
+  }
 }
 
 // The two say the same of every student, except for their failures in one course.
@@ -258,6 +283,8 @@ pub proof fn a_follower_changes_over(
   require students.follows(usual, student), shortcuts.start_alike(usual, changed, students.term)
   require usual.degree.courses.size == changed.degree.courses.size
   claim students.follows(changed, student)
+
+  shortcuts.same_records_graduate_together(usual, changed, student.failures, students.term)
 }
 
 pub proof fn all_failures_are_left_at_first(students: Block, outline: Outline, student: Student) {

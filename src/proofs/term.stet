@@ -62,6 +62,14 @@ spec fn Term.has_load_at(self, turn: Int, student: Student, room: Int, is_busy: 
     and is_busy == (rules.load_before(@outline(), student.failures, @number, turn).size > 0)
 }
 
+spec fn Term.has_quotas_at(self, turn: Int, student: Student, quotas: [Quota]) -> Bool {
+  opaque
+  quotas.size == @plan.group_counts.size and every group, own in quotas {
+    own.left(student.lane)
+      == max(rules.quota_at(@outline(), student.failures, @number, turn, group), 0)
+  }
+}
+
 spec fn Term.has_held_at(self, turn: Int, student: Student, held: [HeldBack]) -> Bool {
   opaque
   every course in 0..@plan.course_count {
@@ -85,9 +93,14 @@ spec fn Term.needs_at(self, turn: Int) -> [Size] {
   needs_at(@outline().degree.courses, @choices(), turn)
 }
 
+spec fn Term.needs_one_of_at(self, turn: Int) -> [Choice] {
+  needs_one_of_at(@outline().degree.courses, @choices(), turn)
+}
+
 spec fn Term.lacks_later_need(self, turn: Int, student: Student) -> Bool {
   opaque
-  any at in 2..@needs_at(turn).size { not @record(student).has_passed(@needs_at(turn)[at]) }
+  not @record(student).meets_all(@needs_one_of_at(turn))
+    or any at in 2..@needs_at(turn).size { not @record(student).has_passed(@needs_at(turn)[at]) }
 }
 
 spec fn Term.has_join(
@@ -105,7 +118,9 @@ spec fn Term.has_join(
 
 spec fn Term.has_joins(self, open: u64, start: Int, student: Student, rows: [Row]) -> Bool {
   every slot in 0..min(page_size, @choices().size - start) {
-    if @needs_at(start + slot).size > 3 { @has_join(slot, open, start, student, rows) }
+    if is_joined(@outline().degree.courses, @choices(), start + slot) {
+      @has_join(slot, open, start, student, rows)
+    }
   }
 }
 
@@ -132,6 +147,38 @@ proof fn lacking_rows_are_right(
   }
 }
 
+// A plan with choices looks early, so that holds even for a course that nobody has reached.
+proof fn choice_rows_are_right(
+  term: Term,
+  student: Student,
+  rows: [Row],
+  turn: Int,
+  needs_one_of: [Choice],
+  choice_rows: [List<u32>],
+) {
+  require term.suits(student), term.has_rows_at(turn, student, rows)
+  require are_choice_rows(choice_rows, needs_one_of, term.choices(), turn)
+  require every choice in needs_one_of {
+    term.plan.looks_early and every option in choice { option < term.plan.course_count }
+  }
+
+  claim lacks_a_choice(rows, choice_rows, student.lane)
+    != term.record(student).meets_all(needs_one_of)
+
+  unfold are_choice_rows(choice_rows, needs_one_of, term.choices(), turn)
+  prove every course in 0..term.plan.course_count {
+    if term.plan.looks_early {
+      bit(rows, lacking_row(course, term.choices(), turn), student.lane)
+        != term.record(student).has_passed(course)
+    }
+  }
+
+  prove every at, choice in needs_one_of {
+    lacks_all(rows, choice_rows[at], student.lane)
+      != any option in choice { term.record(student).has_passed(option) }
+  }
+}
+
 proof fn a_join_is_right(term: Term, student: Student, rows: [Row], start: Int, join: Join) {
   spec turn = start + join.row - join_row(term.plan.course_count, 0)
 
@@ -139,13 +186,24 @@ proof fn a_join_is_right(term: Term, student: Student, rows: [Row], start: Int, 
   require is_join(join, term.outline().degree.courses, term.choices(), start)
   require 0 <= turn < term.choices().size, term.looks_at(term.choices()[turn])
 
-  claim lacks_any(rows, join.needs, student.lane) == term.lacks_later_need(turn, student)
+  claim (lacks_any(rows, join.needs, student.lane)
+      or lacks_a_choice(rows, join.needs_one_of, student.lane))
+    == term.lacks_later_need(turn, student)
 
   lacking_rows_are_right(term, student, rows, start, term.choices()[turn])
+  choice_rows_are_right(term, student, rows, start, term.needs_one_of_at(turn), join.needs_one_of)
 }
 
 spec fn lacks_any(rows: [Row], needs: [u32], lane: Int) -> Bool {
   any need in needs { bit(rows, need, lane) }
+}
+
+spec fn lacks_all(rows: [Row], options: [u32], lane: Int) -> Bool {
+  every option in options { bit(rows, option, lane) }
+}
+
+spec fn lacks_a_choice(rows: [Row], choices: [List<u32>], lane: Int) -> Bool {
+  any choice in choices { lacks_all(rows, choice, lane) }
 }
 
 proof fn joins_leave_the_courses(
@@ -176,9 +234,11 @@ proof fn need_rows_are_right(
 
   spec needs = term.needs_at(start + slot)
   claim every row in 0..3 {
-    bit(rows, need_rows[row], student.lane) == any at, need in needs {
-      need_row(at) == row and not term.record(student).has_passed(need)
-    }
+    bit(rows, need_rows[row], student.lane)
+      == ((row == 2 and not term.record(student).meets_all(term.needs_one_of_at(start + slot)))
+        or any at, need in needs {
+          need_row(at) == row and not term.record(student).has_passed(need)
+        })
   } by {
     cases row
   }
@@ -200,6 +260,7 @@ proof fn an_offering_is_right(
   term: Term,
   student: Student,
   rows: [Row],
+  quotas: [Quota],
   room: Int,
   is_busy: Bool,
   page: Page,
@@ -209,7 +270,8 @@ proof fn an_offering_is_right(
 ) {
   require term.suits(student),
     term.has_rows_at(start + slot, student, rows),
-    term.has_load_at(start + slot, student, room, is_busy)
+    term.has_load_at(start + slot, student, room, is_busy),
+    term.has_quotas_at(start + slot, student, quotas)
   require is_page(page, term.plan.source, term.choices(), start), slot < page.offerings.size
   require term.are_open(open, start),
     has_bit(open, slot),
@@ -218,7 +280,7 @@ proof fn an_offering_is_right(
 
   spec offering = page.offerings[slot]
   spec course = term.choices()[start + slot]
-  spec is_taken = is_taking(offering, rows, room, student.lane)
+  spec is_taken = is_taking(offering, rows, quotas, room, student.lane)
   claim is_taken == takes(term.outline(), student.failures, term.number, course)
   claim term.has_load_at(
     start + slot + 1,
@@ -228,7 +290,7 @@ proof fn an_offering_is_right(
   )
   claim every position: Size {
     if is_held_back(term.outline(), student.failures, term.number, course, position) {
-      is_kept_out(offering, rows, room, student.lane, need_row(position))
+      is_kept_out(offering, rows, quotas, room, student.lane, need_row(position))
     }
   }
 
@@ -257,6 +319,27 @@ proof fn rows_move_on(term: Term, turn: Int, student: Student, before: [Row], af
   rules.a_turn_adds_its_course(term.outline(), student.failures, term.number, turn)
 }
 
+proof fn quotas_move_on(
+  term: Term,
+  turn: Int,
+  student: Student,
+  offering: Offering,
+  before: [Quota],
+  after: [Quota],
+) {
+  require 0 <= turn < term.choices().size, term.has_quotas_at(turn, student, before)
+
+  spec course = term.choices()[turn]
+  spec is_taken = takes(term.outline(), student.failures, term.number, course)
+
+  require offering.is_in(rules.group_of(term.outline().degree, course))
+  require has_used_quota(offering, is_taken, before, after, student.lane)
+
+  claim term.has_quotas_at(turn + 1, student, after)
+
+  rules.a_turn_adds_its_course(term.outline(), student.failures, term.number, turn)
+}
+
 // The plain simulation takes none of the courses that the lanes don't look at.
 proof fn only_open_courses_matter(term: Term, student: Student, course: Size) {
   require term.suits(student), course < term.plan.course_count, not term.looks_at(course)
@@ -275,6 +358,7 @@ proof fn turns_can_be_skipped(
   student: Student,
   rows: [Row],
   room: Int,
+  quotas: [Quota],
   is_busy: Bool,
   held: [HeldBack],
 ) {
@@ -283,10 +367,11 @@ proof fn turns_can_be_skipped(
   require term.has_rows_at(from, student, rows), term.has_load_at(from, student, room, is_busy)
   decreases to - from
   claim term.has_rows_at(to, student, rows), term.has_load_at(to, student, room, is_busy)
+  claim if term.has_quotas_at(from, student, quotas) { term.has_quotas_at(to, student, quotas) }
   claim if term.has_held_at(from, student, held) { term.has_held_at(to, student, held) }
 
   if from == to { return }
-  turns_can_be_skipped(term, from, to - 1, student, rows, room, is_busy, held)
+  turns_can_be_skipped(term, from, to - 1, student, rows, room, quotas, is_busy, held)
   only_open_courses_matter(term, student, term.choices()[to - 1])
 }
 
@@ -296,6 +381,7 @@ spec fn Term.is_at<digits>(
   turn: Int,
   rows: [Row],
   room: [[Vector; digits]; vectors],
+  quotas: [Quota],
   busy: Row,
   held: [HeldBack],
   watches: Int,
@@ -304,6 +390,7 @@ spec fn Term.is_at<digits>(
     if @suits(student) {
       @has_rows_at(turn, student, rows)
         and @has_load_at(turn, student, room_in(room, student.lane), busy.holds(student.lane))
+        and @has_quotas_at(turn, student, quotas)
         and (watches == 0 or @has_held_at(turn, student, held))
     }
   }
@@ -315,18 +402,21 @@ proof fn all_skip<digits>(
   to: Int,
   rows: [Row],
   room: [[Vector; digits]; vectors],
+  quotas: [Quota],
   busy: Row,
   held: [HeldBack],
   watches: Int,
 ) {
-  require 0 <= from <= to <= term.choices().size, term.is_at(from, rows, room, busy, held, watches)
+  require 0 <= from <= to <= term.choices().size,
+    term.is_at(from, rows, room, quotas, busy, held, watches)
   require every turn in from..to { not term.looks_at(term.choices()[turn]) }
-  claim term.is_at(to, rows, room, busy, held, watches)
+  claim term.is_at(to, rows, room, quotas, busy, held, watches)
 
   prove every student: Student {
     if term.suits(student) {
       term.has_rows_at(to, student, rows)
         and term.has_load_at(to, student, room_in(room, student.lane), busy.holds(student.lane))
+        and term.has_quotas_at(to, student, quotas)
         and (watches == 0 or term.has_held_at(to, student, held))
     }
   } by {
@@ -337,6 +427,7 @@ proof fn all_skip<digits>(
       student,
       rows,
       room_in(room, student.lane),
+      quotas,
       busy.holds(student.lane),
       held,
     )
