@@ -69,6 +69,57 @@ pub type Degree {
     if course.group is some(group) { group < @groups.size }
   }
   claim every at, group in @groups { 1 <= group.count <= group_size(@courses, at) }
+  claim every course in @courses { is_ever_open(course, @seasons) }
+  claim every course in @courses { has_no_dead_end(course, @courses, @groups) }
+
+// Shows that those claims can all be met, which a plan's proof-only source calls for.
+pub spec fn smallest_degree() -> Degree {
+  Degree {
+    seasons: [Season { name: "year", credit_limit: 0 }],
+    courses: [Course { code: "A", credits: 0, pass_rate: 100, taught: [0], needs: [] }],
+    groups: [],
+    order: [0],
+  }
+}
+
+pub spec fn is_ever_open(course: Course, seasons: [Season]) -> Bool {
+  opaque
+  any season in course.taught {
+    season < seasons.size and course.credits <= seasons[season].credit_limit
+  }
+}
+
+pub spec fn has_no_dead_end(course: Course, courses: [Course], groups: [ElectiveGroup]) -> Bool {
+  opaque
+  (every need in course.needs { stays_in_reach(course, [need], courses, groups) })
+    and every choice in course.needs_one_of { stays_in_reach(course, choice, courses, groups) }
+}
+
+// The prerequisite names a required course, an elective of the course's own group, or so many of
+// one group that the rest can't fill it.
+pub spec fn stays_in_reach(
+  course: Course,
+  options: [Size],
+  courses: [Course],
+  groups: [ElectiveGroup],
+) -> Bool {
+  opaque
+  any option in options {
+    option < courses.size
+      and if courses[option].group is some(group) {
+        course.group == group
+          or (group < groups.size
+            and group_size(courses, group) - named_in(courses, group, options)
+              < groups[group].count)
+      } else {
+        true
+      }
+  }
+}
+
+pub spec fn named_in(courses: [Course], group: Size, options: [Size]) -> Int {
+  options.count(option => option < courses.size and courses[option].group == group)
+}
 
 pub spec fn group_size(courses: [Course], group: Size) -> Int {
   courses.count(course => course.group == group)
@@ -169,7 +220,9 @@ pub fn Degree.new(
   }
 
   order = prerequisite_order(courses)
-  for course in courses {
+  for at, course in courses {
+    invariant every done in 0..at { has_no_dead_end(courses[done], courses, groups) }
+
     for need in course.needs { refuse_dead_end(course, [need], courses, groups, sizes) }
     for choice in course.needs_one_of { refuse_dead_end(course, choice, courses, groups, sizes) }
   }
@@ -186,6 +239,10 @@ fn refuse_dead_end(
   groups: [ElectiveGroup],
   sizes: [Int],
 ) {
+  proved require every group, size in sizes { size == group_size(courses, group) }
+  proved require every option in options { option < courses.size }
+  claim if succeeds { stays_in_reach(course, options, courses, groups) }
+
   for option in options {
     group = courses[option].group else return
     if course.group == group { return }

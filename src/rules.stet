@@ -1,6 +1,11 @@
 // The plain simulation that claims are stated in: what one student does, a term at a time. None of
 // it is compiled. Like src/model.tests, it must never share code with the lanes that it judges.
-import ./degree { Choice, Degree, group_size }
+part proofs/electives
+
+import ./degree {
+  Choice, Course, Degree, group_size, has_no_dead_end, is_ever_open, is_in_first, named_in,
+  stays_in_reach,
+}
 import ./outline { Outline }
 import ./plan { turn_of }
 
@@ -169,6 +174,44 @@ pub proof fn graduates_on_passing_all(outline: Outline, failures: [u8], horizon:
       graduating_is_final(outline, failures, terms, horizon)
     }
   }
+}
+
+// Rule 7: nobody passes more of a group's electives than its count, or graduates with fewer.
+pub proof fn groups_are_filled_exactly(outline: Outline, failures: [u8], terms: Int, group: Size) {
+  require group < outline.degree.groups.size
+
+  spec degree = outline.degree
+  spec passes = record(outline, failures, terms).passes_in(degree, group, degree.courses.size)
+  claim passes <= degree.groups[group].count
+  claim if has_graduated(outline, failures, terms) { passes == degree.groups[group].count }
+
+  if terms <= 0 {
+    nothing_is_passed_at_first(record(outline, failures, terms), degree, group, degree.courses.size)
+    return
+  }
+
+  groups_are_filled_exactly(outline, failures, terms - 1, group)
+  a_term_keeps_to_the_quota(outline, failures, terms - 1, group)
+}
+
+// Rule 8: until they graduate, a student takes some course within the next year.
+pub proof fn nobody_is_stuck(outline: Outline, failures: [u8], term: Int) {
+  require term >= 0, not has_graduated(outline, failures, term)
+  claim is_busy_within(outline.degree.seasons.size, outline, failures, term)
+
+  student = record(outline, failures, term)
+  something_is_ready(student, outline.degree)
+  prove every course in 0..outline.degree.courses.size {
+    if student.is_ready_for(outline.degree, course) {
+      is_busy_within(outline.degree.seasons.size, outline, failures, term)
+    }
+  } by {
+    a_ready_course_comes_around(outline, failures, term, course)
+  }
+}
+
+pub spec fn is_busy_within(terms: Int, outline: Outline, failures: [u8], from: Int) -> Bool {
+  any term in from..from + terms { load(outline, failures, term).size > 0 }
 }
 
 // From here on are lemmas for the proofs above, and for those of the lanes and the shortcuts.
