@@ -43,8 +43,8 @@ waive Systems for OperatingSys       needed       0.449  0.013   37.8%   0.4%
   if nobody failed it (`failing`), and with `both`. They're ranked by the largest of the three, and
   the margin is that of `both`.
 - **Changes:** the best of every extra offering, every move of a once-a-year course, every waived
-  prerequisite, halving each course's failures, and room for one more course in each term. `sooner`
-  and `later` are the shares of students whose graduation moves.
+  prerequisite or choice, halving each course's failures, and room for one more course in each term.
+  `sooner` and `later` are the shares of students whose graduation moves.
 - **`+/-`** is the 95% margin that comes from simulating only so many students. `-n 1000000` narrows
   it, and `--seed 2` gives other students. It's too narrow with under about 100 students, and doesn't
   allow for real students choosing their courses in another way.
@@ -61,9 +61,48 @@ course  MA101  3        77.5%  fall
 course  CS201  4        72%    spring       needs CS101 MA101
 ```
 
-A student graduates on passing every course. Each term, they fill the credit limit from the courses
-that they may take, starting with the one that would leave the longest chain of courses if it were
-put off. A failed course is taken again.
+A student graduates on passing every required course, and each group's count of electives. Each term,
+they fill the credit limit from the courses that they may take, starting with the most urgent: the
+one that would leave the longest chain of courses if it were put off. A failed required course is
+taken again.
+
+**An extra offering can delay students,** because they plan no further ahead than that. Take 3
+credits a term and three 3-credit courses: A in spring, B in fall after A, and C in fall. Offering A
+in fall too costs a year, since A then crowds out C. Ties go by the file's order, so the order of the
+lines can also move a saving by more than its margin.
+
+### Electives and choices
+
+```text
+term fall    9
+term spring  9
+
+group Stats     1 of Probability Statistics
+group Advanced  2 of Databases Graphics Learning
+
+course Algebra      3  80%  fall spring
+course Probability  3  70%  fall
+course Statistics   4  90%  spring
+course Databases    3  91%  fall
+course Graphics     3  90%  fall    needs Algebra
+course Learning     3  88%  spring  needs Probability or Statistics Algebra
+```
+
+samples/electives.txt is a whole degree that uses both forms.
+
+- **A group** says how many of its courses, its electives, a student has to pass. Its line can go
+  anywhere, a course can be in only one group, and all other courses are required. A student skips
+  an elective once the group's passed courses and those in the term's load reach the count. After
+  failing one, they take whichever comes first. The report gives the fewest and most credits that
+  the counts allow, ignoring prerequisites: here, `6 courses, 12 to 13 credits.`
+- **`or`** joins its neighbors into a choice, which any one of them meets. So Learning needs Algebra,
+  and either of the others. A choice's course can't be named again in the same `needs`, and no course
+  can be named `or`.
+- **Urgency and circles** are reckoned as if every course were required, and all of a choice needed.
+- **A dead end is rejected,** since filling a group must never lock a student out. Each prerequisite
+  has to name a required course, an elective of the same group as the course that needs it, or so
+  many electives of one group that it can't be filled without one of them. So Learning couldn't need
+  Statistics alone, as a student who passed Probability would never take it.
 
 ## Trying your own changes
 
@@ -74,7 +113,10 @@ Each `--try` is one proposal, with commas between changes that are made together
 
     offer COURSE in TERM       waive COURSE for COURSE      allow N credits in TERM
     cancel COURSE in TERM      require COURSE for COURSE    pass N% in COURSE
-    move COURSE to TERM
+    move COURSE to TERM        choose N from GROUP
+
+`choose` sets a group's count, and is only tried if you ask. Given a course that's in a choice,
+`waive` removes the whole choice, and `require` replaces it with that course alone.
 
 To see why a change helps, follow one student with it and without it:
 
@@ -94,6 +136,8 @@ Each SIMD lane is one bit wide and follows one student, 1,024 at a time on each 
 | samples/computing.txt | 5,000,000 | 0.5 s  | 5 MB   |
 | samples/sixty.txt     | 1,000,000 | 0.7 s  | 10 MB  |
 
+samples/electives.txt takes between two and three times as long as samples/computing.txt.
+
 AVX2 takes about twice as long. Time grows with about the square of the number of courses: for
 10,000 students and eight levels of prerequisites, 300 courses take 1 s, and 1,000 take 9 s. It also
 grows with the square of the number of prerequisites, and up to the cube of the terms in a year. So
@@ -103,7 +147,8 @@ Every student counts toward every change. What's skipped is work whose result is
 (src/study.stet and src/tally.stet):
 - A change is simulated from the first term that it can affect.
 - An easier exam is only tried on the students who failed it.
-- A waived prerequisite is only tried on those it held back, unless it changes what's most urgent.
+- A waived prerequisite is only tried on those it held back, unless it's a choice or it changes
+  what's most urgent.
 
 ## What's proved and what's tested
 
@@ -113,18 +158,24 @@ first are on `Cohort.survey` and `Cohort.transcript`, in src/cohort.stet.
 
 **Proved**
 - Every lane takes the plain simulation's courses in each term, and graduates in its term. That
-  covers the lanes' bit-by-bit counts of credits, failures and terms, and a student's transcript.
-- So nobody takes a course before passing its prerequisites in an earlier term, after passing it,
-  in a term when it isn't taught, or over the credit limit. Nobody graduates with one missing.
+  covers the lanes' bit-by-bit counts of credits, failures, electives and terms, and the courses in
+  a student's transcript.
+- So nobody takes a course before meeting each prerequisite in an earlier term, after passing it,
+  in a term when it isn't taught, or over the credit limit. Nobody graduates with a required course
+  missing.
+- Nobody passes more of a group's electives than its count, or graduates with fewer.
+- In an accepted degree nobody is stuck: until they graduate, they take a course within the next
+  year. No degree with a dead end is simulated, with or without changes.
 - The numbers who graduate in each term, and the sums behind each saving, are exactly the plain
   simulation's, with every student counted once. The three shortcuts above change none of them, and
   nor does the way that students are shared among blocks, batches and cores.
-- The degree that's simulated for a proposal has the timetable, limits, prerequisites and pass rates
-  that its changes ask for, and keeps the rest. Where two changes disagree, the later one wins.
+- The degree that's simulated for a proposal has the timetable, limits, prerequisites, counts and
+  pass rates that its changes ask for, and keeps the rest. Where two changes disagree, the later one
+  wins.
 - A student has the same draws with a change as without it, and a higher pass rate never costs them
   an attempt. Two identical versions of a degree give each student the same term.
 - The courses of any degree that's simulated, with or without changes, can be put in an order where
-  each follows all of its prerequisites. So a circular degree is never simulated.
+  each follows every course that its prerequisites name. So a circular degree is never simulated.
 - The cutoff for passing an exam matches the pass rate exactly.
 - Given each course's three savings, the ranking lists a course only if one of them saves time, and
   leaves such a course out only if it's full of others that cost as much.
@@ -136,13 +187,14 @@ sums. The plain simulation takes two things from the real code, so these are onl
 - That the draws are evenly spread and independent.
 
 **Also only tested,** on random degrees and on ones worked out by hand
-- Reading the file, the options and the proposals, and that a degree without a circle is accepted.
+- Reading the file, the options and the proposals, and that a degree without a circle or a dead end
+  is accepted.
 - That changes which undo each other, or ask for what's already so, move no student.
 - The rest of which changes are tried and how they're ranked, the means, percentiles and margins,
-  and the report's words.
+  the range of credits, and the report's words, such as whether a transcript says "graduates".
 - Graduation terms and savings match a second plain simulation (src/model.tests), which works out
   for itself what's most urgent.
-- The vector instructions give the same report for the sample as one lane at a time does
+- The vector instructions give the same reports for the samples as one lane at a time does
   (test/run.sh, on an optimized build), and test/large.sh checks the report for a million students.
   `slow/huge.sh tmp/degreepath` tries ten million, and `slow/load.sh tmp/degreepath` checks the
   reports for the last two rows of the table above.

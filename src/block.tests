@@ -60,9 +60,10 @@ test "a degree of several pages matches the plain simulation" {
 }
 
 const sample: [u8] = embed "../samples/computing.txt"
+const electives: [u8] = embed "../samples/electives.txt"
 
-test "the sample degree matches the plain simulation" {
-  degree = degree_file.parse(sample.utf8_lossy())
+test "the sample degrees match the plain simulation" {
+  degree = degree_file.parse(each(sample.utf8_lossy(), electives.utf8_lossy()))
   first = u32(each(0, 256))
   expect_plain_terms(graduation_terms(degree, 1, first, 254), degree, 1, first, 254)
 }

@@ -4,6 +4,8 @@ import ./model { Model }
 
 const sample: [u8] = embed "../samples/computing.txt"
 const sample_report: [u8] = embed "../test/computing.out"
+const electives: [u8] = embed "../samples/electives.txt"
+const electives_report: [u8] = embed "../test/electives.out"
 
 // Nobody fails, so the results can be worked out by hand. B waits a year for its second spring.
 const two_springs = """
@@ -181,6 +183,11 @@ test "the sample's report" with scenarios {
   scenarios.run(main, autostart: false, files: [("sample", sample)], () => {
     expect run_command("sample -n 300 --top 3").stdout.bytes == sample_report
   })
+}
+
+test "the report for the sample with electives" with scenarios {
+  set_time_limit(120s)
+  expect_report(electives.utf8_lossy(), "-n 300 --top 3", electives_report.utf8_lossy())
 }
 
 test "a reader that goes away ends the tool with 141" with scenarios {

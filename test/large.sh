@@ -31,3 +31,18 @@ awk -v count=$((5 * chain_length)) 'BEGIN {
 middle=$((5 * chain_length / 2))
 grep -q "^Mean $((2 * chain_length))\.00 semesters" out
 grep -A1 '^change ' out | grep -q "^waive C$((middle - 5)) for C$middle  *needed  *$chain_length\.000 "
+
+# Ten courses fit a term, so 260 electives take 26 terms. Z needs any one of them, and takes one more.
+awk 'BEGIN {
+  print "term year 10"
+  for (i = 0; i < 300; i++) {
+    print "course E" i, "1 100% year"
+    group = group " E" i
+    choice = choice (i ? " or" : "") " E" i
+  }
+  print "group G 260 of" group
+  print "course Z 1 100% year needs" choice
+}' > electives
+"$PROGRAM" electives -n "$students" --try "choose 300 from G" > out
+grep -q '^Mean 27\.00 terms' out
+grep -q '^choose 300 from G  *260 of 300  *-4\.000 ' out

@@ -21,9 +21,11 @@ expect_text() {
 here=$(dirname "$0")
 sample=$here/../samples/computing.txt
 
-# src/main.tests expects the same report from code that runs one lane at a time.
+# src/main.tests expects the same reports from code that runs one lane at a time.
 expect_exit 0 "$PROGRAM" "$sample" -n 300 --top 3
 diff "$here/computing.out" out
+expect_exit 0 "$PROGRAM" "$here/../samples/electives.txt" -n 300 --top 3
+diff "$here/electives.out" out
 
 sed 's/^course  Programming1 .*/& needs Capstone2/' "$sample" > circular
 expect_exit 1 "$PROGRAM" circular
