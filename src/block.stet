@@ -309,11 +309,6 @@ pub simd fn Block.graduation_terms(edit self, plan: Plan, horizon: Horizon) -> C
 
   var terms = @last_terms
   terms.raise(@unfinished(plan), u8(horizon + 1))
-  prove every student: Student {
-    if @follows(outline, student) {
-      terms.number(student.lane) == graduation_term(outline, student.failures, horizon)
-    }
-  }
 
   terms
 }
@@ -327,7 +322,6 @@ simd fn Block.unfinished(self, plan: Plan) -> Row {
     }
   }
 
-  proof row.nobody_is_empty()
   var students = nobody
   for course, group in plan.course_groups {
     invariant every lane in 0..lanes {

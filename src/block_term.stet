@@ -180,7 +180,6 @@ inline fn lacking_a_choice(rows: [Row], choices: [List<u32>]) -> Row {
 inline fn all_of(rows: [Row], options: [u32]) -> Row {
   claim every lane in 0..lanes { result.holds(lane) == lacks_all(rows, options, lane) }
 
-  proof row.everyone_is_full()
   var lacking = everyone
   for option in options { lacking = lacking.both(rows[option]) }
 

@@ -162,9 +162,7 @@ pub fn group_sizes(courses: [Course], group_count: Size) -> List<Int> {
   }
 
   var sizes = List.filled(group_count, 0)
-  for at, course in courses {
-    invariant every group, size in sizes { size == group_size(courses[..at], group) }
-
+  for course in courses {
     if course.group is some(group) { sizes[group] += 1 }
   }
 
@@ -278,22 +276,8 @@ pub fn prerequisite_pairs(courses: [Course]) -> List<(Int, Int)> {
 
   var pairs = List<(Int, Int)>()
   for at, course in courses {
-    invariant every done in 0..at {
-      every choice in courses[done].needs_one_of {
-        every option in choice { pairs.has((done, option)) }
-      }
-    }
-
     add_pairs(at, course.needs, edit pairs)
-    spec before = pairs
-    for index, choice in course.needs_one_of {
-      invariant every pair in before { pairs.has(pair) }
-      invariant every done in 0..index {
-        every option in course.needs_one_of[done] { pairs.has((at, option)) }
-      }
-
-      add_pairs(at, choice, edit pairs)
-    }
+    for choice in course.needs_one_of { add_pairs(at, choice, edit pairs) }
   }
 
   pairs

@@ -216,8 +216,9 @@ fn Page.of(outline: Outline, season: Size, start: Size, unit: u8, turns: [Int]) 
   var page = Page {}
   page.offerings.reserve(count)
   for slot in 0..count {
-    // Each slot so far describes its course, and has a join if that needs one.
     invariant page.offerings.size == slot
+
+    // Each slot so far describes its course.
     invariant every done, offering in page.offerings {
       course = choices[start + done]
       course < courses.size
@@ -228,6 +229,7 @@ fn Page.of(outline: Outline, season: Size, start: Size, unit: u8, turns: [Int]) 
         and are_need_rows(offering.needs, courses, choices, start, done)
     }
 
+    // It has a join if the course has a choice, or needs more than three others.
     invariant every done in 0..slot {
       not is_joined(courses, choices, start + done)
         or any join in page.joins { join.row == join_row(courses.size, done) }

@@ -27,11 +27,7 @@ spec fn worth(is_set: Bool, place: Int) -> Int {
 pub inline fn Quota.new(count: Size) -> Quota {
   claim every lane in 0..lanes { result.left(lane) == count }
 
-  proof {
-    row.nobody_is_empty()
-    row.everyone_is_full()
-  }
-
+  proof row.everyone_is_full()
   var digits = List<Row>(), rest = count
   while rest > 0 {
     invariant every lane in 0..lanes {
@@ -51,11 +47,9 @@ pub inline fn Quota.use_one(edit self, students: Row) {
     @left(lane) == max((old self).left(lane) - Int(students.holds(lane)), 0)
   }
 
-  proof row.nobody_is_empty()
   var borrow = students.both(@students), with_any = nobody
   spec using = borrow
   for place in 0..@digits.size {
-    invariant every at in place..@digits.size { @digits[at] == (old @digits)[at] }
     invariant every lane in 0..lanes {
       number_in(@digits[..place], lane)
         == number_in((old @digits)[..place], lane)

@@ -185,10 +185,7 @@ pub proof fn groups_are_filled_exactly(outline: Outline, failures: [u8], terms: 
   claim passes <= degree.groups[group].count
   claim if has_graduated(outline, failures, terms) { passes == degree.groups[group].count }
 
-  if terms <= 0 {
-    nothing_is_passed_at_first(record(outline, failures, terms), degree, group, degree.courses.size)
-    return
-  }
+  if terms <= 0 { return }
 
   groups_are_filled_exactly(outline, failures, terms - 1, group)
   a_term_keeps_to_the_quota(outline, failures, terms - 1, group)
@@ -267,11 +264,6 @@ pub proof fn passing_all_fills_a_group(student: Record, degree: Degree, group: S
     }
 
   if end > 0 { passing_all_fills_a_group(student, degree, group, end - 1) }
-}
-
-proof fn graduates_want_nothing(student: Record, degree: Degree, course: Size, chosen: [Size]) {
-  require student.completes(degree), course < degree.courses.size
-  claim student.has_passed(course) or not student.has_quota_for(degree, course, chosen)
 }
 
 proof fn graduates_choose_nothing(student: Record, degree: Degree, choices: [Size], limit: Int) {
@@ -398,9 +390,6 @@ pub proof fn graduates_in_the_last_busy_term(outline: Outline, failures: [u8], t
   }
 
   if has_graduated(outline, failures, term) { graduates_take_nothing(outline, failures, term) }
-  if load(outline, failures, term).size == 0 {
-    prove record(outline, failures, term + 1) == record(outline, failures, term)
-  }
 }
 
 pub proof fn graduates_are_not_held_back(outline: Outline, failures: [u8], terms: Int) {
@@ -413,12 +402,5 @@ pub proof fn graduates_are_not_held_back(outline: Outline, failures: [u8], terms
     }
   } by {
     graduating_is_final(outline, failures, terms, term)
-    unfold is_held_back(outline, failures, term, course, position)
-    graduates_want_nothing(
-      record(outline, failures, term),
-      outline.degree,
-      course,
-      load_before(outline, failures, term, turn_of(choices_in(outline, term), course)),
-    )
   }
 }

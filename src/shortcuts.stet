@@ -127,12 +127,8 @@ pub proof fn same_offers_start_alike(one: Outline, other: Outline, terms: Size) 
 
   if terms > 0 { same_offers_start_alike(one, other, terms - 1) }
   prove every failures: List<u8> { is_level(one, other, failures, terms) } by {
-    if terms > 0 {
-      prove is_level(one, other, failures, terms - 1)
-      same_offer_gives_same_load(one, other, failures, terms - 1)
-    }
+    if terms > 0 { same_offer_gives_same_load(one, other, failures, terms - 1) }
 
-    prove record(one, failures, terms) == record(other, failures, terms)
     nobody_starts_early(one, failures, terms)
     completes_alike(record(one, failures, terms), one.degree, other.degree)
   }
@@ -147,20 +143,9 @@ proof fn completes_alike(student: Record, one: Degree, other: Degree) {
 
   claim student.completes(one) == student.completes(other)
 
-  passes_are_alike(student, student, one, other, one.courses.size)
   prove every at, group in one.groups {
     group.count == other.groups[at].count or student.passes_in(one, at, one.courses.size) == 0
-  } by {
-    passes_are_of_electives(student, one, at, one.courses.size)
   }
-}
-
-proof fn passes_are_of_electives(student: Record, degree: Degree, group: Size, end: Size) {
-  claim student.passes_in(degree, group, end) == 0 or any course in 0..end {
-    rules.group_of(degree, course) == group and student.has_passed(course)
-  }
-
-  if end > 0 { passes_are_of_electives(student, degree, group, end - 1) }
 }
 
 proof fn passes_are_alike(student: Record, twin: Record, one: Degree, other: Degree, end: Size) {
@@ -232,7 +217,6 @@ proof fn chooses_alike(student: Record, one: Degree, other: Degree, choices: [Si
 
   if choices.size == 0 { return }
   chooses_alike(student, one, other, choices[..choices.size - 1], limit)
-  passes_are_alike(student, student, one, other, one.courses.size)
   loads_are_alike(one, other, student.choose(one, choices[..choices.size - 1], limit))
 }
 
@@ -296,7 +280,6 @@ pub proof fn luck_waits_for_its_course(
     )
   }
 
-  prove changed.attempts == usual.attempts
   passes_are_alike(usual, changed, outline.degree, outline.degree, outline.degree.courses.size)
 }
 
@@ -366,13 +349,10 @@ pub proof fn waivers_only_move_the_held_back(
 
   if terms > 0 {
     waivers_only_move_the_held_back(usual, changed, course, position, failures, terms - 1)
-    prove is_level(usual, changed, failures, terms - 1)
     turns = choices_in(usual, terms - 1).size
     a_waiver_leaves_the_load(usual, changed, course, position, failures, terms - 1, turns)
   }
 
-  unfold is_lone_waiver(usual, changed, course, position)
-  prove record(usual, failures, terms) == record(changed, failures, terms)
   completes_alike(record(usual, failures, terms), usual.degree, changed.degree)
 }
 

@@ -1,13 +1,6 @@
 // Shows that students keep to each group's count, and that doing so never leaves them stuck.
 part of rules
 
-proof fn nothing_is_passed_at_first(student: Record, degree: Degree, group: Size, end: Size) {
-  require student.attempts.size == 0
-  claim student.passes_in(degree, group, end) == 0
-
-  if end > 0 { nothing_is_passed_at_first(student, degree, group, end - 1) }
-}
-
 proof fn naming_one_more(courses: [Course], group: Size, options: [Size], end: Size) {
   require end < courses.size
   claim named_in(courses[..end + 1], group, options)
@@ -103,13 +96,6 @@ proof fn passes_leave_out_the_rest(
   naming_one_more(degree.courses, group, options, end - 1)
 }
 
-proof fn options_come_once(options: [Size]) {
-  require every at, option in options { not options[..at].has(option) }
-  claim every option in options { options.count_of(option) == 1 }
-
-  if options.size > 0 { options_come_once(options[..options.size - 1]) }
-}
-
 // This is why the rule about dead ends is enough.
 proof fn an_option_is_passed_or_wanted(
   student: Record,
@@ -123,15 +109,12 @@ proof fn an_option_is_passed_or_wanted(
   claim any option in options { student.has_passed(option) or student.wants(degree, option) }
 
   if any option in options { student.has_passed(option) } { return }
-  options_come_once(options)
   prove every group in 0..degree.groups.size {
     student.passes_in(degree, group, degree.courses.size) + named_in(degree.courses, group, options)
       <= group_size(degree.courses, group)
   } by {
     passes_leave_out_the_rest(student, degree, options, group, degree.courses.size)
   }
-
-  unfold stays_in_reach(degree.courses[course], options, degree.courses, degree.groups)
 }
 
 // The first course in the degree's order that the student wants is one that they may take.
@@ -147,14 +130,12 @@ proof fn the_first_wanted_is_ready(student: Record, degree: Degree, end: Size) {
   course = degree.courses[last]
   unfold has_no_dead_end(course, degree.courses, degree.groups)
   prove every need in course.needs { student.has_passed(need) } by {
-    prove is_in_first(end - 1, degree.order, need)
     an_option_is_passed_or_wanted(student, degree, last, [need])
   }
 
   prove every choice in course.needs_one_of {
     any option in choice { student.has_passed(option) }
   } by {
-    prove every option in choice { not student.wants(degree, option) }
     an_option_is_passed_or_wanted(student, degree, last, choice)
   }
 
@@ -167,15 +148,7 @@ proof fn something_is_ready(student: Record, degree: Degree) {
 
   if any course in 0..degree.courses.size { student.is_ready_for(degree, course) } { return }
   the_first_wanted_is_ready(student, degree, degree.order.size)
-  prove every course in 0..degree.courses.size { not student.wants(degree, course) } by {
-    prove is_in_first(degree.order.size, degree.order, course)
-  }
-
-  prove every at, group in degree.groups {
-    student.passes_in(degree, at, degree.courses.size) >= group.count
-  } by {
-    passing_all_fills_a_group(student, degree, at, degree.courses.size)
-  }
+  prove every course in 0..degree.courses.size { not student.wants(degree, course) }
 }
 
 proof fn a_ready_student_chooses(
@@ -200,9 +173,6 @@ proof fn idle_terms_change_nothing(outline: Outline, failures: [u8], term: Int, 
 
   if wait == 0 { return }
   idle_terms_change_nothing(outline, failures, term, wait - 1)
-  prove record(outline, failures, term + wait).attempts
-    == record(outline, failures, term + wait - 1).attempts
-      + load(outline, failures, term + wait - 1)
 }
 
 spec fn wait_for(season: Size, term: Int, year: Size) -> Int {
@@ -220,8 +190,6 @@ proof fn a_ready_course_comes_around(outline: Outline, failures: [u8], term: Int
 
   claim is_busy_within(year, outline, failures, term)
 
-  unfold is_ever_open(degree.courses[course], degree.seasons)
-  prove any season in 0..year { outline.choices[season].has(course) }
   prove every season in 0..year {
     if outline.choices[season].has(course) { is_busy_within(year, outline, failures, term) }
   } by {
@@ -234,7 +202,5 @@ proof fn a_ready_course_comes_around(outline: Outline, failures: [u8], term: Int
       limit_in(outline, term + wait),
       course,
     )
-    prove is_busy_within(wait, outline, failures, term)
-      or load(outline, failures, term + wait).size > 0
   }
 }

@@ -152,6 +152,8 @@ proof fn dropping_all_is_graduating(students: Block, plan: Plan, student: Studen
   outline = plan.source.outline
   plain = record(outline, student.failures, students.term)
   prove every course in 0..plan.course_count { plain.has_passed(course) }
+
+  // No count is more than its group has.
   prove every at, group in outline.degree.groups {
     plain.passes_in(outline.degree, at, plan.course_count) >= group.count
   } by {
@@ -283,8 +285,6 @@ pub proof fn a_follower_changes_over(
   require students.follows(usual, student), shortcuts.start_alike(usual, changed, students.term)
   require usual.degree.courses.size == changed.degree.courses.size
   claim students.follows(changed, student)
-
-  shortcuts.same_records_graduate_together(usual, changed, student.failures, students.term)
 }
 
 pub proof fn all_failures_are_left_at_first(students: Block, outline: Outline, student: Student) {

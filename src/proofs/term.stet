@@ -165,17 +165,11 @@ proof fn choice_rows_are_right(
   claim lacks_a_choice(rows, choice_rows, student.lane)
     != term.record(student).meets_all(needs_one_of)
 
-  unfold are_choice_rows(choice_rows, needs_one_of, term.choices(), turn)
   prove every course in 0..term.plan.course_count {
     if term.plan.looks_early {
       bit(rows, lacking_row(course, term.choices(), turn), student.lane)
         != term.record(student).has_passed(course)
     }
-  }
-
-  prove every at, choice in needs_one_of {
-    lacks_all(rows, choice_rows[at], student.lane)
-      != any option in choice { term.record(student).has_passed(option) }
   }
 }
 
@@ -239,8 +233,6 @@ proof fn need_rows_are_right(
         or any at, need in needs {
           need_row(at) == row and not term.record(student).has_passed(need)
         })
-  } by {
-    cases row
   }
 
   lacking_rows_are_right(term, student, rows, start + slot, term.choices()[start + slot])
