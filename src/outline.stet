@@ -40,7 +40,7 @@ pub spec fn is_safe_first_term(first_terms: [u8], degree: Degree, at: Size) -> B
       not is_open_in(course, term, degree)
         or (any need in course.needs { first_terms[need] >= term })
         or any choice in course.needs_one_of {
-          every option in choice { first_terms[option] >= term }
+          every option in choice { option < first_terms.size and first_terms[option] >= term }
         }
     }
 }
