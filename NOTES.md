@@ -1,11 +1,13 @@
 # Notes
 
 ## Open questions
-None.
+- May students arrive with more of a group's electives than its count? `--passed` says that they've
+  passed them, and rule 7 says that nobody does. The rule wins, so that's rejected with exit code 1,
+  as is a `choose` that leaves a count below what they bring. Allowing it means rewording rule 7.
 
 ## Rules that must always hold
-1. No student takes a course before meeting each of its prerequisites in an earlier term. Any one
-   course of a choice meets it.
+1. No student takes a course before meeting each of its prerequisites in an earlier term, or on
+   arrival. Any one course of a choice meets it.
 2. No student earns a course's credits twice, or graduates without passing every required course.
 3. No student takes a course in a term when it isn't taught, or goes over the term's credit limit.
 4. Every student graduates in exactly the term that a plain simulation gives.
@@ -15,6 +17,7 @@ None.
 7. No student passes more of a group's electives than its count, or graduates with fewer.
 8. In an accepted degree nobody is ever stuck: until they graduate, there's a course that they may
    take within the next year.
+9. Nobody takes a course that they arrived with.
 
 ## Other rules
 - Nobody studies part time, drops out or finds a class full, and one result says nothing about the
@@ -46,3 +49,6 @@ None.
 - The two rankings leave out what saves no time, and have 10 rows unless `--top` says otherwise.
   `--try` replaces them with a ranking of all the proposals.
 - `--student` counts from 1, and ignores `-n`.
+- A course that's named by `--passed` twice counts once. Each `--passed` names just one course.
+- Credit excuses no flaw in a degree or a proposal. A circle, a dead end or a course that's never
+  taught is rejected even if students bring the courses concerned.
