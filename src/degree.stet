@@ -25,6 +25,8 @@ pub data Course {
 
   // An elective's position in the degree's groups. Other courses are required.
   group: Size? = none,
+
+  is_brought: Bool = false,  // Every student has passed it before the first term.
 }
 
 // A student passes just `count` of the courses that are in the group.
@@ -36,6 +38,8 @@ pub type Flaw =
   | never_fits(code: Text)
   | circular(codes: List<Text>)  // Each needs the next, and the last needs the first.
   | dead_end(code: Text, prerequisite: Text)
+  | nothing_left
+  | overfilled(group: ElectiveGroup, brought: Int)
 
 pub fn Flaw.message(self) -> Text {
   match self {
@@ -45,6 +49,9 @@ pub fn Flaw.message(self) -> Text {
     :circular(codes) => "circular prerequisites: {codes.join(" needs ")} needs {codes[0]}"
     :dead_end(code, prerequisite) =>
       "dead end: {code} needs {prerequisite}, which taking other electives can rule out"
+    :nothing_left => "students arrive with nothing left to take"
+    :overfilled(group, brought) =>
+      "students bring {brought} electives of {group.name}, but may pass only {group.count}"
   }
 }
 
@@ -71,6 +78,7 @@ pub type Degree {
   claim every at, group in @groups { 1 <= group.count <= group_size(@courses, at) }
   claim every course in @courses { is_ever_open(course, @seasons) }
   claim every course in @courses { has_no_dead_end(course, @courses, @groups) }
+  claim leaves_something(@courses, @groups), overfills_no_group(@courses, @groups)
 
 // Shows that those claims can all be met, which a plan's proof-only source calls for.
 pub spec fn smallest_degree() -> Degree {
@@ -123,6 +131,22 @@ pub spec fn named_in(courses: [Course], group: Size, options: [Size]) -> Int {
 
 pub spec fn group_size(courses: [Course], group: Size) -> Int {
   courses.count(course => course.group == group)
+}
+
+pub spec fn brought_in(courses: [Course], group: Size) -> Int {
+  courses.count(course => course.is_brought and course.group == group)
+}
+
+// Students arrive with a required course still to pass, or a group still to fill.
+pub spec fn leaves_something(courses: [Course], groups: [ElectiveGroup]) -> Bool {
+  opaque
+  (any course in courses { course.group is none and not course.is_brought })
+    or any at, group in groups { brought_in(courses, at) < group.count }
+}
+
+pub spec fn overfills_no_group(courses: [Course], groups: [ElectiveGroup]) -> Bool {
+  opaque
+  every at, group in groups { brought_in(courses, at) <= group.count }
 }
 
 pub spec fn is_in_first(count: Int, order: [u32], course: Int) -> Bool {
@@ -225,7 +249,46 @@ pub fn Degree.new(
     for choice in course.needs_one_of { refuse_dead_end(course, choice, courses, groups, sizes) }
   }
 
+  refuse_too_much_credit(courses, groups)
   Degree { seasons, courses, groups, order }
+}
+
+// The same degree, for students who also bring these courses.
+pub fn Degree.with_credit(self, brought: [Size]) -> Degree {
+  claim if succeeds {
+    result.seasons == @seasons
+      and result.groups == @groups
+      and result.courses.size == @courses.size
+      and every at, course in @courses {
+        result.courses[at] == Course { ..course, is_brought: course.is_brought or brought.has(at) }
+      }
+  }
+
+  var courses = copy @courses
+  for course in brought { courses[course].is_brought = true }
+
+  // allow(slow-guard): the check is one pass over the courses, as building the degree is.
+  Degree.new(@seasons, courses, @groups)
+}
+
+// Fails if students would graduate on arrival, or bring more of a group than anyone may pass.
+fn refuse_too_much_credit(courses: [Course], groups: [ElectiveGroup]) {
+  claim succeeds == (leaves_something(courses, groups) and overfills_no_group(courses, groups))
+
+  var brought = List.filled(groups.size, 0)
+  for course in courses {
+    if course.is_brought and course.group is some(group) { brought[group] += 1 }
+  }
+
+  var is_any_left = courses.any(course => course.group is none and not course.is_brought)
+  for at, group in groups {
+    if brought[at] < group.count { is_any_left = true }
+  }
+
+  if not is_any_left { fail Flaw.nothing_left }
+  for at, group in groups {
+    if brought[at] > group.count { fail Flaw.overfilled(group, brought[at]) }
+  }
 }
 
 // Fails if filling groups could leave a student who still needs the course unable to meet this

@@ -67,3 +67,20 @@ test "of random groups, just those that make a dead end are rejected" (shape: u6
     expect Degree.new(usual.seasons, courses, groups) succeeds
   }
 }
+
+// A is required, and so are two of B, C and D.
+fn flaw_with_credit(brought: List<Size>) -> Text? {
+  electives = ["B", "C", "D"].map(code => Course { ..course(code, []), group: 0 })
+  whole = Degree.new(year, [course("A", [])] + electives, [ElectiveGroup { name: "G", count: 2 }])
+  _ = whole.with_credit(brought) catch flaw { return flaw.message() }
+  none
+}
+
+test flaw_with_credit {
+  []           => none
+  [0, 1, 1]    => none
+  [1, 2]       => none
+  [0, 1, 2]    => "students arrive with nothing left to take"
+  [0, 1, 2, 3] => "students arrive with nothing left to take"
+  [1, 2, 3]    => "students bring 3 electives of G, but may pass only 2"
+}
