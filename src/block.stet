@@ -95,12 +95,16 @@ inline fn Block.rows_of(self, course: Size) -> edit [Row] {
   @rows[rows_per_course * course..][..rows_per_course]
 }
 
-// Begins again with students in these lanes. Every course's failures have to be set afterward.
-pub simd fn Block.restart(edit self, students: Row) {
+// Begins again with students in these lanes, who have passed just the courses that they bring.
+// Every course's failures have to be set afterward.
+pub simd fn Block.restart(edit self, students: Row, is_brought: [Bool]) {
+  require is_brought.size == @course_count
   claim @is_starting(students), @has_set_only(0)
 
   @term = 0
-  for course in 0..@course_count { @rows_of(course)[to_pass].set(students) }
+  for course in 0..@course_count {
+    @rows_of(course)[to_pass].set(if is_brought[course] { nobody } else { students })
+  }
 
   @long_waits.clear()
   @last_terms = Counts {}

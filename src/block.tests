@@ -1,12 +1,12 @@
 import ./degree { Degree }
 import ./degree_file
 import ./luck { Exam, Students }
-import ./model { Model, prerequisites, random_degree }
+import ./model { Model, prerequisites, random_degree, random_degree_with_credit }
 import ./outline { Outline }
 import ./row { everyone, lanes }
 
 fn enroll(edit students: Block, degree: Degree, seed: u64, first_student: u32) {
-  students.restart(everyone)
+  students.restart(everyone, degree.brought_flags())
   for at, course in degree.courses {
     students.replace_failures(
       at,
@@ -50,12 +50,16 @@ test "graduation terms match the plain simulation" (
   first: u16,
   horizon: Horizon,
 ) {
-  degree = random_degree(shape)
+  degree = each(random_degree(shape), random_degree_with_credit(shape))
   expect_plain_terms(graduation_terms(degree, seed, first, horizon), degree, seed, first, horizon)
 }
 
 test "a degree of several pages matches the plain simulation" {
-  degree = random_degree(u64(each(0..16)), extra_courses: 130)
+  shape = u64(each(0..16))
+  degree = each(
+    random_degree(shape, extra_courses: 130),
+    random_degree_with_credit(shape, extra_courses: 130),
+  )
   expect_plain_terms(graduation_terms(degree, 1, 0, 254)[..20], degree, 1, 0, 254)
 }
 
@@ -78,12 +82,16 @@ fn completes(degree: Degree, earned: Set<Int>) -> Bool {
 }
 
 test "a registrar finds nothing wrong with a transcript" (shape: u64, seed: u64, lane: Lane) {
-  degree = random_degree(shape)
+  degree = each(random_degree(shape), random_degree_with_credit(shape))
   plan = Plan.of(Outline.of(degree))
   var students = new_block(degree, seed, 0)
   transcript = students.transcript(plan, 60, lane)
 
   var earned = Set<Int>()
+  for at, course in degree.courses {
+    if course.is_brought { earned.add(at) }
+  }
+
   for term, load in transcript {
     season = term % degree.seasons.size
     expect not completes(degree, earned)

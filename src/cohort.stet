@@ -63,7 +63,7 @@ pub fn Cohort.transcript(self, degree: Degree, student: Size) -> List<List<Attem
 
   alone = Students.in_a_run(u32(student), 1)
   var students = Block.new(degree.courses.size)
-  students.restart(alone.present)
+  students.restart(alone.present, degree.brought_flags())
   for course, exam in exams_of(degree) {
     invariant students.is_starting(alone.present), students.course_count == degree.courses.size
     invariant every done in 0..course { students.failures_left(done, 0) == failures[done] }

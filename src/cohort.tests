@@ -1,7 +1,7 @@
 import random
 import ./degree { Percent }
 import ./degree_file
-import ./model { Model, random_degree }
+import ./model { Model, random_degree, random_degree_with_credit }
 
 type FewStudents = Int where 1 <= it <= 2 * lanes + 100
 
@@ -16,7 +16,7 @@ test "each student is counted once, in the plain simulation's term" (
   seed: u64,
   size: FewStudents,
 ) {
-  degree = random_degree(shape)
+  degree = each(random_degree(shape), random_degree_with_credit(shape))
   plain = Model.new(degree)
   var expected = List.filled(22, 0)
   for student in 0..size { expected[plain.graduation_term(seed, student, 20)] += 1 }
@@ -24,7 +24,7 @@ test "each student is counted once, in the plain simulation's term" (
 }
 
 test "a transcript is of the student who was asked for" (shape: u64, seed: u64) {
-  degree = random_degree(shape)
+  degree = each(random_degree(shape), random_degree_with_credit(shape))
   student = each(0, lanes - 1, lanes, 3_999_999_999)
   expect Cohort { size: 4_000_000_000, seed, horizon: 30 }.transcript(degree, student).size
     == min(Model.new(degree).graduation_term(seed, student, 30), 30)
@@ -76,7 +76,7 @@ test "savings match the plain simulation of both degrees" (shape: u64, seed: u64
 }
 
 test "every candidate's saving matches the plain simulation" (shape: u64, seed: u64) {
-  degree = random_degree(shape)
+  degree = each(random_degree(shape), random_degree_with_credit(shape))
   proposals = change.candidates(degree).map(candidate => List.filled(1, candidate))
   Cohort { size: 20, seed, horizon: 30 }.expect_plain_savings(degree, proposals)
 }
@@ -104,7 +104,7 @@ test "changes of every kind, alone and together, match the plain simulation" (
   shape: u64,
   seed: u64,
 ) {
-  degree = random_degree(shape)
+  degree = each(random_degree(shape), random_degree_with_credit(shape))
   var rng = random.new(seed), proposals = List<List<Change>>()
   for _ in 0..30 {
     changes = List.filled_by(1 + rng.below(3), _ => random_change(degree, edit rng))
@@ -127,6 +127,43 @@ test "a change that changes nothing moves no student" (shape: u64, seed: u64) {
   cohort = Cohort { size: 100, seed, horizon: 30 }
   unfinished = cohort.graduations(degree).unfinished()
   expect cohort.savings(degree, proposals) == List.filled(3, Saving { students: 100, unfinished })
+}
+
+fn is_about_credit(proposed: Change, degree: Degree) -> Bool {
+  match proposed {
+    :offer(course, _) | :cancel(course, _) | :move(course, _) => degree.courses[course].is_brought
+    :demand(_, course) | :pass(_, course) => degree.courses[course].is_brought
+    :waive(need, course) => degree.courses[course].is_brought or degree.courses[need].is_brought
+    :allow(_, _) | :choose(_, _) => false
+  }
+}
+
+test "a change to a course that students bring moves none of them" (shape: u64, seed: u64) {
+  degree = random_degree_with_credit(shape)
+  var rng = random.new(seed), proposals = List<List<Change>>()
+  for proposed in change.candidates(degree)
+      + List.filled_by(30, _ => random_change(degree, edit rng)) {
+    _ = change.apply([proposed], degree) catch _ { continue }  // The command refuses these.
+    if is_about_credit(proposed, degree) { proposals.push([proposed]) }
+  }
+
+  for saving in (Cohort { size: 100, seed, horizon: 30 }).savings(degree, proposals) {
+    expect saving.terms == 0 and saving.sooner == 0 and saving.later == 0
+  }
+}
+
+test "a lower count lets credit fill a group whose other electives are out of reach" {
+  degree = degree_file.parse("""
+    term fall 3
+    term spring 3
+    course A 3 100% fall
+    course B 3 100% spring
+    course C 3 100% spring
+    group G 2 of B C
+    """)
+
+  expect Cohort { size: 1, seed: 1, horizon: 1 }.savings(degree.with_credit([1]), [[:choose(1, 0)]])
+    == [Saving { students: 1, terms: 1, squares: 1, sooner: 1 }]
 }
 
 test "students keep their luck when a course moves to another term" (seed: u64) {
@@ -186,7 +223,10 @@ test "a waiver's saving is right on every page of a term's courses" {
 test "candidates for a degree of several pages match the plain simulation" {
   set_time_limit(120s)
   shape = u64(each(0..4))
-  degree = random_degree(shape, extra_courses: 130)
+  degree = each(
+    random_degree(shape, extra_courses: 130),
+    random_degree_with_credit(shape, extra_courses: 130),
+  )
   var rng = random.new(shape), candidates = change.candidates(degree)
   rng.shuffle(edit candidates)
   proposals = candidates.first_items(30).map(candidate => List.filled(1, candidate))

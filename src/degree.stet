@@ -196,6 +196,9 @@ pub fn group_sizes(courses: [Course], group_count: Size) -> List<Int> {
 // The count of the course's group, if it's an elective.
 pub fn Degree.count_for(self, course: Size) -> Size? { @groups[try @courses[course].group].count }
 
+// For each course, whether students bring it.
+pub fn Degree.brought_flags(self) -> List<Bool> { @courses.map(course => course.is_brought) }
+
 // How many courses a graduate has passed.
 pub fn Degree.passes_needed(self) -> Int {
   @courses.count(course => course.group is none) + @groups.sum(group => Int(group.count))

@@ -33,7 +33,7 @@ fn chain_end(degree: Degree, course: Int, from_term: Int) -> Int {
 
   var end = from_term + 1
   for later, details in degree.courses {
-    if details.needs.has(course) or details.needs_one_of.any(choice => choice.has(course)) {
+    if waits_for(details, course, degree) {
       end = max(end, chain_end(degree, later, from_term + 1))
     }
   }
@@ -41,10 +41,19 @@ fn chain_end(degree: Degree, course: Int, from_term: Int) -> Int {
   end
 }
 
+// Whether `later` has to be taken, and `course` is in a prerequisite that isn't met on arrival.
+fn waits_for(later: Course, course: Int, degree: Degree) -> Bool {
+  if later.is_brought or degree.courses[course].is_brought { return false }
+  later.needs.has(course) or later.needs_one_of.any(choice => {
+    choice.has(course) and choice.all(option => not degree.courses[option].is_brought)
+  })
+}
+
 // Is one more than the horizon if the student hasn't graduated by then.
 pub fn Model.graduation_term(self, seed: u64, student: Int, horizon: Int) -> Int {
   courses = @degree.courses
-  var is_passed = List.filled(courses.size, false), attempts = List.filled(courses.size, u8(0))
+  var is_passed = courses.map(course => course.is_brought)
+  var attempts = List.filled(courses.size, u8(0))
   for term in 1..=horizon {
     season = (term - 1) % @degree.seasons.size
     var load = List<Int>(), credits = 0
@@ -137,6 +146,21 @@ pub fn random_degree(seed: u64, extra_courses: Size = 0) -> Degree {
   }
 
   Degree.new(seasons, courses, groups)
+}
+
+// A random degree whose students bring from a few of its courses to all but one that they need.
+pub fn random_degree_with_credit(seed: u64, extra_courses: Size = 0) -> Degree {
+  degree = random_degree(seed, extra_courses)
+  var rng = random.new(~seed), brought = List<Size>()
+  rarity = 1 + rng.below(5)
+  for at, course in degree.courses {
+    is_filled = course.group is some(group)
+      and brought.count(other => degree.courses[other].group == group) == degree.groups[group].count
+    if not is_filled and rng.below(rarity) == 0 { brought.push(at) }
+  }
+
+  rng.shuffle(edit brought)
+  degree.with_credit(brought.first_items(degree.passes_needed() - 1))
 }
 
 // Puts some or all of the courses in up to three groups.

@@ -155,7 +155,7 @@ fn first_terms_in_reach(degree: Degree) -> List<u8> {
   claim every course in 0..result.size { is_safe_first_term(result, degree, course) }
 
   exact = first_terms(degree)
-  capped = exact.map(term => u8(min(term, out_of_reach)))
+  capped = exact.map(term => u8(term.clamp(0, out_of_reach)))
 
   capped
 }
@@ -183,7 +183,7 @@ spec fn is_first_term(firsts: [Int], degree: Degree, at: Size) -> Bool {
 }
 
 // For each course, the term when it's taken by a student who never fails or runs out of room,
-// counting from 0.
+// counting from 0. One that students bring was passed in term -1.
 fn first_terms(degree: Degree) -> List<Int> {
   claim result.size == degree.courses.size
   claim every course in 0..result.size { is_first_term(result, degree, course) }
@@ -194,6 +194,11 @@ fn first_terms(degree: Degree) -> List<Int> {
 
     spec before = firsts
     course = degree.courses[at]
+    if course.is_brought {
+      firsts[at] = -1
+      continue
+    }
+
     var ready = 0
     for index, need in course.needs {
       invariant ready >= 0, every i in 0..index { firsts[course.needs[i]] < ready }
@@ -257,12 +262,14 @@ proof fn seasons_repeat(term: Int, years: Int, year: Int) {
 // For each season and course, the terms that it takes from the start of that season to finish the
 // course and the longest chain of courses that follow from it. That includes waiting for each to
 // be taught, but not failing or running out of room. A chain runs through every course of a choice.
+// It leaves out the courses that students bring, and the prerequisites that those meet.
 fn chain_lengths(degree: Degree) -> List<List<Int>> {
   season_count = degree.seasons.size
   var chains = List.filled(season_count, List.filled(degree.courses.size, 0))
   var longest_after = copy chains
   for at in reverse degree.order {
     course = degree.courses[at]
+    if course.is_brought { continue }
     for season in 0..season_count {
       own_terms = terms_until_open(course, season, degree) + 1
       chain = own_terms + longest_after[(season + own_terms) % season_count][at]
@@ -272,6 +279,7 @@ fn chain_lengths(degree: Degree) -> List<List<Int>> {
       }
 
       for choice in course.needs_one_of {
+        if choice.any(option => degree.courses[option].is_brought) { continue }
         for option in choice {
           longest_after[season][option] = max(longest_after[season][option], chain)
         }

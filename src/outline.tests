@@ -2,9 +2,9 @@ import ./change
 import ./degree_file
 
 // The courses that are open in the fall, most urgent first.
-fn fall_choices(courses: [Str]) -> Text {
+fn fall_choices(courses: [Str], brought: [Size] = []) -> Text {
   lines = courses.map(course => "course {course}\n").join("")
-  degree = degree_file.parse("term fall 6\nterm spring 9\n{lines}")
+  degree = degree_file.parse("term fall 6\nterm spring 9\n{lines}").with_credit(brought)
   Outline.of(degree).choices[0].map(course => degree.courses[course].code).join(" ")
 }
 
@@ -37,6 +37,16 @@ test "a chain runs through every course of a choice" {
     "C 3 80% fall",
     "D 3 80% spring needs C or B",
   ]) == "B C A"
+}
+
+test "no chain runs through a course that students bring" {
+  courses = ["A 3 80% fall", "B 3 80% fall", "C 3 80% spring needs B", "D 3 80% spring needs C"]
+  expect fall_choices(courses) == "B A" and fall_choices(courses, brought: [2]) == "A B"
+}
+
+test "no chain runs through a choice that's met on arrival" {
+  courses = ["A 3 80% fall", "B 3 80% fall", "C 3 80% spring", "D 3 80% spring needs B or C"]
+  expect fall_choices(courses) == "B A" and fall_choices(courses, brought: [2]) == "A B"
 }
 
 test "a course that's over a term's limit isn't open then" {

@@ -51,6 +51,7 @@ pub type Plan {
   pub readonly course_groups: List<Size?>,  // For each course, its group if it's an elective.
   pub readonly group_counts: List<Size>,
   pub readonly elective_count: Size,
+  pub readonly is_brought: List<Bool>,  // For each course.
 
   pub readonly course_count: Size,
   pub readonly most_credits: u8,
@@ -84,7 +85,8 @@ pub spec data Source { outline: Outline, unit: u8, looks_from: List<u8> }
 
 pub fn Plan.of(outline: Outline) -> Plan {
   claim result.source.outline == outline
-  claim result.looks_early == any course in outline.degree.courses { course.needs_one_of.size > 0 }
+  claim result.looks_early
+    == any course in outline.degree.courses { course.is_brought or course.needs_one_of.size > 0 }
 
   degree = outline.degree
   unit = credit_unit(degree.courses)
@@ -119,10 +121,13 @@ pub fn Plan.of(outline: Outline) -> Plan {
     course_groups: degree.courses.map(course => course.group),
     group_counts: degree.groups.map(group => group.count),
     elective_count: degree.courses.count(course => course.group is not none),
+    is_brought: degree.brought_flags(),
     course_count: degree.courses.size,
     most_credits,
     highest_limit,
-    looks_early: degree.courses.any(course => not course.needs_one_of.is_empty()),
+    looks_early: degree.courses.any(
+      course => course.is_brought or not course.needs_one_of.is_empty()
+    ),
     source: proof_only(source),
   }
 }

@@ -18,6 +18,7 @@ pub type RosterSize = Int where 1 <= it <= 1 << 16
 pub type Roster {
   pub readonly first_student: u32,
   pub readonly size: RosterSize,
+  pub readonly is_brought: List<Bool>,  // For each course.
   failure_fields: List<Field>,
   records: Sheet,
   picked: Sheet,  // Has room for one block.
@@ -82,7 +83,7 @@ pub simd fn Roster.new(
     }
 
     (start, count) = (at * lanes, min(size - at * lanes, lanes))
-    records.enroll(start, count, failure_fields, edit scratch)
+    records.enroll(start, count, failure_fields, usual.is_brought, edit scratch)
     spec enrolled = scratch
     found = scratch.graduation_terms(usual, horizon)
     prove every member in start..start + count {
@@ -112,6 +113,7 @@ pub simd fn Roster.new(
   Roster {
     first_student,
     size,
+    is_brought: usual.is_brought,
     failure_fields,
     records,
     picked,
@@ -328,7 +330,7 @@ pub simd fn Roster.enroll(edit self, members: [Member], edit students: Block) ->
     }
   }
 
-  @picked.enroll(0, members.size, @failure_fields, edit students)
+  @picked.enroll(0, members.size, @failure_fields, @is_brought, edit students)
   var terms = Counts {}
   for place in 0..8 {
     invariant every done in 0..place {
@@ -422,7 +424,14 @@ pub simd fn Roster.students(self, members: [Member]) -> Students {
   Students { present: Row.first(members.size), numbers }
 }
 
-simd fn Sheet.enroll(self, start: Size, count: Size, fields: [Field], edit students: Block) {
+simd fn Sheet.enroll(
+  self,
+  start: Size,
+  count: Size,
+  fields: [Field],
+  is_brought: [Bool],
+  edit students: Block,
+) {
   require students.course_count == fields.size
   proved require start % lanes == 0
   claim students.term == 0
@@ -439,7 +448,7 @@ simd fn Sheet.enroll(self, start: Size, count: Size, fields: [Field], edit stude
   }
 
   present = Row.first(count)
-  students.restart(present)
+  students.restart(present, is_brought)
   for course, field in fields {
     invariant students.has_set_only(course),
       students.is_starting(present),
