@@ -182,9 +182,9 @@ const forms = [
 // Reads changes that are to be made together, with commas between them. It refuses them if nobody
 // could finish the degree afterward.
 pub fn parse(text: Str, degree: Degree) -> List<Change> {
-  var seasons = Names.new("term"), courses = Names.new("course")
+  var seasons = Names.new("term")
   for season in degree.seasons { seasons.add(season.name) }
-  for course in degree.courses { courses.add(course.code) }
+  courses = words.course_codes(degree)
 
   changes = text.split(',').map(sentence => parse_one(sentence, courses, seasons, degree))
   _ = apply(changes, degree) catch flaw { fail Mistake { message: flaw.message() } }

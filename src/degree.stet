@@ -196,6 +196,8 @@ pub fn group_sizes(courses: [Course], group_count: Size) -> List<Int> {
 // The count of the course's group, if it's an elective.
 pub fn Degree.count_for(self, course: Size) -> Size? { @groups[try @courses[course].group].count }
 
+pub fn Degree.brought(self) -> List<Course> { @courses.filter(course => course.is_brought) }
+
 // For each course, whether students bring it.
 pub fn Degree.brought_flags(self) -> List<Bool> { @courses.map(course => course.is_brought) }
 

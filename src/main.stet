@@ -7,6 +7,7 @@ import ./degree { Degree, Flaw }
 import ./degree_file { BadLine }
 import ./ranking { Findings, RowCount }
 import ./report
+import ./words
 
 // Sends simulated students through the degree in FILE, to find what delays graduation most.
 data Options {
@@ -16,25 +17,39 @@ data Options {
   top: RowCount = 10,               // how many rows each ranking may have
   proposals: List<Text>,            // rank changes of your own, such as "offer CS2 in fall"
   student: StudentCount?,           // show one student's transcript in place of the report
+  passed: List<Text>,               // a course that every student has passed before the first term
 }
 
 Options is cli.Cli {
-  file as "FILE", students as "-n --students", proposals as "--try CHANGES"
+  file as "FILE",
+  students as "-n --students",
+  proposals as "--try CHANGES",
+  passed as "--passed CODE"
 }
 
 data BadProposal { text: Text, message: Text }
+data BadCredit { message: Text }
+
+fn parse_credit(codes: [Text], degree: Degree) -> List<Size> {
+  words.course_codes(degree).find_all(codes.map(code => code[..])) catch mistake {
+    fail BadCredit { message: mistake.message }
+  }
+}
 
 fn parse_proposal(text: Str, degree: Degree) -> List<Change> {
   change.parse(text, degree) catch mistake { fail BadProposal { text, message: mistake.message } }
 }
 
 fn answer(options: Options, degree_text: Str) -> Text {
-  degree = degree_file.parse(degree_text)
+  as_written = degree_file.parse(degree_text)
+  degree = as_written.with_credit(parse_credit(options.passed, as_written))
   proposals = options.proposals.map(text => parse_proposal(text, degree))
-  match options.student {
+  results = match options.student {
     some(number) => transcripts(number, options.seed, degree, proposals)
     none => full_report(options, degree, proposals)
   }
+
+  if options.passed.is_empty() { results } else { "{report.arrival(degree)}\n{results}" }
 }
 
 // A student's luck doesn't depend on the cohort's size, so any cohort that has them will do.
@@ -81,6 +96,7 @@ fn main() -> u8 {
     return match e {
       BadLine(line) => complain(1, "{options.file.text()}:{line.number}: {line.message}")
       Flaw(flaw) => complain(1, "{options.file.text()}: {flaw.message()}")
+      BadCredit(credit) => complain(1, "--passed: {credit.message}")
       BadProposal(proposal) => complain(1, "--try \"{proposal.text}\": {proposal.message}")
     }
   }

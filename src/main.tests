@@ -427,3 +427,249 @@ test "a proposal that makes a dead end, or has a bad count or group, is rejected
 
   expect_result(two_groups, "--try \"{proposal}\"", refusal(1, "--try \"{proposal}\": {reason}"))
 }
+
+const two_sequences = """
+  term fall 8
+  term spring 8
+  course Programming1 4 100% fall spring
+  course Calculus1 4 100% fall spring
+  course Programming2 4 100% fall spring needs Programming1
+  course Calculus2 4 100% fall spring needs Calculus1
+  course Systems 4 100% spring needs Programming2
+  """
+
+test "both transcripts start from the credit, which is listed once in the file's order"
+    with scenarios {
+  options = `--passed Calculus1 --passed Programming1 --student 1 --try "move Systems to fall"`
+  expect_report(two_sequences, options, """
+    Students arrive with 8 credits: Programming1, Calculus1.
+
+    Student 1 graduates after 2 semesters
+
+    year  term    earned  courses
+       1  fall        16  Programming2, Calculus2
+       1  spring      20  Systems
+
+    With "move Systems to fall", student 1 graduates after 3 semesters
+
+    year  term    earned  courses
+       1  fall        16  Programming2, Calculus2
+       1  spring      16  -
+       2  fall        20  Systems
+
+    """)
+}
+
+const calculus_chain = """
+  term fall 4
+  term spring 4
+  course Writing 4 100% fall spring
+  course Calculus1 4 100% fall spring
+  course Calculus2 4 50% spring needs Calculus1
+  course Physics 4 100% fall spring needs Calculus2
+  course Optics 4 100% fall spring needs Physics
+  """
+
+test "credit for a course doesn't cover its prerequisites" with scenarios {
+  options = `--passed Calculus2 --student 1`
+  expect_report(calculus_chain, options, """
+    Students arrive with 4 credits: Calculus2.
+
+    Student 1 graduates after 4 semesters
+
+    year  term    earned  courses
+       1  fall         8  Physics
+       1  spring      12  Writing
+       2  fall        16  Calculus1
+       2  spring      20  Optics
+
+    """)
+}
+
+test "a change to a course that students bring saves nothing" with scenarios {
+  options =
+    `--passed Calculus2 -n 100 --try "offer Calculus2 in fall" --try "pass 100% in Calculus2"`
+      + ` --try "waive Calculus1 for Calculus2" --try "allow 8 credits in fall"`
+  expect_report(calculus_chain, options, """
+    Students arrive with 4 credits: Calculus2.
+
+    5 courses, 20 credits. Simulated 100 students with seed 1.
+
+    Time to graduate
+    Mean 4.00 semesters (2.00 years), median 4, 90th percentile 4.
+
+    semesters  students  so far
+            4       100  100.0%  ########################################
+
+    Your changes, by semesters saved per student
+
+    change                         now          saved    +/-  sooner  later
+    allow 8 credits in fall        4 credits    1.000  0.000  100.0%   0.0%
+    offer Calculus2 in fall        spring only  0.000  0.000    0.0%   0.0%
+    pass 100% in Calculus2         50%          0.000  0.000    0.0%   0.0%
+    waive Calculus1 for Calculus2  needed       0.000  0.000    0.0%   0.0%
+
+    """)
+}
+
+const advanced_group = """
+  term fall 6
+  term spring 6
+  group Advanced 2 of Databases Graphics Web
+  course Lab 1 100% fall
+  course Databases 3 100% fall
+  course Graphics 3 100% fall
+  course Web 3 100% spring
+  course Project 3 100% fall spring needs Lab
+  """
+
+test "an elective that students bring counts toward its group" with scenarios {
+  options = `--passed Web --student 1`
+  expect_report(advanced_group, options, """
+    Students arrive with 3 credits: Web.
+
+    Student 1 graduates after 2 semesters
+
+    year  term    earned  courses
+       1  fall         7  Lab, Databases
+       1  spring      10  Project
+
+    """)
+}
+
+const one_choice = """
+  term fall 3
+  term spring 3
+  course Learning 3 100% fall spring needs Probability or Statistics
+  course Probability 3 100% fall spring
+  course Statistics 1 100% spring
+  """
+
+test "a course that students bring meets a choice at once" with scenarios {
+  options = `--passed Statistics --student 1`
+  expect_report(one_choice, options, """
+    Students arrive with 1 credit: Statistics.
+
+    Student 1 graduates after 2 semesters
+
+    year  term    earned  courses
+       1  fall         4  Learning
+       1  spring       7  Probability
+
+    """)
+}
+
+test "the rankings are for the students who arrive with credit" with scenarios {
+  degree = """
+    term fall 8
+    term spring 8
+    course Programming1 4 60% fall
+    course Calculus1 4 78% fall spring
+    course Programming2 4 82% fall spring needs Programming1
+    course DataStructures 4 80% fall spring needs Programming2
+    course Systems 4 72% spring needs DataStructures
+    course Capstone 4 97% fall spring needs Systems Calculus1
+    """
+
+  options = `--passed Programming1 -n 2000 --top 4`
+  expect_report(degree, options, """
+    Students arrive with 4 credits: Programming1.
+
+    6 courses, 24 credits. Simulated 2,000 students with seed 1.
+
+    Time to graduate
+    Mean 6.06 semesters (3.03 years), median 5, 90th percentile 9.
+
+    semesters  students  so far
+            5     1,235   61.8%  ########################################
+            6        43   63.9%  ##
+            7       491   88.5%  ################
+            8        18   89.3%  #
+            9       140   96.3%  #####
+           10         1   96.4%  #
+           11        54   99.1%  ##
+      over 11        18  100.0%  #
+
+    Courses that cost the most semesters per student
+
+    course          taught       pass  timetable  failing   both    +/-
+    Systems         spring only   72%      1.113    0.790  1.505  0.069
+    DataStructures  every term    80%      0.000    0.165  0.165  0.026
+    Programming2    every term    82%      0.000    0.132  0.132  0.023
+    Capstone        every term    97%      0.000    0.035  0.035  0.009
+
+    Changes that would save the most semesters per student
+
+    change                                 now          saved    +/-  sooner  later
+    waive DataStructures for Systems       needed       2.045  0.023   99.5%   0.0%
+    waive Programming2 for DataStructures  needed       1.714  0.033   85.9%   0.0%
+    offer Systems in fall                  spring only  1.113  0.038   79.8%   0.0%
+    waive Systems for Capstone             needed       1.027  0.009   99.5%   0.0%
+
+    """)
+}
+
+test "a course that's named twice counts once" with scenarios {
+  expect_report(
+    two_springs,
+    "--passed A --passed A --student 1",
+    """
+      Students arrive with 3 credits: A.
+
+      Student 1 graduates after 2 semesters
+
+      year  term    earned  courses
+         1  fall         3  -
+         1  spring       6  B
+
+      """,
+  )
+}
+
+test "credit for an unknown course is rejected" with scenarios {
+  expect_result(
+    two_sequences,
+    "--passed Calculus9",
+    refusal(1, `--passed: there's no course named "Calculus9"`),
+  )
+}
+
+test "a degree that leaves the students nothing to take is rejected" with scenarios {
+  expect_result(
+    one_choice,
+    "--passed Learning --passed Probability --passed Statistics",
+    refusal(1, "degree: students arrive with nothing left to take"),
+  )
+}
+
+test "a proposal that leaves the students nothing to take is rejected" with scenarios {
+  proposal = `--try "choose 1 from Advanced"`
+  expect_result(
+    advanced_group,
+    "--passed Lab --passed Project --passed Web {proposal}",
+    refusal(1, "{proposal}: students arrive with nothing left to take"),
+  )
+}
+
+test "students can't bring more of a group than its count, or a proposal's" with scenarios {
+  proposal = `--try "choose 1 from Advanced"`
+  (options, message) = each(
+    ("--passed Databases", "degree: students bring 3 electives of Advanced, but may pass only 2"),
+    (proposal, "{proposal}: students bring 2 electives of Advanced, but may pass only 1"),
+  )
+
+  expect_result(advanced_group, "--passed Graphics --passed Web {options}", refusal(1, message))
+}
+
+test "credit doesn't excuse a flaw in the courses that it covers" with scenarios {
+  (proposal, reason) = each(
+    ("require B for A", "circular prerequisites: A needs B needs A"),
+    ("cancel A in spring", "A is never taught"),
+  )
+
+  expect_result(
+    two_springs,
+    "--passed A --try \"{proposal}\"",
+    refusal(1, "--try \"{proposal}\": {reason}"),
+  )
+}

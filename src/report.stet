@@ -23,6 +23,13 @@ fn share(part: Int, whole: Int) -> Text { "{(100.0 * F64(part) / F64(whole)).to_
 fn mean_text(saving: Saving) -> Text { saving.mean().to_fixed(3) }
 fn margin_text(saving: Saving) -> Text { saving.margin()?.to_fixed(3) else "?" }
 
+fn brought_credits(degree: Degree) -> Int { degree.brought().sum(course => Int(course.credits)) }
+
+pub fn arrival(degree: Degree) -> Text {
+  codes = degree.brought().map(course => course.code).join(", ")
+  "Students arrive with {counted(brought_credits(degree), "credit")}: {codes}.\n"
+}
+
 pub fn heading(degree: Degree, cohort: Cohort) -> Text {
   courses = counted(degree.courses.size, "course")
   (fewest, most) = degree.credit_range()
@@ -168,7 +175,8 @@ fn when_taught(course: Course, degree: Degree) -> Text {
 }
 
 pub fn transcript(title: Str, degree: Degree, terms: [List<Attempt>]) -> Text {
-  var rows: List<List<Text>> = [["year", "term", "earned", "courses"]], earned = 0, passes = 0
+  var rows: List<List<Text>> = [["year", "term", "earned", "courses"]]
+  var earned = brought_credits(degree), passes = degree.brought().size
   for term, load in terms {
     var codes = List<Text>()
     for attempt in load {

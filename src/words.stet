@@ -1,5 +1,5 @@
 // Reads the names and numbers that people write about a degree.
-import ./degree { PassRate, Percent }
+import ./degree { Degree, PassRate, Percent }
 
 pub data Mistake { message: Text }
 
@@ -49,4 +49,10 @@ pub fn Names.find_all(self, names: [Str]) -> List<Size> {
   found.sort()
   found.dedup()
   found
+}
+
+pub fn course_codes(degree: Degree) -> Names {
+  var codes = Names.new("course")
+  for course in degree.courses { codes.add(course.code) }
+  codes
 }
