@@ -99,7 +99,7 @@ inline fn Block.rows_of(self, course: Size) -> edit [Row] {
 // Every course's failures have to be set afterward.
 pub simd fn Block.restart(edit self, students: Row, is_brought: [Bool]) {
   require is_brought.size == @course_count
-  claim @is_starting(students), @has_set_only(0)
+  claim @is_starting(students, is_brought), @has_set_only(0)
 
   @term = 0
   for course in 0..@course_count {
@@ -110,10 +110,15 @@ pub simd fn Block.restart(edit self, students: Row, is_brought: [Bool]) {
   @last_terms = Counts {}
 }
 
-pub spec fn Block.is_starting(self, students: Row) -> Bool {
-  @term == 0 and @last_terms == Counts {} and every course in 0..@course_count {
-    every lane in 0..lanes { @has_to_pass(course, lane) == students.holds(lane) }
-  }
+pub spec fn Block.is_starting(self, students: Row, is_brought: [Bool]) -> Bool {
+  @term == 0
+    and @last_terms == Counts {}
+    and is_brought.size == @course_count
+    and every course in 0..@course_count {
+      every lane in 0..lanes {
+        @has_to_pass(course, lane) == (students.holds(lane) and not is_brought[course])
+      }
+    }
 }
 
 // Since the restart, no failures have been set that a later course's would have to replace.

@@ -65,8 +65,11 @@ pub fn Cohort.transcript(self, degree: Degree, student: Size) -> List<List<Attem
   var students = Block.new(degree.courses.size)
   students.restart(alone.present, degree.brought_flags())
   for course, exam in exams_of(degree) {
-    invariant students.is_starting(alone.present), students.course_count == degree.courses.size
-    invariant every done in 0..course { students.failures_left(done, 0) == failures[done] }
+    invariant students.is_starting(alone.present, rules.on_arrival(degree)),
+      students.course_count == degree.courses.size
+    invariant every done in 0..course {
+      not students.has_to_pass(done, 0) or students.failures_left(done, 0) == failures[done]
+    }
 
     students.replace_failures(course, exam.failures(@seed, alone))
   }

@@ -1,5 +1,6 @@
 // A degree's courses and calendar. A Degree only exists if a student could finish it.
 import graph { Graph }
+import ./rules
 
 pub type Percent = Decimal(2)
 
@@ -199,7 +200,11 @@ pub fn Degree.count_for(self, course: Size) -> Size? { @groups[try @courses[cour
 pub fn Degree.brought(self) -> List<Course> { @courses.filter(course => course.is_brought) }
 
 // For each course, whether students bring it.
-pub fn Degree.brought_flags(self) -> List<Bool> { @courses.map(course => course.is_brought) }
+pub fn Degree.brought_flags(self) -> List<Bool> {
+  claim result == rules.on_arrival(self)
+
+  @courses.map(course => course.is_brought)
+}
 
 // How many courses a graduate has passed.
 pub fn Degree.passes_needed(self) -> Int {
@@ -281,7 +286,9 @@ fn refuse_too_much_credit(courses: [Course], groups: [ElectiveGroup]) {
   claim succeeds == (leaves_something(courses, groups) and overfills_no_group(courses, groups))
 
   var brought = List.filled(groups.size, 0)
-  for course in courses {
+  for done, course in courses {
+    invariant every group, count in brought { count == brought_in(courses[..done], group) }
+
     if course.is_brought and course.group is some(group) { brought[group] += 1 }
   }
 

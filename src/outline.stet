@@ -20,29 +20,43 @@ pub type Outline {
   claim @first_terms.size == @degree.courses.size
   claim every course in 0..@first_terms.size { is_safe_first_term(@first_terms, @degree, course) }
 
+pub spec fn smallest_outline() -> Outline {
+  Outline { degree: degree.smallest_degree(), choices: [[0]], first_terms: [0] }
+}
+
 pub spec fn is_open_in(course: Course, term: Int, degree: Degree) -> Bool {
   season = max(term, 0) % degree.seasons.size
   course.taught.has(season) and course.credits <= degree.seasons[season].credit_limit
 }
 
 // A course's first term isn't before its single prerequisites', and skips no term when the course
-// is open and its prerequisites could have been met.
+// is open and its prerequisites could have been met. It's 0 if students bring the course.
 pub spec fn is_safe_first_term(first_terms: [u8], degree: Degree, at: Size) -> Bool {
   opaque
 
   require at < first_terms.size, at < degree.courses.size
 
   course = degree.courses[at]
-  (every need in course.needs {
-    need < first_terms.size and first_terms[need] <= first_terms[at]
-  })
-    and every term in 0..Int(first_terms[at]) {
-      not is_open_in(course, term, degree)
-        or (any need in course.needs { first_terms[need] >= term })
-        or any choice in course.needs_one_of {
-          every option in choice { option < first_terms.size and first_terms[option] >= term }
-        }
-    }
+  if course.is_brought {
+    first_terms[at] == 0
+  } else {
+    (every need in course.needs {
+      need < first_terms.size and first_terms[need] <= first_terms[at]
+    })
+      and every term in 0..Int(first_terms[at]) {
+        not is_open_in(course, term, degree)
+          or (any need in course.needs {
+            first_terms[need] >= term and not degree.courses[need].is_brought
+          })
+          or any choice in course.needs_one_of {
+            every option in choice {
+              option < first_terms.size
+                and first_terms[option] >= term
+                and not degree.courses[option].is_brought
+            }
+          }
+      }
+  }
 }
 
 // Has each course once if it's taught in that season and fits its limit, and has no others.
@@ -167,6 +181,7 @@ spec fn is_first_term(firsts: [Int], degree: Degree, at: Size) -> Bool {
   require at < degree.courses.size, firsts.size == degree.courses.size
 
   course = degree.courses[at]
+  if course.is_brought { return firsts[at] == -1 }
   firsts[at] >= 0
     and is_open_in(course, firsts[at], degree)
     and (every need in course.needs { firsts[need] < firsts[at] })

@@ -5,6 +5,7 @@ part proofs/plan
 import masks
 import ./degree { Choice, Course }
 import ./outline { Outline, out_of_reach }
+import ./rules
 
 // Offerings come in pages, so that one word can say which of them to look at.
 pub const page_size = 64
@@ -62,8 +63,10 @@ pub type Plan {
   claim @course_count == @source.outline.degree.courses.size
   claim @timetables.size == @source.outline.degree.seasons.size
   claim @looks_early or @source.looks_from == @source.outline.first_terms
-  claim @looks_early
-    or every course in @source.outline.degree.courses { course.needs_one_of.size == 0 }
+  claim @looks_early or every course in @source.outline.degree.courses {
+    course.needs_one_of.size == 0 and not course.is_brought
+  }
+  claim @is_brought == rules.on_arrival(@source.outline.degree)
   claim @course_groups.size == @course_count,
     every at, group in @course_groups { group == @source.outline.degree.courses[at].group }
   claim @group_counts.size == @source.outline.degree.groups.size,
@@ -82,6 +85,11 @@ pub spec data Source { outline: Outline, unit: u8, looks_from: List<u8> }
     looks_from.size == outline.degree.courses.size,
     every course in outline.degree.courses { course.credits % unit == 0 },
     every course, term in looks_from { term <= outline.first_terms[course] }
+
+// Shows that there's such a thing, as a proof-only value's type has to.
+pub spec fn smallest_source() -> Source {
+  Source { outline: outline.smallest_outline(), unit: 1, looks_from: [0] }
+}
 
 pub fn Plan.of(outline: Outline) -> Plan {
   claim result.source.outline == outline

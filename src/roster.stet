@@ -317,7 +317,9 @@ pub simd fn Roster.enroll(edit self, members: [Member], edit students: Block) ->
 
   claim every outline: Outline {
     every lane, member in members {
-      if member < @size and outline.degree.courses.size == @luck[member].size {
+      if member < @size
+          and outline.degree.courses.size == @luck[member].size
+          and rules.on_arrival(outline.degree) == @is_brought {
         students.follows(outline, Student { lane, failures: @luck[member] })
       }
     }
@@ -439,6 +441,7 @@ simd fn Sheet.enroll(
     every student: Student {
       if student.lane < count
           and outline.degree.courses.size == fields.size
+          and rules.on_arrival(outline.degree) == is_brought
           and @has_luck(:in_lines, start + student.lane, fields, student.failures) {
         students.follows(outline, student)
       }
@@ -451,11 +454,12 @@ simd fn Sheet.enroll(
   students.restart(present, is_brought)
   for course, field in fields {
     invariant students.has_set_only(course),
-      students.is_starting(present),
+      students.is_starting(present, is_brought),
       students.course_count == fields.size
     invariant every done in 0..course {
       every lane in 0..min(count, lanes) {
-        @is_loaded(start + lane, fields[done], students.failures_left(done, lane))
+        not students.has_to_pass(done, lane)
+          or @is_loaded(start + lane, fields[done], students.failures_left(done, lane))
       }
     }
 

@@ -3,18 +3,32 @@
 part proofs/electives
 
 import ./degree {
-  Choice, Course, Degree, group_size, has_no_dead_end, is_ever_open, is_in_first, named_in,
-  stays_in_reach,
+  Choice, Course, Degree, brought_in, group_size, has_no_dead_end, is_ever_open, is_in_first,
+  named_in, stays_in_reach,
 }
 import ./outline { Outline }
 import ./plan { turn_of }
 
 // `failures` is a student's luck: how often they fail each course before they pass it. `attempts`
 // has a course once for each time that they've taken it.
-pub spec data Record { failures: List<u8>, attempts: List<Size> }
+pub spec data Record { is_brought: List<Bool>, failures: List<u8>, attempts: List<Size> }
+
+// For each course, whether a student has passed it before the first term.
+pub spec fn on_arrival(degree: Degree) -> [Bool] {
+  opaque
+
+  claim result.size == degree.courses.size
+  claim every at, course in degree.courses { result[at] == course.is_brought }
+
+  degree.courses.map(course => course.is_brought)
+}
+
+pub spec fn Record.brings(self, course: Size) -> Bool {
+  course < @is_brought.size and @is_brought[course]
+}
 
 pub spec fn Record.has_passed(self, course: Size) -> Bool {
-  course < @failures.size and @attempts.count_of(course) > @failures[course]
+  @brings(course) or (course < @failures.size and @attempts.count_of(course) > @failures[course])
 }
 
 pub spec fn Record.may_take(self, degree: Degree, course: Size) -> Bool {
@@ -28,6 +42,10 @@ pub spec fn Record.meets_all(self, needs_one_of: [Choice]) -> Bool {
   every choice in needs_one_of {
     any option in choice { @has_passed(option) }
   }
+}
+
+pub spec fn is_brought(degree: Degree, course: Size) -> Bool {
+  course < degree.courses.size and degree.courses[course].is_brought
 }
 
 pub spec fn group_of(degree: Degree, course: Size) -> Size? {
@@ -103,12 +121,15 @@ pub spec fn limit_in(outline: Outline, term: Int) -> Int {
 
 // The student's record once this many terms have ended.
 pub spec fn record(outline: Outline, failures: [u8], terms: Int) -> Record {
-  claim result.failures == failures
+  claim result.failures == failures, result.is_brought == on_arrival(outline.degree)
 
-  if terms <= 0 { return Record { failures, attempts: [] } }
+  if terms <= 0 {
+    return Record { is_brought: on_arrival(outline.degree), failures, attempts: [] }
+  }
+
   before = record(outline, failures, terms - 1)
   load = before.choose(outline.degree, choices_in(outline, terms - 1), limit_in(outline, terms - 1))
-  Record { failures, attempts: before.attempts + load }
+  Record { ..before, attempts: before.attempts + load }
 }
 
 // The courses that the student takes in a term.
@@ -185,7 +206,10 @@ pub proof fn groups_are_filled_exactly(outline: Outline, failures: [u8], terms: 
   claim passes <= degree.groups[group].count
   claim if has_graduated(outline, failures, terms) { passes == degree.groups[group].count }
 
-  if terms <= 0 { return }
+  if terms <= 0 {
+    credit_counts_toward_groups(outline, failures, group, degree.courses.size)
+    return
+  }
 
   groups_are_filled_exactly(outline, failures, terms - 1, group)
   a_term_keeps_to_the_quota(outline, failures, terms - 1, group)
@@ -204,6 +228,34 @@ pub proof fn nobody_is_stuck(outline: Outline, failures: [u8], term: Int) {
     }
   } by {
     a_ready_course_comes_around(outline, failures, term, course)
+  }
+}
+
+// Rule 9: a course that a student arrived with is passed from the start, and is in no term's load.
+pub proof fn nobody_takes_what_they_brought(outline: Outline, failures: [u8], term: Int) {
+  claim every at, course in outline.degree.courses {
+    if course.is_brought {
+      record(outline, failures, term).has_passed(at) and not load(outline, failures, term).has(at)
+    }
+  }
+
+  every_load_is_allowed(outline, failures, term)
+}
+
+// Nobody is given a course that they didn't bring, or a degree without studying for it.
+pub proof fn credit_covers_no_more(outline: Outline, failures: [u8]) {
+  claim every at, course in outline.degree.courses {
+    record(outline, failures, 0).has_passed(at) == course.is_brought
+  }
+
+  claim not has_graduated(outline, failures, 0)
+
+  degree = outline.degree
+  prove every group in 0..degree.groups.size {
+    record(outline, failures, 0).passes_in(degree, group, degree.courses.size)
+      == brought_in(degree.courses, group)
+  } by {
+    credit_counts_toward_groups(outline, failures, group, degree.courses.size)
   }
 }
 

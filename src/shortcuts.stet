@@ -8,10 +8,12 @@ import ./rules {
 }
 
 // No change adds or removes a season, a course or a group, or alters a course's credits or group.
+// Nor does it alter what students bring.
 pub spec fn are_versions(one: Degree, other: Degree) -> Bool {
   one.seasons.size == other.seasons.size
     and one.courses.size == other.courses.size
     and one.groups.size == other.groups.size
+    and rules.on_arrival(one) == rules.on_arrival(other)
     and every at, course in one.courses {
       course.credits == other.courses[at].credits and course.group == other.courses[at].group
     }
@@ -34,7 +36,7 @@ pub spec fn is_level(one: Outline, other: Outline, failures: [u8], terms: Int) -
 pub proof fn nobody_starts_early(outline: Outline, failures: [u8], term: Int) {
   require term >= 0
   claim every course, first_term in outline.first_terms {
-    if term <= first_term {
+    if term <= first_term or rules.is_brought(outline.degree, course) {
       record(outline, failures, term).attempts.count_of(course) == 0
     }
   }
@@ -42,7 +44,7 @@ pub proof fn nobody_starts_early(outline: Outline, failures: [u8], term: Int) {
   if term == 0 { return }
   nobody_starts_early(outline, failures, term - 1)
   prove every course, first_term in outline.first_terms {
-    if term <= first_term {
+    if term <= first_term or rules.is_brought(outline.degree, course) {
       record(outline, failures, term).attempts.count_of(course) == 0
     }
   } by {
@@ -52,7 +54,7 @@ pub proof fn nobody_starts_early(outline: Outline, failures: [u8], term: Int) {
 }
 
 proof fn prerequisites_take_time(outline: Outline, student: Record, term: Int, course: Size) {
-  require term >= 0
+  require term >= 0, student.is_brought == rules.on_arrival(outline.degree)
   require every at, first_term in outline.first_terms {
     if term <= first_term { student.attempts.count_of(at) == 0 }
   }
@@ -127,10 +129,14 @@ pub proof fn same_offers_start_alike(one: Outline, other: Outline, terms: Size) 
 
   if terms > 0 { same_offers_start_alike(one, other, terms - 1) }
   prove every failures: List<u8> { is_level(one, other, failures, terms) } by {
-    if terms > 0 { same_offer_gives_same_load(one, other, failures, terms - 1) }
-
-    nobody_starts_early(one, failures, terms)
-    completes_alike(record(one, failures, terms), one.degree, other.degree)
+    if terms == 0 {
+      rules.credit_covers_no_more(one, failures)
+      rules.credit_covers_no_more(other, failures)
+    } else {
+      same_offer_gives_same_load(one, other, failures, terms - 1)
+      nobody_starts_early(one, failures, terms)
+      completes_alike(record(one, failures, terms), one.degree, other.degree)
+    }
   }
 }
 
@@ -249,7 +255,7 @@ pub proof fn same_records_graduate_together(
   }
 }
 
-// A new exam can't matter before anyone has reached its course.
+// A new exam can't matter before anyone has reached its course, or ever if they bring it.
 pub proof fn luck_waits_for_its_course(
   outline: Outline,
   failures: [u8],
@@ -259,7 +265,7 @@ pub proof fn luck_waits_for_its_course(
 ) {
   require failures.size == outline.first_terms.size,
     course < failures.size,
-    terms <= outline.first_terms[course]
+    terms <= outline.first_terms[course] or rules.is_brought(outline.degree, course)
 
   spec usual = record(outline, failures, terms)
   spec new_luck = failures.with_item_at(course, own)

@@ -196,11 +196,13 @@ pub proof fn a_new_student_follows(
   outline: Outline,
   student: Student,
 ) {
-  require students.is_starting(present), present.holds(student.lane)
+  require students.is_starting(present, rules.on_arrival(outline.degree)),
+    present.holds(student.lane)
   require students.course_count == outline.degree.courses.size,
     student.failures.size == students.course_count
   require every course, failures in student.failures {
-    students.failures_left(course, student.lane) == failures
+    not students.has_to_pass(course, student.lane)
+      or students.failures_left(course, student.lane) == failures
   }
 
   claim students.follows(outline, student)
@@ -290,6 +292,7 @@ pub proof fn a_follower_changes_over(
 pub proof fn all_failures_are_left_at_first(students: Block, outline: Outline, student: Student) {
   require students.follows(outline, student), students.term == 0
   claim every course, failures in student.failures {
-    students.failures_left(course, student.lane) == failures
+    rules.is_brought(outline.degree, course)
+      or students.failures_left(course, student.lane) == failures
   }
 }

@@ -22,7 +22,9 @@ spec fn plans_of(versions: [Version]) -> [Plan] { versions.map(version => versio
 
 spec fn are_plans(plans: [Plan], watch_plan: Plan?, course_count: Int) -> Bool {
   plans.size > 0
-    and (every plan in plans { plan.course_count == course_count })
+    and (every plan in plans {
+      plan.course_count == course_count and plan.is_brought == plans[0].is_brought
+    })
     and if watch_plan is some(plan) { plan.source.outline == plans[0].source.outline } else { true }
 }
 
@@ -32,6 +34,7 @@ spec fn Waiver.is_between(self, usual: Outline, changed: Outline) -> Bool {
 
 spec fn Version.is_of(self, usual: Outline) -> Bool {
   @plan.course_count == usual.degree.courses.size
+    and @plan.is_brought == rules.on_arrival(usual.degree)
     and start_alike(usual, @plan.source.outline, @shared_terms)
     and if @waiver is some(waiver) { waiver.is_between(usual, @plan.source.outline) } else { true }
 }
@@ -137,7 +140,7 @@ pub spec fn Study.can_leave_out(self, group: Group, failures: [u8], horizon: Int
   opaque
   match group {
     :everyone => false
-    :failed(course) => failures.get(course) == 0
+    :failed(course) => failures.get(course) == 0 or rules.is_brought(@usual().degree, course)
     :held_back(course, need) => every term in 0..horizon {
       every position: Size {
         not (need_row(position) == need
@@ -189,7 +192,17 @@ pub proof fn a_stand_in_gives_the_same_term(
     study.watch_plan,
     study.exams,
   )
-  if group is :failed(course) {
+  if group is :failed(course) and rules.is_brought(study.usual().degree, course) {
+    new_luck = luck_of(with_new(study.exams, trial.new_exams), seed, student)
+    prove new_luck == failures.with_item_at(course, new_luck[course])
+    shortcuts.luck_waits_for_its_course(
+      study.outline_of(at),
+      failures,
+      course,
+      new_luck[course],
+      horizon,
+    )
+  } else if group is :failed(course) {
     luck.an_easier_exam_is_failed_no_more(
       study.exams[course],
       trial.new_exams[0].exam,

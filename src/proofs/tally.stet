@@ -114,6 +114,7 @@ spec fn Intake.are_groups(self, rows: [Row], members: [Member], study: Study) ->
 spec fn Batch.is_for(self, study: Study) -> Bool {
   @roster.first_student == @intake.first_student
     and @roster.size == @intake.size
+    and @roster.is_brought == rules.on_arrival(study.usual().degree)
     and @intake.has_records(@roster.luck, @roster.terms, study)
     and @savings.size == study.trials.size
     and @waiting.size == study.groups.size
