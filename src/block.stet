@@ -507,6 +507,8 @@ simd fn Block.run<credit_digits, room_digits, watches, has_groups>(
   while @term < end and not is_done {
     invariant old @term <= @term <= max(old @term, end), season == rules.season_of(outline, @term)
     invariant courses_left == @is_dropped.count_of(false), not is_done or @term > old @term
+
+    // A run only stops early once its students have graduated.
     invariant every student: Student {
       if is_done and (old self).follows(outline, student) {
         has_graduated(outline, student.failures, @term)

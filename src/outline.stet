@@ -239,9 +239,7 @@ fn first_terms(degree: Degree) -> List<Int> {
     firsts[at] = next_open_term(course, ready, degree)
 
     // The order isn't claimed to be free of repeats, but a repeat would change nothing.
-    prove if is_in_first(done, degree.order, at) { firsts == before } by {
-      prove is_first_term(before, degree, at)
-    }
+    prove if is_in_first(done, degree.order, at) { firsts == before }
   }
 
   firsts

@@ -78,6 +78,7 @@ pub simd fn Roster.new(
       records.has_luck(:in_lines, member, failure_fields, luck[member])
     }
 
+    // The blocks so far have their graduation terms on record.
     invariant every member in 0..min(at * lanes, size) {
       records.has_number(:in_lines, member, term_field, terms[member])
     }

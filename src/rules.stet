@@ -206,10 +206,7 @@ pub proof fn groups_are_filled_exactly(outline: Outline, failures: [u8], terms: 
   claim passes <= degree.groups[group].count
   claim if has_graduated(outline, failures, terms) { passes == degree.groups[group].count }
 
-  if terms <= 0 {
-    credit_counts_toward_groups(outline, failures, group, degree.courses.size)
-    return
-  }
+  if terms <= 0 { return }
 
   groups_are_filled_exactly(outline, failures, terms - 1, group)
   a_term_keeps_to_the_quota(outline, failures, terms - 1, group)
@@ -254,8 +251,6 @@ pub proof fn credit_covers_no_more(outline: Outline, failures: [u8]) {
   prove every group in 0..degree.groups.size {
     record(outline, failures, 0).passes_in(degree, group, degree.courses.size)
       == brought_in(degree.courses, group)
-  } by {
-    credit_counts_toward_groups(outline, failures, group, degree.courses.size)
   }
 }
 

@@ -12,16 +12,6 @@ proof fn naming_one_more(courses: [Course], group: Size, options: [Size], end: S
   }
 }
 
-proof fn credit_counts_toward_groups(outline: Outline, failures: [u8], group: Size, end: Size) {
-  require end <= outline.degree.courses.size
-  claim record(outline, failures, 0).passes_in(outline.degree, group, end)
-    == brought_in(outline.degree.courses[..end], group)
-
-  if end > 0 {
-    credit_counts_toward_groups(outline, failures, group, end - 1)
-  }
-}
-
 proof fn passes_come_from_the_load(
   before: Record,
   after: Record,

@@ -164,13 +164,6 @@ proof fn choice_rows_are_right(
 
   claim lacks_a_choice(rows, choice_rows, student.lane)
     != term.record(student).meets_all(needs_one_of)
-
-  prove every course in 0..term.plan.course_count {
-    if term.plan.looks_early {
-      bit(rows, lacking_row(course, term.choices(), turn), student.lane)
-        != term.record(student).has_passed(course)
-    }
-  }
 }
 
 proof fn a_join_is_right(term: Term, student: Student, rows: [Row], start: Int, join: Join) {
