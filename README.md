@@ -122,8 +122,30 @@ To see why a change helps, follow one student with it and without it:
 
     tmp/degreepath samples/computing.txt --student 1 --try "offer Systems in fall"
 
-The exit code is 1 if the degree or a proposal is rejected, 2 for a bad option or a file that can't
-be read, and 3 if the report couldn't be written.
+The exit code is 1 if the degree, a proposal or a `--passed` is rejected, 2 for a bad option or a file
+that can't be read, and 3 if the report couldn't be written.
+
+## Students who arrive with credit
+
+    tmp/degreepath samples/computing.txt --passed Calculus1 --passed Programming1
+
+Every student has then passed those courses before the first term: in the report, on both sides of
+every comparison, and with `--student`. The output begins:
+
+```text
+Students arrive with 8 credits: Programming1, Calculus1.
+
+36 courses, 120 credits. Simulated 10,000 students with seed 1.
+```
+
+- The courses meet prerequisites at once, count toward graduation and a transcript's `earned`, and use
+  none of a term's limit. Students still start in the year's first term, with the same luck.
+- Credit covers only the courses named. A student who brings Calculus2 alone may go on to what needs
+  it, but must still pass Calculus1.
+- Urgency leaves out these courses and the prerequisites that they meet, whole choices included. So a
+  change to such a course's timetable, pass rate or prerequisites saves nothing.
+- An unknown code is rejected. So is a degree or a proposal that leaves these students nothing to
+  take, or in which they bring more of a group's electives than its count.
 
 ## Speed
 
@@ -153,16 +175,18 @@ Every student counts toward every change. What's skipped is work whose result is
 ## What's proved and what's tested
 
 The proofs compare the real code with a plain simulation of one student at a time (src/rules.stet),
-which skips nothing. They cover every degree, seed, cohort size and proposal. The claims to read
-first are on `Cohort.survey` and `Cohort.transcript`, in src/cohort.stet.
+which skips nothing. They cover every degree, seed, cohort size and proposal, with any credit on
+arrival. The claims to read first are on `Cohort.survey` and `Cohort.transcript`, in src/cohort.stet.
 
 **Proved**
 - Every lane takes the plain simulation's courses in each term, and graduates in its term. That
   covers the lanes' bit-by-bit counts of credits, failures, electives and terms, and the courses in
   a student's transcript.
-- So nobody takes a course before meeting each prerequisite in an earlier term, after passing it,
-  in a term when it isn't taught, or over the credit limit. Nobody graduates with a required course
-  missing.
+- So nobody takes a course before meeting each prerequisite in an earlier term or on arrival, after
+  passing it, in a term when it isn't taught, or over the credit limit. Nobody graduates with a
+  required course missing.
+- Students start with just the courses that they bring, with or without changes, and never take one
+  of those. Nobody has graduated on arrival.
 - Nobody passes more of a group's electives than its count, or graduates with fewer.
 - In an accepted degree nobody is stuck: until they graduate, they take a course within the next
   year. No degree with a dead end is simulated, with or without changes.
@@ -190,8 +214,10 @@ sums. The plain simulation takes two things from the real code, so these are onl
 - Reading the file, the options and the proposals, and that a degree without a circle or a dead end
   is accepted.
 - That changes which undo each other, or ask for what's already so, move no student.
+- That a change to a course which students bring saves nothing.
 - The rest of which changes are tried and how they're ranked, the means, percentiles and margins,
-  the range of credits, and the report's words, such as whether a transcript says "graduates".
+  the range of credits, and the report's words, such as whether a transcript says "graduates", and
+  the credits that it shows.
 - Graduation terms and savings match a second plain simulation (src/model.tests), which works out
   for itself what's most urgent.
 - The vector instructions give the same reports for the samples as one lane at a time does

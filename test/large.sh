@@ -46,3 +46,9 @@ awk 'BEGIN {
 "$PROGRAM" electives -n "$students" --try "choose 300 from G" > out
 grep -q '^Mean 27\.00 terms' out
 grep -q '^choose 300 from G  *260 of 300  *-4\.000 ' out
+
+# Students who bring 250 of them may take Z at once, so they have 11 courses left.
+"$PROGRAM" electives -n "$students" $(seq -f '--passed E%g' 50 299) --try "choose 250 from G" > out
+grep -q '^Students arrive with 250 credits: E50, E51, .*, E299\.$' out
+grep -q '^Mean 2\.00 terms' out
+grep -q '^choose 250 from G  *260 of 300  *1\.000 ' out
