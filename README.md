@@ -174,54 +174,60 @@ Every student counts toward every change. What's skipped is work whose result is
 
 ## What's proved and what's tested
 
-The proofs compare the real code with a plain simulation of one student at a time (src/rules.stet),
-which skips nothing. They cover every degree, seed, cohort size and proposal, with any credit on
-arrival. The claims to read first are on `Cohort.survey` and `Cohort.transcript`, in src/cohort.stet.
+The proofs compare the real code with a plain simulation (src/rules.stet), which follows one student
+at a time and skips nothing. They cover every accepted degree, proposal and credit on arrival, with
+any seed and number of students. Both simulations stop after 254 terms, and count a student who
+hasn't graduated by then as taking 255. The claims to read first are on `Cohort.survey` and
+`Cohort.transcript`, in src/cohort.stet.
 
 **Proved**
-- Every lane takes the plain simulation's courses in each term, and graduates in its term. That
-  covers the lanes' bit-by-bit counts of credits, failures, electives and terms, and the courses in
-  a student's transcript.
-- So nobody takes a course before meeting each prerequisite in an earlier term or on arrival, after
-  passing it, in a term when it isn't taught, or over the credit limit. Nobody graduates with a
-  required course missing.
+- Every student takes the same courses each term as in the plain simulation, and graduates in the
+  same term. A transcript has just those courses and their results.
+- Nobody takes a course before meeting each prerequisite, in an earlier term or on arrival.
+- Nobody takes a course again after passing it, takes one when it isn't taught, or goes over a term's
+  credit limit.
+- Nobody graduates with a required course missing.
+- Nobody passes more of a group's electives than its count, or graduates with fewer.
 - Students start with just the courses that they bring, with or without changes, and never take one
   of those. Nobody has graduated on arrival.
-- Nobody passes more of a group's electives than its count, or graduates with fewer.
-- In an accepted degree nobody is stuck: until they graduate, they take a course within the next
-  year. No degree with a dead end is simulated, with or without changes.
-- The numbers who graduate in each term, and the sums behind each saving, are exactly the plain
-  simulation's, with every student counted once. The three shortcuts above change none of them, and
-  nor does the way that students are shared among blocks, batches and cores.
-- The degree that's simulated for a proposal has the timetable, limits, prerequisites, counts and
-  pass rates that its changes ask for, and keeps the rest. Where two changes disagree, the later one
-  wins.
-- A student has the same draws with a change as without it, and a higher pass rate never costs them
-  an attempt. Two identical versions of a degree give each student the same term.
-- The courses of any degree that's simulated, with or without changes, can be put in an order where
-  each follows every course that its prerequisites name. So a circular degree is never simulated.
-- The cutoff for passing an exam matches the pass rate exactly.
-- Given each course's three savings, the ranking lists a course only if one of them saves time, and
-  leaves such a course out only if it's full of others that cost as much.
-- If any course has credits, a higher limit is tried in every term whose limit is under 255.
+- Nobody is stuck: until they graduate, they take a course within the next year.
+- No degree with circular prerequisites or a dead end is simulated, with or without changes.
+- The number who graduate in each term, and the total terms that each change saves, are exactly the
+  plain simulation's. Every student is counted once, despite the three shortcuts under Speed and the
+  sharing of work among cores.
+- A proposal changes just the timetable, limits, prerequisites, counts and pass rates that it asks
+  to. Where two of its changes disagree, the later one wins.
+- A student has the same random draws with a change as without it. Two identical versions of a degree
+  give each student the same graduation term.
+- A draw passes an exam just when it falls below the pass rate. So raising a course's pass rate never
+  makes a student fail it more often. It can still delay their graduation, by changing what they take
+  next.
+- The ranking of courses lists one only if its `timetable`, `failing` or `both` saves time. It leaves
+  such a course out only when its rows are full of others that cost at least as much.
+- The list of changes to try has a higher limit for every term whose limit is under 255, if any
+  course has credits.
 
-**Where the proofs stop.** They go from a degree and proposals that have been read to the counts and
-sums. The plain simulation takes two things from the real code, so these are only tested:
-- Which courses are the most urgent. It's proved only that a term's order has each open course once.
+**Where the proofs stop.** They start once the input has been read, and end before the totals are
+turned into a report. The plain simulation also takes two things from the real code, so these are
+only tested:
+- Which courses are the most urgent, including that urgency leaves out credit on arrival. It's proved
+  only that students consider each course that's taught and fits the term's limit, once each term.
 - That the draws are evenly spread and independent.
 
 **Also only tested,** on random degrees and on ones worked out by hand
-- Reading the file, the options and the proposals, and that a degree without a circle or a dead end
-  is accepted.
+- Reading the file, the options and the proposals, and handing the simulation the seed, student and
+  credit that were asked for.
+- That a sound degree or proposal is accepted, and the message and exit code when one is rejected.
 - That changes which undo each other, or ask for what's already so, move no student.
 - That a change to a course which students bring saves nothing.
-- The rest of which changes are tried and how they're ranked, the means, percentiles and margins,
-  the range of credits, and the report's words, such as whether a transcript says "graduates", and
-  the credits that it shows.
-- Graduation terms and savings match a second plain simulation (src/model.tests), which works out
-  for itself what's most urgent.
-- The vector instructions give the same reports for the samples as one lane at a time does
-  (test/run.sh, on an optimized build), and test/large.sh checks the report for a million students.
+- The rest of which changes are tried, the order of both rankings, and that each saving is shown
+  beside the right change or course.
+- The means, percentiles and margins, the credit totals, and the report's words, such as whether a
+  transcript says "graduates".
+- That graduation terms and savings match a second plain simulation (src/model.tests), which works
+  out for itself what's most urgent.
+- That the vector instructions give the same reports for the samples as one lane at a time does
+  (test/run.sh, on an optimized build). test/large.sh checks the report for a million students,
   `slow/huge.sh tmp/degreepath` tries ten million, and `slow/load.sh tmp/degreepath` checks the
   reports for the last two rows of the table above.
 
