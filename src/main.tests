@@ -673,3 +673,41 @@ test "credit doesn't excuse a flaw in the courses that it covers" with scenarios
     refusal(1, "--try \"{proposal}\": {reason}"),
   )
 }
+
+test "a catalog's \"A, B, or C\" is rejected, with a way to write each meaning" with scenarios {
+  degree = """
+    term fall 18
+    term spring 18
+    course A 3 100% spring
+    course B 3 100% fall
+    course C 3 100% fall
+    course D 3 100% spring needs A, B, or C
+    """
+
+  message = `degree:6: prerequisites with both a comma and "or" can be read two ways: write`
+    + ` "A or B or C" for any one of them, or "A B or C" for A and either of the others`
+  expect_result(degree, "", refusal(1, message))
+}
+
+test "other commas are spaces, and a comment may say anything" with scenarios {
+  degree = """
+    #Commas, or comments, that are still fine.
+    term fall 18
+    term spring 18
+    course A 3 100% spring
+    course B 3 100% fall
+    course C 3 100% fall
+    course D 3 100% fall, spring needs A or B or C # was C#, or Java
+    course E 3 100% spring needs B, C\t#both, not one or the other
+    """
+
+  options = `--student 1`
+  expect_report(degree, options, """
+    Student 1 graduates after 2 semesters
+
+    year  term    earned  courses
+       1  fall         6  B, C
+       1  spring      15  A, D, E
+
+    """)
+}
