@@ -191,3 +191,51 @@ test "a file is read as the whole degree that it shows, or is refused" (shape: u
     }
   }
 }
+
+fn with_line(lines: [Text], at: Size, line: Str) -> Text {
+  var changed = copy lines
+  changed[at] = line
+  changed.join("\n")
+}
+
+const commas: List<Text> = [",", ", ", " ,", ",\t,"]
+
+test "a comma is refused among prerequisites that have a choice, and is a space elsewhere" (
+  shape: u64,
+  layout: u64,
+) {
+  degree = random_degree(shape)
+  lines = lines_of(degree)
+  var rng = random.new(layout)
+  for at, line in lines {
+    parts = line.words().list()
+    gap = rng.below(parts.size + 1)
+    changed = parts[..gap].join(" ") + commas[rng.below(commas.size)] + parts[gap..].join(" ")
+    text = with_line(lines, at, changed)
+    if parts[..gap].has("needs") and parts.has("or") {
+      expect complaint(text).starts_with("{at + 1}: ") and complaint(text).contains("comma")
+    } else {
+      expect parse(text) == degree
+    }
+  }
+}
+
+// Some of the names here look like the words "needs" and "or".
+fn comma_complaint(line: Str) -> Text {
+  others = ["A", "B", "for", "OR"].map(code => "course {code} 3 80% fall\n").join("")
+  message = complaint("term fall 15\nterm or 15\n{others}{line}")
+  if message.starts_with("7: ") and message.contains("comma") { "comma" } else { message }
+}
+
+test comma_complaint {
+  "course needs 3 80% fall, or"                       => "accepted"
+  "course needs, 3 80% fall needs A or B"             => "accepted"
+  "course needs 3 80% or needs A, B"                  => "accepted"
+  "course needs 3 80% or needs A, for, OR"            => "accepted"
+  "course needs 3 80% or needs A, B # or not"         => "accepted"
+  "course needs 3 80% or needs A or B # Yes, either." => "accepted"
+  "course needs 3 80% or\ngroup or 1 of needs, A"     => "accepted"
+  "course needs 3 80% fall, or needs A,or B"          => "comma"
+  "course Z 3 80% fall needs A, needs or B"           => "comma"
+  "course Z 3 80% fall needs A, or"                   => "comma"
+}
