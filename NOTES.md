@@ -30,8 +30,7 @@
 - A degree that nobody could finish is rejected: one with no courses, or with a course that's never
   taught or is over the limit of every term when it's taught. So is a proposal that leads to one.
 - Names are case-sensitive single words without `#` or `,`, and a term can't be named `needs`. A
-  comma in the file counts as a space. A course or a term that's listed twice is an error.
-- Since a comma is a space, `needs A, B or C` needs A, and either B or C.
+  course or a term that's listed twice is an error.
 - A group may share its name with a course or a term, and a group or a term may be named `or`.
 - A line ends with LF or CR LF. Any other kind of line break is an error, even in a comment.
 - A draw depends only on the seed, the student's number, the course's code and the attempt. So a

@@ -61,6 +61,10 @@ course  MA101  3        77.5%  fall
 course  CS201  4        72%    spring       needs CS101 MA101
 ```
 
+**A comma counts as a space,** but a course can't have both a comma and `or` after its `needs`, since
+`A, B, or C` can be read two ways. Write `A or B or C` for any one of them, or `A B or C` for A and
+either of the others.
+
 A student graduates on passing every required course, and each group's count of electives. Each term,
 they fill the credit limit from the courses that they may take, starting with the most urgent: the
 one that would leave the longest chain of courses if it were put off. A failed required course is

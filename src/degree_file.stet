@@ -10,6 +10,9 @@ const term_form = "term NAME CREDIT_LIMIT"
 const course_form = "course CODE CREDITS PASS_RATE TERM... [needs CODE...]"
 const group_form = "group NAME COUNT of CODE..."
 
+const comma_advice = `prerequisites with both a comma and "or" can be read two ways: write`
+  + ` "A or B or C" for any one of them, or "A B or C" for A and either of the others`
+
 pub fn parse(text: Str) -> Degree {
   entries = split_entries(text)
 
@@ -67,13 +70,30 @@ fn split_entries(text: Str) -> List<Entry> {
       fail BadLine { number: index + 1, message: "there's a control character" }
     }
 
-    line_words: List<Text> = content.replace(",", " ").words().map(word => copy word)
+    if mixes_comma_and_or(content) { fail BadLine { number: index + 1, message: comma_advice } }
+
+    line_words = split_words(content)
     if not line_words.is_empty() {
       entries.push(Entry { line_number: index + 1, words: line_words })
     }
   }
 
   entries
+}
+
+fn split_words(content: Str) -> List<Text> {
+  content.replace(",", " ").words().map(word => copy word)
+}
+
+// Whether it's a course's line with both of those after its "needs".
+fn mixes_comma_and_or(content: Str) -> Bool {
+  (before_last_comma, some(_)) = content.cut_last(',') else return false
+  line = split_words(content)
+  if line is not ["course", _, _, _, ..] { return false }
+
+  // The search starts at the terms, since the course's own code may be "needs".
+  needs_at = 4 + (line[4..].find("needs") else return false)
+  needs_at < split_words(before_last_comma).size and line[needs_at..].has("or")
 }
 
 // An editor may start a new line at any of these, so a comment mustn't run on past one.

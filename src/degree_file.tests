@@ -63,7 +63,7 @@ fn with_needs(needs: Str) -> Text {
 test "\"or\" joins just its neighbors, and keeps their order" {
   course = parse(with_needs("E D or A or C B E")).courses[5]
   expect course.needs == [1, 4] and course.needs_one_of == [[3, 0, 2]]
-  expect parse(with_needs("D or A, B or C")).courses[5].needs_one_of == [[1, 2], [3, 0]]
+  expect parse(with_needs("D or A B or C")).courses[5].needs_one_of == [[1, 2], [3, 0]]
 }
 
 fn needs_complaint(needs: Str) -> Text { complaint(with_needs(needs)) }
@@ -162,6 +162,13 @@ fn lines_of(degree: Degree) -> List<Text> {
 const gaps: List<Text> = [" ", "\t", ", "]
 const comments: List<Text> = ["", "#", " # needs C0", "\t# \u{200f}Right to left."]
 
+// Prerequisites that have a choice get no commas.
+fn with_gaps(line: Str, gap: Str) -> Text {
+  (start, some(needs)) = line.cut_text("needs") else return line.replace(" ", gap)
+  needs_gap = if needs.contains(" or ") { gap.trim_prefix(",") } else { gap }
+  "{start.replace(" ", gap)}needs{needs.replace(" ", needs_gap)}"
+}
+
 // All that Unicode takes to end a line.
 const line_breaks: List<Text> = [
   "\n",
@@ -178,7 +185,7 @@ test "a file is read as the whole degree that it shows, or is refused" (shape: u
   degree = random_degree(shape)
   var rng = random.new(layout)
   lines = lines_of(degree).map(line => {
-    line.replace(" ", gaps[rng.below(gaps.size)]) + comments[rng.below(comments.size)]
+    with_gaps(line, gaps[rng.below(gaps.size)]) + comments[rng.below(comments.size)]
   })
 
   cut = 1 + rng.below(lines.size - 1)
