@@ -711,3 +711,16 @@ test "other commas are spaces, and a comment may say anything" with scenarios {
 
     """)
 }
+
+test "a \"#\" inside a word is rejected" with scenarios {
+  degree = """
+    term fall 18
+    term spring 18
+    course C 3 100% fall
+    course DB 3 100% spring
+    course Web 3 100% fall spring needs C# DB
+    """
+
+  message = `degree:5: "#" starts a comment, so it must begin the line or follow a space or a tab`
+  expect_result(degree, "", refusal(1, message))
+}
