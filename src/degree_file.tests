@@ -246,3 +246,19 @@ test comma_complaint {
   "course Z 3 80% fall needs A, needs or B"           => "comma"
   "course Z 3 80% fall needs A, or"                   => "comma"
 }
+
+test "a comment never cuts a word short" (shape: u64, pick: u16) {
+  lines = lines_of(random_degree(shape))
+  at = Int(pick) % lines.size
+  line = with_gaps(lines[at], each(gaps))
+  for cut in 0..=line.size {
+    text = with_line(lines, at, "{line[..cut]}#{line[cut..]} # C#")
+    if cut == 0 or line[cut - 1] is ' ' | '\t' {
+      shortened = with_line(lines, at, line[..cut])
+      expect complaint(text) == complaint(shortened)
+      if complaint(text) == "accepted" { expect parse(text) == parse(shortened) }
+    } else {
+      expect complaint(text).starts_with("{at + 1}: ") and complaint(text).contains("comment")
+    }
+  }
+}
