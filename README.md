@@ -61,6 +61,9 @@ course  MA101  3        77.5%  fall
 course  CS201  4        72%    spring       needs CS101 MA101
 ```
 
+**A comment** runs from a line's first `#`, which must begin the line or follow a space or a tab. So
+`needs C# DB` is rejected.
+
 **A comma counts as a space,** but a course can't have both a comma and `or` after its `needs`, since
 `A, B, or C` can be read two ways. Write `A or B or C` for any one of them, or `A B or C` for A and
 either of the others.

@@ -10,6 +10,8 @@ const term_form = "term NAME CREDIT_LIMIT"
 const course_form = "course CODE CREDITS PASS_RATE TERM... [needs CODE...]"
 const group_form = "group NAME COUNT of CODE..."
 
+const comment_advice = `"#" starts a comment, so it must begin the line or follow a space or a tab`
+
 const comma_advice = `prerequisites with both a comma and "or" can be read two ways: write`
   + ` "A or B or C" for any one of them, or "A B or C" for A and either of the others`
 
@@ -65,9 +67,13 @@ fn split_entries(text: Str) -> List<Entry> {
       fail BadLine { number: index + 1, message: "there's a line break that isn't LF or CR LF" }
     }
 
-    (content, _) = line.cut('#')
+    (content, comment) = line.cut('#')
     if content.char_list().any(c => c != '\t' and c.is_unsafe_to_print()) {
       fail BadLine { number: index + 1, message: "there's a control character" }
+    }
+
+    if comment is not none and content != "" and content[content.size - 1] is not ' ' | '\t' {
+      fail BadLine { number: index + 1, message: comment_advice }
     }
 
     if mixes_comma_and_or(content) { fail BadLine { number: index + 1, message: comma_advice } }

@@ -160,7 +160,7 @@ fn lines_of(degree: Degree) -> List<Text> {
 }
 
 const gaps: List<Text> = [" ", "\t", ", "]
-const comments: List<Text> = ["", "#", " # needs C0", "\t# \u{200f}Right to left."]
+const comments: List<Text> = ["", " #", " # needs C0", "\t# \u{200f}Right to left."]
 
 // Prerequisites that have a choice get no commas.
 fn with_gaps(line: Str, gap: Str) -> Text {
