@@ -724,3 +724,92 @@ test "a \"#\" inside a word is rejected" with scenarios {
   message = `degree:5: "#" starts a comment, so it must begin the line or follow a space or a tab`
   expect_result(degree, "", refusal(1, message))
 }
+
+const one_of_two = """
+  term fall 3
+  term spring 3
+  group G 1 of X Y
+  course A 3 100% fall spring
+  course B 3 100% fall
+  course X 3 100% fall spring
+  course Y 3 100% spring needs A
+  """
+
+test "nobody hurries for an elective of a group that credit fills" with scenarios {
+  options = `--passed X -n 100`
+  expect_report(one_of_two, options, """
+    Students arrive with 3 credits: X.
+
+    4 courses, 9 credits. Simulated 100 students with seed 1.
+
+    Time to graduate
+    Mean 2.00 semesters (1.00 years), median 2, 90th percentile 2.
+
+    semesters  students  so far
+            2       100  100.0%  ########################################
+
+    No one course's timetable or failures delay graduation.
+
+    Changes that would save the most semesters per student
+
+    change                   now        saved    +/-  sooner  later
+    allow 6 credits in fall  3 credits  1.000  0.000  100.0%   0.0%
+
+    """)
+}
+
+test "a higher count makes a filled group's electives urgent again" with scenarios {
+  options = `--passed X --student 1 --try "waive A for Y" --try "choose 2 from G"`
+  expect_report(one_of_two, options, """
+    Students arrive with 3 credits: X.
+
+    Student 1 graduates after 2 semesters
+
+    year  term    earned  courses
+       1  fall         6  B
+       1  spring       9  A
+
+    With "waive A for Y", student 1 graduates after 2 semesters
+
+    year  term    earned  courses
+       1  fall         6  B
+       1  spring       9  A
+
+    With "choose 2 from G", student 1 graduates after 3 semesters
+
+    year  term    earned  courses
+       1  fall         6  A
+       1  spring       9  Y
+       2  fall        12  B
+
+    """)
+}
+
+test "a lower count that credit fills takes away the group's urgency" with scenarios {
+  options = `--passed X --student 1 --try "choose 1 from G"`
+  expect_report(one_of_two.replace("G 1 of", "G 2 of"), options, """
+    Students arrive with 3 credits: X.
+
+    Student 1 graduates after 3 semesters
+
+    year  term    earned  courses
+       1  fall         6  A
+       1  spring       9  Y
+       2  fall        12  B
+
+    With "choose 1 from G", student 1 graduates after 2 semesters
+
+    year  term    earned  courses
+       1  fall         6  B
+       1  spring       9  A
+
+    """)
+}
+
+test "students can't bring another elective of a group that their credit fills" with scenarios {
+  expect_result(
+    one_of_two,
+    "--passed X --passed Y",
+    refusal(1, "degree: students bring 2 electives of G, but may pass only 1"),
+  )
+}
