@@ -1,7 +1,9 @@
 import random
 import ./degree { Percent }
 import ./degree_file
-import ./model { Model, random_degree, random_degree_with_credit }
+import ./model {
+  Model, is_spared, random_degree, random_degree_with_credit, random_degree_with_full_group,
+}
 
 type FewStudents = Int where 1 <= it <= 2 * lanes + 100
 
@@ -131,15 +133,20 @@ test "a change that changes nothing moves no student" (shape: u64, seed: u64) {
 
 fn is_about_credit(proposed: Change, degree: Degree) -> Bool {
   match proposed {
-    :offer(course, _) | :cancel(course, _) | :move(course, _) => degree.courses[course].is_brought
-    :demand(_, course) | :pass(_, course) => degree.courses[course].is_brought
-    :waive(need, course) => degree.courses[course].is_brought or degree.courses[need].is_brought
+    :offer(course, _) | :cancel(course, _) | :move(course, _) =>
+      is_spared(degree.courses[course], degree)
+    :demand(_, course) | :pass(_, course) => is_spared(degree.courses[course], degree)
+    :waive(need, course) =>
+      is_spared(degree.courses[course], degree) or degree.courses[need].is_brought
     :allow(_, _) | :choose(_, _) => false
   }
 }
 
-test "a change to a course that students bring moves none of them" (shape: u64, seed: u64) {
-  degree = random_degree_with_credit(shape)
+test "a change to a course that students bring, or whose group they fill, moves none of them" (
+  shape: u64,
+  seed: u64,
+) {
+  degree = each(random_degree_with_credit(shape), random_degree_with_full_group(shape))
   var rng = random.new(seed), proposals = List<List<Change>>()
   for proposed in change.candidates(degree)
       + List.filled_by(30, _ => random_change(degree, edit rng)) {
@@ -150,6 +157,17 @@ test "a change to a course that students bring moves none of them" (shape: u64, 
   for saving in (Cohort { size: 100, seed, horizon: 30 }).savings(degree, proposals) {
     expect saving.terms == 0 and saving.sooner == 0 and saving.later == 0
   }
+}
+
+test "a count that opens a full group, or fills it again, matches the plain simulation" (
+  shape: u64,
+  seed: u64,
+) {
+  full = random_degree_with_full_group(shape)
+  count = full.groups[0].count
+  cohort = Cohort { size: 40, seed, horizon: 30 }
+  cohort.expect_plain_savings(full, [[:choose(count + 1, 0)]])
+  cohort.expect_plain_savings(change.apply([:choose(count + 1, 0)], full), [[:choose(count, 0)]])
 }
 
 test "a lower count lets credit fill a group whose other electives are out of reach" {

@@ -41,12 +41,22 @@ fn chain_end(degree: Degree, course: Int, from_term: Int) -> Int {
   end
 }
 
-// Whether `later` has to be taken, and `course` is in a prerequisite that isn't met on arrival.
+// Whether both may be taken, and `course` is in a prerequisite of `later` that isn't met on
+// arrival.
 fn waits_for(later: Course, course: Int, degree: Degree) -> Bool {
-  if later.is_brought or degree.courses[course].is_brought { return false }
-  later.needs.has(course) or later.needs_one_of.any(choice => {
+  is_needed = later.needs.has(course) or later.needs_one_of.any(choice => {
     choice.has(course) and choice.all(option => not degree.courses[option].is_brought)
   })
+
+  is_needed and not is_spared(later, degree) and not is_spared(degree.courses[course], degree)
+}
+
+// Whether students bring the course, or all that they need of its group.
+pub fn is_spared(course: Course, degree: Degree) -> Bool {
+  if course.is_brought { return true }
+  group = course.group else return false
+  degree.courses.count(other => other.group == group and other.is_brought)
+    >= degree.groups[group].count
 }
 
 // Is one more than the horizon if the student hasn't graduated by then.
@@ -161,6 +171,23 @@ pub fn random_degree_with_credit(seed: u64, extra_courses: Size = 0) -> Degree {
 
   rng.shuffle(edit brought)
   degree.with_credit(brought.first_items(degree.passes_needed() - 1))
+}
+
+// A random degree whose students bring just enough to fill its first group, which has others too.
+pub fn random_degree_with_full_group(seed: u64) -> Degree {
+  var rng = random.new(seed)
+  loop {
+    degree = random_degree(u64(rng.below(1_000_000)))
+    count = degree.groups.first()?.count else continue
+    var electives = List<Size>()
+    for at, course in degree.courses {
+      if course.group == 0 { electives.push(at) }
+    }
+
+    if count == electives.size or count == degree.passes_needed() { continue }
+    rng.shuffle(edit electives)
+    return degree.with_credit(electives[..count])
+  }
 }
 
 // Puts some or all of the courses in up to three groups.

@@ -2,9 +2,9 @@ import ./change
 import ./degree_file
 
 // The courses that are open in the fall, most urgent first.
-fn fall_choices(courses: [Str], brought: [Size] = []) -> Text {
+fn fall_choices(courses: [Str], brought: [Size] = [], group: Str = "") -> Text {
   lines = courses.map(course => "course {course}\n").join("")
-  degree = degree_file.parse("term fall 6\nterm spring 9\n{lines}").with_credit(brought)
+  degree = degree_file.parse("term fall 6\nterm spring 9\n{lines}{group}").with_credit(brought)
   Outline.of(degree).choices[0].map(course => degree.courses[course].code).join(" ")
 }
 
@@ -47,6 +47,25 @@ test "no chain runs through a course that students bring" {
 test "no chain runs through a choice that's met on arrival" {
   courses = ["A 3 80% fall", "B 3 80% fall", "C 3 80% spring", "D 3 80% spring needs B or C"]
   expect fall_choices(courses) == "B A" and fall_choices(courses, brought: [2]) == "A B"
+}
+
+test "no chain runs through an elective of a group that's full on arrival" {
+  courses = ["A 3 80% fall", "B 3 80% fall", "X 3 80% spring", "Y 3 80% spring needs B"]
+  expect fall_choices(courses, brought: [2], group: "group G 1 of X Y") == "A B"
+  expect fall_choices(courses, brought: [2], group: "group G 2 of X Y") == "B A"
+  expect fall_choices(courses, group: "group G 1 of X Y") == "B A"
+}
+
+test "an elective that credit only rules out meets no choice" {
+  courses = [
+    "A 3 80% fall",
+    "B 3 80% fall",
+    "X 3 80% spring",
+    "Y 3 80% spring",
+    "Z 3 80% spring needs Y or B",
+  ]
+
+  expect fall_choices(courses, brought: [2], group: "group G 1 of X Y") == "B A"
 }
 
 test "a course that's over a term's limit isn't open then" {
