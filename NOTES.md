@@ -18,6 +18,8 @@
 8. In an accepted degree nobody is ever stuck: until they graduate, there's a course that they may
    take within the next year.
 9. Nobody takes a course that they arrived with.
+10. When credit on arrival fills a group, a change to its electives' timetables, pass rates or own
+    prerequisites saves exactly nothing.
 
 ## Other rules
 - Nobody studies part time, drops out or finds a class full, and one result says nothing about the
@@ -51,3 +53,5 @@
 - A course that's named by `--passed` twice counts once. Each `--passed` names just one course.
 - Credit excuses no flaw in a degree or a proposal. A circle, a dead end or a course that's never
   taught is rejected even if students bring the courses concerned.
+- A waived choice is named by its first written course, even one whose group is full on arrival. It
+  changes the later course's prerequisites, so it can still save time.

@@ -106,6 +106,7 @@ samples/electives.txt is a whole degree that uses both forms.
   and either of the others. A choice's course can't be named again in the same `needs`, and no course
   can be named `or`.
 - **Urgency and circles** are reckoned as if every course were required, and all of a choice needed.
+  But urgency allows for [credit on arrival](#students-who-arrive-with-credit).
 - **A dead end is rejected,** since filling a group must never lock a student out. Each prerequisite
   has to name a required course, an elective of the same group as the course that needs it, or so
   many electives of one group that it can't be filled without one of them. So Learning couldn't need
@@ -151,6 +152,9 @@ Students arrive with 8 credits: Programming1, Calculus1.
   it, but must still pass Calculus1.
 - Urgency leaves out these courses and the prerequisites that they meet, whole choices included. So a
   change to such a course's timetable, pass rate or prerequisites saves nothing.
+- If the credit fills a group, urgency leaves out all of its electives too, and the same changes to
+  them save nothing. One that isn't brought still meets no prerequisite. Each side of a comparison
+  goes by its own counts, so `choose` can open or fill a group. Filling one later changes no urgency.
 - An unknown code is rejected. So is a degree or a proposal that leaves these students nothing to
   take, or in which they bring more of a group's electives than its count.
 
@@ -217,8 +221,9 @@ hasn't graduated by then as taking 255. The claims to read first are on `Cohort.
 **Where the proofs stop.** They start once the input has been read, and end before the totals are
 turned into a report. The plain simulation also takes two things from the real code, so these are
 only tested:
-- Which courses are the most urgent, including that urgency leaves out credit on arrival. It's proved
-  only that students consider each course that's taught and fits the term's limit, once each term.
+- Which courses are the most urgent, including that urgency leaves out credit on arrival and the
+  groups that it fills. It's proved only that students consider each course that's taught and fits
+  the term's limit, once each term.
 - That the draws are evenly spread and independent.
 
 **Also only tested,** on random degrees and on ones worked out by hand
@@ -226,7 +231,7 @@ only tested:
   credit that were asked for.
 - That a sound degree or proposal is accepted, and the message and exit code when one is rejected.
 - That changes which undo each other, or ask for what's already so, move no student.
-- That a change to a course which students bring saves nothing.
+- That a change to a course which students bring, or whose group their credit fills, saves nothing.
 - The rest of which changes are tried, the order of both rankings, and that each saving is shown
   beside the right change or course.
 - The means, percentiles and margins, the credit totals, and the report's words, such as whether a

@@ -194,6 +194,21 @@ pub fn group_sizes(courses: [Course], group_count: Size) -> List<Int> {
   sizes
 }
 
+// How many of each group's electives students bring.
+fn brought_counts(courses: [Course], group_count: Size) -> List<Int> {
+  claim result.size == group_count,
+    every group, count in result { count == brought_in(courses, group) }
+
+  var brought = List.filled(group_count, 0)
+  for done, course in courses {
+    invariant every group, count in brought { count == brought_in(courses[..done], group) }
+
+    if course.is_brought and course.group is some(group) { brought[group] += 1 }
+  }
+
+  brought
+}
+
 // The count of the course's group, if it's an elective.
 pub fn Degree.count_for(self, course: Size) -> Size? { @groups[try @courses[course].group].count }
 
@@ -204,6 +219,12 @@ pub fn Degree.brought_flags(self) -> List<Bool> {
   claim result == rules.on_arrival(self)
 
   @courses.map(course => course.is_brought)
+}
+
+// For each group, whether the courses that students bring fill it.
+pub fn Degree.full_on_arrival(self) -> List<Bool> {
+  brought = brought_counts(@courses, @groups.size)
+  List.filled_by(@groups.size, at => brought[at] == @groups[at].count)
 }
 
 // How many courses a graduate has passed.
@@ -285,13 +306,7 @@ pub fn Degree.with_credit(self, brought: [Size]) -> Degree {
 fn refuse_too_much_credit(courses: [Course], groups: [ElectiveGroup]) {
   claim succeeds == (leaves_something(courses, groups) and overfills_no_group(courses, groups))
 
-  var brought = List.filled(groups.size, 0)
-  for done, course in courses {
-    invariant every group, count in brought { count == brought_in(courses[..done], group) }
-
-    if course.is_brought and course.group is some(group) { brought[group] += 1 }
-  }
-
+  brought = brought_counts(courses, groups.size)
   var is_any_left = courses.any(course => course.group is none and not course.is_brought)
   for at, group in groups {
     if brought[at] < group.count { is_any_left = true }

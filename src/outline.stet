@@ -275,14 +275,16 @@ proof fn seasons_repeat(term: Int, years: Int, year: Int) {
 // For each season and course, the terms that it takes from the start of that season to finish the
 // course and the longest chain of courses that follow from it. That includes waiting for each to
 // be taught, but not failing or running out of room. A chain runs through every course of a choice.
-// It leaves out the courses that students bring, and the prerequisites that those meet.
+// It leaves out the courses that students bring, the prerequisites that those meet, and the
+// electives of any group that they fill.
 fn chain_lengths(degree: Degree) -> List<List<Int>> {
   season_count = degree.seasons.size
+  is_full = degree.full_on_arrival()
   var chains = List.filled(season_count, List.filled(degree.courses.size, 0))
   var longest_after = copy chains
   for at in reverse degree.order {
     course = degree.courses[at]
-    if course.is_brought { continue }
+    if course.is_brought or (course.group is some(group) and is_full[group]) { continue }
     for season in 0..season_count {
       own_terms = terms_until_open(course, season, degree) + 1
       chain = own_terms + longest_after[(season + own_terms) % season_count][at]
