@@ -813,3 +813,32 @@ test "students can't bring another elective of a group that their credit fills" 
     refusal(1, "degree: students bring 2 electives of G, but may pass only 1"),
   )
 }
+
+const placement = """
+  term fall 18
+  term spring 18
+  term summer 6
+  course A 3 100% spring
+  course B 3 100% fall
+  course Placement 12 100% fall spring summer needs A
+  """
+
+test "the report points out an offering that's over its term's limit" with scenarios {
+  options = `-n 100 --try "allow 12 credits in summer"`
+  expect_report(placement, options, """
+    3 courses, 18 credits. Simulated 100 students with seed 1.
+    Placement can't be taken in summer: it has 12 credits, and the limit is 6.
+
+    Time to graduate
+    Mean 4.00 terms (1.33 years), median 4, 90th percentile 4.
+
+    terms  students  so far
+        4       100  100.0%  ########################################
+
+    Your changes, by terms saved per student
+
+    change                      now        saved    +/-  sooner  later
+    allow 12 credits in summer  6 credits  1.000  0.000  100.0%   0.0%
+
+    """)
+}
