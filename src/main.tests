@@ -842,3 +842,35 @@ test "the report points out an offering that's over its term's limit" with scena
 
     """)
 }
+
+const over_the_limit = """
+  term fall 9
+  term winter 0
+  term summer 3
+  course Thesis 6 100% summer fall winter summer
+  course Essay 3 100% fall summer
+  course Lab 1 100% winter summer
+  """
+
+test "offerings over the limit are the file's, whatever is brought or proposed" with scenarios {
+  options = each(
+    "",
+    "--passed Thesis",
+    `--try "cancel Lab in winter"`,
+    `--try "offer Essay in winter, allow 2 credits in summer"`,
+  )
+
+  scenarios.run(main, autostart: false, files: [("degree", over_the_limit.bytes)], () => {
+    expect run_command("degree -n 1 {options}").stdout.contains("""
+      3 courses, 10 credits. Simulated 1 student with seed 1.
+      Thesis can't be taken in winter: it has 6 credits, and the limit is 0.
+      Thesis can't be taken in summer: it has 6 credits, and the limit is 3.
+      Lab can't be taken in winter: it has 1 credit, and the limit is 0.
+
+      Time to graduate
+      """)
+
+    transcript = run_command("degree --student 1 {options}").stdout
+    expect transcript.contains("graduates") and not transcript.contains("can't be taken")
+  })
+}

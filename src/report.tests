@@ -1,4 +1,6 @@
 import ./degree_file
+import ./model { random_degree, random_degree_with_credit }
+import ./outline { Outline }
 
 fn one_course() -> Degree {
   degree_file.parse("term fall 3\nterm spring 3\ncourse A 3 50% spring")
@@ -107,4 +109,22 @@ test heading_with {
   "group G 2 of C0 C1"                           => "6 courses, 1,018 credits."
   "group G 2 of C0 C1 C2"                        => "6 courses, 763 to 1,015 credits."
   "group G 1 of C0 C1 C2\ngroup H 1 of C3 C4 C5" => "6 courses, 6 to 509 credits."
+}
+
+test "each offering is either open to students or pointed out, in the file's order" (shape: u64) {
+  degree = each(random_degree(shape), random_degree_with_credit(shape))
+  open = Outline.of(degree).choices
+  var expected = List<Text>()
+  for at, course in degree.courses {
+    credits = Int(course.credits).with_noun("credit", "credits")
+    for position, season in degree.seasons {
+      if not course.taught.has(position) or open[position].has(at) { continue }
+      expected.push(
+        "{course.code} can't be taken in {season.name}: it has {credits}, and the limit is "
+          + "{season.credit_limit}."
+      )
+    }
+  }
+
+  expect heading(degree, Cohort { size: 1, seed: 1 }).lines()[1..].join("\n") == expected.join("\n")
 }
