@@ -73,6 +73,13 @@ they fill the credit limit from the courses that they may take, starting with th
 one that would leave the longest chain of courses if it were put off. A failed required course is
 taken again.
 
+**Nobody takes a course in a term whose limit it's over.** The report points out each such offering
+in the file, whatever is brought or proposed, under the line that counts courses:
+
+```text
+Placement can't be taken in summer: it has 12 credits, and the limit is 6.
+```
+
 **An extra offering can delay students,** because they plan no further ahead than that. Take 3
 credits a term and three 3-credit courses: A in spring, B in fall after A, and C in fall. Offering A
 in fall too costs a year, since A then crowds out C. Ties go by the file's order, so the order of the

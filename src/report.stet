@@ -40,6 +40,21 @@ pub fn heading(degree: Degree, cohort: Cohort) -> Text {
   }
 
   "{courses}, {credits}. Simulated {counted(cohort.size, "student")} with seed {cohort.seed}.\n"
+    + offerings_over_the_limit(degree)
+}
+
+fn offerings_over_the_limit(degree: Degree) -> Text {
+  var text = ""
+  for course in degree.courses {
+    for at, season in degree.seasons {
+      if course.credits <= season.credit_limit or not course.taught.has(at) { continue }
+      credits = counted(course.credits, "credit")
+      text.add("{course.code} can't be taken in {season.name}: ")
+      text.add("it has {credits}, and the limit is {season.credit_limit}.\n")
+    }
+  }
+
+  text
 }
 
 pub fn time_to_graduate(degree: Degree, graduations: Graduations) -> Text {
