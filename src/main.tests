@@ -874,3 +874,29 @@ test "offerings over the limit are the file's, whatever is brought or proposed" 
     expect transcript.contains("graduates") and not transcript.contains("can't be taken")
   })
 }
+
+test "a lecture and its lab hide each other, and the report says what to try" with scenarios {
+  degree = """
+    term fall 18
+    term spring 18
+    course Lecture 3 100% spring
+    course Lab 1 100% spring
+    """
+
+  options = `-n 100`
+  expect_report(degree, options, """
+    2 courses, 4 credits. Simulated 100 students with seed 1.
+
+    Time to graduate
+    Mean 2.00 semesters (1.00 years), median 2, 90th percentile 2.
+
+    semesters  students  so far
+            2       100  100.0%  ########################################
+
+    No one course's timetable or failures delay graduation.
+    Courses that cause the same delay hide each other, so change them together in one --try.
+
+    None of the single changes that were tried saves time.
+
+    """)
+}
