@@ -1,6 +1,7 @@
 import ./degree_file
 import ./model { random_degree, random_degree_with_credit }
 import ./outline { Outline }
+import ./ranking { Findings }
 
 fn one_course() -> Degree {
   degree_file.parse("term fall 3\nterm spring 3\ncourse A 3 50% spring")
@@ -127,4 +128,22 @@ test "each offering is either open to students or pointed out, in the file's ord
   }
 
   expect heading(degree, Cohort { size: 1, seed: 1 }).lines()[1..].join("\n") == expected.join("\n")
+}
+
+test "if timetables delay students, the report blames a course or says to change several" (
+  shape: u64,
+) {
+  drawn = random_degree(shape)
+  courses = drawn.courses.map(course => Course { ..course, pass_rate: 100 })
+  degree = Degree.new(drawn.seasons, courses, drawn.groups)
+  var offer_all = List<Change>()
+  for course in 0..courses.size {
+    for season in 0..degree.seasons.size { offer_all.push(:offer(course, season)) }
+  }
+
+  cohort = Cohort { size: 1, seed: 1 }
+  text = bottlenecks(degree, Findings.of(degree, cohort, 1).bottlenecks)
+  if cohort.survey(degree, [offer_all]).savings[0].terms > 0 {
+    expect text.starts_with("Courses that cost the most") or text.contains("change them together")
+  }
 }
