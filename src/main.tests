@@ -159,6 +159,7 @@ test "a degree that nothing delays" with scenarios {
   with_tool(() => {
     expect run_command("smooth -n 1").stdout.ends_with("""
       No one course's timetable or failures delay graduation.
+      Courses that cause the same delay hide each other, so change them together in one --try.
 
       None of the single changes that were tried saves time.
 
@@ -749,6 +750,7 @@ test "nobody hurries for an elective of a group that credit fills" with scenario
             2       100  100.0%  ########################################
 
     No one course's timetable or failures delay graduation.
+    Courses that cause the same delay hide each other, so change them together in one --try.
 
     Changes that would save the most semesters per student
 

@@ -108,6 +108,7 @@ fn histogram(noun: Str, graduations: Graduations) -> Text {
 pub fn bottlenecks(degree: Degree, worst: [Bottleneck]) -> Text {
   if worst.is_empty() {
     return "No one course's timetable or failures delay graduation.\n"
+      + "Courses that cause the same delay hide each other, so change them together in one --try.\n"
   }
 
   var rows: List<List<Text>> = [["course", "taught", "pass", "timetable", "failing", "both", "+/-"]]
