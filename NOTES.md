@@ -1,9 +1,7 @@
 # Notes
 
 ## Open questions
-- May students arrive with more of a group's electives than its count? `--passed` says that they've
-  passed them, and rule 7 says that nobody does. The rule wins, so that's rejected with exit code 1,
-  as is a `choose` that leaves a count below what they bring. Allowing it means rewording rule 7.
+None.
 
 ## Rules that must always hold
 1. No student takes a course before meeting each of its prerequisites in an earlier term, or on
@@ -41,8 +39,6 @@
   called semesters when a year has two.
 - A chain's length includes waiting for its courses to be taught. Equally urgent courses are chosen
   in the file's order, and one that doesn't fit is skipped for the next that does.
-- Waiving a prerequisite removes that one link, so the waived course's own prerequisites no longer
-  hold the later course back either, unless it lists them.
 - A proposal's changes are made in order, and only the result is checked for circles and dead ends.
   But a bad count is rejected even if a later `choose` replaces it. `now` is always the file's.
 - "One more course" is the credits of the median course among those that have any. A limit that this
@@ -53,5 +49,5 @@
 - A course that's named by `--passed` twice counts once. Each `--passed` names just one course.
 - Credit excuses no flaw in a degree or a proposal. A circle, a dead end or a course that's never
   taught is rejected even if students bring the courses concerned.
-- A waived choice is named by its first written course, even one whose group is full on arrival. It
-  changes the later course's prerequisites, so it can still save time.
+- The ranking names a waived choice by its first written course, even one whose group is full on
+  arrival. That waiver changes the later course's prerequisites, so it can still save time.

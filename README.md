@@ -49,6 +49,15 @@ waive Systems for OperatingSys       needed       0.449  0.013   37.8%   0.4%
   it, and `--seed 2` gives other students. It's too narrow with under about 100 students, and doesn't
   allow for real students choosing their courses in another way.
 
+The rankings have three limits:
+- **Courses that cause the same delay hide each other.** If a lecture and its lab are both taught only
+  in spring, offering just one in fall saves nothing, so neither is ranked. Change them together in
+  one `--try`.
+- **All students prefer the same electives,** so a change can save time by steering them elsewhere.
+  Offering a hard elective more often makes it less urgent, and they may all take an easier one.
+- **A waiver also drops what lay behind the waived course.** If C needs B and B needs A, then
+  `waive B for C` lets students take C without A too. To keep it, try `waive B for C, require A for C`.
+
 ## Describing a degree
 
 ```text
@@ -163,7 +172,8 @@ Students arrive with 8 credits: Programming1, Calculus1.
   them save nothing. One that isn't brought still meets no prerequisite. Each side of a comparison
   goes by its own counts, so `choose` can open or fill a group. Filling one later changes no urgency.
 - An unknown code is rejected. So is a degree or a proposal that leaves these students nothing to
-  take, or in which they bring more of a group's electives than its count.
+  take, or in which they bring more of a group's electives than its count, even if a `choose` lowered
+  it. **If they've passed more of a group than that, name only the electives that count.**
 
 ## Speed
 
