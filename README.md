@@ -218,6 +218,7 @@ hasn't graduated by then as taking 255. The claims to read first are on `Cohort.
 - Nobody passes more of a group's electives than its count, or graduates with fewer.
 - Students start with just the courses that they bring, with or without changes, and never take one
   of those. Nobody has graduated on arrival.
+- Nobody takes an elective of a group that their credit fills.
 - Nobody is stuck: until they graduate, they take a course within the next year.
 - No degree with circular prerequisites or a dead end is simulated, with or without changes.
 - The number who graduate in each term, and the total terms that each change saves, are exactly the

@@ -223,6 +223,9 @@ pub fn Degree.brought_flags(self) -> List<Bool> {
 
 // For each group, whether the courses that students bring fill it.
 pub fn Degree.full_on_arrival(self) -> List<Bool> {
+  claim result.size == @groups.size
+  claim every at, group in @groups { result[at] == (brought_in(@courses, at) >= group.count) }
+
   brought = brought_counts(@courses, @groups.size)
   List.filled_by(@groups.size, at => brought[at] == @groups[at].count)
 }

@@ -239,6 +239,32 @@ pub proof fn nobody_takes_what_they_brought(outline: Outline, failures: [u8], te
   every_load_is_allowed(outline, failures, term)
 }
 
+// Urgency may leave out a group that's full on arrival, since nobody ever takes its electives.
+pub proof fn nobody_takes_from_a_full_group(
+  outline: Outline,
+  failures: [u8],
+  term: Int,
+  group: Size,
+) {
+  spec degree = outline.degree
+
+  require group < degree.groups.size,
+    brought_in(degree.courses, group) >= degree.groups[group].count
+
+  claim electives_in(degree, group, load(outline, failures, term)) == 0
+
+  student = record(outline, failures, term)
+  credit_counts_as_passes(student, degree, group, degree.courses.size)
+  groups_are_filled_exactly(outline, failures, term, group)
+  chooses_within_the_quota(
+    student,
+    degree,
+    choices_in(outline, term),
+    limit_in(outline, term),
+    group,
+  )
+}
+
 // Nobody is given a course that they didn't bring, or a degree without studying for it.
 pub proof fn credit_covers_no_more(outline: Outline, failures: [u8]) {
   claim every at, course in outline.degree.courses {
