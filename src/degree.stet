@@ -200,9 +200,7 @@ fn brought_counts(courses: [Course], group_count: Size) -> List<Int> {
     every group, count in result { count == brought_in(courses, group) }
 
   var brought = List.filled(group_count, 0)
-  for done, course in courses {
-    invariant every group, count in brought { count == brought_in(courses[..done], group) }
-
+  for course in courses {
     if course.is_brought and course.group is some(group) { brought[group] += 1 }
   }
 

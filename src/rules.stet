@@ -254,7 +254,6 @@ pub proof fn nobody_takes_from_a_full_group(
   claim electives_in(degree, group, load(outline, failures, term)) == 0
 
   student = record(outline, failures, term)
-  credit_counts_as_passes(student, degree, group, degree.courses.size)
   groups_are_filled_exactly(outline, failures, term, group)
   chooses_within_the_quota(
     student,

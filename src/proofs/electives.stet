@@ -30,13 +30,6 @@ proof fn passes_come_from_the_load(
   naming_one_more(degree.courses, group, chosen, end - 1)
 }
 
-proof fn credit_counts_as_passes(student: Record, degree: Degree, group: Size, end: Size) {
-  require student.is_brought == on_arrival(degree), end <= degree.courses.size
-  claim student.passes_in(degree, group, end) >= brought_in(degree.courses[..end], group)
-
-  if end > 0 { credit_counts_as_passes(student, degree, group, end - 1) }
-}
-
 proof fn chooses_within_the_quota(
   student: Record,
   degree: Degree,

@@ -157,6 +157,7 @@ proof fn dropping_all_is_graduating(students: Block, plan: Plan, student: Studen
   prove every at, group in outline.degree.groups {
     plain.passes_in(outline.degree, at, plan.course_count) >= group.count
   } by {
+    // A student who has passed every course has passed the whole group.
     rules.passing_all_fills_a_group(plain, outline.degree, at, plan.course_count)
   }
 }
