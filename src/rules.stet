@@ -151,7 +151,7 @@ pub spec fn graduation_term(outline: Outline, failures: [u8], horizon: Int) -> I
   if horizon == 0 { 0 } else { graduation_term(outline, failures, horizon - 1) }
 }
 
-// Rules 1 and 3 of NOTES.md, and that a passed course is never taken again.
+// Rules 1, 2 and 3 of NOTES.md: a student takes only what they're allowed to.
 pub proof fn every_load_is_allowed(outline: Outline, failures: [u8], term: Int) {
   spec degree = outline.degree
   spec before = record(outline, failures, term)
@@ -182,8 +182,8 @@ pub proof fn credits_are_earned_once(outline: Outline, failures: [u8], terms: In
   }
 }
 
-// Rules 2 and 7: a student graduates as soon as they've passed every required course and each
-// group's count, and no sooner.
+// Rule 7: a student graduates as soon as they've passed every required course and each group's
+// count, and no sooner.
 pub proof fn graduates_on_passing_all(outline: Outline, failures: [u8], horizon: Int, terms: Int) {
   require 0 <= terms <= horizon
   claim has_graduated(outline, failures, terms)
@@ -228,7 +228,7 @@ pub proof fn nobody_is_stuck(outline: Outline, failures: [u8], term: Int) {
   }
 }
 
-// Rule 9: a course that a student arrived with is passed from the start, and is in no term's load.
+// Rule 2: a course that a student arrived with is passed from the start, and is in no term's load.
 pub proof fn nobody_takes_what_they_brought(outline: Outline, failures: [u8], term: Int) {
   claim every at, course in outline.degree.courses {
     if course.is_brought {
