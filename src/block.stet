@@ -8,7 +8,7 @@ import ./luck
 import ./outline { Outline }
 import ./plan {
   Join, Offering, Page, Plan, Timetable, are_choice_rows, are_need_rows, are_pages, are_places,
-  are_places_of, each_choice_has_one_turn, is_join, is_joined, is_page, join_row, lacking_row,
+  are_places_of, each_course_has_one_turn, is_join, is_joined, is_page, join_row, lacking_row,
   low_failures, need_row, needs_at, needs_one_of_at, page_has_its_courses, page_size,
   rows_per_course, to_pass, to_pass_before, turn_of,
 }
@@ -755,14 +755,14 @@ inline fn Block.drop_finished(edit self, season: Size, plan: Plan) -> Int {
   claim result == (old @is_dropped).count_of(false) - @is_dropped.count_of(false)
 
   timetable = plan.timetables[season]
-  spec choices = plan.source.outline.choices[season]
-  proof { each_choice_has_one_turn(plan.source.outline, season) }
+  spec lineup = plan.source.outline.lineups[season]
+  proof { each_course_has_one_turn(plan.source.outline, season) }
 
   var count = 0
   for at in timetable.first_page..timetable.end_page {
     spec start = page_size * (at - timetable.first_page)
 
-    proof page_has_its_courses(plan.pages[at], plan.source, choices, start)
+    proof page_has_its_courses(plan.pages[at], plan.source, lineup, start)
     var left = @finished[at]
     spec var next = 0
     while left != 0 {
@@ -771,11 +771,11 @@ inline fn Block.drop_finished(edit self, season: Size, plan: Plan) -> Int {
           has_bit(left, k) == (k >= next and has_bit(@finished[at], k))
         }
 
-      invariant has_dropped(old self, self, count, plan, choices, start + next)
+      invariant has_dropped(old self, self, count, plan, lineup, start + next)
 
       slot = masks.first_set_bit(left)
       course = plan.pages[at].offerings[slot].course()
-      prove course == choices[start + slot], not @is_dropped[course]
+      prove course == lineup[start + slot], not @is_dropped[course]
 
       // A long wait may have put someone back.
       if @rows_of(course)[to_pass].is_empty() {

@@ -23,9 +23,9 @@ inline fn Block.take_courses<credit_digits, room_digits, watches, has_groups>(
   claim are_within(@finished, @pending, timetable.first_page, timetable.end_page)
   claim every student: Student {
     if term.suits(student) {
-      term.has_rows_at(term.choices().size, student, @rows)
+      term.has_rows_at(term.lineup().size, student, @rows)
         and busy_is_right(term, student, result)
-        and (watches == 0 or term.has_held_at(term.choices().size, student, held))
+        and (watches == 0 or term.has_held_at(term.lineup().size, student, held))
     }
   }
 
@@ -49,7 +49,7 @@ inline fn Block.take_courses<credit_digits, room_digits, watches, has_groups>(
 
   for at in first_page..end_page {
     invariant term.is_at(
-      min(page_size * (at - first_page), term.choices().size),
+      min(page_size * (at - first_page), term.lineup().size),
       @rows,
       room,
       quotas,
@@ -64,9 +64,9 @@ inline fn Block.take_courses<credit_digits, room_digits, watches, has_groups>(
     page = plan.pages[at]
     open = @pending[at] & page.reachable(u8(@term))
     proof { unfold are_pages(plan.pages, plan.timetables, plan.source) }
-    prove is_page(page, plan.source, term.choices(), start)
+    prove is_page(page, plan.source, term.lineup(), start)
     prove term.are_open(open, start) by {
-      unfold is_page(page, plan.source, term.choices(), start)
+      unfold is_page(page, plan.source, term.lineup(), start)
       pending_on_a_page(@pending, term.is_dropped, plan, season, at)
     }
 
@@ -88,19 +88,19 @@ inline fn Block.take_courses<credit_digits, room_digits, watches, has_groups>(
     if term.suits(student) { busy_is_right(term, student, busy) }
   } by {
     unfold term.has_load_at(
-      term.choices().size,
+      term.lineup().size,
       student,
       room_in(room, student.lane),
       busy.holds(student.lane),
     )
-    unfold rules.load_before(term.outline(), student.failures, term.number, term.choices().size)
+    unfold rules.load_before(term.outline(), student.failures, term.number, term.lineup().size)
   }
 
   busy
 }
 
 inline fn make_joins(page: Page, open: u64, edit rows: [Row], term: Term, start: ProofOnly<Int>) {
-  proved require is_page(page, term.plan.source, term.choices(), start), term.are_open(open, start)
+  proved require is_page(page, term.plan.source, term.lineup(), start), term.are_open(open, start)
   proved require every student: Student {
     if term.suits(student) { term.has_rows_at(start, student, rows) }
   }
@@ -112,9 +112,7 @@ inline fn make_joins(page: Page, open: u64, edit rows: [Row], term: Term, start:
     }
   }
 
-  proof {
-    unfold is_page(page, term.plan.source, term.choices(), start)
-  }
+  proof { unfold is_page(page, term.plan.source, term.lineup(), start) }
 
   for at, join in page.joins {
     invariant keeps_empty_row(old rows, rows, term)
@@ -137,7 +135,7 @@ inline fn make_joins(page: Page, open: u64, edit rows: [Row], term: Term, start:
     }
 
     proof {
-      unfold is_join(join, term.outline().degree.courses, term.choices(), start)
+      unfold is_join(join, term.outline().degree.courses, term.lineup(), start)
     }
 
     spec slot = join.row - join_row(term.plan.course_count, 0)
@@ -198,7 +196,7 @@ inline fn offer_page<credit_digits, room_digits, watches, has_groups>(
   term: Term,
   start: ProofOnly<Int>,
 ) -> u64 {
-  proved require is_page(page, term.plan.source, term.choices(), start), term.are_open(open, start)
+  proved require is_page(page, term.plan.source, term.lineup(), start), term.are_open(open, start)
   proved require has_groups == 1 or term.plan.group_counts.size == 0
   proved require term.plan.most_credits < 1 << credit_digits,
     term.is_at(start, rows, room, quotas, busy, held, watches)
@@ -207,7 +205,7 @@ inline fn offer_page<credit_digits, room_digits, watches, has_groups>(
   }
 
   claim term.is_at(
-    min(start + page_size, term.choices().size),
+    min(start + page_size, term.lineup().size),
     rows,
     room,
     quotas,
@@ -217,7 +215,7 @@ inline fn offer_page<credit_digits, room_digits, watches, has_groups>(
   )
   claim only_grows(old held, held), keeps_empty_row(old rows, rows, term), is_within(result, open)
 
-  proof page_has_its_courses(page, term.plan.source, term.choices(), start)
+  proof page_has_its_courses(page, term.plan.source, term.lineup(), start)
   offerings = page.offerings[..]
   var finished: u64 = 0, left = open
   spec var next = 0
@@ -236,7 +234,7 @@ inline fn offer_page<credit_digits, room_digits, watches, has_groups>(
     slot = masks.first_set_bit(left)
     offering = offerings[slot]
     prove every turn in start + next..start + slot {
-      not has_bit(left, turn - start) and not term.looks_at(term.choices()[turn])
+      not has_bit(left, turn - start) and not term.looks_at(term.lineup()[turn])
     }
 
     proof all_skip(term, start + next, start + slot, rows, room, quotas, busy, held, watches)
@@ -287,7 +285,7 @@ inline fn offer_page<credit_digits, room_digits, watches, has_groups>(
   }
 
   prove every turn in start + next..start + offerings.size {
-    not has_bit(left, turn - start) and not term.looks_at(term.choices()[turn])
+    not has_bit(left, turn - start) and not term.looks_at(term.lineup()[turn])
   }
 
   proof all_skip(

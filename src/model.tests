@@ -4,16 +4,16 @@ import random
 import ./degree { Course, Degree, ElectiveGroup, PassRate, Season }
 import ./luck
 
-pub type Model { degree: Degree, choices: List<List<Int>> }
+pub type Model { degree: Degree, lineups: List<List<Int>> }
 
 pub fn Model.new(degree: Degree) -> Model {
-  choices = List.filled_by(degree.seasons.size, season => {
+  lineups = List.filled_by(degree.seasons.size, season => {
     List
       .filled_by(degree.courses.size, course => course)
       .sorted_by(course => (-chain_end(degree, course, season + 1), course))
   })
 
-  Model { degree, choices }
+  Model { degree, lineups }
 }
 
 // Each prerequisite, as the courses that meet it.
@@ -67,7 +67,7 @@ pub fn Model.graduation_term(self, seed: u64, student: Int, horizon: Int) -> Int
   for term in 1..=horizon {
     season = (term - 1) % @degree.seasons.size
     var load = List<Int>(), credits = 0
-    for at in @choices[season] {
+    for at in @lineups[season] {
       course = courses[at]
       if not is_passed[at]
           and course.taught.has(season)

@@ -9,19 +9,20 @@ pub const out_of_reach: u8 = 255
 pub type Outline {
   pub readonly degree: Degree,
 
-  // For each season, the courses that are open, in the order that students choose them.
-  pub readonly choices: List<List<Size>>,
+  // Each season's lineup: the courses that are open in it, with the most urgent first. Students go
+  // down it in turn.
+  pub readonly lineups: List<List<Size>>,
 
   // For each course, a term that nobody takes it before, counting from 0.
   pub readonly first_terms: List<u8>,
 }
-  claim @choices.size == @degree.seasons.size
-  claim every season, courses in @choices { lists_open_courses(courses, @degree, season) }
+  claim @lineups.size == @degree.seasons.size
+  claim every season, courses in @lineups { lists_open_courses(courses, @degree, season) }
   claim @first_terms.size == @degree.courses.size
   claim every course in 0..@first_terms.size { is_safe_first_term(@first_terms, @degree, course) }
 
 pub spec fn smallest_outline() -> Outline {
-  Outline { degree: degree.smallest_degree(), choices: [[0]], first_terms: [0] }
+  Outline { degree: degree.smallest_degree(), lineups: [[0]], first_terms: [0] }
 }
 
 pub spec fn is_open_in(course: Course, term: Int, degree: Degree) -> Bool {
@@ -60,13 +61,13 @@ pub spec fn is_safe_first_term(first_terms: [u8], degree: Degree, at: Size) -> B
 }
 
 // Has each course once if it's taught in that season and fits its limit, and has no others.
-pub spec fn lists_open_courses(choices: [Size], degree: Degree, season: Size) -> Bool {
+pub spec fn lists_open_courses(lineup: [Size], degree: Degree, season: Size) -> Bool {
   season < degree.seasons.size
-    and (every course in choices {
-      course < degree.courses.size and choices.count_of(course) == 1
+    and (every course in lineup {
+      course < degree.courses.size and lineup.count_of(course) == 1
     })
     and every at, course in degree.courses {
-      choices.has(at)
+      lineup.has(at)
         == (course.taught.has(season) and course.credits <= degree.seasons[season].credit_limit)
     }
 }
@@ -76,7 +77,7 @@ pub fn Outline.of(take degree: Degree) -> Outline {
 
   chains = chain_lengths(degree)
   Outline {
-    choices: List.filled_by(degree.seasons.size, season => choices(degree, season, chains)),
+    lineups: List.filled_by(degree.seasons.size, season => lineup(degree, season, chains)),
     first_terms: first_terms_in_reach(degree),
     degree,
   }
@@ -145,12 +146,12 @@ fn Outline.is_alike_in(self, term: Size, other: Outline) -> Bool {
 
   season = term % @degree.seasons.size
   @degree.seasons[season].credit_limit == other.degree.seasons[season].credit_limit
-    and @choices[season].filter(course => @first_terms[course] <= term)
-      == other.choices[season].filter(course => @first_terms[course] <= term)
+    and @lineups[season].filter(course => @first_terms[course] <= term)
+      == other.lineups[season].filter(course => @first_terms[course] <= term)
 }
 
 // The most urgent course leaves the longest chain if it's put off. Ties keep the file's order.
-fn choices(degree: Degree, season: Size, chains: [List<Int>]) -> List<Size> {
+fn lineup(degree: Degree, season: Size, chains: [List<Int>]) -> List<Size> {
   require season < degree.seasons.size
   claim lists_open_courses(result, degree, season)
 

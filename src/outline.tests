@@ -2,27 +2,27 @@ import ./change
 import ./degree_file
 
 // The courses that are open in the fall, most urgent first.
-fn fall_choices(courses: [Str], brought: [Size] = [], group: Str = "") -> Text {
+fn fall_lineup(courses: [Str], brought: [Size] = [], group: Str = "") -> Text {
   lines = courses.map(course => "course {course}\n").join("")
   degree = degree_file.parse("term fall 6\nterm spring 9\n{lines}{group}").with_credit(brought)
-  Outline.of(degree).choices[0].map(course => degree.courses[course].code).join(" ")
+  Outline.of(degree).lineups[0].map(course => degree.courses[course].code).join(" ")
 }
 
 test "equally urgent courses keep the file's order" {
-  expect fall_choices(["B 3 80% fall", "A 3 80% fall"]) == "B A"
+  expect fall_lineup(["B 3 80% fall", "A 3 80% fall"]) == "B A"
 }
 
 test "the start of a longer chain comes first" {
-  expect fall_choices(["A 3 80% fall spring", "B 3 80% fall spring", "C 3 80% spring needs B"])
+  expect fall_lineup(["A 3 80% fall spring", "B 3 80% fall spring", "C 3 80% spring needs B"])
     == "B A"
 }
 
 test "a course that won't be taught next term comes first" {
-  expect fall_choices(["A 3 80% fall spring", "B 3 80% fall"]) == "B A"
+  expect fall_lineup(["A 3 80% fall spring", "B 3 80% fall"]) == "B A"
 }
 
 test "a chain is longer if it has to wait for a course" {
-  expect fall_choices([
+  expect fall_lineup([
     "A 3 80% fall spring",
     "B 3 80% fall spring",
     "AfterA 3 80% fall spring needs A",
@@ -31,7 +31,7 @@ test "a chain is longer if it has to wait for a course" {
 }
 
 test "a chain runs through every course of a choice" {
-  expect fall_choices([
+  expect fall_lineup([
     "A 3 80% fall",
     "B 3 80% fall",
     "C 3 80% fall",
@@ -41,19 +41,19 @@ test "a chain runs through every course of a choice" {
 
 test "no chain runs through a course that students bring" {
   courses = ["A 3 80% fall", "B 3 80% fall", "C 3 80% spring needs B", "D 3 80% spring needs C"]
-  expect fall_choices(courses) == "B A" and fall_choices(courses, brought: [2]) == "A B"
+  expect fall_lineup(courses) == "B A" and fall_lineup(courses, brought: [2]) == "A B"
 }
 
 test "no chain runs through a choice that's met on arrival" {
   courses = ["A 3 80% fall", "B 3 80% fall", "C 3 80% spring", "D 3 80% spring needs B or C"]
-  expect fall_choices(courses) == "B A" and fall_choices(courses, brought: [2]) == "A B"
+  expect fall_lineup(courses) == "B A" and fall_lineup(courses, brought: [2]) == "A B"
 }
 
 test "no chain runs through an elective of a group that's full on arrival" {
   courses = ["A 3 80% fall", "B 3 80% fall", "X 3 80% spring", "Y 3 80% spring needs B"]
-  expect fall_choices(courses, brought: [2], group: "group G 1 of X Y") == "A B"
-  expect fall_choices(courses, brought: [2], group: "group G 2 of X Y") == "B A"
-  expect fall_choices(courses, group: "group G 1 of X Y") == "B A"
+  expect fall_lineup(courses, brought: [2], group: "group G 1 of X Y") == "A B"
+  expect fall_lineup(courses, brought: [2], group: "group G 2 of X Y") == "B A"
+  expect fall_lineup(courses, group: "group G 1 of X Y") == "B A"
 }
 
 test "an elective that credit only rules out meets no choice" {
@@ -65,11 +65,11 @@ test "an elective that credit only rules out meets no choice" {
     "Z 3 80% spring needs Y or B",
   ]
 
-  expect fall_choices(courses, brought: [2], group: "group G 1 of X Y") == "B A"
+  expect fall_lineup(courses, brought: [2], group: "group G 1 of X Y") == "B A"
 }
 
 test "a course that's over a term's limit isn't open then" {
-  expect fall_choices(["A 7 80% fall spring", "B 6 80% fall"]) == "B"
+  expect fall_lineup(["A 7 80% fall spring", "B 6 80% fall"]) == "B"
 }
 
 test "a course's first term waits for its prerequisites, and then for its season" {

@@ -1,5 +1,5 @@
-// Turns a degree into what the simulation reads: for each season, the courses that are open, in the
-// order that students choose them.
+// Turns a degree into what the simulation reads: for each season, an offering of each course in its
+// lineup.
 part proofs/plan
 
 import masks
@@ -106,7 +106,7 @@ pub fn Plan.of(outline: Outline) -> Plan {
     first_page = pages.size
     turns = turns_in(season, outline)
     spec earlier = (pages, timetables)
-    for at in 0..outline.choices[season].size.ceil_div(page_size) {
+    for at in 0..outline.lineups[season].size.ceil_div(page_size) {
       invariant pages.size == first_page + at,
         every done in 0..first_page { pages[done] == earlier.0[done] }
 
@@ -140,16 +140,16 @@ pub fn Plan.of(outline: Outline) -> Plan {
   }
 }
 
-// Each course's position among the season's choices, or their end if it isn't one.
+// Each course's position in the season's lineup, or the lineup's end if it isn't there.
 fn turns_in(season: Size, outline: Outline) -> List<Int> {
   claim are_turns(result, outline, season)
 
-  choices = outline.choices[season]
-  proof each_choice_has_one_turn(outline, season)
-  var turns = List.filled(outline.degree.courses.size, choices.size)
-  for turn, course in choices {
+  lineup = outline.lineups[season]
+  proof each_course_has_one_turn(outline, season)
+  var turns = List.filled(outline.degree.courses.size, lineup.size)
+  for turn, course in lineup {
     invariant every at, own in turns {
-      own == if turn_of(choices, at) < turn { turn_of(choices, at) } else { choices.size }
+      own == if turn_of(lineup, at) < turn { turn_of(lineup, at) } else { lineup.size }
     }
 
     turns[course] = turn
@@ -178,7 +178,7 @@ pub fn Plan.looking_from(self, first_terms: [u8]) -> Plan {
       is_page(
         pages[at],
         source,
-        source.outline.choices[season],
+        source.outline.lineups[season],
         page_size * (at - timetable.first_page),
       )
     }
@@ -213,19 +213,19 @@ fn credit_unit(courses: [Course]) -> u8 {
   if unit == 0 { 1 } else { u8(unit) }
 }
 
-// The page of a season's choices that begins at turn `start`.
+// The page of a season's lineup that begins at turn `start`.
 fn Page.of(outline: Outline, season: Size, start: Size, unit: u8, turns: [Int]) -> Page {
-  proved require are_turns(turns, outline, season), start < outline.choices[season].size
+  proved require are_turns(turns, outline, season), start < outline.lineups[season].size
   proved require unit > 0, every course in outline.degree.courses { course.credits % unit == 0 }
   claim is_page(
     result,
     Source { outline, unit, looks_from: outline.first_terms },
-    outline.choices[season],
+    outline.lineups[season],
     start,
   )
 
-  (courses, choices) = (outline.degree.courses[..], outline.choices[season][..])
-  count = min(page_size, choices.size - start)
+  (courses, lineup) = (outline.degree.courses[..], outline.lineups[season][..])
+  count = min(page_size, lineup.size - start)
   var page = Page {}
   page.offerings.reserve(count)
   for slot in 0..count {
@@ -233,24 +233,24 @@ fn Page.of(outline: Outline, season: Size, start: Size, unit: u8, turns: [Int]) 
 
     // Each slot so far describes its course.
     invariant every done, offering in page.offerings {
-      course = choices[start + done]
+      course = lineup[start + done]
       course < courses.size
         and offering.first_row == rows_per_course * course
         and offering.credits == courses[course].credits / unit
         and offering.is_in(courses[course].group)
         and page.first_terms[done] == outline.first_terms[course]
-        and are_need_rows(offering.needs, courses, choices, start, done)
+        and are_need_rows(offering.needs, courses, lineup, start, done)
     }
 
     // It has a join if the course has a choice, or needs more than three others.
     invariant every done in 0..slot {
-      not is_joined(courses, choices, start + done)
+      not is_joined(courses, lineup, start + done)
         or any join in page.joins { join.row == join_row(courses.size, done) }
     }
 
-    invariant every join in page.joins { is_join(join, courses, choices, start) }
+    invariant every join in page.joins { is_join(join, courses, lineup, start) }
 
-    at = choices[start + slot]
+    at = lineup[start + slot]
     course = courses[at]
     var needs = [u32(rows_per_course * courses.size); 3]
     for index in 0..min(course.needs.size, 3) {
@@ -288,7 +288,7 @@ fn lacking(course: Size, turn: Int, turns: [Int]) -> u32 {
 }
 
 fn places(outline: Outline, timetables: [Timetable], turns: [List<Int>]) -> List<u32> {
-  proved require timetables.size == outline.choices.size, turns.size == timetables.size
+  proved require timetables.size == outline.lineups.size, turns.size == timetables.size
   proved require every season, own in turns { are_turns(own, outline, season) }
   claim are_places(result, timetables, outline)
 
@@ -311,21 +311,21 @@ inline fn add_places(
   turns: [List<Int>],
   edit found: List<u32>,
 ) {
-  proved require timetables.size == outline.choices.size, turns.size == timetables.size
+  proved require timetables.size == outline.lineups.size, turns.size == timetables.size
   proved require every season, own in turns { are_turns(own, outline, season) }
   spec start = (old found).size
   claim found.size == start + timetables.size, found[..start] == old found
   claim are_places_of(course, found[start..], timetables, outline)
 
   var home: Size = 0
-  while turns[home][course] == outline.choices[home].size { home += 1 }
+  while turns[home][course] == outline.lineups[home].size { home += 1 }
   for season in 0..timetables.size {
     invariant found.size == start + season, found[..start] == old found
     invariant every done in 0..season {
       is_place(
         found[start + done],
         course,
-        if turn_of(outline.choices[done], course) < outline.choices[done].size {
+        if turn_of(outline.lineups[done], course) < outline.lineups[done].size {
           done
         } else {
           home
@@ -335,7 +335,7 @@ inline fn add_places(
       )
     }
 
-    own = if turns[season][course] < outline.choices[season].size { season } else { home }
+    own = if turns[season][course] < outline.lineups[season].size { season } else { home }
     found.push(u32(timetables[own].first_page * page_size + turns[own][course]))
   }
 }

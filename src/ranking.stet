@@ -22,7 +22,7 @@ pub data Bottleneck {
   both: Saving,
 }
 
-// That isn't always `both`, since another offering can lead students to make worse choices.
+// That isn't always `both`, since another offering can lead students to take a worse load.
 fn Bottleneck.largest_cost(self) -> Int { max(@both.terms, max(@timetable.terms, @failing.terms)) }
 
 spec fn Bottleneck.costs_at_least(self, terms: Int) -> Bool {

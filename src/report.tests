@@ -114,7 +114,7 @@ test heading_with {
 
 test "each offering is either open to students or pointed out, in the file's order" (shape: u64) {
   degree = each(random_degree(shape), random_degree_with_credit(shape))
-  open = Outline.of(degree).choices
+  open = Outline.of(degree).lineups
   var expected = List<Text>()
   for at, course in degree.courses {
     credits = Int(course.credits).with_noun("credit", "credits")

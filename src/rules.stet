@@ -91,11 +91,11 @@ pub spec fn total_credits(degree: Degree, courses: [Size]) -> Int {
   courses.sum(course => credits_of(degree, course))
 }
 
-// Goes down the choices, and takes every course that the student may and has room for, in the
+// Goes down the lineup, and takes every course that the student may and has room for, in the
 // term and in its group.
-pub spec fn Record.choose(self, degree: Degree, choices: [Size], limit: Int) -> [Size] {
-  last = choices.last() else return []
-  before = @choose(degree, choices[..choices.size - 1], limit)
+pub spec fn Record.choose(self, degree: Degree, lineup: [Size], limit: Int) -> [Size] {
+  last = lineup.last() else return []
+  before = @choose(degree, lineup[..lineup.size - 1], limit)
   fits = total_credits(degree, before) + credits_of(degree, last) <= limit
   if @may_take(degree, last) and fits and @has_quota_for(degree, last, before) {
     before + [last]
@@ -111,8 +111,8 @@ pub spec fn season_of(outline: Outline, term: Int) -> Size {
   max(term, 0) % outline.degree.seasons.size
 }
 
-pub spec fn choices_in(outline: Outline, term: Int) -> [Size] {
-  outline.choices[season_of(outline, term)]
+pub spec fn lineup_in(outline: Outline, term: Int) -> [Size] {
+  outline.lineups[season_of(outline, term)]
 }
 
 pub spec fn limit_in(outline: Outline, term: Int) -> Int {
@@ -128,14 +128,14 @@ pub spec fn record(outline: Outline, failures: [u8], terms: Int) -> Record {
   }
 
   before = record(outline, failures, terms - 1)
-  load = before.choose(outline.degree, choices_in(outline, terms - 1), limit_in(outline, terms - 1))
+  load = before.choose(outline.degree, lineup_in(outline, terms - 1), limit_in(outline, terms - 1))
   Record { ..before, attempts: before.attempts + load }
 }
 
 // The courses that the student takes in a term.
 pub spec fn load(outline: Outline, failures: [u8], term: Int) -> [Size] {
   record(outline, failures, term)
-    .choose(outline.degree, choices_in(outline, term), limit_in(outline, term))
+    .choose(outline.degree, lineup_in(outline, term), limit_in(outline, term))
 }
 
 pub spec fn has_graduated(outline: Outline, failures: [u8], terms: Int) -> Bool {
@@ -168,7 +168,7 @@ pub proof fn every_load_is_allowed(outline: Outline, failures: [u8], term: Int) 
 
   claim total_credits(degree, load(outline, failures, term)) <= degree.seasons[season].credit_limit
 
-  chooses_what_it_may(before, degree, choices_in(outline, term), limit_in(outline, term))
+  chooses_what_it_may(before, degree, lineup_in(outline, term), limit_in(outline, term))
 }
 
 // Rule 2: however long a student is followed, only one attempt at a course can be a pass.
@@ -258,7 +258,7 @@ pub proof fn nobody_takes_from_a_full_group(
   chooses_within_the_quota(
     student,
     degree,
-    choices_in(outline, term),
+    lineup_in(outline, term),
     limit_in(outline, term),
     group,
   )
@@ -284,21 +284,21 @@ pub spec fn is_busy_within(terms: Int, outline: Outline, failures: [u8], from: I
 }
 
 // From here on are lemmas for the proofs above, and for those of the lanes and the shortcuts.
-pub proof fn chooses_what_it_may(student: Record, degree: Degree, choices: [Size], limit: Size) {
-  spec chosen = student.choose(degree, choices, limit)
-  claim every course in chosen { choices.has(course) and student.may_take(degree, course) }
+pub proof fn chooses_what_it_may(student: Record, degree: Degree, lineup: [Size], limit: Size) {
+  spec chosen = student.choose(degree, lineup, limit)
+  claim every course in chosen { lineup.has(course) and student.may_take(degree, course) }
   claim total_credits(degree, chosen) <= limit
 
-  if choices.size > 0 {
-    chooses_what_it_may(student, degree, choices[..choices.size - 1], limit)
+  if lineup.size > 0 {
+    chooses_what_it_may(student, degree, lineup[..lineup.size - 1], limit)
   }
 }
 
-proof fn chooses_once(student: Record, degree: Degree, choices: [Size], limit: Int, course: Size) {
-  claim student.choose(degree, choices, limit).count_of(course) <= choices.count_of(course)
+proof fn chooses_once(student: Record, degree: Degree, lineup: [Size], limit: Int, course: Size) {
+  claim student.choose(degree, lineup, limit).count_of(course) <= lineup.count_of(course)
 
-  if choices.size > 0 {
-    chooses_once(student, degree, choices[..choices.size - 1], limit, course)
+  if lineup.size > 0 {
+    chooses_once(student, degree, lineup[..lineup.size - 1], limit, course)
   }
 }
 
@@ -311,11 +311,11 @@ pub proof fn a_term_adds_its_load(outline: Outline, failures: [u8], term: Int, c
   claim record(outline, failures, term + 1).attempts.count_of(course)
     == before.attempts.count_of(course) + Int(is_taken)
   claim if is_taken {
-    before.may_take(outline.degree, course) and choices_in(outline, term).has(course)
+    before.may_take(outline.degree, course) and lineup_in(outline, term).has(course)
   }
 
-  chooses_what_it_may(before, outline.degree, choices_in(outline, term), limit_in(outline, term))
-  chooses_once(before, outline.degree, choices_in(outline, term), limit_in(outline, term), course)
+  chooses_what_it_may(before, outline.degree, lineup_in(outline, term), limit_in(outline, term))
+  chooses_once(before, outline.degree, lineup_in(outline, term), limit_in(outline, term), course)
 }
 
 pub proof fn graduating_is_final(outline: Outline, failures: [u8], terms: Int, later: Int) {
@@ -338,12 +338,12 @@ pub proof fn passing_all_fills_a_group(student: Record, degree: Degree, group: S
   if end > 0 { passing_all_fills_a_group(student, degree, group, end - 1) }
 }
 
-proof fn graduates_choose_nothing(student: Record, degree: Degree, choices: [Size], limit: Int) {
+proof fn graduates_choose_nothing(student: Record, degree: Degree, lineup: [Size], limit: Int) {
   require student.completes(degree)
-  claim student.choose(degree, choices, limit).size == 0
+  claim student.choose(degree, lineup, limit).size == 0
 
-  if choices.size == 0 { return }
-  graduates_choose_nothing(student, degree, choices[..choices.size - 1], limit)
+  if lineup.size == 0 { return }
+  graduates_choose_nothing(student, degree, lineup[..lineup.size - 1], limit)
 }
 
 proof fn graduates_take_nothing(outline: Outline, failures: [u8], term: Int) {
@@ -354,17 +354,17 @@ proof fn graduates_take_nothing(outline: Outline, failures: [u8], term: Int) {
   graduates_choose_nothing(
     record(outline, failures, term),
     outline.degree,
-    choices_in(outline, term),
+    lineup_in(outline, term),
     limit_in(outline, term),
   )
 }
 
-// The part of a term's load that comes from its first choices.
+// The part of a term's load that comes from its lineup before that turn.
 pub spec fn load_before(outline: Outline, failures: [u8], term: Int, turn: Int) -> [Size] {
   opaque
-  choices = choices_in(outline, term)
+  lineup = lineup_in(outline, term)
   record(outline, failures, term)
-    .choose(outline.degree, choices[..max(0, min(turn, choices.size))], limit_in(outline, term))
+    .choose(outline.degree, lineup[..max(0, min(turn, lineup.size))], limit_in(outline, term))
 }
 
 pub spec fn room_at(outline: Outline, failures: [u8], term: Int, turn: Int) -> Int {
@@ -379,8 +379,8 @@ pub spec fn quota_at(outline: Outline, failures: [u8], term: Int, turn: Int, gro
 
 // Whether the course is open in that term, and fits the load and its group when its turn comes.
 pub spec fn has_room_for(outline: Outline, failures: [u8], term: Int, course: Size) -> Bool {
-  turn = turn_of(choices_in(outline, term), course)
-  turn < choices_in(outline, term).size
+  turn = turn_of(lineup_in(outline, term), course)
+  turn < lineup_in(outline, term).size
     and credits_of(outline.degree, course) <= room_at(outline, failures, term, turn)
     and record(outline, failures, term)
       .has_quota_for(outline.degree, course, load_before(outline, failures, term, turn))
@@ -392,15 +392,15 @@ pub spec fn takes(outline: Outline, failures: [u8], term: Int, course: Size) -> 
 }
 
 pub proof fn a_turn_adds_its_course(outline: Outline, failures: [u8], term: Int, turn: Int) {
-  require 0 <= turn < choices_in(outline, term).size
+  require 0 <= turn < lineup_in(outline, term).size
 
-  spec course = choices_in(outline, term)[turn]
+  spec course = lineup_in(outline, term)[turn]
   spec before = load_before(outline, failures, term, turn)
-  claim turn_of(choices_in(outline, term), course) == turn, course < outline.degree.courses.size
+  claim turn_of(lineup_in(outline, term), course) == turn, course < outline.degree.courses.size
   claim load_before(outline, failures, term, turn + 1)
     == if takes(outline, failures, term, course) { before + [course] } else { before }
 
-  plan.each_choice_has_one_turn(outline, season_of(outline, term))
+  plan.each_course_has_one_turn(outline, season_of(outline, term))
 }
 
 pub proof fn loads_have_what_is_taken(
@@ -410,10 +410,9 @@ pub proof fn loads_have_what_is_taken(
   turn: Int,
   course: Size,
 ) {
-  require 0 <= turn <= choices_in(outline, term).size
+  require 0 <= turn <= lineup_in(outline, term).size
   claim load_before(outline, failures, term, turn).has(course)
-    == (turn_of(choices_in(outline, term), course) < turn
-      and takes(outline, failures, term, course))
+    == (turn_of(lineup_in(outline, term), course) < turn and takes(outline, failures, term, course))
 
   if turn == 0 { return }
   loads_have_what_is_taken(outline, failures, term, turn - 1, course)
@@ -447,7 +446,7 @@ pub proof fn a_term_adds_what_is_taken(outline: Outline, failures: [u8], term: I
       + Int(takes(outline, failures, term, course))
 
   a_term_adds_its_load(outline, failures, term, course)
-  loads_have_what_is_taken(outline, failures, term, choices_in(outline, term).size, course)
+  loads_have_what_is_taken(outline, failures, term, lineup_in(outline, term).size, course)
 }
 
 pub proof fn graduates_in_the_last_busy_term(outline: Outline, failures: [u8], term: Int) {

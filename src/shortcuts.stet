@@ -3,7 +3,7 @@
 import ./degree { Course, Degree }
 import ./outline { Outline, is_open_in, is_safe_first_term }
 import ./rules {
-  Record, choices_in, graduation_term, has_graduated, is_held_back, limit_in, load, load_before,
+  Record, lineup_in, graduation_term, has_graduated, is_held_back, limit_in, load, load_before,
   record, season_of, total_credits,
 }
 
@@ -59,13 +59,13 @@ proof fn prerequisites_take_time(outline: Outline, student: Record, term: Int, c
     if term <= first_term { student.attempts.count_of(at) == 0 }
   }
 
-  claim if student.may_take(outline.degree, course) and choices_in(outline, term).has(course) {
+  claim if student.may_take(outline.degree, course) and lineup_in(outline, term).has(course) {
     outline.first_terms[course] <= term
   }
 }
 
 pub proof fn nobody_is_ready_early(outline: Outline, failures: [u8], term: Int, course: Size) {
-  require term >= 0, choices_in(outline, term).has(course)
+  require term >= 0, lineup_in(outline, term).has(course)
   claim if record(outline, failures, term).may_take(outline.degree, course) {
     outline.first_terms[course] <= term
   }
@@ -90,14 +90,14 @@ pub spec fn has_same_count(one: Degree, other: Degree, course: Size) -> Bool {
   group < other.groups.size and one.groups[group].count == other.groups[group].count
 }
 
-pub spec fn in_reach(choices: [Size], first_terms: [u8], term: Int) -> [Size] {
-  choices.filter(course => course < first_terms.size and first_terms[course] <= term)
+pub spec fn in_reach(lineup: [Size], first_terms: [u8], term: Int) -> [Size] {
+  lineup.filter(course => course < first_terms.size and first_terms[course] <= term)
 }
 
 pub spec fn offer_the_same(one: Outline, other: Outline, term: Int) -> Bool {
   limit_in(one, term) == limit_in(other, term)
-    and in_reach(choices_in(one, term), one.first_terms, term)
-      == in_reach(choices_in(other, term), one.first_terms, term)
+    and in_reach(lineup_in(one, term), one.first_terms, term)
+      == in_reach(lineup_in(other, term), one.first_terms, term)
 }
 
 pub proof fn earlier_years_offer_the_same(one: Outline, other: Outline, term: Int, later: Int) {
@@ -107,17 +107,17 @@ pub proof fn earlier_years_offer_the_same(one: Outline, other: Outline, term: In
     offer_the_same(one, other, later)
   claim offer_the_same(one, other, term)
 
-  reach_grows(choices_in(one, term), one.first_terms, term, later)
-  reach_grows(choices_in(other, term), one.first_terms, term, later)
+  reach_grows(lineup_in(one, term), one.first_terms, term, later)
+  reach_grows(lineup_in(other, term), one.first_terms, term, later)
 }
 
-proof fn reach_grows(choices: [Size], first_terms: [u8], term: Int, later: Int) {
+proof fn reach_grows(lineup: [Size], first_terms: [u8], term: Int, later: Int) {
   require term <= later
-  claim in_reach(in_reach(choices, first_terms, later), first_terms, term)
-    == in_reach(choices, first_terms, term)
+  claim in_reach(in_reach(lineup, first_terms, later), first_terms, term)
+    == in_reach(lineup, first_terms, term)
 
-  if choices.size > 0 {
-    reach_grows(choices[..choices.size - 1], first_terms, term, later)
+  if lineup.size > 0 {
+    reach_grows(lineup[..lineup.size - 1], first_terms, term, later)
   }
 }
 
@@ -174,19 +174,19 @@ proof fn same_offer_gives_same_load(one: Outline, other: Outline, failures: [u8]
   firsts = one.first_terms
   limit = limit_in(one, term)
 
-  prove every course in choices_in(other, term) {
+  prove every course in lineup_in(other, term) {
     if student.may_take(other.degree, course) { firsts[course] <= term }
   } by {
     nobody_is_ready_early(other, failures, term, course)
   }
 
-  only_reach_matters(student, one.degree, choices_in(one, term), limit, firsts, term)
-  only_reach_matters(student, other.degree, choices_in(other, term), limit, firsts, term)
+  only_reach_matters(student, one.degree, lineup_in(one, term), limit, firsts, term)
+  only_reach_matters(student, other.degree, lineup_in(other, term), limit, firsts, term)
   chooses_alike(
     student,
     one.degree,
     other.degree,
-    in_reach(choices_in(one, term), firsts, term),
+    in_reach(lineup_in(one, term), firsts, term),
     limit,
   )
 }
@@ -194,36 +194,36 @@ proof fn same_offer_gives_same_load(one: Outline, other: Outline, failures: [u8]
 proof fn only_reach_matters(
   student: Record,
   degree: Degree,
-  choices: [Size],
+  lineup: [Size],
   limit: Int,
   first_terms: [u8],
   term: Int,
 ) {
   require first_terms.size == degree.courses.size
-  require every course in choices {
+  require every course in lineup {
     if student.may_take(degree, course) { first_terms[course] <= term }
   }
 
-  claim student.choose(degree, choices, limit)
-    == student.choose(degree, in_reach(choices, first_terms, term), limit)
+  claim student.choose(degree, lineup, limit)
+    == student.choose(degree, in_reach(lineup, first_terms, term), limit)
 
-  if choices.size > 0 {
-    only_reach_matters(student, degree, choices[..choices.size - 1], limit, first_terms, term)
+  if lineup.size > 0 {
+    only_reach_matters(student, degree, lineup[..lineup.size - 1], limit, first_terms, term)
   }
 }
 
-proof fn chooses_alike(student: Record, one: Degree, other: Degree, choices: [Size], limit: Int) {
+proof fn chooses_alike(student: Record, one: Degree, other: Degree, lineup: [Size], limit: Int) {
   require are_versions(one, other)
-  require every course in choices {
+  require every course in lineup {
     student.may_take(one, course) == student.may_take(other, course)
       and has_same_count(one, other, course)
   }
 
-  claim student.choose(one, choices, limit) == student.choose(other, choices, limit)
+  claim student.choose(one, lineup, limit) == student.choose(other, lineup, limit)
 
-  if choices.size == 0 { return }
-  chooses_alike(student, one, other, choices[..choices.size - 1], limit)
-  loads_are_alike(one, other, student.choose(one, choices[..choices.size - 1], limit))
+  if lineup.size == 0 { return }
+  chooses_alike(student, one, other, lineup[..lineup.size - 1], limit)
+  loads_are_alike(one, other, student.choose(one, lineup[..lineup.size - 1], limit))
 }
 
 proof fn loads_are_alike(one: Degree, other: Degree, courses: [Size]) {
@@ -281,7 +281,7 @@ pub proof fn luck_waits_for_its_course(
       record(outline, failures, terms - 1),
       record(outline, new_luck, terms - 1),
       outline.degree,
-      choices_in(outline, terms - 1),
+      lineup_in(outline, terms - 1),
       limit_in(outline, terms - 1),
     )
   }
@@ -293,15 +293,15 @@ proof fn same_passes_choose_alike(
   one: Record,
   other: Record,
   degree: Degree,
-  choices: [Size],
+  lineup: [Size],
   limit: Int,
 ) {
   require every course: Size { one.has_passed(course) == other.has_passed(course) }
-  claim one.choose(degree, choices, limit) == other.choose(degree, choices, limit)
+  claim one.choose(degree, lineup, limit) == other.choose(degree, lineup, limit)
 
   passes_are_alike(one, other, degree, degree, degree.courses.size)
-  if choices.size > 0 {
-    same_passes_choose_alike(one, other, degree, choices[..choices.size - 1], limit)
+  if lineup.size > 0 {
+    same_passes_choose_alike(one, other, degree, lineup[..lineup.size - 1], limit)
   }
 }
 
@@ -331,7 +331,7 @@ pub spec fn is_lone_waiver(usual: Outline, changed: Outline, course: Size, posit
 
   own = usual.degree.courses.get(course) else return false
   need = own.needs.get(position) else return false
-  usual.choices == changed.choices
+  usual.lineups == changed.lineups
     and only_waives(usual.degree, changed.degree, need, course)
     and changed.degree.courses[course].needs_one_of == own.needs_one_of
     and every at, other in own.needs { at == position or other != need }
@@ -355,7 +355,7 @@ pub proof fn waivers_only_move_the_held_back(
 
   if terms > 0 {
     waivers_only_move_the_held_back(usual, changed, course, position, failures, terms - 1)
-    turns = choices_in(usual, terms - 1).size
+    turns = lineup_in(usual, terms - 1).size
     a_waiver_leaves_the_load(usual, changed, course, position, failures, terms - 1, turns)
   }
 
@@ -371,7 +371,7 @@ proof fn a_waiver_leaves_the_load(
   term: Size,
   turn: Size,
 ) {
-  require is_lone_waiver(usual, changed, course, position), turn <= choices_in(usual, term).size
+  require is_lone_waiver(usual, changed, course, position), turn <= lineup_in(usual, term).size
   require record(usual, failures, term) == record(changed, failures, term)
   require term < changed.first_terms[course]
     or not is_held_back(usual, failures, term, course, position)
@@ -381,7 +381,7 @@ proof fn a_waiver_leaves_the_load(
   a_waiver_leaves_the_load(usual, changed, course, position, failures, term, turn - 1)
   unfold is_lone_waiver(usual, changed, course, position)
   unfold is_held_back(usual, failures, term, course, position)
-  next = choices_in(usual, term)[turn - 1]
+  next = lineup_in(usual, term)[turn - 1]
   nobody_is_ready_early(changed, failures, term, next)
   loads_are_alike(usual.degree, changed.degree, load_before(usual, failures, term, turn - 1))
   student = record(usual, failures, term)

@@ -338,7 +338,7 @@ fn Waiver.of(changes: [Change], usual: Outline, changed: Outline) -> Waiver? {
 
   [:waive(need, course)] = changes else return none
   needs = usual.degree.courses[course].needs
-  if changed.choices != usual.choices { return none }
+  if changed.lineups != usual.lineups { return none }
   if changed.degree.courses[course].needs_one_of != usual.degree.courses[course].needs_one_of {
     return none  // A waived choice is tried on everyone.
   }

@@ -33,15 +33,15 @@ proof fn passes_come_from_the_load(
 proof fn chooses_within_the_quota(
   student: Record,
   degree: Degree,
-  choices: [Size],
+  lineup: [Size],
   limit: Int,
   group: Size,
 ) {
   require student.quota(degree, group, []) >= 0
-  claim student.quota(degree, group, student.choose(degree, choices, limit)) >= 0
+  claim student.quota(degree, group, student.choose(degree, lineup, limit)) >= 0
 
-  if choices.size > 0 {
-    chooses_within_the_quota(student, degree, choices[..choices.size - 1], limit, group)
+  if lineup.size > 0 {
+    chooses_within_the_quota(student, degree, lineup[..lineup.size - 1], limit, group)
   }
 }
 
@@ -55,13 +55,7 @@ proof fn a_term_keeps_to_the_quota(outline: Outline, failures: [u8], term: Int, 
   claim after.quota(degree, group, []) >= 0
 
   chosen = load(outline, failures, term)
-  chooses_within_the_quota(
-    before,
-    degree,
-    choices_in(outline, term),
-    limit_in(outline, term),
-    group,
-  )
+  chooses_within_the_quota(before, degree, lineup_in(outline, term), limit_in(outline, term), group)
   passes_come_from_the_load(before, after, degree, chosen, group, degree.courses.size)
   prove named_in(degree.courses, group, chosen) == electives_in(degree, group, chosen)
 }
@@ -154,15 +148,15 @@ proof fn something_is_ready(student: Record, degree: Degree) {
 proof fn a_ready_student_chooses(
   student: Record,
   degree: Degree,
-  choices: [Size],
+  lineup: [Size],
   limit: Int,
   course: Size,
 ) {
   require student.is_ready_for(degree, course), credits_of(degree, course) <= limit
-  claim if choices.has(course) { student.choose(degree, choices, limit).size > 0 }
+  claim if lineup.has(course) { student.choose(degree, lineup, limit).size > 0 }
 
-  if choices.size > 0 {
-    a_ready_student_chooses(student, degree, choices[..choices.size - 1], limit, course)
+  if lineup.size > 0 {
+    a_ready_student_chooses(student, degree, lineup[..lineup.size - 1], limit, course)
   }
 }
 
@@ -191,14 +185,14 @@ proof fn a_ready_course_comes_around(outline: Outline, failures: [u8], term: Int
   claim is_busy_within(year, outline, failures, term)
 
   prove every season in 0..year {
-    if outline.choices[season].has(course) { is_busy_within(year, outline, failures, term) }
+    if outline.lineups[season].has(course) { is_busy_within(year, outline, failures, term) }
   } by {
     wait = wait_for(season, term, year)
     idle_terms_change_nothing(outline, failures, term, wait)
     a_ready_student_chooses(
       record(outline, failures, term),
       degree,
-      choices_in(outline, term + wait),
+      lineup_in(outline, term + wait),
       limit_in(outline, term + wait),
       course,
     )

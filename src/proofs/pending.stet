@@ -9,7 +9,7 @@ spec fn is_pending(pending: [u64], place: Int) -> Bool {
 spec fn are_pending(pending: [u64], is_dropped: [Bool], plan: Plan) -> Bool {
   opaque
   every season, timetable in plan.timetables {
-    every turn, course in plan.source.outline.choices[season] {
+    every turn, course in plan.source.outline.lineups[season] {
       course < is_dropped.size
         and is_pending(pending, page_size * timetable.first_page + turn) != is_dropped[course]
     }
@@ -21,11 +21,11 @@ proof fn pending_on_a_page(pending: [u64], is_dropped: [Bool], plan: Plan, seaso
     season < plan.timetables.size,
     plan.timetables[season].first_page <= at < pending.size
 
-  spec choices = plan.source.outline.choices[season]
+  spec lineup = plan.source.outline.lineups[season]
   spec start = page_size * (at - plan.timetables[season].first_page)
-  claim every slot in 0..min(page_size, choices.size - start) {
-    choices[start + slot] < is_dropped.size
-      and has_bit(pending[at], slot) != is_dropped[choices[start + slot]]
+  claim every slot in 0..min(page_size, lineup.size - start) {
+    lineup[start + slot] < is_dropped.size
+      and has_bit(pending[at], slot) != is_dropped[lineup[start + slot]]
   }
 }
 
@@ -49,11 +49,11 @@ proof fn dropping_clears_its_places(
   claim are_pending(after, is_dropped.with_item_at(course, true), plan)
 
   prove every season, timetable in plan.timetables {
-    every turn, other in plan.source.outline.choices[season] {
+    every turn, other in plan.source.outline.lineups[season] {
       (other == course) == any place in places { place == page_size * timetable.first_page + turn }
     }
   } by {
-    each_choice_has_one_turn(plan.source.outline, season)
+    each_course_has_one_turn(plan.source.outline, season)
   }
 }
 
@@ -101,14 +101,14 @@ spec fn has_dropped(
   now: Block,
   count: Int,
   plan: Plan,
-  choices: [Size],
+  lineup: [Size],
   turn: Int,
 ) -> Bool {
   are_pending(now.pending, now.is_dropped, plan)
     and drops_only_passed(before.rows, now.rows, before.is_dropped, now.is_dropped)
     and count == before.is_dropped.count_of(false) - now.is_dropped.count_of(false)
     and every course in 0..min(plan.course_count, now.is_dropped.size) {
-      turn_of(choices, course) < turn or now.is_dropped[course] == before.is_dropped[course]
+      turn_of(lineup, course) < turn or now.is_dropped[course] == before.is_dropped[course]
     }
 }
 

@@ -72,7 +72,7 @@ proof fn a_term_ends(
   require start.follows(term.outline(), student),
     start.is_between_terms(term.plan, lane),
     term.suits(student)
-  require term.has_rows_at(term.choices().size, student, offered.rows)
+  require term.has_rows_at(term.lineup().size, student, offered.rows)
   require every course in 0..start.course_count {
     has_borrowed(
       offered.standing(course, lane),
@@ -107,8 +107,8 @@ proof fn a_term_ends(
   } by {
     unfold start.is_between_terms(term.plan, lane)
     prove offered.standing(course, lane)
-        == term.standing_at(term.choices().size, student, course) by {
-      unfold term.has_rows_at(term.choices().size, student, offered.rows)
+        == term.standing_at(term.lineup().size, student, course) by {
+      unfold term.has_rows_at(term.lineup().size, student, offered.rows)
     }
 
     rules.a_term_adds_what_is_taken(outline, student.failures, term.number, course)

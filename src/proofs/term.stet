@@ -11,7 +11,7 @@ type Term {
   claim @is_dropped.size == @plan.course_count
 
 spec fn Term.outline(self) -> Outline { @plan.source.outline }
-spec fn Term.choices(self) -> [Size] { rules.choices_in(@outline(), @number) }
+spec fn Term.lineup(self) -> [Size] { rules.lineup_in(@outline(), @number) }
 
 spec fn Term.record(self, student: Student) -> Record {
   record(@outline(), student.failures, @number)
@@ -44,7 +44,7 @@ spec fn Term.suits(self, student: Student) -> Bool {
 
 spec fn Term.standing_at(self, turn: Int, student: Student, course: Size) -> Standing {
   was = student.standing(@rows, course)
-  if turn_of(@choices(), course) >= turn or not @looks_at(course) { return was }
+  if turn_of(@lineup(), course) >= turn or not @looks_at(course) { return was }
   was.after_offer(takes(@outline(), student.failures, @number, course))
 }
 
@@ -74,7 +74,7 @@ spec fn Term.has_held_at(self, turn: Int, student: Student, held: [HeldBack]) ->
   opaque
   every course in 0..@plan.course_count {
     every position: Size {
-      if turn_of(@choices(), course) < turn
+      if turn_of(@lineup(), course) < turn
           and @plan.source.looks_from[course] <= @number
           and is_held_back(@outline(), student.failures, @number, course, position) {
         is_held(held, course, need_row(position), student.lane)
@@ -84,17 +84,17 @@ spec fn Term.has_held_at(self, turn: Int, student: Student, held: [HeldBack]) ->
 }
 
 spec fn Term.are_open(self, open: u64, start: Int) -> Bool {
-  start >= 0 and every slot in 0..min(page_size, @choices().size - start) {
-    has_bit(open, slot) == @looks_at(@choices()[start + slot])
+  start >= 0 and every slot in 0..min(page_size, @lineup().size - start) {
+    has_bit(open, slot) == @looks_at(@lineup()[start + slot])
   }
 }
 
 spec fn Term.needs_at(self, turn: Int) -> [Size] {
-  needs_at(@outline().degree.courses, @choices(), turn)
+  needs_at(@outline().degree.courses, @lineup(), turn)
 }
 
 spec fn Term.needs_one_of_at(self, turn: Int) -> [Choice] {
-  needs_one_of_at(@outline().degree.courses, @choices(), turn)
+  needs_one_of_at(@outline().degree.courses, @lineup(), turn)
 }
 
 spec fn Term.lacks_later_need(self, turn: Int, student: Student) -> Bool {
@@ -117,8 +117,8 @@ spec fn Term.has_join(
 }
 
 spec fn Term.has_joins(self, open: u64, start: Int, student: Student, rows: [Row]) -> Bool {
-  every slot in 0..min(page_size, @choices().size - start) {
-    if is_joined(@outline().degree.courses, @choices(), start + slot) {
+  every slot in 0..min(page_size, @lineup().size - start) {
+    if is_joined(@outline().degree.courses, @lineup(), start + slot) {
       @has_join(slot, open, start, student, rows)
     }
   }
@@ -142,7 +142,7 @@ proof fn lacking_rows_are_right(
 ) {
   require term.suits(student), term.has_rows_at(turn, student, rows), term.looks_at(course)
   claim every need in term.outline().degree.courses[course].needs {
-    bit(rows, lacking_row(need, term.choices(), turn), student.lane)
+    bit(rows, lacking_row(need, term.lineup(), turn), student.lane)
       != term.record(student).has_passed(need)
   }
 }
@@ -157,7 +157,7 @@ proof fn choice_rows_are_right(
   choice_rows: [List<u32>],
 ) {
   require term.suits(student), term.has_rows_at(turn, student, rows)
-  require are_choice_rows(choice_rows, needs_one_of, term.choices(), turn)
+  require are_choice_rows(choice_rows, needs_one_of, term.lineup(), turn)
   require every choice in needs_one_of {
     term.plan.looks_early and every option in choice { option < term.plan.course_count }
   }
@@ -170,14 +170,14 @@ proof fn a_join_is_right(term: Term, student: Student, rows: [Row], start: Int, 
   spec turn = start + join.row - join_row(term.plan.course_count, 0)
 
   require term.suits(student), term.has_rows_at(start, student, rows)
-  require is_join(join, term.outline().degree.courses, term.choices(), start)
-  require 0 <= turn < term.choices().size, term.looks_at(term.choices()[turn])
+  require is_join(join, term.outline().degree.courses, term.lineup(), start)
+  require 0 <= turn < term.lineup().size, term.looks_at(term.lineup()[turn])
 
   claim (lacks_any(rows, join.needs, student.lane)
       or lacks_a_choice(rows, join.needs_one_of, student.lane))
     == term.lacks_later_need(turn, student)
 
-  lacking_rows_are_right(term, student, rows, start, term.choices()[turn])
+  lacking_rows_are_right(term, student, rows, start, term.lineup()[turn])
   choice_rows_are_right(term, student, rows, start, term.needs_one_of_at(turn), join.needs_one_of)
 }
 
@@ -215,9 +215,9 @@ proof fn need_rows_are_right(
   need_rows: [u32; 3],
 ) {
   require term.suits(student), term.has_rows_at(start + slot, student, rows)
-  require term.are_open(open, start), has_bit(open, slot), start + slot < term.choices().size
+  require term.are_open(open, start), has_bit(open, slot), start + slot < term.lineup().size
   require term.has_joins(open, start, student, rows)
-  require are_need_rows(need_rows, term.outline().degree.courses, term.choices(), start, slot)
+  require are_need_rows(need_rows, term.outline().degree.courses, term.lineup(), start, slot)
 
   spec needs = term.needs_at(start + slot)
   claim every row in 0..3 {
@@ -228,7 +228,7 @@ proof fn need_rows_are_right(
         })
   }
 
-  lacking_rows_are_right(term, student, rows, start + slot, term.choices()[start + slot])
+  lacking_rows_are_right(term, student, rows, start + slot, term.lineup()[start + slot])
   unfold term.lacks_later_need(start + slot, student)
 }
 
@@ -257,14 +257,14 @@ proof fn an_offering_is_right(
     term.has_rows_at(start + slot, student, rows),
     term.has_load_at(start + slot, student, room, is_busy),
     term.has_quotas_at(start + slot, student, quotas)
-  require is_page(page, term.plan.source, term.choices(), start), slot < page.offerings.size
+  require is_page(page, term.plan.source, term.lineup(), start), slot < page.offerings.size
   require term.are_open(open, start),
     has_bit(open, slot),
-    start + slot < term.choices().size,
+    start + slot < term.lineup().size,
     term.has_joins(open, start, student, rows)
 
   spec offering = page.offerings[slot]
-  spec course = term.choices()[start + slot]
+  spec course = term.lineup()[start + slot]
   spec is_taken = is_taking(offering, rows, quotas, room, student.lane)
   claim is_taken == takes(term.outline(), student.failures, term.number, course)
   claim term.has_load_at(
@@ -291,9 +291,9 @@ proof fn an_offering_is_right(
 }
 
 proof fn rows_move_on(term: Term, turn: Int, student: Student, before: [Row], after: [Row]) {
-  require 0 <= turn < term.choices().size, term.has_rows_at(turn, student, before)
+  require 0 <= turn < term.lineup().size, term.has_rows_at(turn, student, before)
 
-  spec course = term.choices()[turn]
+  spec course = term.lineup()[turn]
 
   require term.looks_at(course), differ_only_from(rows_per_course * course, before, after)
   require student.standing(after, course) == student.standing(before, course)
@@ -312,9 +312,9 @@ proof fn quotas_move_on(
   before: [Quota],
   after: [Quota],
 ) {
-  require 0 <= turn < term.choices().size, term.has_quotas_at(turn, student, before)
+  require 0 <= turn < term.lineup().size, term.has_quotas_at(turn, student, before)
 
-  spec course = term.choices()[turn]
+  spec course = term.lineup()[turn]
   spec is_taken = takes(term.outline(), student.failures, term.number, course)
 
   require offering.is_in(rules.group_of(term.outline().degree, course))
@@ -331,7 +331,7 @@ proof fn only_open_courses_matter(term: Term, student: Student, course: Size) {
   claim not takes(term.outline(), student.failures, term.number, course)
   claim term.plan.source.looks_from[course] > term.number or term.record(student).has_passed(course)
 
-  if turn_of(term.choices(), course) < term.choices().size {
+  if turn_of(term.lineup(), course) < term.lineup().size {
     shortcuts.nobody_is_ready_early(term.outline(), student.failures, term.number, course)
   }
 }
@@ -347,8 +347,8 @@ proof fn turns_can_be_skipped(
   is_busy: Bool,
   held: [HeldBack],
 ) {
-  require term.suits(student), 0 <= from <= to <= term.choices().size
-  require every turn in from..to { not term.looks_at(term.choices()[turn]) }
+  require term.suits(student), 0 <= from <= to <= term.lineup().size
+  require every turn in from..to { not term.looks_at(term.lineup()[turn]) }
   require term.has_rows_at(from, student, rows), term.has_load_at(from, student, room, is_busy)
   decreases to - from
   claim term.has_rows_at(to, student, rows), term.has_load_at(to, student, room, is_busy)
@@ -357,7 +357,7 @@ proof fn turns_can_be_skipped(
 
   if from == to { return }
   turns_can_be_skipped(term, from, to - 1, student, rows, room, quotas, is_busy, held)
-  only_open_courses_matter(term, student, term.choices()[to - 1])
+  only_open_courses_matter(term, student, term.lineup()[to - 1])
 }
 
 // All that the lanes have to show at a turn, for each student who began the term well.
@@ -392,9 +392,9 @@ proof fn all_skip<digits>(
   held: [HeldBack],
   watches: Int,
 ) {
-  require 0 <= from <= to <= term.choices().size,
+  require 0 <= from <= to <= term.lineup().size,
     term.is_at(from, rows, room, quotas, busy, held, watches)
-  require every turn in from..to { not term.looks_at(term.choices()[turn]) }
+  require every turn in from..to { not term.looks_at(term.lineup()[turn]) }
   claim term.is_at(to, rows, room, quotas, busy, held, watches)
 
   prove every student: Student {
@@ -426,11 +426,11 @@ proof fn held_moves_on(
   before: [HeldBack],
   after: [HeldBack],
 ) {
-  require 0 <= turn < term.choices().size,
+  require 0 <= turn < term.lineup().size,
     term.has_held_at(turn, student, before),
     only_grows(before, after)
 
-  spec course = term.choices()[turn]
+  spec course = term.lineup()[turn]
 
   require every position: Size {
     if is_held_back(term.outline(), student.failures, term.number, course, position) {
