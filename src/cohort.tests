@@ -234,7 +234,7 @@ test "a waiver's saving is right on every page of a term's courses" {
 
   proposals = [change.parse("waive A for Z", degree)]
   expect Outline.of(degree).lineups[0].find(count + 3) == count + 3
-  expect Study.of(degree, proposals).groups.has(:held_back(count + 3, 0))
+  expect Study.of(degree, proposals).audiences.has(:held_back(count + 3, 0))
   Cohort { size: 40, seed: 1 }.expect_plain_savings(degree, proposals)
 }
 

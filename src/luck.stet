@@ -244,9 +244,9 @@ inline fn Exam.add_later_failures(
   }
 
   for at in 0..count { picked_numbers[at] = all_numbers[picked_lanes[at]] }
-  for group in 0..count.ceil_div(16) {
+  for chunk in 0..count.ceil_div(16) {
     invariant every lane in 0..lanes {
-      is_done = failing.holds(lane) and failing.rank(lane) < 16 * group
+      is_done = failing.holds(lane) and failing.rank(lane) < 16 * chunk
       failures.number(lane)
         == if is_done {
           @failures_within(course, all_numbers[lane], max_failures)
@@ -255,7 +255,7 @@ inline fn Exam.add_later_failures(
         }
     }
 
-    start = 16 * group
+    start = 16 * chunk
     var numbers = [u32(0); 16]
     for k in 0..16 { numbers[k] = picked_numbers[start + k] }
     own_lanes = picked_lanes[start..min(start + 16, count)]

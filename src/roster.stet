@@ -394,12 +394,12 @@ simd fn pick(members: [Member], column: [u64], edit picked: [u64]) {
   var spots = [u16(0); lanes]
   for lane, member in members { spots[lane] = spot(member) }
 
-  for group in 0..members.size.ceil_div(64) {
-    invariant every lane in 0..64 * group {
+  for chunk in 0..members.size.ceil_div(64) {
+    invariant every lane in 0..64 * chunk {
       is_same_pair(picked, spot_of(lane), column, spots[lane])
     }
 
-    first = 64 * group
+    first = 64 * chunk
     to = 2 * Int(spot(u16(first)))
     pick_sixty_four(spots[first..first + 64], column, edit picked[to..to + 63 * line_words + 2])
   }
@@ -580,16 +580,16 @@ inline fn transpose_strip(edit lines: [u64]) {
   }
 
   spec halfway = lines
-  for group in 0..8 {
+  for chunk in 0..8 {
     invariant every at in 0..lines.size {
-      if at % line_words < 8 and at / line_words / 8 < group {
+      if at % line_words < 8 and at / line_words / 8 < chunk {
         has_swapped(halfway, lines, at, 1)
       } else {
         lines[at] == halfway[at]
       }
     }
 
-    transpose_eight<1>(edit lines, 8 * group)
+    transpose_eight<1>(edit lines, 8 * chunk)
   }
 
   prove every at in 0..lines.size {

@@ -197,16 +197,16 @@ simd fn pick_word(word: u64, items: [u16], edit out: [u16]) -> Size {
   var left = word
   count = count_bits(word)
   spec var next: Size = 0
-  for group in 0..count.ceil_div(pick_margin) {
-    invariant is_picking(word, left, next, pick_margin * group),
+  for chunk in 0..count.ceil_div(pick_margin) {
+    invariant is_picking(word, left, next, pick_margin * chunk),
       has_picked_bits(word, next, items, out)
 
     var several = [u16(0); pick_margin]
     spec first = next
     for at in 0..pick_margin {
-      invariant first <= next, is_picking(word, left, next, pick_margin * group + at)
+      invariant first <= next, is_picking(word, left, next, pick_margin * chunk + at)
       invariant every k in first..next {
-        rank = ones_below(word, k) - pick_margin * group
+        rank = ones_below(word, k) - pick_margin * chunk
         not has_bit(word, k) or (0 <= rank < at and several[rank] == items[k])
       }
 
@@ -218,10 +218,10 @@ simd fn pick_word(word: u64, items: [u16], edit out: [u16]) -> Size {
     }
 
     prove every k in 0..first {
-      not has_bit(word, k) or ones_below(word, k) < pick_margin * group
+      not has_bit(word, k) or ones_below(word, k) < pick_margin * chunk
     }
 
-    out[pick_margin * group..][..pick_margin].copy_from(several)
+    out[pick_margin * chunk..][..pick_margin].copy_from(several)
   }
 
   proof ones_only_grow(word, next, 64)

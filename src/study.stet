@@ -10,17 +10,19 @@ import ./rules { graduation_term, is_held_back }
 import ./shortcuts { is_lone_waiver, only_waives, start_alike }
 
 // The students whom a trial's change can reach. Only they are sent through it.
-pub type Group =
+pub type Audience =
   | everyone
   | failed(course: Size)                    // For an easier exam.
   | held_back(course: Size, need: NeedRow)  // For a waived prerequisite.
 
-// One version of the degree. Its group, plan and stand-in are positions in the study's.
+// One version of the degree. Its audience, plan and stand-in are positions in the study's.
 pub data Trial {
-  group: Size,
+  audience: Size,
   plan: Size,
   new_exams: List<NewExam> = [],
-  stand_in: Size? = none,  // A trial that goes just as this one would for those outside its group.
+
+  // A trial that goes just as this one would for those outside its audience.
+  stand_in: Size? = none,
 }
 
 pub data NewExam { course: Size, exam: Exam }
@@ -35,10 +37,10 @@ pub data Run {
 pub type Study {
   pub readonly exams: List<Exam>,  // The usual ones, for each course.
   pub readonly plans: List<Plan>,  // The first is the usual one.
-  pub readonly groups: List<Group>,
+  pub readonly audiences: List<Audience>,
 
   // The usual plan, but looking at courses as early as a waiver lets anyone take them. It's for
-  // finding who's held back, if any group asks that.
+  // finding who's held back, if any audience asks that.
   pub readonly watch_plan: Plan?,
 
   pub readonly trials: List<Trial>,
@@ -47,11 +49,11 @@ pub type Study {
   pub readonly answers: List<Size>,  // The trial for each proposal.
 }
   claim are_plans(@plans, @watch_plan, @exams.size)
-  claim every trial in @trials { trial.fits(@plans.size, @groups.size, @exams.size) }
+  claim every trial in @trials { trial.fits(@plans.size, @audiences.size, @exams.size) }
   claim @runs.size == @trials.size, every answer in @answers { answer < @trials.size }
   claim every at, trial in @trials { trial.can_start_at(@runs[at].shared_terms, @plans) }
   claim every trial in @trials {
-    trial.is_covered(@trials, @groups, @plans, @watch_plan, @exams)
+    trial.is_covered(@trials, @audiences, @plans, @watch_plan, @exams)
   }
   claim list_their_trials(@runs, @trials, @trials.size), is_run_order(@order, @runs)
 
@@ -149,14 +151,16 @@ type Draft {
   exams: List<Exam>,
   versions: List<Version>,
   watch_plan: Plan?,
-  groups: Numbering<Group> = Numbering {},
+  audiences: Numbering<Audience> = Numbering {},
   trials: Numbering<Trial> = Numbering {},
 }
   claim are_plans(plans_of(@versions), @watch_plan, @exams.size), are_versions_of(@versions, @usual)
   claim every version in @versions { version.is_watched_by(@watch_plan) }
-  claim every trial in @trials.keys { trial.fits(@versions.size, @groups.keys.size, @exams.size) }
   claim every trial in @trials.keys {
-    trial.is_covered(@trials.keys, @groups.keys, plans_of(@versions), @watch_plan, @exams)
+    trial.fits(@versions.size, @audiences.keys.size, @exams.size)
+  }
+  claim every trial in @trials.keys {
+    trial.is_covered(@trials.keys, @audiences.keys, plans_of(@versions), @watch_plan, @exams)
   }
 
 fn Draft.trial_for(edit self, plan: Size, take new_exams: List<NewExam>) -> Size {
@@ -164,21 +168,28 @@ fn Draft.trial_for(edit self, plan: Size, take new_exams: List<NewExam>) -> Size
   claim extends(@trials.keys, old @trials.keys), result < @trials.keys.size
   claim @trials.keys[result].plan == plan, @trials.keys[result].new_exams == new_exams
 
-  narrower = @narrower_group(plan, new_exams)
-  everyone = @groups.position(:everyone)
-  (group, plan_for_rest) =
-    narrower else return @trials.position(Trial { group: everyone, plan, new_exams })
+  narrower = @narrower_audience(plan, new_exams)
+  everyone = @audiences.position(:everyone)
+  (audience, plan_for_rest) =
+    narrower else return @trials.position(Trial { audience: everyone, plan, new_exams })
 
-  stand_in = @trials.position(Trial { group: everyone, plan: plan_for_rest })
-  @trials.position(Trial { group: @groups.position(group), plan, new_exams, stand_in })
+  stand_in = @trials.position(Trial { audience: everyone, plan: plan_for_rest })
+  @trials.position(Trial { audience: @audiences.position(audience), plan, new_exams, stand_in })
 }
 
-// A group, and a plan that goes the same way with the usual exams for everyone outside it.
-fn Draft.narrower_group(self, plan: Size, new_exams: [NewExam]) -> (Group, Size)? {
+// An audience, and a plan that goes the same way with the usual exams for everyone outside it.
+fn Draft.narrower_audience(self, plan: Size, new_exams: [NewExam]) -> (Audience, Size)? {
   proved require plan < @versions.size
-  claim if result is some((group, plan_for_rest)) {
+  claim if result is some((audience, plan_for_rest)) {
     plan_for_rest < @versions.size
-      and group.is_enough(plan, new_exams, plan_for_rest, plans_of(@versions), @watch_plan, @exams)
+      and audience.is_enough(
+        plan,
+        new_exams,
+        plan_for_rest,
+        plans_of(@versions),
+        @watch_plan,
+        @exams,
+      )
   }
 
   match new_exams {
@@ -235,9 +246,18 @@ fn Draft.finish(take self, take answers: List<Size>) -> Study {
 
   runs = @runs()
   order = run_order(runs)
-  Draft { exams, versions, watch_plan, groups, trials, .. } = take self
+  Draft { exams, versions, watch_plan, audiences, trials, .. } = take self
   plans = into_plans(versions)
-  Study { exams, plans, groups: groups.keys, watch_plan, trials: trials.keys, runs, order, answers }
+  Study {
+    exams,
+    plans,
+    audiences: audiences.keys,
+    watch_plan,
+    trials: trials.keys,
+    runs,
+    order,
+    answers,
+  }
 }
 
 fn into_plans(take versions: List<Version>) -> List<Plan> {

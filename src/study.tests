@@ -19,20 +19,20 @@ test "proposals share their plans and trials" {
   expect study.answers[0] == study.answers[1]
 }
 
-fn group_for(proposal: Str) -> Group {
+fn audience_for(proposal: Str) -> Audience {
   degree = degree_file.parse(small)
   study = Study.of(degree, [change.parse(proposal, degree)])
-  study.groups[study.trials[study.answers[0]].group]
+  study.audiences[study.trials[study.answers[0]].audience]
 }
 
 test "only one easier exam is left to those who failed it" {
-  expect group_for("pass 90% in B") == :failed(1)
-  expect group_for("offer B in fall, pass 100% in B") == :failed(1)
-  expect group_for("pass 79.99% in B") == :everyone
-  expect group_for("pass 90% in A, pass 90% in B") == :everyone
+  expect audience_for("pass 90% in B") == :failed(1)
+  expect audience_for("offer B in fall, pass 100% in B") == :failed(1)
+  expect audience_for("pass 79.99% in B") == :everyone
+  expect audience_for("pass 90% in A, pass 90% in B") == :everyone
 }
 
 test "a waiver is left to those who were held back, unless it reorders the courses" {
-  expect group_for("waive B for C") == :held_back(2, 0)
-  expect group_for("waive A for B") == :everyone
+  expect audience_for("waive B for C") == :held_back(2, 0)
+  expect audience_for("waive A for B") == :everyone
 }

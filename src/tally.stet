@@ -9,7 +9,7 @@ import ./row { Counts, Row, lanes }
 import ./rules { graduation_term }
 import ./saving { Measure, Saving }
 import ./shortcuts
-import ./study { Group, NewExam, Study, a_stand_in_gives_the_same_term, with_new }
+import ./study { Audience, NewExam, Study, a_stand_in_gives_the_same_term, with_new }
 
 // How many usually graduate in each term, and what each trial saves.
 pub data Tally { by_term: List<Int> = [], savings: List<Saving> = [] }
@@ -85,7 +85,7 @@ type Batch {
   usual: Block,
   changed: Block,
 
-  // For each group, those who have been set aside until they fill a block of their own.
+  // For each audience, those who have been set aside until they fill a block of their own.
   waiting: List<List<Member>>,
   savings: List<Saving>,
 }
@@ -118,7 +118,7 @@ pub fn Tally.of(
     roster,
     usual,
     changed: Block.new(study.exams.size),
-    waiting: List.filled(study.groups.size, []),
+    waiting: List.filled(study.audiences.size, []),
     savings: List.filled(study.trials.size, Saving {}),
   }
 
@@ -155,12 +155,12 @@ fn Batch.try_in_order(edit self, order: [Member], study: Study) {
     proof totals_join(@intake, study, order[..start], order[start..end])
   }
 
-  for group in 0..study.groups.size {
+  for audience in 0..study.audiences.size {
     invariant @is_for(study),
       @has_added(order, old self, study),
-      every done in 0..group { @waiting[done].is_empty() }
+      every done in 0..audience { @waiting[done].is_empty() }
 
-    @try_waiting(group, study)
+    @try_waiting(audience, study)
   }
 }
 
@@ -169,15 +169,15 @@ simd fn Batch.try_all(edit self, members: [Member], study: Study) {
   claim @is_for(study), @has_added(members, old self, study)
 
   before = @enroll(members, study)
-  in_groups = @find_groups(members, study)
+  in_audiences = @find_audiences(members, study)
 
   // Moving students to another block costs about as much as a trial does.
   stays = List.filled_by(
-    in_groups.size,
-    group => study.groups[group] is :everyone or 2 * in_groups[group].count() > members.size,
+    in_audiences.size,
+    at => study.audiences[at] is :everyone or 2 * in_audiences[at].count() > members.size,
   )
-  @try_those_who_stay(members, before, in_groups, stays, study)
-  @set_the_rest_aside(members, in_groups, stays, study)
+  @try_those_who_stay(members, before, in_audiences, stays, study)
+  @set_the_rest_aside(members, in_audiences, stays, study)
 }
 
 // Starts the usual block with these students, and returns their usual terms.
@@ -192,21 +192,21 @@ inline fn Batch.enroll(edit self, members: [Member], study: Study) -> Counts {
   @roster.enroll(members, edit @usual)
 }
 
-inline fn Batch.find_groups(edit self, members: [Member], study: Study) -> List<Row> {
+inline fn Batch.find_audiences(edit self, members: [Member], study: Study) -> List<Row> {
   proved require @usual.term == 0, @intake.is_enrolled(members, @usual, study.usual(), study.exams)
-  claim @intake.are_groups(result, members, study)
+  claim @intake.are_audiences(result, members, study)
 
   present = Row.first(members.size)
   held_back = @find_held_back(study)
   var found = List<Row>()
-  found.reserve(study.groups.size)
-  for at, group in study.groups {
+  found.reserve(study.audiences.size)
+  for at, audience in study.audiences {
     invariant found.size == at,
       every done, students in found {
-        @intake.is_group(students, study.groups[done], members, study)
+        @intake.is_audience(students, study.audiences[done], members, study)
       }
 
-    students = present.both(match group {
+    students = present.both(match audience {
       :everyone => present
       :failed(course) => @usual.will_fail(course)
       :held_back(course, need) => held_back[course][need]
@@ -214,7 +214,7 @@ inline fn Batch.find_groups(edit self, members: [Member], study: Study) -> List<
 
     prove every lane, member in members {
       students.holds(lane)
-        or study.can_leave_out(group, @intake.luck(member, study.exams), @intake.horizon)
+        or study.can_leave_out(audience, @intake.luck(member, study.exams), @intake.horizon)
     } by {
       student = Student { lane, failures: @intake.luck(member, study.exams) }
       block.all_failures_are_left_at_first(@usual, study.usual(), student)
@@ -240,12 +240,12 @@ fn Batch.find_held_back(edit self, study: Study) -> List<HeldBack> {
   @changed.held_back(plan, @intake.horizon)
 }
 
-// Counts everyone but those who are in a trial's group when that group doesn't stay.
+// Counts everyone but those who are in a trial's audience when that audience doesn't stay.
 inline fn Batch.try_those_who_stay(
   edit self,
   members: [Member],
   before: Counts,
-  in_groups: [Row],
+  in_audiences: [Row],
   stays: [Bool],
   study: Study,
 ) {
@@ -253,16 +253,16 @@ inline fn Batch.try_those_who_stay(
     @usual.term == 0,
     @intake.is_enrolled(members, @usual, study.usual(), study.exams)
   proved require @intake.are_usual_terms(before, members, study),
-    @intake.are_groups(in_groups, members, study)
-  proved require stays.size == study.groups.size,
-    every at, group in study.groups { stays[at] or group is not :everyone }
+    @intake.are_audiences(in_audiences, members, study)
+  proved require stays.size == study.audiences.size,
+    every at, audience in study.audiences { stays[at] or audience is not :everyone }
   claim @savings.size == study.trials.size
   claim every trial, own in study.trials {
     every measure: Measure {
-      left_out = if stays[own.group] {
+      left_out = if stays[own.audience] {
         0
       } else {
-        @intake.total_in(in_groups[own.group], members, study, trial, measure)
+        @intake.total_in(in_audiences[own.audience], members, study, trial, measure)
       }
 
       @savings[trial].total(measure)
@@ -276,11 +276,11 @@ inline fn Batch.try_those_who_stay(
     invariant @is_ready_for(turn, members, study), @savings.size == study.trials.size
     invariant every trial, own in study.trials {
       every measure: Measure {
-        inside = @intake.total_in(in_groups[own.group], members, study, trial, measure)
+        inside = @intake.total_in(in_audiences[own.audience], members, study, trial, measure)
         outside = @intake.total(members, study, trial, measure) - inside
         @savings[trial].total(measure)
           == (old @savings)[trial].total(measure)
-            + (if stays[own.group] and has_had_turn(study, trial, turn) { inside } else { 0 })
+            + (if stays[own.audience] and has_had_turn(study, trial, turn) { inside } else { 0 })
             + if own.stand_in is some(stand_in) and has_had_turn(study, stand_in, turn) {
               outside
             } else {
@@ -291,12 +291,12 @@ inline fn Batch.try_those_who_stay(
 
     proof { a_turn_passes(study, turn) }
 
-    group = study.trials[at].group
-    if not stays[group] { continue }
+    audience = study.trials[at].audience
+    if not stays[audience] { continue }
 
     after = @try_one(at, members, before, study)
-    @count(at, in_groups[group], before, after, proof_only(members), study)
-    @count_for_others(at, members, before, after, in_groups, study)
+    @count(at, in_audiences[audience], before, after, proof_only(members), study)
+    @count_for_others(at, members, before, after, in_audiences, study)
   }
 
   proof { all_turns_pass(study) }
@@ -304,14 +304,14 @@ inline fn Batch.try_those_who_stay(
   prove every trial, own in study.trials {
     every measure: Measure {
       if own.stand_in is none {
-        @intake.total_in(in_groups[own.group], members, study, trial, measure)
+        @intake.total_in(in_audiences[own.audience], members, study, trial, measure)
           == @intake.total(members, study, trial, measure)
       }
     }
   } by {
     two_rows_share_the_total(
       @intake,
-      in_groups[own.group],
+      in_audiences[own.audience],
       row.nobody,
       members,
       study,
@@ -356,25 +356,25 @@ inline fn Batch.count(
   @savings[trial].add(Saving.of(students, before, after, @intake.horizon))
 }
 
-// A stand-in's terms count for each of its trials, among the students outside that trial's group.
+// A stand-in's terms count for each of its trials, among those outside that trial's audience.
 inline fn Batch.count_for_others(
   edit self,
   stand_in: Size,
   members: [Member],
   before: Counts,
   after: Counts,
-  in_groups: [Row],
+  in_audiences: [Row],
   study: Study,
 ) {
   proved require stand_in < study.trials.size, @savings.size == study.trials.size
   proved require @intake.are_usual_terms(before, members, study),
-    @intake.are_groups(in_groups, members, study)
+    @intake.are_audiences(in_audiences, members, study)
   proved require @intake.are_terms_in(after, members, study, stand_in)
   claim @savings.size == study.trials.size
   claim every trial, own in study.trials {
     every measure: Measure {
       outside = @intake.total(members, study, trial, measure)
-        - @intake.total_in(in_groups[own.group], members, study, trial, measure)
+        - @intake.total_in(in_audiences[own.audience], members, study, trial, measure)
       @savings[trial].total(measure)
         == (old @savings)[trial].total(measure) + if own.stand_in == stand_in { outside } else { 0 }
     }
@@ -387,7 +387,7 @@ inline fn Batch.count_for_others(
     invariant every trial, own in study.trials {
       every measure: Measure {
         outside = @intake.total(members, study, trial, measure)
-          - @intake.total_in(in_groups[own.group], members, study, trial, measure)
+          - @intake.total_in(in_audiences[own.audience], members, study, trial, measure)
         @savings[trial].total(measure)
           == (old @savings)[trial].total(measure)
             + if others[..done].has(trial) { outside } else { 0 }
@@ -397,7 +397,7 @@ inline fn Batch.count_for_others(
     prove others.count_of(other) == 1,
       other < study.trials.size,
       study.trials[other].stand_in == stand_in
-    inside = in_groups[study.trials[other].group]
+    inside = in_audiences[study.trials[other].audience]
     rest = present.without(inside)
     prove every lane, member in members {
       not rest.holds(lane) or after.number(lane) == @intake.term_in(member, study, other)
@@ -425,84 +425,84 @@ inline fn Batch.count_for_others(
 inline fn Batch.set_the_rest_aside(
   edit self,
   members: [Member],
-  in_groups: [Row],
+  in_audiences: [Row],
   stays: [Bool],
   study: Study,
 ) {
   proved require @is_for(study),
     @intake.has_all(members),
     members.size <= lanes,
-    stays.size == study.groups.size
-  proved require in_groups.size == study.groups.size,
-    every students in in_groups { is_among(students, members.size) }
+    stays.size == study.audiences.size
+  proved require in_audiences.size == study.audiences.size,
+    every students in in_audiences { is_among(students, members.size) }
   claim @is_for(study)
   claim every trial, own in study.trials {
     every measure: Measure {
       @counted(study, trial, measure)
         == (old self).counted(study, trial, measure)
-          + if stays[own.group] {
+          + if stays[own.audience] {
             0
           } else {
-            @intake.total_in(in_groups[own.group], members, study, trial, measure)
+            @intake.total_in(in_audiences[own.audience], members, study, trial, measure)
           }
     }
   }
 
   var by_lane = [u16(0); lanes], picked = [u16(0); lanes + row.pick_margin]
   by_lane[..members.size].copy_from(members)
-  for group, students in in_groups {
+  for audience, students in in_audiences {
     invariant every trial, own in study.trials {
       every measure: Measure {
         @counted(study, trial, measure)
           == (old self).counted(study, trial, measure)
-            + if stays[own.group] or own.group >= group {
+            + if stays[own.audience] or own.audience >= audience {
               0
             } else {
-              @intake.total_in(in_groups[own.group], members, study, trial, measure)
+              @intake.total_in(in_audiences[own.audience], members, study, trial, measure)
             }
       }
     }
 
-    if stays[group] { continue }
+    if stays[audience] { continue }
     count = if students.is_empty() { 0 } else { students.pick(by_lane, edit picked) }
     proof {
       row.ranks_are_in_order(students, lanes)
       picking_keeps_the_total(@intake, students, members, by_lane, picked, study)
     }
 
-    @set_aside(picked[..count], group, study)
+    @set_aside(picked[..count], audience, study)
   }
 }
 
-fn Batch.set_aside(edit self, members: [Member], group: Size, study: Study) {
+fn Batch.set_aside(edit self, members: [Member], audience: Size, study: Study) {
   proved require @is_for(study), @intake.has_all(members)
-  claim @is_for(study), @has_added_to(group, members, old self, study)
+  claim @is_for(study), @has_added_to(audience, members, old self, study)
 
   if members.is_empty() { return }
-  fitting = members.first_items(lanes - @waiting[group].size)
-  @add_waiting(fitting, group, study)
-  if @waiting[group].size == lanes { @try_waiting(group, study) }
-  if fitting.size < members.size { @add_waiting(members[fitting.size..], group, study) }
+  fitting = members.first_items(lanes - @waiting[audience].size)
+  @add_waiting(fitting, audience, study)
+  if @waiting[audience].size == lanes { @try_waiting(audience, study) }
+  if fitting.size < members.size { @add_waiting(members[fitting.size..], audience, study) }
   proof totals_join(@intake, study, fitting, members[fitting.size..])
 }
 
-inline fn Batch.add_waiting(edit self, members: [Member], group: Size, _study: Study) {
+inline fn Batch.add_waiting(edit self, members: [Member], audience: Size, _study: Study) {
   proved require @is_for(_study), @intake.has_all(members)
-  claim @is_for(_study), @has_added_to(group, members, old self, _study)
+  claim @is_for(_study), @has_added_to(audience, members, old self, _study)
 
-  @waiting[group].reserve(lanes - @waiting[group].size)
-  @waiting[group].extend(members)
+  @waiting[audience].reserve(lanes - @waiting[audience].size)
+  @waiting[audience].extend(members)
 }
 
-// Runs a group's trials on those who are waiting.
-fn Batch.try_waiting(edit self, group: Size, study: Study) {
+// Runs an audience's trials on those who are waiting.
+fn Batch.try_waiting(edit self, audience: Size, study: Study) {
   proved require @is_for(study)
   claim @is_for(study), @has_added([], old self, study)
   claim every at, members in @waiting {
-    members == if at == group { [] } else { (old @waiting)[at] }
+    members == if at == audience { [] } else { (old @waiting)[at] }
   }
 
-  members = replace(edit @waiting[group], [])
+  members = replace(edit @waiting[audience], [])
   if members.is_empty() { return }
 
   before = @enroll(members, study)
@@ -513,7 +513,7 @@ fn Batch.try_waiting(edit self, group: Size, study: Study) {
       every measure: Measure {
         @savings[trial].total(measure)
           == (old @savings)[trial].total(measure)
-            + if own.group == group and has_had_turn(study, trial, turn) {
+            + if own.audience == audience and has_had_turn(study, trial, turn) {
               @intake.total(members, study, trial, measure)
             } else {
               0
@@ -522,7 +522,7 @@ fn Batch.try_waiting(edit self, group: Size, study: Study) {
     }
 
     proof a_turn_passes(study, turn)
-    if study.trials[at].group != group { continue }
+    if study.trials[at].audience != audience { continue }
 
     after = @try_one(at, members, before, study)
     @count(at, present, before, after, proof_only(members), study)

@@ -57,8 +57,8 @@ spec fn Version.is_watched_by(self, watch_plan: Plan?) -> Bool {
   }
 }
 
-spec fn Trial.fits(self, plans: Int, groups: Int, courses: Int) -> Bool {
-  @plan < plans and @group < groups and every new in @new_exams { new.course < courses }
+spec fn Trial.fits(self, plans: Int, audiences: Int, courses: Int) -> Bool {
+  @plan < plans and @audience < audiences and every new in @new_exams { new.course < courses }
 }
 
 // Neither its plan nor its exams can have made a difference before that term.
@@ -71,24 +71,24 @@ pub spec fn Trial.can_start_at(self, term: Int, plans: [Plan]) -> Bool {
     }
 }
 
-// The trial is for everyone, or else it's for a large enough group and has a stand-in who is.
+// The trial is for everyone, or else it's for a large enough audience and has a stand-in who is.
 spec fn Trial.is_covered(
   self,
   trials: [Trial],
-  groups: [Group],
+  audiences: [Audience],
   plans: [Plan],
   watch_plan: Plan?,
   exams: [Exam],
 ) -> Bool {
-  group = groups.get(@group) else return false
-  at = @stand_in else return group is :everyone
+  audience = audiences.get(@audience) else return false
+  at = @stand_in else return audience is :everyone
   stand_in = trials.get(at) else return false
-  groups.get(stand_in.group) == Group.everyone
+  audiences.get(stand_in.audience) == Audience.everyone
     and stand_in.new_exams.is_empty()
-    and group.is_enough(@plan, @new_exams, stand_in.plan, plans, watch_plan, exams)
+    and audience.is_enough(@plan, @new_exams, stand_in.plan, plans, watch_plan, exams)
 }
 
-spec fn Group.is_enough(
+spec fn Audience.is_enough(
   self,
   plan: Size,
   new_exams: [NewExam],
@@ -135,10 +135,10 @@ spec fn is_run_order(order: [Size], runs: [Run]) -> Bool {
     }
 }
 
-// Whether a student with this luck can be left out of the group.
-pub spec fn Study.can_leave_out(self, group: Group, failures: [u8], horizon: Int) -> Bool {
+// Whether a student with this luck can be left out of the audience.
+pub spec fn Study.can_leave_out(self, audience: Audience, failures: [u8], horizon: Int) -> Bool {
   opaque
-  match group {
+  match audience {
     :everyone => false
     :failed(course) => failures.get(course) == 0 or rules.is_brought(@usual().degree, course)
     :held_back(course, need) => every term in 0..horizon {
@@ -164,7 +164,7 @@ pub spec fn Study.term_in(self, trial: Size, seed: u64, student: Int, horizon: S
   )
 }
 
-// So an easier exam or a waiver needn't be tried on those outside its group.
+// So an easier exam or a waiver needn't be tried on those outside its audience.
 pub proof fn a_stand_in_gives_the_same_term(
   study: Study,
   at: Size,
@@ -175,16 +175,16 @@ pub proof fn a_stand_in_gives_the_same_term(
   require at < study.trials.size
 
   spec trial = study.trials[at]
-  spec group = study.groups[trial.group]
+  spec audience = study.audiences[trial.audience]
   spec failures = luck_of(study.exams, seed, student)
 
-  require study.can_leave_out(group, failures, horizon)
+  require study.can_leave_out(audience, failures, horizon)
 
   claim trial.stand_in is some(stand_in)
     and study.term_in(at, seed, student, horizon) == study.term_in(stand_in, seed, student, horizon)
 
   other = trial.stand_in else 0
-  prove group.is_enough(
+  prove audience.is_enough(
     trial.plan,
     trial.new_exams,
     study.trials[other].plan,
@@ -192,7 +192,7 @@ pub proof fn a_stand_in_gives_the_same_term(
     study.watch_plan,
     study.exams,
   )
-  if group is :failed(course) and rules.is_brought(study.usual().degree, course) {
+  if audience is :failed(course) and rules.is_brought(study.usual().degree, course) {
     new_luck = luck_of(with_new(study.exams, trial.new_exams), seed, student)
     prove new_luck == failures.with_item_at(course, new_luck[course])
     shortcuts.luck_waits_for_its_course(
@@ -202,7 +202,7 @@ pub proof fn a_stand_in_gives_the_same_term(
       new_luck[course],
       horizon,
     )
-  } else if group is :failed(course) {
+  } else if audience is :failed(course) {
     luck.an_easier_exam_is_failed_no_more(
       study.exams[course],
       trial.new_exams[0].exam,
@@ -212,7 +212,7 @@ pub proof fn a_stand_in_gives_the_same_term(
     prove luck_of(with_new(study.exams, trial.new_exams), seed, student) == failures
   }
 
-  if group is :held_back(course, need) {
+  if audience is :held_back(course, need) {
     changed = study.outline_of(at)
     prove every position: Size {
       if need_row(position) == need and is_lone_waiver(study.usual(), changed, course, position) {

@@ -91,24 +91,24 @@ spec fn is_among(students: Row, count: Int) -> Bool {
   every lane in count..lanes { not students.holds(lane) }
 }
 
-// The row has every member whom the group can't do without.
-spec fn Intake.is_group(
+// The row has every member whom the audience can't do without.
+spec fn Intake.is_audience(
   self,
   students: Row,
-  group: Group,
+  audience: Audience,
   members: [Member],
   study: Study,
 ) -> Bool {
   is_among(students, members.size) and every lane, member in members {
     students.holds(lane)
-      or (group is not :everyone
-        and study.can_leave_out(group, @luck(member, study.exams), @horizon))
+      or (audience is not :everyone
+        and study.can_leave_out(audience, @luck(member, study.exams), @horizon))
   }
 }
 
-spec fn Intake.are_groups(self, rows: [Row], members: [Member], study: Study) -> Bool {
-  rows.size == study.groups.size
-    and every at, students in rows { @is_group(students, study.groups[at], members, study) }
+spec fn Intake.are_audiences(self, rows: [Row], members: [Member], study: Study) -> Bool {
+  rows.size == study.audiences.size
+    and every at, students in rows { @is_audience(students, study.audiences[at], members, study) }
 }
 
 spec fn Batch.is_for(self, study: Study) -> Bool {
@@ -117,15 +117,15 @@ spec fn Batch.is_for(self, study: Study) -> Bool {
     and @roster.is_brought == rules.on_arrival(study.usual().degree)
     and @intake.has_records(@roster.luck, @roster.terms, study)
     and @savings.size == study.trials.size
-    and @waiting.size == study.groups.size
+    and @waiting.size == study.audiences.size
     and every members in @waiting { @intake.has_all(members) }
 }
 
 // What a trial's saving will be once those who are waiting have been tried.
 spec fn Batch.counted(self, study: Study, trial: Size, measure: Measure) -> Int {
   own = study.trials.get(trial) else return 0
-  if trial >= @savings.size or own.group >= @waiting.size { return 0 }
-  @savings[trial].total(measure) + @intake.total(@waiting[own.group], study, trial, measure)
+  if trial >= @savings.size or own.audience >= @waiting.size { return 0 }
+  @savings[trial].total(measure) + @intake.total(@waiting[own.audience], study, trial, measure)
 }
 
 spec fn Batch.has_added(self, members: [Member], before: Batch, study: Study) -> Bool {
@@ -139,7 +139,7 @@ spec fn Batch.has_added(self, members: [Member], before: Batch, study: Study) ->
 
 spec fn Batch.has_added_to(
   self,
-  group: Size,
+  audience: Size,
   members: [Member],
   before: Batch,
   study: Study,
@@ -148,7 +148,7 @@ spec fn Batch.has_added_to(
     every measure: Measure {
       @counted(study, trial, measure)
         == before.counted(study, trial, measure)
-          + if own.group == group { @intake.total(members, study, trial, measure) } else { 0 }
+          + if own.audience == audience { @intake.total(members, study, trial, measure) } else { 0 }
     }
   }
 }
