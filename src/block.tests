@@ -1,8 +1,9 @@
 import ./degree { Degree }
 import ./degree_file
 import ./luck { Exam, Students }
-import ./model { Model, prerequisites, random_degree, random_degree_with_credit }
+import ./model { Model, prerequisites }
 import ./outline { Outline }
+import ./random_degrees { random_degree, random_degree_with_credit }
 import ./row { everyone, lanes }
 
 fn enroll(edit students: Block, degree: Degree, seed: u64, first_student: u32) {

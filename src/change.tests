@@ -1,5 +1,5 @@
 import ./degree_file
-import ./model { random_degree }
+import ./random_degrees { random_degree }
 
 const original = """
   term fall 6

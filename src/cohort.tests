@@ -1,9 +1,8 @@
 import random
 import ./degree { Percent }
 import ./degree_file
-import ./model {
-  Model, is_spared, random_degree, random_degree_with_credit, random_degree_with_full_group,
-}
+import ./model { Model, is_spared }
+import ./random_degrees { random_degree, random_degree_with_credit, random_degree_with_full_group }
 
 type FewStudents = Int where 1 <= it <= 2 * lanes + 100
 

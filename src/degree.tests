@@ -1,5 +1,6 @@
 import random
-import ./model { is_dead_end, make_groups, prerequisites, random_degree }
+import ./model { is_dead_end, prerequisites }
+import ./random_degrees { make_groups, random_degree }
 
 const year: List<Season> = [
   Season { name: "fall", credit_limit: 6 },

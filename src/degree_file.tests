@@ -1,6 +1,7 @@
 import random
 import ./degree { Flaw }
-import ./model { prerequisites, random_degree }
+import ./model { prerequisites }
+import ./random_degrees { random_degree }
 
 fn complaint(text: Str) -> Text {
   _ = parse(text) catch e {

@@ -1,6 +1,7 @@
 import ./degree { Course }
 import ./degree_file
-import ./model { Model, random_degree }
+import ./model { Model }
+import ./random_degrees { random_degree }
 
 // Nobody fails, so everyone takes A in term 2, B in term 4 and C in term 5.
 const late_start = """

@@ -1,6 +1,6 @@
 import ./degree_file
-import ./model { random_degree, random_degree_with_credit }
 import ./outline { Outline }
+import ./random_degrees { random_degree, random_degree_with_credit }
 import ./ranking { Findings }
 
 fn one_course() -> Degree {

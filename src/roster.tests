@@ -1,6 +1,7 @@
 import random
-import ./model { Model, random_degree }
+import ./model { Model }
 import ./outline { Outline }
+import ./random_degrees { random_degree }
 
 test "transposing swaps each bit with its mirror image" (seed: u64) {
   var rng = random.new(seed), words = List.filled(block_words, u64(0))
