@@ -1,7 +1,7 @@
 import random
 import ./degree { Percent }
 import ./degree_file
-import ./model { Model, is_spared }
+import ./model { Model, is_spared, plain_saving }
 import ./random_degrees { random_degree, random_degree_with_credit, random_degree_with_full_group }
 
 type FewStudents = Int where 1 <= it <= 2 * lanes + 100
@@ -45,8 +45,7 @@ test "summarizes the counts" {
 }
 
 fn Cohort.plain_terms(self, degree: Degree) -> List<Int> {
-  plain = Model.new(degree)
-  List.filled_by(@size, student => plain.graduation_term(@seed, student, @horizon))
+  Model.new(degree).graduation_terms(@seed, 0, @size, @horizon)
 }
 
 fn Cohort.expect_plain_savings(self, degree: Degree, proposals: [List<Change>]) {
@@ -55,15 +54,7 @@ fn Cohort.expect_plain_savings(self, degree: Degree, proposals: [List<Change>]) 
   expect savings.size == proposals.size
   for at, changes in proposals {
     after = @plain_terms(change.apply(changes, degree))
-    gains = List.filled_by(@size, student => before[student] - after[student])
-    expect savings[at] == Saving {
-      students: @size,
-      terms: gains.sum(),
-      squares: gains.sum(gain => gain * gain),
-      sooner: gains.count(gain => gain > 0),
-      later: gains.count(gain => gain < 0),
-      unfinished: after.count(term => term == @horizon + 1),
-    }
+    expect savings[at] == plain_saving(before, after, @horizon)
   }
 }
 

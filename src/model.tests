@@ -1,7 +1,8 @@
 // The plain simulation, which follows one student at a time. It shares nothing with the real one
-// but the degree and the random draws, and has to stay that way.
+// but the degree, the random draws and the fields of a Saving, and has to stay that way.
 import ./degree { Course, Degree, ElectiveGroup }
 import ./luck
+import ./saving { Saving }
 
 pub type Model { degree: Degree, lineups: List<List<Int>> }
 
@@ -91,6 +92,11 @@ pub fn Model.graduation_term(self, seed: u64, student: Int, horizon: Int) -> Int
   horizon + 1
 }
 
+// The terms of `count` students, whose numbers start at `first`.
+pub fn Model.graduation_terms(self, seed: u64, first: Int, count: Size, horizon: Int) -> List<Int> {
+  List.filled_by(count, at => @graduation_term(seed, first + at, horizon))
+}
+
 fn Model.is_filled(self, group: Size?, is_passed: [Bool], load: [Int]) -> Bool {
   own = group else return false
   var found = 0
@@ -107,6 +113,19 @@ fn Model.has_graduated(self, is_passed: [Bool]) -> Bool {
   }
 
   true
+}
+
+// Takes each student's graduation term without a change, and with it.
+pub fn plain_saving(before: [Int], after: [Int], horizon: Int) -> Saving {
+  gains = List.filled_by(before.size, student => before[student] - after[student])
+  Saving {
+    students: gains.size,
+    terms: gains.sum(),
+    squares: gains.sum(gain => gain * gain),
+    sooner: gains.count(gain => gain > 0),
+    later: gains.count(gain => gain < 0),
+    unfinished: after.count(term => term > horizon),
+  }
 }
 
 // Whether a student could pass every required course and fill every other group, and still not meet

@@ -1,3 +1,4 @@
+import ./model { plain_saving }
 import ./row { lanes }
 
 // The spare lanes have a gain, and are unfinished, which mustn't count.
@@ -10,15 +11,8 @@ fn saving_of(before: [u8], after: [u8], horizon: Horizon) -> Saving {
 
 test "matches plain sums" (terms: List<(u8, u8)>, horizon: Horizon) {
   pairs = terms.first_items(lanes)
-  gains = pairs.map(((before, after)) => Int(before) - after)
-  expect saving_of(pairs.map(pair => pair.0), pairs.map(pair => pair.1), horizon) == Saving {
-    students: pairs.size,
-    terms: gains.sum(),
-    squares: gains.sum(gain => gain * gain),
-    sooner: gains.count(gain => gain > 0),
-    later: gains.count(gain => gain < 0),
-    unfinished: pairs.count(pair => pair.1 > horizon),
-  }
+  expect saving_of(pairs.map(pair => pair.0), pairs.map(pair => pair.1), horizon)
+    == plain_saving(pairs.map(pair => Int(pair.0)), pairs.map(pair => Int(pair.1)), horizon)
 }
 
 test "sums up gains of 2, 0, -1 and 3" {

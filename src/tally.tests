@@ -1,6 +1,6 @@
 import ./change
 import ./degree_file
-import ./model { Model }
+import ./model { Model, plain_saving }
 
 // Enough students fail A that those who are set aside fill a block of their own. Most fail D, some
 // of them eight times or more, so they stay in their blocks.
@@ -29,23 +29,9 @@ test "students who are set aside are each counted once, as in the plain simulati
   study = Study.of(degree, changes)
   tally = Tally.of(study, u32(first), size, 9, horizon)
 
-  plain = Model.new(degree)
+  before = Model.new(degree).graduation_terms(9, first, size, horizon)
   for at, proposal in changes {
-    changed = Model.new(change.apply(proposal, degree))
-    var expected = Saving {}
-    for student in first..first + size {
-      after = changed.graduation_term(9, student, horizon)
-      gain = plain.graduation_term(9, student, horizon) - after
-      expected.add(Saving {
-        students: 1,
-        terms: gain,
-        squares: gain * gain,
-        sooner: Int(gain > 0),
-        later: Int(gain < 0),
-        unfinished: Int(after > horizon),
-      })
-    }
-
-    expect tally.savings[study.answers[at]] == expected
+    after = Model.new(change.apply(proposal, degree)).graduation_terms(9, first, size, horizon)
+    expect tally.savings[study.answers[at]] == plain_saving(before, after, horizon)
   }
 }
