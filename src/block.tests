@@ -5,6 +5,7 @@ import ./model { Model, prerequisites }
 import ./outline { Outline }
 import ./random_degrees { random_degree, random_degree_with_credit }
 import ./row { everyone, lanes }
+import ./written_degrees { alike, degree_of, numbered }
 
 fn enroll(edit students: Block, degree: Degree, seed: u64, first_student: u32) {
   students.restart(everyone, degree.brought_flags())
@@ -136,9 +137,8 @@ test "a block that has been used gives the same terms as a new one" (shape: u64,
 }
 
 // The term in which everyone graduates from a degree whose courses nobody fails.
-fn sure_term(courses: [Str]) -> Int {
-  lines = courses.map(course => "course {course}\n").join("")
-  terms = graduation_terms(degree_file.parse("term fall 6\nterm spring 6\n{lines}"), 1, 0, 254)
+fn sure_term(courses: [Text]) -> Int {
+  terms = graduation_terms(degree_of(["fall 6", "spring 6"], courses), 1, 0, 254)
   expect terms == List.filled(lanes, terms[0])
   terms[0]
 }
@@ -160,25 +160,24 @@ test "any one course meets a choice, from the next term on" {
 
 test "a choice isn't met by a course on an earlier page that nobody has reached" {
   // The fillers leave Late on the first page, and push Z to the second.
-  fillers = List.filled_by(70, at => "course F{at} 0 100% year\n").join("")
-  degree = degree_file.parse("""
-    term year 9
-    {fillers}
-    course Hard 3 50% year
-    course First 3 100% year
-    course Second 3 100% year needs First
-    course Late 3 100% year needs Second
-    course Z 3 50% year needs Hard or Late
-    """)
+  degree = degree_of(
+    ["year 9"],
+    alike(numbered("F", 70), "0 100% year") + [
+      "Hard 3 50% year",
+      "First 3 100% year",
+      "Second 3 100% year needs First",
+      "Late 3 100% year needs Second",
+      "Z 3 50% year needs Hard or Late",
+    ],
+  )
 
   expect_plain_terms(graduation_terms(degree, 1, 0, 254)[..100], degree, 1, 0, 254)
 }
 
 test "a group's count may outgrow eight bits" {
-  codes = List.filled_by(300, at => "C{at}")
-  lines = codes.map(code => "course {code} 1 100% year\n").join("")
+  codes = numbered("C", 300)
   count = each(1, 255, 256, 257, 300)
-  degree = degree_file.parse("term year 16\n{lines}group G {count} of {codes.join(" ")}")
+  degree = degree_of(["year 16"], alike(codes, "1 100% year"), ["G {count} of {codes.join(" ")}"])
   expect graduation_terms(degree, 1, 0, 254) == List.filled(lanes, u8(count.ceil_div(16)))
 }
 
@@ -197,8 +196,7 @@ test "an elective that's failed eight times or more doesn't count toward its gro
 }
 
 test "a block stops once everyone has graduated, though electives are left" {
-  degree =
-    degree_file.parse("term year 3\ncourse A 3 100% year\ncourse B 3 100% year\ngroup G 1 of A B")
+  degree = degree_of(["year 3"], alike(["A", "B"], "3 100% year"), ["G 1 of A B"])
   var students = new_block(degree, 1, 0)
   expect students.run_until(254, Plan.of(Outline.of(degree))) and students.term == 1
 }
@@ -209,10 +207,9 @@ test "credits and limits on each side of a change in their number of digits" {
   if credits > limit { return }
 
   // The last course keeps the unit at one credit, and needs more than three others.
-  codes = List.filled_by(9, at => "C{at}")
-  lines = codes.map(code => "course {code} {credits} 100% year\n").join("")
-  degree =
-    degree_file.parse("term year {limit}\n{lines}course Z 1 100% year needs {codes.join(" ")}")
+  codes = numbered("C", 9)
+  last = "Z 1 100% year needs {codes.join(" ")}"
+  degree = degree_of(["year {limit}"], alike(codes, "{credits} 100% year") + [last])
   expect graduation_terms(degree, 1, 0, 254)[0] == codes.size.ceil_div(limit / credits) + 1
 }
 
@@ -231,7 +228,7 @@ test "masks of every size, up to a chain that's too long to finish" {
     if at == 0 { "C0 1 100% fall" } else { "C{at} 1 100% fall spring needs C{at - 1}" }
   })
 
-  expect sure_term(chain.map(line => line[..])) == min(count, 255)
+  expect sure_term(chain) == min(count, 255)
 }
 
 test "a student who fails until the horizon doesn't graduate" {

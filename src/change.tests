@@ -1,5 +1,6 @@
 import ./degree_file
 import ./random_degrees { random_degree }
+import ./written_degrees { degree_of, with_credits, with_needs }
 
 const original = """
   term fall 6
@@ -79,13 +80,8 @@ test "a course that's taught twice a year is offered wherever it fits, but isn't
   expect candidates(degree).filter(change => change is not :allow(_, _)) == [:offer(0, 2)]
 }
 
-fn with_needs(needs: Str) -> Degree {
-  others = ["A", "B", "C", "D", "E"].map(code => "course {code} 0 100% year\n").join("")
-  degree_file.parse("term year 9\n{others}course Z 0 100% year needs {needs}")
-}
-
 test "any course of a choice stands for all of it" {
-  degree = with_needs("E or A C D or B")
+  degree = degree_file.parse(with_needs("E or A C D or B"))
   (proposal, needs) = each(
     ("waive E for Z", "C D or B"),
     ("waive A for Z", "C D or B"),
@@ -95,17 +91,16 @@ test "any course of a choice stands for all of it" {
     ("require E for Z, waive A for Z", "E C D or B"),
   )
 
-  expect apply(parse(proposal, degree), degree) == with_needs(needs)
+  expect apply(parse(proposal, degree), degree) == degree_file.parse(with_needs(needs))
 }
 
 test "each choice is waived once, in the place of its first written course" {
-  degree = with_needs("E or A C B or D")
+  degree = degree_file.parse(with_needs("E or A C B or D"))
   expect describe_all(candidates(degree), degree) == "waive B for Z, waive C for Z, waive E for Z"
 }
 
 fn limits_tried(limit: u8, credits: List<Int>) -> List<u8> {
-  lines = List.filled_by(credits.size, at => "course C{at} {credits[at]} 100% year\n").join("")
-  candidates(degree_file.parse("term year {limit}\n{lines}"))
+  candidates(degree_of(["year {limit}"], with_credits(credits, "100% year")))
     .filter_map(change => if change is :allow(higher, _) { some(higher) } else { none })
 }
 

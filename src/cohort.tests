@@ -3,6 +3,7 @@ import ./degree { Percent }
 import ./degree_file
 import ./model { Model, is_spared, plain_saving }
 import ./random_degrees { random_degree, random_degree_with_credit, random_degree_with_full_group }
+import ./written_degrees { alike, degree_of, numbered }
 
 type FewStudents = Int where 1 <= it <= 2 * lanes + 100
 
@@ -199,11 +200,11 @@ test "the size of the batches makes no difference" (shape: u64, seed: u64) {
 }
 
 test "any one of five prerequisites can be waived" {
-  firsts = ["A", "B", "C", "D", "E"].map(code => "course {code} 3 70% year\n").join("")
+  firsts = alike(["A", "B", "C", "D", "E"], "3 70% year")
 
   // With two courses after them, a waiver leaves their order alone.
-  lasts = ["Y", "Z"].map(code => "course {code} 3 70% year needs A B C D E\n").join("")
-  degree = degree_file.parse("term year 15\n{firsts}{lasts}")
+  lasts = alike(["Y", "Z"], "3 70% year needs A B C D E")
+  degree = degree_of(["year 15"], firsts + lasts)
   proposals = List.filled_by(5, need => List.filled(1, Change.waive(need, 6)))
   Cohort { size: 300, seed: 1 }.expect_plain_savings(degree, proposals)
 }
@@ -211,16 +212,16 @@ test "any one of five prerequisites can be waived" {
 test "a waiver's saving is right on every page of a term's courses" {
   // The fillers are the most urgent, so they decide where Z is among the offerings.
   count = each(60, 61, 124, 125)
-  fillers = List.filled_by(count, at => "F{at}")
-  lines = fillers.map(code => "course {code} 0 100% year\n").join("")
-  degree = degree_file.parse("""
-    term year 9
-    {lines}
-    course A 3 70% year
-    course X 0 100% year needs {fillers.join(" ")}
-    course Y 3 90% year needs A
-    course Z 3 50% year needs A
-    """)
+  fillers = numbered("F", count)
+  degree = degree_of(
+    ["year 9"],
+    alike(fillers, "0 100% year") + [
+      "A 3 70% year",
+      "X 0 100% year needs {fillers.join(" ")}",
+      "Y 3 90% year needs A",
+      "Z 3 50% year needs A",
+    ],
+  )
 
   proposals = [change.parse("waive A for Z", degree)]
   expect Outline.of(degree).lineups[0].find(count + 3) == count + 3

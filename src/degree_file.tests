@@ -2,6 +2,7 @@ import random
 import ./degree { Flaw }
 import ./model { prerequisites }
 import ./random_degrees { random_degree }
+import ./written_degrees { alike, degree_text, with_needs }
 
 fn complaint(text: Str) -> Text {
   _ = parse(text) catch e {
@@ -14,7 +15,7 @@ fn complaint(text: Str) -> Text {
   "accepted"
 }
 
-fn course_complaint(fields: Str) -> Text { complaint("term fall 15\ncourse {fields}") }
+fn course_complaint(fields: Str) -> Text { complaint(degree_text(["fall 15"], [fields])) }
 
 test "reads every part of the format" {
   found = parse(
@@ -54,11 +55,6 @@ test course_complaint {
   "A 3 80% fall needs B" => "2: there's no course named \"B\""
   "A 3 80% fall needs A" => "circular prerequisites: A needs A"
   "A 3 80% needs"        => "A is never taught"
-}
-
-fn with_needs(needs: Str) -> Text {
-  others = ["A", "B", "C", "D", "E"].map(code => "course {code} 3 80% fall\n").join("")
-  "term fall 15\n{others}course Z 3 80% fall needs {needs}"
 }
 
 test "\"or\" joins just its neighbors, and keeps their order" {
@@ -111,8 +107,7 @@ test "an elective has to be taught where it fits, even if its group could do wit
 }
 
 fn dead_end(needs: Str, groups: List<Text>) -> Text {
-  lines = groups.map(group => "group {group}\n").join("")
-  complaint(lines + with_needs(needs)).trim_suffix(", which taking other electives can rule out")
+  complaint(with_needs(needs, groups)).trim_suffix(", which taking other electives can rule out")
 }
 
 test dead_end {
@@ -230,8 +225,8 @@ test "a comma is refused among prerequisites that have a choice, and is a space 
 
 // Some of the names here look like the words "needs" and "or".
 fn comma_complaint(line: Str) -> Text {
-  others = ["A", "B", "for", "OR"].map(code => "course {code} 3 80% fall\n").join("")
-  message = complaint("term fall 15\nterm or 15\n{others}{line}")
+  others = alike(["A", "B", "for", "OR"], "3 80% fall")
+  message = complaint(degree_text(["fall 15", "or 15"], others) + line)
   if message.starts_with("7: ") and message.contains("comma") { "comma" } else { message }
 }
 

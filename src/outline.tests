@@ -1,10 +1,10 @@
 import ./change
 import ./degree_file
+import ./written_degrees { degree_of }
 
 // The courses that are open in the fall, most urgent first.
-fn fall_lineup(courses: [Str], brought: [Size] = [], group: Str = "") -> Text {
-  lines = courses.map(course => "course {course}\n").join("")
-  degree = degree_file.parse("term fall 6\nterm spring 9\n{lines}{group}").with_credit(brought)
+fn fall_lineup(courses: [Text], brought: [Size] = [], groups: [Text] = []) -> Text {
+  degree = degree_of(["fall 6", "spring 9"], courses, groups).with_credit(brought)
   Outline.of(degree).lineups[0].map(course => degree.courses[course].code).join(" ")
 }
 
@@ -40,24 +40,34 @@ test "a chain runs through every course of a choice" {
 }
 
 test "no chain runs through a course that students bring" {
-  courses = ["A 3 80% fall", "B 3 80% fall", "C 3 80% spring needs B", "D 3 80% spring needs C"]
+  courses: List<Text> = [
+    "A 3 80% fall",
+    "B 3 80% fall",
+    "C 3 80% spring needs B",
+    "D 3 80% spring needs C",
+  ]
   expect fall_lineup(courses) == "B A" and fall_lineup(courses, brought: [2]) == "A B"
 }
 
 test "no chain runs through a choice that's met on arrival" {
-  courses = ["A 3 80% fall", "B 3 80% fall", "C 3 80% spring", "D 3 80% spring needs B or C"]
+  courses: List<Text> = [
+    "A 3 80% fall",
+    "B 3 80% fall",
+    "C 3 80% spring",
+    "D 3 80% spring needs B or C",
+  ]
   expect fall_lineup(courses) == "B A" and fall_lineup(courses, brought: [2]) == "A B"
 }
 
 test "no chain runs through an elective of a group that's full on arrival" {
-  courses = ["A 3 80% fall", "B 3 80% fall", "X 3 80% spring", "Y 3 80% spring needs B"]
-  expect fall_lineup(courses, brought: [2], group: "group G 1 of X Y") == "A B"
-  expect fall_lineup(courses, brought: [2], group: "group G 2 of X Y") == "B A"
-  expect fall_lineup(courses, group: "group G 1 of X Y") == "B A"
+  courses: List<Text> = ["A 3 80% fall", "B 3 80% fall", "X 3 80% spring", "Y 3 80% spring needs B"]
+  expect fall_lineup(courses, brought: [2], groups: ["G 1 of X Y"]) == "A B"
+  expect fall_lineup(courses, brought: [2], groups: ["G 2 of X Y"]) == "B A"
+  expect fall_lineup(courses, groups: ["G 1 of X Y"]) == "B A"
 }
 
 test "an elective that credit only rules out meets no choice" {
-  courses = [
+  courses: List<Text> = [
     "A 3 80% fall",
     "B 3 80% fall",
     "X 3 80% spring",
@@ -65,7 +75,7 @@ test "an elective that credit only rules out meets no choice" {
     "Z 3 80% spring needs Y or B",
   ]
 
-  expect fall_lineup(courses, brought: [2], group: "group G 1 of X Y") == "B A"
+  expect fall_lineup(courses, brought: [2], groups: ["G 1 of X Y"]) == "B A"
 }
 
 test "a course that's over a term's limit isn't open then" {

@@ -2,6 +2,7 @@ import ./degree_file
 import ./outline { Outline }
 import ./random_degrees { random_degree, random_degree_with_credit }
 import ./ranking { Findings }
+import ./written_degrees { degree_of, with_credits }
 
 fn one_course() -> Degree {
   degree_file.parse("term fall 3\nterm spring 3\ncourse A 3 50% spring")
@@ -98,18 +99,17 @@ test "counts just those whom a change leaves unfinished" {
   expect report_on(Saving { students: 9, unfinished: 2 }).contains(", 2 students hadn't graduated")
 }
 
-fn heading_with(groups: Str) -> Text {
-  credits = [250, 3, 255, 3, 254, 253]
-  lines = List.filled_by(credits.size, at => "course C{at} {credits[at]} 80% year\n").join("")
-  text = heading(degree_file.parse("term year 255\n{lines}{groups}"), Cohort { size: 1, seed: 1 })
+fn heading_with(groups: List<Text>) -> Text {
+  courses = with_credits([250, 3, 255, 3, 254, 253], "80% year")
+  text = heading(degree_of(["year 255"], courses, groups), Cohort { size: 1, seed: 1 })
   text.trim_suffix(" Simulated 1 student with seed 1.\n")
 }
 
 test heading_with {
-  "group G 1 of C1 C3"                           => "6 courses, 1,015 credits."
-  "group G 2 of C0 C1"                           => "6 courses, 1,018 credits."
-  "group G 2 of C0 C1 C2"                        => "6 courses, 763 to 1,015 credits."
-  "group G 1 of C0 C1 C2\ngroup H 1 of C3 C4 C5" => "6 courses, 6 to 509 credits."
+  ["G 1 of C1 C3"]                       => "6 courses, 1,015 credits."
+  ["G 2 of C0 C1"]                       => "6 courses, 1,018 credits."
+  ["G 2 of C0 C1 C2"]                    => "6 courses, 763 to 1,015 credits."
+  ["G 1 of C0 C1 C2", "H 1 of C3 C4 C5"] => "6 courses, 6 to 509 credits."
 }
 
 test "each offering is either open to students or pointed out, in the file's order" (shape: u64) {
