@@ -1,5 +1,5 @@
 // These tests run the real main on a simulated machine.
-import server/scenarios { CommandResult, run_command, start_command }
+import server/scenarios { CommandResult, run_command, start_command, write_file }
 import ./model { Model }
 
 const sample: [u8] = embed "../samples/computing.txt"
@@ -17,22 +17,18 @@ const two_springs = """
 
 fn hard_course(rate: Str) -> Text { "term year 3\ncourse A 3 {rate} year" }
 
-fn with_tool(scene: fn()) {
-  files = [
-    ("springs", two_springs),
-    ("circle", "term year 9\ncourse A 3 90% year needs B\ncourse B 3 90% year needs A"),
-    ("smooth", "term year 9\ncourse A 3 100% year"),
-    ("hard", hard_course("20%")),
-    ("typo", "term year 9\ncourse A 3 90% yaer"),
-  ]
-
-  scenarios.run(
-    main,
-    autostart: false,
-    files: files.map(((name, text)) => (name, text.bytes)),
-    scene,
-  )
+// Every test starts the program from here, on a machine whose only file is named "degree".
+fn with_degree(degree: Str, scene: fn()) {
+  scenarios.run(main, autostart: false, files: [("degree", degree.bytes)], scene)
 }
+
+fn run(degree: Str, options: Str = "") -> CommandResult {
+  var ending: CommandResult? = none
+  with_degree(degree, () => { ending = run_command("degree {options}") })
+  ending else panic("the scene has run")
+}
+
+fn success(stdout: Str) -> CommandResult { CommandResult { stdout } }
 
 fn refusal(exit_code: u8, message: Str) -> CommandResult {
   CommandResult { exit_code, stderr: "degreepath: {message}\n" }
@@ -65,26 +61,22 @@ test "a whole report" with scenarios {
 
     """
 
-  with_tool(() => {
-    expect run_command("springs -n 300") == CommandResult { stdout: expected }
-  })
+  expect run(two_springs, "-n 300") == success(expected)
 }
 
 test "ranks the changes that are proposed, even those that don't help" with scenarios {
-  command = `springs --try "allow 2 credits in fall" --try "move A to fall, move B to fall"`
+  options = `--try "allow 2 credits in fall" --try "move A to fall, move B to fall"`
     + ` --try "offer A in fall"`
 
-  with_tool(() => {
-    expect run_command(command).stdout.ends_with("""
-      Your changes, by semesters saved per student
+  expect run(two_springs, options).stdout.ends_with("""
+    Your changes, by semesters saved per student
 
-      change                          now                       saved    +/-  sooner  later
-      offer A in fall                 spring only               2.000  0.000  100.0%   0.0%
-      move A to fall, move B to fall  spring only, spring only  1.000  0.000  100.0%   0.0%
-      allow 2 credits in fall         6 credits                 0.000  0.000    0.0%   0.0%
+    change                          now                       saved    +/-  sooner  later
+    offer A in fall                 spring only               2.000  0.000  100.0%   0.0%
+    move A to fall, move B to fall  spring only, spring only  1.000  0.000  100.0%   0.0%
+    allow 2 credits in fall         6 credits                 0.000  0.000    0.0%   0.0%
 
-      """)
-  })
+    """)
 }
 
 test "a student's transcript, with and without a change" with scenarios {
@@ -105,10 +97,7 @@ test "a student's transcript, with and without a change" with scenarios {
 
     """
 
-  with_tool(() => {
-    expect run_command(`springs --student 7 --try "offer A in fall"`)
-      == CommandResult { stdout: expected }
-  })
+  expect run(two_springs, `--student 7 --try "offer A in fall"`) == success(expected)
 }
 
 fn plain_term(rate: Str, seed: u64, student: Int) -> Int {
@@ -117,63 +106,55 @@ fn plain_term(rate: Str, seed: u64, student: Int) -> Int {
 }
 
 test "the report is of the seed that was asked for" with scenarios {
-  with_tool(() => {
-    for seed in 0..4 {
-      mean = F64(List.filled_by(10, student => plain_term("20%", u64(seed), student)).sum()) / 10.0
-      expect run_command("hard -n 10 --seed {seed}").stdout
-        .contains("Mean {mean.to_fixed(2)} terms")
-    }
-  })
+  for seed in 0..4 {
+    mean = F64(List.filled_by(10, student => plain_term("20%", u64(seed), student)).sum()) / 10.0
+    expect run(hard_course("20%"), "-n 10 --seed {seed}").stdout
+      .contains("Mean {mean.to_fixed(2)} terms")
+  }
 }
 
 test "both transcripts are of the student and the seed that were asked for" with scenarios {
-  with_tool(() => {
-    for number in 1..=6 {
-      output = run_command("hard --seed 7 --student {number} --try \"pass 30% in A\"").stdout
-      expect output.contains(
-        "Student {number} graduates after {plain_term("20%", 7, number - 1)} term"
-      )
-      expect output.contains(
-        "student {number} graduates after {plain_term("30%", 7, number - 1)} term"
-      )
-    }
-  })
+  for number in 1..=6 {
+    output = run(hard_course("20%"), "--seed 7 --student {number} --try \"pass 30% in A\"").stdout
+    expect output.contains(
+      "Student {number} graduates after {plain_term("20%", 7, number - 1)} term"
+    )
+    expect output.contains(
+      "student {number} graduates after {plain_term("30%", 7, number - 1)} term"
+    )
+  }
 }
 
 test "a change that outlasts the simulation says so" with scenarios {
-  with_tool(() => {
-    expect run_command(`springs -n 3 --try "pass 0.01% in A"`).stdout.ends_with(
-      "With \"pass 0.01% in A\", 3 students hadn't graduated when the simulation stopped.\n"
-    )
-  })
+  expect run(two_springs, `-n 3 --try "pass 0.01% in A"`).stdout.ends_with(
+    "With \"pass 0.01% in A\", 3 students hadn't graduated when the simulation stopped.\n"
+  )
 }
 
 test "a change that makes a circle is rejected" with scenarios {
-  with_tool(() => {
-    expect run_command(`springs --try "require B for A"`)
-      == refusal(1, `--try "require B for A": circular prerequisites: A needs B needs A`)
-  })
+  expect run(two_springs, `--try "require B for A"`)
+    == refusal(1, `--try "require B for A": circular prerequisites: A needs B needs A`)
 }
 
 test "a degree that nothing delays" with scenarios {
-  with_tool(() => {
-    expect run_command("smooth -n 1").stdout.ends_with("""
-      No one course's timetable or failures delay graduation.
-      Courses that cause the same delay hide each other, so change them together in one --try.
+  expect run("term year 9\ncourse A 3 100% year", "-n 1").stdout.ends_with("""
+    No one course's timetable or failures delay graduation.
+    Courses that cause the same delay hide each other, so change them together in one --try.
 
-      None of the single changes that were tried saves time.
+    None of the single changes that were tried saves time.
 
-      """)
-  })
+    """)
 }
 
 test "a bad degree exits with 1, and a bad command line with 2" with scenarios {
-  with_tool(() => {
+  with_degree(two_springs, () => {
+    write_file("circle", "term year 9\ncourse A 3 90% year needs B\ncourse B 3 90% year needs A")
+    write_file("typo", "term year 9\ncourse A 3 90% yaer")
     expect run_command("circle") == refusal(1, "circle: circular prerequisites: A needs B needs A")
     expect run_command("typo") == refusal(1, "typo:2: there's no term named \"yaer\"")
     expect run_command("gone") == refusal(2, "\"gone\": no such file or folder")
-    expect run_command("springs -n 0").exit_code == 2
-    expect run_command("springs --top 0").exit_code == 2
+    expect run_command("degree -n 0").exit_code == 2
+    expect run_command("degree --top 0").exit_code == 2
     expect run_command("--help").stdout.contains("usage")
   })
 }
@@ -181,32 +162,20 @@ test "a bad degree exits with 1, and a bad command line with 2" with scenarios {
 // Tests run one lane at a time. test/run.sh expects this same report from the built program.
 test "the sample's report" with scenarios {
   set_time_limit(120s)
-  scenarios.run(main, autostart: false, files: [("sample", sample)], () => {
-    expect run_command("sample -n 300 --top 3").stdout.bytes == sample_report
-  })
+  expect run(sample.utf8_lossy(), "-n 300 --top 3") == success(sample_report.utf8_lossy())
 }
 
 test "the report for the sample with electives" with scenarios {
   set_time_limit(120s)
-  expect_report(electives.utf8_lossy(), "-n 300 --top 3", electives_report.utf8_lossy())
+  expect run(electives.utf8_lossy(), "-n 300 --top 3") == success(electives_report.utf8_lossy())
 }
 
 test "a reader that goes away ends the tool with 141" with scenarios {
-  with_tool(() => {
-    process = start_command("springs -n 1")
+  with_degree(two_springs, () => {
+    process = start_command("degree -n 1")
     process.close_output()
     expect process.wait_for_exit(1m) == 141
   })
-}
-
-fn expect_result(degree: Str, options: Str, expected: CommandResult) {
-  scenarios.run(main, autostart: false, files: [("degree", degree.bytes)], () => {
-    expect run_command("degree {options}") == expected
-  })
-}
-
-fn expect_report(degree: Str, options: Str, expected: Str) {
-  expect_result(degree, options, CommandResult { stdout: expected })
 }
 
 test "a choice is waived or narrowed as a whole" with scenarios {
@@ -223,7 +192,7 @@ test "a choice is waived or narrowed as a whole" with scenarios {
   options = `-n 10 --try "require Probability for Learning"`
     + ` --try "require Statistics for Learning" --try "waive Probability for Learning"`
     + ` --try "waive Statistics for Learning, waive Algebra for Learning"`
-  expect_report(degree, options, """
+  expect run(degree, options) == success("""
     5 courses, 15 credits. Simulated 10 students with seed 1.
 
     Time to graduate
@@ -251,11 +220,7 @@ test "a circle through one course of a choice is rejected" with scenarios {
     course Proofs 3 90% fall needs Logic
     """
 
-  expect_result(
-    degree,
-    "",
-    refusal(1, "degree: circular prerequisites: Logic needs Proofs needs Logic"),
-  )
+  expect run(degree) == refusal(1, "degree: circular prerequisites: Logic needs Proofs needs Logic")
 }
 
 test "a failed elective doesn't bind a student" with scenarios {
@@ -269,7 +234,7 @@ test "a failed elective doesn't bind a student" with scenarios {
     """
 
   options = `--student 1`
-  expect_report(degree, options, """
+  expect run(degree, options) == success("""
     Student 1 graduates after 3 semesters
 
     year  term    earned  courses
@@ -297,7 +262,7 @@ const two_groups = """
 
 test "electives and choices are ranked like other courses and prerequisites" with scenarios {
   options = `-n 2003 --top 6`
-  expect_report(two_groups, options, """
+  expect run(two_groups, options) == success("""
     8 courses, 18 to 20 credits. Simulated 2,003 students with seed 1.
 
     Time to graduate
@@ -342,13 +307,9 @@ test "a degree with a dead end is rejected" with scenarios {
     group Stats 1 of Probability Statistics
     """
 
-  expect_result(
-    degree,
-    "",
-    refusal(
-      1,
-      "degree: dead end: Learning needs Statistics, which taking other electives can rule out",
-    ),
+  expect run(degree) == refusal(
+    1,
+    "degree: dead end: Learning needs Statistics, which taking other electives can rule out",
   )
 }
 
@@ -364,7 +325,7 @@ test "a student takes as many electives as each proposal asks for" with scenario
     """
 
   options = `--student 1 --try "choose 1 from Arts" --try "choose 3 from Arts"`
-  expect_report(degree, options, """
+  expect run(degree, options) == success("""
     Student 1 graduates after 1 semester
 
     year  term  earned  courses
@@ -387,7 +348,7 @@ test "a group's count can be changed" with scenarios {
   options = `-n 2003 --seed 7 --try "choose 3 from Advanced" --try "choose 2 from Advanced"`
     + ` --try "choose 1 from Advanced, waive Databases for Capstone"`
     + ` --try "require Probability for Learning, choose 2 from Stats"`
-  expect_report(two_groups, options, """
+  expect run(two_groups, options) == success("""
     8 courses, 18 to 20 credits. Simulated 2,003 students with seed 7.
 
     Time to graduate
@@ -426,7 +387,7 @@ test "a proposal that makes a dead end, or has a bad count or group, is rejected
     ("choose 1 from Web", `there's no group named "Web"`),
   )
 
-  expect_result(two_groups, "--try \"{proposal}\"", refusal(1, "--try \"{proposal}\": {reason}"))
+  expect run(two_groups, "--try \"{proposal}\"") == refusal(1, "--try \"{proposal}\": {reason}")
 }
 
 const two_sequences = """
@@ -442,7 +403,7 @@ const two_sequences = """
 test "both transcripts start from the credit, which is listed once in the file's order"
     with scenarios {
   options = `--passed Calculus1 --passed Programming1 --student 1 --try "move Systems to fall"`
-  expect_report(two_sequences, options, """
+  expect run(two_sequences, options) == success("""
     Students arrive with 8 credits: Programming1, Calculus1.
 
     Student 1 graduates after 2 semesters
@@ -473,7 +434,7 @@ const calculus_chain = """
 
 test "credit for a course doesn't cover its prerequisites" with scenarios {
   options = `--passed Calculus2 --student 1`
-  expect_report(calculus_chain, options, """
+  expect run(calculus_chain, options) == success("""
     Students arrive with 4 credits: Calculus2.
 
     Student 1 graduates after 4 semesters
@@ -491,7 +452,7 @@ test "a change to a course that students bring saves nothing" with scenarios {
   options =
     `--passed Calculus2 -n 100 --try "offer Calculus2 in fall" --try "pass 100% in Calculus2"`
       + ` --try "waive Calculus1 for Calculus2" --try "allow 8 credits in fall"`
-  expect_report(calculus_chain, options, """
+  expect run(calculus_chain, options) == success("""
     Students arrive with 4 credits: Calculus2.
 
     5 courses, 20 credits. Simulated 100 students with seed 1.
@@ -526,7 +487,7 @@ const advanced_group = """
 
 test "an elective that students bring counts toward its group" with scenarios {
   options = `--passed Web --student 1`
-  expect_report(advanced_group, options, """
+  expect run(advanced_group, options) == success("""
     Students arrive with 3 credits: Web.
 
     Student 1 graduates after 2 semesters
@@ -548,7 +509,7 @@ const one_choice = """
 
 test "a course that students bring meets a choice at once" with scenarios {
   options = `--passed Statistics --student 1`
-  expect_report(one_choice, options, """
+  expect run(one_choice, options) == success("""
     Students arrive with 1 credit: Statistics.
 
     Student 1 graduates after 2 semesters
@@ -573,7 +534,7 @@ test "the rankings are for the students who arrive with credit" with scenarios {
     """
 
   options = `--passed Programming1 -n 2000 --top 4`
-  expect_report(degree, options, """
+  expect run(degree, options) == success("""
     Students arrive with 4 credits: Programming1.
 
     6 courses, 24 credits. Simulated 2,000 students with seed 1.
@@ -611,45 +572,32 @@ test "the rankings are for the students who arrive with credit" with scenarios {
 }
 
 test "a course that's named twice counts once" with scenarios {
-  expect_report(
-    two_springs,
-    "--passed A --passed A --student 1",
-    """
-      Students arrive with 3 credits: A.
+  expect run(two_springs, "--passed A --passed A --student 1") == success("""
+    Students arrive with 3 credits: A.
 
-      Student 1 graduates after 2 semesters
+    Student 1 graduates after 2 semesters
 
-      year  term    earned  courses
-         1  fall         3  -
-         1  spring       6  B
+    year  term    earned  courses
+       1  fall         3  -
+       1  spring       6  B
 
-      """,
-  )
+    """)
 }
 
 test "credit for an unknown course is rejected" with scenarios {
-  expect_result(
-    two_sequences,
-    "--passed Calculus9",
-    refusal(1, `--passed: there's no course named "Calculus9"`),
-  )
+  expect run(two_sequences, "--passed Calculus9")
+    == refusal(1, `--passed: there's no course named "Calculus9"`)
 }
 
 test "a degree that leaves the students nothing to take is rejected" with scenarios {
-  expect_result(
-    one_choice,
-    "--passed Learning --passed Probability --passed Statistics",
-    refusal(1, "degree: students arrive with nothing left to take"),
-  )
+  expect run(one_choice, "--passed Learning --passed Probability --passed Statistics")
+    == refusal(1, "degree: students arrive with nothing left to take")
 }
 
 test "a proposal that leaves the students nothing to take is rejected" with scenarios {
   proposal = `--try "choose 1 from Advanced"`
-  expect_result(
-    advanced_group,
-    "--passed Lab --passed Project --passed Web {proposal}",
-    refusal(1, "{proposal}: students arrive with nothing left to take"),
-  )
+  expect run(advanced_group, "--passed Lab --passed Project --passed Web {proposal}")
+    == refusal(1, "{proposal}: students arrive with nothing left to take")
 }
 
 test "students can't bring more of a group than its count, or a proposal's" with scenarios {
@@ -659,7 +607,7 @@ test "students can't bring more of a group than its count, or a proposal's" with
     (proposal, "{proposal}: students bring 2 electives of Advanced, but may pass only 1"),
   )
 
-  expect_result(advanced_group, "--passed Graphics --passed Web {options}", refusal(1, message))
+  expect run(advanced_group, "--passed Graphics --passed Web {options}") == refusal(1, message)
 }
 
 test "credit doesn't excuse a flaw in the courses that it covers" with scenarios {
@@ -668,11 +616,8 @@ test "credit doesn't excuse a flaw in the courses that it covers" with scenarios
     ("cancel A in spring", "A is never taught"),
   )
 
-  expect_result(
-    two_springs,
-    "--passed A --try \"{proposal}\"",
-    refusal(1, "--try \"{proposal}\": {reason}"),
-  )
+  expect run(two_springs, "--passed A --try \"{proposal}\"")
+    == refusal(1, "--try \"{proposal}\": {reason}")
 }
 
 test "a catalog's \"A, B, or C\" is rejected, with a way to write each meaning" with scenarios {
@@ -687,7 +632,7 @@ test "a catalog's \"A, B, or C\" is rejected, with a way to write each meaning" 
 
   message = `degree:6: prerequisites with both a comma and "or" can be read two ways: write`
     + ` "A or B or C" for any one of them, or "A B or C" for A and either of the others`
-  expect_result(degree, "", refusal(1, message))
+  expect run(degree) == refusal(1, message)
 }
 
 test "other commas are spaces, and a comment may say anything" with scenarios {
@@ -703,7 +648,7 @@ test "other commas are spaces, and a comment may say anything" with scenarios {
     """
 
   options = `--student 1`
-  expect_report(degree, options, """
+  expect run(degree, options) == success("""
     Student 1 graduates after 2 semesters
 
     year  term    earned  courses
@@ -723,7 +668,7 @@ test "a \"#\" inside a word is rejected" with scenarios {
     """
 
   message = `degree:5: "#" starts a comment, so it must begin the line or follow a space or a tab`
-  expect_result(degree, "", refusal(1, message))
+  expect run(degree) == refusal(1, message)
 }
 
 const one_of_two = """
@@ -738,7 +683,7 @@ const one_of_two = """
 
 test "nobody hurries for an elective of a group that credit fills" with scenarios {
   options = `--passed X -n 100`
-  expect_report(one_of_two, options, """
+  expect run(one_of_two, options) == success("""
     Students arrive with 3 credits: X.
 
     4 courses, 9 credits. Simulated 100 students with seed 1.
@@ -762,7 +707,7 @@ test "nobody hurries for an elective of a group that credit fills" with scenario
 
 test "a higher count makes a filled group's electives urgent again" with scenarios {
   options = `--passed X --student 1 --try "waive A for Y" --try "choose 2 from G"`
-  expect_report(one_of_two, options, """
+  expect run(one_of_two, options) == success("""
     Students arrive with 3 credits: X.
 
     Student 1 graduates after 2 semesters
@@ -789,7 +734,7 @@ test "a higher count makes a filled group's electives urgent again" with scenari
 
 test "a lower count that credit fills takes away the group's urgency" with scenarios {
   options = `--passed X --student 1 --try "choose 1 from G"`
-  expect_report(one_of_two.replace("G 1 of", "G 2 of"), options, """
+  expect run(one_of_two.replace("G 1 of", "G 2 of"), options) == success("""
     Students arrive with 3 credits: X.
 
     Student 1 graduates after 3 semesters
@@ -809,11 +754,8 @@ test "a lower count that credit fills takes away the group's urgency" with scena
 }
 
 test "students can't bring another elective of a group that their credit fills" with scenarios {
-  expect_result(
-    one_of_two,
-    "--passed X --passed Y",
-    refusal(1, "degree: students bring 2 electives of G, but may pass only 1"),
-  )
+  expect run(one_of_two, "--passed X --passed Y")
+    == refusal(1, "degree: students bring 2 electives of G, but may pass only 1")
 }
 
 const placement = """
@@ -827,7 +769,7 @@ const placement = """
 
 test "the report points out an offering that's over its term's limit" with scenarios {
   options = `-n 100 --try "allow 12 credits in summer"`
-  expect_report(placement, options, """
+  expect run(placement, options) == success("""
     3 courses, 18 credits. Simulated 100 students with seed 1.
     Placement can't be taken in summer: it has 12 credits, and the limit is 6.
 
@@ -862,19 +804,17 @@ test "offerings over the limit are the file's, whatever is brought or proposed" 
     `--try "offer Essay in winter, allow 2 credits in summer"`,
   )
 
-  scenarios.run(main, autostart: false, files: [("degree", over_the_limit.bytes)], () => {
-    expect run_command("degree -n 1 {options}").stdout.contains("""
-      3 courses, 10 credits. Simulated 1 student with seed 1.
-      Thesis can't be taken in winter: it has 6 credits, and the limit is 0.
-      Thesis can't be taken in summer: it has 6 credits, and the limit is 3.
-      Lab can't be taken in winter: it has 1 credit, and the limit is 0.
+  expect run(over_the_limit, "-n 1 {options}").stdout.contains("""
+    3 courses, 10 credits. Simulated 1 student with seed 1.
+    Thesis can't be taken in winter: it has 6 credits, and the limit is 0.
+    Thesis can't be taken in summer: it has 6 credits, and the limit is 3.
+    Lab can't be taken in winter: it has 1 credit, and the limit is 0.
 
-      Time to graduate
-      """)
+    Time to graduate
+    """)
 
-    transcript = run_command("degree --student 1 {options}").stdout
-    expect transcript.contains("graduates") and not transcript.contains("can't be taken")
-  })
+  transcript = run(over_the_limit, "--student 1 {options}").stdout
+  expect transcript.contains("graduates") and not transcript.contains("can't be taken")
 }
 
 test "a lecture and its lab hide each other, and the report says what to try" with scenarios {
@@ -886,7 +826,7 @@ test "a lecture and its lab hide each other, and the report says what to try" wi
     """
 
   options = `-n 100`
-  expect_report(degree, options, """
+  expect run(degree, options) == success("""
     2 courses, 4 credits. Simulated 100 students with seed 1.
 
     Time to graduate
