@@ -61,6 +61,11 @@ test "a bad degree exits with 1, and a bad command line with 2" with scenarios {
   })
 }
 
+test "an option that's out of range is named" with scenarios {
+  ending = run("term fall 6\nterm spring 6\ncourse A 3 100% fall\n", "--top 0")
+  expect ending.exit_code == 2 and ending.stdout == "" and ending.stderr.contains("--top")
+}
+
 test "a reader that goes away ends the tool with 141" with scenarios {
   with_degree(two_springs, () => {
     process = start_command("degree -n 1")

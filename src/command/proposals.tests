@@ -24,6 +24,32 @@ test "a change that outlasts the simulation says so" with scenarios {
   )
 }
 
+test "a student who hasn't graduated counts as 255 on either side" with scenarios {
+  degree = """
+    term year 3
+    course A 3 0.01% year
+    """
+
+  expect run(degree, `-n 3 --try "pass 0.02% in A" --try "pass 100% in A"`) == success("""
+    1 course, 3 credits. Simulated 3 students with seed 1.
+
+    Time to graduate
+    Mean 255.00 terms (255.00 years), median over 254, 90th percentile over 254.
+    3 students hadn't graduated after 254 terms. They count as 255, so the mean is too low and savings may be missed.
+
+       terms  students  so far
+    over 254         3  100.0%  ########################################
+
+    Your changes, by terms saved per student
+
+    change           now      saved     +/-  sooner  later
+    pass 100% in A   0.01%  254.000   0.000  100.0%   0.0%
+    pass 0.02% in A  0.01%   50.667  99.307   33.3%   0.0%
+    With "pass 0.02% in A", 2 students hadn't graduated when the simulation stopped.
+
+    """)
+}
+
 test "a choice is waived or narrowed as a whole" with scenarios {
   degree = """
     term fall 9

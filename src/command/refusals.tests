@@ -16,6 +16,9 @@ test "a \"#\" inside a word is rejected" with scenarios {
   expect run(degree) == refusal(1, message)
 }
 
+const comma_advice = `prerequisites with both a comma and "or" can be read two ways: write`
+  + ` "A or B or C" for any one of them, or "A B or C" for A and either of the others`
+
 test "a catalog's \"A, B, or C\" is rejected, with a way to write each meaning" with scenarios {
   degree = """
     term fall 18
@@ -26,9 +29,20 @@ test "a catalog's \"A, B, or C\" is rejected, with a way to write each meaning" 
     course D 3 100% spring needs A, B, or C
     """
 
-  message = `degree:6: prerequisites with both a comma and "or" can be read two ways: write`
-    + ` "A or B or C" for any one of them, or "A B or C" for A and either of the others`
-  expect run(degree) == refusal(1, message)
+  expect run(degree) == refusal(1, "degree:6: {comma_advice}")
+}
+
+test "a comma beside a choice is reported before an earlier unknown name" with scenarios {
+  degree = """
+    term fall 6
+    term spring 6
+    course A 3 100% autumn
+    course B 3 100% fall
+    course C 3 100% fall
+    course D 3 100% fall needs A, B, or C
+    """
+
+  expect run(degree) == refusal(1, "degree:6: {comma_advice}")
 }
 
 test "a circle through one course of a choice is rejected" with scenarios {
@@ -109,6 +123,36 @@ test "students can't bring more of a group than its count, or a proposal's" with
 test "students can't bring another elective of a group that their credit fills" with scenarios {
   expect run(one_of_two, "--passed X --passed Y")
     == refusal(1, "degree: students bring 2 electives of G, but may pass only 1")
+}
+
+test "a count can't be lowered below a full group's credit" with scenarios {
+  degree = """
+    term fall 6
+    term spring 6
+    group G 2 of X Y Z
+    course A 3 100% fall
+    course X 3 100% fall
+    course Y 3 100% fall
+    course Z 3 100% fall
+    """
+
+  proposal = `--try "choose 1 from G"`
+  expect run(degree, "--passed X --passed Y {proposal}")
+    == refusal(1, "{proposal}: students bring 2 electives of G, but may pass only 1")
+}
+
+test "a dead end is rejected even if students bring the course that it needs" with scenarios {
+  degree = """
+    term fall 6
+    term spring 6
+    group Stats 1 of Probability Statistics
+    course Probability 3 90% fall
+    course Statistics 3 90% fall
+    course Learning 3 90% fall needs Statistics
+    """
+
+  message = "degree: dead end: Learning needs Statistics, which taking other electives can rule out"
+  expect run(degree, "--passed Statistics") == refusal(1, message)
 }
 
 test "credit doesn't excuse a flaw in the courses that it covers" with scenarios {

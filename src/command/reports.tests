@@ -197,6 +197,43 @@ test "nobody hurries for an elective of a group that credit fills" with scenario
     """)
 }
 
+test "a waived choice goes by its first course, even if credit rules that out" with scenarios {
+  degree = """
+    term fall 6
+    term spring 6
+    group G 1 of X Y
+    course X 3 100% fall
+    course Y 3 100% fall
+    course B 3 100% spring
+    course Z 3 100% fall spring needs Y or B
+    """
+
+  expect run(degree, `--passed X -n 1`) == success("""
+    Students arrive with 3 credits: X.
+
+    4 courses, 9 credits. Simulated 1 student with seed 1.
+
+    Time to graduate
+    Mean 3.00 semesters (1.50 years), median 3, 90th percentile 3.
+
+    semesters  students  so far
+            3         1  100.0%  ########################################
+
+    Courses that cost the most semesters per student
+
+    course  taught       pass  timetable  failing   both  +/-
+    B       spring only  100%      1.000    0.000  1.000    ?
+
+    Changes that would save the most semesters per student
+
+    change           now          saved  +/-  sooner  later
+    offer B in fall  spring only  1.000    ?  100.0%   0.0%
+    move B to fall   spring only  1.000    ?  100.0%   0.0%
+    waive Y for Z    Y or B       1.000    ?  100.0%   0.0%
+
+    """)
+}
+
 const over_the_limit = """
   term fall 9
   term winter 0

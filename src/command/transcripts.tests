@@ -49,6 +49,20 @@ test "other commas are spaces, and a comment may say anything" with scenarios {
     """)
 }
 
+test "a term or a group may be named \"or\", and a course \"needs\"" with scenarios {
+  degree = "term fall 3\r\nterm or 3\r\ngroup or 1 of A, B\r\ncourse A 3 100% or\r\n"
+    + "course B 2 100% fall\r\ncourse needs, 3 100% fall, or needs A or B\r\n"
+
+  expect run(degree, `--student 1`) == success("""
+    Student 1 graduates after 2 semesters
+
+    year  term  earned  courses
+       1  fall       2  B
+       1  or         5  needs
+
+    """)
+}
+
 test "a failed elective doesn't bind a student" with scenarios {
   degree = """
     term fall 9
@@ -133,6 +147,27 @@ test "a course that's named twice counts once" with scenarios {
     year  term    earned  courses
        1  fall         3  -
        1  spring       6  B
+
+    """)
+}
+
+test "credit meets a repeated prerequisite, and a bare \"needs\" asks for none" with scenarios {
+  degree = """
+    term fall 6
+    term spring 6
+    course A 3 100% spring needs
+    course B 3 100% spring needs A A
+    course C 3 100% fall needs
+    """
+
+  expect run(degree, `--passed A --passed A --student 1`) == success("""
+    Students arrive with 3 credits: A.
+
+    Student 1 graduates after 2 semesters
+
+    year  term    earned  courses
+       1  fall         6  C
+       1  spring       9  B
 
     """)
 }
