@@ -136,6 +136,27 @@ test "a comment doesn't swallow the course on the next line" {
     == "2: there's a line break that isn't LF or CR LF"
 }
 
+// The mistakes in a line's text, in its form or name, in a term's or a course's details, and in a
+// group's.
+const mistakes_by_kind: List<List<Text>> = [
+  ["# \u{b}", "term \u{1b} 9", "term C# 9", "course or 3 80% fall needs A, B or C"],
+  ["semester", "term needs 9", "course or 3 80% fall", "course F 3", "course A 3 80% fall"],
+  ["term spring 256", "course F 3 80% autumn", "course H 3 80% fall needs A or"],
+  ["group G 3 of A B", "group H 1 of Y"],
+]
+
+test "of two mistakes, the earlier kind is reported, or else the earlier line" {
+  mistakes = mistakes_by_kind.flat_map(lines => lines)
+  (upper, lower) = (each(mistakes), each(mistakes))
+  if upper == lower { return }
+
+  earlier_kind = mistakes_by_kind.first_where(lines => lines.has(upper) or lines.has(lower))
+    else panic("each mistake has a kind")
+  alone = if earlier_kind.has(upper) { upper } else { "\n{lower}" }
+  expect complaint(with_needs("") + alone) != "accepted"
+  expect complaint(with_needs("") + "{upper}\n{lower}") == complaint(with_needs("") + alone)
+}
+
 fn lines_of(degree: Degree) -> List<Text> {
   var lines = degree.seasons.map(season => "term {season.name} {season.credit_limit}")
   for course in degree.courses {
