@@ -4,7 +4,24 @@ import ./words { Mistake, Names }
 
 pub data BadLine { number: Int, message: Text }
 
-type Entry { line_number: Int, words: List<Text> }
+// A line's words, without its comment.
+type Entry {
+  line_number: Int,
+  words: List<Str> = [],
+  words_before_last_comma: Size = 0,  // It's 0 if there's no comma.
+}
+
+// The parts of a course's line, as they're written.
+type CourseFields {
+  code: Str,
+  credits: Str,
+  pass_rate: Str,
+  taught: [Str],
+  needed: [Str],
+  has_comma_after_needs: Bool,
+}
+
+type FileNames { seasons: Names, courses: Names, groups: Names }
 
 const term_form = "term NAME CREDIT_LIMIT"
 const course_form = "course CODE CREDITS PASS_RATE TERM... [needs CODE...]"
@@ -15,91 +32,54 @@ const comment_advice = `"#" starts a comment, so it must begin the line or follo
 const comma_advice = `prerequisites with both a comma and "or" can be read two ways: write`
   + ` "A or B or C" for any one of them, or "A B or C" for A and either of the others`
 
+// Each pass goes through the whole file before the next begins. So of several mistakes, the one
+// that's reported is the first that the earliest pass finds.
 pub fn parse(text: Str) -> Degree {
-  entries = split_entries(text)
-
-  // Names come first, since a line may use one that's listed further down.
-  var season_names = Names.new("term"), course_codes = Names.new("course")
-  var group_names = Names.new("group")
-  for_each_entry(entries, line => match line {
-    ["term", "needs", ..] => fail Mistake { message: "a term can't be named \"needs\"" }
-    ["term", name, _] => season_names.add(name)
-    ["course", "or", ..] => fail Mistake { message: "a course can't be named \"or\"" }
-    ["course", code, _, _, _, ..] => course_codes.add(code)
-    ["group", name, _, "of", _, ..] => group_names.add(name)
-    ["term", ..] => fail Mistake { message: "expected {term_form}" }
-    ["course", ..] => fail Mistake { message: "expected {course_form}" }
-    ["group", ..] => fail Mistake { message: "expected {group_form}" }
-    else => fail Mistake {
-      message: "expected a line that starts with \"term\", \"course\" or \"group\"",
-    }
-  })
-
-  var seasons = List<Season>(), courses = List<Course>()
-  for_each_entry(entries, line => {
-    if line is ["term", name, limit] {
-      seasons.push(Season { name, credit_limit: words.credits(limit) })
-    } else if line is ["course", ..] {
-      courses.push(parse_course(line[1..], season_names, course_codes))
-    }
-  })
-
-  var groups = List<ElectiveGroup>()
-  for_each_entry(entries, line => {
-    ["group", name, count, "of", ..] = line else return
-    codes = line[4..]
-    for code in codes {
-      make_elective(edit courses[course_codes.find(code)], groups.size)
-    }
-
-    groups.push(ElectiveGroup { name, count: words.group_count(count, codes.size) })
-  })
+  entries = read_entries(text)
+  names = read_names(entries)
+  var (seasons, courses) = read_seasons_and_courses(entries, names)
+  groups = read_groups(entries, names, edit courses)
 
   // allow(slow-guard): the check is one pass over the courses, as building the degree is.
   Degree.new(seasons, courses, groups)
 }
 
-// Leaves out comments and blank lines.
-fn split_entries(text: Str) -> List<Entry> {
+// Fails on a line that might not mean what it seems to. Blank lines are left out.
+fn read_entries(text: Str) -> List<Entry> {
   var entries = List<Entry>()
   for index, line in text.trim_prefix("\u{feff}").lines() {
-    if line.char_list().any(c => is_line_break(c)) {
-      fail BadLine { number: index + 1, message: "there's a line break that isn't LF or CR LF" }
+    number = index + 1
+    content = without_comment(line) catch mistake {
+      fail BadLine { number, message: mistake.message }
     }
 
-    (content, comment) = line.cut('#')
-    if content.char_list().any(c => c != '\t' and c.is_unsafe_to_print()) {
-      fail BadLine { number: index + 1, message: "there's a control character" }
+    entry = Entry.of(number, content)
+    if entry.course_fields() is some(fields) and fields.can_be_read_two_ways() {
+      fail BadLine { number, message: comma_advice }
     }
 
-    if comment is not none and content != "" and content[content.size - 1] is not ' ' | '\t' {
-      fail BadLine { number: index + 1, message: comment_advice }
-    }
-
-    if mixes_comma_and_or(content) { fail BadLine { number: index + 1, message: comma_advice } }
-
-    line_words = split_words(content)
-    if not line_words.is_empty() {
-      entries.push(Entry { line_number: index + 1, words: line_words })
-    }
+    if not entry.words.is_empty() { entries.push(entry) }
   }
 
   entries
 }
 
-fn split_words(content: Str) -> List<Text> {
-  content.replace(",", " ").words().map(word => copy word)
-}
+// Fails if a reader could mistake where the line ends, what it has or where its comment starts.
+fn without_comment(line: Str) -> Str {
+  if line.char_list().any(c => is_line_break(c)) {
+    fail Mistake { message: "there's a line break that isn't LF or CR LF" }
+  }
 
-// Whether it's a course's line with both of those after its "needs".
-fn mixes_comma_and_or(content: Str) -> Bool {
-  (before_last_comma, some(_)) = content.cut_last(',') else return false
-  line = split_words(content)
-  if line is not ["course", _, _, _, ..] { return false }
+  (content, comment) = line.cut('#')
+  if content.char_list().any(c => c != '\t' and c.is_unsafe_to_print()) {
+    fail Mistake { message: "there's a control character" }
+  }
 
-  // The search starts at the terms, since the course's own code may be "needs".
-  needs_at = 4 + (line[4..].find("needs") else return false)
-  needs_at < split_words(before_last_comma).size and line[needs_at..].has("or")
+  if comment is not none and content != "" and content[content.size - 1] is not ' ' | '\t' {
+    fail Mistake { message: comment_advice }
+  }
+
+  content
 }
 
 // An editor may start a new line at any of these, so a comment mustn't run on past one.
@@ -107,32 +87,109 @@ fn is_line_break(c: Char) -> Bool {
   c is '\n' | '\r' | '\u{b}' | '\u{c}' | '\u{85}' | '\u{2028}' | '\u{2029}'
 }
 
-fn for_each_entry(entries: [Entry], handle: fn([Str]) fails Mistake) {
+// A comma separates words as a space does.
+fn Entry.of(line_number: Int, content: Str) -> Entry {
+  var entry = Entry { line_number }
+  for between_commas in content.split(',') {
+    entry.words_before_last_comma = entry.words.size
+    for word in between_commas.words() { entry.words.push(word) }
+  }
+
+  entry
+}
+
+// Is none unless the line has the form of a course's.
+fn Entry.course_fields(self) -> CourseFields? {
+  ["course", code, credits, pass_rate, _, ..] = @words else return none
+
+  // The search starts at the terms, since the course's own code may be "needs".
+  needs_at = if @words[4..].find("needs") is some(at) { 4 + at } else { @words.size }
+  CourseFields {
+    code,
+    credits,
+    pass_rate,
+    taught: @words[4..needs_at],
+    needed: @words[min(needs_at + 1, @words.size)..],
+    has_comma_after_needs: needs_at < @words_before_last_comma,
+  }
+}
+
+fn CourseFields.can_be_read_two_ways(self) -> Bool { @has_comma_after_needs and @needed.has("or") }
+
+// Names come before the details, since a line may use one that's listed further down. This also
+// checks each line's form, which the later passes rely on.
+fn read_names(entries: [Entry]) -> FileNames {
+  var names = FileNames {
+    seasons: Names.new("term"),
+    courses: Names.new("course"),
+    groups: Names.new("group"),
+  }
+
+  for_each_entry(entries, entry => match entry.words {
+    ["term", "needs", ..] => fail Mistake { message: "a term can't be named \"needs\"" }
+    ["term", name, _] => names.seasons.add(name)
+    ["term", ..] => fail Mistake { message: "expected {term_form}" }
+    ["course", "or", ..] => fail Mistake { message: "a course can't be named \"or\"" }
+    ["course", ..] if entry.course_fields() is some(fields) => names.courses.add(fields.code)
+    ["course", ..] => fail Mistake { message: "expected {course_form}" }
+    ["group", name, _, "of", _, ..] => names.groups.add(name)
+    ["group", ..] => fail Mistake { message: "expected {group_form}" }
+    else => fail Mistake {
+      message: "expected a line that starts with \"term\", \"course\" or \"group\"",
+    }
+  })
+
+  names
+}
+
+// The courses are all required until the groups have been read.
+fn read_seasons_and_courses(entries: [Entry], names: FileNames) -> (List<Season>, List<Course>) {
+  var seasons = List<Season>(), courses = List<Course>()
+  for_each_entry(entries, entry => {
+    if entry.words is ["term", name, limit] {
+      seasons.push(Season { name, credit_limit: words.credits(limit) })
+    } else if entry.course_fields() is some(fields) {
+      courses.push(parse_course(fields, names))
+    }
+  })
+
+  (seasons, courses)
+}
+
+// Also puts each elective in its group.
+fn read_groups(entries: [Entry], names: FileNames, edit courses: [Course]) -> List<ElectiveGroup> {
+  var groups = List<ElectiveGroup>()
+  for_each_entry(entries, entry => {
+    ["group", name, count, "of", ..] = entry.words else return
+    codes = entry.words[4..]
+    for code in codes {
+      make_elective(edit courses[names.courses.find(code)], groups.size)
+    }
+
+    groups.push(ElectiveGroup { name, count: words.group_count(count, codes.size) })
+  })
+
+  groups
+}
+
+fn for_each_entry(entries: [Entry], handle: fn(Entry) fails Mistake) {
   for entry in entries {
-    handle(entry.words.map(word => word[..])) catch mistake {
+    handle(entry) catch mistake {
       fail BadLine { number: entry.line_number, message: mistake.message }
     }
   }
 }
 
-fn parse_course(fields: [Str], season_names: Names, course_codes: Names) -> Course {
-  require fields.size >= 4
-
-  lists = fields[3..]
-  (taught, needed) = match lists.find("needs") {
-    some(at) => (lists[..at], lists[at + 1..])
-    none => (lists, lists[..0])
-  }
-
+fn parse_course(fields: CourseFields, names: FileNames) -> Course {
   var course = Course {
-    code: fields[0],
-    credits: words.credits(fields[1]),
-    pass_rate: words.pass_rate(fields[2]),
-    taught: season_names.find_all(taught),
+    code: fields.code,
+    credits: words.credits(fields.credits),
+    pass_rate: words.pass_rate(fields.pass_rate),
+    taught: names.seasons.find_all(fields.taught),
     needs: [],
   }
 
-  for options in parse_prerequisites(needed, course_codes) {
+  for options in parse_prerequisites(fields.needed, names.courses) {
     // allow(slow-guard): each choice is checked once, as the file is read.
     if options is [need] { course.needs.push(need) } else { course.needs_one_of.push(options) }
   }
