@@ -550,6 +550,9 @@ simd fn Block.run<credit_digits, room_digits, watches, has_groups>(
   is_done
 }
 
+// Neither `restart` nor `copy_from` sets a course's `to_pass_before` row. So until the course is
+// offered, that row is stale: it's an earlier run's, or is empty, as if everyone had passed.
+// Setting them all would slow every trial, so this does it only where one might be read too soon.
 inline fn Block.begin_run(edit self, plan: Plan) {
   proved require plan.course_count == @course_count
   claim @is_dropped.size == @course_count, @is_dropped.count_of(false) == @course_count
@@ -564,6 +567,8 @@ inline fn Block.begin_run(edit self, plan: Plan) {
   @finished.grow_to(plan.pages.size, 0)
   @is_dropped = proof_only(range_list(0, @course_count).map(_ => false))
   proof all_begin_pending(@pending, @is_dropped, plan)
+
+  // A long wait reads that row of its course after every term, even if the course wasn't offered.
   for at in 0..@long_waits.size {
     invariant @is_like(old self, -1),
       every done in 0..at { @is_forgotten(@long_waits[done].course) }
@@ -571,7 +576,10 @@ inline fn Block.begin_run(edit self, plan: Plan) {
     @forget_term(@long_waits[at].course)
   }
 
-  if plan.looks_early {
+  // An offering reads that row of each prerequisite that's ahead of it in the lineup. Say that Z
+  // needs A or B, and B is ahead of Z but is skipped as out of reach. Then B's stale row could let
+  // students into Z who have passed neither.
+  if plan.reads_unreached {
     for course in 0..@course_count {
       invariant @is_like(old self, -1), every done in 0..course { @is_forgotten(done) }
 

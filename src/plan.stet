@@ -57,13 +57,17 @@ pub type Plan {
   pub readonly course_count: Size,
   pub readonly most_credits: u8,
   pub readonly highest_limit: u8,
-  pub readonly looks_early: Bool = false,  // At a course whose prerequisites may be out of reach.
+
+  // Whether an offering may read the rows of a prerequisite that's still out of reach, and so isn't
+  // being offered. `Block.begin_run` says why those rows need setting first.
+  pub readonly reads_unreached: Bool,
+
   pub readonly source: ProofOnly<Source>,
 }
   claim @course_count == @source.outline.degree.courses.size
   claim @timetables.size == @source.outline.degree.seasons.size
-  claim @looks_early or @source.looks_from == @source.outline.first_terms
-  claim @looks_early or every course in @source.outline.degree.courses {
+  claim @reads_unreached or @source.looks_from == @source.outline.first_terms
+  claim @reads_unreached or every course in @source.outline.degree.courses {
     course.needs_one_of.size == 0 and not course.is_brought
   }
   claim @is_brought == rules.on_arrival(@source.outline.degree)
@@ -93,7 +97,7 @@ pub spec fn smallest_source() -> Source {
 
 pub fn Plan.of(outline: Outline) -> Plan {
   claim result.source.outline == outline
-  claim result.looks_early
+  claim result.reads_unreached
     == any course in outline.degree.courses { course.is_brought or course.needs_one_of.size > 0 }
 
   degree = outline.degree
@@ -133,11 +137,15 @@ pub fn Plan.of(outline: Outline) -> Plan {
     course_count: degree.courses.size,
     most_credits,
     highest_limit,
-    looks_early: degree.courses.any(
-      course => course.is_brought or not course.needs_one_of.is_empty()
-    ),
+    reads_unreached: degree.courses.any(course => may_precede_a_prerequisite(course)),
     source: proof_only(source),
   }
+}
+
+// Most courses come into reach only after all that they name. But one course of a choice is enough,
+// and a course that students bring is in reach from the start.
+fn may_precede_a_prerequisite(course: Course) -> Bool {
+  course.is_brought or not course.needs_one_of.is_empty()
 }
 
 // Each course's position in the season's lineup, or the lineup's end if it isn't there.
@@ -160,7 +168,8 @@ fn turns_in(season: Size, outline: Outline) -> List<Int> {
 
 pub fn Offering.course(self) -> Size { @first_row / rows_per_course }
 
-// The same plan, but looking at each course from these terms on, if that's earlier.
+// The same plan, but looking at each course from these terms on, if that's earlier. It may then
+// look at a course before its prerequisites.
 pub fn Plan.looking_from(self, first_terms: [u8]) -> Plan {
   require first_terms.size == @course_count
   claim result.source.outline == @source.outline
@@ -184,7 +193,7 @@ pub fn Plan.looking_from(self, first_terms: [u8]) -> Plan {
     }
   }
 
-  Plan { ..self, pages, looks_early: true, source: proof_only(source) }
+  Plan { ..self, pages, reads_unreached: true, source: proof_only(source) }
 }
 
 fn Page.look_from(edit self, first_terms: [u8]) {

@@ -41,7 +41,7 @@ spec fn Block.is_between_terms(self, plan: Plan, lane: Int) -> Bool {
   opaque
   @is_dropped.size == plan.course_count and every course, is_dropped in @is_dropped {
     now = @standing(course, lane)
-    is_unseen = plan.looks_early and plan.source.looks_from[course] >= @term
+    is_unseen = plan.reads_unreached and plan.source.looks_from[course] >= @term
     not (is_dropped and now.to_pass)
       and (now.to_pass_before == now.to_pass or not (is_dropped or is_unseen))
       and not (now.has_run_out() and eights_of(@long_waits, course, lane) > 0)
@@ -99,7 +99,7 @@ proof fn a_term_ends(
   unfold start.follows(outline, student)
   prove every course in 0..start.course_count {
     now = end.standing(course, lane)
-    is_unseen = term.plan.looks_early and term.plan.source.looks_from[course] >= end.term
+    is_unseen = term.plan.reads_unreached and term.plan.source.looks_from[course] >= end.term
     end.has_record_of(course, lane, record(outline, student.failures, end.term))
       and not (end.is_dropped[course] and now.to_pass)
       and (now.to_pass_before == now.to_pass or not (end.is_dropped[course] or is_unseen))

@@ -37,7 +37,7 @@ spec fn Term.suits(self, student: Student) -> Bool {
     now.to_pass != @record(student).has_passed(course)
       and (now.to_pass_before == now.to_pass
         or @looks_at(course)
-        or not (@is_dropped[course] or @plan.looks_early))
+        or not (@is_dropped[course] or @plan.reads_unreached))
       and not (@is_dropped[course] and now.to_pass)
   }
 }
@@ -147,7 +147,7 @@ proof fn lacking_rows_are_right(
   }
 }
 
-// A plan with choices looks early, so that holds even for a course that nobody has reached.
+// A plan with choices has `reads_unreached`, so that holds even for a course that's out of reach.
 proof fn choice_rows_are_right(
   term: Term,
   student: Student,
@@ -159,7 +159,7 @@ proof fn choice_rows_are_right(
   require term.suits(student), term.has_rows_at(turn, student, rows)
   require are_choice_rows(choice_rows, needs_one_of, term.lineup(), turn)
   require every choice in needs_one_of {
-    term.plan.looks_early and every option in choice { option < term.plan.course_count }
+    term.plan.reads_unreached and every option in choice { option < term.plan.course_count }
   }
 
   claim lacks_a_choice(rows, choice_rows, student.lane)
