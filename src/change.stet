@@ -1,5 +1,5 @@
 // The changes that a department could make to a degree.
-import ./degree { Choice, Course, Degree, ElectiveGroup, PassRate, Season, group_sizes }
+import ./degree { Choice, Course, Degree, ElectiveGroup, PassRate, Season }
 import ./luck { Exam }
 import ./shortcuts
 import ./words { Mistake, Names }
@@ -210,7 +210,7 @@ fn parse_choose(count: Str, name: Str, degree: Degree) -> Change {
   for group in degree.groups { groups.add(group.name) }
 
   at = groups.find(name)
-  :choose(words.group_count(count, group_sizes(degree.courses, degree.groups.size)[at]), at)
+  :choose(words.group_count(count, degree.elective_count(at)), at)
 }
 
 // The single changes that are worth trying on any degree. None makes it impossible to finish.
@@ -227,7 +227,7 @@ pub fn candidates(degree: Degree) -> List<Change> {
   var changes = List<Change>()
   for at, course in degree.courses {
     for season, details in degree.seasons {
-      if course.taught.has(season) or course.credits > details.credit_limit { continue }
+      if course.taught.has(season) or not course.fits(details) { continue }
       changes.push(:offer(at, season))
       if course.taught.size == 1 { changes.push(:move(at, season)) }
     }

@@ -168,9 +168,12 @@ spec fn follows_prerequisites(order: [u32], courses: [Course]) -> Bool {
   }
 }
 
+// Nobody takes a course in a season whose credit limit it's over.
+pub fn Course.fits(self, season: Season) -> Bool { @credits <= season.credit_limit }
+
 // Whether a student who has the prerequisites, and nothing else to do, can take it in that season.
 pub fn Course.is_open(self, season: Size, seasons: [Season]) -> Bool {
-  @taught.has(season) and @credits <= seasons[season].credit_limit
+  @taught.has(season) and @fits(seasons[season])
 }
 
 // Words a prerequisite as the file does.
@@ -179,7 +182,7 @@ pub fn prerequisite_text(options: [Size], courses: [Course]) -> Text {
 }
 
 // How many electives each group has.
-pub fn group_sizes(courses: [Course], group_count: Size) -> List<Int> {
+fn group_sizes(courses: [Course], group_count: Size) -> List<Int> {
   claim result.size == group_count,
     every group, size in result { size == group_size(courses, group) }
   claim every course in courses {
@@ -205,6 +208,10 @@ fn brought_counts(courses: [Course], group_count: Size) -> List<Int> {
   }
 
   brought
+}
+
+pub fn Degree.elective_count(self, group: Size) -> Int {
+  group_sizes(@courses, @groups.size)[group]
 }
 
 // The count of the course's group, if it's an elective.

@@ -47,7 +47,7 @@ fn offerings_over_the_limit(degree: Degree) -> Text {
   var text = ""
   for course in degree.courses {
     for at, season in degree.seasons {
-      if course.credits <= season.credit_limit or not course.taught.has(at) { continue }
+      if course.fits(season) or not course.taught.has(at) { continue }
       credits = counted(course.credits, "credit")
       text.add("{course.code} can't be taken in {season.name}: ")
       text.add("it has {credits}, and the limit is {season.credit_limit}.\n")
@@ -174,8 +174,7 @@ fn what_it_replaces(proposed: Change, degree: Degree) -> Text {
     :allow(_, season) => counted(degree.seasons[season].credit_limit, "credit")
     :waive(need, course) | :demand(need, course) => how_needed(need, degree.courses[course], degree)
     :pass(_, course) => percent_text(degree.courses[course].pass_rate)
-    :choose(_, group) =>
-      "{degree.groups[group].count} of {degree.courses.count(course => course.group == group)}"
+    :choose(_, group) => "{degree.groups[group].count} of {degree.elective_count(group)}"
   }
 }
 

@@ -119,7 +119,9 @@ test "each offering is either open to students or pointed out, in the file's ord
   for at, course in degree.courses {
     credits = Int(course.credits).with_noun("credit", "credits")
     for position, season in degree.seasons {
-      if not course.taught.has(position) or open[position].has(at) { continue }
+      if not course.taught.has(position) { continue }
+      expect open[position].has(at) == (course.credits <= season.credit_limit)
+      if open[position].has(at) { continue }
       expected.push(
         "{course.code} can't be taken in {season.name}: it has {credits}, and the limit is "
           + "{season.credit_limit}."
