@@ -143,7 +143,8 @@ pub fn Plan.of(outline: Outline) -> Plan {
 }
 
 // Most courses come into reach only after all that they name. But one course of a choice is enough,
-// and a course that students bring is in reach from the start.
+// and a course that students bring is in reach from the start. Nobody takes one that they bring, so
+// what its offering reads only matters to the proofs, which have every row that's read be right.
 fn may_precede_a_prerequisite(course: Course) -> Bool {
   course.is_brought or not course.needs_one_of.is_empty()
 }
