@@ -8,16 +8,19 @@ import ./luck
 import ./outline { Outline }
 import ./plan {
   Join, Offering, Page, Plan, Timetable, are_choice_rows, are_need_rows, are_pages, are_places,
-  are_places_of, each_course_has_one_turn, is_join, is_joined, is_page, join_row, lacking_row,
-  low_failures, need_row, needs_at, needs_one_of_at, page_has_its_courses, page_size,
-  rows_per_course, to_pass, to_pass_before, turn_of,
+  are_places_of, is_join, is_joined, is_page, join_row, lacking_row, low_failures, need_row,
+  needs_at, needs_one_of_at, page_has_its_courses, page_size, rows_per_course, to_pass,
+  to_pass_before,
 }
 import ./quota { Quota }
 import ./row {
   Counts, Lane, Row, Vector, VectorIndex, Word, everyone, is_on, lanes, nobody, spread, vector,
   vectors,
 }
-import ./rules { Record, graduation_term, has_graduated, is_held_back, record, takes }
+import ./rules {
+  Record, each_course_has_one_turn, graduation_term, has_graduated, is_held_back, record, takes,
+  turn_of,
+}
 import ./shortcuts
 
 // How many terms a student is followed for. One more than this stands for not having graduated.

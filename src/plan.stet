@@ -5,7 +5,7 @@ part proofs/plan
 import masks
 import ./degree { Choice, Course }
 import ./outline { Outline, out_of_reach }
-import ./rules
+import ./rules { each_course_has_one_turn, turn_of }
 
 // Offerings come in pages, so that one word can say which of them to look at.
 pub const page_size = 64

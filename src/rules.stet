@@ -1,13 +1,12 @@
 // The plain simulation that claims are stated in: what one student does, a term at a time. None of
 // it is compiled. Like src/model.tests, it must never share code with the lanes that it judges.
-part proofs/electives
+part proofs/electives, proofs/records, proofs/turns
 
 import ./degree {
   Choice, Course, Degree, brought_in, group_size, has_no_dead_end, is_ever_open, is_in_first,
   named_in, stays_in_reach,
 }
 import ./outline { Outline }
-import ./plan { turn_of }
 
 // `failures` is a student's luck: how often they fail each course before they pass it. `attempts`
 // has a course once for each time that they've taken it.
@@ -281,197 +280,4 @@ pub proof fn credit_covers_no_more(outline: Outline, failures: [u8]) {
 
 pub spec fn is_busy_within(terms: Int, outline: Outline, failures: [u8], from: Int) -> Bool {
   any term in from..from + terms { load(outline, failures, term).size > 0 }
-}
-
-// From here on are lemmas for the proofs above, and for those of the lanes and the shortcuts.
-pub proof fn chooses_what_it_may(student: Record, degree: Degree, lineup: [Size], limit: Size) {
-  spec chosen = student.choose(degree, lineup, limit)
-  claim every course in chosen { lineup.has(course) and student.may_take(degree, course) }
-  claim total_credits(degree, chosen) <= limit
-
-  if lineup.size > 0 {
-    chooses_what_it_may(student, degree, lineup[..lineup.size - 1], limit)
-  }
-}
-
-proof fn chooses_once(student: Record, degree: Degree, lineup: [Size], limit: Int, course: Size) {
-  claim student.choose(degree, lineup, limit).count_of(course) <= lineup.count_of(course)
-
-  if lineup.size > 0 {
-    chooses_once(student, degree, lineup[..lineup.size - 1], limit, course)
-  }
-}
-
-pub proof fn a_term_adds_its_load(outline: Outline, failures: [u8], term: Int, course: Size) {
-  spec before = record(outline, failures, term)
-  spec is_taken = load(outline, failures, term).has(course)
-
-  require term >= 0
-
-  claim record(outline, failures, term + 1).attempts.count_of(course)
-    == before.attempts.count_of(course) + Int(is_taken)
-  claim if is_taken {
-    before.may_take(outline.degree, course) and lineup_in(outline, term).has(course)
-  }
-
-  chooses_what_it_may(before, outline.degree, lineup_in(outline, term), limit_in(outline, term))
-  chooses_once(before, outline.degree, lineup_in(outline, term), limit_in(outline, term), course)
-}
-
-pub proof fn graduating_is_final(outline: Outline, failures: [u8], terms: Int, later: Int) {
-  require 0 <= terms <= later, has_graduated(outline, failures, terms)
-  claim has_graduated(outline, failures, later)
-  claim graduation_term(outline, failures, later) == graduation_term(outline, failures, terms)
-
-  if terms == later { return }
-  graduating_is_final(outline, failures, terms, later - 1)
-  graduates_take_nothing(outline, failures, later - 1)
-}
-
-pub proof fn passing_all_fills_a_group(student: Record, degree: Degree, group: Size, end: Size) {
-  require end <= degree.courses.size
-  claim student.passes_in(degree, group, end) == group_size(degree.courses[..end], group)
-    or any course in 0..end {
-      group_of(degree, course) == group and not student.has_passed(course)
-    }
-
-  if end > 0 { passing_all_fills_a_group(student, degree, group, end - 1) }
-}
-
-proof fn graduates_choose_nothing(student: Record, degree: Degree, lineup: [Size], limit: Int) {
-  require student.completes(degree)
-  claim student.choose(degree, lineup, limit).size == 0
-
-  if lineup.size == 0 { return }
-  graduates_choose_nothing(student, degree, lineup[..lineup.size - 1], limit)
-}
-
-proof fn graduates_take_nothing(outline: Outline, failures: [u8], term: Int) {
-  require term >= 0, has_graduated(outline, failures, term)
-  claim load(outline, failures, term).size == 0
-  claim record(outline, failures, term + 1) == record(outline, failures, term)
-
-  graduates_choose_nothing(
-    record(outline, failures, term),
-    outline.degree,
-    lineup_in(outline, term),
-    limit_in(outline, term),
-  )
-}
-
-// The part of a term's load that comes from its lineup before that turn.
-pub spec fn load_before(outline: Outline, failures: [u8], term: Int, turn: Int) -> [Size] {
-  opaque
-  lineup = lineup_in(outline, term)
-  record(outline, failures, term)
-    .choose(outline.degree, lineup[..max(0, min(turn, lineup.size))], limit_in(outline, term))
-}
-
-pub spec fn room_at(outline: Outline, failures: [u8], term: Int, turn: Int) -> Int {
-  limit_in(outline, term)
-    - total_credits(outline.degree, load_before(outline, failures, term, turn))
-}
-
-pub spec fn quota_at(outline: Outline, failures: [u8], term: Int, turn: Int, group: Size) -> Int {
-  record(outline, failures, term)
-    .quota(outline.degree, group, load_before(outline, failures, term, turn))
-}
-
-// Whether the course is open in that term, and fits the load and its group when its turn comes.
-pub spec fn has_room_for(outline: Outline, failures: [u8], term: Int, course: Size) -> Bool {
-  turn = turn_of(lineup_in(outline, term), course)
-  turn < lineup_in(outline, term).size
-    and credits_of(outline.degree, course) <= room_at(outline, failures, term, turn)
-    and record(outline, failures, term)
-      .has_quota_for(outline.degree, course, load_before(outline, failures, term, turn))
-}
-
-pub spec fn takes(outline: Outline, failures: [u8], term: Int, course: Size) -> Bool {
-  has_room_for(outline, failures, term, course)
-    and record(outline, failures, term).may_take(outline.degree, course)
-}
-
-pub proof fn a_turn_adds_its_course(outline: Outline, failures: [u8], term: Int, turn: Int) {
-  require 0 <= turn < lineup_in(outline, term).size
-
-  spec course = lineup_in(outline, term)[turn]
-  spec before = load_before(outline, failures, term, turn)
-  claim turn_of(lineup_in(outline, term), course) == turn, course < outline.degree.courses.size
-  claim load_before(outline, failures, term, turn + 1)
-    == if takes(outline, failures, term, course) { before + [course] } else { before }
-
-  plan.each_course_has_one_turn(outline, season_of(outline, term))
-}
-
-pub proof fn loads_have_what_is_taken(
-  outline: Outline,
-  failures: [u8],
-  term: Int,
-  turn: Int,
-  course: Size,
-) {
-  require 0 <= turn <= lineup_in(outline, term).size
-  claim load_before(outline, failures, term, turn).has(course)
-    == (turn_of(lineup_in(outline, term), course) < turn and takes(outline, failures, term, course))
-
-  if turn == 0 { return }
-  loads_have_what_is_taken(outline, failures, term, turn - 1, course)
-  a_turn_adds_its_course(outline, failures, term, turn - 1)
-}
-
-// Whether the single prerequisite at this position is all that keeps the student from the course.
-pub spec fn is_held_back(
-  outline: Outline,
-  failures: [u8],
-  term: Int,
-  course: Size,
-  position: Size,
-) -> Bool {
-  opaque
-  student = record(outline, failures, term)
-  course < outline.degree.courses.size
-    and position < outline.degree.courses[course].needs.size
-    and has_room_for(outline, failures, term, course)
-    and not student.has_passed(course)
-    and student.meets_all(outline.degree.courses[course].needs_one_of)
-    and every at, need in outline.degree.courses[course].needs {
-      student.has_passed(need) == (at != position)
-    }
-}
-
-pub proof fn a_term_adds_what_is_taken(outline: Outline, failures: [u8], term: Int, course: Size) {
-  require term >= 0
-  claim record(outline, failures, term + 1).attempts.count_of(course)
-    == record(outline, failures, term).attempts.count_of(course)
-      + Int(takes(outline, failures, term, course))
-
-  a_term_adds_its_load(outline, failures, term, course)
-  loads_have_what_is_taken(outline, failures, term, lineup_in(outline, term).size, course)
-}
-
-pub proof fn graduates_in_the_last_busy_term(outline: Outline, failures: [u8], term: Int) {
-  require term >= 0
-  claim if has_graduated(outline, failures, term + 1) {
-    if load(outline, failures, term).size > 0 {
-      graduation_term(outline, failures, term + 1) == term + 1
-    } else {
-      has_graduated(outline, failures, term)
-        and graduation_term(outline, failures, term + 1) == graduation_term(outline, failures, term)
-    }
-  }
-
-  if has_graduated(outline, failures, term) { graduates_take_nothing(outline, failures, term) }
-}
-
-pub proof fn graduates_are_not_held_back(outline: Outline, failures: [u8], terms: Int) {
-  require terms >= 0, has_graduated(outline, failures, terms)
-  claim every term: Size {
-    every course: Size {
-      every position: Size {
-        term < terms or not is_held_back(outline, failures, term, course, position)
-      }
-    }
-  } by {
-    graduating_is_final(outline, failures, terms, term)
-  }
 }

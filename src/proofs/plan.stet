@@ -130,26 +130,6 @@ pub spec fn are_choice_rows(
   }
 }
 
-// A course's position in the lineup, or the lineup's end if it isn't there.
-pub spec fn turn_of(lineup: [Size], course: Size) -> Int {
-  opaque
-
-  claim 0 <= result <= lineup.size, result == lineup.size or lineup[result] == course
-
-  lineup.find(course) else lineup.size
-}
-
-pub proof fn each_course_has_one_turn(outline: Outline, season: Size) {
-  require season < outline.lineups.size
-
-  spec lineup = outline.lineups[season]
-  claim every turn, course in lineup {
-    turn_of(lineup, course) == turn and course < outline.degree.courses.size
-  } by {
-    count_of_concat(lineup[..turn], lineup[turn..], course)
-  }
-}
-
 pub spec fn lacking_row(course: Size, lineup: [Size], turn: Int) -> Int {
   rows_per_course * course + if turn_of(lineup, course) < turn { to_pass_before } else { to_pass }
 }
