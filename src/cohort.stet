@@ -55,6 +55,8 @@ fn Cohort.batch_start(self, batch: Int) -> Int {
   min(@block_count() * batch / @batch_count() * lanes, @size)
 }
 
+// Each term has just the courses and results that the plain simulation gives this student, until
+// they graduate or it stops.
 pub fn Cohort.transcript(self, degree: Degree, student: Size) -> List<List<Attempt>> {
   require student < @size
   spec failures = luck_of(exams_of(degree), @seed, student)
@@ -146,9 +148,31 @@ pub spec fn exams_after(changes: [Change], usual: [Exam]) -> [Exam] {
   range_list(0, usual.size).map(course => exam_after(changes, course, usual[course]))
 }
 
-// Takes the outline that the changes lead to.
-pub spec fn Setup.after(self, changes: [Change], outline: Outline) -> Setup {
-  Setup { outline, exams: exams_after(changes, @exams) }
+pub spec fn Setup.of(degree: Degree) -> Setup {
+  Setup { outline: Outline.of(degree), exams: exams_of(degree) }
+}
+
+// The version with these changes.
+pub spec fn Setup.after(changes: [Change], degree: Degree) -> Setup {
+  Setup {
+    outline: outline_after(layout_of(changes), degree),
+    exams: exams_after(changes, exams_of(degree)),
+  }
+}
+
+// Rules 4 and 5: the graduation terms, and what each proposal saves, are the plain simulation's.
+pub spec fn Cohort.is_plain_survey(
+  self,
+  survey: Survey,
+  degree: Degree,
+  proposals: [List<Change>],
+) -> Bool {
+  usual = Setup.of(degree)
+  @are_plain_graduations(survey.graduations, usual)
+    and survey.savings.size == proposals.size
+    and every at, changes in proposals {
+      @is_plain_saving(survey.savings[at], usual, Setup.after(changes, degree))
+    }
 }
 
 // Rule 5: luck never passes for a saving.
@@ -167,15 +191,7 @@ pub proof fn no_change_saves_nothing(cohort: Cohort, saving: Saving, setup: Setu
 // Every student goes through the degree with each proposal and without it, on the same draws. No
 // proposal may make the degree impossible to finish.
 pub fn Cohort.survey(self, degree: Degree, proposals: [List<Change>]) -> Survey {
-  spec usual = Setup { outline: Outline.of(degree), exams: exams_of(degree) }
-  claim @are_plain_graduations(result.graduations, usual), result.savings.size == proposals.size
-  claim every at, changes in proposals {
-    @is_plain_saving(
-      result.savings[at],
-      usual,
-      usual.after(changes, outline_after(layout_of(changes), degree)),
-    )
-  }
+  claim @is_plain_survey(result, degree, proposals)
 
   @survey_in_studies(degree, proposals, proposals_per_study(degree))
 }
@@ -187,18 +203,11 @@ fn Cohort.survey_in_studies(
   per_study: Size,
 ) -> Survey {
   require per_study > 0
-  spec usual = Setup { outline: Outline.of(degree), exams: exams_of(degree) }
-  claim @are_plain_graduations(result.graduations, usual), result.savings.size == proposals.size
-  claim every at, changes in proposals {
-    @is_plain_saving(
-      result.savings[at],
-      usual,
-      usual.after(changes, outline_after(layout_of(changes), degree)),
-    )
-  }
+  claim @is_plain_survey(result, degree, proposals)
 
   if proposals.size <= per_study { return @survey_in_one_study(degree, proposals) }
 
+  spec usual = Setup.of(degree)
   var surveys = List.filled(proposals.size.ceil_div(per_study), Survey {
     graduations: Graduations { by_term: [] },
     savings: [],
@@ -213,11 +222,7 @@ fn Cohort.survey_in_studies(
     invariant every done in 0..at {
       every index, saving in surveys[done].savings {
         changes = proposals[done * per_study + index]
-        @is_plain_saving(
-          saving,
-          usual,
-          usual.after(changes, outline_after(layout_of(changes), degree)),
-        )
+        @is_plain_saving(saving, usual, Setup.after(changes, degree))
       }
     }
 
@@ -229,11 +234,7 @@ fn Cohort.survey_in_studies(
     invariant savings.size == min(done * per_study, proposals.size)
     invariant every at, saving in savings {
       changes = proposals[at]
-      @is_plain_saving(
-        saving,
-        usual,
-        usual.after(changes, outline_after(layout_of(changes), degree)),
-      )
+      @is_plain_saving(saving, usual, Setup.after(changes, degree))
     }
 
     savings.extend(own.savings)
@@ -243,25 +244,14 @@ fn Cohort.survey_in_studies(
 }
 
 fn Cohort.survey_in_one_study(self, degree: Degree, proposals: [List<Change>]) -> Survey {
-  spec usual = Setup { outline: Outline.of(degree), exams: exams_of(degree) }
-  claim @are_plain_graduations(result.graduations, usual), result.savings.size == proposals.size
-  claim every at, changes in proposals {
-    @is_plain_saving(
-      result.savings[at],
-      usual,
-      usual.after(changes, outline_after(layout_of(changes), degree)),
-    )
-  }
+  claim @is_plain_survey(result, degree, proposals)
 
+  spec usual = Setup.of(degree)
   trials = Study.of(degree, proposals)
   total = @carry_out(trials)
   proof a_tally_has_the_graduations(self, total, trials)
   prove every at, changes in proposals {
-    @is_plain_saving(
-      total.savings[trials.answers[at]],
-      usual,
-      usual.after(changes, outline_after(layout_of(changes), degree)),
-    )
+    @is_plain_saving(total.savings[trials.answers[at]], usual, Setup.after(changes, degree))
   } by {
     a_tally_has_the_saving(self, total, trials, trials.answers[at], changes)
   }
