@@ -3,15 +3,6 @@ import ./model { Model }
 import ./outline { Outline }
 import ./random_degrees { random_degree }
 
-test "transposing swaps each bit with its mirror image" (seed: u64) {
-  var rng = random.new(seed), words = List.filled(block_words, u64(0))
-  (start, i, j) =
-    (tile_words * rng.below(vectors) + rng.below(line_words), rng.below(64), rng.below(64))
-  words[start + line_words * i] = u64(1) << j
-  transpose(edit words)
-  expect words[start + line_words * j] == u64(1) << i and words.count(word => word != 0) == 1
-}
-
 test "students who are picked keep their own terms and results" (shape: u64, seed: u64) {
   degree = random_degree(shape)
   (plain, usual) = (Model.new(degree), Plan.of(Outline.of(degree)))

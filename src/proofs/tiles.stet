@@ -1,7 +1,7 @@
 // Shows that transposing moves each bit of a tile to its mirror image.
-part of roster
+part of tiles
 
-spec fn word_at(words: [u64], at: Int) -> u64 {
+pub spec fn word_at(words: [u64], at: Int) -> u64 {
   if 0 <= at < words.size { words[at] } else { 0 }
 }
 
@@ -15,7 +15,7 @@ spec fn is_transposed_word(before: [u64], word: u64, at: Size) -> Bool {
   }
 }
 
-spec fn is_transposed(before: [u64], after: [u64], at: Size) -> Bool {
+pub spec fn is_transposed(before: [u64], after: [u64], at: Size) -> Bool {
   is_transposed_word(before, word_at(after, at), at)
 }
 
