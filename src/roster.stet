@@ -1,8 +1,9 @@
 // Keeps a batch of students' exam results, so that any of them can be put in a block together
 // without drawing again.
-part proofs/sheet, proofs/sorting
+part proofs/sheet
 
 import ./block { Block, Horizon, Student }
+import ./counting_sort
 import ./luck { Exam, Students, luck_of }
 import ./outline { Outline }
 import ./plan { Plan }
@@ -255,54 +256,13 @@ inline fn spot(member: Member) -> u16 {
 // How many usually graduate in each term, and everyone in that order.
 pub fn Roster.by_term(self) -> ([Int; 256], List<Member>) {
   claim every term in 0..256 { result.0[term] == @terms.count(own => own == term) }
-  claim lists_everyone(result.1, @size)
+  claim counting_sort.lists_each_once(result.1, @size)
 
   words = @records.columns[0][..]
   terms = List.filled_by(@size, member => u8.wrap(words[2 * Int(spot(u16(member)))]))
   prove every member, term in terms { term == @terms[member] }
 
-  sort_by_counting(terms)
-}
-
-// There's room for each just once.
-pub spec fn lists_everyone(order: [Member], size: Int) -> Bool {
-  order.size == size and (every member in order { member < size }) and every member in 0..size {
-    any listed in order { listed == member }
-  }
-}
-
-fn sort_by_counting(terms: [u8]) -> ([Int; 256], List<Member>) {
-  claim every term in 0..256 { result.0[term] == terms.count(own => own == term) }
-  claim lists_everyone(result.1, terms.size)
-
-  var counts = [0; 256]
-  for member, term in terms {
-    invariant every other in 0..256 { counts[other] == with_term(terms, other, member) }
-
-    counts[term] += 1
-  }
-
-  var next = [0; 256], order = List.filled(terms.size, u16(0))
-  for term in 1..256 { next[term] = next[term - 1] + counts[term - 1] }
-
-  for member, term in terms {
-    invariant every other in 0..256 {
-      next[other] == before_term(terms, other) + with_term(terms, other, member)
-    }
-
-    invariant every done in 0..member {
-      sorted_place(terms, done) < order.size and order[sorted_place(terms, done)] == done
-    }
-
-    prove every done in 0..member { sorted_place(terms, done) != sorted_place(terms, member) } by {
-      sorted_places_differ(terms, done, member)
-    }
-
-    order[next[term]] = u16(member)
-    next[term] += 1
-  }
-
-  (counts, order)
+  counting_sort.sort(terms)
 }
 
 // Starts the block again with these students in its first lanes. Returns their usual terms,
