@@ -21,7 +21,7 @@ test "students who are picked keep their own terms and results" (shape: u64, see
 
   (counts, order) = roster.by_term()
   expect counts.sum() == size and order.sorted() == List.filled_by(size, member => u16(member))
-  expect order.map(member => u8.wrap(roster.records.columns[0][2 * Int(spot(member))])).is_sorted()
+  expect order.map(member => plain.graduation_term(seed, 77 + Int(member), 40)).is_sorted()
 }
 
 test "records that need several columns" {

@@ -4,10 +4,11 @@ part proofs/tally
 import ./block { Block, HeldBack, Horizon, Student, notes_holds }
 import ./luck { Exam, luck_of }
 import ./outline { Outline }
-import ./roster { Member, Roster, RosterSize }
+import ./roster { Roster }
 import ./row { Counts, Row, lanes }
 import ./rules { graduation_term }
 import ./saving { Measure, Saving }
+import ./sheet { Member, MemberCount }
 import ./shortcuts
 import ./study { Audience, NewExam, Study, a_stand_in_gives_the_same_term, with_new }
 
@@ -77,7 +78,7 @@ pub fn Tally.add(edit self, more: Tally) {
 }
 
 // Which students a batch has, and how they're simulated.
-data Intake { first_student: u32, size: RosterSize, seed: u64, horizon: Horizon }
+data Intake { first_student: u32, size: MemberCount, seed: u64, horizon: Horizon }
 
 type Batch {
   intake: Intake,
@@ -93,7 +94,7 @@ type Batch {
 pub fn Tally.of(
   study: Study,
   first_student: u32,
-  size: RosterSize,
+  size: MemberCount,
   seed: u64,
   horizon: Horizon,
 ) -> Tally {

@@ -1,7 +1,7 @@
 // What a sheet's words say about each student.
-part of roster
+part of sheet
 
-spec type Layout = in_lines | in_pairs
+pub spec type Layout = in_lines | in_pairs
 
 spec fn spot_of(member: Int) -> Int { member / 512 * 512 + 8 * (member % 64) + member / 64 % 8 }
 
@@ -17,7 +17,7 @@ spec fn bit_in(column: [u64], layout: Layout, member: Int, bit: Int) -> Bool {
 }
 
 // One bit of a student's record.
-spec fn Sheet.bit(self, layout: Layout, member: Int, bit: Int) -> Bool {
+pub spec fn Sheet.bit(self, layout: Layout, member: Int, bit: Int) -> Bool {
   opaque
 
   claim if result { 0 <= member <= 1 << 56 and 0 <= bit <= 1 << 56 }
@@ -28,7 +28,7 @@ spec fn Sheet.bit(self, layout: Layout, member: Int, bit: Int) -> Bool {
     and bit_in(@columns[bit / column_bits], layout, member, bit % column_bits)
 }
 
-spec fn Sheet.has_number(self, layout: Layout, member: Int, field: Field, number: u8) -> Bool {
+pub spec fn Sheet.has_number(self, layout: Layout, member: Int, field: Field, number: u8) -> Bool {
   every place in 0..8 {
     has_bit(number, place)
       == (place < field.width and @bit(layout, member, field.first_bit + place))
@@ -43,7 +43,13 @@ spec fn Sheet.is_loaded(self, member: Int, field: Field, loaded: Int) -> Bool {
   }
 }
 
-spec fn Sheet.has_luck(self, layout: Layout, member: Int, fields: [Field], failures: [u8]) -> Bool {
+pub spec fn Sheet.has_luck(
+  self,
+  layout: Layout,
+  member: Int,
+  fields: [Field],
+  failures: [u8],
+) -> Bool {
   opaque
 
   claim if result { fields.size == failures.size }
