@@ -41,14 +41,11 @@ Comments in src/ cite these by number.
   called semesters when a year has two.
 
 ### The options and the report
-- A cohort has at most 4,000,000,000 students.
-- `--student` counts from 1, and ignores `-n`.
-- Each `--passed` names just one course, and a course that's named twice counts once.
+- A course that's named by `--passed` twice counts once.
 - A proposal's changes are made in order, and only the result has to be a degree that's accepted. But
   a bad count is rejected even if a later `choose` replaces it. `now` is always the file's.
 - The report says how many students hadn't graduated when the simulation stopped.
-- The two rankings leave out what saves no time, and have 10 rows unless `--top` says otherwise.
-  `--try` replaces them with a ranking of all the proposals.
+- The two rankings leave out what saves no time.
 - "One more course" is the credits of the median course among those that have any. A limit that this
   would take past 255 is tried at 255.
 - The ranking names a waived choice by its first written course, even one whose group is full on

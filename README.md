@@ -1,7 +1,16 @@
 # degreepath
 
-Sends thousands of simulated students through a degree, to find which courses and timetable choices
-delay graduation most.
+degreepath is a command for a university department that wants to know why its students graduate
+late. You might suspect, say, that one course taught only in spring is costing them a year.
+
+You supply a text file with the degree's terms and their credit limits, and each course's credits,
+pass rate, prerequisites and the terms when it's taught. The program sends thousands of simulated
+students through that degree. It reports how long they take, which courses delay them most, and which
+changes would save the most time.
+
+## A first report
+
+From the top of this project, build the program and run it on a sample degree:
 
     stet build -o tmp/degreepath
     tmp/degreepath samples/computing.txt --top 3
@@ -39,26 +48,22 @@ offer Systems in fall                spring only  0.569  0.017   37.9%   0.3%
 waive Systems for OperatingSys       needed       0.449  0.013   37.8%   0.4%
 ```
 
-- **Courses:** the semesters that would be saved if the course were taught every term (`timetable`),
-  if nobody failed it (`failing`), and with `both`. They're ranked by the largest of the three, and
-  the margin is that of `both`.
-- **Changes:** the best of every extra offering, every move of a once-a-year course, every waived
-  prerequisite or choice, halving each course's failures, and room for one more course in each term.
-  `sooner` and `later` are the shares of students whose graduation moves.
-- **`+/-`** is the 95% margin that comes from simulating only so many students. `-n 1000000` narrows
-  it, and `--seed 2` gives other students. It's too narrow with under about 100 students, and doesn't
-  allow for real students choosing their courses in another way.
+Here Systems costs the most time. Teaching it in fall too would save the average student 0.569
+semesters, and 37.9% of them would graduate sooner.
 
-The rankings have three limits:
-- **Courses that cause the same delay hide each other.** If a lecture and its lab are both taught only
-  in spring, offering just one in fall saves nothing, so neither is ranked. Change them together in
-  one `--try`.
-- **All students prefer the same electives,** so a change can save time by steering them elsewhere.
-  Offering a hard elective more often makes it less urgent, and they may all take an easier one.
-- **A waiver also drops what lay behind the waived course.** If C needs B and B needs A, then
-  `waive B for C` lets students take C without A too. To keep it, try `waive B for C, require A for C`.
+- **The ranking of courses** gives the semesters that would be saved if a course were taught every
+  term (`timetable`), if nobody failed it (`failing`), and with `both`. It goes by the largest of the
+  three, and its margin is that of `both`.
+- **The ranking of changes** has the best of those that the program tries by itself. It tries every
+  extra offering, moving each once-a-year course, waiving each prerequisite, halving each course's
+  failures, and making room for one more course in each term. `sooner` and `later` are the shares of
+  students whose graduation moves.
+- **`+/-`** is the 95% margin that comes from simulating only so many students. It's too narrow with
+  under about 100 students, and doesn't allow for real students picking their courses in another way.
 
-## Describing a degree
+## Describing your degree
+
+A degree's file has a line for each term of the year, and one for each course:
 
 ```text
 term fall    18     # The terms of a year, in order, each with its credit limit.
@@ -70,31 +75,13 @@ course  MA101  3        77.5%  fall
 course  CS201  4        72%    spring       needs CS101 MA101
 ```
 
-**A comment** runs from a line's first `#`, which must begin the line or follow a space or a tab. So
-`needs C# DB` is rejected.
-
-**A comma counts as a space,** but a course can't have both a comma and `or` after its `needs`, since
-`A, B, or C` can be read two ways. Write `A or B or C` for any one of them, or `A B or C` for A and
-either of the others.
-
-A student graduates on passing every required course, and each group's count of electives. Each term,
-they fill the credit limit from the courses that they may take, starting with the most urgent: the
-one that would leave the longest chain of courses if it were put off. A failed required course is
-taken again.
-
-**Nobody takes a course in a term whose limit it's over.** The report points out each such offering
-in the file, whatever is brought or proposed, under the line that counts courses:
-
-```text
-Placement can't be taken in summer: it has 12 credits, and the limit is 6.
-```
-
-**An extra offering can delay students,** because they plan no further ahead than that. Take 3
-credits a term and three 3-credit courses: A in spring, B in fall after A, and C in fall. Offering A
-in fall too costs a year, since A then crowds out C. Ties go by the file's order, so the order of the
-lines can also move a saving by more than its margin.
+A comment runs from a line's first `#`, which must begin the line or follow a space or a tab. So
+`needs C# DB` is rejected. So is a degree whose prerequisites go around in a circle.
 
 ### Electives and choices
+
+A degree can also let students pass just some of a list of courses, and can accept any one of several
+courses as a prerequisite. This one does both, and so does the whole degree in samples/electives.txt.
 
 ```text
 term fall    9
@@ -111,29 +98,69 @@ course Graphics     3  90%  fall    needs Algebra
 course Learning     3  88%  spring  needs Probability or Statistics Algebra
 ```
 
-samples/electives.txt is a whole degree that uses both forms.
-
-- **A group** says how many of its courses, its electives, a student has to pass. Its line can go
-  anywhere, a course can be in only one group, and all other courses are required. A student skips
-  an elective once the group's passed courses and those in the term's load reach the count. After
-  failing one, they take whichever comes first. The report gives the fewest and most credits that
-  the counts allow, ignoring prerequisites: here, `6 courses, 12 to 13 credits.`
-- **`or`** joins its neighbors into a choice, which any one of them meets. So Learning needs Algebra,
-  and either of the others. A choice's course can't be named again in the same `needs`, and no course
-  can be named `or`.
-- **Urgency and circles** are reckoned as if every course were required, and all of a choice needed.
-  But urgency allows for [credit on arrival](#students-who-arrive-with-credit).
+- **A group** says how many of its courses, its **electives**, a student has to pass. Its line can go
+  anywhere, a course can be in only one group, and all other courses are required. The report gives
+  the fewest and most credits that the counts allow, ignoring prerequisites. Here it says
+  `6 courses, 12 to 13 credits.`
+- **A choice** is a prerequisite that any one of its courses meets, and `or` joins its neighbors into
+  one. So Learning needs Algebra, and either of the others. A choice's course can't be named again in
+  the same `needs`, and no course can be named `or`. The ranking tries waiving each choice as a whole.
+- **A comma counts as a space** anywhere in the file. But a course can't have both a comma and `or`
+  after its `needs`, since `A, B, or C` can be read two ways. Write `A or B or C` for any one of them,
+  or `A B or C` for A and either of the others.
+- **A circle is rejected** even if it goes through an elective, or through just one course of a choice.
 - **A dead end is rejected,** since filling a group must never lock a student out. Each prerequisite
   has to name a required course, an elective of the same group as the course that needs it, or so
   many electives of one group that it can't be filled without one of them. So Learning couldn't need
   Statistics alone, as a student who passed Probability would never take it.
 
-## Trying your own changes
+## How the students behave
+
+A student graduates on passing every required course, and each group's count of electives. Each term,
+they fill the credit limit from the courses that they may take, starting with the most **urgent**: the
+one that would leave the longest chain of courses if it were put off. Chains are reckoned as if every
+course were required, and all of a choice needed. Ties go by the file's order, so the order of the
+lines can move a saving by more than its margin.
+
+A failed required course is taken again. After failing an elective, a student takes whichever of its
+group comes first. They skip an elective once the group's passed courses and those in the term's load
+reach the count.
+
+Nobody takes a course in a term whose limit it's over. Under the line that counts courses, the report
+points out each such offering in the file, whatever changes you try or credit students arrive with:
+
+```text
+Placement can't be taken in summer: it has 12 credits, and the limit is 6.
+```
+
+A student is followed for 254 terms. One who hasn't graduated by then counts as taking 255.
+
+## Options
+
+The command is `degreepath [options] FILE`.
+
+| Option | What it does |
+|-|-|
+| `-n N`, `--students N` | Simulates N students, from 1 to 4,000,000,000. The default is 10,000, and more narrow the margin. |
+| `--seed N` | Gives the students other luck. The default is 1. |
+| `--top N` | Shows up to N rows in each of the two rankings. The default is 10, and the least is 1. |
+| `--try CHANGES` | Measures [changes of your own](#trying-your-own-changes), in place of the two rankings. It can be repeated. |
+| `--student N` | Shows one student's transcript, term by term, in place of the report. It counts from 1, and ignores `-n`. |
+| `--passed CODE` | Has every student [arrive with credit](#students-who-arrive-with-credit) for one course. It can be repeated. |
+| `-h`, `--help` | Lists these options. |
+
+The exit code is 1 if the degree, a proposal or a `--passed` is rejected, 2 for a bad option or a file
+that can't be read, and 3 if the report couldn't be written.
+
+### Trying your own changes
+
+Each `--try` is one proposal, with commas between changes that are made together. The report ranks
+all of the proposals.
 
     tmp/degreepath samples/computing.txt --try "offer Systems in fall" \
       --try "move Systems to fall, allow 21 credits in fall"
 
-Each `--try` is one proposal, with commas between changes that are made together:
+A change has one of these forms:
 
     offer COURSE in TERM       waive COURSE for COURSE      allow N credits in TERM
     cancel COURSE in TERM      require COURSE for COURSE    pass N% in COURSE
@@ -146,10 +173,9 @@ To see why a change helps, follow one student with it and without it:
 
     tmp/degreepath samples/computing.txt --student 1 --try "offer Systems in fall"
 
-The exit code is 1 if the degree, a proposal or a `--passed` is rejected, 2 for a bad option or a file
-that can't be read, and 3 if the report couldn't be written.
+### Students who arrive with credit
 
-## Students who arrive with credit
+Use `--passed` to name each course that the students bring with them:
 
     tmp/degreepath samples/computing.txt --passed Calculus1 --passed Programming1
 
@@ -174,6 +200,19 @@ Students arrive with 8 credits: Programming1, Calculus1.
 - An unknown code is rejected. So is a degree or a proposal that leaves these students nothing to
   take, or in which they bring more of a group's electives than its count, even if a `choose` lowered
   it. **If they've passed more of a group than that, name only the electives that count.**
+
+## Where the rankings can mislead
+
+- **Courses that cause the same delay hide each other.** If a lecture and its lab are both taught only
+  in spring, offering just one in fall saves nothing, so neither is ranked. Change them together in
+  one `--try`.
+- **All students prefer the same electives,** so a change can save time by steering them elsewhere.
+  Offering a hard elective more often makes it less urgent, and they may all take an easier one.
+- **A waiver also drops what lay behind the waived course.** If C needs B and B needs A, then
+  `waive B for C` lets students take C without A too. To keep it, try `waive B for C, require A for C`.
+- **An extra offering can delay students,** because they plan no further ahead than what's most
+  urgent. Take 3 credits a term and three 3-credit courses: A in spring, B in fall after A, and C in
+  fall. Offering A in fall too costs a year, since A then crowds out C.
 
 ## Speed
 
@@ -203,64 +242,63 @@ Every student counts toward every change. What's skipped is work whose result is
 ## What's proved and what's tested
 
 The proofs compare the real code with a plain simulation (src/rules.stet), which follows one student
-at a time and skips nothing. They cover every accepted degree, proposal and credit on arrival, with
-any seed and number of students. Both simulations stop after 254 terms, and count a student who
-hasn't graduated by then as taking 255. The claims to read first are on `Cohort.survey` and
-`Cohort.transcript`, in src/cohort.stet.
+at a time, skips nothing, and also stops after 254 terms. They cover every accepted degree, proposal
+and credit on arrival, with any seed and number of students. They start once the input has been read,
+and end before the totals are turned into a report. The claims to read first are on `Cohort.survey`
+and `Cohort.transcript`, in src/cohort.stet.
 
-**Proved**
-- Every student takes the same courses each term as in the plain simulation, and graduates in the
-  same term. A transcript has just those courses and their results.
-- Nobody takes a course before meeting each prerequisite, in an earlier term or on arrival.
-- Nobody takes a course again after passing it, takes one when it isn't taught, or goes over a term's
-  credit limit.
-- Nobody graduates with a required course missing.
-- Nobody passes more of a group's electives than its count, or graduates with fewer.
-- Students start with just the courses that they bring, with or without changes, and never take one
-  of those. Nobody has graduated on arrival.
-- Nobody takes an elective of a group that their credit fills.
-- Nobody is stuck: until they graduate, they take a course within the next year.
-- No degree with circular prerequisites or a dead end is simulated, with or without changes.
-- The number who graduate in each term, and the total terms that each change saves, are exactly the
-  plain simulation's. Every student is counted once, despite the three shortcuts under Speed and the
-  sharing of work among cores.
-- A proposal changes just the timetable, limits, prerequisites, counts and pass rates that it asks
-  to. Where two of its changes disagree, the later one wins.
-- A student has the same random draws with a change as without it. Two identical versions of a degree
-  give each student the same graduation term.
-- A draw passes an exam just when it falls below the pass rate. So raising a course's pass rate never
-  makes a student fail it more often. It can still delay their graduation, by changing what they take
-  next.
-- The ranking of courses lists one only if its `timetable`, `failing` or `both` saves time. It leaves
-  such a course out only when its rows are full of others that cost at least as much.
-- The list of changes to try has a higher limit for every term whose limit is under 255, if any
+### Proved
+
+- **The results are exactly the plain simulation's.** That goes for each student's courses and results
+  in each term, which are what a transcript has, for the number who graduate in each term, and for the
+  total terms that each change saves. Every student is counted once, despite the three shortcuts under
+  Speed and the sharing of work among cores.
+- **Students take only what they may.** Nobody takes a course before meeting each prerequisite, in an
+  earlier term or on arrival. Nobody takes one that they've passed or brought, one that isn't taught
+  that term, or an elective of a group that their credit fills. Nobody goes over a term's credit limit.
+- **Students earn their degree.** They start with just the courses that they bring, with or without
+  changes, and nobody has graduated on arrival. A graduate has passed every required course and each
+  group's count, and nobody passes more of a group than that.
+- **Nobody is stuck.** Until they graduate, they take a course within the next year. No degree with
+  circular prerequisites or a dead end is simulated, with or without changes.
+- **A comparison is fair.** A proposal changes just the timetable, limits, prerequisites, counts and
+  pass rates that it asks to, and where two of its changes disagree, the later one wins. A student has
+  the same random draws with it as without it, so two identical versions of a degree give them the
+  same graduation term.
+- **A draw passes an exam just when it falls below the pass rate.** So raising a course's pass rate
+  never makes a student fail it more often. It can still delay their graduation, by changing what they
+  take next.
+- **The ranking of courses hides no saving that was measured.** It lists a course only if its
+  `timetable`, `failing` or `both` saves time, and leaves such a course out only when its rows are
+  full of others that cost at least as much.
+- **A higher credit limit is among the changes to try** for every term whose limit is under 255, if any
   course has credits.
 
-**Where the proofs stop.** They start once the input has been read, and end before the totals are
-turned into a report. The plain simulation also takes two things from the real code, so these are
-only tested:
-- Which courses are the most urgent, including that urgency leaves out credit on arrival and the
-  groups that it fills. It's proved only that students consider each course that's taught and fits
-  the term's limit, once each term.
-- That the draws are evenly spread and independent.
+The proofs are about runs that finish, and don't show that every run does. Indexes, sizes and sums
+that aren't proved to be in range are checked as the program runs, and one that's out of range would
+stop it with no report.
 
-**Also only tested,** on random degrees and on ones worked out by hand
-- Reading the file, the options and the proposals, and handing the simulation the seed, student and
-  credit that were asked for.
-- That a sound degree or proposal is accepted, and the message and exit code when one is rejected.
-- That changes which undo each other, or ask for what's already so, move no student.
-- That a change to a course which students bring, or whose group their credit fills, saves nothing.
-- The rest of which changes are tried, the order of both rankings, and that each saving is shown
-  beside the right change or course.
-- The means, percentiles and margins, the credit totals, and the report's words, such as whether a
-  transcript says "graduates".
-- That graduation terms and savings match a second plain simulation (src/model.tests), which works
-  out for itself what's most urgent.
-- That the vector instructions give the same reports for the samples as one lane at a time does
-  (test/run.sh, on an optimized build). test/large.sh checks the report for a million students,
+### Only tested
+
+The rest is tested, on random degrees and on ones worked out by hand.
+
+- **Which courses are the most urgent** is something that the plain simulation takes from the real
+  code. That includes leaving out credit on arrival and the groups that it fills. It's proved only
+  that students consider each course that's taught and fits the term's limit, once each term. The
+  tests compare graduation terms and savings with a second plain simulation (src/model.tests), which
+  works out urgency for itself.
+- **The random draws** come from the real code too, so only tests show that they're evenly spread and
+  independent.
+- **Reading the input** is only tested. That covers the file, the options and the proposals, handing
+  the simulation the seed, student and credit that were asked for, accepting a sound degree or
+  proposal, and the message and exit code when one is rejected.
+- **That certain changes move no student** is only tested. These are changes that undo each other or
+  ask for what's already so, and changes to a course that students bring or whose group their credit
+  fills.
+- **The rest of the report** is only tested. That covers which other changes are tried, the order of
+  both rankings, showing each saving beside the right change or course, the means, percentiles,
+  margins and credit totals, and the words, such as whether a transcript says "graduates".
+- **The vector instructions** are tested to give the same reports for the samples as one lane at a time
+  does (test/run.sh, on an optimized build). test/large.sh checks the report for a million students,
   `slow/huge.sh tmp/degreepath` tries ten million, and `slow/load.sh tmp/degreepath` checks the
-  reports for the last two rows of the table above.
-
-**Checked at run time.** The proofs are about runs that finish, and don't show that every run does.
-Indexes, sizes and sums that aren't proved to be in range are checked as the program runs, and one
-that's out of range would stop it with no report.
+  reports for the last two rows of the table under Speed.
