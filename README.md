@@ -119,8 +119,9 @@ course Learning     3  88%  spring  needs Probability or Statistics Algebra
 A student graduates on passing every required course, and each group's count of electives. Each term,
 they fill the credit limit from the courses that they may take, starting with the most **urgent**: the
 one that would leave the longest chain of courses if it were put off. Chains are reckoned as if every
-course were required, and all of a choice needed. Ties go by the file's order, so the order of the
-lines can move a saving by more than its margin.
+course were required, and all of a choice needed, though they allow for any
+[credit that students arrive with](#students-who-arrive-with-credit). Ties go by the file's order, so
+the order of the lines can move a saving by more than its margin.
 
 A failed required course is taken again. After failing an elective, a student takes whichever of its
 group comes first. They skip an elective once the group's passed courses and those in the term's load
