@@ -151,6 +151,8 @@ proof fn dropping_all_is_graduating(students: Block, plan: Plan, student: Studen
 
   outline = plan.source.outline
   plain = record(outline, student.failures, students.term)
+
+  // A course is only dropped once the whole block has passed it.
   prove every course in 0..plan.course_count { plain.has_passed(course) }
 
   // No count is more than its group has.
